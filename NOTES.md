@@ -1,0 +1,17 @@
+# Notes
+
+## Open questions about the spec
+- **Does the change that freezes a field update it one last time?** Here it doesn't, since that would be a write to a frozen record. A change that both ships an order and gives it another customer leaves the old customer's name, and a record that's inserted at a frozen stage keeps just the values that it came with. To capture fresh values, change the stage last.
+- **Is freezing for good?** Here it lasts while the record is at a frozen stage. A reopened order catches up with its sources.
+- **May the caller edit a frozen field?** Here it may, as that's the only way to correct one. The package never proposes such a write, and live copies of the field follow the edit.
+- **What should a live copy hold when its source record is gone?** Here it's null. Deleting a parent doesn't delete its children.
+- **Should a change's writes also mend drift that was there before it?** Here they do, since the spec says that an audit afterward finds nothing.
+
+## Rules that must always hold
+1. A frozen value is never rewritten.
+2. After the proposed writes, every live copy, count and sum agrees with its source, and a second audit finds nothing.
+3. A write never comes before a write that it depends on.
+4. Moving a child updates both its old parent and its new one.
+5. Circular declarations are refused.
+6. A value that only followed a wrong source is never called an original fault, and an original fault is never called inherited.
+7. A change that's refused changes nothing.
