@@ -1,0 +1,152 @@
+// Checks a user's declarations, and numbers their fields in dependency order.
+
+import graph
+import ./declarations { Field, Table }
+
+pub data FieldName { table: Text, field: Text }
+
+pub FieldName is Shown {
+  fn text(self) -> Text { "{@table}.{@field}" }
+}
+
+pub type SchemaError =
+  | duplicate_table(Text)
+  | duplicate_field(FieldName)
+  | unknown_table(Text)
+  | unknown_field(FieldName)
+  | not_a_link(FieldName)
+  | links_elsewhere(link: FieldName, wanted_table: Text)
+  | circular(List<FieldName>)  // Each field depends on the next, and the last on the first.
+
+pub SchemaError is Shown {
+  fn text(self) -> Text {
+    match self {
+      :duplicate_table(name) => "the table {name} is declared twice"
+      :duplicate_field(name) => "the field {name} is declared twice"
+      :unknown_table(name) => "the table {name} isn't declared"
+      :unknown_field(name) => "the field {name} isn't declared"
+      :not_a_link(name) => "{name} isn't a link"
+      :links_elsewhere(link, wanted_table) => "{link} isn't a link to {wanted_table}"
+      :circular(names) => {
+        circle = names + names.first_items(1)
+        "circular declarations: {circle.map(name => "{name}").join(" needs ")}"
+      }
+    }
+  }
+}
+
+// A field's place in `Schema.fields`.
+internal type Position = Size
+
+// How a derived field is worked out. A copy's link is in its own table, and the link of a count or
+// a sum is in the children's.
+internal type Formula =
+  | copied(link: Position, source: Position)
+  | count(link: Position)
+  | sum(link: Position, source: Position)
+
+internal data Rule { formula: Formula }
+
+// The fields that a rule reads.
+fn Rule.inputs(self) -> List<Position> {
+  match @formula {
+    :copied(link, source) | :sum(link, source) => [link, source]
+    :count(link) => [link]
+  }
+}
+
+internal data CheckedField { name: FieldName, is_link: Bool, rule: Rule? }
+
+// Declarations that are known to make sense. Each field comes after all that its rule reads.
+pub type Schema {
+  internal readonly fields: List<CheckedField>,
+  internal readonly tables: Map<Text, Map<Text, Position>>,
+}
+
+// Tables and fields may be declared in any order.
+pub fn Schema.new(tables: [Table]) -> Schema fails SchemaError {
+  catalog = Catalog(tables).sorted()
+  var positions = Map.of(tables, table => (table.name, Map<Text, Position>()))
+  var fields = List<CheckedField>()
+  for name, field in catalog.fields {
+    rule = catalog.rule(name.table, field)
+    positions[name.table][name.field] = fields.size
+    fields.push(CheckedField { name, is_link: field.parent_table is not none, rule })
+  }
+
+  Schema { fields, tables: positions }
+}
+
+// The declarations, by name.
+type Catalog { tables: Set<Text>, fields: Map<FieldName, Field> }
+
+fn Catalog.new(tables: [Table]) -> Catalog fails SchemaError {
+  var catalog = Catalog { tables: Set(), fields: Map() }
+  for table in tables {
+    if not catalog.tables.add(table.name) { fail :duplicate_table(table.name) }
+  }
+
+  for table in tables {
+    for field in table.fields {
+      name = FieldName { table: table.name, field: field.name }
+      if catalog.fields.has(name) { fail :duplicate_field(name) }
+      if field.parent_table is some(parent) { catalog.check_table(parent) }
+      catalog.fields[name] = field
+    }
+  }
+
+  catalog
+}
+
+fn Catalog.check_table(self, table: Str) fails SchemaError {
+  if not @tables.has(table) { fail :unknown_table(table) }
+}
+
+fn Catalog.parent_table(self, link: FieldName) -> Text fails SchemaError {
+  @fields.value_at(@position(link)).parent_table else fail :not_a_link(link)
+}
+
+// Finds the link by which records of `children` belong to records of `parents`.
+fn Catalog.child_link(self, parents: Str, children: Str, link: Str) -> Position fails SchemaError {
+  name = FieldName { table: children, field: link }
+  if @parent_table(name) != parents { fail :links_elsewhere(name, parents) }
+  @position(name)
+}
+
+fn Catalog.position(self, name: FieldName) -> Position fails SchemaError {
+  @check_table(name.table)
+  @fields.position(name) else fail :unknown_field(name)
+}
+
+// Returns a field's rule, if it's derived, in terms of positions in this catalog.
+fn Catalog.rule(self, table: Str, field: Field) -> Rule? fails SchemaError {
+  formula: Formula = match try field.formula {
+    :copied(link, source) => {
+      own_link = FieldName { table, field: link }
+      parents = @parent_table(own_link)
+      :copied(@position(own_link), @position(FieldName { table: parents, field: source }))
+    }
+    :count(children, link) => :count(@child_link(table, children, link))
+    :sum(children, link, source) => :sum(
+      @child_link(table, children, link),
+      @position(FieldName { table: children, field: source }),
+    )
+  }
+
+  Rule { formula }
+}
+
+// Puts each field after those that its rule reads.
+fn Catalog.sorted(self) -> Catalog fails SchemaError {
+  names = @fields.keys()
+  var needs = List<(FieldName, FieldName)>()
+  for name, field in @fields {
+    rule = @rule(name.table, field) else continue
+    for input in rule.inputs() { needs.push((name, names[input])) }
+  }
+
+  match graph.dependency_order(names, needs) {
+    :sorted(order) => Catalog { ..self, fields: Map.of(order, name => (name, @fields[name])) }
+    :cycle(circle) => fail :circular(circle)
+  }
+}
