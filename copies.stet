@@ -2,11 +2,18 @@
 
 pub module
 
+import ./src/dataset
 import ./src/declarations
 import ./src/schema
+import ./src/values
 
 pub type Table = declarations.Table
 pub type Field = declarations.Field
 pub type FieldName = schema.FieldName
 pub type Schema = schema.Schema
 pub type SchemaError = schema.SchemaError
+
+pub type Value = values.Value
+pub type Cell = values.Cell
+pub type Dataset = dataset.Dataset
+pub type DataError = values.DataError

@@ -1,0 +1,47 @@
+// One field's values in all of a table's records.
+
+import ./values { Value }
+
+// The id that a link's value names. Both :int(7) and :text("7") name the record "7".
+internal fn named_id(link: Value) -> Text? {
+  match link {
+    :text(id) => id
+    :int(number) => "{number}"
+    :null | :bool(_) => none
+  }
+}
+
+internal type Column {
+  internal readonly is_link: Bool,
+  internal readonly values: Map<Text, Value>,
+  by_parent: Map<Text, Set<Text>>,  // For a link, the records that name each id.
+}
+
+internal fn Column.new(is_link: Bool) -> Column {
+  Column { is_link, values: Map(), by_parent: Map() }
+}
+
+internal fn Column.get(self, id: Str) -> Value { @values.get(id) else :null }
+
+// The records whose link names this parent, whether or not it exists.
+internal fn Column.children(self, parent: Str) -> List<Text> {
+  ids = @by_parent.get(parent) else return []
+  ids.keys()
+}
+
+internal fn Column.put(edit self, id: Str, take value: Value) {
+  if @is_link {
+    @remove(id)
+    if named_id(value) is some(parent) { @by_parent.get_or_insert(parent, Set()).add(id) }
+  }
+
+  @values[id] = value
+}
+
+internal fn Column.remove(edit self, id: Str) {
+  removed = @values.swap_remove(id) else return
+  if @is_link and named_id(removed) is some(parent) {
+    @by_parent[parent].swap_remove(id)
+    if @by_parent[parent].is_empty() { @by_parent.swap_remove(parent) }
+  }
+}

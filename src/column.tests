@@ -1,0 +1,13 @@
+test "a link's children follow it as it's set, moved and removed" {
+  var column = Column(is_link: true)
+  column.put("a", :text("7"))
+  column.put("b", :int(7))
+  expect column.children("7") == ["a", "b"]
+
+  column.put("a", :text("8"))
+  expect column.children("7") == ["b"] and column.children("8") == ["a"]
+
+  column.put("a", :null)
+  column.remove("b")
+  expect column.by_parent.is_empty()
+}

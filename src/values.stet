@@ -1,0 +1,41 @@
+// What records hold, how a value's place is named, and what can be wrong with either.
+
+import ./schema { FieldName }
+
+// A field that was never set is null. Keep money in its smallest unit, so that sums are exact.
+pub type Value = null | bool(Bool) | int(Int) | text(Text)
+
+pub Value is Shown {
+  fn text(self) -> Text {
+    match self {
+      :null => "null"
+      :bool(flag) => "{flag}"
+      :int(number) => "{number}"
+      :text(text) => "\"{text}\""
+    }
+  }
+}
+
+// One field of one record.
+pub data Cell { table: Text, id: Text, field: Text }
+
+pub fn Cell.new(table: Str, id: Str, field: Str) -> Cell { Cell { table, id, field } }
+
+pub Cell is Shown {
+  fn text(self) -> Text { "{@table}[{@id}].{@field}" }
+}
+
+pub type DataError =
+  | unknown_table(Text)
+  | unknown_field(FieldName)
+  | missing_record(table: Text, id: Text)
+
+pub DataError is Shown {
+  fn text(self) -> Text {
+    match self {
+      :unknown_table(name) => "the table {name} isn't declared"
+      :unknown_field(name) => "the field {name} isn't declared"
+      :missing_record(table, id) => "{table}[{id}] doesn't exist"
+    }
+  }
+}
