@@ -15,5 +15,6 @@ pub type SchemaError = schema.SchemaError
 
 pub type Value = values.Value
 pub type Cell = values.Cell
+pub type Write = values.Write
 pub type Dataset = dataset.Dataset
 pub type DataError = values.DataError

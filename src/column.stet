@@ -45,3 +45,22 @@ internal fn Column.remove(edit self, id: Str) {
     if @by_parent[parent].is_empty() { @by_parent.swap_remove(parent) }
   }
 }
+
+// A stored column as it would be after some edits, which are kept to one side.
+internal type Overlay { internal readonly stored: read Column, internal readonly edits: Column }
+
+internal fn Overlay.new(stored: Column) -> Overlay {
+  Overlay { stored, edits: Column(stored.is_link) }
+}
+
+internal fn Overlay.get(self, id: Str) -> Value { @edits.values.get(id) else @stored.get(id) }
+
+internal fn Overlay.is_edited(self, id: Str) -> Bool { @edits.values.has(id) }
+
+internal fn Overlay.children(self, parent: Str) -> List<Text> {
+  var stayed = @stored.children(parent)
+  stayed.retain(id => not @is_edited(id))
+  stayed + @edits.children(parent)
+}
+
+internal fn Overlay.put(edit self, id: Str, take value: Value) { @edits.put(id, value) }

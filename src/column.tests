@@ -11,3 +11,13 @@ test "a link's children follow it as it's set, moved and removed" {
   column.remove("b")
   expect column.by_parent.is_empty()
 }
+
+test "an overlay shows each child once, under its newest parent" {
+  var column = Column(is_link: true)
+  for id in ["stays", "moves", "set again"] { column.put(id, :text("old")) }
+
+  var overlay = Overlay(column)
+  overlay.put("moves", :text("new"))
+  overlay.put("set again", :text("old"))
+  expect overlay.children("old") == ["stays", "set again"] and overlay.children("new") == ["moves"]
+}

@@ -1,8 +1,9 @@
 // The records that the package is asked about, and the calls that users make on them.
 
 import ./column { Column }
+import ./draft { Draft }
 import ./schema { FieldName, Position, Schema }
-import ./values { DataError, Value }
+import ./values { DataError, Value, Write }
 
 pub type Dataset {
   schema: Schema,
@@ -40,6 +41,23 @@ pub fn Dataset.has(self, table: Str, id: Str) -> Bool fails DataError {
 pub fn Dataset.ids(self, table: Str) -> List<Text> fails DataError {
   @check_table(table)
   @records[table].keys()
+}
+
+// Corrects every stale value, and returns the writes that it made, in dependency order.
+pub fn Dataset.repair(edit self) -> List<Write> fails DataError {
+  var draft = @draft()
+  writes = draft.settle()
+  @store_writes(writes)
+  writes
+}
+
+fn Dataset.draft(self) -> Draft { Draft(@schema, @records, @columns) }
+
+fn Dataset.store_writes(edit self, writes: [Write]) {
+  for write in writes {
+    at = @schema.tables[write.cell.table][write.cell.field]
+    @columns[at].put(write.cell.id, write.after)
+  }
 }
 
 fn Dataset.check_table(self, table: Str) fails DataError {

@@ -25,10 +25,20 @@ pub Cell is Shown {
   fn text(self) -> Text { "{@table}[{@id}].{@field}" }
 }
 
+// A value that should be replaced. A database can be asked to write `after` only if it still holds
+// `before`.
+pub data Write { cell: Cell, before: Value, after: Value }
+
+pub Write is Shown {
+  fn text(self) -> Text { "{@cell}: {@before} -> {@after}" }
+}
+
 pub type DataError =
   | unknown_table(Text)
   | unknown_field(FieldName)
   | missing_record(table: Text, id: Text)
+  | not_a_number(Cell)  // A sum would have to add this cell, which holds a text or a Bool.
+  | sum_too_large(Cell)
 
 pub DataError is Shown {
   fn text(self) -> Text {
@@ -36,6 +46,8 @@ pub DataError is Shown {
       :unknown_table(name) => "the table {name} isn't declared"
       :unknown_field(name) => "the field {name} isn't declared"
       :missing_record(table, id) => "{table}[{id}] doesn't exist"
+      :not_a_number(cell) => "{cell} is part of a sum, but isn't a number"
+      :sum_too_large(cell) => "the sum for {cell} doesn't fit in 64 bits"
     }
   }
 }

@@ -50,3 +50,5 @@ pub fn open_shop() -> Dataset {
 
   shop
 }
+
+pub fn shown<T: Shown>(items: [T]) -> List<Text> { items.map(item => "{item}") }

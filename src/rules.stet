@@ -1,0 +1,36 @@
+// What a rule says about one record.
+
+import ./column { Overlay, named_id }
+import ./schema { Formula, Position }
+import ./values { Value }
+
+internal type Derived = value(Value) | not_a_number(source: Position, child: Text) | too_large
+
+// Works out a field of the record `id` from the columns that its formula reads.
+internal fn derive(formula: Formula, columns: [Overlay], id: Str) -> Derived {
+  match formula {
+    :copied(link, source) => {
+      parent = named_id(columns[link].get(id)) else return :value(:null)
+      :value(columns[source].get(parent))
+    }
+    :count(link) => :value(:int(columns[link].children(id).size))
+    :sum(link, source) => {
+      // The running total is wider than an Int, so that the children's order can't matter.
+      var total: i128 = 0
+      for child in columns[link].children(id) {
+        total += amount(columns[source].get(child)) else return :not_a_number(source, child)
+      }
+
+      if Int.of(total) is some(sum) { :value(:int(sum)) } else { :too_large }
+    }
+  }
+}
+
+// What a value adds to a sum. Skipping a text such as "12" would hide a wrong total.
+fn amount(value: Value) -> Int? {
+  match value {
+    :int(number) => number
+    :null => 0
+    :bool(_) | :text(_) => none
+  }
+}

@@ -1,0 +1,68 @@
+import copies { Cell, Dataset, Value }
+import ./shop { open_shop, shop_schema, shown }
+
+test "sound data needs no writes" {
+  var shop = open_shop()
+  expect shop.repair().is_empty()
+}
+
+test "a copy of a copy, and a sum of sums, are written after their sources" {
+  var shop = open_shop()
+  shop.load("customers", "bo", [("name", :text("Bob")), ("spent", :int(5))])
+  shop.load("lines", "d", [("order", :text("2")), ("amount", :int(-7))])
+  expect shown(shop.repair()) == [
+    "orders[2].total: 5 -> -2",
+    "customers[bo].spent: 5 -> -2",
+    `orders[2].customer_name: "Bo" -> "Bob"`,
+    "orders[2].line_count: 1 -> 2",
+    `lines[c].label: "Bo" -> "Bob"`,
+    `lines[d].label: null -> "Bob"`,
+  ]
+
+  expect shop.get("lines", "d", "label") == :text("Bob")
+  expect shop.repair().is_empty()
+}
+
+test "a copy with no source is null, and a parent with no children has zeros" {
+  var shop = Dataset(shop_schema())
+  link: Value = each(:null, :text("gone"), :text("01"), :bool(true))
+  shop.load("orders", "1", [])
+  shop.load("lines", "a", [("order", link), ("label", :text("Ann"))])
+  expect shown(shop.repair()) == [
+    "orders[1].total: null -> 0",
+    "orders[1].line_count: null -> 0",
+    `lines[a].label: "Ann" -> null`,
+  ]
+}
+
+fn total_of(amounts: [Value]) -> Value {
+  var shop = Dataset(shop_schema())
+  shop.load("orders", "1", [])
+  for id, amount in amounts {
+    shop.load("lines", "{id}", [("order", :int(1)), ("amount", amount)])
+  }
+
+  _ = shop.repair()
+  shop.get("orders", "1", "total")
+}
+
+test "a sum skips nulls, and refuses anything else that isn't a number" {
+  expect total_of([:int(2), :null, :int(3)]) == :int(5)
+  expect total_of([:int(2), each(Value.text("3"), Value.bool(true))]) fails :not_a_number(Cell {
+    table: "lines",
+    id: "1",
+    field: "amount",
+  })
+}
+
+test "a sum fails only if its final total doesn't fit" {
+  most = Int.max_value()
+  expect total_of([:int(most), :int(most), :int(-most)]) == :int(most)
+  expect total_of([:int(most), :int(1)]) fails :sum_too_large(Cell {
+    table: "orders",
+    id: "1",
+    field: "total",
+  })
+
+  expect total_of([:int(Int.min_value()), :int(-1)]) fails :sum_too_large(_)
+}
