@@ -1,5 +1,7 @@
 // What a user says about their tables, by name. Nothing here is checked until it's made a Schema.
 
+import ./values { Value }
+
 pub data Table { name: Text, fields: List<Field> }
 
 pub fn Table.new(name: Str, take fields: List<Field>) -> Table { Table { name, fields } }
@@ -8,12 +10,16 @@ pub type Field {
   internal name: Text,
   internal parent_table: Text? = none,  // Only a link has one.
   internal formula: Formula? = none,    // Only a derived field has one.
+  internal freezes: List<Freeze> = [],
 }
 
 internal type Formula =
   | copied(link: Text, source: Text)
   | count(children: Text, link: Text)
   | sum(children: Text, link: Text, source: Text)
+
+internal type Stages = one_of(List<Value>) | not_null
+internal data Freeze { field: Text, stages: Stages }
 
 // A field that only the user sets.
 pub fn Field.plain(name: Str) -> Field { Field { name } }
@@ -38,3 +44,14 @@ pub fn Field.sum(name: Str, children: Str, link: Str, source: Str) -> Field {
 
 // Makes a derived field a link too, as when a line copies the id of its order's customer.
 pub fn Field.linking_to(take self, parent_table: Str) -> Field { Field { ..self, parent_table } }
+
+// Freezes a derived field while its own record's `field` holds one of these stages. List the later
+// stages too, as in shipped and delivered. A field with several freezes is frozen by any of them.
+pub fn Field.frozen_at(take self, field: Str, stages: [Value]) -> Field {
+  Field { ..self, freezes: @freezes + [Freeze { field, stages: :one_of(stages) }] }
+}
+
+// Freezes a derived field while its own record's `field`, such as a date of shipping, isn't null.
+pub fn Field.frozen_once_set(take self, field: Str) -> Field {
+  Field { ..self, freezes: @freezes + [Freeze { field, stages: :not_null }] }
+}

@@ -1,7 +1,7 @@
 // Works out writes on top of a dataset, without changing it.
 
 import ./column { Column, Overlay }
-import ./rules { derive }
+import ./rules { derive, is_frozen }
 import ./schema { Position, Rule, Schema }
 import ./values { Cell, DataError, Write }
 
@@ -17,7 +17,7 @@ internal fn Draft.new(schema: Schema, records: Map<Text, Set<Text>>, stored: [Co
   Draft { schema, records, columns }
 }
 
-// Brings derived values into agreement with their sources, and returns the writes that it took. One
+// Brings live values into agreement with their sources, and returns the writes that it took. One
 // pass is enough, because a field only reads those before it.
 internal fn Draft.settle(edit self) -> List<Write> fails DataError {
   var writes = List<Write>()
@@ -30,7 +30,7 @@ internal fn Draft.settle(edit self) -> List<Write> fails DataError {
   writes
 }
 
-// Corrects these records' values in `column`, which comes just after the `earlier` ones.
+// Corrects these records' live values in `column`, which comes just after the `earlier` ones.
 fn settle_field(
   schema: Schema,
   rule: Rule,
@@ -40,6 +40,7 @@ fn settle_field(
 ) -> List<Write> fails DataError {
   var writes = List<Write>()
   for id in ids {
+    if is_frozen(rule, earlier, id) { continue }
     after = match derive(rule.formula, earlier, id) {
       :value(value) => value
       :not_a_number(source, child) => fail :not_a_number(cell_at(schema, source, child))

@@ -1,8 +1,19 @@
 // What a rule says about one record.
 
 import ./column { Overlay, named_id }
-import ./schema { Formula, Position }
+import ./schema { Formula, Freeze, Position, Rule }
 import ./values { Value }
+
+internal fn is_frozen(rule: Rule, columns: [Overlay], id: Str) -> Bool {
+  rule.freezes.any(freeze => is_in_force(freeze, columns[freeze.field].get(id)))
+}
+
+internal fn is_in_force(freeze: Freeze, stage: Value) -> Bool {
+  match freeze.stages {
+    :one_of(stages) => stages.has(stage)
+    :not_null => stage is not :null
+  }
+}
 
 internal type Derived = value(Value) | not_a_number(source: Position, child: Text) | too_large
 

@@ -1,7 +1,7 @@
 // Checks a user's declarations, and numbers their fields in dependency order.
 
 import graph
-import ./declarations { Field, Table }
+import ./declarations { Field, Stages, Table }
 
 pub data FieldName { table: Text, field: Text }
 
@@ -16,6 +16,7 @@ pub type SchemaError =
   | unknown_field(FieldName)
   | not_a_link(FieldName)
   | links_elsewhere(link: FieldName, wanted_table: Text)
+  | not_derived(FieldName)     // It has a freeze, but nothing to stop following.
   | circular(List<FieldName>)  // Each field depends on the next, and the last on the first.
 
 pub SchemaError is Shown {
@@ -27,6 +28,7 @@ pub SchemaError is Shown {
       :unknown_field(name) => "the field {name} isn't declared"
       :not_a_link(name) => "{name} isn't a link"
       :links_elsewhere(link, wanted_table) => "{link} isn't a link to {wanted_table}"
+      :not_derived(name) => "{name} can't freeze, since it isn't a copy, a count or a sum"
       :circular(names) => {
         circle = names + names.first_items(1)
         "circular declarations: {circle.map(name => "{name}").join(" needs ")}"
@@ -45,14 +47,17 @@ internal type Formula =
   | count(link: Position)
   | sum(link: Position, source: Position)
 
-internal data Rule { formula: Formula }
+internal data Freeze { field: Position, stages: Stages }
+internal data Rule { formula: Formula, freezes: List<Freeze> }
 
 // The fields that a rule reads.
 fn Rule.inputs(self) -> List<Position> {
-  match @formula {
+  operands: List<Position> = match @formula {
     :copied(link, source) | :sum(link, source) => [link, source]
     :count(link) => [link]
   }
+
+  operands + @freezes.map(freeze => freeze.field)
 }
 
 internal data CheckedField { name: FieldName, is_link: Bool, rule: Rule? }
@@ -91,6 +96,7 @@ fn Catalog.new(tables: [Table]) -> Catalog fails SchemaError {
       name = FieldName { table: table.name, field: field.name }
       if catalog.fields.has(name) { fail :duplicate_field(name) }
       if field.parent_table is some(parent) { catalog.check_table(parent) }
+      if field.formula is none and not field.freezes.is_empty() { fail :not_derived(name) }
       catalog.fields[name] = field
     }
   }
@@ -133,7 +139,12 @@ fn Catalog.rule(self, table: Str, field: Field) -> Rule? fails SchemaError {
     )
   }
 
-  Rule { formula }
+  freezes = field.freezes.map(freeze => Freeze {
+    field: @position(FieldName { table, field: freeze.field }),
+    stages: freeze.stages,
+  })
+
+  Rule { formula, freezes }
 }
 
 // Puts each field after those that its rule reads.

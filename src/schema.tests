@@ -85,3 +85,15 @@ test "a table may link to itself, so long as no field depends on itself" {
 }
 
 expect refusal([]) == "accepted"
+
+test "a freeze has to be on a derived field, and to name a declared one" {
+  expect refusal_of_orders([Field.plain("note").frozen_once_set("customer")])
+    == "orders.note can't freeze, since it isn't a copy, a count or a sum"
+  expect refusal_of_orders([Field.count("n", "lines", "order").frozen_once_set("sent")])
+    == "the field orders.sent isn't declared"
+}
+
+test "a field can't decide its own freezing" {
+  expect refusal_of_orders([Field.count("n", "lines", "order").frozen_at("n", [:int(3)])])
+    == "circular declarations: orders.n needs orders.n"
+}

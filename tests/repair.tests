@@ -1,5 +1,5 @@
 import copies { Cell, Dataset, Value }
-import ./shop { open_shop, shop_schema, shown }
+import ./shop { open_shop, priced_line, shop_schema, shown }
 
 test "sound data needs no writes" {
   var shop = open_shop()
@@ -65,4 +65,30 @@ test "a sum fails only if its final total doesn't fit" {
   })
 
   expect total_of([:int(Int.min_value()), :int(-1)]) fails :sum_too_large(_)
+}
+
+test "frozen values are kept, and what depends on them follows the kept value" {
+  var shop = open_shop()
+  shop.load("orders", "2", [
+    ("status", :text(each("shipped", "delivered"))),
+    ("customer", :text("bo")),
+    ("customer_name", :text("Bo Old")),
+    ("total", :int(99)),
+  ])
+
+  expect shown(shop.repair()) == [
+    "customers[bo].spent: 5 -> 99",
+    "orders[2].line_count: null -> 1",
+    `lines[c].label: "Bo" -> "Bo Old"`,
+  ]
+}
+
+test "a stale copy of a stage doesn't expose a frozen value" {
+  var shop = priced_line(order_status: "shipped", status_on_line: "open")
+  expect shown(shop.repair()) == [`lines[a].status: "open" -> "shipped"`]
+}
+
+test "a stale copy of a stage doesn't shelter a live value" {
+  var shop = priced_line(order_status: "open", status_on_line: "shipped")
+  expect shown(shop.repair()) == [`lines[a].status: "shipped" -> "open"`, "lines[a].price: 3 -> 4"]
 }

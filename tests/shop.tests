@@ -1,6 +1,8 @@
 // The small shop that the example tests share.
 
-import copies { Dataset, Field, Schema, Table }
+import copies { Dataset, Field, Schema, Table, Value }
+
+const sent: List<Value> = [:text("shipped"), :text("delivered")]
 
 pub fn shop_schema() -> Schema {
   Schema([
@@ -11,9 +13,10 @@ pub fn shop_schema() -> Schema {
     Table("orders", [
       Field.plain("status"),
       Field.link("customer", to: "customers"),
-      Field.copied("customer_name", link: "customer", source: "name"),
+      Field.copied("customer_name", link: "customer", source: "name").frozen_at("status", sent),
       Field.count("line_count", children: "lines", link: "order"),
-      Field.sum("total", children: "lines", link: "order", source: "amount"),
+      Field.sum("total", children: "lines", link: "order", source: "amount")
+        .frozen_at("status", sent),
     ]),
     Table("lines", [
       Field.link("order", to: "orders"),
@@ -52,3 +55,32 @@ pub fn open_shop() -> Dataset {
 }
 
 pub fn shown<T: Shown>(items: [T]) -> List<Text> { items.map(item => "{item}") }
+
+// A line's price follows its product's until its order ships, or the line is invoiced. The one line
+// has the price 3, and its product now costs 4.
+pub fn priced_line(order_status: Str, status_on_line: Str) -> Dataset {
+  var shop = Dataset(Schema([
+    Table("products", [Field.plain("price")]),
+    Table("orders", [Field.plain("status")]),
+    Table("lines", [
+      Field.link("order", to: "orders"),
+      Field.link("product", to: "products"),
+      Field.plain("invoice"),
+      Field.copied("price", link: "product", source: "price")
+        .frozen_at("status", sent)
+        .frozen_once_set("invoice"),
+      Field.copied("status", link: "order", source: "status"),
+    ]),
+  ]))
+
+  shop.load("products", "tea", [("price", :int(4))])
+  shop.load("orders", "1", [("status", :text(order_status))])
+  shop.load("lines", "a", [
+    ("order", :int(1)),
+    ("product", :text("tea")),
+    ("price", :int(3)),
+    ("status", :text(status_on_line)),
+  ])
+
+  shop
+}
