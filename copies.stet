@@ -15,6 +15,7 @@ pub type SchemaError = schema.SchemaError
 
 pub type Value = values.Value
 pub type Cell = values.Cell
+pub type Change = values.Change
 pub type Write = values.Write
 pub type Dataset = dataset.Dataset
 pub type DataError = values.DataError

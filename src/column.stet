@@ -57,6 +57,8 @@ internal fn Overlay.get(self, id: Str) -> Value { @edits.values.get(id) else @st
 
 internal fn Overlay.is_edited(self, id: Str) -> Bool { @edits.values.has(id) }
 
+internal fn Overlay.edited_ids(self) -> List<Text> { @edits.values.keys() }
+
 internal fn Overlay.children(self, parent: Str) -> List<Text> {
   var stayed = @stored.children(parent)
   stayed.retain(id => not @is_edited(id))

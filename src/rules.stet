@@ -45,3 +45,31 @@ fn amount(value: Value) -> Int? {
     :bool(_) | :text(_) => none
   }
 }
+
+// The records whose value in `column` has to be worked out again, given the edits to it and to the
+// columns that its rule reads. Some of them may not exist.
+internal fn affected(rule: Rule, columns: [Overlay], column: Overlay) -> Set<Text> {
+  var ids = Set.of(column.edited_ids())
+  for freeze in rule.freezes { ids.extend(columns[freeze.field].edited_ids()) }
+  match rule.formula {
+    :copied(link, source) => {
+      ids.extend(columns[link].edited_ids())
+      for parent in columns[source].edited_ids() { ids.extend(columns[link].children(parent)) }
+    }
+    :count(link) => add_parents(edit ids, columns[link], columns[link].edited_ids())
+    :sum(link, source) => {
+      add_parents(edit ids, columns[link], columns[link].edited_ids())
+      add_parents(edit ids, columns[link], columns[source].edited_ids())
+    }
+  }
+
+  ids
+}
+
+// Adds both the old and the new parent of each child.
+fn add_parents(edit ids: Set<Text>, link: Overlay, children: [Text]) {
+  for child in children {
+    if named_id(link.stored.get(child)) is some(old_parent) { ids.add(old_parent) }
+    if named_id(link.get(child)) is some(new_parent) { ids.add(new_parent) }
+  }
+}

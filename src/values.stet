@@ -25,6 +25,13 @@ pub Cell is Shown {
   fn text(self) -> Text { "{@table}[{@id}].{@field}" }
 }
 
+// A change to one record. An insert leaves the fields that it doesn't name null, and an update
+// leaves them as they are.
+pub type Change =
+  | insert(table: Text, id: Text, fields: List<(Text, Value)>)
+  | update(table: Text, id: Text, fields: List<(Text, Value)>)
+  | delete(table: Text, id: Text)
+
 // A value that should be replaced. A database can be asked to write `after` only if it still holds
 // `before`.
 pub data Write { cell: Cell, before: Value, after: Value }
@@ -37,6 +44,7 @@ pub type DataError =
   | unknown_table(Text)
   | unknown_field(FieldName)
   | missing_record(table: Text, id: Text)
+  | duplicate_record(table: Text, id: Text)
   | not_a_number(Cell)  // A sum would have to add this cell, which holds a text or a Bool.
   | sum_too_large(Cell)
 
@@ -46,6 +54,7 @@ pub DataError is Shown {
       :unknown_table(name) => "the table {name} isn't declared"
       :unknown_field(name) => "the field {name} isn't declared"
       :missing_record(table, id) => "{table}[{id}] doesn't exist"
+      :duplicate_record(table, id) => "{table}[{id}] already exists"
       :not_a_number(cell) => "{cell} is part of a sum, but isn't a number"
       :sum_too_large(cell) => "the sum for {cell} doesn't fit in 64 bits"
     }

@@ -1,0 +1,147 @@
+import copies { Change, Dataset, Field, Schema, Table, Value }
+import ./shop { open_shop, priced_line, shown }
+
+fn set(table: Str, id: Str, field: Str, value: Value) -> Change {
+  :update(table, id, [(field, value)])
+}
+
+test "a new name reaches its copy, and then the copies of that" {
+  var shop = open_shop()
+  rename = set("customers", "ann", "name", :text("Anna"))
+  planned = shop.plan(rename)
+  expect shown(planned) == [
+    `orders[1].customer_name: "Ann" -> "Anna"`,
+    `lines[a].label: "Ann" -> "Anna"`,
+    `lines[b].label: "Ann" -> "Anna"`,
+  ]
+
+  expect shop.apply(rename) == planned
+  expect shop.get("customers", "ann", "name") == :text("Anna")
+  expect shop.repair().is_empty()
+}
+
+// A shop whose next change is traced from what it edits, and not by checking every record.
+fn checked_shop() -> Dataset {
+  var shop = open_shop()
+  _ = shop.repair()
+  shop
+}
+
+test "moving a line updates both orders and both customers" {
+  shop = if each(true, false) { open_shop() } else { checked_shop() }
+  expect shown(shop.plan(set("lines", "b", "order", :int(2)))) == [
+    "orders[1].total: 30 -> 10",
+    "orders[2].total: 5 -> 25",
+    "customers[ann].spent: 30 -> 10",
+    "customers[bo].spent: 5 -> 25",
+    "orders[1].line_count: 2 -> 1",
+    "orders[2].line_count: 1 -> 2",
+    `lines[b].label: "Ann" -> "Bo"`,
+  ]
+}
+
+test "a deleted order leaves its customer and its lines, and finds them again if it's put back" {
+  var shop = checked_shop()
+  expect shown(shop.apply(:delete("orders", "2")))
+    == ["customers[bo].spent: 5 -> 0", `lines[c].label: "Bo" -> null`]
+  expect not shop.has("orders", "2")
+  expect shown(shop.apply(:insert("orders", "2", [("customer", :text("bo"))]))) == [
+    "orders[2].total: null -> 5",
+    "customers[bo].spent: 0 -> 5",
+    `orders[2].customer_name: null -> "Bo"`,
+    "orders[2].line_count: null -> 1",
+    `lines[c].label: null -> "Bo"`,
+  ]
+}
+
+test "a shipped order keeps its name, and catches up if it's reopened" {
+  var shop = checked_shop()
+  expect shop.apply(set("orders", "2", "status", :text("shipped"))).is_empty()
+  expect shop.apply(set("customers", "bo", "name", :text("Bob"))).is_empty()
+  expect shop.plan(:delete("customers", "bo")).is_empty()
+  expect shown(shop.apply(set("orders", "2", "status", :text("open"))))
+    == [`orders[2].customer_name: "Bo" -> "Bob"`, `lines[c].label: "Bo" -> "Bob"`]
+}
+
+test "the change that freezes a field doesn't write to it" {
+  shop = checked_shop()
+  fields: List<(Text, Value)> = [("status", :text("shipped")), ("customer", :text("ann"))]
+  expect shown(shop.plan(:insert("orders", "3", fields))) == ["orders[3].line_count: null -> 0"]
+  expect shown(shop.plan(:update("orders", "2", fields)))
+    == ["customers[bo].spent: 5 -> 0", "customers[ann].spent: 30 -> 35"]
+}
+
+test "either of a field's freezes is enough" {
+  var shop = priced_line("open", "open")
+  _ = shop.repair()
+  raise = set("products", "tea", "price", :int(5))
+  expect shown(shop.plan(raise)) == ["lines[a].price: 4 -> 5"]
+
+  _ = shop.apply(
+    each(set("orders", "1", "status", :text("shipped")), set("lines", "a", "invoice", :int(0)))
+  )
+  expect shop.plan(raise).is_empty()
+}
+
+test "a change doesn't trust a stage that was loaded stale" {
+  shop = priced_line(order_status: "shipped", status_on_line: "open")
+  expect shown(shop.plan(set("products", "tea", "price", :int(5))))
+    == [`lines[a].status: "open" -> "shipped"`]
+}
+
+test "a caller's own edit is undone in a live field, and stands in a frozen one" {
+  var shop = checked_shop()
+  correction = set("orders", "2", "total", :int(4))
+  expect shown(shop.apply(correction)) == ["orders[2].total: 4 -> 5"]
+
+  _ = shop.apply(set("orders", "2", "status", :text("shipped")))
+  expect shown(shop.apply(correction)) == ["customers[bo].spent: 5 -> 4"]
+}
+
+test "a child moves when its link is a copy that changes" {
+  var shop = Dataset(Schema([
+    Table("customers", [Field.count("lines", children: "lines", link: "customer")]),
+    Table("orders", [Field.link("customer", to: "customers")]),
+    Table("lines", [
+      Field.link("order", to: "orders"),
+      Field.copied("customer", link: "order", source: "customer").linking_to("customers"),
+    ]),
+  ]))
+
+  for id in ["ann", "bo"] { _ = shop.apply(:insert("customers", id, [])) }
+  _ = shop.apply(:insert("orders", "1", [("customer", :text("ann"))]))
+  _ = shop.apply(:insert("lines", "a", [("order", :int(1))]))
+  expect shown(shop.apply(set("orders", "1", "customer", :text("bo")))) == [
+    `lines[a].customer: "ann" -> "bo"`,
+    "customers[ann].lines: 1 -> 0",
+    "customers[bo].lines: 0 -> 1",
+  ]
+}
+
+fn refusal(edit shop: Dataset, change: Change) -> Text {
+  _ = shop.apply(change) catch error { return "{error}" }
+  "accepted"
+}
+
+test "a refused change says why, and changes nothing" {
+  var shop = checked_shop()
+  for (change, reason) in [
+    (Change.insert("lines", "a", []), "lines[a] already exists"),
+    (Change.delete("lines", "z"), "lines[z] doesn't exist"),
+    (Change.delete("line", "a"), "the table line isn't declared"),
+    (set("lines", "z", "amount", :int(1)), "lines[z] doesn't exist"),
+    (set("lines", "a", "cost", :int(1)), "the field lines.cost isn't declared"),
+    (
+      set("lines", "a", "amount", :text("1")),
+      "lines[a].amount is part of a sum, but isn't a number",
+    ),
+    (
+      set("lines", "a", "amount", :int(Int.max_value())),
+      "the sum for orders[1].total doesn't fit in 64 bits",
+    ),
+  ] {
+    expect refusal(edit shop, change) == reason
+  }
+
+  expect shop.get("lines", "a", "amount") == :int(10) and shop.repair().is_empty()
+}
