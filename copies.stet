@@ -2,6 +2,7 @@
 
 pub module
 
+import ./src/audit
 import ./src/dataset
 import ./src/declarations
 import ./src/schema
@@ -19,3 +20,7 @@ pub type Change = values.Change
 pub type Write = values.Write
 pub type Dataset = dataset.Dataset
 pub type DataError = values.DataError
+
+pub type Audit = audit.Audit
+pub type Finding = audit.Finding
+pub type Fault = audit.Fault

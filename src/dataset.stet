@@ -1,5 +1,6 @@
 // The records that the package is asked about, and the calls that users make on them.
 
+import ./audit { Audit }
 import ./column { Column }
 import ./draft { Draft }
 import ./schema { FieldName, Position, Schema }
@@ -83,6 +84,9 @@ pub fn Dataset.apply(edit self, change: Change) -> List<Write> fails DataError {
   @store_writes(writes)
   writes
 }
+
+// Finds every live value that's stale, and changes nothing.
+pub fn Dataset.audit(self) -> Audit fails DataError { Audit.of(@draft()) }
 
 // Corrects every stale value, and returns the writes that it made, in dependency order.
 pub fn Dataset.repair(edit self) -> List<Write> fails DataError {

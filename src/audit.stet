@@ -1,0 +1,111 @@
+// Finds stale values, and says where each one went wrong.
+
+import graph
+import ./column { Overlay, named_id }
+import ./draft { Draft, cell_at }
+import ./rules { amount, derive, is_frozen, is_in_force }
+import ./schema { Formula, Position, Rule, Schema }
+import ./values { Cell, DataError, Write }
+
+pub type Fault =
+  | original  // It disagrees with its sources as they're stored, even if those are stale too.
+  | inherited(List<Cell>)  // It did what its rule says, and these stale cells misled it.
+
+// A stale value, as the write that corrects it.
+pub data Finding { write: Write, fault: Fault }
+
+pub Finding is Shown {
+  fn text(self) -> Text {
+    match @fault {
+      :original => "{@write} (original)"
+      :inherited(causes) => "{@write} (from {causes.map(cause => "{cause}").join(", ")})"
+    }
+  }
+}
+
+pub type Audit {
+  pub readonly findings: List<Finding>,  // In dependency order.
+  cells: Set<Cell>,                      // The findings' cells, in the same order.
+}
+
+// Audits the records under a draft that has no edits.
+internal fn Audit.of(stored: Draft) -> Audit fails DataError {
+  var corrected = copy stored
+  writes = corrected.settle(:everything)
+  cells = Set.of(writes.map(write => write.cell))
+  Audit {
+    findings: writes.map(write => Finding { write, fault: fault(write, stored, corrected) }),
+    cells,
+  }
+}
+
+pub fn Audit.is_clean(self) -> Bool { @findings.is_empty() }
+
+// The writes that correct every finding, in dependency order.
+pub fn Audit.writes(self) -> List<Write> { @findings.map(finding => finding.write) }
+
+// The original faults that a stale cell leads back to, however many copies lie between. An original
+// fault is its own origin, and a cell that isn't stale has none.
+pub fn Audit.origins(self, cell: Cell) -> List<Cell> {
+  upstream = graph.reachable([cell], each => if @fault_at(each) is some(:inherited(causes)) {
+    causes
+  } else {
+    []
+  })
+
+  upstream.keys().filter(each => @fault_at(each) is some(:original))
+}
+
+fn Audit.fault_at(self, cell: Cell) -> read Fault? {
+  from self
+
+  @findings[try @cells.position(cell)].fault
+}
+
+fn fault(write: Write, stored: Draft, corrected: Draft) -> Fault {
+  schema = stored.schema
+  id = write.cell.id
+  rule = schema.fields[schema.tables[write.cell.table][write.cell.field]].rule
+    else panic("only a derived field is written")
+  if is_frozen(rule, stored.columns, id) { return :inherited(freezing_cells(rule, stored, id)) }
+  if derive(rule.formula, stored.columns, id) != :value(write.before) { return :original }
+  :inherited(misleading_cells(schema, rule.formula, corrected.columns, id))
+}
+
+// The stale stages that made a live value look frozen.
+fn freezing_cells(rule: Rule, stored: Draft, id: Str) -> List<Cell> {
+  rule.freezes
+    .filter(freeze => is_in_force(freeze, stored.columns[freeze.field].get(id)))
+    .map(freeze => cell_at(stored.schema, freeze.field, id))
+}
+
+// The cells whose corrections change what a formula gives for the record `id`.
+fn misleading_cells(schema: Schema, formula: Formula, columns: [Overlay], id: Str) -> List<Cell> {
+  match formula {
+    :copied(link, source) => {
+      if has_moved(columns[link], id) { return [cell_at(schema, link, id)] }
+      parent = named_id(columns[link].get(id)) else panic("a copy with no parent inherits nothing")
+      [cell_at(schema, source, parent)]
+    }
+    :count(link) | :sum(link, _) => {
+      var cells = List<Cell>()
+      for child in Set.of(columns[link].stored.children(id) + columns[link].children(id)) {
+        if has_moved(columns[link], child) {
+          cells.push(cell_at(schema, link, child))
+        } else if formula is :sum(_, source) and has_new_amount(columns[source], child) {
+          cells.push(cell_at(schema, source, child))
+        }
+      }
+
+      cells
+    }
+  }
+}
+
+fn has_moved(link: Overlay, id: Str) -> Bool {
+  named_id(link.stored.get(id)) != named_id(link.get(id))
+}
+
+fn has_new_amount(source: Overlay, id: Str) -> Bool {
+  amount(source.stored.get(id)) != amount(source.get(id))
+}
