@@ -24,3 +24,4 @@ pub type DataError = values.DataError
 pub type Audit = audit.Audit
 pub type Finding = audit.Finding
 pub type Fault = audit.Fault
+pub type FrozenDifference = audit.FrozenDifference

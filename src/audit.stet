@@ -5,7 +5,7 @@ import ./column { Overlay, named_id }
 import ./draft { Draft, cell_at }
 import ./rules { amount, derive, is_frozen, is_in_force }
 import ./schema { Formula, Position, Rule, Schema }
-import ./values { Cell, DataError, Write }
+import ./values { Cell, DataError, Value, Write }
 
 pub type Fault =
   | original  // It disagrees with its sources as they're stored, even if those are stale too.
@@ -23,9 +23,21 @@ pub Finding is Shown {
   }
 }
 
+// A frozen value that differs from what its sources give now. That isn't a fault. `current` is none
+// for a sum that can no longer be added up.
+pub data FrozenDifference { cell: Cell, kept: Value, current: Value? }
+
+pub FrozenDifference is Shown {
+  fn text(self) -> Text {
+    current = @current else return "{@cell}: frozen at {@kept}, and its sources can't be added up"
+    "{@cell}: frozen at {@kept}, and would now be {current}"
+  }
+}
+
 pub type Audit {
   pub readonly findings: List<Finding>,  // In dependency order.
-  cells: Set<Cell>,                      // The findings' cells, in the same order.
+  pub readonly frozen: List<FrozenDifference>,
+  cells: Set<Cell>,  // The findings' cells, in the same order.
 }
 
 // Audits the records under a draft that has no edits.
@@ -35,6 +47,7 @@ internal fn Audit.of(stored: Draft) -> Audit fails DataError {
   cells = Set.of(writes.map(write => write.cell))
   Audit {
     findings: writes.map(write => Finding { write, fault: fault(write, stored, corrected) }),
+    frozen: frozen_differences(corrected),
     cells,
   }
 }
@@ -60,6 +73,32 @@ fn Audit.fault_at(self, cell: Cell) -> read Fault? {
   from self
 
   @findings[try @cells.position(cell)].fault
+}
+
+fn frozen_differences(corrected: Draft) -> List<FrozenDifference> {
+  var differences = List<FrozenDifference>()
+  for at, field in corrected.schema.fields {
+    rule = field.rule else continue
+    for id in corrected.records[field.name.table] {
+      if not is_frozen(rule, corrected.columns, id) { continue }
+      kept = corrected.columns[at].get(id)
+      current: Value? = if derive(rule.formula, corrected.columns, id) is :value(value) {
+        value
+      } else {
+        none
+      }
+
+      if current != kept {
+        differences.push(FrozenDifference {
+          cell: cell_at(corrected.schema, at, id),
+          kept,
+          current,
+        })
+      }
+    }
+  }
+
+  differences
 }
 
 fn fault(write: Write, stored: Draft, corrected: Draft) -> Fault {

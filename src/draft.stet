@@ -7,7 +7,7 @@ import ./values { Cell, DataError, Value, Write }
 
 internal type Draft {
   internal readonly schema: read Schema,
-  records: read Map<Text, Set<Text>>,
+  internal readonly records: read Map<Text, Set<Text>>,
   inserted: RecordName? = none,
   deleted: RecordName? = none,
   internal readonly columns: List<Overlay>,

@@ -85,3 +85,17 @@ test "faults are traced back to a stale link, from both parents and through furt
 
   expect audit.origins(Cell("lines", "a", "order")).is_empty()
 }
+
+test "a frozen value that differs from its source is listed, but isn't a fault" {
+  audit = priced_line(order_status: "shipped", status_on_line: "shipped").audit()
+  expect audit.is_clean()
+  expect shown(audit.frozen) == ["lines[a].price: frozen at 3, and would now be 4"]
+}
+
+test "a frozen sum that can't be added up doesn't stop an audit" {
+  var shop = open_shop()
+  _ = shop.apply(:update("orders", "2", [("status", :text("shipped"))]))
+  _ = shop.apply(:update("lines", "c", [("amount", :text("void"))]))
+  expect shown(shop.audit().frozen)
+    == ["orders[2].total: frozen at 5, and its sources can't be added up"]
+}
