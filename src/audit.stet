@@ -113,9 +113,14 @@ fn fault(write: Write, stored: Draft, corrected: Draft) -> Fault {
 
 // The stale stages that made a live value look frozen.
 fn freezing_cells(rule: Rule, stored: Draft, id: Str) -> List<Cell> {
-  rule.freezes
-    .filter(freeze => is_in_force(freeze, stored.columns[freeze.field].get(id)))
-    .map(freeze => cell_at(stored.schema, freeze.field, id))
+  var cells = List<Cell>()
+  for freeze in rule.freezes {
+    if is_in_force(freeze, stored.columns[freeze.field].get(id)) {
+      cells.push_unique(cell_at(stored.schema, freeze.field, id))
+    }
+  }
+
+  cells
 }
 
 // The cells whose corrections change what a formula gives for the record `id`.

@@ -99,3 +99,18 @@ test "a frozen sum that can't be added up doesn't stop an audit" {
   expect shown(shop.audit().frozen)
     == ["orders[2].total: frozen at 5, and its sources can't be added up"]
 }
+
+test "a stage that two freezes read is named as a cause once" {
+  var staff = Dataset(Schema([
+    Table("staff", [
+      Field.link("boss", to: "staff"),
+      Field.count("reports", children: "staff", link: "boss"),
+      Field.copied("top", link: "boss", source: "boss")
+        .frozen_at("reports", [:int(1)])
+        .frozen_at("reports", [:int(1), :int(2)]),
+    ]),
+  ]))
+
+  staff.load("staff", "ann", [("reports", :int(1)), ("top", :text("bo"))])
+  expect staff.audit().findings[1].fault == :inherited([Cell("staff", "ann", "reports")])
+}

@@ -1,0 +1,111 @@
+// Random schemas, records and changes. They share a few names and numbers, so that links often hit,
+// and any field can serve as a link, a stage or a source.
+
+import copies { Change, Field, Schema, Table, Value }
+import random { Rng }
+import ./model { Declared, Freeze, Kind, Model }
+
+pub const tables: List<Text> = ["a", "b"]
+pub const ids: List<Text> = ["0", "1", "2"]
+
+pub fn pick<T: Copy>(edit rng: Rng, items: [T]) -> T {
+  rng.choice(items) else panic("there's a choice")
+}
+
+fn random_value(edit rng: Rng) -> Value {
+  if rng.chance(0.2) { :null } else { :int(pick(edit rng, [-1, 0, 0, 1, 1, 2, 2, 3])) }
+}
+
+// Each derived field reads only fields that were made before it, and then they're all shuffled.
+pub fn random_fields(edit rng: Rng) -> List<Declared> {
+  var fields = List<Declared>()
+  for table in tables {
+    fields.push(Declared { table, name: "plain", parents: none, kind: :plain })
+    for parents in tables {
+      fields.push(Declared { table, name: "to_{parents}", parents, kind: :plain })
+    }
+  }
+
+  for number in 0..=rng.below(8) {
+    table = pick(edit rng, tables)
+    parents: Text? = if rng.chance(0.4) { pick(edit rng, tables) } else { none }
+    kind = random_formula(edit rng, fields, table)
+    freezes = List.filled_by(pick(edit rng, [0, 0, 1, 1, 2]), _ => Freeze {
+      field: random_name(edit rng, fields, table),
+      stages: if rng.chance(0.2) { none } else { [random_value(edit rng), random_value(edit rng)] },
+    })
+
+    fields.push(Declared { table, name: "derived_{number}", parents, kind, freezes })
+  }
+
+  rng.shuffle(edit fields)
+  fields
+}
+
+fn random_name(edit rng: Rng, fields: [Declared], table: Str) -> Text {
+  pick(edit rng, fields.filter(field => field.table == table)).name
+}
+
+fn random_formula(edit rng: Rng, fields: [Declared], table: Str) -> Kind {
+  if rng.chance(0.5) {
+    link =
+      pick(edit rng, fields.filter(field => field.table == table and field.parents is not none))
+    parents = link.parents else panic("it's a link")
+    return :copied(link.name, parents, random_name(edit rng, fields, parents))
+  }
+
+  link = pick(edit rng, fields.filter(field => field.parents == table))
+  if rng.chance(0.4) { return :count(link.table, link.name) }
+  :sum(link.table, link.name, random_name(edit rng, fields, link.table))
+}
+
+pub fn random_values(edit rng: Rng, model: Model, table: Str, share: F64) -> List<(Text, Value)> {
+  var values = List<(Text, Value)>()
+  for field in model.fields {
+    if field.table == table and rng.chance(share) {
+      values.push((field.name, random_value(edit rng)))
+    }
+  }
+
+  values
+}
+
+pub fn random_change(edit rng: Rng, model: Model) -> Change {
+  table = pick(edit rng, tables)
+  id = pick(edit rng, ids)
+  if not model.records.has((table, id)) {
+    return :insert(table, id, random_values(edit rng, model, table, 0.7))
+  }
+
+  if rng.chance(0.15) {
+    :delete(table, id)
+  } else {
+    :update(table, id, random_values(edit rng, model, table, 0.25))
+  }
+}
+
+pub fn schema_of(fields: [Declared]) -> Schema {
+  Schema(
+    tables.map(table => Table(table, fields.filter(field => field.table == table).map(field_of)))
+  )
+}
+
+fn field_of(declared: Declared) -> Field {
+  var field = match declared.kind {
+    :plain => Field.plain(declared.name)
+    :copied(link, _, source) => Field.copied(declared.name, link, source)
+    :count(children, link) => Field.count(declared.name, children, link)
+    :sum(children, link, source) => Field.sum(declared.name, children, link, source)
+  }
+
+  if declared.parents is some(parents) { field = field.linking_to(parents) }
+  for freeze in declared.freezes {
+    field = if freeze.stages is some(stages) {
+      field.frozen_at(freeze.field, stages)
+    } else {
+      field.frozen_once_set(freeze.field)
+    }
+  }
+
+  field
+}
