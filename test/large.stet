@@ -1,0 +1,94 @@
+// Runs a large shop, and a long chain of copies, through each call. It prints how long they take.
+
+import copies { Cell, Dataset, Field, Schema, Table }
+
+const order_count = 200_000
+const lines_per_order = 5
+const orders_per_customer = 10
+const chain_length = 20_000
+
+fn timed<R>(label: Str, work: fn() -> R fails copies.DataError) -> R {
+  start = Clock.monotonic()
+  outcome = work()
+  Console.print("{label}: {(Clock.monotonic() - start).ms()} ms")
+  outcome
+}
+
+fn check_count(what: Str, found: Int, wanted: Int) {
+  if found != wanted { panic("{what}: found {found}, and wanted {wanted}") }
+}
+
+fn shop_schema() -> Schema {
+  Schema([
+    Table("customers", [Field.plain("name"), Field.sum("spent", "orders", "customer", "total")]),
+    Table("orders", [
+      Field.link("customer", to: "customers"),
+      Field.copied("name", link: "customer", source: "name"),
+      Field.sum("total", children: "lines", link: "order", source: "amount"),
+    ]),
+    Table("lines", [
+      Field.link("order", to: "orders"),
+      Field.plain("amount"),
+      Field.copied("name", link: "order", source: "name"),
+    ]),
+  ])
+}
+
+fn run_large_shop() {
+  customer_count = order_count / orders_per_customer
+  line_count = order_count * lines_per_order
+  var shop = Dataset(shop_schema())
+  timed("load", () => {
+    for id in 0..customer_count {
+      shop.load("customers", "{id}", [("name", :text("Name {id}"))])
+    }
+
+    for id in 0..order_count {
+      shop.load("orders", "{id}", [("customer", :int(id % customer_count))])
+    }
+
+    for id in 0..line_count {
+      shop.load("lines", "{id}", [("order", :int(id % order_count)), ("amount", :int(1))])
+    }
+  })
+
+  derived_count = customer_count + 2 * order_count + line_count
+  check_count(
+    "findings",
+    timed("audit, all stale", () => shop.audit().findings.size),
+    derived_count,
+  )
+  check_count("repairs", timed("repair", () => shop.repair().size), derived_count)
+
+  // A move changes two totals, what two customers spent, and the line's own copy.
+  timed("{order_count} moves", () => {
+    for id in 0..order_count {
+      writes = shop.apply(:update("lines", "{id}", [("order", :int((id + 1) % order_count))]))
+      check_count("writes for a move", writes.size, 5)
+    }
+  })
+
+  check_count("findings", timed("audit, none stale", () => shop.audit().findings.size), 0)
+}
+
+fn run_long_chain() {
+  var fields: List<Field> = [Field.link("me", to: "chain"), Field.plain("0")]
+  for at in reverse 0..chain_length {
+    fields.push(Field.copied("{at + 1}", link: "me", source: "{at}"))
+  }
+
+  var chain = Dataset(Schema([Table("chain", fields)]))
+  stale = List.filled_by(chain_length, at => ("{at + 1}", copies.Value.int(7)))
+  chain.load("chain", "1", stale + [("me", :int(1))])
+
+  origins =
+    timed("trace a long chain", () => chain.audit().origins(Cell("chain", "1", "{chain_length}")))
+  if origins != [Cell("chain", "1", "1")] { panic("the chain's origin is its first copy") }
+  check_count("repairs", chain.repair().size, chain_length)
+  check_count("writes", chain.plan(:update("chain", "1", [("0", :int(1))])).size, chain_length)
+}
+
+fn main() {
+  run_large_shop()
+  run_long_chain()
+}
