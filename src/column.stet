@@ -16,6 +16,10 @@ internal type Column {
   internal readonly values: Map<Text, Value>,
   by_parent: Map<Text, Set<Text>>,  // For a link, the records that name each id.
 }
+  claim every parent: Text, id: Text {
+    (@by_parent.get(parent) is some(ids) and ids.has(id))
+      == (@is_link and @values.get(id) is some(link) and named_id(link) == parent)
+  }
 
 internal fn Column.new(is_link: Bool) -> Column {
   Column { is_link, values: Map(), by_parent: Map() }
@@ -25,8 +29,14 @@ internal fn Column.get(self, id: Str) -> Value { @values.get(id) else :null }
 
 // The records whose link names this parent, whether or not it exists.
 internal fn Column.children(self, parent: Str) -> List<Text> {
+  claim result == @child_ids(parent)
+
   ids = @by_parent.get(parent) else return []
   ids.keys()
+}
+
+spec fn Column.child_ids(self, parent: Str) -> [Text] {
+  if @by_parent.get(parent) is some(ids) { ids.keys() } else { [] }
 }
 
 internal fn Column.put(edit self, id: Str, take value: Value) {
@@ -48,6 +58,7 @@ internal fn Column.remove(edit self, id: Str) {
 
 // A stored column as it would be after some edits, which are kept to one side.
 internal type Overlay { internal readonly stored: read Column, internal readonly edits: Column }
+  claim @edits.is_link == @stored.is_link
 
 internal fn Overlay.new(stored: Column) -> Overlay {
   Overlay { stored, edits: Column(stored.is_link) }
@@ -60,9 +71,27 @@ internal fn Overlay.is_edited(self, id: Str) -> Bool { @edits.values.has(id) }
 internal fn Overlay.edited_ids(self) -> List<Text> { @edits.values.keys() }
 
 internal fn Overlay.children(self, parent: Str) -> List<Text> {
+  claim result == @child_ids(parent)
+  claim every id: Text {
+    result.has(id) == (@stored.is_link and named_id(@get(id)) == parent)
+  }
+
+  claim every i in 0..result.size {
+    every j in 0..i { result[i] != result[j] }
+  }
+
   var stayed = @stored.children(parent)
   stayed.retain(id => not @is_edited(id))
   stayed + @edits.children(parent)
 }
 
-internal fn Overlay.put(edit self, id: Str, take value: Value) { @edits.put(id, value) }
+internal spec fn Overlay.child_ids(self, parent: Str) -> [Text] {
+  @stored.child_ids(parent).filter(id => not @is_edited(id)) + @edits.child_ids(parent)
+}
+
+internal fn Overlay.put(edit self, id: Str, take value: Value) {
+  claim @get(id) == old value and identical(@stored, old @stored)
+  claim every other: Text { other == id or @get(other) == (old self).get(other) }
+
+  @edits.put(id, value)
+}
