@@ -1,7 +1,7 @@
 // Works out writes on top of a dataset, without changing it.
 
 import ./column { Column, Overlay }
-import ./rules { affected, derive, is_frozen }
+import ./rules { affected, agrees, at_frozen_stage, derive, is_frozen }
 import ./schema { Position, Rule, Schema }
 import ./values { Cell, DataError, Value, Write }
 
@@ -62,11 +62,44 @@ fn Draft.ids_to_check(self, at: Position, rule: Rule, scope: Scope) -> List<Text
 // Brings live values into agreement with their sources, and returns the writes that it took. One
 // pass is enough, because a field only reads those before it.
 internal fn Draft.settle(edit self, scope: Scope) -> List<Write> fails DataError {
+  claim if succeeds {
+    every write in result {
+      any at in 0..@schema.fields.size { is_due_at(write, @schema, @columns, at) }
+    }
+  }
+
+  claim if succeeds and scope is :everything {
+    every at in 0..@schema.fields.size {
+      every id: Text {
+        if @exists(@schema.fields[at].name.table, id) { is_settled_at(@schema, @columns, at, id) }
+      }
+    }
+  }
+
   var writes = List<Write>()
   for at, field in @schema.fields {
+    invariant every write in writes {
+      any done in 0..at { is_due_at(write, @schema, @columns, done) }
+    }
+
+    invariant if scope is :everything {
+      every done in 0..at {
+        every id: Text {
+          if @exists(@schema.fields[done].name.table, id) {
+            is_settled_at(@schema, @columns, done, id)
+          }
+        }
+      }
+    }
+
     rule = field.rule else continue
     ids = @ids_to_check(at, rule, scope)
-    writes.append(settle_field(@schema, rule, @columns[..at], edit @columns[at], ids))
+    spec before = @columns
+    field_writes = settle_field(@schema, rule, @columns[..at], edit @columns[at], ids)
+    prove every done in 0..=at { identical(@columns[..done], before[..done]) }
+    prove every done in 0..at { identical(@columns[done], before[done]) }
+    prove every write in field_writes { is_due_at(write, @schema, @columns, at) }
+    writes.append(field_writes)
   }
 
   writes
@@ -80,8 +113,36 @@ fn settle_field(
   edit column: Overlay,
   ids: [Text],
 ) -> List<Write> fails DataError {
+  claim every id: Text {
+    if at_frozen_stage(rule, earlier, id) { column.get(id) == (old column).get(id) }
+  }
+
+  claim if succeeds {
+    every id in ids { is_settled(rule, earlier, column, id) }
+  }
+
+  claim if succeeds {
+    every write in result { is_due(write, schema, rule, earlier, column) }
+  }
+
+  claim if succeeds {
+    every id: Text {
+      column.get(id) == (old column).get(id) or any write in result { write.cell.id == id }
+    }
+  }
+
   var writes = List<Write>()
-  for id in ids {
+  for done, id in ids {
+    invariant every each: Text {
+      if at_frozen_stage(rule, earlier, each) { column.get(each) == (old column).get(each) }
+    }
+
+    invariant every each in ids[..done] { is_settled(rule, earlier, column, each) }
+    invariant every write in writes { is_due(write, schema, rule, earlier, column) }
+    invariant every each: Text {
+      column.get(each) == (old column).get(each) or any write in writes { write.cell.id == each }
+    }
+
     if is_frozen(rule, earlier, id) { continue }
     after = match derive(rule.formula, earlier, id) {
       :value(value) => value
@@ -101,4 +162,47 @@ fn settle_field(
 internal fn cell_at(schema: Schema, at: Position, id: Str) -> Cell {
   name = schema.fields[at].name
   Cell(name.table, id, name.field)
+}
+
+// The claims are written in these terms.
+
+spec fn Draft.exists(self, table: Str, id: Str) -> Bool {
+  not is_named(@deleted, table, id)
+    and (is_named(@inserted, table, id) or (@records.get(table) is some(ids) and ids.has(id)))
+}
+
+spec fn is_settled_at(schema: Schema, columns: [Overlay], at: Size, id: Str) -> Bool {
+  field = schema.fields.get(at) else return false
+  rule = field.rule else return true
+  at < columns.size and is_settled(rule, columns[..at], columns[at], id)
+}
+
+spec fn is_due_at(write: Write, schema: Schema, columns: [Overlay], at: Size) -> Bool {
+  field = schema.fields.get(at) else return false
+  rule = field.rule else return false
+  at < columns.size and is_due(write, schema, rule, columns[..at], columns[at])
+}
+
+spec fn is_settled(rule: Rule, earlier: [Overlay], column: Overlay, id: Str) -> Bool {
+  at_frozen_stage(rule, earlier, id) or agrees(rule.formula, earlier, id, column.get(id))
+}
+
+// Whether a write is to a live value in `column`, and gives it the value that it ends up with.
+spec fn is_due(
+  write: Write,
+  schema: Schema,
+  rule: Rule,
+  earlier: [Overlay],
+  column: Overlay,
+) -> Bool {
+  is_to_field(write, schema, earlier.size)
+    and not at_frozen_stage(rule, earlier, write.cell.id)
+    and agrees(rule.formula, earlier, write.cell.id, write.after)
+    and column.get(write.cell.id) == write.after
+}
+
+spec fn is_to_field(write: Write, schema: Schema, at: Int) -> Bool {
+  schema.fields.get(at) is some(field)
+    and write.cell.table == field.name.table
+    and write.cell.field == field.name.field
 }

@@ -5,6 +5,8 @@ import ./schema { Formula, Freeze, Position, Rule }
 import ./values { Value }
 
 internal fn is_frozen(rule: Rule, columns: [Overlay], id: Str) -> Bool {
+  claim result == at_frozen_stage(rule, columns, id)
+
   rule.freezes.any(freeze => is_in_force(freeze, columns[freeze.field].get(id)))
 }
 
@@ -19,6 +21,9 @@ internal type Derived = value(Value) | not_a_number(source: Position, child: Tex
 
 // Works out a field of the record `id` from the columns that its formula reads.
 internal fn derive(formula: Formula, columns: [Overlay], id: Str) -> Derived {
+  claim if result is :value(value) { agrees(formula, columns, id, value) }
+  claim result is :value(_) or formula is :sum(_, _)
+
   match formula {
     :copied(link, source) => {
       parent = named_id(columns[link].get(id)) else return :value(:null)
@@ -28,7 +33,10 @@ internal fn derive(formula: Formula, columns: [Overlay], id: Str) -> Derived {
     :sum(link, source) => {
       // The running total is wider than an Int, so that the children's order can't matter.
       var total: i128 = 0
-      for child in columns[link].children(id) {
+      children = columns[link].children(id)
+      for at, child in children {
+        invariant total == children[..at].sum(each => number_at(columns, source, each))
+
         total += amount(columns[source].get(child)) else return :not_a_number(source, child)
       }
 
@@ -49,6 +57,13 @@ internal fn amount(value: Value) -> Int? {
 // The records whose value in `column` has to be worked out again, given the edits to it and to the
 // columns that its rule reads. Some of them may not exist.
 internal fn affected(rule: Rule, columns: [Overlay], column: Overlay) -> Set<Text> {
+  // A child that moves affects the parent that it left, and the one that it joined.
+  claim if rule.formula is :count(link) | :sum(link, _) {
+    every child: Text {
+      if columns[link].is_edited(child) { has_parents(result, columns[link], child) }
+    }
+  }
+
   var ids = Set.of(column.edited_ids())
   for freeze in rule.freezes { ids.extend(columns[freeze.field].edited_ids()) }
   match rule.formula {
@@ -68,8 +83,48 @@ internal fn affected(rule: Rule, columns: [Overlay], column: Overlay) -> Set<Tex
 
 // Adds both the old and the new parent of each child.
 fn add_parents(edit ids: Set<Text>, link: Overlay, children: [Text]) {
+  claim every child in children { has_parents(ids, link, child) }
+  claim every id: Text {
+    if (old ids).has(id) { ids.has(id) }
+  }
+
   for child in children {
     if named_id(link.stored.get(child)) is some(old_parent) { ids.add(old_parent) }
     if named_id(link.get(child)) is some(new_parent) { ids.add(new_parent) }
   }
+}
+
+// The claims are written in these terms. Keep them apart from the code that they check.
+
+internal spec fn at_frozen_stage(rule: Rule, columns: [Overlay], id: Str) -> Bool {
+  any freeze in rule.freezes {
+    freeze.field < columns.size and match freeze.stages {
+      :one_of(stages) => any stage in stages { stage == columns[freeze.field].get(id) }
+      :not_null => columns[freeze.field].get(id) != :null
+    }
+  }
+}
+
+// Whether a value is what a formula's sources say that it should be.
+internal spec fn agrees(formula: Formula, columns: [Overlay], id: Str, value: Value) -> Bool {
+  match formula {
+    :copied(link, source) => link < columns.size and match named_id(columns[link].get(id)) {
+      some(parent) => source < columns.size and value == columns[source].get(parent)
+      none => value is :null
+    }
+    :count(link) =>
+      link < columns.size and value is :int(count) and count == columns[link].child_ids(id).size
+    :sum(link, source) => link < columns.size
+      and value is :int(total)
+      and total == columns[link].child_ids(id).sum(child => number_at(columns, source, child))
+  }
+}
+
+spec fn number_at(columns: [Overlay], at: Position, id: Str) -> Int {
+  if at < columns.size and columns[at].get(id) is :int(number) { number } else { 0 }
+}
+
+spec fn has_parents(ids: Set<Text>, link: Overlay, child: Str) -> Bool {
+  (if named_id(link.stored.get(child)) is some(left) { ids.has(left) })
+    and (if named_id(link.get(child)) is some(joined) { ids.has(joined) })
 }
