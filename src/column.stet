@@ -35,7 +35,7 @@ internal fn Column.children(self, parent: Str) -> List<Text> {
   ids.keys()
 }
 
-spec fn Column.child_ids(self, parent: Str) -> [Text] {
+internal spec fn Column.child_ids(self, parent: Str) -> [Text] {
   if @by_parent.get(parent) is some(ids) { ids.keys() } else { [] }
 }
 
@@ -94,4 +94,23 @@ internal fn Overlay.put(edit self, id: Str, take value: Value) {
   claim every other: Text { other == id or @get(other) == (old self).get(other) }
 
   @edits.put(id, value)
+}
+
+// A parent has its stored children, if no edited link names it or used to.
+internal proof fn keeps_children(link: Overlay, parent: Str) {
+  require every id: Text {
+    if link.is_edited(id) {
+      named_id(link.stored.get(id)) != parent and named_id(link.get(id)) != parent
+    }
+  }
+
+  claim link.child_ids(parent) == link.stored.child_ids(parent)
+  claim every id in link.child_ids(parent) { named_id(link.stored.get(id)) == parent }
+
+  prove every id in link.stored.child_ids(parent) { named_id(link.stored.get(id)) == parent }
+  prove every id in link.edits.child_ids(parent) {
+    link.is_edited(id) and named_id(link.get(id)) == parent
+  }
+
+  prove link.edits.child_ids(parent).first() is none
 }

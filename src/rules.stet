@@ -1,6 +1,6 @@
 // What a rule says about one record.
 
-import ./column { Overlay, named_id }
+import ./column { Overlay, keeps_children, named_id }
 import ./schema { Formula, Freeze, Position, Rule }
 import ./values { Value }
 
@@ -64,12 +64,26 @@ internal fn affected(rule: Rule, columns: [Overlay], column: Overlay) -> Set<Tex
     }
   }
 
+  // Any other record has no edit to its value, or to anything that its rule reads.
+  claim every id: Text {
+    result.has(id) or (not column.is_edited(id) and is_untouched(rule, columns, id))
+  }
+
   var ids = Set.of(column.edited_ids())
-  for freeze in rule.freezes { ids.extend(columns[freeze.field].edited_ids()) }
+  for done, freeze in rule.freezes {
+    invariant every id: Text {
+      ids.has(id)
+        or (not column.is_edited(id)
+          and every each in rule.freezes[..done] { is_unedited(columns, each.field, id) })
+    }
+
+    ids.extend(columns[freeze.field].edited_ids())
+  }
+
   match rule.formula {
     :copied(link, source) => {
       ids.extend(columns[link].edited_ids())
-      for parent in columns[source].edited_ids() { ids.extend(columns[link].children(parent)) }
+      add_children(edit ids, columns[link], columns[source].edited_ids())
     }
     :count(link) => add_parents(edit ids, columns[link], columns[link].edited_ids())
     :sum(link, source) => {
@@ -79,6 +93,20 @@ internal fn affected(rule: Rule, columns: [Overlay], column: Overlay) -> Set<Tex
   }
 
   ids
+}
+
+fn add_children(edit ids: Set<Text>, link: Overlay, parents: [Text]) {
+  claim every id: Text {
+    if (old ids).has(id) or is_child_of_any(link, id, parents) { ids.has(id) }
+  }
+
+  for done, parent in parents {
+    invariant every id: Text {
+      if (old ids).has(id) or is_child_of_any(link, id, parents[..done]) { ids.has(id) }
+    }
+
+    ids.extend(link.children(parent))
+  }
 }
 
 // Adds both the old and the new parent of each child.
@@ -124,7 +152,66 @@ spec fn number_at(columns: [Overlay], at: Position, id: Str) -> Int {
   if at < columns.size and columns[at].get(id) is :int(number) { number } else { 0 }
 }
 
+spec fn is_child_of_any(link: Overlay, id: Str, parents: [Text]) -> Bool {
+  link.stored.is_link and named_id(link.get(id)) is some(parent) and parents.has(parent)
+}
+
 spec fn has_parents(ids: Set<Text>, link: Overlay, child: Str) -> Bool {
   (if named_id(link.stored.get(child)) is some(left) { ids.has(left) })
     and (if named_id(link.get(child)) is some(joined) { ids.has(joined) })
+}
+
+spec fn is_unedited(columns: [Overlay], at: Position, id: Str) -> Bool {
+  at < columns.size and not columns[at].is_edited(id)
+}
+
+spec fn is_untouched(rule: Rule, columns: [Overlay], id: Str) -> Bool {
+  (every freeze in rule.freezes { is_unedited(columns, freeze.field, id) }) and match rule.formula {
+    :copied(link, source) => is_unedited(columns, link, id)
+      and (if columns[link].stored.is_link and named_id(columns[link].get(id)) is some(parent) {
+        is_unedited(columns, source, parent)
+      })
+    :count(link) => has_unedited_children(columns, link, link, id)
+    :sum(link, source) => has_unedited_children(columns, link, link, id)
+      and has_unedited_children(columns, link, source, id)
+  }
+}
+
+// Whether none of a record's old or new children has an edit in the column `at`.
+spec fn has_unedited_children(columns: [Overlay], link: Position, at: Position, id: Str) -> Bool {
+  link < columns.size and every child: Text {
+    if named_id(columns[link].stored.get(child)) == id or named_id(columns[link].get(child)) == id {
+      is_unedited(columns, at, child)
+    }
+  }
+}
+
+// It's safe to skip an untouched record: its rule says just what it said before the edits.
+internal proof fn untouched_stays_right(
+  rule: Rule,
+  before: [Overlay],
+  after: [Overlay],
+  id: Str,
+  value: Value,
+) {
+  require before.size == after.size
+  require every at, column in before {
+    identical(column.stored, after[at].stored) and column.edits.values.is_empty()
+  }
+
+  require if rule.formula is :copied(link, _) { link < after.size and after[link].stored.is_link }
+  require is_untouched(rule, after, id)
+  claim at_frozen_stage(rule, after, id) == at_frozen_stage(rule, before, id)
+  claim agrees(rule.formula, after, id, value) == agrees(rule.formula, before, id, value)
+
+  if rule.formula is :count(link) | :sum(link, _) {
+    keeps_children(before[link], id)
+    keeps_children(after[link], id)
+  }
+
+  if rule.formula is :sum(link, source) {
+    prove every child in after[link].child_ids(id) {
+      number_at(after, source, child) == number_at(before, source, child)
+    }
+  }
 }
