@@ -21,6 +21,8 @@ pub fn Dataset.new(take schema: Schema) -> Dataset {
 
 // Stores a record just as it's given, stale or not, in place of any that has the same id.
 pub fn Dataset.load(edit self, table: Str, id: Str, fields: [(Text, Value)]) fails DataError {
+  claim if fails { identical(self, old self) }
+
   values = @located(table, fields)
   if @records[table].has(id) { @clear(table, id) }
   @store(table, id, values)
@@ -71,6 +73,8 @@ pub fn Dataset.plan(self, change: Change) -> List<Write> fails DataError {
 
 // Makes a change and the writes that `plan` proposes for it, and returns those.
 pub fn Dataset.apply(edit self, change: Change) -> List<Write> fails DataError {
+  claim if fails { identical(self, old self) }
+
   writes = @plan(change)
   match change {
     :insert(table, id, fields) | :update(table, id, fields) =>
@@ -90,6 +94,8 @@ pub fn Dataset.audit(self) -> Audit fails DataError { Audit.of(@draft()) }
 
 // Corrects every stale value, and returns the writes that it made, in dependency order.
 pub fn Dataset.repair(edit self) -> List<Write> fails DataError {
+  claim if fails { identical(self, old self) }
+
   var draft = @draft()
   writes = draft.settle(:everything)
   @store_writes(writes)

@@ -22,7 +22,17 @@ internal type Derived = value(Value) | not_a_number(source: Position, child: Tex
 // Works out a field of the record `id` from the columns that its formula reads.
 internal fn derive(formula: Formula, columns: [Overlay], id: Str) -> Derived {
   claim if result is :value(value) { agrees(formula, columns, id, value) }
-  claim result is :value(_) or formula is :sum(_, _)
+  claim if result is :not_a_number(at, child) {
+    formula is :sum(link, source)
+      and at == source
+      and columns[link].child_ids(id).has(child)
+      and columns[source].get(child) is :bool(_) | :text(_)
+  }
+
+  claim if result is :too_large {
+    formula is :sum(link, source)
+      and not Int.min_value() <= exact_sum(columns, link, source, id) <= Int.max_value()
+  }
 
   match formula {
     :copied(link, source) => {
@@ -142,10 +152,14 @@ internal spec fn agrees(formula: Formula, columns: [Overlay], id: Str, value: Va
     }
     :count(link) =>
       link < columns.size and value is :int(count) and count == columns[link].child_ids(id).size
-    :sum(link, source) => link < columns.size
-      and value is :int(total)
-      and total == columns[link].child_ids(id).sum(child => number_at(columns, source, child))
+    :sum(link, source) =>
+      link < columns.size and value is :int(total) and total == exact_sum(columns, link, source, id)
   }
+}
+
+spec fn exact_sum(columns: [Overlay], link: Position, source: Position, id: Str) -> Int {
+  links = columns.get(link) else return 0
+  links.child_ids(id).sum(child => number_at(columns, source, child))
 }
 
 spec fn number_at(columns: [Overlay], at: Position, id: Str) -> Int {

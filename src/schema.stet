@@ -66,6 +66,15 @@ internal data CheckedField { name: FieldName, is_link: Bool, rule: Rule? }
 pub type Schema {
   internal readonly fields: List<CheckedField>,
   internal readonly tables: Map<Text, Map<Text, Position>>,
+} where is_in_dependency_order(fields)
+
+// No circle of declarations has an order that passes this.
+fn is_in_dependency_order(fields: [CheckedField]) -> Bool {
+  for at, field in fields {
+    if field.rule is some(rule) and rule.inputs().any(input => input >= at) { return false }
+  }
+
+  true
 }
 
 // Tables and fields may be declared in any order.
