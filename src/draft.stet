@@ -62,12 +62,14 @@ fn Draft.ids_to_check(self, at: Position, rule: Rule, scope: Scope) -> List<Text
 // Brings live values into agreement with their sources, and returns the writes that it took. One
 // pass is enough, because a field only reads those before it.
 internal fn Draft.settle(edit self, scope: Scope) -> List<Write> fails DataError {
+  // Each write is to a live value, and is right for the sources and stages as they end up.
   claim if succeeds {
     every write in result {
       any at in 0..@schema.fields.size { is_due_at(write, @schema, @columns, at) }
     }
   }
 
+  // No live value is left stale.
   claim if succeeds and scope is :everything {
     every at in 0..@schema.fields.size {
       every id: Text {
@@ -96,6 +98,8 @@ internal fn Draft.settle(edit self, scope: Scope) -> List<Write> fails DataError
     ids = @ids_to_check(at, rule, scope)
     spec before = @columns
     field_writes = settle_field(@schema, rule, @columns[..at], edit @columns[at], ids)
+
+    // The earlier fields stay settled, since neither they nor their inputs were touched.
     prove every done in 0..=at { identical(@columns[..done], before[..done]) }
     prove every done in 0..at { identical(@columns[done], before[done]) }
     prove every write in field_writes { is_due_at(write, @schema, @columns, at) }
@@ -132,17 +136,7 @@ fn settle_field(
   }
 
   var writes = List<Write>()
-  for done, id in ids {
-    invariant every each: Text {
-      if at_frozen_stage(rule, earlier, each) { column.get(each) == (old column).get(each) }
-    }
-
-    invariant every each in ids[..done] { is_settled(rule, earlier, column, each) }
-    invariant every write in writes { is_due(write, schema, rule, earlier, column) }
-    invariant every each: Text {
-      column.get(each) == (old column).get(each) or any write in writes { write.cell.id == each }
-    }
-
+  for id in ids {
     if is_frozen(rule, earlier, id) { continue }
     after = match derive(rule.formula, earlier, id) {
       :value(value) => value

@@ -43,10 +43,7 @@ internal fn derive(formula: Formula, columns: [Overlay], id: Str) -> Derived {
     :sum(link, source) => {
       // The running total is wider than an Int, so that the children's order can't matter.
       var total: i128 = 0
-      children = columns[link].children(id)
-      for at, child in children {
-        invariant total == children[..at].sum(each => number_at(columns, source, each))
-
+      for child in columns[link].children(id) {
         total += amount(columns[source].get(child)) else return :not_a_number(source, child)
       }
 
@@ -110,13 +107,7 @@ fn add_children(edit ids: Set<Text>, link: Overlay, parents: [Text]) {
     if (old ids).has(id) or is_child_of_any(link, id, parents) { ids.has(id) }
   }
 
-  for done, parent in parents {
-    invariant every id: Text {
-      if (old ids).has(id) or is_child_of_any(link, id, parents[..done]) { ids.has(id) }
-    }
-
-    ids.extend(link.children(parent))
-  }
+  for parent in parents { ids.extend(link.children(parent)) }
 }
 
 // Adds both the old and the new parent of each child.
