@@ -2,10 +2,11 @@
 
 ## Open questions about the spec
 - **Does the change that freezes a field update it one last time?** Here it doesn't, since that would be a write to a frozen record. A change that both ships an order and gives it another customer leaves the old customer's name, and a record that's inserted at a frozen stage keeps just the values that it came with. To capture fresh values, change the stage last.
-- **Is freezing for good?** Here it lasts while the record is at a frozen stage. A reopened order catches up with its sources.
+- **Is freezing for good?** Here it lasts while the record is at a frozen stage. A reopened order catches up with its sources. So does a line that is frozen by a copy of its order's status, if the order is deleted or the line moves to an open one.
 - **May the caller edit a frozen field?** Here it may, as that's the only way to correct one. The package never proposes such a write, and live copies of the field follow the edit.
 - **What should a live copy hold when its source record is gone?** Here it's null. Deleting a parent doesn't delete its children.
 - **Should a change's writes also mend drift that was there before it?** Here they do, since the spec says that an audit afterward finds nothing.
+- **Is a total over a tree circular?** Here it is. Circles are judged between fields, so a category's total can't be the sum of its subcategories' totals, even if the records have no loop.
 
 ## Rules that must always hold
 1. A frozen value is never rewritten.
@@ -15,3 +16,12 @@
 5. Circular declarations are refused.
 6. A value that only followed a wrong source is never called an original fault, and an original fault is never called inherited.
 7. A change that's refused changes nothing.
+
+## Other rules
+- Loading a record replaces all of any record that has its id.
+- If a load or a change names a field twice, the last value counts.
+- A link that holds a Bool names no record, and a link that names no record isn't a fault in itself.
+- Outside links, values are compared exactly, so `:int(7)` isn't `:text("7")`, and a null count is stale.
+- A caller's edit to a live derived field is undone by a follow-up write.
+- A value that's already correct gets no write and no finding, even if its source is stale.
+- A live sum that can't be added up fails the whole audit or change, naming the cell. A frozen one doesn't.

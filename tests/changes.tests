@@ -145,3 +145,9 @@ test "a refused change says why, and changes nothing" {
 
   expect shop.get("lines", "a", "amount") == :int(10) and shop.repair().is_empty()
 }
+
+test "a freeze that comes from a parent's stage ends with that parent" {
+  shop = priced_line(order_status: "shipped", status_on_line: "shipped")
+  expect shown(shop.plan(:delete("orders", "1")))
+    == [`lines[a].status: "shipped" -> null`, "lines[a].price: 3 -> 4"]
+}
