@@ -25,3 +25,4 @@
 - A caller's edit to a live derived field is undone by a follow-up write.
 - A value that's already correct gets no write and no finding, even if its source is stale.
 - A live sum that can't be added up fails the whole audit or change, naming the cell. A frozen one doesn't.
+- An inherited fault's causes are the stale stages that made it look frozen, if there are any. Otherwise a copy blames its link if that named the wrong record, or else its source. A count or a sum blames each child that added the wrong amount to it: the child's link if that named the wrong parent, or else its source.

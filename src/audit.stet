@@ -134,10 +134,13 @@ fn misleading_cells(schema: Schema, formula: Formula, columns: [Overlay], id: St
     :count(link) | :sum(link, _) => {
       var cells = List<Cell>()
       for child in Set.of(columns[link].stored.children(id) + columns[link].children(id)) {
-        if has_moved(columns[link], child) {
+        if formula is :sum(_, source) {
+          if not has_new_share(columns[link], columns[source], child, id) { continue }
+          cells.push(
+            cell_at(schema, if has_moved(columns[link], child) { link } else { source }, child)
+          )
+        } else if has_moved(columns[link], child) {
           cells.push(cell_at(schema, link, child))
-        } else if formula is :sum(_, source) and has_new_amount(columns[source], child) {
-          cells.push(cell_at(schema, source, child))
         }
       }
 
@@ -150,6 +153,12 @@ fn has_moved(link: Overlay, id: Str) -> Bool {
   named_id(link.stored.get(id)) != named_id(link.get(id))
 }
 
-fn has_new_amount(source: Overlay, id: Str) -> Bool {
-  amount(source.stored.get(id)) != amount(source.get(id))
+// Whether the corrections change what a child adds to this parent's sum.
+fn has_new_share(link: Overlay, source: Overlay, child: Str, parent: Str) -> Bool {
+  share(link.stored.get(child), source.stored.get(child), parent)
+    != share(link.get(child), source.get(child), parent)
+}
+
+fn share(link: Value, source: Value, parent: Str) -> Int? {
+  if named_id(link) == parent { amount(source) } else { 0 }
 }

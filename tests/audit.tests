@@ -1,4 +1,4 @@
-import copies { Cell, Dataset, Field, Schema, Table }
+import copies { Audit, Cell, Dataset, Fault, Field, Schema, Table, Value }
 import ./shop { open_shop, priced_line, shown }
 
 // Bo's order should have the name "Bo" and the total 5, and so should what's derived from those.
@@ -113,4 +113,63 @@ test "a stage that two freezes read is named as a cause once" {
 
   staff.load("staff", "ann", [("reports", :int(1)), ("top", :text("bo"))])
   expect staff.audit().findings[1].fault == :inherited([Cell("staff", "ann", "reports")])
+}
+
+// Each line copies its amount and its order from a quote, so either can be stale.
+fn quoted_shop() -> Dataset {
+  Dataset(Schema([
+    Table("quotes", [Field.plain("order"), Field.plain("amount")]),
+    Table("orders", [
+      Field.count("lines", children: "lines", link: "order"),
+      Field.sum("total", children: "lines", link: "order", source: "amount"),
+    ]),
+    Table("lines", [
+      Field.link("quote", to: "quotes"),
+      Field.copied("order", link: "quote", source: "order").linking_to("orders"),
+      Field.copied("amount", link: "quote", source: "amount"),
+    ]),
+  ]))
+}
+
+// Loads a line and its quote. Each is given as its order and its amount.
+fn load_line(edit shop: Dataset, id: Str, line: (Value, Int), quote: (Value, Int)) {
+  shop.load("quotes", id, [("order", quote.0), ("amount", :int(quote.1))])
+  shop.load("lines", id, [("quote", :text(id)), ("order", line.0), ("amount", :int(line.1))])
+}
+
+fn fault_of(audit: Audit, cell: Cell) -> Fault? {
+  audit.findings.first_where(finding => finding.write.cell == cell)?.fault
+}
+
+test "a count and a sum name every cause, and lead back to every origin" {
+  var shop = quoted_shop()
+  shop.load("orders", "7", [("lines", :int(3)), ("total", :int(7))])
+  load_line(edit shop, "a", line: (:int(7), 1), quote: (:int(8), 1))
+  load_line(edit shop, "b", line: (:int(7), 2), quote: (:int(8), 2))
+  load_line(edit shop, "c", line: (:int(7), 4), quote: (:int(7), 5))
+  audit = shop.audit()
+  moved: List<Cell> = [Cell("lines", "a", "order"), Cell("lines", "b", "order")]
+  for (field, causes) in [("lines", moved), ("total", moved + [Cell("lines", "c", "amount")])] {
+    expect fault_of(audit, Cell("orders", "7", field)) == :inherited(causes)
+    expect audit.origins(Cell("orders", "7", field)) == causes
+  }
+}
+
+test "a link that's corrected to another spelling of the same id hasn't moved" {
+  var shop = quoted_shop()
+  shop.load("orders", "7", [("lines", :int(1)), ("total", :int(1))])
+  load_line(edit shop, "a", line: (:int(7), 1), quote: (:text("7"), 2))
+  audit = shop.audit()
+  expect fault_of(audit, Cell("lines", "a", "order")) == :original
+  expect fault_of(audit, Cell("orders", "7", "total")) == :inherited([Cell("lines", "a", "amount")])
+}
+
+test "a misplaced child that adds nothing is a cause of a count, and not of a sum" {
+  var shop = quoted_shop()
+  shop.load("orders", "7", [("lines", :int(2)), ("total", :int(1))])
+  load_line(edit shop, "free", line: (:int(7), 0), quote: (:int(8), 0))
+  load_line(edit shop, "b", line: (:int(7), 1), quote: (:int(7), 2))
+  audit = shop.audit()
+  expect audit.origins(Cell("orders", "7", "lines")) == [Cell("lines", "free", "order")]
+  expect audit.origins(Cell("orders", "7", "total")) == [Cell("lines", "b", "amount")]
 }
