@@ -1,7 +1,10 @@
 import copies { Audit, Cell, Dataset, Write }
 import random { Rng }
 import ./model { Model }
-import ./worlds { ids, pick, random_change, random_fields, random_values, schema_of, tables }
+import ./worlds {
+  dataset_of, ids, pick, random_change, random_fields, random_value, random_values, schema_of,
+  tables,
+}
 
 test "any mix of loads, changes and repairs agrees with the model" (seed: u64) {
   var rng = random.new(seed)
@@ -39,6 +42,35 @@ test "an audit of thoroughly stale data agrees with the model" (seed: u64) {
   follow_writes(edit model, dataset.audit().writes())
 }
 
+// This knows where the faults are because it made them, and doesn't ask the model.
+test "faults that are planted in sound data are the only origins of all that they spoil" (
+  seed: u64,
+) {
+  var rng = random.new(seed)
+  var sound = Model { fields: random_fields(edit rng) }
+  var dataset = Dataset(schema_of(sound.fields))
+  for _ in 0..12 { load_at_random(edit rng, edit dataset, edit sound) }
+  stale = dataset.audit().writes().map(write => write.cell)
+  follow_writes(edit sound, dataset.repair())
+  if stale.is_empty() { return }
+
+  for count in [1, 1, 1, 2, 3, 5] {
+    var model = copy sound
+    planted = Set.of(List.filled_by(count, _ => pick(edit rng, stale)))
+    for cell in planted { model.values[cell] = random_value(edit rng) }
+    model.spread(planted)
+
+    audit = dataset_of(model).audit()
+    check_audit(model, audit)
+    for finding in audit.findings {
+      cell = finding.write.cell
+      if finding.fault is :original { expect planted.has(cell) }
+      expect planted.has_all(Set.of(audit.origins(cell)))
+      if planted.size == 1 { expect audit.origins(cell) == planted.keys() }
+    }
+  }
+}
+
 fn load_at_random(edit rng: Rng, edit dataset: Dataset, edit model: Model) {
   table = pick(edit rng, tables)
   id = pick(edit rng, ids)
@@ -67,16 +99,25 @@ fn check_audit(model: Model, audit: Audit) {
   var found = Set<Cell>()
   for finding in audit.findings {
     cell = finding.write.cell
-    expect (finding.fault is :original)
-      == (model.by_rule(cell, :stored) != model.value(cell, :stored))
+    expect finding.write
+      == Write { cell, before: model.value(cell, :stored), after: model.value(cell, :truth) }
+    expect (finding.fault is :original) == not model.follows_rule(cell)
     expect not audit.origins(cell).is_empty()
+    expect is_each_once(audit.origins(cell), model.origins(cell).keys())
     if finding.fault is :inherited(causes) {
-      expect causes.all(cause => found.has(cause)) and Set.of(causes).size == causes.size
+      expect causes.all(cause => found.has(cause))
+      expect is_each_once(causes, model.causes(cell).keys())
     }
 
     expect found.add(cell)
   }
 
   expect found == Set.of(model.stale_cells())
-  expect audit.frozen.all(difference => model.is_frozen(difference.cell, :truth))
+  expect audit.is_clean() == found.is_empty()
+  expect model.cells().all(cell => found.has(cell) or audit.origins(cell).is_empty())
+  expect is_each_once(audit.frozen, model.frozen_differences())
+}
+
+fn is_each_once<T: Equal>(items: [T], wanted: [T]) -> Bool {
+  items.size == wanted.size and wanted.all(item => items.has(item))
 }

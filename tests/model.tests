@@ -1,7 +1,7 @@
 // A slow, plain reading of the spec. It has no index and no order of work, and calls none of the
 // package's logic.
 
-import copies { Cell, Change, Value }
+import copies { Cell, Change, FrozenDifference, Value }
 
 pub type Kind =
   | plain
@@ -40,30 +40,34 @@ fn Model.declared(self, cell: Cell) -> Declared {
 }
 
 pub fn Model.is_frozen(self, cell: Cell, view: View) -> Bool {
+  not @freezing_stages(cell, view).is_empty()
+}
+
+fn Model.freezing_stages(self, cell: Cell, view: View) -> Set<Cell> {
+  var cells = Set<Cell>()
   for freeze in @declared(cell).freezes {
-    stage = @value(Cell { ..cell, field: freeze.field }, view)
-    if (if freeze.stages is some(stages) { stages.has(stage) } else { stage != :null }) {
-      return true
+    stage = Cell { ..cell, field: freeze.field }
+    held = @value(stage, view)
+    if (if freeze.stages is some(stages) { stages.has(held) } else { held != :null }) {
+      cells.add(stage)
     }
   }
 
-  false
+  cells
 }
 
 // What a cell should hold, if its inputs are believed.
 pub fn Model.by_rule(self, cell: Cell, view: View) -> Value {
-  if @is_frozen(cell, view) { return @value(cell, :stored) }
+  if @is_frozen(cell, view) { @value(cell, :stored) } else { @by_formula(cell, view) }
+}
+
+// The same, if it had no freezes.
+fn Model.by_formula(self, cell: Cell, view: View) -> Value {
   match @declared(cell).kind {
     :plain => @value(cell, :stored)
     :copied(link, parents, source) => {
-      named = @value(Cell { ..cell, field: link }, view)
-      for (table, id) in @records {
-        if table == parents and names(named, id) {
-          return @value(Cell { table, id, field: source }, view)
-        }
-      }
-
-      :null
+      id = id_in(@value(Cell { ..cell, field: link }, view)) else return :null
+      @value(Cell { table: parents, id, field: source }, view)
     }
     :count(children, link) => :int(@children(children, link, cell.id, view).size)
     :sum(children, link, source) => {
@@ -82,7 +86,7 @@ pub fn Model.by_rule(self, cell: Cell, view: View) -> Value {
 fn Model.children(self, children: Str, link: Str, parent: Str, view: View) -> List<Text> {
   var ids = List<Text>()
   for (table, id) in @records {
-    if table == children and names(@value(Cell { table, id, field: link }, view), parent) {
+    if table == children and id_in(@value(Cell { table, id, field: link }, view)) == parent {
       ids.push(id)
     }
   }
@@ -90,8 +94,8 @@ fn Model.children(self, children: Str, link: Str, parent: Str, view: View) -> Li
   ids
 }
 
-fn names(link: Value, id: Str) -> Bool {
-  link == :text(id) or (link is :int(number) and "{number}" == id)
+fn id_in(link: Value) -> Text? {
+  if link is :text(id) { id } else if link is :int(number) { "{number}" } else { none }
 }
 
 pub fn Model.cells(self) -> List<Cell> {
@@ -107,6 +111,88 @@ pub fn Model.cells(self) -> List<Cell> {
 
 pub fn Model.stale_cells(self) -> List<Cell> {
   @cells().filter(cell => @value(cell, :stored) != @value(cell, :truth))
+}
+
+pub fn Model.follows_rule(self, cell: Cell) -> Bool {
+  @by_rule(cell, :stored) == @value(cell, :stored)
+}
+
+// The cells that misled a stale value which follows its rule.
+pub fn Model.causes(self, cell: Cell) -> Set<Cell> {
+  if @is_frozen(cell, :stored) { return @freezing_stages(cell, :stored) }
+  match @declared(cell).kind {
+    :plain => panic("a plain value is never stale")
+    :copied(link, parents, source) => {
+      link_cell = Cell { ..cell, field: link }
+      if @names_wrong_record(link_cell) { return Set.of([link_cell]) }
+      id = id_in(@value(link_cell, :stored)) else panic("its source misled it")
+      Set.of([Cell { table: parents, id, field: source }])
+    }
+    :count(children, link) => @misleading_children(cell.id, children, link, none)
+    :sum(children, link, source) => @misleading_children(cell.id, children, link, source)
+  }
+}
+
+fn Model.names_wrong_record(self, link: Cell) -> Bool {
+  id_in(@value(link, :stored)) != id_in(@value(link, :truth))
+}
+
+// With no source, each child adds 1.
+fn Model.misleading_children(self, parent: Str, table: Str, link: Str, source: Str?) -> Set<Cell> {
+  var added = Map<Text, Int>()  // What each child added, less what it should have.
+  for (view, sign) in [(View.stored, 1), (View.truth, -1)] {
+    for id in @children(table, link, parent, view) {
+      value: Value = if source is some(field) {
+        @value(Cell { table, id, field }, view)
+      } else {
+        :int(1)
+      }
+
+      if value is :int(amount) { added.get_or_insert(id, 0) += sign * amount }
+    }
+  }
+
+  var cells = Set<Cell>()
+  for id, excess in added {
+    if excess == 0 { continue }
+    link_cell = Cell { table, id, field: link }
+    cells.add(
+      if @names_wrong_record(link_cell) {
+        link_cell
+      } else {
+        Cell { table, id, field: source else panic("a count reads only links") }
+      }
+    )
+  }
+
+  cells
+}
+
+// The original faults that a stale cell leads back to.
+pub fn Model.origins(self, cell: Cell) -> Set<Cell> {
+  if not @follows_rule(cell) { return Set.of([cell]) }
+  var origins = Set<Cell>()
+  for cause in @causes(cell) { origins.add_all(@origins(cause)) }
+  origins
+}
+
+pub fn Model.frozen_differences(self) -> List<FrozenDifference> {
+  @cells()
+    .filter(cell => @is_frozen(cell, :truth))
+    .map(cell => FrozenDifference {
+      cell,
+      kept: @value(cell, :stored),
+      current: @by_formula(cell, :truth),
+    })
+    .filter(difference => difference.current != difference.kept)
+}
+
+// Has every cell but the `pinned` ones follow its rule, as an honest application would.
+pub fn Model.spread(edit self, pinned: Set<Cell>) {
+  while @cells().first_where(cell => not pinned.has(cell) and not @follows_rule(cell))
+      is some(cell) {
+    @values[cell] = @by_rule(cell, :stored)
+  }
 }
 
 // Makes just the change itself, with no follow-up writes.

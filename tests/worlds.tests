@@ -1,7 +1,7 @@
 // Random schemas, records and changes. They share a few names and numbers, so that links often hit,
 // and any field can serve as a link, a stage or a source.
 
-import copies { Change, Field, Schema, Table, Value }
+import copies { Change, Dataset, Field, Schema, Table, Value }
 import random { Rng }
 import ./model { Declared, Freeze, Kind, Model }
 
@@ -12,7 +12,7 @@ pub fn pick<T: Copy>(edit rng: Rng, items: [T]) -> T {
   rng.choice(items) else panic("there's a choice")
 }
 
-fn random_value(edit rng: Rng) -> Value {
+pub fn random_value(edit rng: Rng) -> Value {
   if rng.chance(0.2) { :null } else { :int(pick(edit rng, [-1, 0, 0, 1, 1, 2, 2, 3])) }
 }
 
@@ -82,6 +82,16 @@ pub fn random_change(edit rng: Rng, model: Model) -> Change {
   } else {
     :update(table, id, random_values(edit rng, model, table, 0.25))
   }
+}
+
+pub fn dataset_of(model: Model) -> Dataset {
+  var dataset = Dataset(schema_of(model.fields))
+  for (table, id) in model.records {
+    cells = model.cells().filter(cell => cell.table == table and cell.id == id)
+    dataset.load(table, id, cells.map(cell => (cell.field, model.value(cell, :stored))))
+  }
+
+  dataset
 }
 
 pub fn schema_of(fields: [Declared]) -> Schema {
