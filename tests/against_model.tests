@@ -1,23 +1,43 @@
-import copies { Audit, Cell, Dataset, Write }
+import copies { Audit, Cell, Change, DataError, Dataset, Write }
 import random { Rng }
 import ./model { Model }
 import ./worlds {
-  dataset_of, ids, pick, random_change, random_fields, random_value, random_values, schema_of,
+  Mix, dataset_of, ids, pick, random_change, random_fields, random_value, random_values, schema_of,
   tables,
 }
 
-test "any mix of loads, changes and repairs agrees with the model" (seed: u64) {
+test "any mix of loads, plans, changes and repairs agrees with the model" (seed: u64, mix: Mix) {
+  _ = run_history(seed, mix)
+}
+
+test "the random histories meet every kind of refusal, and still accept most calls" {
+  outcomes = List
+    .filled_by(60, seed => run_history(u64(seed), Mix.all[seed % Mix.all.size]))
+    .flat_map(history => history)
+  errors = outcomes.filter_map(outcome => outcome)
+  expect errors.size < outcomes.size / 2
+  expect errors.any(error => error is :unknown_table(_))
+  expect errors.any(error => error is :unknown_field(_))
+  expect errors.any(error => error is :missing_record(_, _))
+  expect errors.any(error => error is :duplicate_record(_, _))
+  expect errors.any(error => error is :not_a_number(_))
+  expect errors.any(error => error is :sum_too_large(_))
+}
+
+// Returns how each plan, change and repair ended: with its error, or with none.
+fn run_history(seed: u64, mix: Mix) -> List<DataError?> {
   var rng = random.new(seed)
-  var model = Model { fields: random_fields(edit rng) }
+  var model = Model { fields: random_fields(edit rng, mix) }
   var dataset = Dataset(schema_of(model.fields))
-  for _ in 0..40 {
-    match rng.below(10) {
-      0 => load_at_random(edit rng, edit dataset, edit model)
-      1 => follow_writes(edit model, dataset.repair())
+  var outcomes = List<DataError?>()
+  for _ in 0..50 {
+    match rng.below(12) {
+      0 => load_at_random(edit rng, mix, edit dataset, edit model)
+      1 => outcomes.push(check_repair(edit dataset, edit model))
+      2 | 3 => outcomes.push(check_plan(dataset, model, random_change(edit rng, mix, model)))
       else => {
-        change = random_change(edit rng, model)
-        model.change(change)
-        follow_writes(edit model, dataset.apply(change))
+        change = random_change(edit rng, mix, model)
+        outcomes.push(check_apply(edit dataset, edit model, change))
       }
     }
 
@@ -26,20 +46,22 @@ test "any mix of loads, changes and repairs agrees with the model" (seed: u64) {
       expect dataset.get(cell.table, cell.id, cell.field) == model.value(cell, :stored)
     }
 
-    check_audit(model, dataset.audit())
+    check_dataset(model, dataset)
   }
+
+  outcomes
 }
 
-test "an audit of thoroughly stale data agrees with the model" (seed: u64) {
+test "an audit of thoroughly stale data agrees with the model" (seed: u64, mix: Mix) {
   var rng = random.new(seed)
-  var model = Model { fields: random_fields(edit rng) }
+  var model = Model { fields: random_fields(edit rng, mix) }
   var dataset = Dataset(schema_of(model.fields))
   for _ in 0..20 {
-    load_at_random(edit rng, edit dataset, edit model)
-    check_audit(model, dataset.audit())
+    load_at_random(edit rng, mix, edit dataset, edit model)
+    check_dataset(model, dataset)
   }
 
-  follow_writes(edit model, dataset.audit().writes())
+  if model.sum_errors().is_empty() { follow_writes(edit model, dataset.audit().writes()) }
 }
 
 // This knows where the faults are because it made them, and doesn't ask the model.
@@ -47,9 +69,9 @@ test "faults that are planted in sound data are the only origins of all that the
   seed: u64,
 ) {
   var rng = random.new(seed)
-  var sound = Model { fields: random_fields(edit rng) }
+  var sound = Model { fields: random_fields(edit rng, :numbers) }
   var dataset = Dataset(schema_of(sound.fields))
-  for _ in 0..12 { load_at_random(edit rng, edit dataset, edit sound) }
+  for _ in 0..12 { load_at_random(edit rng, :numbers, edit dataset, edit sound) }
   stale = dataset.audit().writes().map(write => write.cell)
   follow_writes(edit sound, dataset.repair())
   if stale.is_empty() { return }
@@ -57,7 +79,7 @@ test "faults that are planted in sound data are the only origins of all that the
   for count in [1, 1, 1, 2, 3, 5] {
     var model = copy sound
     planted = Set.of(List.filled_by(count, _ => pick(edit rng, stale)))
-    for cell in planted { model.values[cell] = random_value(edit rng) }
+    for cell in planted { model.values[cell] = random_value(edit rng, :numbers) }
     model.spread(planted)
 
     audit = dataset_of(model).audit()
@@ -71,13 +93,45 @@ test "faults that are planted in sound data are the only origins of all that the
   }
 }
 
-fn load_at_random(edit rng: Rng, edit dataset: Dataset, edit model: Model) {
+fn load_at_random(edit rng: Rng, mix: Mix, edit dataset: Dataset, edit model: Model) {
   table = pick(edit rng, tables)
   id = pick(edit rng, ids)
-  fields = random_values(edit rng, model, table, 0.9)
+  fields = random_values(edit rng, mix, model, table, 0.9)
   dataset.load(table, id, fields)
   model.change(:delete(table, id))
   model.change(:insert(table, id, fields))
+}
+
+fn check_repair(edit dataset: Dataset, edit model: Model) -> DataError? {
+  errors = model.sum_errors()
+  writes = dataset.repair() catch error { return among(errors, error) }
+  expect errors.is_empty()
+  follow_writes(edit model, writes)
+  none
+}
+
+fn check_plan(dataset: Dataset, take model: Model, change: Change) -> DataError? {
+  errors = model.errors(change)
+  writes = dataset.plan(change) catch error { return among(errors, error) }
+  expect errors.is_empty()
+  var changed = model
+  changed.change(change)
+  follow_writes(edit changed, writes)
+  none
+}
+
+fn check_apply(edit dataset: Dataset, edit model: Model, change: Change) -> DataError? {
+  errors = model.errors(change)
+  writes = dataset.apply(change) catch error { return among(errors, error) }
+  expect errors.is_empty()
+  model.change(change)
+  follow_writes(edit model, writes)
+  none
+}
+
+fn among(errors: [DataError], error: DataError) -> DataError {
+  expect errors.has(error)
+  error
 }
 
 // Makes the writes one at a time, as a caller's database would.
@@ -93,6 +147,17 @@ fn follow_writes(edit model: Model, writes: [Write]) {
   }
 
   expect model.stale_cells().is_empty()
+}
+
+fn check_dataset(model: Model, dataset: Dataset) {
+  errors = model.sum_errors()
+  audit = dataset.audit() catch error {
+    expect errors.has(error)
+    return
+  }
+
+  expect errors.is_empty()
+  check_audit(model, audit)
 }
 
 fn check_audit(model: Model, audit: Audit) {

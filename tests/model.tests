@@ -1,7 +1,7 @@
 // A slow, plain reading of the spec. It has no index and no order of work, and calls none of the
 // package's logic.
 
-import copies { Cell, Change, FrozenDifference, Value }
+import copies { Cell, Change, DataError, FieldName, FrozenDifference, Value }
 
 pub type Kind =
   | plain
@@ -28,6 +28,9 @@ pub data Model {
 
 // Whether a rule's inputs are taken as they're stored, or as they should be.
 pub type View = stored | truth
+
+// A sum that can't be added up, with each reason that could fairly be given.
+pub data Unaddable { reasons: List<DataError> }
 
 pub fn Model.value(self, cell: Cell, view: View) -> Value {
   if not @records.has((cell.table, cell.id)) { return :null }
@@ -71,14 +74,18 @@ fn Model.by_formula(self, cell: Cell, view: View) -> Value {
     }
     :count(children, link) => :int(@children(children, link, cell.id, view).size)
     :sum(children, link, source) => {
-      var total = 0
+      var total: i128 = 0, reasons = List<DataError>()
       for id in @children(children, link, cell.id, view) {
-        if @value(Cell { table: children, id, field: source }, view) is :int(amount) {
-          total += amount
+        part = Cell { table: children, id, field: source }
+        match @value(part, view) {
+          :int(amount) => total += amount
+          :null => {}
+          :bool(_) | :text(_) => reasons.push(:not_a_number(part))
         }
       }
 
-      :int(total)
+      if not reasons.is_empty() { fail Unaddable { reasons } }
+      :int(Int.of(total) else fail Unaddable { reasons: [:sum_too_large(cell)] })
     }
   }
 }
@@ -114,7 +121,39 @@ pub fn Model.stale_cells(self) -> List<Cell> {
 }
 
 pub fn Model.follows_rule(self, cell: Cell) -> Bool {
-  @by_rule(cell, :stored) == @value(cell, :stored)
+  (@by_rule(cell, :stored) == @value(cell, :stored)) catch _ { false }
+}
+
+// The reasons that could be given for refusing to correct these records.
+pub fn Model.sum_errors(self) -> List<DataError> {
+  var reasons = List<DataError>()
+  for cell in @cells() {
+    _ = @value(cell, :truth) catch error { reasons.extend(error.reasons) }
+  }
+
+  reasons
+}
+
+// The same, for a change.
+pub fn Model.errors(self, change: Change) -> List<DataError> {
+  (table, id, fields) = match change {
+    :insert(table, id, fields) | :update(table, id, fields) => (table, id, fields)
+    :delete(table, id) => (table, id, List<(Text, Value)>())
+  }
+
+  if not @fields.any(field => field.table == table) { return [:unknown_table(table)] }
+  exists = @records.has((table, id))
+  if exists and change is :insert(..) { return [:duplicate_record(table, id)] }
+  if not exists and change is not :insert(..) { return [:missing_record(table, id)] }
+  for (field, _) in fields {
+    if not @fields.any(each => each.table == table and each.name == field) {
+      return [:unknown_field(FieldName { table, field })]
+    }
+  }
+
+  var changed = copy self
+  changed.change(change)
+  changed.sum_errors()
 }
 
 // The cells that misled a stale value which follows its rule.
@@ -139,7 +178,7 @@ fn Model.names_wrong_record(self, link: Cell) -> Bool {
 
 // With no source, each child adds 1.
 fn Model.misleading_children(self, parent: Str, table: Str, link: Str, source: Str?) -> Set<Cell> {
-  var added = Map<Text, Int>()  // What each child added, less what it should have.
+  var added = Map<Text, i128>()  // What each child added, less what it should have.
   for (view, sign) in [(View.stored, 1), (View.truth, -1)] {
     for id in @children(table, link, parent, view) {
       value: Value = if source is some(field) {
@@ -148,7 +187,7 @@ fn Model.misleading_children(self, parent: Str, table: Str, link: Str, source: S
         :int(1)
       }
 
-      if value is :int(amount) { added.get_or_insert(id, 0) += sign * amount }
+      if value is :int(amount) { added.get_or_insert(id, 0) += i128(sign) * amount }
     }
   }
 
@@ -179,12 +218,12 @@ pub fn Model.origins(self, cell: Cell) -> Set<Cell> {
 pub fn Model.frozen_differences(self) -> List<FrozenDifference> {
   @cells()
     .filter(cell => @is_frozen(cell, :truth))
-    .map(cell => FrozenDifference {
-      cell,
-      kept: @value(cell, :stored),
-      current: @by_formula(cell, :truth),
-    })
+    .map(cell => FrozenDifference { cell, kept: @value(cell, :stored), current: @current(cell) })
     .filter(difference => difference.current != difference.kept)
+}
+
+fn Model.current(self, cell: Cell) -> Value? {
+  @by_formula(cell, :truth) catch _ { return none }
 }
 
 // Has every cell but the `pinned` ones follow its rule, as an honest application would.

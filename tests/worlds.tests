@@ -12,12 +12,35 @@ pub fn pick<T: Copy>(edit rng: Rng, items: [T]) -> T {
   rng.choice(items) else panic("there's a choice")
 }
 
-pub fn random_value(edit rng: Rng) -> Value {
+// Other spellings of ids, texts that only look like one, and what a sum can't take.
+const odd_values: List<Value> = [
+  :text("0"),
+  :text("1"),
+  :text("2"),
+  :text("01"),
+  :text(""),
+  :bool(true),
+  :bool(false),
+  :int(Int.max_value()),
+  :int(Int.max_value()),
+  :int(Int.min_value()),
+  :int(Int.min_value()),
+]
+
+// How often a value is odd. Too many of those would have nearly every call refused.
+pub table Mix | odd_share: F64 {
+  numbers     | 0.0
+  a_few_odd   | 0.05
+  many_odd    | 0.3
+}
+
+pub fn random_value(edit rng: Rng, mix: Mix) -> Value {
+  if rng.chance(mix.odd_share) { return pick(edit rng, odd_values) }
   if rng.chance(0.2) { :null } else { :int(pick(edit rng, [-1, 0, 0, 1, 1, 2, 2, 3])) }
 }
 
 // Each derived field reads only fields that were made before it, and then they're all shuffled.
-pub fn random_fields(edit rng: Rng) -> List<Declared> {
+pub fn random_fields(edit rng: Rng, mix: Mix) -> List<Declared> {
   var fields = List<Declared>()
   for table in tables {
     fields.push(Declared { table, name: "plain", parents: none, kind: :plain })
@@ -32,7 +55,11 @@ pub fn random_fields(edit rng: Rng) -> List<Declared> {
     kind = random_formula(edit rng, fields, table)
     freezes = List.filled_by(pick(edit rng, [0, 0, 1, 1, 2]), _ => Freeze {
       field: random_name(edit rng, fields, table),
-      stages: if rng.chance(0.2) { none } else { [random_value(edit rng), random_value(edit rng)] },
+      stages: if rng.chance(0.2) {
+        none
+      } else {
+        List.filled_by(2, _ => random_value(edit rng, mix))
+      },
     })
 
     fields.push(Declared { table, name: "derived_{number}", parents, kind, freezes })
@@ -59,29 +86,37 @@ fn random_formula(edit rng: Rng, fields: [Declared], table: Str) -> Kind {
   :sum(link.table, link.name, random_name(edit rng, fields, link.table))
 }
 
-pub fn random_values(edit rng: Rng, model: Model, table: Str, share: F64) -> List<(Text, Value)> {
+pub fn random_values(
+  edit rng: Rng,
+  mix: Mix,
+  model: Model,
+  table: Str,
+  share: F64,
+) -> List<(Text, Value)> {
   var values = List<(Text, Value)>()
   for field in model.fields {
     if field.table == table and rng.chance(share) {
-      values.push((field.name, random_value(edit rng)))
+      values.push((field.name, random_value(edit rng, mix)))
     }
   }
 
   values
 }
 
-pub fn random_change(edit rng: Rng, model: Model) -> Change {
-  table = pick(edit rng, tables)
+// Now and then it's the wrong kind of change for its record, or has an undeclared or repeated name.
+pub fn random_change(edit rng: Rng, mix: Mix, model: Model) -> Change {
+  table: Text = if rng.chance(0.02) { "undeclared" } else { pick(edit rng, tables) }
   id = pick(edit rng, ids)
-  if not model.records.has((table, id)) {
-    return :insert(table, id, random_values(edit rng, model, table, 0.7))
+  is_insert = model.records.has((table, id)) == rng.chance(0.05)
+  if not is_insert and rng.chance(0.15) { return :delete(table, id) }
+
+  var fields = random_values(edit rng, mix, model, table, if is_insert { 0.7 } else { 0.25 })
+  if rng.chance(0.1) {
+    fields.append(random_values(edit rng, mix, model, table, 0.5))
   }
 
-  if rng.chance(0.15) {
-    :delete(table, id)
-  } else {
-    :update(table, id, random_values(edit rng, model, table, 0.25))
-  }
+  if rng.chance(0.02) { fields.push(("undeclared", :null)) }
+  if is_insert { :insert(table, id, fields) } else { :update(table, id, fields) }
 }
 
 pub fn dataset_of(model: Model) -> Dataset {
