@@ -20,6 +20,20 @@ pub data Declared {
   freezes: List<Freeze> = [],
 }
 
+pub fn Declared.needs(self, other: FieldName) -> Bool {
+  if other.table == @table and @freezes.any(freeze => freeze.field == other.field) { return true }
+  match @kind {
+    :plain => false
+    :copied(link, parents, source) => other == FieldName { table: @table, field: link }
+      or other == FieldName { table: parents, field: source }
+    :count(children, link) => other == FieldName { table: children, field: link }
+    :sum(children, link, source) =>
+      other.table == children and (other.field == link or other.field == source)
+  }
+}
+
+pub fn Declared.full_name(self) -> FieldName { FieldName { table: @table, field: @name } }
+
 pub data Model {
   fields: List<Declared>,
   records: Set<(Text, Text)> = Set(),

@@ -53,20 +53,35 @@ pub fn random_fields(edit rng: Rng, mix: Mix) -> List<Declared> {
     table = pick(edit rng, tables)
     parents: Text? = if rng.chance(0.4) { pick(edit rng, tables) } else { none }
     kind = random_formula(edit rng, fields, table)
-    freezes = List.filled_by(pick(edit rng, [0, 0, 1, 1, 2]), _ => Freeze {
-      field: random_name(edit rng, fields, table),
-      stages: if rng.chance(0.2) {
-        none
-      } else {
-        List.filled_by(2, _ => random_value(edit rng, mix))
-      },
-    })
-
+    freezes = random_freezes(edit rng, mix, fields, table)
     fields.push(Declared { table, name: "derived_{number}", parents, kind, freezes })
   }
 
   rng.shuffle(edit fields)
   fields
+}
+
+// Gives some derived fields new rules that may read any field, and so may close a circle.
+pub fn rewire(edit rng: Rng, edit fields: List<Declared>) {
+  for at in 0..fields.size {
+    if fields[at].kind is :plain { continue }
+    table = copy fields[at].table
+    if rng.chance(0.3) { fields[at].kind = random_formula(edit rng, fields, table) }
+    if rng.chance(0.3) {
+      fields[at].freezes = random_freezes(edit rng, :numbers, fields, table)
+    }
+  }
+}
+
+fn random_freezes(edit rng: Rng, mix: Mix, fields: [Declared], table: Str) -> List<Freeze> {
+  List.filled_by(pick(edit rng, [0, 0, 1, 1, 2]), _ => Freeze {
+    field: random_name(edit rng, fields, table),
+    stages: if rng.chance(0.2) {
+      none
+    } else {
+      List.filled_by(2, _ => random_value(edit rng, mix))
+    },
+  })
 }
 
 fn random_name(edit rng: Rng, fields: [Declared], table: Str) -> Text {
