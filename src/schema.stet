@@ -67,9 +67,26 @@ pub type Schema {
   internal readonly fields: List<CheckedField>,
   internal readonly tables: Map<Text, Map<Text, Position>>,
 } where is_in_dependency_order(fields)
+  // `tables` finds each field by its name, and finds nothing else.
+  claim every at, field in @fields {
+    position_in(@tables, field.name.table, field.name.field) == at
+  }
+  claim every table: Text, field: Text {
+    if position_in(@tables, table, field) is some(at) { is_named_at(@fields, at, table, field) }
+  }
+  // A rule only reads earlier fields, and what it follows is a link.
+  claim every at, field in @fields {
+    if field.rule is some(rule) {
+      reads_before(rule, at) and is_link_at(@fields, rule.formula.link())
+    }
+  }
 
 // No circle of declarations has an order that passes this.
 fn is_in_dependency_order(fields: [CheckedField]) -> Bool {
+  claim result == every at, field in fields {
+    if field.rule is some(rule) { reads_before(rule, at) }
+  }
+
   for at, field in fields {
     if field.rule is some(rule) and rule.inputs().any(input => input >= at) { return false }
   }
@@ -83,6 +100,11 @@ pub fn Schema.new(tables: [Table]) -> Schema fails SchemaError {
   var positions = Map.of(tables, table => (table.name, Map<Text, Position>()))
   var fields = List<CheckedField>()
   for name, field in catalog.fields {
+    invariant every at, done in fields {
+      done.is_link == catalog.is_link(at)
+        and if done.rule is some(rule) { catalog.is_link(rule.formula.link()) }
+    }
+
     rule = catalog.rule(name.table, field)
     positions[name.table][name.field] = fields.size
     fields.push(CheckedField { name, is_link: field.parent_table is not none, rule })
@@ -135,6 +157,8 @@ fn Catalog.position(self, name: FieldName) -> Position fails SchemaError {
 
 // Returns a field's rule, if it's derived, in terms of positions in this catalog.
 fn Catalog.rule(self, table: Str, field: Field) -> Rule? fails SchemaError {
+  claim if succeeds and result is some(rule) { @is_link(rule.formula.link()) }
+
   formula: Formula = match try field.formula {
     :copied(link, source) => {
       own_link = FieldName { table, field: link }
@@ -168,5 +192,40 @@ fn Catalog.sorted(self) -> Catalog fails SchemaError {
   match graph.dependency_order(names, needs) {
     :sorted(order) => Catalog { ..self, fields: Map.of(order, name => (name, @fields[name])) }
     :cycle(circle) => fail :circular(circle)
+  }
+}
+
+// The claims are written in these terms.
+
+internal spec fn position_in(
+  tables: Map<Text, Map<Text, Position>>,
+  table: Str,
+  field: Str,
+) -> Position? {
+  (try tables.get(table)).get(field)
+}
+
+internal spec fn is_named_at(fields: [CheckedField], at: Size, table: Str, field: Str) -> Bool {
+  at < fields.size and fields[at].name.table == table and fields[at].name.field == field
+}
+
+spec fn is_link_at(fields: [CheckedField], at: Size) -> Bool {
+  at < fields.size and fields[at].is_link
+}
+
+spec fn Catalog.is_link(self, at: Size) -> Bool {
+  at < @fields.size and @fields.entry_list()[at].value.parent_table is not none
+}
+
+internal spec fn Formula.link(self) -> Position {
+  match self {
+    :copied(link, _) | :count(link) | :sum(link, _) => link
+  }
+}
+
+internal spec fn reads_before(rule: Rule, at: Int) -> Bool {
+  (every freeze in rule.freezes { freeze.field < at }) and match rule.formula {
+    :copied(link, source) | :sum(link, source) => link < at and source < at
+    :count(link) => link < at
   }
 }
