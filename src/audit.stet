@@ -77,9 +77,9 @@ fn Audit.fault_at(self, cell: Cell) -> read Fault? {
 
 fn frozen_differences(corrected: Draft) -> List<FrozenDifference> {
   var differences = List<FrozenDifference>()
-  for at, field in corrected.schema.fields {
+  for at, field in corrected.store.schema.fields {
     rule = field.rule else continue
-    for id in corrected.records[field.name.table] {
+    for id in corrected.store.records[field.name.table] {
       if not is_frozen(rule, corrected.columns, id) { continue }
       kept = corrected.columns[at].get(id)
       current: Value? = if derive(rule.formula, corrected.columns, id) is :value(value) {
@@ -90,7 +90,7 @@ fn frozen_differences(corrected: Draft) -> List<FrozenDifference> {
 
       if current != kept {
         differences.push(FrozenDifference {
-          cell: cell_at(corrected.schema, at, id),
+          cell: cell_at(corrected.store.schema, at, id),
           kept,
           current,
         })
@@ -102,7 +102,7 @@ fn frozen_differences(corrected: Draft) -> List<FrozenDifference> {
 }
 
 fn fault(write: Write, stored: Draft, corrected: Draft) -> Fault {
-  schema = stored.schema
+  schema = stored.store.schema
   id = write.cell.id
   rule = schema.fields[schema.tables[write.cell.table][write.cell.field]].rule
     else panic("only a derived field is written")
@@ -116,7 +116,7 @@ fn freezing_cells(rule: Rule, stored: Draft, id: Str) -> List<Cell> {
   var cells = List<Cell>()
   for freeze in rule.freezes {
     if is_in_force(freeze, stored.columns[freeze.field].get(id)) {
-      cells.push_unique(cell_at(stored.schema, freeze.field, id))
+      cells.push_unique(cell_at(stored.store.schema, freeze.field, id))
     }
   }
 

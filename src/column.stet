@@ -40,6 +40,11 @@ internal spec fn Column.child_ids(self, parent: Str) -> [Text] {
 }
 
 internal fn Column.put(edit self, id: Str, take value: Value) {
+  claim @is_link == old @is_link and @values.get(id) == old value
+  claim every other: Text {
+    other == id or @values.get(other) == (old @values).get(other)
+  }
+
   if @is_link {
     @remove(id)
     if named_id(value) is some(parent) { @by_parent.get_or_insert(parent, Set()).add(id) }
@@ -49,6 +54,11 @@ internal fn Column.put(edit self, id: Str, take value: Value) {
 }
 
 internal fn Column.remove(edit self, id: Str) {
+  claim @is_link == old @is_link and not @values.has(id)
+  claim every other: Text {
+    other == id or @values.get(other) == (old @values).get(other)
+  }
+
   removed = @values.swap_remove(id) else return
   if @is_link and named_id(removed) is some(parent) {
     @by_parent[parent].swap_remove(id)

@@ -1,13 +1,13 @@
 // Works out writes on top of a dataset, without changing it.
 
-import ./column { Column, Overlay }
+import ./column { Overlay }
 import ./rules { affected, agrees, at_frozen_stage, derive, is_frozen }
 import ./schema { Position, Rule, Schema }
+import ./store { Store }
 import ./values { Cell, DataError, Value, Write }
 
 internal type Draft {
-  internal readonly schema: read Schema,
-  internal readonly records: read Map<Text, Set<Text>>,
+  internal readonly store: read Store,
   inserted: RecordName? = none,
   deleted: RecordName? = none,
   internal readonly columns: List<Overlay>,
@@ -18,10 +18,10 @@ data RecordName { table: Text, id: Text }
 // Which values to check. Those that the edits affect are enough if nothing stored is stale.
 internal type Scope = everything | affected
 
-internal fn Draft.new(schema: Schema, records: Map<Text, Set<Text>>, stored: [Column]) -> Draft {
+internal fn Draft.new(store: Store) -> Draft {
   var columns = List<Overlay>()
-  for column in stored { columns.push(Overlay(column)) }
-  Draft { schema, records, columns }
+  for column in store.columns { columns.push(Overlay(column)) }
+  Draft { store, columns }
 }
 
 internal fn Draft.insert(edit self, table: Str, id: Str) { @inserted = RecordName { table, id } }
@@ -29,7 +29,7 @@ internal fn Draft.insert(edit self, table: Str, id: Str) { @inserted = RecordNam
 // With its fields cleared, the record has left its parents, and gives null to its children.
 internal fn Draft.delete(edit self, table: Str, id: Str) {
   @deleted = RecordName { table, id }
-  for _, at in @schema.tables[table] { @columns[at].put(id, :null) }
+  for _, at in @store.schema.tables[table] { @columns[at].put(id, :null) }
 }
 
 internal fn Draft.update(edit self, id: Str, values: Map<Position, Value>) {
@@ -40,7 +40,7 @@ internal fn Draft.update(edit self, id: Str, values: Map<Position, Value>) {
 
 fn Draft.has(self, table: Str, id: Str) -> Bool {
   if is_named(@deleted, table, id) { return false }
-  is_named(@inserted, table, id) or @records[table].has(id)
+  is_named(@inserted, table, id) or @store.records[table].has(id)
 }
 
 fn is_named(record: RecordName?, table: Str, id: Str) -> Bool {
@@ -48,9 +48,9 @@ fn is_named(record: RecordName?, table: Str, id: Str) -> Bool {
 }
 
 fn Draft.ids_to_check(self, at: Position, rule: Rule, scope: Scope) -> List<Text> {
-  table = @schema.fields[at].name.table
+  table = @store.schema.fields[at].name.table
   var ids = match scope {
-    :everything => @records[table].keys()
+    :everything => @store.records[table].keys()
     :affected => affected(rule, @columns, @columns[at]).into_list()
   }
 
@@ -65,30 +65,32 @@ internal fn Draft.settle(edit self, scope: Scope) -> List<Write> fails DataError
   // Each write is to a live value, and is right for the sources and stages as they end up.
   claim if succeeds {
     every write in result {
-      any at in 0..@schema.fields.size { is_due_at(write, @schema, @columns, at) }
+      any at in 0..@store.schema.fields.size { is_due_at(write, @store.schema, @columns, at) }
     }
   }
 
   // No live value is left stale.
   claim if succeeds and scope is :everything {
-    every at in 0..@schema.fields.size {
+    every at in 0..@store.schema.fields.size {
       every id: Text {
-        if @exists(@schema.fields[at].name.table, id) { is_settled_at(@schema, @columns, at, id) }
+        if @exists(@store.schema.fields[at].name.table, id) {
+          is_settled_at(@store.schema, @columns, at, id)
+        }
       }
     }
   }
 
   var writes = List<Write>()
-  for at, field in @schema.fields {
+  for at, field in @store.schema.fields {
     invariant every write in writes {
-      any done in 0..at { is_due_at(write, @schema, @columns, done) }
+      any done in 0..at { is_due_at(write, @store.schema, @columns, done) }
     }
 
     invariant if scope is :everything {
       every done in 0..at {
         every id: Text {
-          if @exists(@schema.fields[done].name.table, id) {
-            is_settled_at(@schema, @columns, done, id)
+          if @exists(@store.schema.fields[done].name.table, id) {
+            is_settled_at(@store.schema, @columns, done, id)
           }
         }
       }
@@ -97,12 +99,12 @@ internal fn Draft.settle(edit self, scope: Scope) -> List<Write> fails DataError
     rule = field.rule else continue
     ids = @ids_to_check(at, rule, scope)
     spec before = @columns
-    field_writes = settle_field(@schema, rule, @columns[..at], edit @columns[at], ids)
+    field_writes = settle_field(@store.schema, rule, @columns[..at], edit @columns[at], ids)
 
     // The earlier fields stay settled, since neither they nor their inputs were touched.
     prove every done in 0..=at { identical(@columns[..done], before[..done]) }
     prove every done in 0..at { identical(@columns[done], before[done]) }
-    prove every write in field_writes { is_due_at(write, @schema, @columns, at) }
+    prove every write in field_writes { is_due_at(write, @store.schema, @columns, at) }
     writes.append(field_writes)
   }
 
@@ -161,8 +163,7 @@ internal fn cell_at(schema: Schema, at: Position, id: Str) -> Cell {
 // The claims are written in these terms.
 
 spec fn Draft.exists(self, table: Str, id: Str) -> Bool {
-  not is_named(@deleted, table, id)
-    and (is_named(@inserted, table, id) or (@records.get(table) is some(ids) and ids.has(id)))
+  not is_named(@deleted, table, id) and (is_named(@inserted, table, id) or @store.exists(table, id))
 }
 
 spec fn is_settled_at(schema: Schema, columns: [Overlay], at: Size, id: Str) -> Bool {

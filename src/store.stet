@@ -1,0 +1,217 @@
+// The records as they're stored, stale or not.
+
+import ./column { Column }
+import ./schema { FieldName, Position, Schema, position_in }
+import ./values { Cell, Change, DataError, Value, Write }
+
+internal type Store {
+  internal readonly schema: Schema,
+  internal readonly records: Map<Text, Set<Text>>,  // The ids in each table.
+  internal readonly columns: List<Column>,
+}
+  claim @columns.size == @schema.fields.size
+  claim every at, column in @columns { column.is_link == @schema.fields[at].is_link }
+  // A record that doesn't exist has no values, so it's nobody's child and gives null to its own.
+  claim every at in 0..@columns.size {
+    every id: Text {
+      @columns[at].get(id) is :null or @exists(@schema.fields[at].name.table, id)
+    }
+  }
+
+internal fn Store.new(take schema: Schema) -> Store {
+  claim identical(result.schema, old schema)
+  claim every table: Text, id: Text { not result.exists(table, id) }
+
+  records = Map.of(schema.tables.keys(), table => (table, Set<Text>()))
+  columns = schema.fields.map(field => Column(field.is_link))
+  Store { schema, records, columns }
+}
+
+internal fn Store.get(self, table: Str, id: Str, field: Str) -> Value fails DataError {
+  claim if succeeds {
+    position_in(@schema.tables, table, field) is some(at) and result == @value(at, id)
+  }
+
+  @check_exists(table, id)
+  @columns[@position(table, field)].get(id)
+}
+
+internal fn Store.has(self, table: Str, id: Str) -> Bool fails DataError {
+  claim if succeeds { result == @exists(table, id) }
+
+  @check_table(table)
+  @records[table].has(id)
+}
+
+internal fn Store.check_table(self, table: Str) fails DataError {
+  if not @records.has(table) { fail :unknown_table(table) }
+}
+
+internal fn Store.check_exists(self, table: Str, id: Str) fails DataError {
+  if not @has(table, id) { fail :missing_record(table, id) }
+}
+
+fn Store.position(self, table: Str, field: Str) -> Position fails DataError {
+  @schema.tables[table].get(field) else fail :unknown_field(FieldName { table, field })
+}
+
+// Finds the column of each value. If a field is named twice, its last value counts.
+internal fn Store.located(self, table: Str, fields: [(Text, Value)]) -> Map<Position, Value>
+    fails DataError {
+  claim if succeeds {
+    every at: Position { result.get(at) == @given(table, fields, at) }
+  }
+
+  @check_table(table)
+  var values = Map<Position, Value>()
+  for done, (field, value) in fields {
+    invariant every at: Position { values.get(at) == @given(table, fields[..done], at) }
+
+    values[@position(table, field)] = value
+  }
+
+  values
+}
+
+// Sets some of a record's fields, and adds the record if it's new.
+internal fn Store.put(edit self, table: Str, id: Str, values: Map<Position, Value>) {
+  proved require every at, _ in values { @is_in(table, at) }
+  claim identical(@schema, old @schema)
+  claim every other_table: Text, other: Text {
+    @exists(other_table, other)
+      == ((other_table == table and other == id) or (old self).exists(other_table, other))
+  }
+
+  claim every at in 0..@columns.size {
+    every other: Text {
+      @value(at, other)
+        == if other == id and values.get(at) is some(value) {
+          value
+        } else {
+          (old self).value(at, other)
+        }
+    }
+  }
+
+  @records[table].add(id)
+  for at, value in values {
+    invariant every each in 0..@columns.size {
+      every other: Text {
+        @value(each, other)
+          == if other == id and not _rest.has(each) and values.get(each) is some(given) {
+            given
+          } else {
+            (old self).value(each, other)
+          }
+      }
+    }
+
+    @columns[at].put(id, value)
+  }
+}
+
+internal fn Store.clear(edit self, table: Str, id: Str) {
+  claim identical(@schema, old @schema) and identical(@records, old @records)
+  claim every at in 0..@columns.size {
+    every other: Text {
+      @value(at, other)
+        == if other == id and @is_in(table, at) { :null } else { (old self).value(at, other) }
+    }
+  }
+
+  positions = @schema.tables[table]
+  for _, at in positions {
+    invariant every each in 0..@columns.size {
+      every other: Text {
+        @value(each, other)
+          == if other == id
+              and @is_in(table, each)
+              and not _rest.has(@schema.fields[each].name.field) {
+                :null
+              } else {
+                (old self).value(each, other)
+              }
+      }
+    }
+
+    @columns[at].remove(id)
+  }
+}
+
+internal fn Store.remove(edit self, table: Str, id: Str) {
+  claim identical(@schema, old @schema)
+  claim every other_table: Text, other: Text {
+    @exists(other_table, other)
+      == (not (other_table == table and other == id) and (old self).exists(other_table, other))
+  }
+
+  claim every at in 0..@columns.size {
+    every other: Text {
+      @value(at, other)
+        == if other == id and @is_in(table, at) { :null } else { (old self).value(at, other) }
+    }
+  }
+
+  @clear(table, id)
+  @records[table].swap_remove(id)
+}
+
+internal fn Store.write(edit self, writes: [Write]) {
+  proved require every write in writes { @exists(write.cell.table, write.cell.id) }
+  claim identical(@schema, old @schema) and identical(@records, old @records)
+  claim every at in 0..@columns.size {
+    every id: Text {
+      @value(at, id) == (written(@schema, writes, at, id) else (old self).value(at, id))
+    }
+  }
+
+  for done, write in writes {
+    invariant every at in 0..@columns.size {
+      every id: Text {
+        @value(at, id) == (written(@schema, writes[..done], at, id) else (old self).value(at, id))
+      }
+    }
+
+    at = @schema.tables[write.cell.table][write.cell.field]
+    @columns[at].put(write.cell.id, write.after)
+  }
+}
+
+// The claims are written in these terms.
+
+internal spec fn Store.exists(self, table: Str, id: Str) -> Bool {
+  @records.get(table) is some(ids) and ids.has(id)
+}
+
+internal spec fn Store.value(self, at: Size, id: Str) -> Value {
+  if at < @columns.size { @columns[at].get(id) } else { :null }
+}
+
+internal spec fn Store.is_in(self, table: Str, at: Size) -> Bool {
+  at < @schema.fields.size and @schema.fields[at].name.table == table
+}
+
+// The last value that's given for the field `at`, among some fields of a record in `table`.
+internal spec fn Store.given(self, table: Str, fields: [(Text, Value)], at: Size) -> Value? {
+  last = try fields.last()
+  if position_in(@schema.tables, table, last.0) == at { return last.1 }
+  @given(table, fields[..fields.size - 1], at)
+}
+
+// The last value that some writes give to the field `at` of a record.
+internal spec fn written(schema: Schema, writes: [Write], at: Size, id: Str) -> Value? {
+  claim match result {
+    some(value) => any write in writes {
+      is_cell(write.cell, schema, at, id) and write.after == value
+    }
+    none => every write in writes { not is_cell(write.cell, schema, at, id) }
+  }
+
+  last = try writes.last()
+  if is_cell(last.cell, schema, at, id) { return last.after }
+  written(schema, writes[..writes.size - 1], at, id)
+}
+
+internal spec fn is_cell(cell: Cell, schema: Schema, at: Size, id: Str) -> Bool {
+  position_in(schema.tables, cell.table, cell.field) == at and cell.id == id
+}
