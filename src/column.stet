@@ -36,6 +36,12 @@ internal fn Column.children(self, parent: Str) -> List<Text> {
 }
 
 internal spec fn Column.child_ids(self, parent: Str) -> [Text] {
+  claim every id: Text {
+    result.has(id) == (@is_link and named_id(@get(id)) == parent)
+  }
+
+  claim result.all_distinct(id => id)
+
   if @by_parent.get(parent) is some(ids) { ids.keys() } else { [] }
 }
 
@@ -82,13 +88,6 @@ internal fn Overlay.edited_ids(self) -> List<Text> { @edits.values.keys() }
 
 internal fn Overlay.children(self, parent: Str) -> List<Text> {
   claim result == @child_ids(parent)
-  claim every id: Text {
-    result.has(id) == (@stored.is_link and named_id(@get(id)) == parent)
-  }
-
-  claim every i in 0..result.size {
-    every j in 0..i { result[i] != result[j] }
-  }
 
   var stayed = @stored.children(parent)
   stayed.retain(id => not @is_edited(id))
@@ -96,6 +95,12 @@ internal fn Overlay.children(self, parent: Str) -> List<Text> {
 }
 
 internal spec fn Overlay.child_ids(self, parent: Str) -> [Text] {
+  claim every id: Text {
+    result.has(id) == (@stored.is_link and named_id(@get(id)) == parent)
+  }
+
+  claim result.all_distinct(id => id)
+
   @stored.child_ids(parent).filter(id => not @is_edited(id)) + @edits.child_ids(parent)
 }
 
@@ -104,23 +109,4 @@ internal fn Overlay.put(edit self, id: Str, take value: Value) {
   claim every other: Text { other == id or @get(other) == (old self).get(other) }
 
   @edits.put(id, value)
-}
-
-// A parent has its stored children, if no edited link names it or used to.
-internal proof fn keeps_children(link: Overlay, parent: Str) {
-  require every id: Text {
-    if link.is_edited(id) {
-      named_id(link.stored.get(id)) != parent and named_id(link.get(id)) != parent
-    }
-  }
-
-  claim link.child_ids(parent) == link.stored.child_ids(parent)
-  claim every id in link.child_ids(parent) { named_id(link.stored.get(id)) == parent }
-
-  prove every id in link.stored.child_ids(parent) { named_id(link.stored.get(id)) == parent }
-  prove every id in link.edits.child_ids(parent) {
-    link.is_edited(id) and named_id(link.get(id)) == parent
-  }
-
-  prove link.edits.child_ids(parent).first() is none
 }

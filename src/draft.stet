@@ -1,9 +1,10 @@
 // Works out writes on top of a dataset, without changing it.
 
+import ./agreement { same_verdict, untouched_reads_alike }
 import ./column { Overlay }
-import ./rules { affected, agrees, at_frozen_stage, derive, is_frozen }
-import ./schema { Position, Rule, Schema }
-import ./store { Store }
+import ./rules { affected, agrees, at_frozen_stage, can_read, derive, is_untouched, is_frozen }
+import ./schema { Position, Rule, Schema, position_in }
+import ./store { Store, is_cell, written }
 import ./values { Cell, DataError, Value, Write }
 
 internal type Draft {
@@ -12,6 +13,8 @@ internal type Draft {
   deleted: RecordName? = none,
   internal readonly columns: List<Overlay>,
 }
+  claim @columns.size == @store.columns.size
+  claim every at, column in @columns { identical(column.stored, @store.columns[at]) }
 
 data RecordName { table: Text, id: Text }
 
@@ -48,6 +51,18 @@ fn is_named(record: RecordName?, table: Str, id: Str) -> Bool {
 }
 
 fn Draft.ids_to_check(self, at: Position, rule: Rule, scope: Scope) -> List<Text> {
+  proved require at < @columns.size and identical(@store.schema.fields[at].rule, rule)
+  claim every id in result { @exists(@store.schema.fields[at].name.table, id) }
+
+  // Whatever is left out is right already.
+  claim if @can_trust(scope) {
+    every id: Text {
+      if @exists(@store.schema.fields[at].name.table, id) {
+        result.has(id) or is_settled_at(@store.schema, @columns, at, id)
+      }
+    }
+  }
+
   table = @store.schema.fields[at].name.table
   var ids = match scope {
     :everything => @store.records[table].keys()
@@ -56,44 +71,63 @@ fn Draft.ids_to_check(self, at: Position, rule: Rule, scope: Scope) -> List<Text
 
   if @inserted is some(record) and record.table == table { ids.push_unique(record.id) }
   ids.retain(id => @has(table, id))
+  prove every id: Text {
+    if @store.follows_rule(at, id)
+        and not @columns[at].is_edited(id)
+        and is_untouched(rule, @columns, id) {
+      is_settled_at(@store.schema, @columns, at, id)
+    }
+  } by {
+    untouched_stays_right(self, at, rule, id)
+  }
+
   ids
 }
 
 // Brings live values into agreement with their sources, and returns the writes that it took. One
 // pass is enough, because a field only reads those before it.
 internal fn Draft.settle(edit self, scope: Scope) -> List<Write> fails DataError {
+  claim identical(self, Draft { ..old self, columns: @columns })
+
   // Each write is to a live value, and is right for the sources and stages as they end up.
   claim if succeeds {
     every write in result {
-      any at in 0..@store.schema.fields.size { is_due_at(write, @store.schema, @columns, at) }
+      is_due_at(write, @store.schema, @columns, place(@store.schema, write.cell))
     }
+  }
+
+  claim if succeeds {
+    every write in result { (old self).is_replaced_by(write) }
+  }
+
+  claim if succeeds { is_in_field_order(@store.schema, result) }
+
+  // Nothing else changes.
+  claim if succeeds {
+    has_only_writes(@store.schema, old @columns, @columns, result)
   }
 
   // No live value is left stale.
-  claim if succeeds and scope is :everything {
-    every at in 0..@store.schema.fields.size {
-      every id: Text {
-        if @exists(@store.schema.fields[at].name.table, id) {
-          is_settled_at(@store.schema, @columns, at, id)
-        }
-      }
-    }
-  }
+  claim if succeeds and @can_trust(scope) { @is_settled_before(@columns.size) }
+
+  // What's right already needs no writes.
+  claim if (old self).is_settled_before(@columns.size) { succeeds and result.is_empty() }
 
   var writes = List<Write>()
   for at, field in @store.schema.fields {
+    invariant identical(self, Draft { ..old self, columns: @columns })
     invariant every write in writes {
-      any done in 0..at { is_due_at(write, @store.schema, @columns, done) }
+      place(@store.schema, write.cell) < at
+        and is_due_at(write, @store.schema, @columns, place(@store.schema, write.cell))
     }
 
-    invariant if scope is :everything {
-      every done in 0..at {
-        every id: Text {
-          if @exists(@store.schema.fields[done].name.table, id) {
-            is_settled_at(@store.schema, @columns, done, id)
-          }
-        }
-      }
+    invariant every write in writes { (old self).is_replaced_by(write) }
+    invariant is_in_field_order(@store.schema, writes)
+    invariant has_only_writes(@store.schema, old @columns, @columns, writes)
+    invariant every later in at..@columns.size { identical(@columns[later], (old @columns)[later]) }
+    invariant if @can_trust(scope) { @is_settled_before(at) }
+    invariant if (old self).is_settled_before(@columns.size) {
+      writes.is_empty() and identical(self, old self)
     }
 
     rule = field.rule else continue
@@ -104,7 +138,10 @@ internal fn Draft.settle(edit self, scope: Scope) -> List<Write> fails DataError
     // The earlier fields stay settled, since neither they nor their inputs were touched.
     prove every done in 0..=at { identical(@columns[..done], before[..done]) }
     prove every done in 0..at { identical(@columns[done], before[done]) }
-    prove every write in field_writes { is_due_at(write, @store.schema, @columns, at) }
+    prove every write in field_writes {
+      place(@store.schema, write.cell) == at and is_due_at(write, @store.schema, @columns, at)
+    }
+
     writes.append(field_writes)
   }
 
@@ -119,6 +156,8 @@ fn settle_field(
   edit column: Overlay,
   ids: [Text],
 ) -> List<Write> fails DataError {
+  proved require can_read(rule.formula, earlier)
+  claim identical(column.stored, old column.stored)
   claim every id: Text {
     if at_frozen_stage(rule, earlier, id) { column.get(id) == (old column).get(id) }
   }
@@ -134,6 +173,27 @@ fn settle_field(
   claim if succeeds {
     every id: Text {
       column.get(id) == (old column).get(id) or any write in result { write.cell.id == id }
+    }
+  }
+
+  claim if succeeds {
+    every write in result {
+      ids.has(write.cell.id)
+        and write.before == (old column).get(write.cell.id)
+        and write.before != write.after
+    }
+  }
+
+  claim if succeeds { result.all_distinct(write => write.cell.id) }
+  claim if every id in ids { is_settled(rule, earlier, old column, id) } {
+    succeeds and result.is_empty() and identical(column, old column)
+  }
+
+  // It only fails at a live sum that has no right value.
+  claim if fails {
+    any id in ids {
+      not at_frozen_stage(rule, earlier, id)
+        and every value: Value { not agrees(rule.formula, earlier, id, value) }
     }
   }
 
@@ -164,6 +224,65 @@ internal fn cell_at(schema: Schema, at: Position, id: Str) -> Cell {
 
 spec fn Draft.exists(self, table: Str, id: Str) -> Bool {
   not is_named(@deleted, table, id) and (is_named(@inserted, table, id) or @store.exists(table, id))
+}
+
+spec fn Draft.can_trust(self, scope: Scope) -> Bool { scope is :everything or @store.is_sound() }
+
+spec fn Draft.is_settled_before(self, end: Int) -> Bool {
+  every at, field in @store.schema.fields {
+    every id: Text {
+      if at < end and @exists(field.name.table, id) {
+        is_settled_at(@store.schema, @columns, at, id)
+      }
+    }
+  }
+}
+
+// Whether a write is to a record that exists, and replaces what that holds with something else.
+spec fn Draft.is_replaced_by(self, write: Write) -> Bool {
+  @exists(write.cell.table, write.cell.id)
+    and @columns.get(place(@store.schema, write.cell)) is some(column)
+    and write.before == column.get(write.cell.id)
+    and write.before != write.after
+}
+
+// A cell's column, or one past the last if its field isn't declared.
+spec fn place(schema: Schema, cell: Cell) -> Size {
+  position_in(schema.tables, cell.table, cell.field) else schema.fields.size
+}
+
+spec fn is_in_field_order(schema: Schema, writes: [Write]) -> Bool {
+  every j in 0..writes.size {
+    every i in 0..j {
+      place(schema, writes[i].cell) <= place(schema, writes[j].cell)
+        and writes[i].cell != writes[j].cell
+    }
+  }
+}
+
+spec fn has_only_writes(
+  schema: Schema,
+  before: [Overlay],
+  after: [Overlay],
+  writes: [Write],
+) -> Bool {
+  before.size == after.size and every at in 0..after.size {
+    every id: Text {
+      after[at].get(id) == before[at].get(id)
+        or any write in writes { is_cell(write.cell, schema, at, id) }
+    }
+  }
+}
+
+// It's safe to skip an untouched record: its rule says just what it said before the edits.
+proof fn untouched_stays_right(draft: Draft, at: Position, rule: Rule, id: Str) {
+  require at < draft.columns.size and identical(draft.store.schema.fields[at].rule, rule)
+  require draft.store.follows_rule(at, id)
+  require not draft.columns[at].is_edited(id) and is_untouched(rule, draft.columns, id)
+  claim is_settled_at(draft.store.schema, draft.columns, at, id)
+
+  untouched_reads_alike(rule, draft.store, draft.columns[..at], id)
+  same_verdict(rule, draft.store, draft.columns[..at], id)
 }
 
 spec fn is_settled_at(schema: Schema, columns: [Overlay], at: Size, id: Str) -> Bool {

@@ -1,6 +1,6 @@
 // What a rule says about one record.
 
-import ./column { Overlay, keeps_children, named_id }
+import ./column { Overlay, named_id }
 import ./schema { Formula, Freeze, Position, Rule }
 import ./values { Value }
 
@@ -21,7 +21,11 @@ internal type Derived = value(Value) | not_a_number(source: Position, child: Tex
 
 // Works out a field of the record `id` from the columns that its formula reads.
 internal fn derive(formula: Formula, columns: [Overlay], id: Str) -> Derived {
-  claim if result is :value(value) { agrees(formula, columns, id, value) }
+  proved require can_read(formula, columns)
+  claim every value: Value {
+    (result == :value(value)) == agrees(formula, columns, id, value)
+  }
+
   claim if result is :not_a_number(at, child) {
     formula is :sum(link, source)
       and at == source
@@ -134,6 +138,12 @@ internal spec fn at_frozen_stage(rule: Rule, columns: [Overlay], id: Str) -> Boo
   }
 }
 
+internal spec fn can_read(formula: Formula, columns: [Overlay]) -> Bool {
+  formula.link() < columns.size
+    and columns[formula.link()].stored.is_link
+    and if formula is :copied(_, source) | :sum(_, source) { source < columns.size }
+}
+
 // Whether a value is what a formula's sources say that it should be.
 internal spec fn agrees(formula: Formula, columns: [Overlay], id: Str, value: Value) -> Bool {
   match formula {
@@ -143,8 +153,15 @@ internal spec fn agrees(formula: Formula, columns: [Overlay], id: Str, value: Va
     }
     :count(link) =>
       link < columns.size and value is :int(count) and count == columns[link].child_ids(id).size
-    :sum(link, source) =>
-      link < columns.size and value is :int(total) and total == exact_sum(columns, link, source, id)
+    :sum(link, source) => link < columns.size
+      and value is :int(total)
+      and total == exact_sum(columns, link, source, id)
+      and source < columns.size
+      and every child: Text {
+        if named_id(columns[link].get(child)) == id {
+          columns[source].get(child) is :int(_) | :null
+        }
+      }
   }
 }
 
@@ -153,7 +170,7 @@ spec fn exact_sum(columns: [Overlay], link: Position, source: Position, id: Str)
   links.child_ids(id).sum(child => number_at(columns, source, child))
 }
 
-spec fn number_at(columns: [Overlay], at: Position, id: Str) -> Int {
+internal spec fn number_at(columns: [Overlay], at: Position, id: Str) -> Int {
   if at < columns.size and columns[at].get(id) is :int(number) { number } else { 0 }
 }
 
@@ -170,7 +187,7 @@ spec fn is_unedited(columns: [Overlay], at: Position, id: Str) -> Bool {
   at < columns.size and not columns[at].is_edited(id)
 }
 
-spec fn is_untouched(rule: Rule, columns: [Overlay], id: Str) -> Bool {
+internal spec fn is_untouched(rule: Rule, columns: [Overlay], id: Str) -> Bool {
   (every freeze in rule.freezes { is_unedited(columns, freeze.field, id) }) and match rule.formula {
     :copied(link, source) => is_unedited(columns, link, id)
       and (if columns[link].stored.is_link and named_id(columns[link].get(id)) is some(parent) {
@@ -187,36 +204,6 @@ spec fn has_unedited_children(columns: [Overlay], link: Position, at: Position, 
   link < columns.size and every child: Text {
     if named_id(columns[link].stored.get(child)) == id or named_id(columns[link].get(child)) == id {
       is_unedited(columns, at, child)
-    }
-  }
-}
-
-// It's safe to skip an untouched record: its rule says just what it said before the edits.
-internal proof fn untouched_stays_right(
-  rule: Rule,
-  before: [Overlay],
-  after: [Overlay],
-  id: Str,
-  value: Value,
-) {
-  require before.size == after.size
-  require every at, column in before {
-    identical(column.stored, after[at].stored) and column.edits.values.is_empty()
-  }
-
-  require if rule.formula is :copied(link, _) { link < after.size and after[link].stored.is_link }
-  require is_untouched(rule, after, id)
-  claim at_frozen_stage(rule, after, id) == at_frozen_stage(rule, before, id)
-  claim agrees(rule.formula, after, id, value) == agrees(rule.formula, before, id, value)
-
-  if rule.formula is :count(link) | :sum(link, _) {
-    keeps_children(before[link], id)
-    keeps_children(after[link], id)
-  }
-
-  if rule.formula is :sum(link, source) {
-    prove every child in after[link].child_ids(id) {
-      number_at(after, source, child) == number_at(before, source, child)
     }
   }
 }

@@ -1,7 +1,9 @@
 // The records as they're stored, stale or not.
 
-import ./column { Column }
-import ./schema { FieldName, Position, Schema, position_in }
+part soundness
+
+import ./column { Column, named_id }
+import ./schema { FieldName, Formula, Freeze, Position, Rule, Schema, position_in }
 import ./values { Cell, Change, DataError, Value, Write }
 
 internal type Store {

@@ -1,0 +1,71 @@
+// Lemmas that carry a rule's verdict between a draft's columns and a Store.
+
+import ./column { Overlay, named_id }
+import ./rules { agrees, at_frozen_stage, can_read, is_untouched, number_at }
+import ./schema { Position, Rule, reads_before }
+import ./store { Store, number_in }
+import ./values { Value }
+
+// A rule says the same of a record in both, if all that it reads for that record is the same.
+internal proof fn same_verdict(rule: Rule, store: Store, columns: [Overlay], id: Str) {
+  require reads_before(rule, columns.size) and can_read(rule.formula, columns)
+  require reads_alike(rule, store, columns, id)
+  claim at_frozen_stage(rule, columns, id) == store.is_frozen(rule, id)
+  claim every value: Value {
+    agrees(rule.formula, columns, id, value) == store.gives(rule.formula, id, value)
+  }
+
+  if rule.formula is :count(link) | :sum(link, _) {
+    same_members(columns[link].child_ids(id), store.children(link, id))
+  }
+
+  if rule.formula is :sum(link, source) {
+    permutation_sum(
+      columns[link].child_ids(id),
+      store.children(link, id),
+      child => number_at(columns, source, child),
+    )
+    sum_same(
+      store.children(link, id),
+      child => number_at(columns, source, child),
+      child => number_in(store.value(source, child)),
+    )
+  }
+}
+
+proof fn same_members(a: [Text], b: [Text]) {
+  require a.all_distinct(id => id) and b.all_distinct(id => id)
+  require every id: Text { a.has(id) == b.has(id) }
+  claim is_permutation(a, b)
+}
+
+internal spec fn reads_alike(rule: Rule, store: Store, columns: [Overlay], id: Str) -> Bool {
+  (every freeze in rule.freezes { is_alike(store, columns, freeze.field, id) })
+    and match rule.formula {
+      :copied(link, source) => is_alike(store, columns, link, id)
+        and (if store.parent(link, id) is some(parent) { is_alike(store, columns, source, parent) })
+      :count(link) => has_same_children(store, columns, link, id)
+      :sum(link, source) => has_same_children(store, columns, link, id) and every child: Text {
+        if store.parent(link, child) == id { is_alike(store, columns, source, child) }
+      }
+    }
+}
+
+spec fn is_alike(store: Store, columns: [Overlay], at: Position, id: Str) -> Bool {
+  at < columns.size and columns[at].get(id) == store.value(at, id)
+}
+
+spec fn has_same_children(store: Store, columns: [Overlay], link: Position, id: Str) -> Bool {
+  link < columns.size and every child: Text {
+    (named_id(columns[link].get(child)) == id) == (store.parent(link, child) == id)
+  }
+}
+
+// It's safe to skip an untouched record: its rule reads just what it read before the edits.
+internal proof fn untouched_reads_alike(rule: Rule, store: Store, columns: [Overlay], id: Str) {
+  require reads_before(rule, columns.size) and can_read(rule.formula, columns)
+  require columns.size <= store.columns.size
+  require every at, column in columns { identical(column.stored, store.columns[at]) }
+  require is_untouched(rule, columns, id)
+  claim reads_alike(rule, store, columns, id)
+}
