@@ -1,21 +1,36 @@
 // The records that the package is asked about, and the calls that users make on them.
 
 import ./audit { Audit }
-import ./draft { Draft }
+import ./draft { Draft, settled_is_follow_up }
 import ./schema { Schema }
-import ./store { Store }
-import ./values { Change, DataError, Value, Write }
+import ./store { Store, only_live_values_follow }
+import ./values { Cell, Change, DataError, Value, Write }
 
 pub type Dataset {
   store: Store,
   may_be_stale: Bool = false,  // Whether a record was loaded since the last writes were made.
 }
+  // This is what lets a change check only the values that it affects.
+  claim @may_be_stale or @store.is_sound()
 
 pub fn Dataset.new(take schema: Schema) -> Dataset { Dataset { store: Store(schema) } }
 
 // Stores a record just as it's given, stale or not, in place of any that has the same id.
 pub fn Dataset.load(edit self, table: Str, id: Str, fields: [(Text, Value)]) fails DataError {
+  claim succeeds == (old @store).declares(table, fields)
   claim if fails { identical(self, old self) }
+  claim if succeeds {
+    every at in 0..@store.columns.size {
+      every other: Text {
+        @store.value(at, other)
+          == if other == id and @store.is_in(table, at) {
+            @store.given(table, fields, at) else :null
+          } else {
+            (old @store).value(at, other)
+          }
+      }
+    }
+  }
 
   values = @store.located(table, fields)
   if @has(table, id) { @store.clear(table, id) }
@@ -24,6 +39,10 @@ pub fn Dataset.load(edit self, table: Str, id: Str, fields: [(Text, Value)]) fai
 }
 
 pub fn Dataset.get(self, table: Str, id: Str, field: Str) -> Value fails DataError {
+  claim if succeeds {
+    @store.exists(table, id) and result == @store.value_of(Cell { table, id, field })
+  }
+
   @store.get(table, id, field)
 }
 
@@ -41,29 +60,37 @@ pub fn Dataset.ids(self, table: Str) -> List<Text> fails DataError {
 // `load` until the next `apply` or `repair`, this checks every record, and its writes mend those
 // too.
 pub fn Dataset.plan(self, change: Change) -> List<Write> fails DataError {
-  var draft = Draft(@store)
-  match change {
-    :insert(table, id, fields) => {
-      if @has(table, id) { fail :duplicate_record(table, id) }
-      draft.insert(table, id)
-      draft.update(id, @store.located(table, fields))
-    }
-    :update(table, id, fields) => {
-      @store.check_exists(table, id)
-      draft.update(id, @store.located(table, fields))
-    }
-    :delete(table, id) => {
-      @store.check_exists(table, id)
-      draft.delete(table, id)
-    }
+  claim if succeeds {
+    @store.allows(change) and @store.is_follow_up(change, result)
   }
 
-  draft.settle(if @may_be_stale { :everything } else { :affected })
+  claim if fails and @store.allows(change) { fails :not_a_number(_) or fails :sum_too_large(_) }
+
+  var draft = Draft.of(@store, change)
+  spec start = draft
+  writes = draft.settle(if @may_be_stale { :everything } else { :affected })
+  proof settled_is_follow_up(start, draft, change, writes)
+  writes
 }
 
 // Makes a change and the writes that `plan` proposes for it, and returns those.
 pub fn Dataset.apply(edit self, change: Change) -> List<Write> fails DataError {
+  claim succeeds == ((old self).plan(change) succeeds)
+  claim if succeeds { result == (old self).plan(change) }
+  claim if succeeds {
+    (old @store).leads_to(change, result, @store) and @store.is_sound()
+  }
+
   claim if fails { identical(self, old self) }
+
+  // A plain or frozen value is just as the caller left it.
+  claim if succeeds {
+    every cell: Cell {
+      @store.is_live(cell)
+        or @store.value_of(cell)
+          == (old @store).value_after(change, @store.schema.place(cell), cell.id)
+    }
+  }
 
   writes = @plan(change)
   match change {
@@ -73,6 +100,7 @@ pub fn Dataset.apply(edit self, change: Change) -> List<Write> fails DataError {
   }
 
   @store.write(writes)
+  proof only_live_values_follow(old @store, change, writes, @store)
   @may_be_stale = false
   writes
 }
@@ -82,10 +110,24 @@ pub fn Dataset.audit(self) -> Audit fails DataError { Audit.of(Draft(@store)) }
 
 // Corrects every stale value, and returns the writes that it made, in dependency order.
 pub fn Dataset.repair(edit self) -> List<Write> fails DataError {
+  claim if succeeds { (old @store).is_follow_up(none, result) }
+  claim if succeeds {
+    (old @store).leads_to(none, result, @store) and @store.is_sound()
+  }
+
   claim if fails { identical(self, old self) }
 
+  // A plain or frozen value is just as it was.
+  claim if succeeds {
+    every cell: Cell {
+      @store.is_live(cell) or @store.value_of(cell) == (old @store).value_of(cell)
+    }
+  }
+
   var draft = Draft(@store)
+  spec start = draft
   writes = draft.settle(:everything)
+  proof settled_is_follow_up(start, draft, none, writes)
   @store.write(writes)
   @may_be_stale = false
   writes

@@ -1,11 +1,13 @@
 // Works out writes on top of a dataset, without changing it.
 
+part proofs/draft
+
 import ./agreement { same_verdict, untouched_reads_alike }
 import ./column { Overlay }
 import ./rules { affected, agrees, at_frozen_stage, can_read, derive, is_untouched, is_frozen }
-import ./schema { Position, Rule, Schema, position_in }
-import ./store { Store, is_cell, written }
-import ./values { Cell, DataError, Value, Write }
+import ./schema { Position, Rule, Schema }
+import ./store { Store, is_cell, is_in_write_order }
+import ./values { Cell, Change, DataError, Value, Write }
 
 internal type Draft {
   internal readonly store: read Store,
@@ -22,21 +24,97 @@ data RecordName { table: Text, id: Text }
 internal type Scope = everything | affected
 
 internal fn Draft.new(store: Store) -> Draft {
+  claim identical(result.store, store) and result.holds(none)
+
   var columns = List<Overlay>()
   for column in store.columns { columns.push(Overlay(column)) }
   Draft { store, columns }
 }
 
-internal fn Draft.insert(edit self, table: Str, id: Str) { @inserted = RecordName { table, id } }
+// The records as a change leaves them, before any follow-up writes.
+internal fn Draft.of(store: Store, change: Change) -> Draft fails DataError {
+  claim succeeds == store.allows(change)
+  claim if succeeds { identical(result.store, store) and result.holds(change) }
 
-// With its fields cleared, the record has left its parents, and gives null to its children.
-internal fn Draft.delete(edit self, table: Str, id: Str) {
-  @deleted = RecordName { table, id }
-  for _, at in @store.schema.tables[table] { @columns[at].put(id, :null) }
+  var draft = Draft(store)
+  match change {
+    :insert(table, id, fields) => {
+      if store.has(table, id) { fail :duplicate_record(table, id) }
+      draft.inserted = RecordName { table, id }
+      draft.update(id, store.located(table, fields))
+    }
+    :update(table, id, fields) => {
+      store.check_exists(table, id)
+      draft.update(id, store.located(table, fields))
+    }
+    :delete(table, id) => {
+      store.check_exists(table, id)
+      draft.deleted = RecordName { table, id }
+      draft.clear(table, id)
+    }
+  }
+
+  draft
 }
 
-internal fn Draft.update(edit self, id: Str, values: Map<Position, Value>) {
+// With its fields cleared, a record has left its parents, and gives null to its children.
+fn Draft.clear(edit self, table: Str, id: Str) {
+  claim identical(self, Draft { ..old self, columns: @columns })
+  claim every at in 0..@columns.size {
+    every other: Text {
+      @columns[at].get(other)
+        == if other == id and @store.is_in(table, at) {
+          :null
+        } else {
+          (old @columns)[at].get(other)
+        }
+    }
+  }
+
+  positions = @store.schema.tables[table]
+  for _, at in positions {
+    invariant every each in 0..@columns.size {
+      every other: Text {
+        @columns[each].get(other)
+          == if other == id
+              and @store.is_in(table, each)
+              and not _rest.has(@store.schema.fields[each].name.field) {
+                :null
+              } else {
+                (old @columns)[each].get(other)
+              }
+      }
+    }
+
+    @columns[at].put(id, :null)
+  }
+}
+
+fn Draft.update(edit self, id: Str, values: Map<Position, Value>) {
+  claim identical(self, Draft { ..old self, columns: @columns })
+  claim every at in 0..@columns.size {
+    every other: Text {
+      @columns[at].get(other)
+        == if other == id and values.get(at) is some(value) {
+          value
+        } else {
+          (old @columns)[at].get(other)
+        }
+    }
+  }
+
   for at, value in values {
+    invariant every each in 0..@columns.size {
+      every other: Text {
+        @columns[each].get(other)
+          == if other == id and not _rest.has(each) and values.get(each) is some(given) {
+            given
+          } else {
+            (old @columns)[each].get(other)
+          }
+      }
+    }
+
     if value != @columns[at].get(id) { @columns[at].put(id, value) }
   }
 }
@@ -92,7 +170,7 @@ internal fn Draft.settle(edit self, scope: Scope) -> List<Write> fails DataError
   // Each write is to a live value, and is right for the sources and stages as they end up.
   claim if succeeds {
     every write in result {
-      is_due_at(write, @store.schema, @columns, place(@store.schema, write.cell))
+      is_due_at(write, @store.schema, @columns, @store.schema.place(write.cell))
     }
   }
 
@@ -110,6 +188,8 @@ internal fn Draft.settle(edit self, scope: Scope) -> List<Write> fails DataError
   // No live value is left stale.
   claim if succeeds and @can_trust(scope) { @is_settled_before(@columns.size) }
 
+  claim succeeds or fails :not_a_number(_) or fails :sum_too_large(_)
+
   // What's right already needs no writes.
   claim if (old self).is_settled_before(@columns.size) { succeeds and result.is_empty() }
 
@@ -117,8 +197,8 @@ internal fn Draft.settle(edit self, scope: Scope) -> List<Write> fails DataError
   for at, field in @store.schema.fields {
     invariant identical(self, Draft { ..old self, columns: @columns })
     invariant every write in writes {
-      place(@store.schema, write.cell) < at
-        and is_due_at(write, @store.schema, @columns, place(@store.schema, write.cell))
+      @store.schema.place(write.cell) < at
+        and is_due_at(write, @store.schema, @columns, @store.schema.place(write.cell))
     }
 
     invariant every write in writes { (old self).is_replaced_by(write) }
@@ -139,7 +219,7 @@ internal fn Draft.settle(edit self, scope: Scope) -> List<Write> fails DataError
     prove every done in 0..=at { identical(@columns[..done], before[..done]) }
     prove every done in 0..at { identical(@columns[done], before[done]) }
     prove every write in field_writes {
-      place(@store.schema, write.cell) == at and is_due_at(write, @store.schema, @columns, at)
+      @store.schema.place(write.cell) == at and is_due_at(write, @store.schema, @columns, at)
     }
 
     writes.append(field_writes)
@@ -190,6 +270,7 @@ fn settle_field(
   }
 
   // It only fails at a live sum that has no right value.
+  claim succeeds or fails :not_a_number(_) or fails :sum_too_large(_)
   claim if fails {
     any id in ids {
       not at_frozen_stage(rule, earlier, id)
@@ -226,6 +307,23 @@ spec fn Draft.exists(self, table: Str, id: Str) -> Bool {
   not is_named(@deleted, table, id) and (is_named(@inserted, table, id) or @store.exists(table, id))
 }
 
+// Whether the draft has just this change in it.
+internal spec fn Draft.holds(self, change: Change?) -> Bool {
+  (every table: Text, id: Text { @exists(table, id) == @store.exists_after(change, table, id) })
+    and every at, column in @columns {
+      every id: Text { column.get(id) == @store.value_after(change, at, id) }
+    }
+}
+
+// Whether a Store has the same records and values as the draft.
+internal spec fn Draft.shows(self, store: Store) -> Bool {
+  identical(store.schema, @store.schema)
+    and (every table: Text, id: Text { store.exists(table, id) == @exists(table, id) })
+    and every at, column in @columns {
+      every id: Text { column.get(id) == store.value(at, id) }
+    }
+}
+
 spec fn Draft.can_trust(self, scope: Scope) -> Bool { scope is :everything or @store.is_sound() }
 
 spec fn Draft.is_settled_before(self, end: Int) -> Bool {
@@ -241,20 +339,15 @@ spec fn Draft.is_settled_before(self, end: Int) -> Bool {
 // Whether a write is to a record that exists, and replaces what that holds with something else.
 spec fn Draft.is_replaced_by(self, write: Write) -> Bool {
   @exists(write.cell.table, write.cell.id)
-    and @columns.get(place(@store.schema, write.cell)) is some(column)
+    and @columns.get(@store.schema.place(write.cell)) is some(column)
     and write.before == column.get(write.cell.id)
     and write.before != write.after
-}
-
-// A cell's column, or one past the last if its field isn't declared.
-spec fn place(schema: Schema, cell: Cell) -> Size {
-  position_in(schema.tables, cell.table, cell.field) else schema.fields.size
 }
 
 spec fn is_in_field_order(schema: Schema, writes: [Write]) -> Bool {
   every j in 0..writes.size {
     every i in 0..j {
-      place(schema, writes[i].cell) <= place(schema, writes[j].cell)
+      schema.place(writes[i].cell) <= schema.place(writes[j].cell)
         and writes[i].cell != writes[j].cell
     }
   }
@@ -272,17 +365,6 @@ spec fn has_only_writes(
         or any write in writes { is_cell(write.cell, schema, at, id) }
     }
   }
-}
-
-// It's safe to skip an untouched record: its rule says just what it said before the edits.
-proof fn untouched_stays_right(draft: Draft, at: Position, rule: Rule, id: Str) {
-  require at < draft.columns.size and identical(draft.store.schema.fields[at].rule, rule)
-  require draft.store.follows_rule(at, id)
-  require not draft.columns[at].is_edited(id) and is_untouched(rule, draft.columns, id)
-  claim is_settled_at(draft.store.schema, draft.columns, at, id)
-
-  untouched_reads_alike(rule, draft.store, draft.columns[..at], id)
-  same_verdict(rule, draft.store, draft.columns[..at], id)
 }
 
 spec fn is_settled_at(schema: Schema, columns: [Overlay], at: Size, id: Str) -> Bool {

@@ -2,6 +2,7 @@
 
 import graph
 import ./declarations { Field, Stages, Table }
+import ./values { Cell }
 
 pub data FieldName { table: Text, field: Text }
 
@@ -204,6 +205,13 @@ internal spec fn position_in(
 ) -> Position? {
   (try tables.get(table)).get(field)
 }
+
+// A cell's position, or one past the last if its field isn't declared.
+internal spec fn Schema.place(self, cell: Cell) -> Size {
+  position_in(@tables, cell.table, cell.field) else @fields.size
+}
+
+internal spec fn Schema.rule_of(self, cell: Cell) -> Rule? { (try @fields.get(@place(cell))).rule }
 
 internal spec fn is_named_at(fields: [CheckedField], at: Size, table: Str, field: Str) -> Bool {
   at < fields.size and fields[at].name.table == table and fields[at].name.field == field

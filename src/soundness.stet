@@ -3,6 +3,93 @@
 
 part of store
 
+// Whether these are the writes that should follow a change, or with none, those of a repair.
+internal spec fn Store.is_follow_up(self, change: Change?, writes: [Write]) -> Bool {
+  is_in_write_order(@schema, writes)
+    // Each replaces what the change left in a record that exists.
+    and (every write in writes { @is_replaced_by(change, write) })
+    // Once they're made, nothing is stale, and none of them was to a frozen value.
+    and every after: Store {
+      if @leads_to(change, writes, after) {
+        after.is_sound() and every write in writes { after.is_live(write.cell) }
+      }
+    }
+}
+
+// Whether a change names only what's declared, and a record that's there, or for an insert, isn't.
+internal spec fn Store.allows(self, change: Change) -> Bool {
+  match change {
+    :insert(table, id, fields) => @declares(table, fields) and not @exists(table, id)
+    :update(table, id, fields) => @declares(table, fields) and @exists(table, id)
+    :delete(table, id) => @exists(table, id)
+  }
+}
+
+internal spec fn Store.declares(self, table: Str, fields: [(Text, Value)]) -> Bool {
+  @schema.tables.has(table)
+    and every (field, _) in fields { position_in(@schema.tables, table, field) is not none }
+}
+
+// No cell is written twice, and no write comes before one to a field that its rule reads.
+internal spec fn is_in_write_order(schema: Schema, writes: [Write]) -> Bool {
+  every later in 0..writes.size {
+    every sooner in 0..later {
+      writes[sooner].cell != writes[later].cell
+        and not reads(schema, writes[sooner].cell, writes[later].cell)
+    }
+  }
+}
+
+spec fn reads(schema: Schema, reader: Cell, input: Cell) -> Bool {
+  rule = schema.rule_of(reader) else return false
+  at = schema.place(input)
+  (any freeze in rule.freezes { freeze.field == at }) or match rule.formula {
+    :copied(link, source) | :sum(link, source) => link == at or source == at
+    :count(link) => link == at
+  }
+}
+
+internal spec fn Store.is_replaced_by(self, change: Change?, write: Write) -> Bool {
+  @exists_after(change, write.cell.table, write.cell.id)
+    and write.before == @value_after(change, @schema.place(write.cell), write.cell.id)
+    and write.before != write.after
+}
+
+// Whether `after` holds just what making the change and then the writes would leave.
+internal spec fn Store.leads_to(self, change: Change?, writes: [Write], after: Store) -> Bool {
+  identical(after.schema, @schema)
+    and (every table: Text, id: Text {
+      after.exists(table, id) == @exists_after(change, table, id)
+    })
+    and every at in 0..@columns.size {
+      every id: Text {
+        after.value(at, id) == (written(@schema, writes, at, id) else @value_after(change, at, id))
+      }
+    }
+}
+
+internal spec fn Store.exists_after(self, change: Change?, table: Str, id: Str) -> Bool {
+  match change {
+    some(:insert(its_table, its_id, _)) if its_table == table and its_id == id => true
+    some(:delete(its_table, its_id)) if its_table == table and its_id == id => false
+    else => @exists(table, id)
+  }
+}
+
+internal spec fn Store.value_after(self, change: Change?, at: Size, id: Str) -> Value {
+  match change {
+    some(:insert(table, its_id, fields) | :update(table, its_id, fields)) if its_id == id =>
+      @given(table, fields, at) else @value(at, id)
+    some(:delete(table, its_id)) if its_id == id and @is_in(table, at) => :null
+    else => @value(at, id)
+  }
+}
+
+// Whether a cell is a copy, a count or a sum that isn't frozen.
+internal spec fn Store.is_live(self, cell: Cell) -> Bool {
+  @schema.rule_of(cell) is some(rule) and not @is_frozen(rule, cell.id)
+}
+
 // Whether every live copy, count and sum agrees with its sources.
 internal spec fn Store.is_sound(self) -> Bool {
   every at, field in @schema.fields {
@@ -58,4 +145,27 @@ internal spec fn Store.children(self, link: Position, parent: Str) -> [Text] {
 
 internal spec fn number_in(value: Value) -> Int {
   if value is :int(number) { number } else { 0 }
+}
+
+// Follow-up writes leave each plain or frozen value as the change left it.
+internal proof fn only_live_values_follow(
+  store: Store,
+  change: Change?,
+  writes: [Write],
+  after: Store,
+) {
+  require store.is_follow_up(change, writes) and store.leads_to(change, writes, after)
+  claim every cell: Cell {
+    after.is_live(cell)
+      or after.value_of(cell) == store.value_after(change, store.schema.place(cell), cell.id)
+  } by {
+    prove every write in writes { after.is_live(write.cell) }
+    prove every write in writes {
+      if is_cell(write.cell, store.schema, store.schema.place(cell), cell.id) {
+        after.is_live(cell)
+      }
+    }
+
+    cases written(store.schema, writes, store.schema.place(cell), cell.id) is none
+  }
 }

@@ -11,6 +11,7 @@ internal type Store {
   internal readonly records: Map<Text, Set<Text>>,  // The ids in each table.
   internal readonly columns: List<Column>,
 }
+  claim every table: Text { @records.has(table) == @schema.tables.has(table) }
   claim @columns.size == @schema.fields.size
   claim every at, column in @columns { column.is_link == @schema.fields[at].is_link }
   // A record that doesn't exist has no values, so it's nobody's child and gives null to its own.
@@ -31,7 +32,7 @@ internal fn Store.new(take schema: Schema) -> Store {
 
 internal fn Store.get(self, table: Str, id: Str, field: Str) -> Value fails DataError {
   claim if succeeds {
-    position_in(@schema.tables, table, field) is some(at) and result == @value(at, id)
+    @exists(table, id) and result == @value_of(Cell { table, id, field })
   }
 
   @check_exists(table, id)
@@ -60,6 +61,7 @@ fn Store.position(self, table: Str, field: Str) -> Position fails DataError {
 // Finds the column of each value. If a field is named twice, its last value counts.
 internal fn Store.located(self, table: Str, fields: [(Text, Value)]) -> Map<Position, Value>
     fails DataError {
+  claim succeeds == @declares(table, fields)
   claim if succeeds {
     every at: Position { result.get(at) == @given(table, fields, at) }
   }
@@ -189,12 +191,16 @@ internal spec fn Store.value(self, at: Size, id: Str) -> Value {
   if at < @columns.size { @columns[at].get(id) } else { :null }
 }
 
+internal spec fn Store.value_of(self, cell: Cell) -> Value { @value(@schema.place(cell), cell.id) }
+
 internal spec fn Store.is_in(self, table: Str, at: Size) -> Bool {
   at < @schema.fields.size and @schema.fields[at].name.table == table
 }
 
 // The last value that's given for the field `at`, among some fields of a record in `table`.
 internal spec fn Store.given(self, table: Str, fields: [(Text, Value)], at: Size) -> Value? {
+  claim result is none or @is_in(table, at)
+
   last = try fields.last()
   if position_in(@schema.tables, table, last.0) == at { return last.1 }
   @given(table, fields[..fields.size - 1], at)
