@@ -1,10 +1,12 @@
 // Finds stale values, and says where each one went wrong.
 
 import graph
+import ./agreement { same_verdict }
 import ./column { Overlay, named_id }
-import ./draft { Draft, cell_at }
+import ./draft { Draft, cell_at, settled_is_follow_up, shown_alike }
 import ./rules { amount, derive, is_frozen, is_in_force }
 import ./schema { Formula, Position, Rule, Schema }
+import ./store { Store }
 import ./values { Cell, DataError, Value, Write }
 
 pub type Fault =
@@ -40,15 +42,21 @@ pub type Audit {
   cells: Set<Cell>,  // The findings' cells, in the same order.
 }
 
-// Audits the records under a draft that has no edits.
-internal fn Audit.of(stored: Draft) -> Audit fails DataError {
+internal fn Audit.of(store: Store) -> Audit fails DataError {
+  claim if succeeds { result.is_right_for(store) }
+  claim if store.is_sound() { succeeds and result.findings.is_empty() }
+
+  stored = Draft(store)
   var corrected = copy stored
+  proof shown_alike(stored, store)
   writes = corrected.settle(:everything)
-  cells = Set.of(writes.map(write => write.cell))
+  proof settled_is_follow_up(stored, corrected, none, writes)
+  findings = writes.map(write => Finding { write, fault: fault(write, stored, corrected) })
+  prove identical(findings.map(finding => finding.write), writes)
   Audit {
-    findings: writes.map(write => Finding { write, fault: fault(write, stored, corrected) }),
+    findings,
     frozen: frozen_differences(corrected),
-    cells,
+    cells: Set.of(writes.map(write => write.cell)),
   }
 }
 
@@ -102,10 +110,16 @@ fn frozen_differences(corrected: Draft) -> List<FrozenDifference> {
 }
 
 fn fault(write: Write, stored: Draft, corrected: Draft) -> Fault {
+  proved require stored.holds(none) and identical(corrected.store, stored.store)
+  proved require write.before == stored.store.value_of(write.cell)
+  claim (result is :original)
+    == not stored.store.follows_rule(stored.store.schema.place(write.cell), write.cell.id)
+
   schema = stored.store.schema
   id = write.cell.id
   rule = schema.fields[schema.tables[write.cell.table][write.cell.field]].rule
     else panic("only a derived field is written")
+  proof same_verdict(rule, stored.store, stored.columns, id)
   if is_frozen(rule, stored.columns, id) { return :inherited(freezing_cells(rule, stored, id)) }
   if derive(rule.formula, stored.columns, id) != :value(write.before) { return :original }
   :inherited(misleading_cells(schema, rule.formula, corrected.columns, id))
@@ -161,4 +175,16 @@ fn has_new_share(link: Overlay, source: Overlay, child: Str, parent: Str) -> Boo
 
 fn share(link: Value, source: Value, parent: Str) -> Int? {
   if named_id(link) == parent { amount(source) } else { 0 }
+}
+
+// The claims are written in these terms.
+
+internal spec fn Audit.is_right_for(self, store: Store) -> Bool {
+  // The findings are the writes that a repair needs.
+  store.is_follow_up(none, @findings.map(finding => finding.write))
+    // A fault is original just when the value disagrees with its sources as they're stored.
+    and every finding in @findings {
+      (finding.fault is :original)
+        == not store.follows_rule(store.schema.place(finding.write.cell), finding.write.cell.id)
+    }
 }

@@ -106,7 +106,14 @@ pub fn Dataset.apply(edit self, change: Change) -> List<Write> fails DataError {
 }
 
 // Finds every live value that's stale, and changes nothing.
-pub fn Dataset.audit(self) -> Audit fails DataError { Audit.of(Draft(@store)) }
+pub fn Dataset.audit(self) -> Audit fails DataError {
+  claim if succeeds { result.is_right_for(@store) }
+
+  // It finds nothing after an `apply` or a `repair`, and it's only clean if nothing is stale.
+  claim (succeeds and result.is_clean()) == @store.is_sound()
+
+  Audit.of(@store)
+}
 
 // Corrects every stale value, and returns the writes that it made, in dependency order.
 pub fn Dataset.repair(edit self) -> List<Write> fails DataError {
