@@ -1,12 +1,14 @@
 // Finds stale values, and says where each one went wrong.
 
+part blame
+
 import graph
 import ./agreement { same_verdict }
 import ./column { Overlay, named_id }
 import ./draft { Draft, cell_at, settled_is_follow_up, shown_alike }
-import ./rules { amount, derive, is_frozen, is_in_force }
-import ./schema { Formula, Position, Rule, Schema }
-import ./store { Store }
+import ./rules { can_read, derive, is_frozen, is_in_force }
+import ./schema { Formula, Freeze, Position, Rule, Schema }
+import ./store { Store, number_in }
 import ./values { Cell, DataError, Value, Write }
 
 pub type Fault =
@@ -53,6 +55,10 @@ internal fn Audit.of(store: Store) -> Audit fails DataError {
   proof settled_is_follow_up(stored, corrected, none, writes)
   findings = writes.map(write => Finding { write, fault: fault(write, stored, corrected) })
   prove identical(findings.map(finding => finding.write), writes)
+  prove every right: Store {
+    if store.leads_to(none, writes, right) { corrected.shows(right) }
+  }
+
   Audit {
     findings,
     frozen: frozen_differences(corrected),
@@ -114,23 +120,40 @@ fn fault(write: Write, stored: Draft, corrected: Draft) -> Fault {
   proved require write.before == stored.store.value_of(write.cell)
   claim (result is :original)
     == not stored.store.follows_rule(stored.store.schema.place(write.cell), write.cell.id)
+  claim every right: Store {
+    if corrected.shows(right) { has_right_causes(stored.store, right, write.cell, result) }
+  }
 
   schema = stored.store.schema
   id = write.cell.id
   rule = schema.fields[schema.tables[write.cell.table][write.cell.field]].rule
     else panic("only a derived field is written")
   proof same_verdict(rule, stored.store, stored.columns, id)
-  if is_frozen(rule, stored.columns, id) { return :inherited(freezing_cells(rule, stored, id)) }
+  if is_frozen(rule, stored.columns, id) {
+    return :inherited(freezing_cells(rule, stored.store, id))
+  }
+
   if derive(rule.formula, stored.columns, id) != :value(write.before) { return :original }
-  :inherited(misleading_cells(schema, rule.formula, corrected.columns, id))
+  :inherited(misleading_cells(corrected, rule.formula, id))
 }
 
 // The stale stages that made a live value look frozen.
-fn freezing_cells(rule: Rule, stored: Draft, id: Str) -> List<Cell> {
+fn freezing_cells(rule: Rule, stored: Store, id: Str) -> List<Cell> {
+  claim every cell: Cell {
+    result.has(cell)
+      == (cell.id == id and is_freezing(stored, rule.freezes, id, stored.schema.place(cell)))
+  }
+
   var cells = List<Cell>()
-  for freeze in rule.freezes {
+  for done, freeze in rule.freezes {
+    invariant every cell: Cell {
+      cells.has(cell)
+        == (cell.id == id
+          and is_freezing(stored, rule.freezes[..done], id, stored.schema.place(cell)))
+    }
+
     if is_in_force(freeze, stored.columns[freeze.field].get(id)) {
-      cells.push_unique(cell_at(stored.store.schema, freeze.field, id))
+      cells.push_unique(cell_at(stored.schema, freeze.field, id))
     }
   }
 
@@ -138,7 +161,23 @@ fn freezing_cells(rule: Rule, stored: Draft, id: Str) -> List<Cell> {
 }
 
 // The cells whose corrections change what a formula gives for the record `id`.
-fn misleading_cells(schema: Schema, formula: Formula, columns: [Overlay], id: Str) -> List<Cell> {
+fn misleading_cells(corrected: Draft, formula: Formula, id: Str) -> List<Cell> {
+  proved require can_read(formula, corrected.columns)
+  claim every right: Store, cell: Cell {
+    if corrected.shows(right) {
+      result.has(cell) == misleads_formula(
+        corrected.store,
+        right,
+        formula,
+        id,
+        corrected.store.schema.place(cell),
+        cell.id,
+      )
+    }
+  }
+
+  schema = corrected.store.schema
+  columns = corrected.columns
   match formula {
     :copied(link, source) => {
       if has_moved(columns[link], id) { return [cell_at(schema, link, id)] }
@@ -146,19 +185,34 @@ fn misleading_cells(schema: Schema, formula: Formula, columns: [Overlay], id: St
       [cell_at(schema, source, parent)]
     }
     :count(link) | :sum(link, _) => {
+      children = Set.of(columns[link].stored.children(id) + columns[link].children(id))
       var cells = List<Cell>()
-      for child in Set.of(columns[link].stored.children(id) + columns[link].children(id)) {
-        if formula is :sum(_, source) {
-          if not has_new_share(columns[link], columns[source], child, id) { continue }
-          cells.push(
-            cell_at(schema, if has_moved(columns[link], child) { link } else { source }, child)
-          )
-        } else if has_moved(columns[link], child) {
-          cells.push(cell_at(schema, link, child))
+      for child in children {
+        invariant every cell: Cell {
+          cells.has(cell)
+            == (children.has(cell.id)
+              and not _rest.has(cell.id)
+              and misleading_field(columns, formula, cell.id, id) == schema.place(cell))
+        }
+
+        if misleading_field(columns, formula, child, id) is some(at) {
+          cells.push(cell_at(schema, at, child))
         }
       }
 
       cells
+    }
+  }
+}
+
+// The field of a child, if any, that made it add the wrong amount to its parent's count or sum.
+fn misleading_field(columns: [Overlay], formula: Formula, child: Str, parent: Str) -> Position? {
+  match formula {
+    :copied(_, _) => none
+    :count(link) => if has_moved(columns[link], child) { link } else { none }
+    :sum(link, source) => {
+      if not has_new_share(columns[link], columns[source], child, parent) { return none }
+      if has_moved(columns[link], child) { link } else { source }
     }
   }
 }
@@ -173,18 +227,6 @@ fn has_new_share(link: Overlay, source: Overlay, child: Str, parent: Str) -> Boo
     != share(link.get(child), source.get(child), parent)
 }
 
-fn share(link: Value, source: Value, parent: Str) -> Int? {
-  if named_id(link) == parent { amount(source) } else { 0 }
-}
-
-// The claims are written in these terms.
-
-internal spec fn Audit.is_right_for(self, store: Store) -> Bool {
-  // The findings are the writes that a repair needs.
-  store.is_follow_up(none, @findings.map(finding => finding.write))
-    // A fault is original just when the value disagrees with its sources as they're stored.
-    and every finding in @findings {
-      (finding.fault is :original)
-        == not store.follows_rule(store.schema.place(finding.write.cell), finding.write.cell.id)
-    }
+fn share(link: Value, source: Value, parent: Str) -> Int {
+  if named_id(link) == parent and source is :int(amount) { amount } else { 0 }
 }

@@ -297,6 +297,10 @@ fn settle_field(
 }
 
 internal fn cell_at(schema: Schema, at: Position, id: Str) -> Cell {
+  claim every cell: Cell {
+    (cell == result) == (schema.place(cell) == at and cell.id == id)
+  }
+
   name = schema.fields[at].name
   Cell(name.table, id, name.field)
 }

@@ -25,6 +25,9 @@ internal proof fn settled_is_follow_up(start: Draft, end: Draft, change: Change?
   require has_only_writes(end.store.schema, start.columns, end.columns, writes)
   require end.is_settled_before(end.columns.size)
   claim start.store.is_follow_up(change, writes)
+  claim every after: Store {
+    if start.store.leads_to(change, writes, after) { end.shows(after) }
+  }
 
   prove is_in_write_order(end.store.schema, writes)
   prove every after: Store {

@@ -1,0 +1,71 @@
+// What it means for an audit to be right. `stored` is the records that were audited, and `right` is
+// what they'd be with every finding corrected.
+
+part of audit
+
+internal spec fn Audit.is_right_for(self, stored: Store) -> Bool {
+  // The findings are the writes that a repair needs.
+  stored.is_follow_up(none, @findings.map(finding => finding.write))
+    // A fault is original just when the value disagrees with its sources as they're stored.
+    and (every finding in @findings {
+      (finding.fault is :original)
+        == not stored.follows_rule(stored.schema.place(finding.write.cell), finding.write.cell.id)
+    })
+    and every right: Store {
+      if stored.leads_to(none, @findings.map(finding => finding.write), right) {
+        every finding in @findings {
+          has_right_causes(stored, right, finding.write.cell, finding.fault)
+        }
+      }
+    }
+}
+
+// An inherited fault names all the cells that misled it, and no others.
+spec fn has_right_causes(stored: Store, right: Store, cell: Cell, fault: Fault) -> Bool {
+  :inherited(causes) = fault else return true
+  rule = stored.schema.rule_of(cell) else return false
+  every cause: Cell {
+    causes.has(cause)
+      == misleads(stored, right, rule, cell.id, stored.schema.place(cause), cause.id)
+  }
+}
+
+// Whether the field `at` of the record `other` misled a rule about the record `id`.
+spec fn misleads(stored: Store, right: Store, rule: Rule, id: Str, at: Size, other: Str) -> Bool {
+  if stored.is_frozen(rule, id) {
+    other == id and is_freezing(stored, rule.freezes, id, at)
+  } else {
+    misleads_formula(stored, right, rule.formula, id, at, other)
+  }
+}
+
+spec fn is_freezing(stored: Store, freezes: [Freeze], id: Str, at: Size) -> Bool {
+  any freeze in freezes { freeze.field == at and stored.is_in_force(freeze, id) }
+}
+
+spec fn misleads_formula(
+  stored: Store,
+  right: Store,
+  formula: Formula,
+  id: Str,
+  at: Size,
+  other: Str,
+) -> Bool {
+  match formula {
+    :copied(link, source) => if stored.parent(link, id) == right.parent(link, id) {
+      at == source and stored.parent(link, id) == other
+    } else {
+      at == link and other == id
+    }
+    :count(link) =>
+      at == link and (stored.parent(link, other) == id) != (right.parent(link, other) == id)
+    :sum(link, source) => added(stored, link, source, other, id)
+        != added(right, link, source, other, id)
+      and at == if stored.parent(link, other) == right.parent(link, other) { source } else { link }
+  }
+}
+
+// What a record adds to this parent's sum.
+spec fn added(store: Store, link: Position, source: Position, child: Str, parent: Str) -> Int {
+  if store.parent(link, child) == parent { number_in(store.value(source, child)) } else { 0 }
+}
