@@ -33,7 +33,7 @@ internal proof fn same_verdict(rule: Rule, store: Store, columns: [Overlay], id:
   }
 }
 
-proof fn same_members(a: [Text], b: [Text]) {
+internal proof fn same_members(a: [Text], b: [Text]) {
   require a.all_distinct(id => id) and b.all_distinct(id => id)
   require every id: Text { a.has(id) == b.has(id) }
   claim is_permutation(a, b)

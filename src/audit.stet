@@ -1,14 +1,16 @@
 // Finds stale values, and says where each one went wrong.
 
-part blame
+part blame, proofs/audit
 
 import graph
-import ./agreement { same_verdict }
+import ./agreement { same_members, same_verdict }
 import ./column { Overlay, named_id }
-import ./draft { Draft, cell_at, settled_is_follow_up, shown_alike }
-import ./rules { can_read, derive, is_frozen, is_in_force }
+import ./draft {
+  Draft, cell_at, has_only_writes, is_due_at, is_in_field_order, settled_is_follow_up, shown_alike,
+}
+import ./rules { agrees, at_frozen_stage, can_read, number_at, derive, is_frozen, is_in_force }
 import ./schema { Formula, Freeze, Position, Rule, Schema }
-import ./store { Store, number_in }
+import ./store { Store, is_cell, number_in }
 import ./values { Cell, DataError, Value, Write }
 
 pub type Fault =
@@ -43,6 +45,9 @@ pub type Audit {
   pub readonly frozen: List<FrozenDifference>,
   cells: Set<Cell>,  // The findings' cells, in the same order.
 }
+  claim identical(@cells.keys(), @findings.map(finding => finding.write.cell))
+  // An inherited fault has a cause, and each of its causes is an earlier finding.
+  claim every at in 0..@findings.size { has_earlier_causes(@findings, at) }
 
 internal fn Audit.of(store: Store) -> Audit fails DataError {
   claim if succeeds { result.is_right_for(store) }
@@ -55,9 +60,7 @@ internal fn Audit.of(store: Store) -> Audit fails DataError {
   proof settled_is_follow_up(stored, corrected, none, writes)
   findings = writes.map(write => Finding { write, fault: fault(write, stored, corrected) })
   prove identical(findings.map(finding => finding.write), writes)
-  prove every right: Store {
-    if store.leads_to(none, writes, right) { corrected.shows(right) }
-  }
+  proof causes_come_first(stored, corrected, findings)
 
   Audit {
     findings,
@@ -117,9 +120,16 @@ fn frozen_differences(corrected: Draft) -> List<FrozenDifference> {
 
 fn fault(write: Write, stored: Draft, corrected: Draft) -> Fault {
   proved require stored.holds(none) and identical(corrected.store, stored.store)
-  proved require write.before == stored.store.value_of(write.cell)
+  proved require write.before == stored.store.value_of(write.cell) and write.before != write.after
+  proved require is_due_at(
+    write,
+    stored.store.schema,
+    corrected.columns,
+    stored.store.schema.place(write.cell),
+  )
   claim (result is :original)
     == not stored.store.follows_rule(stored.store.schema.place(write.cell), write.cell.id)
+  claim has_stale_causes(corrected, write.cell, result)
   claim every right: Store {
     if corrected.shows(right) { has_right_causes(stored.store, right, write.cell, result) }
   }
@@ -129,6 +139,8 @@ fn fault(write: Write, stored: Draft, corrected: Draft) -> Fault {
   rule = schema.fields[schema.tables[write.cell.table][write.cell.field]].rule
     else panic("only a derived field is written")
   proof same_verdict(rule, stored.store, stored.columns, id)
+  prove agrees(rule.formula, corrected.columns, id, write.after)
+    and not at_frozen_stage(rule, corrected.columns, id)
   if is_frozen(rule, stored.columns, id) {
     return :inherited(freezing_cells(rule, stored.store, id))
   }
@@ -139,6 +151,7 @@ fn fault(write: Write, stored: Draft, corrected: Draft) -> Fault {
 
 // The stale stages that made a live value look frozen.
 fn freezing_cells(rule: Rule, stored: Store, id: Str) -> List<Cell> {
+  claim if stored.is_frozen(rule, id) { not result.is_empty() }
   claim every cell: Cell {
     result.has(cell)
       == (cell.id == id and is_freezing(stored, rule.freezes, id, stored.schema.place(cell)))
@@ -163,6 +176,16 @@ fn freezing_cells(rule: Rule, stored: Store, id: Str) -> List<Cell> {
 // The cells whose corrections change what a formula gives for the record `id`.
 fn misleading_cells(corrected: Draft, formula: Formula, id: Str) -> List<Cell> {
   proved require can_read(formula, corrected.columns)
+  claim every before: Value, after: Value {
+    if corrected.store.gives(formula, id, before)
+        and agrees(formula, corrected.columns, id, after)
+        and before != after {
+      not result.is_empty() and every cell in result {
+        is_operand(formula, corrected.store.schema.place(cell)) and is_corrected(corrected, cell)
+      }
+    }
+  }
+
   claim every right: Store, cell: Cell {
     if corrected.shows(right) {
       result.has(cell) == misleads_formula(
@@ -185,24 +208,61 @@ fn misleading_cells(corrected: Draft, formula: Formula, id: Str) -> List<Cell> {
       [cell_at(schema, source, parent)]
     }
     :count(link) | :sum(link, _) => {
-      children = Set.of(columns[link].stored.children(id) + columns[link].children(id))
-      var cells = List<Cell>()
-      for child in children {
-        invariant every cell: Cell {
-          cells.has(cell)
-            == (children.has(cell.id)
-              and not _rest.has(cell.id)
-              and misleading_field(columns, formula, cell.id, id) == schema.place(cell))
+      cells = misleading_children(corrected, formula, link, id)
+      prove every before: Value, after: Value {
+        if cells.is_empty()
+            and corrected.store.gives(formula, id, before)
+            and agrees(formula, columns, id, after) {
+          before == after
         }
-
-        if misleading_field(columns, formula, child, id) is some(at) {
-          cells.push(cell_at(schema, at, child))
-        }
+      } by {
+        blameless_is_unchanged(corrected, formula, id, before, after)
       }
 
       cells
     }
   }
+}
+
+fn misleading_children(corrected: Draft, formula: Formula, link: Position, id: Str) -> List<Cell> {
+  proved require can_read(formula, corrected.columns) and link == formula.link()
+  claim every cell: Cell {
+    result.has(cell)
+      == (was_or_is_child(corrected.columns[link], cell.id, id)
+        and misleading_field(corrected.columns, formula, cell.id, id)
+          == corrected.store.schema.place(cell))
+  }
+
+  claim if result.is_empty() { is_blameless(corrected.columns, formula, id) }
+
+  schema = corrected.store.schema
+  columns = corrected.columns
+  children = Set.of(columns[link].stored.children(id) + columns[link].children(id))
+  prove every child: Text {
+    children.has(child) == was_or_is_child(columns[link], child, id)
+  }
+
+  var cells = List<Cell>()
+  for child in children {
+    invariant every cell: Cell {
+      cells.has(cell)
+        == (children.has(cell.id)
+          and not _rest.has(cell.id)
+          and misleading_field(columns, formula, cell.id, id) == schema.place(cell))
+    }
+
+    invariant if cells.is_empty() {
+      every done in children {
+        _rest.has(done) or misleading_field(columns, formula, done, id) is none
+      }
+    }
+
+    if misleading_field(columns, formula, child, id) is some(at) {
+      cells.push(cell_at(schema, at, child))
+    }
+  }
+
+  cells
 }
 
 // The field of a child, if any, that made it add the wrong amount to its parent's count or sum.

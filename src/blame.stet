@@ -69,3 +69,41 @@ spec fn misleads_formula(
 spec fn added(store: Store, link: Position, source: Position, child: Str, parent: Str) -> Int {
   if store.parent(link, child) == parent { number_in(store.value(source, child)) } else { 0 }
 }
+
+spec fn is_corrected(corrected: Draft, cell: Cell) -> Bool {
+  corrected.columns.get(corrected.store.schema.place(cell)) is some(column)
+    and column.get(cell.id) != corrected.store.value_of(cell)
+}
+
+spec fn is_operand(formula: Formula, at: Size) -> Bool {
+  formula.link() == at or (formula is :copied(_, source) | :sum(_, source) and source == at)
+}
+
+spec fn was_or_is_child(link: Overlay, child: Str, parent: Str) -> Bool {
+  named_id(link.stored.get(child)) == parent or named_id(link.get(child)) == parent
+}
+
+spec fn is_blameless(columns: [Overlay], formula: Formula, id: Str) -> Bool {
+  can_read(formula, columns) and every child: Text {
+    if was_or_is_child(columns[formula.link()], child, id) {
+      misleading_field(columns, formula, child, id) is none
+    }
+  }
+}
+
+// Whether an inherited fault has a cause, and each is a corrected cell of an earlier field.
+spec fn has_stale_causes(corrected: Draft, cell: Cell, fault: Fault) -> Bool {
+  :inherited(causes) = fault else return true
+  schema = corrected.store.schema
+  not causes.is_empty() and every cause in causes {
+    schema.place(cause) < schema.place(cell) and is_corrected(corrected, cause)
+  }
+}
+
+spec fn has_earlier_causes(findings: [Finding], at: Int) -> Bool {
+  finding = findings.get(at) else return false
+  :inherited(causes) = finding.fault else return true
+  not causes.is_empty() and every cause in causes {
+    any sooner in 0..at { findings[sooner].write.cell == cause }
+  }
+}

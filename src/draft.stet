@@ -348,7 +348,7 @@ spec fn Draft.is_replaced_by(self, write: Write) -> Bool {
     and write.before != write.after
 }
 
-spec fn is_in_field_order(schema: Schema, writes: [Write]) -> Bool {
+internal spec fn is_in_field_order(schema: Schema, writes: [Write]) -> Bool {
   every j in 0..writes.size {
     every i in 0..j {
       schema.place(writes[i].cell) <= schema.place(writes[j].cell)
@@ -357,7 +357,7 @@ spec fn is_in_field_order(schema: Schema, writes: [Write]) -> Bool {
   }
 }
 
-spec fn has_only_writes(
+internal spec fn has_only_writes(
   schema: Schema,
   before: [Overlay],
   after: [Overlay],
@@ -377,7 +377,7 @@ spec fn is_settled_at(schema: Schema, columns: [Overlay], at: Size, id: Str) -> 
   at < columns.size and is_settled(rule, columns[..at], columns[at], id)
 }
 
-spec fn is_due_at(write: Write, schema: Schema, columns: [Overlay], at: Size) -> Bool {
+internal spec fn is_due_at(write: Write, schema: Schema, columns: [Overlay], at: Size) -> Bool {
   field = schema.fields.get(at) else return false
   rule = field.rule else return false
   at < columns.size and is_due(write, schema, rule, columns[..at], columns[at])
