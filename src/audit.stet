@@ -77,13 +77,20 @@ pub fn Audit.writes(self) -> List<Write> { @findings.map(finding => finding.writ
 // The original faults that a stale cell leads back to, however many copies lie between. An original
 // fault is its own origin, and a cell that isn't stale has none.
 pub fn Audit.origins(self, cell: Cell) -> List<Cell> {
-  upstream = graph.reachable([cell], each => if @fault_at(each) is some(:inherited(causes)) {
-    causes
-  } else {
-    []
-  })
+  claim every origin: Cell { result.has(origin) == @leads_back(cell, origin) }
+  claim result.is_empty() == not @cells.has(cell)
 
+  upstream = graph.reachable([cell], each => @causes(each))
+  proof holds_all_origins(self, upstream, cell)
+  proof holds_only_origins(self, upstream.keys(), cell)
+  proof has_an_origin(self, cell)
   upstream.keys().filter(each => @fault_at(each) is some(:original))
+}
+
+fn Audit.causes(self, cell: Cell) -> List<Cell> {
+  claim result == @causes_of(cell)
+
+  if @fault_at(cell) is some(:inherited(causes)) { causes } else { [] }
 }
 
 fn Audit.fault_at(self, cell: Cell) -> read Fault? {

@@ -20,6 +20,29 @@ internal spec fn Audit.is_right_for(self, stored: Store) -> Bool {
     }
 }
 
+// Whether `origin` is an original fault that's the cell itself, or a cause of it, or a cause of one
+// of those, and so on.
+spec fn Audit.leads_back(self, cell: Cell, origin: Cell) -> Bool {
+  decreases @rank(cell)
+
+  at = @cells.position(cell) else return false
+  match @findings[at].fault {
+    :original => cell == origin
+    :inherited(causes) => any cause in causes {
+      @rank(cause) < @rank(cell) and @leads_back(cause, origin)
+    }
+  }
+}
+
+spec fn Audit.rank(self, cell: Cell) -> Int { @cells.position(cell) else @cells.size }
+
+spec fn Audit.causes_of(self, cell: Cell) -> [Cell] {
+  claim every cause in result { @cells.has(cause) and @rank(cause) < @rank(cell) }
+
+  at = @cells.position(cell) else return []
+  if @findings[at].fault is :inherited(causes) { causes } else { [] }
+}
+
 // An inherited fault names all the cells that misled it, and no others.
 spec fn has_right_causes(stored: Store, right: Store, cell: Cell, fault: Fault) -> Bool {
   :inherited(causes) = fault else return true

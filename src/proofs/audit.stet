@@ -83,3 +83,62 @@ proof fn causes_come_first(stored: Draft, corrected: Draft, findings: [Finding])
     }
   }
 }
+
+// A set that has the causes of each of its cells has their origins too.
+proof fn holds_all_origins(audit: Audit, upstream: Set<Cell>, cell: Cell) {
+  require upstream.has(cell)
+  require every each in upstream {
+    every cause in audit.causes_of(each) { upstream.has(cause) }
+  }
+
+  claim every origin: Cell {
+    if audit.leads_back(cell, origin) {
+      upstream.has(origin)
+        and audit.leads_back(origin, origin)
+        and audit.cells.position(origin) is some(at)
+        and audit.findings[at].fault is :original
+    }
+  }
+
+  decreases audit.rank(cell)
+
+  prove every cause in audit.causes_of(cell) {
+    every origin: Cell {
+      if audit.leads_back(cause, origin) {
+        upstream.has(origin)
+          and audit.leads_back(origin, origin)
+          and audit.cells.position(origin) is some(at)
+          and audit.findings[at].fault is :original
+      }
+    }
+  } by {
+    holds_all_origins(audit, upstream, cause)
+  }
+}
+
+// If each cell of a list is `start` or a cause of an earlier one, their origins are origins of
+// `start`.
+proof fn holds_only_origins(audit: Audit, found: [Cell], start: Cell) {
+  require every at, cell in found {
+    cell == start or any sooner in 0..at { audit.causes_of(found[sooner]).has(cell) }
+  }
+
+  claim every cell in found {
+    every origin: Cell {
+      if audit.leads_back(cell, origin) { audit.leads_back(start, origin) }
+    }
+  }
+
+  if not found.is_empty() { holds_only_origins(audit, found[..found.size - 1], start) }
+}
+
+proof fn has_an_origin(audit: Audit, cell: Cell) {
+  claim audit.cells.has(cell) == any origin: Cell { audit.leads_back(cell, origin) }
+  decreases audit.rank(cell)
+
+  if audit.causes_of(cell).first() is some(cause) {
+    has_an_origin(audit, cause)
+  } else {
+    prove audit.cells.has(cell) == audit.leads_back(cell, cell)
+  }
+}
