@@ -100,29 +100,82 @@ fn Audit.fault_at(self, cell: Cell) -> read Fault? {
 }
 
 fn frozen_differences(corrected: Draft) -> List<FrozenDifference> {
+  proved require every table: Text, id: Text {
+    corrected.exists(table, id) == corrected.store.exists(table, id)
+  }
+
+  claim every right: Store {
+    if corrected.shows(right) { lists_differences(right, result) }
+  }
+
   var differences = List<FrozenDifference>()
   for at, field in corrected.store.schema.fields {
+    invariant every right: Store {
+      if corrected.shows(right) {
+        (every difference in differences { is_difference(right, difference) })
+          and every cell: Cell {
+            if right.schema.place(cell) < at and differs(right, cell) {
+              is_listed(differences, cell)
+            }
+          }
+      }
+    }
+
     rule = field.rule else continue
-    for id in corrected.store.records[field.name.table] {
-      if not is_frozen(rule, corrected.columns, id) { continue }
-      kept = corrected.columns[at].get(id)
-      current: Value? = if derive(rule.formula, corrected.columns, id) is :value(value) {
-        value
-      } else {
-        none
+    ids = corrected.store.records[field.name.table]
+    for id in ids {
+      invariant every right: Store {
+        if corrected.shows(right) {
+          (every difference in differences { is_difference(right, difference) })
+            and every cell: Cell {
+              if differs(right, cell)
+                  and (right.schema.place(cell) < at
+                    or (right.schema.place(cell) == at and not _rest.has(cell.id))) {
+                is_listed(differences, cell)
+              }
+            }
+        }
       }
 
-      if current != kept {
-        differences.push(FrozenDifference {
-          cell: cell_at(corrected.store.schema, at, id),
-          kept,
-          current,
-        })
+      if frozen_difference(corrected, at, rule, id) is some(difference) {
+        differences.push(difference)
       }
     }
   }
 
   differences
+}
+
+fn frozen_difference(corrected: Draft, at: Position, rule: Rule, id: Str) -> FrozenDifference? {
+  proved require corrected.store.schema.fields.get(at) is some(field)
+    and identical(field.rule, rule)
+    and corrected.exists(field.name.table, id)
+  claim if result is some(difference) { is_cell(difference.cell, corrected.store.schema, at, id) }
+  claim every right: Store {
+    if corrected.shows(right) {
+      match result {
+        some(difference) => is_difference(right, difference)
+        none => not right.is_frozen(rule, id) or right.gives(rule.formula, id, right.value(at, id))
+      }
+    }
+  }
+
+  columns = corrected.columns
+  prove every right: Store {
+    if corrected.shows(right) {
+      at_frozen_stage(rule, columns, id) == right.is_frozen(rule, id) and every value: Value {
+        agrees(rule.formula, columns, id, value) == right.gives(rule.formula, id, value)
+      }
+    }
+  } by {
+    same_verdict(rule, right, columns, id)
+  }
+
+  if not is_frozen(rule, columns, id) { return none }
+  kept = columns[at].get(id)
+  current: Value? = if derive(rule.formula, columns, id) is :value(value) { value } else { none }
+  if current == kept { return none }
+  FrozenDifference { cell: cell_at(corrected.store.schema, at, id), kept, current }
 }
 
 fn fault(write: Write, stored: Draft, corrected: Draft) -> Fault {

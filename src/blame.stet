@@ -13,11 +13,37 @@ internal spec fn Audit.is_right_for(self, stored: Store) -> Bool {
     })
     and every right: Store {
       if stored.leads_to(none, @findings.map(finding => finding.write), right) {
-        every finding in @findings {
+        (every finding in @findings {
           has_right_causes(stored, right, finding.write.cell, finding.fault)
-        }
+        }) and lists_differences(right, @frozen)
       }
     }
+}
+
+// Whether the list has each frozen value that differs from its sources, and nothing else.
+spec fn lists_differences(right: Store, differences: [FrozenDifference]) -> Bool {
+  (every difference in differences { is_difference(right, difference) }) and every cell: Cell {
+    if differs(right, cell) { is_listed(differences, cell) }
+  }
+}
+
+spec fn differs(right: Store, cell: Cell) -> Bool {
+  rule = right.schema.rule_of(cell) else return false
+  right.exists(cell.table, cell.id)
+    and right.is_frozen(rule, cell.id)
+    and not right.gives(rule.formula, cell.id, right.value_of(cell))
+}
+
+spec fn is_difference(right: Store, difference: FrozenDifference) -> Bool {
+  cell = difference.cell
+  rule = right.schema.rule_of(cell) else return false
+  differs(right, cell) and difference.kept == right.value_of(cell) and every value: Value {
+    (difference.current == value) == right.gives(rule.formula, cell.id, value)
+  }
+}
+
+spec fn is_listed(differences: [FrozenDifference], cell: Cell) -> Bool {
+  any difference in differences { difference.cell == cell }
 }
 
 // Whether `origin` is an original fault that's the cell itself, or a cause of it, or a cause of one

@@ -307,7 +307,7 @@ internal fn cell_at(schema: Schema, at: Position, id: Str) -> Cell {
 
 // The claims are written in these terms.
 
-spec fn Draft.exists(self, table: Str, id: Str) -> Bool {
+internal spec fn Draft.exists(self, table: Str, id: Str) -> Bool {
   not is_named(@deleted, table, id) and (is_named(@inserted, table, id) or @store.exists(table, id))
 }
 
