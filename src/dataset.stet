@@ -20,6 +20,13 @@ pub fn Dataset.load(edit self, table: Str, id: Str, fields: [(Text, Value)]) fai
   claim succeeds == (old @store).declares(table, fields)
   claim if fails { identical(self, old self) }
   claim if succeeds {
+    every other_table: Text, other: Text {
+      @store.exists(other_table, other)
+        == ((other_table == table and other == id) or (old @store).exists(other_table, other))
+    }
+  }
+
+  claim if succeeds {
     every at in 0..@store.columns.size {
       every other: Text {
         @store.value(at, other)

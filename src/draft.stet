@@ -188,7 +188,11 @@ internal fn Draft.settle(edit self, scope: Scope) -> List<Write> fails DataError
   // No live value is left stale.
   claim if succeeds and @can_trust(scope) { @is_settled_before(@columns.size) }
 
+  // It only fails at a live sum that has no right value, even with its sources corrected.
   claim succeeds or fails :not_a_number(_) or fails :sum_too_large(_)
+  claim if fails and @can_trust(scope) {
+    any at in 0..@columns.size { @is_stuck_at(at) }
+  }
 
   // What's right already needs no writes.
   claim if (old self).is_settled_before(@columns.size) { succeeds and result.is_empty() }
@@ -272,10 +276,7 @@ fn settle_field(
   // It only fails at a live sum that has no right value.
   claim succeeds or fails :not_a_number(_) or fails :sum_too_large(_)
   claim if fails {
-    any id in ids {
-      not at_frozen_stage(rule, earlier, id)
-        and every value: Value { not agrees(rule.formula, earlier, id, value) }
-    }
+    any id in ids { is_stuck(rule, earlier, id) }
   }
 
   var writes = List<Write>()
@@ -338,6 +339,19 @@ spec fn Draft.is_settled_before(self, end: Int) -> Bool {
       }
     }
   }
+}
+
+spec fn Draft.is_stuck_at(self, at: Size) -> Bool {
+  field = @store.schema.fields.get(at) else return false
+  rule = field.rule else return false
+  @is_settled_before(at) and any id: Text {
+    @exists(field.name.table, id) and is_stuck(rule, @columns[..at], id)
+  }
+}
+
+spec fn is_stuck(rule: Rule, earlier: [Overlay], id: Str) -> Bool {
+  not at_frozen_stage(rule, earlier, id)
+    and every value: Value { not agrees(rule.formula, earlier, id, value) }
 }
 
 // Whether a write is to a record that exists, and replaces what that holds with something else.
