@@ -84,6 +84,12 @@ pub fn Audit.origins(self, cell: Cell) -> List<Cell> {
   proof holds_all_origins(self, upstream, cell)
   proof holds_only_origins(self, upstream.keys(), cell)
   proof has_an_origin(self, cell)
+
+  // An original fault is its own origin, so each one that's upstream is an origin of the cell.
+  prove every each in upstream {
+    if @fault_at(each) is some(:original) { @leads_back(each, each) }
+  }
+
   upstream.keys().filter(each => @fault_at(each) is some(:original))
 }
 
@@ -111,14 +117,7 @@ fn frozen_differences(corrected: Draft) -> List<FrozenDifference> {
   var differences = List<FrozenDifference>()
   for at, field in corrected.store.schema.fields {
     invariant every right: Store {
-      if corrected.shows(right) {
-        (every difference in differences { is_difference(right, difference) })
-          and every cell: Cell {
-            if right.schema.place(cell) < at and differs(right, cell) {
-              is_listed(differences, cell)
-            }
-          }
-      }
+      if corrected.shows(right) { lists_before(right, differences, at) }
     }
 
     rule = field.rule else continue
@@ -126,14 +125,11 @@ fn frozen_differences(corrected: Draft) -> List<FrozenDifference> {
     for id in ids {
       invariant every right: Store {
         if corrected.shows(right) {
-          (every difference in differences { is_difference(right, difference) })
-            and every cell: Cell {
-              if differs(right, cell)
-                  and (right.schema.place(cell) < at
-                    or (right.schema.place(cell) == at and not _rest.has(cell.id))) {
-                is_listed(differences, cell)
-              }
+          lists_before(right, differences, at) and every cell: Cell {
+            if differs(right, cell) and right.schema.place(cell) == at {
+              _rest.has(cell.id) or is_listed(differences, cell)
             }
+          }
         }
       }
 

@@ -22,6 +22,8 @@ internal spec fn Audit.is_right_for(self, stored: Store) -> Bool {
 
 // Whether the list has each frozen value that differs from its sources, and nothing else.
 spec fn lists_differences(right: Store, differences: [FrozenDifference]) -> Bool {
+  opaque
+
   (every difference in differences { is_difference(right, difference) }) and every cell: Cell {
     if differs(right, cell) { is_listed(differences, cell) }
   }
@@ -60,6 +62,7 @@ spec fn Audit.leads_back(self, cell: Cell, origin: Cell) -> Bool {
   }
 }
 
+// A cell's place among the findings. Its causes come sooner, so tracing them has to end.
 spec fn Audit.rank(self, cell: Cell) -> Int { @cells.position(cell) else @cells.size }
 
 spec fn Audit.causes_of(self, cell: Cell) -> [Cell] {
@@ -71,6 +74,8 @@ spec fn Audit.causes_of(self, cell: Cell) -> [Cell] {
 
 // An inherited fault names all the cells that misled it, and no others.
 spec fn has_right_causes(stored: Store, right: Store, cell: Cell, fault: Fault) -> Bool {
+  opaque
+
   :inherited(causes) = fault else return true
   rule = stored.schema.rule_of(cell) else return false
   every cause: Cell {
@@ -119,37 +124,9 @@ spec fn added(store: Store, link: Position, source: Position, child: Str, parent
   if store.parent(link, child) == parent { number_in(store.value(source, child)) } else { 0 }
 }
 
-spec fn is_corrected(corrected: Draft, cell: Cell) -> Bool {
-  corrected.columns.get(corrected.store.schema.place(cell)) is some(column)
-    and column.get(cell.id) != corrected.store.value_of(cell)
-}
-
-spec fn is_operand(formula: Formula, at: Size) -> Bool {
-  formula.link() == at or (formula is :copied(_, source) | :sum(_, source) and source == at)
-}
-
-spec fn was_or_is_child(link: Overlay, child: Str, parent: Str) -> Bool {
-  named_id(link.stored.get(child)) == parent or named_id(link.get(child)) == parent
-}
-
-spec fn is_blameless(columns: [Overlay], formula: Formula, id: Str) -> Bool {
-  can_read(formula, columns) and every child: Text {
-    if was_or_is_child(columns[formula.link()], child, id) {
-      misleading_field(columns, formula, child, id) is none
-    }
-  }
-}
-
-// Whether an inherited fault has a cause, and each is a corrected cell of an earlier field.
-spec fn has_stale_causes(corrected: Draft, cell: Cell, fault: Fault) -> Bool {
-  :inherited(causes) = fault else return true
-  schema = corrected.store.schema
-  not causes.is_empty() and every cause in causes {
-    schema.place(cause) < schema.place(cell) and is_corrected(corrected, cause)
-  }
-}
-
 spec fn has_earlier_causes(findings: [Finding], at: Int) -> Bool {
+  opaque
+
   finding = findings.get(at) else return false
   :inherited(causes) = finding.fault else return true
   not causes.is_empty() and every cause in causes {

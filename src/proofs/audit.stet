@@ -91,27 +91,10 @@ proof fn holds_all_origins(audit: Audit, upstream: Set<Cell>, cell: Cell) {
     every cause in audit.causes_of(each) { upstream.has(cause) }
   }
 
-  claim every origin: Cell {
-    if audit.leads_back(cell, origin) {
-      upstream.has(origin)
-        and audit.leads_back(origin, origin)
-        and audit.cells.position(origin) is some(at)
-        and audit.findings[at].fault is :original
-    }
-  }
-
+  claim has_origins_of(audit, upstream, cell)
   decreases audit.rank(cell)
 
-  prove every cause in audit.causes_of(cell) {
-    every origin: Cell {
-      if audit.leads_back(cause, origin) {
-        upstream.has(origin)
-          and audit.leads_back(origin, origin)
-          and audit.cells.position(origin) is some(at)
-          and audit.findings[at].fault is :original
-      }
-    }
-  } by {
+  prove every cause in audit.causes_of(cell) { has_origins_of(audit, upstream, cause) } by {
     holds_all_origins(audit, upstream, cause)
   }
 }
@@ -140,5 +123,55 @@ proof fn has_an_origin(audit: Audit, cell: Cell) {
     has_an_origin(audit, cause)
   } else {
     prove audit.cells.has(cell) == audit.leads_back(cell, cell)
+  }
+}
+
+// Terms that only the helpers' claims and the lemmas use.
+
+spec fn is_corrected(corrected: Draft, cell: Cell) -> Bool {
+  corrected.columns.get(corrected.store.schema.place(cell)) is some(column)
+    and column.get(cell.id) != corrected.store.value_of(cell)
+}
+
+spec fn is_operand(formula: Formula, at: Size) -> Bool {
+  formula.link() == at or (formula is :copied(_, source) | :sum(_, source) and source == at)
+}
+
+spec fn was_or_is_child(link: Overlay, child: Str, parent: Str) -> Bool {
+  named_id(link.stored.get(child)) == parent or named_id(link.get(child)) == parent
+}
+
+spec fn is_blameless(columns: [Overlay], formula: Formula, id: Str) -> Bool {
+  can_read(formula, columns) and every child: Text {
+    if was_or_is_child(columns[formula.link()], child, id) {
+      misleading_field(columns, formula, child, id) is none
+    }
+  }
+}
+
+// Whether an inherited fault has a cause, and each is a corrected cell of an earlier field.
+spec fn has_stale_causes(corrected: Draft, cell: Cell, fault: Fault) -> Bool {
+  opaque
+
+  :inherited(causes) = fault else return true
+  schema = corrected.store.schema
+  not causes.is_empty() and every cause in causes {
+    schema.place(cause) < schema.place(cell) and is_corrected(corrected, cause)
+  }
+}
+
+spec fn lists_before(right: Store, differences: [FrozenDifference], end: Size) -> Bool {
+  (every difference in differences { is_difference(right, difference) }) and every cell: Cell {
+    if differs(right, cell) and right.schema.place(cell) < end { is_listed(differences, cell) }
+  }
+}
+
+spec fn has_origins_of(audit: Audit, cells: Set<Cell>, cell: Cell) -> Bool {
+  every origin: Cell {
+    if audit.leads_back(cell, origin) {
+      cells.has(origin)
+        and audit.cells.position(origin) is some(at)
+        and audit.findings[at].fault is :original
+    }
   }
 }
