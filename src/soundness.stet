@@ -159,13 +159,10 @@ internal proof fn only_live_values_follow(
     after.is_live(cell)
       or after.value_of(cell) == store.value_after(change, store.schema.place(cell), cell.id)
   } by {
-    prove every write in writes { after.is_live(write.cell) }
     prove every write in writes {
       if is_cell(write.cell, store.schema, store.schema.place(cell), cell.id) {
         after.is_live(cell)
       }
     }
-
-    cases written(store.schema, writes, store.schema.place(cell), cell.id) is none
   }
 }

@@ -119,11 +119,7 @@ proof fn has_an_origin(audit: Audit, cell: Cell) {
   claim audit.cells.has(cell) == any origin: Cell { audit.leads_back(cell, origin) }
   decreases audit.rank(cell)
 
-  if audit.causes_of(cell).first() is some(cause) {
-    has_an_origin(audit, cause)
-  } else {
-    prove audit.cells.has(cell) == audit.leads_back(cell, cell)
-  }
+  if audit.causes_of(cell).first() is some(cause) { has_an_origin(audit, cause) }
 }
 
 // Terms that only the helpers' claims and the lemmas use.
