@@ -4,6 +4,11 @@ import ./values { Value }
 
 // The id that a link's value names. Both :int(7) and :text("7") name the record "7".
 internal fn named_id(link: Value) -> Text? {
+  // The other claims take this function's word for what a link names.
+  claim (result is none) == (link is :null | :bool(_))
+  claim if link is :text(text) { result == text }
+  claim if link is :int(number) { result is some(id) and id.bytes == signed_decimal(number) }
+
   match link {
     :text(id) => id
     :int(number) => "{number}"

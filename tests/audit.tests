@@ -173,3 +173,20 @@ test "a misplaced child that adds nothing is a cause of a count, and not of a su
   expect audit.origins(Cell("orders", "7", "lines")) == [Cell("lines", "free", "order")]
   expect audit.origins(Cell("orders", "7", "total")) == [Cell("lines", "b", "amount")]
 }
+
+test "a value that looked frozen for two reasons names both" {
+  var shop = Dataset(Schema([
+    Table("orders", [
+      Field.link("parent", to: "orders"),
+      Field.count("parts", children: "orders", link: "parent"),
+      Field.copied("top", link: "parent", source: "parent"),
+      Field.copied("size", link: "parent", source: "parts")
+        .frozen_at("parts", [:int(1)])
+        .frozen_once_set("top"),
+    ]),
+  ]))
+
+  shop.load("orders", "1", [("parts", :int(1)), ("top", :int(2)), ("size", :int(3))])
+  expect fault_of(shop.audit(), Cell("orders", "1", "size"))
+    == :inherited([Cell("orders", "1", "parts"), Cell("orders", "1", "top")])
+}

@@ -92,3 +92,25 @@ test "a stale copy of a stage doesn't shelter a live value" {
   var shop = priced_line(order_status: "open", status_on_line: "shipped")
   expect shown(shop.repair()) == [`lines[a].status: "shipped" -> "open"`, "lines[a].price: 3 -> 4"]
 }
+
+test "a link names just the record whose id is spelled as it is" {
+  links: List<(Value, Text)> = [
+    (:text("ann"), "ann"),
+    (:text("Ann"), "Ann"),
+    (:text(" ann"), " ann"),
+    (:text(""), ""),
+    (:text("07"), "07"),
+    (:int(7), "7"),
+    (:int(-7), "-7"),
+    (:int(Int.max_value()), "9223372036854775807"),
+  ]
+
+  var shop = Dataset(shop_schema())
+  for (link, id) in links {
+    shop.load("customers", id, [("name", :text(id))])
+    shop.load("orders", id, [("customer", link)])
+  }
+
+  _ = shop.repair()
+  for (_, id) in links { expect shop.get("orders", id, "customer_name") == :text(id) }
+}

@@ -12,7 +12,7 @@ pub fn pick<T: Copy>(edit rng: Rng, items: [T]) -> T {
   rng.choice(items) else panic("there's a choice")
 }
 
-// Other spellings of ids, texts that only look like one, and what a sum can't take.
+// Other spellings of ids, texts that only look like one, and Bools. A sum takes none of them.
 const odd_values: List<Value> = [
   :text("0"),
   :text("1"),
@@ -21,21 +21,23 @@ const odd_values: List<Value> = [
   :text(""),
   :bool(true),
   :bool(false),
-  :int(Int.max_value()),
-  :int(Int.max_value()),
-  :int(Int.min_value()),
-  :int(Int.min_value()),
 ]
 
-// How often a value is odd. Too many of those would have nearly every call refused.
-pub table Mix | odd_share: F64 {
-  numbers     | 0.0
-  a_few_odd   | 0.05
-  many_odd    | 0.3
+// How often a value is odd, or as large as can be. Too many odd ones would have nearly every call
+// refused, and no sum would get as far as being too large.
+pub table Mix | odd_share: F64 | huge_share: F64 {
+  numbers     | 0.0            | 0.0
+  a_few_odd   | 0.04           | 0.02
+  many_odd    | 0.25           | 0.05
+  many_huge   | 0.0            | 0.3
 }
 
 pub fn random_value(edit rng: Rng, mix: Mix) -> Value {
   if rng.chance(mix.odd_share) { return pick(edit rng, odd_values) }
+  if rng.chance(mix.huge_share) {
+    return :int(pick(edit rng, [Int.min_value(), Int.max_value()]))
+  }
+
   if rng.chance(0.2) { :null } else { :int(pick(edit rng, [-1, 0, 0, 1, 1, 2, 2, 3])) }
 }
 
@@ -74,12 +76,12 @@ pub fn rewire(edit rng: Rng, edit fields: List<Declared>) {
 }
 
 fn random_freezes(edit rng: Rng, mix: Mix, fields: [Declared], table: Str) -> List<Freeze> {
-  List.filled_by(pick(edit rng, [0, 0, 1, 1, 2]), _ => Freeze {
+  List.filled_by(pick(edit rng, [0, 0, 0, 0, 1, 1, 1, 1, 2, 2, 3]), _ => Freeze {
     field: random_name(edit rng, fields, table),
     stages: if rng.chance(0.2) {
       none
     } else {
-      List.filled_by(2, _ => random_value(edit rng, mix))
+      List.filled_by(pick(edit rng, [0, 1, 2, 2, 2, 4]), _ => random_value(edit rng, mix))
     },
   })
 }
