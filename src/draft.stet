@@ -148,7 +148,29 @@ fn Draft.ids_to_check(self, at: Position, rule: Rule, scope: Scope) -> List<Text
   }
 
   if @inserted is some(record) and record.table == table { ids.push_unique(record.id) }
+  spec candidates = ids
   ids.retain(id => @has(table, id))
+
+  // A record that's left out was stored before the change, and nothing that it reads was edited.
+  prove every id: Text {
+    if @exists(table, id) and candidates.has(id) { ids.has(id) }
+  }
+
+  prove every id: Text {
+    if @exists(table, id) and not candidates.has(id) {
+      scope is :affected
+        and @store.exists(table, id)
+        and not @columns[at].is_edited(id)
+        and is_untouched(rule, @columns, id)
+    }
+  }
+
+  prove if @store.is_sound() {
+    every id: Text {
+      if @store.exists(table, id) { @store.follows_rule(at, id) }
+    }
+  }
+
   prove every id: Text {
     if @store.follows_rule(at, id)
         and not @columns[at].is_edited(id)
