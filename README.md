@@ -93,18 +93,37 @@ A call fails with a `DataError` for an undeclared name, a missing or duplicate r
 
 A fault is `:inherited(cells)` if the value followed its rule, and those stale cells misled it. Otherwise it's `:original`, even if its source is stale too.
 
-As a guide to size, test/large.stet holds 1.2 million records. On one machine an audit took 1 second, or 3 with every derived value stale, and moving a line took 10 microseconds. The whole run peaked at 1.4 GB.
+As a guide to size, test/large.stet holds 1.2 million records. On one machine an audit took 1 second, or 3 with every derived value stale, and moving a line took 10 microseconds. The whole run peaked at 1.2 GB.
 
 ## What's proved, and what's tested
-These are proved of the code that works out the writes, for any rules and records, whenever it returns:
-- No write is to a frozen value, judged by the stages as they are after the writes.
-- Each write gives a value that agrees with its sources as they end up.
-- A check of every record, as in an audit or a repair, leaves each live value agreeing with its sources.
-- A count or a sum takes in exactly the records that link to its own, once each. A sum is refused only if it meets a text or a Bool, or doesn't fit.
-- A moved child marks both its old and its new parent for checking, and a value that a change doesn't mark can't have been made stale by it.
+These are proved for any schema and any records. [src/soundness.stet](src/soundness.stet) and [src/blame.stet](src/blame.stet) define their terms.
 
-It's also proved that a `load`, an `apply` or a `repair` that fails changes nothing.
+Of the writes that `plan`, `apply` and `repair` return, and of an audit's findings:
+- Once the change and the writes are made, every live copy, count and sum agrees with its sources. That holds when a change only checks what it affects too, so it covers both parents of a child that moves.
+- No write is to a plain or a frozen value, judged by the stages as they are after the writes.
+- No write comes before one to a field that its rule reads, and no cell is written twice.
+- Each write is to a record that exists, and its `before` is what the change left there, which differs from its `after`.
 
-That no accepted schema has a circle is checked each time one is made. Internal lookups are checked at run time too.
+Of what's stored:
+- `apply` returns what `plan` does, and stores the change, those writes and nothing else. `repair` stores just its writes, and `load` just its record. A value that `get` returns is the one that's stored.
+- A `load`, an `apply` or a `repair` that fails changes nothing.
+- A `load` is refused just for an undeclared name. A change is refused for that, or for a missing or duplicate record, and otherwise only with an error about a sum.
 
-The rest is only tested, by examples and by comparing random schemas and histories with a plain model. That covers turning declarations into rules, which record a link's value names, passing a change in and checking all that it marks, the writes' order and that none is left out, storing them so that a second audit finds nothing, and telling original faults from inherited ones.
+Of an audit:
+- It succeeds and is clean just when nothing is stale, so it always is after an `apply` or a `repair`.
+- A fault is original just when the value is live and disagrees with its sources, going by what's stored.
+- An inherited fault names all the cells that misled it, as NOTES.md defines those, and no others. There's at least one, and each is an earlier finding.
+- `origins` gives all the original faults that those causes lead back to, and no others. A stale cell always has one.
+- `frozen` has each frozen value that differs from its corrected sources, with the right `kept` and `current`, and nothing else.
+
+**Where the proofs stop.** They start from the rules that a Schema holds, and not from your declarations. They cover the calls that return or fail, and don't rule out a panic. That a sum is only refused if it's live, and its corrected sources hold a text or a Bool or don't fit, is proved of the code that works out the writes, and not of the public calls.
+
+**Checked at run time.** That no accepted schema has a circle is checked each time one is made. Internal lookups are checked too.
+
+**Only tested,** by examples and by comparing random schemas and histories with a plain model:
+- Turning declarations into rules, and that a schema is refused just when it should be. The circle that's named is a real one.
+- That no public call is refused without cause, beyond what's said above, and which error and cell a refusal names.
+- That no cause, origin or frozen difference is listed twice.
+- `has`, `ids`, `Audit.writes`, and how values are printed.
+
+The random histories have texts, Bools, sums that don't fit, refused changes and plans that aren't applied. Another test plants faults in sound data, lets them spread, and expects to be led back to just those.
