@@ -146,8 +146,11 @@ test "a refused change says why, and changes nothing" {
   expect shop.get("lines", "a", "amount") == :int(10) and shop.repair().is_empty()
 }
 
-test "a freeze that comes from a parent's stage ends with that parent" {
-  shop = priced_line(order_status: "shipped", status_on_line: "shipped")
-  expect shown(shop.plan(:delete("orders", "1")))
-    == [`lines[a].status: "shipped" -> null`, "lines[a].price: 3 -> 4"]
+test "a shipped line keeps its price when its order is deleted, and when that's put back" {
+  var shop = priced_line(order_status: "shipped", status_on_line: "shipped")
+  if each(true, false) { _ = shop.repair() }
+  expect shop.apply(:delete("orders", "1")).is_empty()
+  expect shop.apply(set("products", "tea", "price", :int(5))).is_empty()
+  expect shop.apply(:insert("orders", "1", [("status", :text("shipped"))])).is_empty()
+  expect shop.get("lines", "a", "price") == :int(3)
 }

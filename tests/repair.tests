@@ -93,6 +93,18 @@ test "a stale copy of a stage doesn't shelter a live value" {
   expect shown(shop.repair()) == [`lines[a].status: "shipped" -> "open"`, "lines[a].price: 3 -> 4"]
 }
 
+test "a shipped line keeps its price though its order wasn't loaded" {
+  var shop = priced_line(order_status: "open", status_on_line: "open")
+  shop.load("lines", "a", [
+    ("order", :text("archived")),
+    ("product", :text("tea")),
+    ("price", :int(3)),
+    ("status", :text("shipped")),
+  ])
+
+  expect shop.repair().is_empty()
+}
+
 test "a link names just the record whose id is spelled as it is" {
   links: List<(Value, Text)> = [
     (:text("ann"), "ann"),
