@@ -51,7 +51,7 @@ pub fn Model.value(self, cell: Cell, view: View) -> Value {
   if view is :truth { @by_rule(cell, :truth) } else { @values.get(cell) else :null }
 }
 
-fn Model.declared(self, cell: Cell) -> Declared {
+pub fn Model.declared(self, cell: Cell) -> Declared {
   @fields.first_where(field => field.table == cell.table and field.name == cell.field)
     else panic("it's declared")
 }
@@ -60,7 +60,7 @@ pub fn Model.is_frozen(self, cell: Cell, view: View) -> Bool {
   not @freezing_stages(cell, view).is_empty()
 }
 
-fn Model.freezing_stages(self, cell: Cell, view: View) -> Set<Cell> {
+pub fn Model.freezing_stages(self, cell: Cell, view: View) -> Set<Cell> {
   var cells = Set<Cell>()
   for freeze in @declared(cell).freezes {
     stage = Cell { ..cell, field: freeze.field }
