@@ -2,14 +2,14 @@
 
 ## Open questions about the spec
 - **Does the change that freezes a field update it one last time?** Here it doesn't, since that would be a write to a frozen record. A change that both ships an order and gives it another customer leaves the old customer's name, and a record that's inserted at a frozen stage keeps just the values that it came with. To capture fresh values, change the stage last.
-- **Is freezing for good?** Here it lasts while the record is at a frozen stage. A reopened order catches up with its sources. So does a line that is frozen by a copy of its order's status, if the order is deleted or the line moves to an open one.
+- **Is freezing for good?** Here it lasts while the record is at a frozen stage. A reopened order catches up with its sources. So does a line that is frozen by a copy of its order's status, if it moves to an open order or its link is set to null. The frozen value is then overwritten. The alternative is to refuse such a change.
 - **May the caller edit a frozen field?** Here it may, as that's the only way to correct one. The package never proposes such a write, and live copies of the field follow the edit.
-- **What should a live copy hold when its source record is gone?** Here it's null. Deleting a parent doesn't delete its children.
+- **What should a live copy hold when its source record is gone?** Here it's null, unless a stage depends on it, directly or through other fields. That one keeps its value until the record is back or the link changes, and an audit lists it as frozen. Deleting a parent doesn't delete its children.
 - **Should a change's writes also mend drift that was there before it?** Here they do, since the spec says that an audit afterward finds nothing.
 - **Is a total over a tree circular?** Here it is. Circles are judged between fields, so a category's total can't be the sum of its subcategories' totals, even if the records have no loop.
 
 ## Rules that must always hold
-1. A frozen value is never rewritten.
+1. A frozen value is never rewritten, and a copied stage doesn't end just because the record that it came from is missing.
 2. After the proposed writes, every live copy, count and sum agrees with its source, and a second audit finds nothing.
 3. A write never comes before a write that it depends on.
 4. Moving a child updates both its old parent and its new one.
@@ -25,4 +25,4 @@
 - A caller's edit to a live derived field is undone by a follow-up write.
 - A value that's already correct gets no write and no finding, even if its source is stale.
 - A live sum that can't be added up fails the whole audit or change, naming the cell. A frozen one doesn't.
-- An inherited fault's causes are the stale stages that made it look frozen, if there are any. Otherwise a copy blames its link if that named the wrong record, or else its source. A count or a sum blames each child that added the wrong amount to it: the child's link if that named the wrong parent, or else its source.
+- An inherited fault's causes are the stale stages, or the stale link to a missing record, that made it look frozen, if there are any. Otherwise a copy blames its link if that named the wrong record, or else its source. A count or a sum blames each child that added the wrong amount to it: the child's link if that named the wrong parent, or else its source.

@@ -50,7 +50,7 @@ orders[2].name: "Ann Lee" -> "Dr Lee"
 |-|-|
 | `Field.plain(name)` | Whatever you set |
 | `Field.link(name, to)` | The id of a parent in the table `to`. Both `:int(7)` and `:text("7")` name the record "7" |
-| `Field.copied(name, link, source)` | The parent's `source`, or null if there's no such parent |
+| `Field.copied(name, link, source)` | The parent's `source`, or null if there's no such parent. Stages are an exception, as below |
 | `Field.count(name, children, link)` | How many records of `children` have a `link` to this one |
 | `Field.sum(name, children, link, source)` | The total of their `source`, skipping nulls |
 
@@ -59,7 +59,7 @@ A copy, a count or a sum can go on with any of these:
 - `.frozen_once_set(field)` freezes it while its record's `field` isn't null.
 - `.linking_to(table)` makes it a link as well, which other fields can follow.
 
-To freeze a line's price when its *order* ships, give the line a copy of the order's status, and freeze on that. That lasts only while the line belongs to a shipped order, so delete an order's lines before the order.
+To freeze a line's price when its *order* ships, give the line a copy of the order's status, and freeze on that. The price stays frozen if the order is deleted or isn't loaded, because a copy that a stage depends on is itself frozen while its link names a missing record. It thaws if you reopen the order, move the line to an open one, or clear its link.
 
 `Schema(tables)` fails with a `SchemaError` for an undeclared or repeated name, a link to the wrong table, or a field that depends on itself through any chain of sources, links and stages. It names the fields of the circle.
 

@@ -1,16 +1,23 @@
 // Lemmas that carry a rule's verdict between a draft's columns and a Store.
 
 import ./column { Overlay, named_id }
+import ./records { Records }
 import ./rules { agrees, at_frozen_stage, can_read, is_untouched, number_at }
 import ./schema { Position, Rule, reads_before }
 import ./store { Store, number_in }
 import ./values { Value }
 
 // A rule says the same of a record in both, if all that it reads for that record is the same.
-internal proof fn same_verdict(rule: Rule, store: Store, columns: [Overlay], id: Str) {
+internal proof fn same_verdict(
+  rule: Rule,
+  store: Store,
+  records: Records,
+  columns: [Overlay],
+  id: Str,
+) {
   require reads_before(rule, columns.size) and can_read(rule.formula, columns)
-  require reads_alike(rule, store, columns, id)
-  claim at_frozen_stage(rule, columns, id) == store.is_frozen(rule, id)
+  require reads_alike(rule, store, records, columns, id)
+  claim at_frozen_stage(rule, records, columns, id) == store.is_frozen(rule, id)
   claim every value: Value {
     agrees(rule.formula, columns, id, value) == store.gives(rule.formula, id, value)
   }
@@ -39,11 +46,22 @@ internal proof fn same_members(a: [Text], b: [Text]) {
   claim is_permutation(a, b)
 }
 
-internal spec fn reads_alike(rule: Rule, store: Store, columns: [Overlay], id: Str) -> Bool {
+internal spec fn reads_alike(
+  rule: Rule,
+  store: Store,
+  records: Records,
+  columns: [Overlay],
+  id: Str,
+) -> Bool {
   (every freeze in rule.freezes { is_alike(store, columns, freeze.field, id) })
     and match rule.formula {
       :copied(link, source) => is_alike(store, columns, link, id)
-        and (if store.parent(link, id) is some(parent) { is_alike(store, columns, source, parent) })
+        and (if store.parent(link, id) is some(parent) {
+          is_alike(store, columns, source, parent)
+            and if rule.outlasts is some(table) {
+              records.exists(table, parent) == store.exists(table, parent)
+            }
+        })
       :count(link) => has_same_children(store, columns, link, id)
       :sum(link, source) => has_same_children(store, columns, link, id) and every child: Text {
         if store.parent(link, child) == id { is_alike(store, columns, source, child) }
@@ -62,10 +80,16 @@ spec fn has_same_children(store: Store, columns: [Overlay], link: Position, id: 
 }
 
 // It's safe to skip an untouched record: its rule reads just what it read before the edits.
-internal proof fn untouched_reads_alike(rule: Rule, store: Store, columns: [Overlay], id: Str) {
+internal proof fn untouched_reads_alike(
+  rule: Rule,
+  store: Store,
+  records: Records,
+  columns: [Overlay],
+  id: Str,
+) {
   require reads_before(rule, columns.size) and can_read(rule.formula, columns)
-  require columns.size <= store.columns.size
+  require identical(records.stored, store.records) and columns.size <= store.columns.size
   require every at, column in columns { identical(column.stored, store.columns[at]) }
-  require is_untouched(rule, columns, id)
-  claim reads_alike(rule, store, columns, id)
+  require is_untouched(rule, records, columns, id)
+  claim reads_alike(rule, store, records, columns, id)
 }

@@ -8,7 +8,9 @@ import ./column { Overlay, named_id }
 import ./draft {
   Draft, cell_at, has_only_writes, is_due_at, is_in_field_order, settled_is_follow_up, shown_alike,
 }
-import ./rules { agrees, at_frozen_stage, can_read, number_at, derive, is_frozen, is_in_force }
+import ./rules {
+  agrees, at_frozen_stage, can_read, number_at, derive, is_frozen, is_in_force, outlasted_link,
+}
 import ./schema { Formula, Freeze, Position, Rule, Schema }
 import ./store { Store, is_cell, number_in }
 import ./values { Cell, DataError, Value, Write }
@@ -159,15 +161,16 @@ fn frozen_difference(corrected: Draft, at: Position, rule: Rule, id: Str) -> Fro
   columns = corrected.columns
   prove every right: Store {
     if corrected.shows(right) {
-      at_frozen_stage(rule, columns, id) == right.is_frozen(rule, id) and every value: Value {
-        agrees(rule.formula, columns, id, value) == right.gives(rule.formula, id, value)
-      }
+      at_frozen_stage(rule, corrected.records, columns, id) == right.is_frozen(rule, id)
+        and every value: Value {
+          agrees(rule.formula, columns, id, value) == right.gives(rule.formula, id, value)
+        }
     }
   } by {
-    same_verdict(rule, right, columns, id)
+    same_verdict(rule, right, corrected.records, columns, id)
   }
 
-  if not is_frozen(rule, columns, id) { return none }
+  if not is_frozen(rule, corrected.records, columns, id) { return none }
   kept = columns[at].get(id)
   current: Value? = if derive(rule.formula, columns, id) is :value(value) { value } else { none }
   if current == kept { return none }
@@ -176,10 +179,12 @@ fn frozen_difference(corrected: Draft, at: Position, rule: Rule, id: Str) -> Fro
 
 fn fault(write: Write, stored: Draft, corrected: Draft) -> Fault {
   proved require stored.holds(none) and identical(corrected.store, stored.store)
+  proved require identical(corrected.records, stored.records)
   proved require write.before == stored.store.value_of(write.cell) and write.before != write.after
   proved require is_due_at(
     write,
     stored.store.schema,
+    corrected.records,
     corrected.columns,
     stored.store.schema.place(write.cell),
   )
@@ -194,36 +199,43 @@ fn fault(write: Write, stored: Draft, corrected: Draft) -> Fault {
   id = write.cell.id
   rule = schema.fields[schema.tables[write.cell.table][write.cell.field]].rule
     else panic("only a derived field is written")
-  proof same_verdict(rule, stored.store, stored.columns, id)
+  proof same_verdict(rule, stored.store, stored.records, stored.columns, id)
   prove agrees(rule.formula, corrected.columns, id, write.after)
-    and not at_frozen_stage(rule, corrected.columns, id)
-  if is_frozen(rule, stored.columns, id) {
-    return :inherited(freezing_cells(rule, stored.store, id))
+    and not at_frozen_stage(rule, corrected.records, corrected.columns, id)
+  if is_frozen(rule, stored.records, stored.columns, id) {
+    return :inherited(freezing_cells(rule, stored, id))
   }
 
   if derive(rule.formula, stored.columns, id) != :value(write.before) { return :original }
   :inherited(misleading_cells(corrected, rule.formula, id))
 }
 
-// The stale stages that made a live value look frozen.
-fn freezing_cells(rule: Rule, stored: Store, id: Str) -> List<Cell> {
-  claim if stored.is_frozen(rule, id) { not result.is_empty() }
+// The stale stages, or the stale link, that made a live value look frozen.
+fn freezing_cells(rule: Rule, stored: Draft, id: Str) -> List<Cell> {
+  proved require stored.holds(none) and can_read(rule.formula, stored.columns)
+  claim if stored.store.is_frozen(rule, id) { not result.is_empty() }
   claim every cell: Cell {
     result.has(cell)
-      == (cell.id == id and is_freezing(stored, rule.freezes, id, stored.schema.place(cell)))
+      == (cell.id == id
+        and looks_frozen_by(stored.store, rule, id, stored.store.schema.place(cell)))
   }
 
+  schema = stored.store.schema
   var cells = List<Cell>()
   for done, freeze in rule.freezes {
     invariant every cell: Cell {
       cells.has(cell)
         == (cell.id == id
-          and is_freezing(stored, rule.freezes[..done], id, stored.schema.place(cell)))
+          and is_freezing(stored.store, rule.freezes[..done], id, schema.place(cell)))
     }
 
     if is_in_force(freeze, stored.columns[freeze.field].get(id)) {
-      cells.push_unique(cell_at(stored.schema, freeze.field, id))
+      cells.push_unique(cell_at(schema, freeze.field, id))
     }
+  }
+
+  if outlasted_link(rule, stored.records, stored.columns, id) is some(link) {
+    cells.push_unique(cell_at(schema, link, id))
   }
 
   cells

@@ -87,10 +87,15 @@ spec fn has_right_causes(stored: Store, right: Store, cell: Cell, fault: Fault) 
 // Whether the field `at` of the record `other` misled a rule about the record `id`.
 spec fn misleads(stored: Store, right: Store, rule: Rule, id: Str, at: Size, other: Str) -> Bool {
   if stored.is_frozen(rule, id) {
-    other == id and is_freezing(stored, rule.freezes, id, at)
+    other == id and looks_frozen_by(stored, rule, id, at)
   } else {
     misleads_formula(stored, right, rule.formula, id, at, other)
   }
+}
+
+spec fn looks_frozen_by(stored: Store, rule: Rule, id: Str, at: Size) -> Bool {
+  is_freezing(stored, rule.freezes, id, at)
+    or (stored.is_outlasting(rule, id) and at == rule.formula.link())
 }
 
 spec fn is_freezing(stored: Store, freezes: [Freeze], id: Str, at: Size) -> Bool {

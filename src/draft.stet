@@ -4,6 +4,7 @@ part proofs/draft
 
 import ./agreement { same_verdict, untouched_reads_alike }
 import ./column { Overlay }
+import ./records { RecordName, Records }
 import ./rules { affected, agrees, at_frozen_stage, can_read, derive, is_untouched, is_frozen }
 import ./schema { Position, Rule, Schema }
 import ./store { Store, is_cell, is_in_write_order }
@@ -11,14 +12,12 @@ import ./values { Cell, Change, DataError, Value, Write }
 
 internal type Draft {
   internal readonly store: read Store,
-  inserted: RecordName? = none,
-  deleted: RecordName? = none,
+  internal readonly records: Records,
   internal readonly columns: List<Overlay>,
 }
+  claim identical(@records.stored, @store.records)
   claim @columns.size == @store.columns.size
   claim every at, column in @columns { identical(column.stored, @store.columns[at]) }
-
-data RecordName { table: Text, id: Text }
 
 // Which values to check. Those that the edits affect are enough if nothing stored is stale.
 internal type Scope = everything | affected
@@ -28,7 +27,7 @@ internal fn Draft.new(store: Store) -> Draft {
 
   var columns = List<Overlay>()
   for column in store.columns { columns.push(Overlay(column)) }
-  Draft { store, columns }
+  Draft { store, records: Records { stored: store.records }, columns }
 }
 
 // The records as a change leaves them, before any follow-up writes.
@@ -40,7 +39,7 @@ internal fn Draft.of(store: Store, change: Change) -> Draft fails DataError {
   match change {
     :insert(table, id, fields) => {
       if store.has(table, id) { fail :duplicate_record(table, id) }
-      draft.inserted = RecordName { table, id }
+      draft.records.inserted = RecordName { table, id }
       draft.update(id, store.located(table, fields))
     }
     :update(table, id, fields) => {
@@ -49,7 +48,7 @@ internal fn Draft.of(store: Store, change: Change) -> Draft fails DataError {
     }
     :delete(table, id) => {
       store.check_exists(table, id)
-      draft.deleted = RecordName { table, id }
+      draft.records.deleted = RecordName { table, id }
       draft.clear(table, id)
     }
   }
@@ -119,15 +118,6 @@ fn Draft.update(edit self, id: Str, values: Map<Position, Value>) {
   }
 }
 
-fn Draft.has(self, table: Str, id: Str) -> Bool {
-  if is_named(@deleted, table, id) { return false }
-  is_named(@inserted, table, id) or @store.records[table].has(id)
-}
-
-fn is_named(record: RecordName?, table: Str, id: Str) -> Bool {
-  record is some(name) and name.table == table and name.id == id
-}
-
 fn Draft.ids_to_check(self, at: Position, rule: Rule, scope: Scope) -> List<Text> {
   proved require at < @columns.size and identical(@store.schema.fields[at].rule, rule)
   claim every id in result { @exists(@store.schema.fields[at].name.table, id) }
@@ -136,7 +126,7 @@ fn Draft.ids_to_check(self, at: Position, rule: Rule, scope: Scope) -> List<Text
   claim if @can_trust(scope) {
     every id: Text {
       if @exists(@store.schema.fields[at].name.table, id) {
-        result.has(id) or is_settled_at(@store.schema, @columns, at, id)
+        result.has(id) or is_settled_at(@store.schema, @records, @columns, at, id)
       }
     }
   }
@@ -144,12 +134,12 @@ fn Draft.ids_to_check(self, at: Position, rule: Rule, scope: Scope) -> List<Text
   table = @store.schema.fields[at].name.table
   var ids = match scope {
     :everything => @store.records[table].keys()
-    :affected => affected(rule, @columns, @columns[at]).into_list()
+    :affected => affected(rule, @records, @columns, @columns[at]).into_list()
   }
 
-  if @inserted is some(record) and record.table == table { ids.push_unique(record.id) }
+  if @records.inserted is some(record) and record.table == table { ids.push_unique(record.id) }
   spec candidates = ids
-  ids.retain(id => @has(table, id))
+  ids.retain(id => @records.has(table, id))
 
   // A record that's left out was stored before the change, and nothing that it reads was edited.
   prove every id: Text {
@@ -161,7 +151,7 @@ fn Draft.ids_to_check(self, at: Position, rule: Rule, scope: Scope) -> List<Text
       scope is :affected
         and @store.exists(table, id)
         and not @columns[at].is_edited(id)
-        and is_untouched(rule, @columns, id)
+        and is_untouched(rule, @records, @columns, id)
     }
   }
 
@@ -174,8 +164,8 @@ fn Draft.ids_to_check(self, at: Position, rule: Rule, scope: Scope) -> List<Text
   prove every id: Text {
     if @store.follows_rule(at, id)
         and not @columns[at].is_edited(id)
-        and is_untouched(rule, @columns, id) {
-      is_settled_at(@store.schema, @columns, at, id)
+        and is_untouched(rule, @records, @columns, id) {
+      is_settled_at(@store.schema, @records, @columns, at, id)
     }
   } by {
     untouched_stays_right(self, at, rule, id)
@@ -192,7 +182,7 @@ internal fn Draft.settle(edit self, scope: Scope) -> List<Write> fails DataError
   // Each write is to a live value, and is right for the sources and stages as they end up.
   claim if succeeds {
     every write in result {
-      is_due_at(write, @store.schema, @columns, @store.schema.place(write.cell))
+      is_due_at(write, @store.schema, @records, @columns, @store.schema.place(write.cell))
     }
   }
 
@@ -224,7 +214,7 @@ internal fn Draft.settle(edit self, scope: Scope) -> List<Write> fails DataError
     invariant identical(self, Draft { ..old self, columns: @columns })
     invariant every write in writes {
       @store.schema.place(write.cell) < at
-        and is_due_at(write, @store.schema, @columns, @store.schema.place(write.cell))
+        and is_due_at(write, @store.schema, @records, @columns, @store.schema.place(write.cell))
     }
 
     invariant every write in writes { (old self).is_replaced_by(write) }
@@ -239,13 +229,15 @@ internal fn Draft.settle(edit self, scope: Scope) -> List<Write> fails DataError
     rule = field.rule else continue
     ids = @ids_to_check(at, rule, scope)
     spec before = @columns
-    field_writes = settle_field(@store.schema, rule, @columns[..at], edit @columns[at], ids)
+    field_writes =
+      settle_field(@store.schema, rule, @records, @columns[..at], edit @columns[at], ids)
 
     // The earlier fields stay settled, since neither they nor their inputs were touched.
     prove every done in 0..=at { identical(@columns[..done], before[..done]) }
     prove every done in 0..at { identical(@columns[done], before[done]) }
     prove every write in field_writes {
-      @store.schema.place(write.cell) == at and is_due_at(write, @store.schema, @columns, at)
+      @store.schema.place(write.cell) == at
+        and is_due_at(write, @store.schema, @records, @columns, at)
     }
 
     writes.append(field_writes)
@@ -258,6 +250,7 @@ internal fn Draft.settle(edit self, scope: Scope) -> List<Write> fails DataError
 fn settle_field(
   schema: Schema,
   rule: Rule,
+  records: Records,
   earlier: [Overlay],
   edit column: Overlay,
   ids: [Text],
@@ -265,15 +258,15 @@ fn settle_field(
   proved require can_read(rule.formula, earlier)
   claim identical(column.stored, old column.stored)
   claim every id: Text {
-    if at_frozen_stage(rule, earlier, id) { column.get(id) == (old column).get(id) }
+    if at_frozen_stage(rule, records, earlier, id) { column.get(id) == (old column).get(id) }
   }
 
   claim if succeeds {
-    every id in ids { is_settled(rule, earlier, column, id) }
+    every id in ids { is_settled(rule, records, earlier, column, id) }
   }
 
   claim if succeeds {
-    every write in result { is_due(write, schema, rule, earlier, column) }
+    every write in result { is_due(write, schema, rule, records, earlier, column) }
   }
 
   claim if succeeds {
@@ -291,19 +284,19 @@ fn settle_field(
   }
 
   claim if succeeds { result.all_distinct(write => write.cell.id) }
-  claim if every id in ids { is_settled(rule, earlier, old column, id) } {
+  claim if every id in ids { is_settled(rule, records, earlier, old column, id) } {
     succeeds and result.is_empty() and identical(column, old column)
   }
 
   // It only fails at a live sum that has no right value.
   claim succeeds or fails :not_a_number(_) or fails :sum_too_large(_)
   claim if fails {
-    any id in ids { is_stuck(rule, earlier, id) }
+    any id in ids { is_stuck(rule, records, earlier, id) }
   }
 
   var writes = List<Write>()
   for id in ids {
-    if is_frozen(rule, earlier, id) { continue }
+    if is_frozen(rule, records, earlier, id) { continue }
     after = match derive(rule.formula, earlier, id) {
       :value(value) => value
       :not_a_number(source, child) => fail :not_a_number(cell_at(schema, source, child))
@@ -330,9 +323,7 @@ internal fn cell_at(schema: Schema, at: Position, id: Str) -> Cell {
 
 // The claims are written in these terms.
 
-internal spec fn Draft.exists(self, table: Str, id: Str) -> Bool {
-  not is_named(@deleted, table, id) and (is_named(@inserted, table, id) or @store.exists(table, id))
-}
+internal spec fn Draft.exists(self, table: Str, id: Str) -> Bool { @records.exists(table, id) }
 
 // Whether the draft has just this change in it.
 internal spec fn Draft.holds(self, change: Change?) -> Bool {
@@ -357,7 +348,7 @@ spec fn Draft.is_settled_before(self, end: Int) -> Bool {
   every at, field in @store.schema.fields {
     every id: Text {
       if at < end and @exists(field.name.table, id) {
-        is_settled_at(@store.schema, @columns, at, id)
+        is_settled_at(@store.schema, @records, @columns, at, id)
       }
     }
   }
@@ -367,12 +358,12 @@ spec fn Draft.is_stuck_at(self, at: Size) -> Bool {
   field = @store.schema.fields.get(at) else return false
   rule = field.rule else return false
   @is_settled_before(at) and any id: Text {
-    @exists(field.name.table, id) and is_stuck(rule, @columns[..at], id)
+    @exists(field.name.table, id) and is_stuck(rule, @records, @columns[..at], id)
   }
 }
 
-spec fn is_stuck(rule: Rule, earlier: [Overlay], id: Str) -> Bool {
-  not at_frozen_stage(rule, earlier, id)
+spec fn is_stuck(rule: Rule, records: Records, earlier: [Overlay], id: Str) -> Bool {
+  not at_frozen_stage(rule, records, earlier, id)
     and every value: Value { not agrees(rule.formula, earlier, id, value) }
 }
 
@@ -407,20 +398,38 @@ internal spec fn has_only_writes(
   }
 }
 
-spec fn is_settled_at(schema: Schema, columns: [Overlay], at: Size, id: Str) -> Bool {
+spec fn is_settled_at(
+  schema: Schema,
+  records: Records,
+  columns: [Overlay],
+  at: Size,
+  id: Str,
+) -> Bool {
   field = schema.fields.get(at) else return false
   rule = field.rule else return true
-  at < columns.size and is_settled(rule, columns[..at], columns[at], id)
+  at < columns.size and is_settled(rule, records, columns[..at], columns[at], id)
 }
 
-internal spec fn is_due_at(write: Write, schema: Schema, columns: [Overlay], at: Size) -> Bool {
+internal spec fn is_due_at(
+  write: Write,
+  schema: Schema,
+  records: Records,
+  columns: [Overlay],
+  at: Size,
+) -> Bool {
   field = schema.fields.get(at) else return false
   rule = field.rule else return false
-  at < columns.size and is_due(write, schema, rule, columns[..at], columns[at])
+  at < columns.size and is_due(write, schema, rule, records, columns[..at], columns[at])
 }
 
-spec fn is_settled(rule: Rule, earlier: [Overlay], column: Overlay, id: Str) -> Bool {
-  at_frozen_stage(rule, earlier, id) or agrees(rule.formula, earlier, id, column.get(id))
+spec fn is_settled(
+  rule: Rule,
+  records: Records,
+  earlier: [Overlay],
+  column: Overlay,
+  id: Str,
+) -> Bool {
+  at_frozen_stage(rule, records, earlier, id) or agrees(rule.formula, earlier, id, column.get(id))
 }
 
 // Whether a write is to a live value in `column`, and gives it the value that it ends up with.
@@ -428,11 +437,12 @@ spec fn is_due(
   write: Write,
   schema: Schema,
   rule: Rule,
+  records: Records,
   earlier: [Overlay],
   column: Overlay,
 ) -> Bool {
   is_to_field(write, schema, earlier.size)
-    and not at_frozen_stage(rule, earlier, write.cell.id)
+    and not at_frozen_stage(rule, records, earlier, write.cell.id)
     and agrees(rule.formula, earlier, write.cell.id, write.after)
     and column.get(write.cell.id) == write.after
 }

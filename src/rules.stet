@@ -1,13 +1,24 @@
 // What a rule says about one record.
 
 import ./column { Overlay, named_id }
+import ./records { Records }
 import ./schema { Formula, Freeze, Position, Rule }
 import ./values { Value }
 
-internal fn is_frozen(rule: Rule, columns: [Overlay], id: Str) -> Bool {
-  claim result == at_frozen_stage(rule, columns, id)
+internal fn is_frozen(rule: Rule, records: Records, columns: [Overlay], id: Str) -> Bool {
+  claim result == at_frozen_stage(rule, records, columns, id)
 
   rule.freezes.any(freeze => is_in_force(freeze, columns[freeze.field].get(id)))
+    or outlasted_link(rule, records, columns, id) is not none
+}
+
+// The link, if any, that freezes this record's copy by naming a missing parent.
+internal fn outlasted_link(rule: Rule, records: Records, columns: [Overlay], id: Str) -> Position? {
+  claim result == if is_outlasting(rule, records, columns, id) { rule.formula.link() } else { none }
+
+  :copied(link, _) = rule.formula else return none
+  table = try rule.outlasts
+  if records.has(table, try named_id(columns[link].get(id))) { none } else { link }
 }
 
 internal fn is_in_force(freeze: Freeze, stage: Value) -> Bool {
@@ -67,7 +78,12 @@ fn amount(value: Value) -> Int? {
 
 // The records whose value in `column` has to be worked out again, given the edits to it and to the
 // columns that its rule reads. Some of them may not exist.
-internal fn affected(rule: Rule, columns: [Overlay], column: Overlay) -> Set<Text> {
+internal fn affected(
+  rule: Rule,
+  records: Records,
+  columns: [Overlay],
+  column: Overlay,
+) -> Set<Text> {
   // A child that moves affects the parent that it left, and the one that it joined.
   claim if rule.formula is :count(link) | :sum(link, _) {
     every child: Text {
@@ -77,7 +93,7 @@ internal fn affected(rule: Rule, columns: [Overlay], column: Overlay) -> Set<Tex
 
   // Any other record has no edit to its value, or to anything that its rule reads.
   claim every id: Text {
-    result.has(id) or (not column.is_edited(id) and is_untouched(rule, columns, id))
+    result.has(id) or (not column.is_edited(id) and is_untouched(rule, records, columns, id))
   }
 
   var ids = Set.of(column.edited_ids())
@@ -95,6 +111,9 @@ internal fn affected(rule: Rule, columns: [Overlay], column: Overlay) -> Set<Tex
     :copied(link, source) => {
       ids.extend(columns[link].edited_ids())
       add_children(edit ids, columns[link], columns[source].edited_ids())
+      if rule.outlasts is some(table) {
+        add_children(edit ids, columns[link], records.edited_ids(table))
+      }
     }
     :count(link) => add_parents(edit ids, columns[link], columns[link].edited_ids())
     :sum(link, source) => {
@@ -129,13 +148,26 @@ fn add_parents(edit ids: Set<Text>, link: Overlay, children: [Text]) {
 
 // The claims are written in these terms. Keep them apart from the code that they check.
 
-internal spec fn at_frozen_stage(rule: Rule, columns: [Overlay], id: Str) -> Bool {
-  any freeze in rule.freezes {
+internal spec fn at_frozen_stage(
+  rule: Rule,
+  records: Records,
+  columns: [Overlay],
+  id: Str,
+) -> Bool {
+  is_outlasting(rule, records, columns, id) or any freeze in rule.freezes {
     freeze.field < columns.size and match freeze.stages {
       :one_of(stages) => any stage in stages { stage == columns[freeze.field].get(id) }
       :not_null => columns[freeze.field].get(id) != :null
     }
   }
+}
+
+spec fn is_outlasting(rule: Rule, records: Records, columns: [Overlay], id: Str) -> Bool {
+  rule.formula is :copied(link, _)
+    and rule.outlasts is some(table)
+    and link < columns.size
+    and named_id(columns[link].get(id)) is some(parent)
+    and not records.exists(table, parent)
 }
 
 internal spec fn can_read(formula: Formula, columns: [Overlay]) -> Bool {
@@ -187,11 +219,12 @@ spec fn is_unedited(columns: [Overlay], at: Position, id: Str) -> Bool {
   at < columns.size and not columns[at].is_edited(id)
 }
 
-internal spec fn is_untouched(rule: Rule, columns: [Overlay], id: Str) -> Bool {
+internal spec fn is_untouched(rule: Rule, records: Records, columns: [Overlay], id: Str) -> Bool {
   (every freeze in rule.freezes { is_unedited(columns, freeze.field, id) }) and match rule.formula {
     :copied(link, source) => is_unedited(columns, link, id)
       and (if columns[link].stored.is_link and named_id(columns[link].get(id)) is some(parent) {
         is_unedited(columns, source, parent)
+          and if rule.outlasts is some(table) { not records.is_edited(table, parent) }
       })
     :count(link) => has_unedited_children(columns, link, link, id)
     :sum(link, source) => has_unedited_children(columns, link, link, id)

@@ -49,7 +49,14 @@ internal type Formula =
   | sum(link: Position, source: Position)
 
 internal data Freeze { field: Position, stages: Stages }
-internal data Rule { formula: Formula, freezes: List<Freeze> }
+
+internal data Rule {
+  formula: Formula,
+  freezes: List<Freeze>,
+  // The parents' table, if this is a copy that a stage depends on. It's frozen while its link names
+  // a missing record, since a null in its place could thaw other values.
+  outlasts: Text? = none,
+}
 
 // The fields that a rule reads.
 fn Rule.inputs(self) -> List<Position> {
@@ -98,15 +105,20 @@ fn is_in_dependency_order(fields: [CheckedField]) -> Bool {
 // Tables and fields may be declared in any order.
 pub fn Schema.new(tables: [Table]) -> Schema fails SchemaError {
   catalog = Catalog(tables).sorted()
+  stage_inputs = catalog.stage_inputs()
   var positions = Map.of(tables, table => (table.name, Map<Text, Position>()))
   var fields = List<CheckedField>()
   for name, field in catalog.fields {
+    invariant every at, done in fields {
+      position_in(positions, done.name.table, done.name.field) == at and not _rest.has(done.name)
+    }
+
     invariant every at, done in fields {
       done.is_link == catalog.is_link(at)
         and if done.rule is some(rule) { catalog.is_link(rule.formula.link()) }
     }
 
-    rule = catalog.rule(name.table, field)
+    rule = catalog.rule(name.table, field, is_stage_input: stage_inputs.has(fields.size))
     positions[name.table][name.field] = fields.size
     fields.push(CheckedField { name, is_link: field.parent_table is not none, rule })
   }
@@ -157,13 +169,16 @@ fn Catalog.position(self, name: FieldName) -> Position fails SchemaError {
 }
 
 // Returns a field's rule, if it's derived, in terms of positions in this catalog.
-fn Catalog.rule(self, table: Str, field: Field) -> Rule? fails SchemaError {
+fn Catalog.rule(self, table: Str, field: Field, is_stage_input: Bool = false) -> Rule?
+    fails SchemaError {
   claim if succeeds and result is some(rule) { @is_link(rule.formula.link()) }
 
+  var outlasts: Text? = none
   formula: Formula = match try field.formula {
     :copied(link, source) => {
       own_link = FieldName { table, field: link }
       parents = @parent_table(own_link)
+      if is_stage_input { outlasts = parents }
       :copied(@position(own_link), @position(FieldName { table: parents, field: source }))
     }
     :count(children, link) => :count(@child_link(table, children, link))
@@ -178,7 +193,14 @@ fn Catalog.rule(self, table: Str, field: Field) -> Rule? fails SchemaError {
     stages: freeze.stages,
   })
 
-  Rule { formula, freezes }
+  Rule { formula, freezes, outlasts }
+}
+
+// The fields that a freeze looks at, and all that those are worked out from.
+fn Catalog.stage_inputs(self) -> Set<Position> fails SchemaError {
+  rules = @fields.map((name, field) => @rule(name.table, field))
+  stages = rules.filter_map(rule => rule).flat_map(rule => rule.freezes.map(freeze => freeze.field))
+  graph.reachable(stages, at => rules[at]?.inputs() else [])
 }
 
 // Puts each field after those that its rule reads.

@@ -106,7 +106,15 @@ internal spec fn Store.follows_rule(self, at: Size, id: Str) -> Bool {
 }
 
 internal spec fn Store.is_frozen(self, rule: Rule, id: Str) -> Bool {
-  any freeze in rule.freezes { @is_in_force(freeze, id) }
+  @is_outlasting(rule, id) or any freeze in rule.freezes { @is_in_force(freeze, id) }
+}
+
+// Whether it's a copy that a stage depends on, and its link names a missing record.
+internal spec fn Store.is_outlasting(self, rule: Rule, id: Str) -> Bool {
+  rule.formula is :copied(link, _)
+    and rule.outlasts is some(table)
+    and @parent(link, id) is some(parent)
+    and not @exists(table, parent)
 }
 
 internal spec fn Store.is_in_force(self, freeze: Freeze, id: Str) -> Bool {

@@ -27,7 +27,7 @@ test "the random histories meet every kind of refusal, and still accept most cal
 // Returns how each plan, change and repair ended: with its error, or with none.
 fn run_history(seed: u64, mix: Mix) -> List<DataError?> {
   var rng = random.new(seed)
-  var model = Model { fields: random_fields(edit rng, mix) }
+  var model = Model(random_fields(edit rng, mix))
   var dataset = Dataset(schema_of(model.fields))
   var outcomes = List<DataError?>()
   for _ in 0..50 {
@@ -54,7 +54,7 @@ fn run_history(seed: u64, mix: Mix) -> List<DataError?> {
 
 test "an audit of thoroughly stale data agrees with the model" (seed: u64, mix: Mix) {
   var rng = random.new(seed)
-  var model = Model { fields: random_fields(edit rng, mix) }
+  var model = Model(random_fields(edit rng, mix))
   var dataset = Dataset(schema_of(model.fields))
   for _ in 0..20 {
     load_at_random(edit rng, mix, edit dataset, edit model)
@@ -69,7 +69,7 @@ test "faults that are planted in sound data are the only origins of all that the
   seed: u64,
 ) {
   var rng = random.new(seed)
-  var sound = Model { fields: random_fields(edit rng, :numbers) }
+  var sound = Model(random_fields(edit rng, :numbers))
   var dataset = Dataset(schema_of(sound.fields))
   for _ in 0..12 { load_at_random(edit rng, :numbers, edit dataset, edit sound) }
   stale = dataset.audit().writes().map(write => write.cell)

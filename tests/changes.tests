@@ -154,3 +154,15 @@ test "a shipped line keeps its price when its order is deleted, and when that's 
   expect shop.apply(:insert("orders", "1", [("status", :text("shipped"))])).is_empty()
   expect shop.get("lines", "a", "price") == :int(3)
 }
+
+test "a line whose order is gone thaws once it's unlinked, or has an order that isn't shipped" {
+  var shop = priced_line(order_status: "shipped", status_on_line: "shipped")
+  _ = shop.apply(:delete("orders", "1"))
+  expect shown(shop.audit().frozen) == [
+    `lines[a].status: frozen at "shipped", and would now be null`,
+    "lines[a].price: frozen at 3, and would now be 4",
+  ]
+
+  expect shown(shop.plan(each(set("lines", "a", "order", :null), :insert("orders", "1", []))))
+    == [`lines[a].status: "shipped" -> null`, "lines[a].price: 3 -> 4"]
+}

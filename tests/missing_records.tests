@@ -9,7 +9,7 @@ test "a frozen value outlasts any other record, whether that's deleted or never 
   seed: u64,
 ) {
   var rng = random.new(seed)
-  var model = Model { fields: random_fields(edit rng, :numbers) }
+  var model = Model(random_fields(edit rng, :numbers))
   for table in tables {
     for id in ids {
       model.change(:insert(table, id, random_values(edit rng, :numbers, model, table, 0.9)))

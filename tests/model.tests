@@ -36,8 +36,22 @@ pub fn Declared.full_name(self) -> FieldName { FieldName { table: @table, field:
 
 pub data Model {
   fields: List<Declared>,
+  stage_inputs: List<Declared>,
   records: Set<(Text, Text)> = Set(),
   values: Map<Cell, Value> = Map(),
+}
+
+pub fn Model.new(fields: [Declared]) -> Model {
+  Model { fields, stage_inputs: fields.filter(field => is_stage_input(fields, field)) }
+}
+
+fn is_stage_input(fields: [Declared], field: Declared) -> Bool {
+  fields.any(
+    reader => reader.needs(field.full_name())
+      and ((reader.table == field.table
+          and reader.freezes.any(freeze => freeze.field == field.name))
+        or is_stage_input(fields, reader))
+  )
 }
 
 // Whether a rule's inputs are taken as they're stored, or as they should be.
@@ -57,7 +71,21 @@ pub fn Model.declared(self, cell: Cell) -> Declared {
 }
 
 pub fn Model.is_frozen(self, cell: Cell, view: View) -> Bool {
-  not @freezing_stages(cell, view).is_empty()
+  not @freezing_cells(cell, view).is_empty()
+}
+
+// A copy that a stage depends on is also frozen by a link to a missing record.
+fn Model.freezing_cells(self, cell: Cell, view: View) -> Set<Cell> {
+  var cells = @freezing_stages(cell, view)
+  field = @declared(cell)
+  if field.kind is :copied(link, parents, _) and @stage_inputs.has(field) {
+    link_cell = Cell { ..cell, field: link }
+    if id_in(@value(link_cell, view)) is some(id) and not @records.has((parents, id)) {
+      cells.add(link_cell)
+    }
+  }
+
+  cells
 }
 
 pub fn Model.freezing_stages(self, cell: Cell, view: View) -> Set<Cell> {
@@ -172,7 +200,7 @@ pub fn Model.errors(self, change: Change) -> List<DataError> {
 
 // The cells that misled a stale value which follows its rule.
 pub fn Model.causes(self, cell: Cell) -> Set<Cell> {
-  if @is_frozen(cell, :stored) { return @freezing_stages(cell, :stored) }
+  if @is_frozen(cell, :stored) { return @freezing_cells(cell, :stored) }
   match @declared(cell).kind {
     :plain => panic("a plain value is never stale")
     :copied(link, parents, source) => {

@@ -6,11 +6,12 @@ part of draft
 proof fn untouched_stays_right(draft: Draft, at: Position, rule: Rule, id: Str) {
   require at < draft.columns.size and identical(draft.store.schema.fields[at].rule, rule)
   require draft.store.follows_rule(at, id)
-  require not draft.columns[at].is_edited(id) and is_untouched(rule, draft.columns, id)
-  claim is_settled_at(draft.store.schema, draft.columns, at, id)
+  require not draft.columns[at].is_edited(id)
+    and is_untouched(rule, draft.records, draft.columns, id)
+  claim is_settled_at(draft.store.schema, draft.records, draft.columns, at, id)
 
-  untouched_reads_alike(rule, draft.store, draft.columns[..at], id)
-  same_verdict(rule, draft.store, draft.columns[..at], id)
+  untouched_reads_alike(rule, draft.store, draft.records, draft.columns[..at], id)
+  same_verdict(rule, draft.store, draft.records, draft.columns[..at], id)
 }
 
 // What `settle` claims of a draft is true of any Store that makes the change and the writes.
@@ -18,7 +19,13 @@ internal proof fn settled_is_follow_up(start: Draft, end: Draft, change: Change?
   require identical(end, Draft { ..start, columns: end.columns }) and start.holds(change)
   require every write in writes {
     start.is_replaced_by(write)
-      and is_due_at(write, end.store.schema, end.columns, end.store.schema.place(write.cell))
+      and is_due_at(
+        write,
+        end.store.schema,
+        end.records,
+        end.columns,
+        end.store.schema.place(write.cell),
+      )
   }
 
   require is_in_field_order(end.store.schema, writes)
@@ -45,12 +52,15 @@ internal proof fn shown_alike(draft: Draft, store: Store) {
   require draft.shows(store)
   claim every at, field in store.schema.fields {
     every id: Text {
-      is_settled_at(store.schema, draft.columns, at, id) == store.follows_rule(at, id)
+      is_settled_at(store.schema, draft.records, draft.columns, at, id)
+          == store.follows_rule(at, id)
         and if field.rule is some(rule) {
-          at_frozen_stage(rule, draft.columns[..at], id) == store.is_frozen(rule, id)
+          at_frozen_stage(rule, draft.records, draft.columns[..at], id) == store.is_frozen(rule, id)
         }
     }
   } by {
-    if field.rule is some(rule) { same_verdict(rule, store, draft.columns[..at], id) }
+    if field.rule is some(rule) {
+      same_verdict(rule, store, draft.records, draft.columns[..at], id)
+    }
   }
 }
