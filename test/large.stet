@@ -1,10 +1,12 @@
-// Runs a large shop, and a long chain of copies, through each call. It prints how long they take.
+// Runs a large shop, a busy account and a long chain of copies through each call. It prints how
+// long they take.
 
 import copies { Cell, Dataset, Field, Schema, Table }
 
 const order_count = 200_000
 const lines_per_order = 5
 const orders_per_customer = 10
+const entry_count = 200_000
 const chain_length = 20_000
 
 fn timed<R>(label: Str, work: fn() -> R fails copies.DataError) -> R {
@@ -71,6 +73,28 @@ fn run_large_shop() {
   check_count("findings", timed("audit, none stale", () => shop.audit().findings.size), 0)
 }
 
+fn run_busy_account() {
+  var ledger = Dataset(Schema([
+    Table("accounts", [
+      Field.count("entries", children: "entries", link: "account"),
+      Field.sum("balance", children: "entries", link: "account", source: "cents"),
+    ]),
+    Table("entries", [Field.link("account", to: "accounts"), Field.plain("cents")]),
+  ]))
+
+  _ = ledger.apply(:insert("accounts", "1", []))
+  deadline = Clock.monotonic() + 60s
+  timed("{entry_count} entries in one account", () => {
+    for id in 0..entry_count {
+      _ = ledger.apply(:insert("entries", "{id}", [("account", :int(1)), ("cents", :int(3))]))
+      if Clock.monotonic() > deadline { panic("adding the entries took over a minute") }
+    }
+  })
+
+  if ledger.get("accounts", "1", "balance") != :int(3 * entry_count) { panic("wrong balance") }
+  check_count("findings", ledger.audit().findings.size, 0)
+}
+
 fn run_long_chain() {
   var fields: List<Field> = [Field.link("me", to: "chain"), Field.plain("0")]
   for at in reverse 0..chain_length {
@@ -90,5 +114,6 @@ fn run_long_chain() {
 
 fn main() {
   run_large_shop()
+  run_busy_account()
   run_long_chain()
 }
