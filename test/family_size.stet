@@ -1,0 +1,90 @@
+// A change that leads to a few writes has to cost about the same in a family of any size.
+
+import copies { Change, Dataset, Field, Schema, Table, Value }
+
+const small_family = 10
+const large_family = 50_000
+
+// Going through the large family makes a change thousands of times slower, and noise far less.
+const allowed_ratio = 20
+
+fn set(table: Str, id: Str, field: Str, value: Value) -> Change {
+  :update(table, id, [(field, value)])
+}
+
+// Each of these leaves the records as it found them.
+fn round_trips() -> List<(Text, List<Change>)> {
+  entry: List<(Text, Value)> = [("account", :int(0)), ("cents", :int(5))]
+  account: List<(Text, Value)> = [("bank", :int(0))]
+  [
+    ("add and delete a child", [:insert("entries", "new", entry), :delete("entries", "new")]),
+    ("add and delete a parent", [:insert("accounts", "new", account), :delete("accounts", "new")]),
+    ("edit a child", there_and_back("entries", "cents", :null, :int(1))),
+    ("move a child", there_and_back("entries", "account", :int(1), :int(0))),
+    ("unlink a child", there_and_back("entries", "account", :null, :int(0))),
+    ("respell a link", there_and_back("entries", "account", :text("0"), :int(0))),
+    ("move a parent", there_and_back("accounts", "bank", :int(1), :int(0))),
+    ("go to another live stage", there_and_back("accounts", "status", :text("vip"), :null)),
+    ("overwrite a count", [set("accounts", "0", "entries", :int(-1))]),
+    ("overwrite a sum", [set("accounts", "0", "balance", :null)]),
+  ]
+}
+
+fn there_and_back(table: Str, field: Str, there: Value, back: Value) -> List<Change> {
+  [set(table, "0", field, there), set(table, "0", field, back)]
+}
+
+// The banks 0 and 1 each have `size` accounts, and the accounts 0 and 1 each have `size` entries.
+fn ledger_of(size: Int) -> Dataset {
+  var ledger = Dataset(Schema([
+    Table("banks", [Field.sum("deposits", children: "accounts", link: "bank", source: "balance")]),
+    Table("accounts", [
+      Field.link("bank", to: "banks"),
+      Field.plain("status"),
+      Field.count("entries", children: "entries", link: "account"),
+      Field.sum("balance", children: "entries", link: "account", source: "cents")
+        .frozen_at("status", [:text("closed")])
+        .frozen_at("entries", [:int(1_000_000)]),
+    ]),
+    Table("entries", [Field.link("account", to: "accounts"), Field.plain("cents")]),
+  ]))
+
+  for id in ["0", "1"] { ledger.load("banks", id, []) }
+  for id in 0..2 * size {
+    ledger.load("accounts", "{id}", [("bank", :int(id % 2))])
+    ledger.load("entries", "{id}", [("account", :int(id % 2)), ("cents", :int(1))])
+  }
+
+  _ = ledger.repair()
+  ledger
+}
+
+// The best of several tries, so that a busy machine doesn't count.
+fn time_of(edit ledger: Dataset, changes: [Change]) -> Duration {
+  var best = 24h
+  for _ in 0..10 {
+    start = Clock.monotonic()
+    for _ in 0..5 {
+      for change in changes { _ = ledger.apply(change) }
+    }
+
+    best = min(best, Clock.monotonic() - start)
+  }
+
+  best
+}
+
+fn main() -> u8 {
+  var small = ledger_of(small_family), large = ledger_of(large_family)
+  var slow_count = 0
+  for (label, changes) in round_trips() {
+    in_small = time_of(edit small, changes)
+    in_large = time_of(edit large, changes)
+    Console.print("{label}: {in_small} in a small family, {in_large} in a large one")
+    if in_large > in_small * allowed_ratio { slow_count += 1 }
+  }
+
+  if slow_count == 0 { return 0 }
+  Console.print("{slow_count} kinds of change slow down as the family grows")
+  1
+}
