@@ -79,7 +79,7 @@ A `Change` is `:insert(table, id, fields)`, `:update(table, id, fields)` or `:de
 
 - **Change the stage last.** The change that freezes a field doesn't update it, so insert an order as open, add its lines, and then ship it.
 - **Load all the related records.** One that you leave out counts as not existing.
-- **Repair after loading.** From a `load` until the next `repair` or `apply`, a change checks every record, and its writes mend old drift too. After that it only works out the values that it affects, though a count or a sum goes through all of that parent's children.
+- **Repair after loading.** From a `load` until the next `repair` or `apply`, a change checks every record, and its writes mend old drift too. After that it only works out the values that it affects, and adjusts a count or a sum by just the children that changed. It adds them all up only for a parent that's new, or a total that thaws.
 
 A call fails with a `DataError` for an undeclared name, a missing or duplicate record, or a live sum that meets a text or a Bool, or doesn't fit in 64 bits.
 

@@ -5,9 +5,12 @@ part proofs/draft
 import ./agreement { same_verdict, untouched_reads_alike }
 import ./column { Overlay }
 import ./records { RecordName, Records }
-import ./rules { affected, agrees, at_frozen_stage, can_read, derive, is_untouched, is_frozen }
+import ./rules {
+  Derived, affected, agrees, at_frozen_stage, can_read, derive, is_untouched, is_frozen,
+}
 import ./schema { Position, Rule, Schema }
 import ./store { Store, is_cell, is_in_write_order }
+import ./totals { adjusted_totals }
 import ./values { Cell, Change, DataError, Value, Write }
 
 internal type Draft {
@@ -177,6 +180,7 @@ fn Draft.ids_to_check(self, at: Position, rule: Rule, scope: Scope) -> List<Text
 // Brings live values into agreement with their sources, and returns the writes that it took. One
 // pass is enough, because a field only reads those before it.
 internal fn Draft.settle(edit self, scope: Scope) -> List<Write> fails DataError {
+  proved require @can_trust(scope)
   claim identical(self, Draft { ..old self, columns: @columns })
 
   // Each write is to a live value, and is right for the sources and stages as they end up.
@@ -198,11 +202,11 @@ internal fn Draft.settle(edit self, scope: Scope) -> List<Write> fails DataError
   }
 
   // No live value is left stale.
-  claim if succeeds and @can_trust(scope) { @is_settled_before(@columns.size) }
+  claim if succeeds { @is_settled_before(@columns.size) }
 
   // It only fails at a live sum that has no right value, even with its sources corrected.
   claim succeeds or fails :not_a_number(_) or fails :sum_too_large(_)
-  claim if fails and @can_trust(scope) {
+  claim if fails {
     any at in 0..@columns.size { @is_stuck_at(at) }
   }
 
@@ -221,16 +225,21 @@ internal fn Draft.settle(edit self, scope: Scope) -> List<Write> fails DataError
     invariant is_in_field_order(@store.schema, writes)
     invariant has_only_writes(@store.schema, old @columns, @columns, writes)
     invariant every later in at..@columns.size { identical(@columns[later], (old @columns)[later]) }
-    invariant if @can_trust(scope) { @is_settled_before(at) }
+    invariant @is_settled_before(at)
     invariant if (old self).is_settled_before(@columns.size) {
       writes.is_empty() and identical(self, old self)
     }
 
     rule = field.rule else continue
     ids = @ids_to_check(at, rule, scope)
+    totals: Map<Text, Int> = match scope {
+      :everything => Map()
+      :affected => adjusted_totals(@store, rule, @columns[..at], ids)
+    }
+
     spec before = @columns
     field_writes =
-      settle_field(@store.schema, rule, @records, @columns[..at], edit @columns[at], ids)
+      settle_field(@store.schema, rule, @records, @columns[..at], edit @columns[at], ids, totals)
 
     // The earlier fields stay settled, since neither they nor their inputs were touched.
     prove every done in 0..=at { identical(@columns[..done], before[..done]) }
@@ -254,8 +263,13 @@ fn settle_field(
   earlier: [Overlay],
   edit column: Overlay,
   ids: [Text],
+  totals: Map<Text, Int>,  // Counts or sums that are already worked out.
 ) -> List<Write> fails DataError {
   proved require can_read(rule.formula, earlier)
+  proved require every id: Text {
+    if totals.get(id) is some(total) { agrees(rule.formula, earlier, id, :int(total)) }
+  }
+
   claim identical(column.stored, old column.stored)
   claim every id: Text {
     if at_frozen_stage(rule, records, earlier, id) { column.get(id) == (old column).get(id) }
@@ -296,8 +310,16 @@ fn settle_field(
 
   var writes = List<Write>()
   for id in ids {
+    invariant every write in writes { is_due(write, schema, rule, records, earlier, column) }
+
     if is_frozen(rule, records, earlier, id) { continue }
-    after = match derive(rule.formula, earlier, id) {
+    derived: Derived = if totals.get(id) is some(total) {
+      :value(:int(total))
+    } else {
+      derive(rule.formula, earlier, id)
+    }
+
+    after = match derived {
       :value(value) => value
       :not_a_number(source, child) => fail :not_a_number(cell_at(schema, source, child))
       :too_large => fail :sum_too_large(cell_at(schema, earlier.size, id))

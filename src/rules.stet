@@ -68,7 +68,7 @@ internal fn derive(formula: Formula, columns: [Overlay], id: Str) -> Derived {
 }
 
 // What a value adds to a sum. Skipping a text such as "12" would hide a wrong total.
-fn amount(value: Value) -> Int? {
+internal fn amount(value: Value) -> Int? {
   match value {
     :int(number) => number
     :null => 0

@@ -30,26 +30,6 @@ proof fn blameless_is_unchanged(
   }
 }
 
-proof fn same_parts(a: [Text], b: [Text], f: fn(Text) -> Int, g: fn(Text) -> Int) {
-  require a.all_distinct(id => id) and b.all_distinct(id => id)
-  require every id in a {
-    f(id) == if b.has(id) { g(id) } else { 0 }
-  }
-
-  require every id in b { a.has(id) or g(id) == 0 }
-  claim a.sum(f) == b.sum(g)
-
-  both_in_a = a.filter(id => b.has(id))
-  both_in_b = b.filter(id => a.has(id))
-  filter_sum(a, id => b.has(id), f)
-  filter_sum(b, id => a.has(id), g)
-  prove a.sum(f) == both_in_a.sum(f)
-  prove b.sum(g) == both_in_b.sum(g)
-  same_members(both_in_a, both_in_b)
-  sum_same(both_in_a, f, g)
-  permutation_sum(both_in_a, both_in_b, g)
-}
-
 // Each corrected cell has a finding, and an earlier field's findings come first.
 proof fn causes_come_first(stored: Draft, corrected: Draft, findings: [Finding]) {
   require stored.holds(none) and identical(corrected.store, stored.store)

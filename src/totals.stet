@@ -1,0 +1,242 @@
+// Adjusts a stored count or sum by the children that were edited, without visiting the others.
+
+import ./agreement { same_parts }
+import ./column { Overlay, named_id }
+import ./rules { agrees, amount, can_read, is_in_force, number_at }
+import ./schema { Formula, Position, Rule, reads_before }
+import ./store { Store, number_in }
+import ./values { Value }
+
+// The new totals of these parents, in the field that comes just after the `earlier` columns. It
+// leaves out those that have to be added up afresh: a parent that's new, a total that was frozen,
+// and a sum that has no right value.
+internal fn adjusted_totals(
+  store: Store,
+  rule: Rule,
+  earlier: [Overlay],
+  parents: [Text],
+) -> Map<Text, Int> {
+  proved require store.is_sound() and overlays(earlier, store)
+  proved require store.schema.fields.get(earlier.size) is some(field)
+    and identical(field.rule, rule)
+  claim every parent: Text {
+    if result.get(parent) is some(total) { agrees(rule.formula, earlier, parent, :int(total)) }
+  }
+
+  var totals = Map<Text, Int>()
+  if rule.formula is :copied(_, _) { return totals }
+  table = store.schema.fields[earlier.size].name.table
+  edited = edited_children(rule.formula, earlier)
+  for parent in parents {
+    invariant every done: Text {
+      if totals.get(done) is some(total) { agrees(rule.formula, earlier, done, :int(total)) }
+    }
+
+    if not store.records[table].has(parent) or was_frozen(store, rule, parent) { continue }
+    prove store.follows_rule(earlier.size, parent)
+    :int(stored) = store.columns[earlier.size].get(parent) else panic("a live total is a number")
+    children = edited.get(parent)?.keys() else []
+    if adjusted(store, rule.formula, earlier, parent, stored, children) is some(total) {
+      totals[parent] = total
+    }
+  }
+
+  totals
+}
+
+fn was_frozen(store: Store, rule: Rule, parent: Str) -> Bool {
+  proved require rule.formula is not :copied(_, _)
+  claim result == store.is_frozen(rule, parent)
+
+  rule.freezes.any(freeze => is_in_force(freeze, store.columns[freeze.field].get(parent)))
+}
+
+// The children whose link or source was edited, under both their old and their new parent.
+fn edited_children(formula: Formula, columns: [Overlay]) -> Map<Text, Set<Text>> {
+  proved require formula is not :copied(_, _) and can_read(formula, columns)
+  claim every parent: Text, child: Text {
+    if may_have_changed(formula, columns, parent, child) { is_under(result, parent, child) }
+  }
+
+  match formula {
+    :copied(_, _) => Map()
+    :count(link) => by_parent(columns[link], columns[link].edited_ids())
+    :sum(link, source) =>
+      by_parent(columns[link], columns[link].edited_ids() + columns[source].edited_ids())
+  }
+}
+
+fn by_parent(link: Overlay, children: [Text]) -> Map<Text, Set<Text>> {
+  claim every child in children { is_under_both(result, link, child) }
+
+  var families = Map<Text, Set<Text>>()
+  for done, child in children {
+    invariant every each in children[..done] { is_under_both(families, link, each) }
+
+    if named_id(link.stored.get(child)) is some(old_parent) {
+      families.get_or_insert(old_parent, Set()).add(child)
+    }
+
+    if named_id(link.get(child)) is some(new_parent) {
+      families.get_or_insert(new_parent, Set()).add(child)
+    }
+  }
+
+  families
+}
+
+fn adjusted(
+  store: Store,
+  formula: Formula,
+  columns: [Overlay],
+  parent: Str,
+  stored: Int,
+  children: [Text],
+) -> Int? {
+  proved require formula is not :copied(_, _) and can_read(formula, columns)
+  proved require overlays(columns, store) and store.gives(formula, parent, :int(stored))
+  proved require children.all_distinct(id => id) and every child: Text {
+    if may_have_changed(formula, columns, parent, child) { children.has(child) }
+  }
+
+  claim if result is some(total) { agrees(formula, columns, parent, :int(total)) }
+
+  var total = i128(stored)
+  for done, child in children {
+    invariant total
+      == stored
+        - children[..done].sum(each => old_part(store, formula, parent, each))
+        + children[..done].sum(each => new_part(columns, formula, parent, each))
+    invariant every each in children[..done] { is_addable(columns, formula, parent, each) }
+
+    total -= part(formula, parent, at => store.columns[at].get(child))
+      else panic("a live sum has only numbers")
+    total += try part(formula, parent, at => columns[at].get(child))
+  }
+
+  proof adjusting_agrees(store, formula, columns, parent, stored, children)
+  Int.of(total)
+}
+
+// What a child with these fields adds to this parent's total, or none if that isn't a number.
+inline fn part(formula: Formula, parent: Str, field: fn(Position) -> Value) -> Int? {
+  match formula {
+    :copied(_, _) => panic("a copy isn't a total")
+    :count(link) => if named_id(field(link)) == parent { 1 } else { 0 }
+    :sum(link, source) => if named_id(field(link)) == parent { amount(field(source)) } else { 0 }
+  }
+}
+
+// The claims are written in these terms.
+
+spec fn overlays(columns: [Overlay], store: Store) -> Bool {
+  columns.size <= store.columns.size
+    and every at, column in columns { identical(column.stored, store.columns[at]) }
+}
+
+spec fn may_have_changed(formula: Formula, columns: [Overlay], parent: Str, child: Str) -> Bool {
+  link = columns.get(formula.link()) else return false
+  (named_id(link.stored.get(child)) == parent or named_id(link.get(child)) == parent)
+    and (link.is_edited(child)
+      or (formula is :sum(_, source)
+        and source < columns.size
+        and columns[source].is_edited(child)))
+}
+
+spec fn is_under(families: Map<Text, Set<Text>>, parent: Str, child: Str) -> Bool {
+  families.get(parent) is some(children) and children.has(child)
+}
+
+spec fn is_under_both(families: Map<Text, Set<Text>>, link: Overlay, child: Str) -> Bool {
+  (if named_id(link.stored.get(child)) is some(left) { is_under(families, left, child) })
+    and (if named_id(link.get(child)) is some(joined) { is_under(families, joined, child) })
+}
+
+spec fn old_part(store: Store, formula: Formula, parent: Str, child: Str) -> Int {
+  if store.parent(formula.link(), child) != parent { return 0 }
+  if formula is :sum(_, source) { number_in(store.value(source, child)) } else { 1 }
+}
+
+spec fn new_part(columns: [Overlay], formula: Formula, parent: Str, child: Str) -> Int {
+  link = columns.get(formula.link()) else return 0
+  if named_id(link.get(child)) != parent { return 0 }
+  if formula is :sum(_, source) { number_at(columns, source, child) } else { 1 }
+}
+
+spec fn is_addable(columns: [Overlay], formula: Formula, parent: Str, child: Str) -> Bool {
+  :sum(link, source) = formula else return true
+  link < columns.size
+    and source < columns.size
+    and if named_id(columns[link].get(child)) == parent {
+      columns[source].get(child) is :int(_) | :null
+    }
+}
+
+// Swapping the edited children's old parts for their new ones gives what a fresh total would.
+proof fn adjusting_agrees(
+  store: Store,
+  formula: Formula,
+  columns: [Overlay],
+  parent: Str,
+  stored: Int,
+  children: [Text],
+) {
+  require formula is not :copied(_, _) and can_read(formula, columns) and overlays(columns, store)
+  require Int.min_value() <= stored <= Int.max_value()
+    and store.gives(formula, parent, :int(stored))
+  require children.all_distinct(id => id) and every child: Text {
+    if may_have_changed(formula, columns, parent, child) { children.has(child) }
+  }
+
+  require every child in children { is_addable(columns, formula, parent, child) }
+  claim every value: Value {
+    if value is :int(total)
+        and total
+          == stored
+            - children.sum(child => old_part(store, formula, parent, child))
+            + children.sum(child => new_part(columns, formula, parent, child)) {
+      agrees(formula, columns, parent, value)
+    }
+  }
+
+  were = store.children(formula.link(), parent)
+  are = columns[formula.link()].child_ids(parent)
+  same_rest(
+    were,
+    are,
+    children,
+    child => old_part(store, formula, parent, child),
+    child => new_part(columns, formula, parent, child),
+  )
+  if formula is :sum(_, source) {
+    sum_same(
+      were,
+      child => old_part(store, formula, parent, child),
+      child => number_in(store.value(source, child)),
+    )
+    sum_same(
+      are,
+      child => new_part(columns, formula, parent, child),
+      child => number_at(columns, source, child),
+    )
+    prove every child: Text { is_addable(columns, formula, parent, child) }
+  } else {
+    sum_bounds(were, child => old_part(store, formula, parent, child), 1, 1)
+    sum_bounds(are, child => new_part(columns, formula, parent, child), 1, 1)
+  }
+}
+
+// Two sums whose terms only differ for the `changed` ids are the same without those.
+proof fn same_rest(a: [Text], b: [Text], changed: [Text], f: fn(Text) -> Int, g: fn(Text) -> Int) {
+  require a.all_distinct(id => id) and b.all_distinct(id => id) and changed.all_distinct(id => id)
+  require every id: Text { a.has(id) or f(id) == 0 }
+  require every id: Text { b.has(id) or g(id) == 0 }
+  require every id: Text { changed.has(id) or f(id) == g(id) }
+  claim a.sum(f) - changed.sum(f) == b.sum(g) - changed.sum(g)
+
+  filter_sum(a, id => changed.has(id), f)
+  filter_sum(b, id => changed.has(id), g)
+  same_parts(a.filter(id => changed.has(id)), changed, f, f)
+  same_parts(b.filter(id => changed.has(id)), changed, g, g)
+  same_parts(a.filter(id => not changed.has(id)), b.filter(id => not changed.has(id)), f, g)
+}
