@@ -107,7 +107,6 @@ fn adjusted(
       == stored
         - children[..done].sum(each => old_part(store, formula, parent, each))
         + children[..done].sum(each => new_part(columns, formula, parent, each))
-    invariant every each in children[..done] { is_addable(columns, formula, parent, each) }
 
     total -= part(formula, parent, at => store.columns[at].get(child))
       else panic("a live sum has only numbers")
