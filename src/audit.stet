@@ -64,11 +64,11 @@ internal fn Audit.of(store: Store) -> Audit fails DataError {
   prove identical(findings.map(finding => finding.write), writes)
   proof causes_come_first(stored, corrected, findings)
 
-  Audit {
-    findings,
-    frozen: frozen_differences(corrected),
-    cells: Set.of(writes.map(write => write.cell)),
-  }
+  // No cell is written twice, so their Set has one for each finding, in the same order.
+  cells = findings.map(finding => finding.write.cell)
+  prove cells.all_distinct(cell => cell)
+
+  Audit { findings, frozen: frozen_differences(corrected), cells: Set.of(cells) }
 }
 
 pub fn Audit.is_clean(self) -> Bool { @findings.is_empty() }
