@@ -1,12 +1,15 @@
 # Notes
 
 ## Open questions about the spec
-- **Does the change that freezes a field update it one last time?** Here it doesn't, since that would be a write to a frozen record. A change that both ships an order and gives it another customer leaves the old customer's name, and a record that's inserted at a frozen stage keeps just the values that it came with. To capture fresh values, change the stage last.
+- **Does the change that freezes a field update it one last time?** Here it doesn't, since that would be a write to a frozen record. A change that both ships an order and gives it another customer leaves the old customer's name, and a record that's inserted at a frozen stage keeps just the values that it came with. So a line that's added to a shipped order with no price has a null one, which adds nothing to a sum and isn't a fault. To capture fresh values, change the stage last. The alternative is one last write as the field freezes.
 - **Is freezing for good?** Here it lasts while the record is at a frozen stage. A reopened order catches up with its sources. So does a line that is frozen by a copy of its order's status, if it moves to an open order or its link is set to null. The frozen value is then overwritten. The alternative is to refuse such a change.
 - **May the caller edit a frozen field?** Here it may, as that's the only way to correct one. The package never proposes such a write, and live copies of the field follow the edit.
 - **What should a live copy hold when its source record is gone?** Here it's null, unless a stage depends on it, directly or through other fields. That one keeps its value until the record is back or the link changes, and an audit lists it as frozen. Deleting a parent doesn't delete its children.
-- **Should a change's writes also mend drift that was there before it?** Here they do, since the spec says that an audit afterward finds nothing.
+- **Should a change's writes also mend drift that was there before it?** Here they do, since the spec says that an audit afterward finds nothing. They mend it after the change, so with no repair since a load, shipping an order freezes its drift. Deleting a shipped order then lets a line's price be rewritten, if the line's copy of the status was stale. The alternative is to refuse changes until there's been a repair.
 - **Is a total over a tree circular?** Here it is. Circles are judged between fields, so a category's total can't be the sum of its subcategories' totals, even if the records have no loop.
+- **Should one sum that can't be added up stop everything?** Here a live one fails the whole audit, repair or change, naming the cell, and a frozen one doesn't. With two bad values, a change that corrects either is refused for the other, and only `load` gets past that. The alternative is to report such a sum as a finding, and carry on.
+- **May a copied link name a different table from its source?** Here it may, as two tables can share their ids. So copying an order's depot into a link to customers by mistake isn't refused.
+- **Should printed values be escaped?** Here a text or an id is printed as it is, so one with a quote or a line break can look like another finding. The alternative is to print it as JSON does.
 
 ## Rules that must always hold
 1. A frozen value is never rewritten, and a copied stage doesn't end just because the record that it came from is missing.
@@ -24,5 +27,4 @@
 - Outside links, values are compared exactly, so `:int(7)` isn't `:text("7")`, and a null count is stale.
 - A caller's edit to a live derived field is undone by a follow-up write.
 - A value that's already correct gets no write and no finding, even if its source is stale.
-- A live sum that can't be added up fails the whole audit or change, naming the cell. A frozen one doesn't.
 - An inherited fault's causes are the stale stages, or the stale link to a missing record, that made it look frozen, if there are any. Otherwise a copy blames its link if that named the wrong record, or else its source. A count or a sum blames each child that added the wrong amount to it: the child's link if that named the wrong parent, or else its source.

@@ -61,7 +61,7 @@ A copy, a count or a sum can go on with any of these:
 
 To freeze a line's price when its *order* ships, give the line a copy of the order's status, and freeze on that. The price stays frozen if the order is deleted or isn't loaded, because a copy that a stage depends on is itself frozen while its link names a missing record. It thaws if you reopen the order, move the line to an open one, or clear its link.
 
-`Schema(tables)` fails with a `SchemaError` for an undeclared or repeated name, a link to the wrong table, or a field that depends on itself through any chain of sources, links and stages. It names the fields of the circle.
+`Schema(tables)` fails with a `SchemaError` for an undeclared or repeated name, a count or a sum whose link is to another table, or a field that depends on itself through any chain of sources, links and stages. It names the fields of the circle.
 
 A `Value` is `:null`, `:bool(…)`, `:int(…)` or `:text(…)`. Keep money in its smallest unit, such as cents.
 
@@ -77,17 +77,19 @@ A `Value` is `:null`, `:bool(…)`, `:int(…)` or `:text(…)`. Keep money in i
 
 A `Change` is `:insert(table, id, fields)`, `:update(table, id, fields)` or `:delete(table, id)`. A `Write` has a `cell` (its `table`, `id` and `field`), and the values `before` and `after`. To keep a database in step, `plan` a change, save it and its writes in one transaction, and then `apply` it.
 
-- **Change the stage last.** The change that freezes a field doesn't update it, so insert an order as open, add its lines, and then ship it.
+- **Change the stage last.** The change that freezes a field doesn't update it, so insert an order as open, add its lines, and then ship it. A line that's added later has to come with its own price, or that stays null.
 - **Load all the related records.** One that you leave out counts as not existing.
-- **Repair after loading.** From a `load` until the next `repair` or `apply`, a change checks every record, and its writes mend old drift too. After that it only works out the values that it affects, and adjusts a count or a sum by just the children that changed. It adds them all up only for a parent that's new, or a total that thaws.
+- **Repair after loading.** From a `load` until the next `repair` or `apply`, a change checks every record, and its writes mend old drift too. But the change comes first, so shipping an order would freeze its stale values, and deleting one would leave its lines with a stale stage.
 
-A call fails with a `DataError` for an undeclared name, a missing or duplicate record, or a live sum that meets a text or a Bool, or doesn't fit in 64 bits.
+Once the records are repaired, a change only works out the values that it affects. It adjusts a count or a sum by the children that changed, and only adds them all up for a new parent or a total that thaws.
+
+A call fails with a `DataError` for an undeclared name, a missing or duplicate record, or a live sum that meets a text or a Bool, or doesn't fit in 64 bits. If loaded records have such a sum, every audit, repair and change fails until it's corrected. If there are several, correct them by loading those records again.
 
 ## Reading an Audit
 | Part | What it is |
 |-|-|
 | `findings` | Each stale value, in dependency order, with the `write` that corrects it and its `fault` |
-| `origins(cell)` | The original faults that a stale cell leads back to |
+| `origins(cell)` | The original faults that a stale cell leads back to. Each call goes through all the stale cells behind that one |
 | `writes()`, `is_clean()` | Just the findings' writes, and whether there are none |
 | `frozen` | The frozen values that differ from their sources, which aren't faults |
 
@@ -100,7 +102,7 @@ These are proved for any schema and any records. [src/soundness.stet](src/soundn
 
 Of the writes that `plan`, `apply` and `repair` return, and of an audit's findings:
 - Once the change and the writes are made, every live copy, count and sum agrees with its sources. That holds when a change only checks what it affects too, so it covers both parents of a child that moves.
-- No write is to a plain or a frozen value, judged by the stages as they are after the writes.
+- No write is to a plain or a frozen value, judged by the stages as they are after the writes. So a change that ends a stage can rewrite what that had frozen.
 - No write comes before one to a field that its rule reads, and no cell is written twice.
 - Each write is to a record that exists, and its `before` is what the change left there, which differs from its `after`.
 
@@ -122,8 +124,9 @@ Of an audit:
 
 **Only tested,** by examples and by comparing random schemas and histories with a plain model:
 - Turning declarations into rules, and that a schema is refused just when it should be. The circle that's named is a real one.
+- Finding the copies that a stage depends on, and so that a frozen value outlasts a missing record.
 - That no public call is refused without cause, beyond what's said above, and which error and cell a refusal names.
 - That no cause, origin or frozen difference is listed twice.
 - `has`, `ids`, `Audit.writes`, and how values are printed.
 
-The random histories have texts, Bools, sums that don't fit, refused changes and plans that aren't applied. Another test plants faults in sound data, lets them spread, and expects to be led back to just those.
+The random histories have texts, Bools, sums that don't fit, refused changes and plans that aren't applied. Another test plants faults in sound data, lets them spread, and expects to be led back to just those. test/family_size.stet times each kind of small change with 10 children and with 50,000.
