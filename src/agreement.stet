@@ -46,6 +46,7 @@ internal proof fn same_members(a: [Text], b: [Text]) {
   claim is_permutation(a, b)
 }
 
+// Two sums are equal if they have the same terms, apart from zeros.
 internal proof fn same_parts(a: [Text], b: [Text], f: fn(Text) -> Int, g: fn(Text) -> Int) {
   require a.all_distinct(id => id) and b.all_distinct(id => id)
   require every id in a {

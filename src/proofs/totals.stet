@@ -1,0 +1,72 @@
+// Lemmas about adjusting a total.
+
+part of totals
+
+// Swapping the edited children's old parts for their new ones gives what a fresh total would.
+proof fn adjusting_agrees(
+  store: Store,
+  formula: Formula,
+  columns: [Overlay],
+  parent: Str,
+  stored: Int,
+  children: [Text],
+) {
+  require formula is not :copied(_, _) and can_read(formula, columns) and overlays(columns, store)
+  require Int.min_value() <= stored <= Int.max_value()
+    and store.gives(formula, parent, :int(stored))
+  require children.all_distinct(id => id) and every child: Text {
+    if may_have_changed(formula, columns, parent, child) { children.has(child) }
+  }
+
+  require every child in children { is_addable(columns, formula, parent, child) }
+  claim every value: Value {
+    if value is :int(total)
+        and total
+          == stored
+            - children.sum(child => old_part(store, formula, parent, child))
+            + children.sum(child => new_part(columns, formula, parent, child)) {
+      agrees(formula, columns, parent, value)
+    }
+  }
+
+  were = store.children(formula.link(), parent)
+  are = columns[formula.link()].child_ids(parent)
+  same_rest(
+    were,
+    are,
+    children,
+    child => old_part(store, formula, parent, child),
+    child => new_part(columns, formula, parent, child),
+  )
+  if formula is :sum(_, source) {
+    sum_same(
+      were,
+      child => old_part(store, formula, parent, child),
+      child => number_in(store.value(source, child)),
+    )
+    sum_same(
+      are,
+      child => new_part(columns, formula, parent, child),
+      child => number_at(columns, source, child),
+    )
+    prove every child: Text { is_addable(columns, formula, parent, child) }
+  } else {
+    sum_bounds(were, child => old_part(store, formula, parent, child), 1, 1)
+    sum_bounds(are, child => new_part(columns, formula, parent, child), 1, 1)
+  }
+}
+
+// Two sums whose terms only differ for the `changed` ids are the same without those.
+proof fn same_rest(a: [Text], b: [Text], changed: [Text], f: fn(Text) -> Int, g: fn(Text) -> Int) {
+  require a.all_distinct(id => id) and b.all_distinct(id => id) and changed.all_distinct(id => id)
+  require every id: Text { a.has(id) or f(id) == 0 }
+  require every id: Text { b.has(id) or g(id) == 0 }
+  require every id: Text { changed.has(id) or f(id) == g(id) }
+  claim a.sum(f) - changed.sum(f) == b.sum(g) - changed.sum(g)
+
+  filter_sum(a, id => changed.has(id), f)
+  filter_sum(b, id => changed.has(id), g)
+  same_parts(a.filter(id => changed.has(id)), changed, f, f)
+  same_parts(b.filter(id => changed.has(id)), changed, g, g)
+  same_parts(a.filter(id => not changed.has(id)), b.filter(id => not changed.has(id)), f, g)
+}
