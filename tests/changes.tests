@@ -1,9 +1,5 @@
 import copies { Change, Dataset, Field, Schema, Table, Value }
-import ./shop { open_shop, priced_line, shown }
-
-fn set(table: Str, id: Str, field: Str, value: Value) -> Change {
-  :update(table, id, [(field, value)])
-}
+import ./shop { open_shop, priced_line, refusal, set, shown }
 
 test "a new name reaches its copy, and then the copies of that" {
   var shop = open_shop()
@@ -116,11 +112,6 @@ test "a child moves when its link is a copy that changes" {
     "customers[ann].lines: 1 -> 0",
     "customers[bo].lines: 0 -> 1",
   ]
-}
-
-fn refusal(edit shop: Dataset, change: Change) -> Text {
-  _ = shop.apply(change) catch error { return "{error}" }
-  "accepted"
 }
 
 test "a refused change says why, and changes nothing" {

@@ -1,6 +1,6 @@
-// The small shop that the example tests share.
+// The small shops that the example tests share.
 
-import copies { Dataset, Field, Schema, Table, Value }
+import copies { Change, Dataset, Field, Schema, Table, Value }
 
 const sent: List<Value> = [:text("shipped"), :text("delivered")]
 
@@ -83,4 +83,50 @@ pub fn priced_line(order_status: Str, status_on_line: Str) -> Dataset {
   ])
 
   shop
+}
+
+// Ann, the customer c, has the open order 1. Its line 1 is for the product p, which costs 100.
+// Shipping an order freezes its name and total, and its lines' prices. Nothing is stale.
+pub fn priced_shop() -> Dataset {
+  shipped: List<Value> = [:text("shipped")]
+  var shop = Dataset(Schema([
+    Table("customers", [
+      Field.plain("name"),
+      Field.sum("spent", children: "orders", link: "customer", source: "total"),
+    ]),
+    Table("products", [Field.plain("price")]),
+    Table("orders", [
+      Field.plain("status"),
+      Field.link("customer", to: "customers"),
+      Field.copied("name", link: "customer", source: "name").frozen_at("status", shipped),
+      Field.sum("total", children: "lines", link: "order", source: "price")
+        .frozen_at("status", shipped),
+    ]),
+    Table("lines", [
+      Field.link("order", to: "orders"),
+      Field.link("product", to: "products"),
+      Field.copied("status", link: "order", source: "status"),
+      Field.copied("price", link: "product", source: "price").frozen_at("status", shipped),
+    ]),
+  ]))
+
+  for change in [
+    Change.insert("customers", "c", [("name", :text("Ann"))]),
+    Change.insert("products", "p", [("price", :int(100))]),
+    Change.insert("orders", "1", [("status", :text("open")), ("customer", :text("c"))]),
+    Change.insert("lines", "1", [("order", :int(1)), ("product", :text("p"))]),
+  ] {
+    _ = shop.apply(change)
+  }
+
+  shop
+}
+
+pub fn set(table: Str, id: Str, field: Str, value: Value) -> Change {
+  :update(table, id, [(field, value)])
+}
+
+pub fn refusal(edit shop: Dataset, change: Change) -> Text {
+  _ = shop.apply(change) catch error { return "{error}" }
+  "accepted"
 }

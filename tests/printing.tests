@@ -1,0 +1,29 @@
+import copies { Cell, Change, Value }
+import ./shop { priced_shop, refusal, set, shown }
+
+test "a text of two lines prints on one" {
+  shop = priced_shop()
+  expect shown(shop.plan(set("customers", "c", "name", :text("Zoë \"Z\"\nFlat 2"))))
+    == [`orders[1].name: "Ann" -> "Zoë \"Z\"\nFlat 2"`]
+}
+
+test "an id of two lines prints on one, in errors too" {
+  var shop = priced_shop()
+  expect refusal(edit shop, :delete("orders", "a\nb")) == `orders[a\nb] doesn't exist`
+
+  insert: Change = :insert("orders", "a\nb", [])
+  expect shown(shop.apply(insert)) == [`orders[a\nb].total: null -> 0`]
+  expect refusal(edit shop, insert) == `orders[a\nb] already exists`
+}
+
+test "only quotes, backslashes and control characters are escaped" {
+  for (text, escaped) in [
+    ("", ""),
+    ("\"\\\"", `\"\\\"`),
+    ("\t\r\n\u{0}\u{1b}", `\t\r\n\u0000\u001b`),
+    ("/<é>' [€😀]", "/<é>' [€😀]"),
+  ] {
+    expect "{Value.text(text)}" == "\"{escaped}\""
+    expect "{Cell("orders", text, "name")}" == "orders[{escaped}].name"
+  }
+}
