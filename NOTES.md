@@ -9,7 +9,6 @@
 - **Is a total over a tree circular?** Here it is. Circles are judged between fields, so a category's total can't be the sum of its subcategories' totals, even if the records have no loop.
 - **Should one sum that can't be added up stop everything?** Here a live one fails the whole audit, repair or change, naming the cell, and a frozen one doesn't. With two bad values, a change that corrects either is refused for the other, and only `load` gets past that. The alternative is to report such a sum as a finding, and carry on.
 - **May a copied link name a different table from its source?** Here it may, as two tables can share their ids. So copying an order's depot into a link to customers by mistake isn't refused.
-- **Should printed values be escaped?** Here a text or an id is printed as it is, so one with a quote or a line break can look like another finding. The alternative is to print it as JSON does.
 
 ## Rules that must always hold
 1. A frozen value is never rewritten, and a copied stage doesn't end just because the record that it came from is missing.
@@ -28,3 +27,4 @@
 - A caller's edit to a live derived field is undone by a follow-up write.
 - A value that's already correct gets no write and no finding, even if its source is stale.
 - An inherited fault's causes are the stale stages, or the stale link to a missing record, that made it look frozen, if there are any. Otherwise a copy blames its link if that named the wrong record, or else its source. A count or a sum blames each child that added the wrong amount to it: the child's link if that named the wrong parent, or else its source.
+- The control characters that are escaped in print are JSON's, U+0000 to U+001F. Names of tables and fields are printed as they are.

@@ -63,7 +63,7 @@ To freeze a line's price when its *order* ships, give the line a copy of the ord
 
 `Schema(tables)` fails with a `SchemaError` for an undeclared or repeated name, a count or a sum whose link is to another table, or a field that depends on itself through any chain of sources, links and stages. It names the fields of the circle.
 
-A `Value` is `:null`, `:bool(…)`, `:int(…)` or `:text(…)`. Keep money in its smallest unit, such as cents.
+A `Value` is `:null`, `:bool(…)`, `:int(…)` or `:text(…)`. Keep money in its smallest unit, such as cents. A text prints as a JSON string, with only its quotes, backslashes and control characters escaped. An id prints with the same escapes and no quotes, in errors too.
 
 ## Using a Dataset
 | Call | What it does |

@@ -1,5 +1,6 @@
 // What records hold, how a value's place is named, and what can be wrong with either.
 
+import json
 import ./schema { FieldName }
 
 // A field that was never set is null. Keep money in its smallest unit, so that sums are exact.
@@ -11,7 +12,7 @@ pub Value is Shown {
       :null => "null"
       :bool(flag) => "{flag}"
       :int(number) => "{number}"
-      :text(text) => "\"{text}\""
+      :text(text) => json.quote(text)
     }
   }
 }
@@ -22,7 +23,13 @@ pub data Cell { table: Text, id: Text, field: Text }
 pub fn Cell.new(table: Str, id: Str, field: Str) -> Cell { Cell { table, id, field } }
 
 pub Cell is Shown {
-  fn text(self) -> Text { "{@table}[{@id}].{@field}" }
+  fn text(self) -> Text { "{record_text(@table, @id)}.{@field}" }
+}
+
+// The id is escaped as a text is, so that a line break in it can't look like another finding.
+fn record_text(table: Str, id: Str) -> Text {
+  quoted = json.quote(id)
+  "{table}[{quoted[1..quoted.size - 1]}]"
 }
 
 // A change to one record. An insert leaves the fields that it doesn't name null, and an update
@@ -53,8 +60,8 @@ pub DataError is Shown {
     match self {
       :unknown_table(name) => "the table {name} isn't declared"
       :unknown_field(name) => "the field {name} isn't declared"
-      :missing_record(table, id) => "{table}[{id}] doesn't exist"
-      :duplicate_record(table, id) => "{table}[{id}] already exists"
+      :missing_record(table, id) => "{record_text(table, id)} doesn't exist"
+      :duplicate_record(table, id) => "{record_text(table, id)} already exists"
       :not_a_number(cell) => "{cell} is part of a sum, but isn't a number"
       :sum_too_large(cell) => "the sum for {cell} doesn't fit in 64 bits"
     }
