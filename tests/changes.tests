@@ -1,5 +1,5 @@
 import copies { Change, Dataset, Field, Schema, Table, Value }
-import ./shop { open_shop, priced_line, refusal, set, shown }
+import ./shop { open_shop, priced_line, priced_shop, refusal, set, shown }
 
 test "a new name reaches its copy, and then the copies of that" {
   var shop = open_shop()
@@ -146,7 +146,7 @@ test "a shipped line keeps its price when its order is deleted, and when that's 
   expect shop.get("lines", "a", "price") == :int(3)
 }
 
-test "a line whose order is gone thaws once it's unlinked, or has an order that isn't shipped" {
+test "a line whose order is gone thaws once it has an order that isn't shipped" {
   var shop = priced_line(order_status: "shipped", status_on_line: "shipped")
   _ = shop.apply(:delete("orders", "1"))
   expect shown(shop.audit().frozen) == [
@@ -154,6 +154,19 @@ test "a line whose order is gone thaws once it's unlinked, or has an order that 
     "lines[a].price: frozen at 3, and would now be 4",
   ]
 
-  expect shown(shop.plan(each(set("lines", "a", "order", :null), :insert("orders", "1", []))))
+  expect shown(shop.plan(:insert("orders", "1", [])))
     == [`lines[a].status: "shipped" -> null`, "lines[a].price: 3 -> 4"]
+}
+
+test "a shipped line keeps its price when its link is cleared, until its status is too" {
+  var shop = priced_shop()
+  _ = shop.apply(set("orders", "1", "status", :text("shipped")))
+  _ = shop.apply(set("products", "p", "price", :int(150)))
+  expect shop.apply(set("lines", "1", "order", each(:null, :bool(false)))).is_empty()
+
+  audit = shop.audit()
+  expect audit.is_clean()
+  expect shown(audit.frozen).has(`lines[1].status: frozen at "shipped", and would now be null`)
+  expect shown(audit.frozen).has("lines[1].price: frozen at 100, and would now be 150")
+  expect shown(shop.apply(set("lines", "1", "status", :null))) == ["lines[1].price: 100 -> 150"]
 }
