@@ -2,16 +2,11 @@
 
 ## Open questions about the spec
 - **Does the change that freezes a field update it one last time?** Here it doesn't, since that would be a write to a frozen record. A change that both ships an order and gives it another customer leaves the old customer's name, and a record that's inserted at a frozen stage keeps just the values that it came with. So a line that's added to a shipped order with no price has a null one, which adds nothing to a sum and isn't a fault. To capture fresh values, change the stage last. The alternative is one last write as the field freezes.
-- **Is freezing for good?** Here it lasts while the record is at a frozen stage. A reopened order catches up with its sources. So does a line that is frozen by a copy of its order's status, if it moves to an open order or its link is set to null. The frozen value is then overwritten. The alternative is to refuse such a change.
-- **May the caller edit a frozen field?** Here it may, as that's the only way to correct one. The package never proposes such a write, and live copies of the field follow the edit.
-- **What should a live copy hold when its source record is gone?** Here it's null, unless a stage depends on it, directly or through other fields. That one keeps its value until the record is back or the link changes, and an audit lists it as frozen. Deleting a parent doesn't delete its children.
 - **Should a change's writes also mend drift that was there before it?** Here they do, since the spec says that an audit afterward finds nothing. They mend it after the change, so with no repair since a load, shipping an order freezes its drift. Deleting a shipped order then lets a line's price be rewritten, if the line's copy of the status was stale. The alternative is to refuse changes until there's been a repair.
-- **Is a total over a tree circular?** Here it is. Circles are judged between fields, so a category's total can't be the sum of its subcategories' totals, even if the records have no loop.
 - **Should one sum that can't be added up stop everything?** Here a live one fails the whole audit, repair or change, naming the cell, and a frozen one doesn't. With two bad values, a change that corrects either is refused for the other, and only `load` gets past that. The alternative is to report such a sum as a finding, and carry on.
-- **May a copied link name a different table from its source?** Here it may, as two tables can share their ids. So copying an order's depot into a link to customers by mistake isn't refused.
 
 ## Rules that must always hold
-1. A frozen value is never rewritten, and a copied stage doesn't end just because the record that it came from is missing.
+1. A frozen value is never rewritten, and a copied stage doesn't end just because its link names no record.
 2. After the proposed writes, every live copy, count and sum agrees with its source, and a second audit finds nothing.
 3. A write never comes before a write that it depends on.
 4. Moving a child updates both its old parent and its new one.
@@ -24,7 +19,10 @@
 - If a load or a change names a field twice, the last value counts.
 - A link that holds a Bool names no record, and a link that names no record isn't a fault in itself.
 - Outside links, values are compared exactly, so `:int(7)` isn't `:text("7")`, and a null count is stale.
-- A caller's edit to a live derived field is undone by a follow-up write.
+- A caller's edit to a live derived field is undone by a follow-up write. Its edit to a frozen field stands, and live values follow it.
+- Deleting a parent doesn't delete its children.
+- Circles are judged between fields, so a total over a tree is circular, even if the records have no loop.
+- A copied link may name a different table from its source.
 - A value that's already correct gets no write and no finding, even if its source is stale.
-- An inherited fault's causes are the stale stages, or the stale link to a missing record, that made it look frozen, if there are any. Otherwise a copy blames its link if that named the wrong record, or else its source. A count or a sum blames each child that added the wrong amount to it: the child's link if that named the wrong parent, or else its source.
+- An inherited fault's causes are the stale stages, or the stale link that named no record, that made it look frozen, if there are any. Otherwise a copy blames its link if that named the wrong record, or else its source. A count or a sum blames each child that added the wrong amount to it: the child's link if that named the wrong parent, or else its source.
 - The control characters that are escaped in print are JSON's, U+0000 to U+001F. Names of tables and fields are printed as they are.

@@ -59,7 +59,7 @@ A copy, a count or a sum can go on with any of these:
 - `.frozen_once_set(field)` freezes it while its record's `field` isn't null.
 - `.linking_to(table)` makes it a link as well, which other fields can follow.
 
-To freeze a line's price when its *order* ships, give the line a copy of the order's status, and freeze on that. The price stays frozen if the order is deleted or isn't loaded, because a copy that a stage depends on is itself frozen while its link names a missing record. It thaws if you reopen the order, move the line to an open one, or clear its link.
+To freeze a line's price when its *order* ships, give the line a copy of the order's status, and freeze on that. The price stays frozen if the order is deleted or isn't loaded, or the line's link is cleared. That's because a copy that a stage depends on, directly or through other fields, is itself frozen while its link names no record: it's null, a Bool or the id of a missing one. The price thaws if you reopen the order, move the line to an open one, or change the status of a line that has no order.
 
 `Schema(tables)` fails with a `SchemaError` for an undeclared or repeated name, a count or a sum whose link is to another table, or a field that depends on itself through any chain of sources, links and stages. It names the fields of the circle.
 
@@ -124,7 +124,7 @@ Of an audit:
 
 **Only tested,** by examples and by comparing random schemas and histories with a plain model:
 - Turning declarations into rules, and that a schema is refused just when it should be. The circle that's named is a real one.
-- Finding the copies that a stage depends on, and so that a frozen value outlasts a missing record.
+- Finding the copies that a stage depends on, and so that a frozen value outlasts a missing record or a cleared link.
 - That no public call is refused without cause, beyond what's said above, and which error and cell a refusal names.
 - That no cause, origin or frozen difference is listed twice.
 - `has`, `ids`, `Audit.writes`, and how values are printed.

@@ -12,13 +12,14 @@ internal fn is_frozen(rule: Rule, records: Records, columns: [Overlay], id: Str)
     or outlasted_link(rule, records, columns, id) is not none
 }
 
-// The link, if any, that freezes this record's copy by naming a missing parent.
+// The link, if any, that freezes this record's copy by naming no parent that exists.
 internal fn outlasted_link(rule: Rule, records: Records, columns: [Overlay], id: Str) -> Position? {
   claim result == if is_outlasting(rule, records, columns, id) { rule.formula.link() } else { none }
 
   :copied(link, _) = rule.formula else return none
   table = try rule.outlasts
-  if records.has(table, try named_id(columns[link].get(id))) { none } else { link }
+  parent = named_id(columns[link].get(id)) else return link
+  if records.has(table, parent) { none } else { link }
 }
 
 internal fn is_in_force(freeze: Freeze, stage: Value) -> Bool {
@@ -166,8 +167,7 @@ spec fn is_outlasting(rule: Rule, records: Records, columns: [Overlay], id: Str)
   rule.formula is :copied(link, _)
     and rule.outlasts is some(table)
     and link < columns.size
-    and named_id(columns[link].get(id)) is some(parent)
-    and not records.exists(table, parent)
+    and not (named_id(columns[link].get(id)) is some(parent) and records.exists(table, parent))
 }
 
 internal spec fn can_read(formula: Formula, columns: [Overlay]) -> Bool {

@@ -54,7 +54,7 @@ internal data Rule {
   formula: Formula,
   freezes: List<Freeze>,
   // The parents' table, if this is a copy that a stage depends on. It's frozen while its link names
-  // a missing record, since a null in its place could thaw other values.
+  // no record that exists, since a null in its place could thaw other values.
   outlasts: Text? = none,
 }
 

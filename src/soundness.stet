@@ -109,12 +109,11 @@ internal spec fn Store.is_frozen(self, rule: Rule, id: Str) -> Bool {
   @is_outlasting(rule, id) or any freeze in rule.freezes { @is_in_force(freeze, id) }
 }
 
-// Whether it's a copy that a stage depends on, and its link names a missing record.
+// Whether it's a copy that a stage depends on, and its link names no record that exists.
 internal spec fn Store.is_outlasting(self, rule: Rule, id: Str) -> Bool {
   rule.formula is :copied(link, _)
     and rule.outlasts is some(table)
-    and @parent(link, id) is some(parent)
-    and not @exists(table, parent)
+    and not (@parent(link, id) is some(parent) and @exists(table, parent))
 }
 
 internal spec fn Store.is_in_force(self, freeze: Freeze, id: Str) -> Bool {

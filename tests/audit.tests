@@ -186,7 +186,13 @@ test "a value that looked frozen for two reasons names both" {
     ]),
   ]))
 
-  shop.load("orders", "1", [("parts", :int(1)), ("top", :int(2)), ("size", :int(3))])
+  shop.load("orders", "0", [])
+  shop.load("orders", "1", [
+    ("parent", :int(0)),
+    ("parts", :int(1)),
+    ("top", :int(2)),
+    ("size", :int(3)),
+  ])
   expect fault_of(shop.audit(), Cell("orders", "1", "size"))
     == :inherited([Cell("orders", "1", "parts"), Cell("orders", "1", "top")])
 }

@@ -74,15 +74,14 @@ pub fn Model.is_frozen(self, cell: Cell, view: View) -> Bool {
   not @freezing_cells(cell, view).is_empty()
 }
 
-// A copy that a stage depends on is also frozen by a link to a missing record.
+// A copy that a stage depends on is also frozen by a link that names no record.
 fn Model.freezing_cells(self, cell: Cell, view: View) -> Set<Cell> {
   var cells = @freezing_stages(cell, view)
   field = @declared(cell)
   if field.kind is :copied(link, parents, _) and @stage_inputs.has(field) {
     link_cell = Cell { ..cell, field: link }
-    if id_in(@value(link_cell, view)) is some(id) and not @records.has((parents, id)) {
-      cells.add(link_cell)
-    }
+    is_linked = id_in(@value(link_cell, view)) is some(id) and @records.has((parents, id))
+    if not is_linked { cells.add(link_cell) }
   }
 
   cells
