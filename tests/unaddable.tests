@@ -1,0 +1,35 @@
+import copies { Cell, Dataset, Value }
+import ./shop { priced_shop, shown }
+
+// Order 1 has a stale name, and the lines 2 and 3 for products with these prices.
+fn shop_with_prices(second: Value, third: Value) -> Dataset {
+  var shop = priced_shop()
+  for (line, product, price) in [("2", "q", second), ("3", "r", third)] {
+    shop.load("products", product, [("price", price)])
+    shop.load("lines", line, [
+      ("order", :int(1)),
+      ("product", :text(product)),
+      ("status", :text("open")),
+      ("price", price),
+    ])
+  }
+
+  shop.load("orders", "1", [
+    ("status", :text("open")),
+    ("customer", :text("c")),
+    ("name", :text("Old")),
+    ("total", :int(100)),
+  ])
+
+  shop
+}
+
+test "an audit carries on past a sum that can't be added up, and a repair doesn't" {
+  var shop = shop_with_prices(:text("12"), :bool(true))
+  audit = shop.audit()
+  expect not audit.is_clean()
+  expect shown(audit.findings) == [`orders[1].name: "Old" -> "Ann" (original)`]
+
+  expect shop.repair() fails :not_a_number(Cell { table: "lines", id: "2", field: "price" })
+  expect shop.get("orders", "1", "name") == :text("Old")
+}
