@@ -46,7 +46,7 @@ fn run_history(seed: u64, mix: Mix) -> List<DataError?> {
       expect dataset.get(cell.table, cell.id, cell.field) == model.value(cell, :stored)
     }
 
-    check_dataset(model, dataset)
+    check_audit(model, dataset.audit())
   }
 
   outcomes
@@ -58,7 +58,7 @@ test "an audit of thoroughly stale data agrees with the model" (seed: u64, mix: 
   var dataset = Dataset(schema_of(model.fields))
   for _ in 0..20 {
     load_at_random(edit rng, mix, edit dataset, edit model)
-    check_dataset(model, dataset)
+    check_audit(model, dataset.audit())
   }
 
   if model.sum_errors().is_empty() { follow_writes(edit model, dataset.audit().writes()) }
@@ -149,17 +149,6 @@ fn follow_writes(edit model: Model, writes: [Write]) {
   expect model.stale_cells().is_empty()
 }
 
-fn check_dataset(model: Model, dataset: Dataset) {
-  errors = model.sum_errors()
-  audit = dataset.audit() catch error {
-    expect errors.has(error)
-    return
-  }
-
-  expect errors.is_empty()
-  check_audit(model, audit)
-}
-
 fn check_audit(model: Model, audit: Audit) {
   var found = Set<Cell>()
   for finding in audit.findings {
@@ -178,7 +167,7 @@ fn check_audit(model: Model, audit: Audit) {
   }
 
   expect found == Set.of(model.stale_cells())
-  expect audit.is_clean() == found.is_empty()
+  expect audit.is_clean() == (found.is_empty() and model.sum_errors().is_empty())
   expect model.cells().all(cell => found.has(cell) or audit.origins(cell).is_empty())
   expect is_each_once(audit.frozen, model.frozen_differences())
 }

@@ -54,15 +54,20 @@ fn is_stage_input(fields: [Declared], field: Declared) -> Bool {
   )
 }
 
-// Whether a rule's inputs are taken as they're stored, or as they should be.
-pub type View = stored | truth
+// Whether a rule's inputs are taken as they're stored, or as they should be. The truth takes a sum
+// that can't be added up as it's stored, where the strict view fails.
+pub type View = stored | truth | strict
 
 // A sum that can't be added up, with each reason that could fairly be given.
 pub data Unaddable { reasons: List<DataError> }
 
 pub fn Model.value(self, cell: Cell, view: View) -> Value {
   if not @records.has((cell.table, cell.id)) { return :null }
-  if view is :truth { @by_rule(cell, :truth) } else { @values.get(cell) else :null }
+  match view {
+    :stored => @values.get(cell) else :null
+    :truth => @by_rule(cell, :truth) catch _ { @values.get(cell) else :null }
+    :strict => @by_rule(cell, :strict)
+  }
 }
 
 pub fn Model.declared(self, cell: Cell) -> Declared {
@@ -169,7 +174,7 @@ pub fn Model.follows_rule(self, cell: Cell) -> Bool {
 pub fn Model.sum_errors(self) -> List<DataError> {
   var reasons = List<DataError>()
   for cell in @cells() {
-    _ = @value(cell, :truth) catch error { reasons.extend(error.reasons) }
+    _ = @value(cell, :strict) catch error { reasons.extend(error.reasons) }
   }
 
   reasons
