@@ -3,7 +3,6 @@
 ## Open questions about the spec
 - **Does the change that freezes a field update it one last time?** Here it doesn't, since that would be a write to a frozen record. A change that both ships an order and gives it another customer leaves the old customer's name, and a record that's inserted at a frozen stage keeps just the values that it came with. So a line that's added to a shipped order with no price has a null one, which adds nothing to a sum and isn't a fault. To capture fresh values, change the stage last. The alternative is one last write as the field freezes.
 - **Should a change's writes also mend drift that was there before it?** Here they do, since the spec says that an audit afterward finds nothing. They mend it after the change, so with no repair since a load, shipping an order freezes its drift. Deleting a shipped order then lets a line's price be rewritten, if the line's copy of the status was stale. The alternative is to refuse changes until there's been a repair.
-- **Should one sum that can't be added up stop everything?** Here a live one fails the whole audit, repair or change, naming the cell, and a frozen one doesn't. With two bad values, a change that corrects either is refused for the other, and only `load` gets past that. The alternative is to report such a sum as a finding, and carry on.
 
 ## Rules that must always hold
 1. A frozen value is never rewritten, and a copied stage doesn't end just because its link names no record.

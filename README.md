@@ -83,14 +83,16 @@ A `Change` is `:insert(table, id, fields)`, `:update(table, id, fields)` or `:de
 
 Once the records are repaired, a change only works out the values that it affects. It adjusts a count or a sum by the children that changed, and only adds them all up for a new parent or a total that thaws.
 
-A call fails with a `DataError` for an undeclared name, a missing or duplicate record, or a live sum that meets a text or a Bool, or doesn't fit in 64 bits. If loaded records have such a sum, every audit, repair and change fails until it's corrected. If there are several, correct them by loading those records again.
+A call fails with a `DataError` for an undeclared name, a missing or duplicate record, or a live sum that meets a text or a Bool, or doesn't fit in 64 bits. An audit never fails, and lists every such sum. A repair is refused until you've loaded those records again, corrected.
 
 ## Reading an Audit
 | Part | What it is |
 |-|-|
 | `findings` | Each stale value, in dependency order, with the `write` that corrects it and its `fault` |
 | `origins(cell)` | The original faults that a stale cell leads back to. Each call goes through all the stale cells behind that one |
-| `writes()`, `is_clean()` | Just the findings' writes, and whether there are none |
+| `unaddable` | Each live sum that can't be added up from its corrected sources. It has a `cell`, and `stopped_by` has all its parts that hold a text or a Bool, or none if it's only too large. It gets no finding, and whatever reads it takes its stored value as right |
+| `writes()` | Just the findings' writes |
+| `is_clean()` | Whether there are no findings and no such sums |
 | `frozen` | The frozen values that differ from their sources, which aren't faults |
 
 A fault is `:inherited(cells)` if the value followed its rule, and those stale cells misled it. Otherwise it's `:original`, even if its source is stale too.

@@ -25,3 +25,4 @@ pub type Audit = audit.Audit
 pub type Finding = audit.Finding
 pub type Fault = audit.Fault
 pub type FrozenDifference = audit.FrozenDifference
+pub type UnaddableSum = values.UnaddableSum

@@ -13,7 +13,7 @@ import ./rules {
 }
 import ./schema { Formula, Freeze, Position, Rule, Schema }
 import ./store { Store, is_cell, number_in }
-import ./values { Cell, DataError, Value, Write }
+import ./values { Cell, UnaddableSum, Value, Write }
 
 pub type Fault =
   | original  // It disagrees with its sources as they're stored, even if those are stale too.
@@ -43,7 +43,8 @@ pub FrozenDifference is Shown {
 }
 
 pub type Audit {
-  pub readonly findings: List<Finding>,  // In dependency order.
+  pub readonly findings: List<Finding>,        // In dependency order.
+  pub readonly unaddable: List<UnaddableSum>,  // These have no findings.
   pub readonly frozen: List<FrozenDifference>,
   cells: Set<Cell>,  // The findings' cells, in the same order.
 }
@@ -51,27 +52,32 @@ pub type Audit {
   // An inherited fault has a cause, and each of its causes is an earlier finding.
   claim every at in 0..@findings.size { has_earlier_causes(@findings, at) }
 
-internal fn Audit.of(store: Store) -> Audit fails DataError {
-  claim if succeeds { result.is_right_for(store) }
-  claim if store.is_sound() { succeeds and result.findings.is_empty() }
+internal fn Audit.of(store: Store) -> Audit {
+  claim result.is_right_for(store)
+  claim if store.is_sound() { result.is_clean() }
 
   stored = Draft(store)
   var corrected = copy stored
   proof shown_alike(stored, store)
-  writes = corrected.settle(:everything)
-  proof settled_is_follow_up(stored, corrected, none, writes)
-  findings = writes.map(write => Finding { write, fault: fault(write, stored, corrected) })
-  prove identical(findings.map(finding => finding.write), writes)
+  outcome = corrected.settle(:everything)
+  proof settled_is_follow_up(stored, corrected, none, outcome)
+  findings = outcome.writes.map(write => Finding { write, fault: fault(write, stored, corrected) })
+  prove identical(findings.map(finding => finding.write), outcome.writes)
   proof causes_come_first(stored, corrected, findings)
 
   // No cell is written twice, so their Set has one for each finding, in the same order.
   cells = findings.map(finding => finding.write.cell)
   prove cells.all_distinct(cell => cell)
 
-  Audit { findings, frozen: frozen_differences(corrected), cells: Set.of(cells) }
+  Audit {
+    findings,
+    unaddable: outcome.unaddable,
+    frozen: frozen_differences(corrected),
+    cells: Set.of(cells),
+  }
 }
 
-pub fn Audit.is_clean(self) -> Bool { @findings.is_empty() }
+pub fn Audit.is_clean(self) -> Bool { @findings.is_empty() and @unaddable.is_empty() }
 
 // The writes that correct every finding, in dependency order.
 pub fn Audit.writes(self) -> List<Write> { @findings.map(finding => finding.write) }
@@ -172,7 +178,7 @@ fn frozen_difference(corrected: Draft, at: Position, rule: Rule, id: Str) -> Fro
 
   if not is_frozen(rule, corrected.records, columns, id) { return none }
   kept = columns[at].get(id)
-  current: Value? = if derive(rule.formula, columns, id) is :value(value) { value } else { none }
+  current = derive(rule.formula, columns, id)
   if current == kept { return none }
   FrozenDifference { cell: cell_at(corrected.store.schema, at, id), kept, current }
 }
@@ -206,7 +212,7 @@ fn fault(write: Write, stored: Draft, corrected: Draft) -> Fault {
     return :inherited(freezing_cells(rule, stored, id))
   }
 
-  if derive(rule.formula, stored.columns, id) != :value(write.before) { return :original }
+  if derive(rule.formula, stored.columns, id) != write.before { return :original }
   :inherited(misleading_cells(corrected, rule.formula, id))
 }
 

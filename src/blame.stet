@@ -5,7 +5,7 @@ part of audit
 
 internal spec fn Audit.is_right_for(self, stored: Store) -> Bool {
   // The findings are the writes that a repair needs.
-  stored.is_follow_up(none, @findings.map(finding => finding.write))
+  stored.are_due(none, @findings.map(finding => finding.write))
     // A fault is original just when the value disagrees with its sources as they're stored.
     and (every finding in @findings {
       (finding.fault is :original)
@@ -13,9 +13,11 @@ internal spec fn Audit.is_right_for(self, stored: Store) -> Bool {
     })
     and every right: Store {
       if stored.leads_to(none, @findings.map(finding => finding.write), right) {
-        (every finding in @findings {
-          has_right_causes(stored, right, finding.write.cell, finding.fault)
-        }) and lists_differences(right, @frozen)
+        right.is_sound_but_for(@unaddable)
+          and (every finding in @findings {
+            has_right_causes(stored, right, finding.write.cell, finding.fault)
+          })
+          and lists_differences(right, @frozen)
       }
     }
 }

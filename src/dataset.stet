@@ -75,9 +75,9 @@ pub fn Dataset.plan(self, change: Change) -> List<Write> fails DataError {
 
   var draft = Draft.of(@store, change)
   spec start = draft
-  writes = draft.settle(if @may_be_stale { :everything } else { :affected })
-  proof settled_is_follow_up(start, draft, change, writes)
-  writes
+  outcome = draft.settle(if @may_be_stale { :everything } else { :affected })
+  proof settled_is_follow_up(start, draft, change, outcome)
+  outcome.into_writes()
 }
 
 // Makes a change and the writes that `plan` proposes for it, and returns those.
@@ -112,12 +112,13 @@ pub fn Dataset.apply(edit self, change: Change) -> List<Write> fails DataError {
   writes
 }
 
-// Finds every live value that's stale, and changes nothing.
-pub fn Dataset.audit(self) -> Audit fails DataError {
-  claim if succeeds { result.is_right_for(@store) }
+// Finds every live value that's stale and every live sum that can't be added up, and changes
+// nothing.
+pub fn Dataset.audit(self) -> Audit {
+  claim result.is_right_for(@store)
 
   // It finds nothing after an `apply` or a `repair`, and it's only clean if nothing is stale.
-  claim (succeeds and result.is_clean()) == @store.is_sound()
+  claim result.is_clean() == @store.is_sound()
 
   Audit.of(@store)
 }
@@ -140,8 +141,9 @@ pub fn Dataset.repair(edit self) -> List<Write> fails DataError {
 
   var draft = Draft(@store)
   spec start = draft
-  writes = draft.settle(:everything)
-  proof settled_is_follow_up(start, draft, none, writes)
+  outcome = draft.settle(:everything)
+  proof settled_is_follow_up(start, draft, none, outcome)
+  writes = outcome.into_writes()
   @store.write(writes)
   @may_be_stale = false
   writes

@@ -3,15 +3,15 @@
 part proofs/draft
 
 import ./agreement { same_verdict, untouched_reads_alike }
-import ./column { Overlay }
+import ./column { Overlay, named_id }
 import ./records { RecordName, Records }
 import ./rules {
-  Derived, affected, agrees, at_frozen_stage, can_read, derive, is_untouched, is_frozen,
+  affected, agrees, amount, at_frozen_stage, can_read, derive, is_untouched, is_frozen,
 }
-import ./schema { Position, Rule, Schema }
-import ./store { Store, is_cell, is_in_write_order }
+import ./schema { Formula, Position, Rule, Schema }
+import ./store { Store, is_cell, is_in_write_order, lists_sum }
 import ./totals { adjusted_totals }
-import ./values { Cell, Change, DataError, Value, Write }
+import ./values { Cell, Change, DataError, UnaddableSum, Value, Write }
 
 internal type Draft {
   internal readonly store: read Store,
@@ -24,6 +24,16 @@ internal type Draft {
 
 // Which values to check. Those that the edits affect are enough if nothing stored is stale.
 internal type Scope = everything | affected
+
+// The writes that a draft needs, and the sums that no write can put right.
+internal data Outcome { writes: List<Write> = [], unaddable: List<UnaddableSum> = [] }
+
+// The writes, unless a sum would be left wrong.
+internal fn Outcome.into_writes(take self) -> List<Write> fails DataError {
+  sum = @unaddable.first() else return @writes
+  if sum.stopped_by.first() is some(part) { fail :not_a_number(part) }
+  fail :sum_too_large(sum.cell)
+}
 
 internal fn Draft.new(store: Store) -> Draft {
   claim identical(result.store, store) and result.holds(none)
@@ -177,43 +187,36 @@ fn Draft.ids_to_check(self, at: Position, rule: Rule, scope: Scope) -> List<Text
   ids
 }
 
-// Brings live values into agreement with their sources, and returns the writes that it took. One
-// pass is enough, because a field only reads those before it.
-internal fn Draft.settle(edit self, scope: Scope) -> List<Write> fails DataError {
+// Brings live values into agreement with their sources. One pass is enough, because a field only
+// reads those before it. A sum that can't be added up is left as it is, for later fields to read.
+internal fn Draft.settle(edit self, scope: Scope) -> Outcome {
   proved require @can_trust(scope)
   claim identical(self, Draft { ..old self, columns: @columns })
 
   // Each write is to a live value, and is right for the sources and stages as they end up.
-  claim if succeeds {
-    every write in result {
-      is_due_at(write, @store.schema, @records, @columns, @store.schema.place(write.cell))
-    }
+  claim every write in result.writes {
+    is_due_at(write, @store.schema, @records, @columns, @store.schema.place(write.cell))
   }
 
-  claim if succeeds {
-    every write in result { (old self).is_replaced_by(write) }
-  }
-
-  claim if succeeds { is_in_field_order(@store.schema, result) }
+  claim every write in result.writes { (old self).is_replaced_by(write) }
+  claim is_in_field_order(@store.schema, result.writes)
 
   // Nothing else changes.
-  claim if succeeds {
-    has_only_writes(@store.schema, old @columns, @columns, result)
-  }
+  claim has_only_writes(@store.schema, old @columns, @columns, result.writes)
 
-  // No live value is left stale.
-  claim if succeeds { @is_settled_before(@columns.size) }
-
-  // It only fails at a live sum that has no right value, even with its sources corrected.
-  claim succeeds or fails :not_a_number(_) or fails :sum_too_large(_)
-  claim if fails {
-    any at in 0..@columns.size { @is_stuck_at(at) }
+  // No live value is left stale, but for the listed sums. Those have no right value, even with
+  // their sources corrected.
+  claim @is_settled_before(@columns.size, result.unaddable)
+  claim every sum in result.unaddable {
+    is_stuck_at(sum, @store.schema, @records, @columns, @store.schema.place(sum.cell))
   }
 
   // What's right already needs no writes.
-  claim if (old self).is_settled_before(@columns.size) { succeeds and result.is_empty() }
+  claim if (old self).is_settled_before(@columns.size, []) {
+    result.writes.is_empty() and result.unaddable.is_empty()
+  }
 
-  var writes = List<Write>()
+  var writes = List<Write>(), unaddable = List<UnaddableSum>()
   for at, field in @store.schema.fields {
     invariant identical(self, Draft { ..old self, columns: @columns })
     invariant every write in writes {
@@ -221,13 +224,18 @@ internal fn Draft.settle(edit self, scope: Scope) -> List<Write> fails DataError
         and is_due_at(write, @store.schema, @records, @columns, @store.schema.place(write.cell))
     }
 
+    invariant every sum in unaddable {
+      @store.schema.place(sum.cell) < at
+        and is_stuck_at(sum, @store.schema, @records, @columns, @store.schema.place(sum.cell))
+    }
+
     invariant every write in writes { (old self).is_replaced_by(write) }
     invariant is_in_field_order(@store.schema, writes)
     invariant has_only_writes(@store.schema, old @columns, @columns, writes)
     invariant every later in at..@columns.size { identical(@columns[later], (old @columns)[later]) }
-    invariant @is_settled_before(at)
-    invariant if (old self).is_settled_before(@columns.size) {
-      writes.is_empty() and identical(self, old self)
+    invariant @is_settled_before(at, unaddable)
+    invariant if (old self).is_settled_before(@columns.size, []) {
+      writes.is_empty() and unaddable.is_empty() and identical(self, old self)
     }
 
     rule = field.rule else continue
@@ -238,21 +246,22 @@ internal fn Draft.settle(edit self, scope: Scope) -> List<Write> fails DataError
     }
 
     spec before = @columns
-    field_writes =
+    outcome =
       settle_field(@store.schema, rule, @records, @columns[..at], edit @columns[at], ids, totals)
 
     // The earlier fields stay settled, since neither they nor their inputs were touched.
     prove every done in 0..=at { identical(@columns[..done], before[..done]) }
     prove every done in 0..at { identical(@columns[done], before[done]) }
-    prove every write in field_writes {
+    prove every write in outcome.writes {
       @store.schema.place(write.cell) == at
         and is_due_at(write, @store.schema, @records, @columns, at)
     }
 
-    writes.append(field_writes)
+    writes.append(outcome.writes)
+    unaddable.append(outcome.unaddable)
   }
 
-  writes
+  Outcome { writes, unaddable }
 }
 
 // Corrects these records' live values in `column`, which comes just after the `earlier` ones.
@@ -264,7 +273,7 @@ fn settle_field(
   edit column: Overlay,
   ids: [Text],
   totals: Map<Text, Int>,  // Counts or sums that are already worked out.
-) -> List<Write> fails DataError {
+) -> Outcome {
   proved require can_read(rule.formula, earlier)
   proved require every id: Text {
     if totals.get(id) is some(total) { agrees(rule.formula, earlier, id, :int(total)) }
@@ -275,54 +284,46 @@ fn settle_field(
     if at_frozen_stage(rule, records, earlier, id) { column.get(id) == (old column).get(id) }
   }
 
-  claim if succeeds {
-    every id in ids { is_settled(rule, records, earlier, column, id) }
+  claim every id in ids {
+    is_settled(rule, records, earlier, column, id)
+      or lists_sum(result.unaddable, schema, earlier.size, id)
   }
 
-  claim if succeeds {
-    every write in result { is_due(write, schema, rule, records, earlier, column) }
+  claim every write in result.writes { is_due(write, schema, rule, records, earlier, column) }
+  claim every id: Text {
+    column.get(id) == (old column).get(id) or any write in result.writes { write.cell.id == id }
   }
 
-  claim if succeeds {
-    every id: Text {
-      column.get(id) == (old column).get(id) or any write in result { write.cell.id == id }
-    }
+  claim every write in result.writes {
+    ids.has(write.cell.id)
+      and write.before == (old column).get(write.cell.id)
+      and write.before != write.after
   }
 
-  claim if succeeds {
-    every write in result {
-      ids.has(write.cell.id)
-        and write.before == (old column).get(write.cell.id)
-        and write.before != write.after
-    }
-  }
-
-  claim if succeeds { result.all_distinct(write => write.cell.id) }
+  claim result.writes.all_distinct(write => write.cell.id)
   claim if every id in ids { is_settled(rule, records, earlier, old column, id) } {
-    succeeds and result.is_empty() and identical(column, old column)
+    result.writes.is_empty() and result.unaddable.is_empty() and identical(column, old column)
   }
 
-  // It only fails at a live sum that has no right value.
-  claim succeeds or fails :not_a_number(_) or fails :sum_too_large(_)
-  claim if fails {
-    any id in ids { is_stuck(rule, records, earlier, id) }
+  claim every sum in result.unaddable {
+    ids.has(sum.cell.id) and is_stuck(sum, schema, rule, records, earlier)
   }
 
-  var writes = List<Write>()
+  var writes = List<Write>(), unaddable = List<UnaddableSum>()
   for id in ids {
     invariant every write in writes { is_due(write, schema, rule, records, earlier, column) }
 
     if is_frozen(rule, records, earlier, id) { continue }
-    derived: Derived = if totals.get(id) is some(total) {
-      :value(:int(total))
+    derived: Value? = if totals.get(id) is some(total) {
+      :int(total)
     } else {
       derive(rule.formula, earlier, id)
     }
 
-    after = match derived {
-      :value(value) => value
-      :not_a_number(source, child) => fail :not_a_number(cell_at(schema, source, child))
-      :too_large => fail :sum_too_large(cell_at(schema, earlier.size, id))
+    after = derived else {
+      stopped_by = non_numbers(schema, rule.formula, earlier, id)
+      unaddable.push(UnaddableSum { cell: cell_at(schema, earlier.size, id), stopped_by })
+      continue
     }
 
     before = column.get(id)
@@ -331,7 +332,21 @@ fn settle_field(
     writes.push(Write { cell: cell_at(schema, earlier.size, id), before, after })
   }
 
-  writes
+  Outcome { writes, unaddable }
+}
+
+// The parts of this record's sum that hold a text or a Bool.
+fn non_numbers(schema: Schema, formula: Formula, columns: [Overlay], id: Str) -> List<Cell> {
+  proved require can_read(formula, columns)
+  claim lists_non_numbers(result, schema, formula, columns, id)
+
+  :sum(link, source) = formula else panic("only a sum can have no value")
+  var cells = List<Cell>()
+  for child in columns[link].children(id) {
+    if amount(columns[source].get(child)) is none { cells.push(cell_at(schema, source, child)) }
+  }
+
+  cells
 }
 
 internal fn cell_at(schema: Schema, at: Position, id: Str) -> Cell {
@@ -366,27 +381,61 @@ internal spec fn Draft.shows(self, store: Store) -> Bool {
 
 spec fn Draft.can_trust(self, scope: Scope) -> Bool { scope is :everything or @store.is_sound() }
 
-spec fn Draft.is_settled_before(self, end: Int) -> Bool {
+spec fn Draft.is_settled_before(self, end: Int, unaddable: [UnaddableSum]) -> Bool {
   every at, field in @store.schema.fields {
     every id: Text {
       if at < end and @exists(field.name.table, id) {
         is_settled_at(@store.schema, @records, @columns, at, id)
+          or lists_sum(unaddable, @store.schema, at, id)
       }
     }
   }
 }
 
-spec fn Draft.is_stuck_at(self, at: Size) -> Bool {
-  field = @store.schema.fields.get(at) else return false
+spec fn is_stuck_at(
+  sum: UnaddableSum,
+  schema: Schema,
+  records: Records,
+  columns: [Overlay],
+  at: Size,
+) -> Bool {
+  field = schema.fields.get(at) else return false
   rule = field.rule else return false
-  @is_settled_before(at) and any id: Text {
-    @exists(field.name.table, id) and is_stuck(rule, @records, @columns[..at], id)
-  }
+  at < columns.size
+    and records.exists(sum.cell.table, sum.cell.id)
+    and is_stuck(sum, schema, rule, records, columns[..at])
 }
 
-spec fn is_stuck(rule: Rule, records: Records, earlier: [Overlay], id: Str) -> Bool {
-  not at_frozen_stage(rule, records, earlier, id)
-    and every value: Value { not agrees(rule.formula, earlier, id, value) }
+// Whether it's a live sum that has no right value, in the field just after the `earlier` ones.
+spec fn is_stuck(
+  sum: UnaddableSum,
+  schema: Schema,
+  rule: Rule,
+  records: Records,
+  earlier: [Overlay],
+) -> Bool {
+  schema.place(sum.cell) == earlier.size
+    and not at_frozen_stage(rule, records, earlier, sum.cell.id)
+    and (every value: Value { not agrees(rule.formula, earlier, sum.cell.id, value) })
+    and lists_non_numbers(sum.stopped_by, schema, rule.formula, earlier, sum.cell.id)
+}
+
+spec fn lists_non_numbers(
+  cells: [Cell],
+  schema: Schema,
+  formula: Formula,
+  columns: [Overlay],
+  id: Str,
+) -> Bool {
+  formula is :sum(link, source)
+    and link < columns.size
+    and source < columns.size
+    and every cell: Cell {
+      cells.has(cell)
+        == (schema.place(cell) == source
+          and named_id(columns[link].get(cell.id)) == id
+          and columns[source].get(cell.id) is :text(_) | :bool(_))
+    }
 }
 
 // Whether a write is to a record that exists, and replaces what that holds with something else.

@@ -29,41 +29,24 @@ internal fn is_in_force(freeze: Freeze, stage: Value) -> Bool {
   }
 }
 
-internal type Derived = value(Value) | not_a_number(source: Position, child: Text) | too_large
-
-// Works out a field of the record `id` from the columns that its formula reads.
-internal fn derive(formula: Formula, columns: [Overlay], id: Str) -> Derived {
+// Works out a field of the record `id` from the columns that its formula reads. It returns none for
+// a sum that can't be added up.
+internal fn derive(formula: Formula, columns: [Overlay], id: Str) -> Value? {
   proved require can_read(formula, columns)
-  claim every value: Value {
-    (result == :value(value)) == agrees(formula, columns, id, value)
-  }
-
-  claim if result is :not_a_number(at, child) {
-    formula is :sum(link, source)
-      and at == source
-      and columns[link].child_ids(id).has(child)
-      and columns[source].get(child) is :bool(_) | :text(_)
-  }
-
-  claim if result is :too_large {
-    formula is :sum(link, source)
-      and not Int.min_value() <= exact_sum(columns, link, source, id) <= Int.max_value()
-  }
+  claim every value: Value { (result == value) == agrees(formula, columns, id, value) }
 
   match formula {
     :copied(link, source) => {
-      parent = named_id(columns[link].get(id)) else return :value(:null)
-      :value(columns[source].get(parent))
+      parent = named_id(columns[link].get(id)) else return :null
+      columns[source].get(parent)
     }
-    :count(link) => :value(:int(columns[link].children(id).size))
+    :count(link) => :int(columns[link].children(id).size)
     :sum(link, source) => {
       // The running total is wider than an Int, so that the children's order can't matter.
       var total: i128 = 0
-      for child in columns[link].children(id) {
-        total += amount(columns[source].get(child)) else return :not_a_number(source, child)
-      }
+      for child in columns[link].children(id) { total += try amount(columns[source].get(child)) }
 
-      if Int.of(total) is some(sum) { :value(:int(sum)) } else { :too_large }
+      :int(try Int.of(total))
     }
   }
 }

@@ -5,13 +5,22 @@ part of store
 
 // Whether these are the writes that should follow a change, or with none, those of a repair.
 internal spec fn Store.is_follow_up(self, change: Change?, writes: [Write]) -> Bool {
+  @are_due(change, writes)
+    // Once they're made, nothing is stale.
+    and every after: Store {
+      if @leads_to(change, writes, after) { after.is_sound() }
+    }
+}
+
+// Whether these writes are right, though there may be others to make.
+internal spec fn Store.are_due(self, change: Change?, writes: [Write]) -> Bool {
   is_in_write_order(@schema, writes)
     // Each replaces what the change left in a record that exists.
     and (every write in writes { @is_replaced_by(change, write) })
-    // Once they're made, nothing is stale, and none of them was to a frozen value.
+    // Once they're made, each agrees with its sources, and none of them was to a frozen value.
     and every after: Store {
       if @leads_to(change, writes, after) {
-        after.is_sound() and every write in writes { after.is_live(write.cell) }
+        every write in writes { after.is_live(write.cell) and after.agrees(write.cell) }
       }
     }
 }
@@ -97,6 +106,39 @@ internal spec fn Store.is_sound(self) -> Bool {
       if @exists(field.name.table, id) { @follows_rule(at, id) }
     }
   }
+}
+
+// The same, but for these sums, which are just the live ones that can't be added up.
+internal spec fn Store.is_sound_but_for(self, sums: [UnaddableSum]) -> Bool {
+  (every sum in sums { @is_unaddable(sum) }) and every at, field in @schema.fields {
+    every id: Text {
+      if @exists(field.name.table, id) { @follows_rule(at, id) or lists_sum(sums, @schema, at, id) }
+    }
+  }
+}
+
+internal spec fn lists_sum(sums: [UnaddableSum], schema: Schema, at: Int, id: Str) -> Bool {
+  any sum in sums { schema.place(sum.cell) == at and sum.cell.id == id }
+}
+
+// Whether it's a live sum that has no right value, with all its parts that aren't numbers.
+internal spec fn Store.is_unaddable(self, sum: UnaddableSum) -> Bool {
+  rule = @schema.rule_of(sum.cell) else return false
+  :sum(link, source) = rule.formula else return false
+  @exists(sum.cell.table, sum.cell.id)
+    and not @is_frozen(rule, sum.cell.id)
+    and (every value: Value { not @gives(rule.formula, sum.cell.id, value) })
+    and every part: Cell {
+      sum.stopped_by.has(part)
+        == (@schema.place(part) == source
+          and @parent(link, part.id) == sum.cell.id
+          and @value(source, part.id) is :text(_) | :bool(_))
+    }
+}
+
+// Whether a cell is a copy, a count or a sum that holds what its sources give.
+internal spec fn Store.agrees(self, cell: Cell) -> Bool {
+  @schema.rule_of(cell) is some(rule) and @gives(rule.formula, cell.id, @value_of(cell))
 }
 
 internal spec fn Store.follows_rule(self, at: Size, id: Str) -> Bool {

@@ -47,6 +47,17 @@ pub Write is Shown {
   fn text(self) -> Text { "{@cell}: {@before} -> {@after}" }
 }
 
+// A live sum that can't be added up. `stopped_by` has each of its parts that holds a text or a
+// Bool, and is empty if the sum is only too large.
+pub data UnaddableSum { cell: Cell, stopped_by: List<Cell> }
+
+pub UnaddableSum is Shown {
+  fn text(self) -> Text {
+    if @stopped_by.is_empty() { return "{@cell}: can't be added up (too large)" }
+    "{@cell}: can't be added up (stopped by {@stopped_by.map(part => "{part}").join(", ")})"
+  }
+}
+
 pub type DataError =
   | unknown_table(Text)
   | unknown_field(FieldName)

@@ -170,6 +170,14 @@ fn check_audit(model: Model, audit: Audit) {
   expect audit.is_clean() == (found.is_empty() and model.sum_errors().is_empty())
   expect model.cells().all(cell => found.has(cell) or audit.origins(cell).is_empty())
   expect is_each_once(audit.frozen, model.frozen_differences())
+
+  sums = model.unaddable_sums()
+  expect audit.unaddable.size == sums.size
+  for sum in sums {
+    expect audit.unaddable.any(
+      listed => listed.cell == sum.cell and is_each_once(listed.stopped_by, sum.stopped_by)
+    )
+  }
 }
 
 fn is_each_once<T: Equal>(items: [T], wanted: [T]) -> Bool {

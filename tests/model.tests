@@ -1,7 +1,7 @@
 // A slow, plain reading of the spec. It has no index and no order of work, and calls none of the
 // package's logic.
 
-import copies { Cell, Change, DataError, FieldName, FrozenDifference, Value }
+import copies { Cell, Change, DataError, FieldName, FrozenDifference, UnaddableSum, Value }
 
 pub type Kind =
   | plain
@@ -259,6 +259,20 @@ pub fn Model.origins(self, cell: Cell) -> Set<Cell> {
   var origins = Set<Cell>()
   for cause in @causes(cell) { origins.add_all(@origins(cause)) }
   origins
+}
+
+// The live sums that can't be added up from their corrected sources.
+pub fn Model.unaddable_sums(self) -> List<UnaddableSum> {
+  var sums = List<UnaddableSum>()
+  for cell in @cells() {
+    _ = @by_rule(cell, :truth) catch error {
+      stopped_by =
+        error.reasons.filter_map(reason => if reason is :not_a_number(part) { part } else { none })
+      sums.push(UnaddableSum { cell, stopped_by })
+    }
+  }
+
+  sums
 }
 
 pub fn Model.frozen_differences(self) -> List<FrozenDifference> {

@@ -29,7 +29,26 @@ test "an audit carries on past a sum that can't be added up, and a repair doesn'
   audit = shop.audit()
   expect not audit.is_clean()
   expect shown(audit.findings) == [`orders[1].name: "Old" -> "Ann" (original)`]
+  expect shown(audit.unaddable)
+    == ["orders[1].total: can't be added up (stopped by lines[2].price, lines[3].price)"]
 
   expect shop.repair() fails :not_a_number(Cell { table: "lines", id: "2", field: "price" })
   expect shop.get("orders", "1", "name") == :text("Old")
+}
+
+test "a sum that's only too large is stopped by no cell, and is enough to spoil an audit" {
+  var shop = shop_with_prices(:int(Int.max_value()), :null)
+  shop.load("customers", "c", [("name", :text("Old")), ("spent", :int(100))])
+  audit = shop.audit()
+  expect shown(audit.unaddable) == ["orders[1].total: can't be added up (too large)"]
+  expect audit.findings.is_empty() and not audit.is_clean()
+}
+
+test "what reads such a sum takes it as it's stored, until its parts are corrected" {
+  var shop = shop_with_prices(:text("12"), :null)
+  shop.load("customers", "c", [("name", :text("Old")), ("spent", :int(112))])
+  expect shown(shop.audit().findings) == ["customers[c].spent: 112 -> 100 (original)"]
+
+  shop.load("products", "q", [("price", :int(12))])
+  expect shown(shop.repair()) == [`lines[2].price: "12" -> 12`, "orders[1].total: 100 -> 112"]
 }

@@ -15,9 +15,14 @@ proof fn untouched_stays_right(draft: Draft, at: Position, rule: Rule, id: Str) 
 }
 
 // What `settle` claims of a draft is true of any Store that makes the change and the writes.
-internal proof fn settled_is_follow_up(start: Draft, end: Draft, change: Change?, writes: [Write]) {
+internal proof fn settled_is_follow_up(
+  start: Draft,
+  end: Draft,
+  change: Change?,
+  outcome: Outcome,
+) {
   require identical(end, Draft { ..start, columns: end.columns }) and start.holds(change)
-  require every write in writes {
+  require every write in outcome.writes {
     start.is_replaced_by(write)
       and is_due_at(
         write,
@@ -28,18 +33,26 @@ internal proof fn settled_is_follow_up(start: Draft, end: Draft, change: Change?
       )
   }
 
-  require is_in_field_order(end.store.schema, writes)
-  require has_only_writes(end.store.schema, start.columns, end.columns, writes)
-  require end.is_settled_before(end.columns.size)
-  claim start.store.is_follow_up(change, writes)
-  claim every after: Store {
-    if start.store.leads_to(change, writes, after) { end.shows(after) }
+  require every sum in outcome.unaddable {
+    is_stuck_at(sum, end.store.schema, end.records, end.columns, end.store.schema.place(sum.cell))
   }
 
-  prove is_in_write_order(end.store.schema, writes)
+  require is_in_field_order(end.store.schema, outcome.writes)
+  require has_only_writes(end.store.schema, start.columns, end.columns, outcome.writes)
+  require end.is_settled_before(end.columns.size, outcome.unaddable)
+  claim start.store.are_due(change, outcome.writes)
+  claim if outcome.unaddable.is_empty() { start.store.is_follow_up(change, outcome.writes) }
+  claim every after: Store {
+    if start.store.leads_to(change, outcome.writes, after) {
+      end.shows(after) and after.is_sound_but_for(outcome.unaddable)
+    }
+  }
+
+  prove is_in_write_order(end.store.schema, outcome.writes)
   prove every after: Store {
-    if start.store.leads_to(change, writes, after) {
-      after.is_sound() and every write in writes { after.is_live(write.cell) }
+    if start.store.leads_to(change, outcome.writes, after) {
+      after.is_sound_but_for(outcome.unaddable)
+        and every write in outcome.writes { after.is_live(write.cell) and after.agrees(write.cell) }
     }
   } by {
     prove end.shows(after)
