@@ -71,6 +71,9 @@ pub fn Dataset.plan(self, change: Change) -> List<Write> fails DataError {
     @store.allows(change) and @store.is_follow_up(change, result)
   }
 
+  // No change gets to freeze a stale value, or to act on a stale stage.
+  claim if succeeds { @store.is_sound() }
+
   claim if fails and @store.allows(change) { fails :not_a_number(_) or fails :sum_too_large(_) }
 
   var draft = Draft.of(@store, change)
