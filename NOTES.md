@@ -2,7 +2,6 @@
 
 ## Open questions about the spec
 - **Does the change that freezes a field update it one last time?** Here it doesn't, since that would be a write to a frozen record. A change that both ships an order and gives it another customer leaves the old customer's name, and a record that's inserted at a frozen stage keeps just the values that it came with. So a line that's added to a shipped order with no price has a null one, which adds nothing to a sum and isn't a fault. To capture fresh values, change the stage last. The alternative is one last write as the field freezes.
-- **Should a change's writes also mend drift that was there before it?** Here they do, since the spec says that an audit afterward finds nothing. They mend it after the change, so with no repair since a load, shipping an order freezes its drift. Deleting a shipped order then lets a line's price be rewritten, if the line's copy of the status was stale. The alternative is to refuse changes until there's been a repair.
 
 ## Rules that must always hold
 1. A frozen value is never rewritten, and a copied stage doesn't end just because its link names no record.
@@ -12,6 +11,7 @@
 5. Circular declarations are refused.
 6. A value that only followed a wrong source is never called an original fault, and an original fault is never called inherited.
 7. A change that's refused changes nothing.
+8. No change is accepted while a live value is stale.
 
 ## Other rules
 - Loading a record replaces all of any record that has its id.
@@ -22,6 +22,7 @@
 - Deleting a parent doesn't delete its children.
 - Circles are judged between fields, so a total over a tree is circular, even if the records have no loop.
 - A copied link may name a different table from its source.
+- A `:stale` error names the first finding that an audit would give. It comes before an error about a loaded sum that can't be added up.
 - A value that's already correct gets no write and no finding, even if its source is stale.
 - An inherited fault's causes are the stale stages, or the stale link that named no record, that made it look frozen, if there are any. Otherwise a copy blames its link if that named the wrong record, or else its source. A count or a sum blames each child that added the wrong amount to it: the child's link if that named the wrong parent, or else its source.
 - The control characters that are escaped in print are JSON's, U+0000 to U+001F. Names of tables and fields are printed as they are.

@@ -79,11 +79,11 @@ A `Change` is `:insert(table, id, fields)`, `:update(table, id, fields)` or `:de
 
 - **Change the stage last.** The change that freezes a field doesn't update it, so insert an order as open, add its lines, and then ship it. A line that's added later has to come with its own price, or that stays null.
 - **Load all the related records.** One that you leave out counts as not existing.
-- **Repair after loading.** From a `load` until the next `repair` or `apply`, a change checks every record, and its writes mend old drift too. But the change comes first, so shipping an order would freeze its stale values, and deleting one would leave its lines with a stale stage.
+- **Repair after loading.** `plan` and `apply` refuse a change while any live value is stale, with a `:stale` error that names one. Loaded records with nothing stale need no repair, but from a `load` until the next `repair` or `apply`, each change checks every record.
 
 Once the records are repaired, a change only works out the values that it affects. It adjusts a count or a sum by the children that changed, and only adds them all up for a new parent or a total that thaws.
 
-A call fails with a `DataError` for an undeclared name, a missing or duplicate record, or a live sum that meets a text or a Bool, or doesn't fit in 64 bits. An audit never fails, and lists every such sum. A repair is refused until you've loaded those records again, corrected.
+A call fails with a `DataError` for an undeclared name, a missing or duplicate record, a stale value, or a live sum that meets a text or a Bool, or doesn't fit in 64 bits. The first two are reported first. An audit never fails, and lists every such sum. Repairs and changes are refused until you've loaded those records again, corrected.
 
 ## Reading an Audit
 | Part | What it is |

@@ -1,7 +1,7 @@
 // The records that the package is asked about, and the calls that users make on them.
 
 import ./audit { Audit }
-import ./draft { Draft, settled_is_follow_up }
+import ./draft { Draft, settled_is_follow_up, shown_alike }
 import ./schema { Schema }
 import ./store { Store, only_live_values_follow }
 import ./values { Cell, Change, DataError, Value, Write }
@@ -63,9 +63,8 @@ pub fn Dataset.ids(self, table: Str) -> List<Text> fails DataError {
 
 // Returns the writes that should follow a change, in dependency order, and changes nothing.
 //
-// Loaded records may be stale, and trusting a stale stage could rewrite a frozen value. So from a
-// `load` until the next `apply` or `repair`, this checks every record, and its writes mend those
-// too.
+// It's refused while any live value is stale. Loaded records may be, so from a `load` until the
+// next `apply` or `repair`, this checks every record.
 pub fn Dataset.plan(self, change: Change) -> List<Write> fails DataError {
   claim if succeeds {
     @store.allows(change) and @store.is_follow_up(change, result)
@@ -74,13 +73,32 @@ pub fn Dataset.plan(self, change: Change) -> List<Write> fails DataError {
   // No change gets to freeze a stale value, or to act on a stale stage.
   claim if succeeds { @store.is_sound() }
 
-  claim if fails and @store.allows(change) { fails :not_a_number(_) or fails :sum_too_large(_) }
+  // Nothing else is refused, apart from a sum, and the change's own mistakes are reported first.
+  claim if fails :stale(_) { not @store.is_sound() }
+  claim if fails {
+    @store.allows(change) == (fails :stale(_) or fails :not_a_number(_) or fails :sum_too_large(_))
+  }
 
   var draft = Draft.of(@store, change)
+  if @may_be_stale { check_sound(@store) }
   spec start = draft
-  outcome = draft.settle(if @may_be_stale { :everything } else { :affected })
+  outcome = draft.settle(:affected)
   proof settled_is_follow_up(start, draft, change, outcome)
   outcome.into_writes()
+}
+
+// Fails with the first value that a repair would correct, or else as the repair would.
+fn check_sound(store: Store) fails DataError {
+  claim succeeds == store.is_sound()
+  claim succeeds or fails :stale(_) or fails :not_a_number(_) or fails :sum_too_large(_)
+
+  var draft = Draft(store)
+  spec start = draft
+  proof shown_alike(start, store)
+  outcome = draft.settle(:everything)
+  proof settled_is_follow_up(start, draft, none, outcome)
+  if outcome.writes.first() is some(write) { fail :stale(write.cell) }
+  _ = outcome.into_writes()
 }
 
 // Makes a change and the writes that `plan` proposes for it, and returns those.

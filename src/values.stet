@@ -65,6 +65,7 @@ pub type DataError =
   | duplicate_record(table: Text, id: Text)
   | not_a_number(Cell)  // A sum would have to add this cell, which holds a text or a Bool.
   | sum_too_large(Cell)
+  | stale(Cell)  // A change was asked for while this live value needs a repair.
 
 pub DataError is Shown {
   fn text(self) -> Text {
@@ -75,6 +76,7 @@ pub DataError is Shown {
       :duplicate_record(table, id) => "{record_text(table, id)} already exists"
       :not_a_number(cell) => "{cell} is part of a sum, but isn't a number"
       :sum_too_large(cell) => "the sum for {cell} doesn't fit in 64 bits"
+      :stale(cell) => "{cell} is stale, so the records need a repair"
     }
   }
 }

@@ -22,6 +22,7 @@ test "the random histories meet every kind of refusal, and still accept most cal
   expect errors.any(error => error is :duplicate_record(_, _))
   expect errors.any(error => error is :not_a_number(_))
   expect errors.any(error => error is :sum_too_large(_))
+  expect errors.any(error => error is :stale(_))
 }
 
 // Returns how each plan, change and repair ended: with its error, or with none.
@@ -39,6 +40,11 @@ fn run_history(seed: u64, mix: Mix) -> List<DataError?> {
         change = random_change(edit rng, mix, model)
         outcomes.push(check_apply(edit dataset, edit model, change))
       }
+    }
+
+    // A caller who's told of a stale value repairs, or no later change would get far.
+    if outcomes.last() is some(some(:stale(_))) {
+      outcomes.push(check_repair(edit dataset, edit model))
     }
 
     expect tables.sum(table => dataset.ids(table).size) == model.records.size

@@ -1,4 +1,4 @@
-import copies { Change, Dataset, Field, Schema, Table, Value }
+import copies { Cell, Change, Dataset, Field, Schema, Table, Value }
 import ./shop { open_shop, priced_line, priced_shop, refusal, set, shown }
 
 test "a new name reaches its copy, and then the copies of that" {
@@ -16,7 +16,7 @@ test "a new name reaches its copy, and then the copies of that" {
   expect shop.repair().is_empty()
 }
 
-// A shop whose next change is traced from what it edits, and not by checking every record.
+// A shop whose next change doesn't begin by checking every record.
 fn checked_shop() -> Dataset {
   var shop = open_shop()
   _ = shop.repair()
@@ -81,8 +81,11 @@ test "either of a field's freezes is enough" {
 
 test "a change doesn't trust a stage that was loaded stale" {
   shop = priced_line(order_status: "shipped", status_on_line: "open")
-  expect shown(shop.plan(set("products", "tea", "price", :int(5))))
-    == [`lines[a].status: "open" -> "shipped"`]
+  expect shop.plan(set("products", "tea", "price", :int(5))) fails :stale(Cell {
+    table: "lines",
+    id: "a",
+    field: "status",
+  })
 }
 
 test "a caller's own edit is undone in a live field, and stands in a frozen one" {

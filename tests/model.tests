@@ -197,6 +197,9 @@ pub fn Model.errors(self, change: Change) -> List<DataError> {
     }
   }
 
+  if not @stale_cells().is_empty() { return @stale_cells().map(cell => DataError.stale(cell)) }
+  if not @sum_errors().is_empty() { return @sum_errors() }
+
   var changed = copy self
   changed.change(change)
   changed.sum_errors()

@@ -1,4 +1,4 @@
-import copies { Change, Dataset, Value }
+import copies { Cell, Change, Dataset }
 import ./shop { priced_shop, refusal, set, shown }
 
 fn load_order(edit shop: Dataset, status: Str, name: Str) {
@@ -16,7 +16,7 @@ test "a shipped order can't be deleted until its line's stale status is repaired
   load_order(edit shop, status: "shipped", name: "Ann")
   delete: Change = :delete("orders", "1")
   expect refusal(edit shop, delete) == "lines[1].status is stale, so the records need a repair"
-  expect shop.plan(delete) fails _
+  expect shop.plan(delete) fails :stale(Cell { table: "lines", id: "1", field: "status" })
 
   expect shown(shop.repair()) == [`lines[1].status: "open" -> "shipped"`]
   expect shown(shop.apply(delete)) == ["customers[c].spent: 100 -> 0"]

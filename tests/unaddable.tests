@@ -52,3 +52,13 @@ test "what reads such a sum takes it as it's stored, until its parts are correct
   shop.load("products", "q", [("price", :int(12))])
   expect shown(shop.repair()) == [`lines[2].price: "12" -> 12`, "orders[1].total: 100 -> 112"]
 }
+
+test "a change is refused while a loaded sum can't be added up, even one that would correct it" {
+  var shop = shop_with_prices(:text("12"), :null)
+  shop.load("customers", "c", [("name", :text("Old")), ("spent", :int(100))])
+  expect shop.plan(:delete("lines", "2")) fails :not_a_number(Cell {
+    table: "lines",
+    id: "2",
+    field: "price",
+  })
+}
