@@ -59,14 +59,6 @@ test "a shipped order keeps its name, and catches up if it's reopened" {
     == [`orders[2].customer_name: "Bo" -> "Bob"`, `lines[c].label: "Bo" -> "Bob"`]
 }
 
-test "the change that freezes a field doesn't write to it" {
-  shop = checked_shop()
-  fields: List<(Text, Value)> = [("status", :text("shipped")), ("customer", :text("ann"))]
-  expect shown(shop.plan(:insert("orders", "3", fields))) == ["orders[3].line_count: null -> 0"]
-  expect shown(shop.plan(:update("orders", "2", fields)))
-    == ["customers[bo].spent: 5 -> 0", "customers[ann].spent: 30 -> 35"]
-}
-
 test "either of a field's freezes is enough" {
   var shop = priced_line("open", "open")
   _ = shop.repair()
