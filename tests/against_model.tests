@@ -121,7 +121,7 @@ fn check_plan(dataset: Dataset, take model: Model, change: Change) -> DataError?
   writes = dataset.plan(change) catch error { return among(errors, error) }
   expect errors.is_empty()
   var changed = model
-  changed.change(change)
+  changed.begin(change)
   follow_writes(edit changed, writes)
   none
 }
@@ -130,7 +130,7 @@ fn check_apply(edit dataset: Dataset, edit model: Model, change: Change) -> Data
   errors = model.errors(change)
   writes = dataset.apply(change) catch error { return among(errors, error) }
   expect errors.is_empty()
-  model.change(change)
+  model.begin(change)
   follow_writes(edit model, writes)
   none
 }
@@ -143,7 +143,7 @@ fn among(errors: [DataError], error: DataError) -> DataError {
 // Makes the writes one at a time, as a caller's database would.
 fn follow_writes(edit model: Model, writes: [Write]) {
   for write in writes {
-    expect not model.is_frozen(write.cell, :stored) and not model.is_frozen(write.cell, :truth)
+    expect not model.is_kept(write.cell, :stored) and not model.is_kept(write.cell, :truth)
     expect write.before == model.value(write.cell, :stored) and write.before != write.after
     expect write.after == model.value(write.cell, :truth)
 
@@ -153,6 +153,7 @@ fn follow_writes(edit model: Model, writes: [Write]) {
   }
 
   expect model.stale_cells().is_empty()
+  model.unfinished = Set()
 }
 
 fn check_audit(model: Model, audit: Audit) {

@@ -39,6 +39,7 @@ pub data Model {
   stage_inputs: List<Declared>,
   records: Set<(Text, Text)> = Set(),
   values: Map<Cell, Value> = Map(),
+  unfinished: Set<Cell> = Set(),  // While a change is being made, the cells that it may write last.
 }
 
 pub fn Model.new(fields: [Declared]) -> Model {
@@ -79,17 +80,25 @@ pub fn Model.is_frozen(self, cell: Cell, view: View) -> Bool {
   not @freezing_cells(cell, view).is_empty()
 }
 
+// Whether the package has to leave a value alone.
+pub fn Model.is_kept(self, cell: Cell, view: View) -> Bool {
+  if @unfinished.has(cell) { @lost_link(cell, view) is not none } else { @is_frozen(cell, view) }
+}
+
 // A copy that a stage depends on is also frozen by a link that names no record.
 fn Model.freezing_cells(self, cell: Cell, view: View) -> Set<Cell> {
   var cells = @freezing_stages(cell, view)
-  field = @declared(cell)
-  if field.kind is :copied(link, parents, _) and @stage_inputs.has(field) {
-    link_cell = Cell { ..cell, field: link }
-    is_linked = id_in(@value(link_cell, view)) is some(id) and @records.has((parents, id))
-    if not is_linked { cells.add(link_cell) }
-  }
-
+  if @lost_link(cell, view) is some(link) { cells.add(link) }
   cells
+}
+
+fn Model.lost_link(self, cell: Cell, view: View) -> Cell? {
+  field = @declared(cell)
+  :copied(link, parents, _) = field.kind else return none
+  if not @stage_inputs.has(field) { return none }
+  link_cell = Cell { ..cell, field: link }
+  is_linked = id_in(@value(link_cell, view)) is some(id) and @records.has((parents, id))
+  if is_linked { none } else { link_cell }
 }
 
 pub fn Model.freezing_stages(self, cell: Cell, view: View) -> Set<Cell> {
@@ -107,7 +116,7 @@ pub fn Model.freezing_stages(self, cell: Cell, view: View) -> Set<Cell> {
 
 // What a cell should hold, if its inputs are believed.
 pub fn Model.by_rule(self, cell: Cell, view: View) -> Value {
-  if @is_frozen(cell, view) { @value(cell, :stored) } else { @by_formula(cell, view) }
+  if @is_kept(cell, view) { @value(cell, :stored) } else { @by_formula(cell, view) }
 }
 
 // The same, if it had no freezes.
@@ -201,7 +210,7 @@ pub fn Model.errors(self, change: Change) -> List<DataError> {
   if not @sum_errors().is_empty() { return @sum_errors() }
 
   var changed = copy self
-  changed.change(change)
+  changed.begin(change)
   changed.sum_errors()
 }
 
@@ -294,6 +303,19 @@ pub fn Model.spread(edit self, pinned: Set<Cell>) {
   while @cells().first_where(cell => not pinned.has(cell) and not @follows_rule(cell))
       is some(cell) {
     @values[cell] = @by_rule(cell, :stored)
+  }
+}
+
+// Makes a change, and notes the cells that get a last write if they end up at a frozen stage.
+pub fn Model.begin(edit self, change: Change) {
+  frozen = Set.of(@cells().filter(cell => @is_frozen(cell, :stored)))
+  @change(change)
+  @unfinished = Set.of(@cells()).difference(frozen)
+  if change is :insert(table, id, fields) | :update(table, id, fields) {
+    for (field, _) in fields {
+      cell = Cell { table, id, field }
+      if @value(cell, :stored) != :null { @unfinished.swap_remove(cell) }
+    }
   }
 }
 
