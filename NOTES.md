@@ -1,10 +1,10 @@
 # Notes
 
 ## Open questions about the spec
-- **Does the change that freezes a field update it one last time?** Here it doesn't, since that would be a write to a frozen record. A change that both ships an order and gives it another customer leaves the old customer's name, and a record that's inserted at a frozen stage keeps just the values that it came with. So a line that's added to a shipped order with no price has a null one, which adds nothing to a sum and isn't a fault. To capture fresh values, change the stage last. The alternative is one last write as the field freezes.
+None.
 
 ## Rules that must always hold
-1. A frozen value is never rewritten, and a copied stage doesn't end just because its link names no record.
+1. A value that's frozen both before and after a change is never written by the package, and a repair never writes a frozen value. A copied stage doesn't end just because its link names no record.
 2. After the proposed writes, every live copy, count and sum agrees with its source, and a second audit finds nothing.
 3. A write never comes before a write that it depends on.
 4. Moving a child updates both its old parent and its new one.
@@ -12,12 +12,14 @@
 6. A value that only followed a wrong source is never called an original fault, and an original fault is never called inherited.
 7. A change that's refused changes nothing.
 8. No change is accepted while a live value is stale.
+9. A small change to repaired records takes about as long, however many records there are.
 
 ## Other rules
 - Loading a record replaces all of any record that has its id.
-- If a load or a change names a field twice, the last value counts.
+- If a load or a change names a field twice, the last value counts, also in deciding whether the field gets a last write.
 - A link that holds a Bool names no record, and a link that names no record isn't a fault in itself.
 - Outside links, values are compared exactly, so `:int(7)` isn't `:text("7")`, and a null count is stale.
+- A change that gives a field a value as it freezes prevents its last write, even if that's the value it already had.
 - A caller's edit to a live derived field is undone by a follow-up write. Its edit to a frozen field stands, and live values follow it.
 - Deleting a parent doesn't delete its children.
 - Circles are judged between fields, so a total over a tree is circular, even if the records have no loop.

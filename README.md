@@ -77,13 +77,13 @@ A `Value` is `:null`, `:bool(…)`, `:int(…)` or `:text(…)`. Keep money in i
 
 A `Change` is `:insert(table, id, fields)`, `:update(table, id, fields)` or `:delete(table, id)`. A `Write` has a `cell` (its `table`, `id` and `field`), and the values `before` and `after`. To keep a database in step, `plan` a change, save it and its writes in one transaction, and then `apply` it.
 
-- **Change the stage last.** The change that freezes a field doesn't update it, so insert an order as open, add its lines, and then ship it. A line that's added later has to come with its own price, or that stays null.
+- **A value is captured as it freezes.** If it was live before the change, or its record is new, the change works it out one last time from its sources as they end up. That's an ordinary write, which live values follow. So a line that's added to a shipped order gets today's price. There's no last write if the change itself gives the field a value other than null, or for a copied stage whose link names no record. `load` and `repair` never make one.
 - **Load all the related records.** One that you leave out counts as not existing.
 - **Repair after loading.** `plan` and `apply` refuse a change while any live value is stale, with a `:stale` error that names one. Loaded records with nothing stale need no repair, but from a `load` until the next `repair` or `apply`, each change checks every record.
 
 Once the records are repaired, a change only works out the values that it affects. It adjusts a count or a sum by the children that changed, and only adds them all up for a new parent or a total that thaws.
 
-A call fails with a `DataError` for an undeclared name, a missing or duplicate record, a stale value, or a live sum that meets a text or a Bool, or doesn't fit in 64 bits. The first two are reported first. An audit never fails, and lists every such sum. Repairs and changes are refused until you've loaded those records again, corrected.
+A call fails with a `DataError` for an undeclared name, a missing or duplicate record, a stale value, or a live or freezing sum that meets a text or a Bool, or doesn't fit in 64 bits. The first two are reported first. An audit never fails, and lists every such sum. Repairs and changes are refused until you've loaded those records again, corrected.
 
 ## Reading an Audit
 | Part | What it is |

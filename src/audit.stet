@@ -6,7 +6,7 @@ import graph
 import ./agreement { same_members, same_parts, same_verdict }
 import ./column { Overlay, named_id }
 import ./draft {
-  Draft, cell_at, has_only_writes, is_due_at, is_in_field_order, settled_is_follow_up, shown_alike,
+  Draft, cell_at, has_only_writes, is_in_field_order, settled_is_follow_up, shown_alike,
 }
 import ./rules {
   agrees, at_frozen_stage, can_read, number_at, derive, is_frozen, is_in_force, outlasted_link,
@@ -59,7 +59,7 @@ internal fn Audit.of(store: Store) -> Audit {
   stored = Draft(store)
   var corrected = copy stored
   proof shown_alike(stored, store)
-  outcome = corrected.settle(:everything)
+  outcome = corrected.settle()
   proof settled_is_follow_up(stored, corrected, none, outcome)
   findings = outcome.writes.map(write => Finding { write, fault: fault(write, stored, corrected) })
   prove identical(findings.map(finding => finding.write), outcome.writes)
@@ -187,13 +187,7 @@ fn fault(write: Write, stored: Draft, corrected: Draft) -> Fault {
   proved require stored.holds(none) and identical(corrected.store, stored.store)
   proved require identical(corrected.records, stored.records)
   proved require write.before == stored.store.value_of(write.cell) and write.before != write.after
-  proved require is_due_at(
-    write,
-    stored.store.schema,
-    corrected.records,
-    corrected.columns,
-    stored.store.schema.place(write.cell),
-  )
+  proved require corrected.given is none and corrected.is_due(write)
   claim (result is :original)
     == not stored.store.follows_rule(stored.store.schema.place(write.cell), write.cell.id)
   claim has_stale_causes(corrected, write.cell, result)

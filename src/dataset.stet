@@ -3,7 +3,7 @@
 import ./audit { Audit }
 import ./draft { Draft, settled_is_follow_up, shown_alike }
 import ./schema { Schema }
-import ./store { Store, only_live_values_follow }
+import ./store { Store, only_due_values_follow }
 import ./values { Cell, Change, DataError, Value, Write }
 
 pub type Dataset {
@@ -82,7 +82,7 @@ pub fn Dataset.plan(self, change: Change) -> List<Write> fails DataError {
   var draft = Draft.of(@store, change)
   if @may_be_stale { check_sound(@store) }
   spec start = draft
-  outcome = draft.settle(:affected)
+  outcome = draft.settle()
   proof settled_is_follow_up(start, draft, change, outcome)
   outcome.into_writes()
 }
@@ -95,7 +95,7 @@ fn check_sound(store: Store) fails DataError {
   var draft = Draft(store)
   spec start = draft
   proof shown_alike(start, store)
-  outcome = draft.settle(:everything)
+  outcome = draft.settle()
   proof settled_is_follow_up(start, draft, none, outcome)
   if outcome.writes.first() is some(write) { fail :stale(write.cell) }
   _ = outcome.into_writes()
@@ -111,10 +111,22 @@ pub fn Dataset.apply(edit self, change: Change) -> List<Write> fails DataError {
 
   claim if fails { identical(self, old self) }
 
-  // A plain or frozen value is just as the caller left it.
+  // A value that's plain, or frozen both before and after, is just as the caller left it.
   claim if succeeds {
     every cell: Cell {
-      @store.is_live(cell)
+      if (old @store).exists(cell.table, cell.id)
+          and not (old @store).is_live(cell)
+          and not @store.is_live(cell) {
+        @store.value_of(cell)
+          == (old @store).value_after(change, @store.schema.place(cell), cell.id)
+      }
+    }
+  }
+
+  // So is any other that ends up plain or frozen, unless it gets a last write.
+  claim if succeeds {
+    every cell: Cell {
+      (old @store).may_write(change, @store, cell)
         or @store.value_of(cell)
           == (old @store).value_after(change, @store.schema.place(cell), cell.id)
     }
@@ -128,7 +140,7 @@ pub fn Dataset.apply(edit self, change: Change) -> List<Write> fails DataError {
   }
 
   @store.write(writes)
-  proof only_live_values_follow(old @store, change, writes, @store)
+  proof only_due_values_follow(old @store, change, writes, @store)
   @may_be_stale = false
   writes
 }
@@ -162,7 +174,7 @@ pub fn Dataset.repair(edit self) -> List<Write> fails DataError {
 
   var draft = Draft(@store)
   spec start = draft
-  outcome = draft.settle(:everything)
+  outcome = draft.settle()
   proof settled_is_follow_up(start, draft, none, outcome)
   writes = outcome.into_writes()
   @store.write(writes)

@@ -6,7 +6,8 @@ import ./agreement { same_verdict, untouched_reads_alike }
 import ./column { Overlay, named_id }
 import ./records { RecordName, Records }
 import ./rules {
-  affected, agrees, amount, at_frozen_stage, can_read, derive, is_untouched, is_frozen,
+  affected, agrees, amount, at_frozen_stage, can_read, derive, is_outlasting, is_untouched,
+  is_frozen, outlasted_link, was_frozen,
 }
 import ./schema { Formula, Position, Rule, Schema }
 import ./store { Store, is_cell, is_in_write_order, lists_sum }
@@ -17,13 +18,14 @@ internal type Draft {
   internal readonly store: read Store,
   internal readonly records: Records,
   internal readonly columns: List<Overlay>,
+  internal readonly given: Given? = none,  // Only a change has this, and not an audit or a repair.
 }
   claim identical(@records.stored, @store.records)
   claim @columns.size == @store.columns.size
   claim every at, column in @columns { identical(column.stored, @store.columns[at]) }
 
-// Which values to check. Those that the edits affect are enough if nothing stored is stale.
-internal type Scope = everything | affected
+// The values that a change gives to its record, even those that were there already.
+internal data Given { id: Text, values: Map<Position, Value> }
 
 // The writes that a draft needs, and the sums that no write can put right.
 internal data Outcome { writes: List<Write> = [], unaddable: List<UnaddableSum> = [] }
@@ -53,16 +55,17 @@ internal fn Draft.of(store: Store, change: Change) -> Draft fails DataError {
     :insert(table, id, fields) => {
       if store.has(table, id) { fail :duplicate_record(table, id) }
       draft.records.inserted = RecordName { table, id }
-      draft.update(id, store.located(table, fields))
+      draft.update(Given { id, values: store.located(table, fields) })
     }
     :update(table, id, fields) => {
       store.check_exists(table, id)
-      draft.update(id, store.located(table, fields))
+      draft.update(Given { id, values: store.located(table, fields) })
     }
     :delete(table, id) => {
       store.check_exists(table, id)
       draft.records.deleted = RecordName { table, id }
       draft.clear(table, id)
+      draft.given = Given { id, values: Map() }
     }
   }
 
@@ -102,12 +105,12 @@ fn Draft.clear(edit self, table: Str, id: Str) {
   }
 }
 
-fn Draft.update(edit self, id: Str, values: Map<Position, Value>) {
-  claim identical(self, Draft { ..old self, columns: @columns })
+fn Draft.update(edit self, take given: Given) {
+  claim identical(self, Draft { ..old self, columns: @columns, given: old given })
   claim every at in 0..@columns.size {
     every other: Text {
       @columns[at].get(other)
-        == if other == id and values.get(at) is some(value) {
+        == if other == (old given).id and (old given).values.get(at) is some(value) {
           value
         } else {
           (old @columns)[at].get(other)
@@ -115,54 +118,75 @@ fn Draft.update(edit self, id: Str, values: Map<Position, Value>) {
     }
   }
 
-  for at, value in values {
+  for at, value in given.values {
     invariant every each in 0..@columns.size {
       every other: Text {
         @columns[each].get(other)
-          == if other == id and not _rest.has(each) and values.get(each) is some(given) {
-            given
+          == if other == given.id and not _rest.has(each) and given.values.get(each) is some(done) {
+            done
           } else {
             (old @columns)[each].get(other)
           }
       }
     }
 
-    if value != @columns[at].get(id) { @columns[at].put(id, value) }
+    if value != @columns[at].get(given.id) { @columns[at].put(given.id, value) }
   }
+
+  @given = given
 }
 
-fn Draft.ids_to_check(self, at: Position, rule: Rule, scope: Scope) -> List<Text> {
+// Whether this record's value has to be left as it is. A frozen one does, unless the change brings
+// it to its stage.
+fn Draft.keeps(self, at: Position, rule: Rule, id: Str) -> Bool {
   proved require at < @columns.size and identical(@store.schema.fields[at].rule, rule)
-  claim every id in result { @exists(@store.schema.fields[at].name.table, id) }
+  claim result == @is_kept(at, rule, id)
+
+  earlier = @columns[..at]
+  if not is_frozen(rule, @records, earlier, id) { return false }
+  given = @given else return true
+  is_new = @records.is_new(@store.schema.fields[at].name.table, id)
+  (not is_new and was_frozen(@store, rule, id))
+    or (given.id == id and given.values.get(at) is some(value) and value is not :null)
+    or outlasted_link(rule, @records, earlier, id) is not none
+}
+
+// The records whose value has to be worked out. A change begins with nothing stale, so it only
+// needs those that its edits affect.
+fn Draft.ids_to_check(self, at: Position, rule: Rule) -> List<Text> {
+  proved require at < @columns.size and identical(@store.schema.fields[at].rule, rule)
+  proved require @given is none or @store.is_sound()
+  claim every id in result {
+    @exists(@store.schema.fields[at].name.table, id) and not @is_kept(at, rule, id)
+  }
 
   // Whatever is left out is right already.
-  claim if @can_trust(scope) {
-    every id: Text {
-      if @exists(@store.schema.fields[at].name.table, id) {
-        result.has(id) or is_settled_at(@store.schema, @records, @columns, at, id)
-      }
-    }
+  claim every id: Text {
+    if @exists(@store.schema.fields[at].name.table, id) { result.has(id) or @is_settled(at, id) }
   }
 
   table = @store.schema.fields[at].name.table
-  var ids = match scope {
-    :everything => @store.records[table].keys()
-    :affected => affected(rule, @records, @columns, @columns[at]).into_list()
+  var ids = if @given is none {
+    @store.records[table].keys()
+  } else {
+    affected(rule, @records, @columns, @columns[at]).into_list()
   }
 
   if @records.inserted is some(record) and record.table == table { ids.push_unique(record.id) }
   spec candidates = ids
-  ids.retain(id => @records.has(table, id))
+  ids.retain(id => @records.has(table, id) and not @keeps(at, rule, id))
 
-  // A record that's left out was stored before the change, and nothing that it reads was edited.
+  // A record that's left out is kept, or else it was stored before the change, and nothing that it
+  // reads was edited.
   prove every id: Text {
-    if @exists(table, id) and candidates.has(id) { ids.has(id) }
+    if @exists(table, id) and candidates.has(id) { ids.has(id) or @is_kept(at, rule, id) }
   }
 
   prove every id: Text {
     if @exists(table, id) and not candidates.has(id) {
-      scope is :affected
+      @store.is_sound()
         and @store.exists(table, id)
+        and not @records.is_new(table, id)
         and not @columns[at].is_edited(id)
         and is_untouched(rule, @records, @columns, id)
     }
@@ -176,9 +200,10 @@ fn Draft.ids_to_check(self, at: Position, rule: Rule, scope: Scope) -> List<Text
 
   prove every id: Text {
     if @store.follows_rule(at, id)
+        and not @records.is_new(table, id)
         and not @columns[at].is_edited(id)
         and is_untouched(rule, @records, @columns, id) {
-      is_settled_at(@store.schema, @records, @columns, at, id)
+      @is_settled(at, id)
     }
   } by {
     untouched_stays_right(self, at, rule, id)
@@ -187,29 +212,25 @@ fn Draft.ids_to_check(self, at: Position, rule: Rule, scope: Scope) -> List<Text
   ids
 }
 
-// Brings live values into agreement with their sources. One pass is enough, because a field only
-// reads those before it. A sum that can't be added up is left as it is, for later fields to read.
-internal fn Draft.settle(edit self, scope: Scope) -> Outcome {
-  proved require @can_trust(scope)
+// Brings each value that isn't kept into agreement with its sources. One pass is enough, because a
+// field only reads those before it. A sum that can't be added up is left as it is, for later fields
+// to read.
+internal fn Draft.settle(edit self) -> Outcome {
+  proved require @given is none or @store.is_sound()
   claim identical(self, Draft { ..old self, columns: @columns })
 
-  // Each write is to a live value, and is right for the sources and stages as they end up.
-  claim every write in result.writes {
-    is_due_at(write, @store.schema, @records, @columns, @store.schema.place(write.cell))
-  }
-
+  // No write is to a kept value, and each is right for the sources and stages as they end up.
+  claim every write in result.writes { @is_due(write) }
   claim every write in result.writes { (old self).is_replaced_by(write) }
   claim is_in_field_order(@store.schema, result.writes)
 
   // Nothing else changes.
   claim has_only_writes(@store.schema, old @columns, @columns, result.writes)
 
-  // No live value is left stale, but for the listed sums. Those have no right value, even with
-  // their sources corrected.
+  // No value is left stale, but for the listed sums. Those have no right value, even with their
+  // sources corrected.
   claim @is_settled_before(@columns.size, result.unaddable)
-  claim every sum in result.unaddable {
-    is_stuck_at(sum, @store.schema, @records, @columns, @store.schema.place(sum.cell))
-  }
+  claim every sum in result.unaddable { @is_stuck(sum) }
 
   // What's right already needs no writes.
   claim if (old self).is_settled_before(@columns.size, []) {
@@ -219,16 +240,8 @@ internal fn Draft.settle(edit self, scope: Scope) -> Outcome {
   var writes = List<Write>(), unaddable = List<UnaddableSum>()
   for at, field in @store.schema.fields {
     invariant identical(self, Draft { ..old self, columns: @columns })
-    invariant every write in writes {
-      @store.schema.place(write.cell) < at
-        and is_due_at(write, @store.schema, @records, @columns, @store.schema.place(write.cell))
-    }
-
-    invariant every sum in unaddable {
-      @store.schema.place(sum.cell) < at
-        and is_stuck_at(sum, @store.schema, @records, @columns, @store.schema.place(sum.cell))
-    }
-
+    invariant every write in writes { @store.schema.place(write.cell) < at and @is_due(write) }
+    invariant every sum in unaddable { @store.schema.place(sum.cell) < at and @is_stuck(sum) }
     invariant every write in writes { (old self).is_replaced_by(write) }
     invariant is_in_field_order(@store.schema, writes)
     invariant has_only_writes(@store.schema, old @columns, @columns, writes)
@@ -239,23 +252,21 @@ internal fn Draft.settle(edit self, scope: Scope) -> Outcome {
     }
 
     rule = field.rule else continue
-    ids = @ids_to_check(at, rule, scope)
-    totals: Map<Text, Int> = match scope {
-      :everything => Map()
-      :affected => adjusted_totals(@store, rule, @columns[..at], ids)
+    ids = @ids_to_check(at, rule)
+    totals: Map<Text, Int> = if @given is none {
+      Map()
+    } else {
+      adjusted_totals(@store, rule, @columns[..at], ids)
     }
 
     spec before = @columns
     outcome =
-      settle_field(@store.schema, rule, @records, @columns[..at], edit @columns[at], ids, totals)
+      settle_field(@store.schema, rule.formula, @columns[..at], edit @columns[at], ids, totals)
 
     // The earlier fields stay settled, since neither they nor their inputs were touched.
     prove every done in 0..=at { identical(@columns[..done], before[..done]) }
     prove every done in 0..at { identical(@columns[done], before[done]) }
-    prove every write in outcome.writes {
-      @store.schema.place(write.cell) == at
-        and is_due_at(write, @store.schema, @records, @columns, at)
-    }
+    prove every write in outcome.writes { @store.schema.place(write.cell) == at and @is_due(write) }
 
     writes.append(outcome.writes)
     unaddable.append(outcome.unaddable)
@@ -264,32 +275,27 @@ internal fn Draft.settle(edit self, scope: Scope) -> Outcome {
   Outcome { writes, unaddable }
 }
 
-// Corrects these records' live values in `column`, which comes just after the `earlier` ones.
+// Corrects these records' values in `column`, which comes just after the `earlier` ones.
 fn settle_field(
   schema: Schema,
-  rule: Rule,
-  records: Records,
+  formula: Formula,
   earlier: [Overlay],
   edit column: Overlay,
   ids: [Text],
   totals: Map<Text, Int>,  // Counts or sums that are already worked out.
 ) -> Outcome {
-  proved require can_read(rule.formula, earlier)
+  proved require can_read(formula, earlier)
   proved require every id: Text {
-    if totals.get(id) is some(total) { agrees(rule.formula, earlier, id, :int(total)) }
+    if totals.get(id) is some(total) { agrees(formula, earlier, id, :int(total)) }
   }
 
   claim identical(column.stored, old column.stored)
-  claim every id: Text {
-    if at_frozen_stage(rule, records, earlier, id) { column.get(id) == (old column).get(id) }
-  }
-
   claim every id in ids {
-    is_settled(rule, records, earlier, column, id)
+    agrees(formula, earlier, id, column.get(id))
       or lists_sum(result.unaddable, schema, earlier.size, id)
   }
 
-  claim every write in result.writes { is_due(write, schema, rule, records, earlier, column) }
+  claim every write in result.writes { is_right(write, schema, formula, earlier, column) }
   claim every id: Text {
     column.get(id) == (old column).get(id) or any write in result.writes { write.cell.id == id }
   }
@@ -301,27 +307,26 @@ fn settle_field(
   }
 
   claim result.writes.all_distinct(write => write.cell.id)
-  claim if every id in ids { is_settled(rule, records, earlier, old column, id) } {
+  claim if every id in ids { agrees(formula, earlier, id, (old column).get(id)) } {
     result.writes.is_empty() and result.unaddable.is_empty() and identical(column, old column)
   }
 
   claim every sum in result.unaddable {
-    ids.has(sum.cell.id) and is_stuck(sum, schema, rule, records, earlier)
+    ids.has(sum.cell.id) and has_no_value(sum, schema, formula, earlier)
   }
 
   var writes = List<Write>(), unaddable = List<UnaddableSum>()
   for id in ids {
-    invariant every write in writes { is_due(write, schema, rule, records, earlier, column) }
+    invariant every write in writes { is_right(write, schema, formula, earlier, column) }
 
-    if is_frozen(rule, records, earlier, id) { continue }
     derived: Value? = if totals.get(id) is some(total) {
       :int(total)
     } else {
-      derive(rule.formula, earlier, id)
+      derive(formula, earlier, id)
     }
 
     after = derived else {
-      stopped_by = non_numbers(schema, rule.formula, earlier, id)
+      stopped_by = non_numbers(schema, formula, earlier, id)
       unaddable.push(UnaddableSum { cell: cell_at(schema, earlier.size, id), stopped_by })
       continue
     }
@@ -364,7 +369,14 @@ internal spec fn Draft.exists(self, table: Str, id: Str) -> Bool { @records.exis
 
 // Whether the draft has just this change in it.
 internal spec fn Draft.holds(self, change: Change?) -> Bool {
-  (every table: Text, id: Text { @exists(table, id) == @store.exists_after(change, table, id) })
+  (@given is none) == (change is none)
+    and (every table: Text, id: Text {
+      @exists(table, id) == @store.exists_after(change, table, id)
+    })
+    and (every table: Text, id: Text {
+      @records.is_new(table, id) == (@exists(table, id) and not @store.exists(table, id))
+    })
+    and (every at: Position, id: Text { @is_filled(at, id) == @store.fills(change, at, id) })
     and every at, column in @columns {
       every id: Text { column.get(id) == @store.value_after(change, at, id) }
     }
@@ -379,45 +391,61 @@ internal spec fn Draft.shows(self, store: Store) -> Bool {
     }
 }
 
-spec fn Draft.can_trust(self, scope: Scope) -> Bool { scope is :everything or @store.is_sound() }
+spec fn Draft.is_filled(self, at: Position, id: Str) -> Bool {
+  @given is some(given)
+    and given.id == id
+    and given.values.get(at) is some(value)
+    and value != :null
+}
+
+internal spec fn Draft.is_kept(self, at: Size, rule: Rule, id: Str) -> Bool {
+  field = @store.schema.fields.get(at) else return false
+  at < @columns.size
+    and if @given is not none
+        and (@records.is_new(field.name.table, id) or not @store.is_frozen(rule, id))
+        and not @is_filled(at, id) {
+          is_outlasting(rule, @records, @columns[..at], id)
+        } else {
+          at_frozen_stage(rule, @records, @columns[..at], id)
+        }
+}
+
+spec fn Draft.is_settled(self, at: Size, id: Str) -> Bool {
+  field = @store.schema.fields.get(at) else return false
+  rule = field.rule else return true
+  at < @columns.size
+    and (@is_kept(at, rule, id) or agrees(rule.formula, @columns[..at], id, @columns[at].get(id)))
+}
 
 spec fn Draft.is_settled_before(self, end: Int, unaddable: [UnaddableSum]) -> Bool {
   every at, field in @store.schema.fields {
     every id: Text {
       if at < end and @exists(field.name.table, id) {
-        is_settled_at(@store.schema, @records, @columns, at, id)
-          or lists_sum(unaddable, @store.schema, at, id)
+        @is_settled(at, id) or lists_sum(unaddable, @store.schema, at, id)
       }
     }
   }
 }
 
-spec fn is_stuck_at(
-  sum: UnaddableSum,
-  schema: Schema,
-  records: Records,
-  columns: [Overlay],
-  at: Size,
-) -> Bool {
-  field = schema.fields.get(at) else return false
-  rule = field.rule else return false
-  at < columns.size
-    and records.exists(sum.cell.table, sum.cell.id)
-    and is_stuck(sum, schema, rule, records, columns[..at])
+// Whether it's a sum that isn't kept, and has no right value.
+spec fn Draft.is_stuck(self, sum: UnaddableSum) -> Bool {
+  at = @store.schema.place(sum.cell)
+  rule = @store.schema.rule_of(sum.cell) else return false
+  at < @columns.size
+    and @exists(sum.cell.table, sum.cell.id)
+    and not @is_kept(at, rule, sum.cell.id)
+    and has_no_value(sum, @store.schema, rule.formula, @columns[..at])
 }
 
-// Whether it's a live sum that has no right value, in the field just after the `earlier` ones.
-spec fn is_stuck(
+spec fn has_no_value(
   sum: UnaddableSum,
   schema: Schema,
-  rule: Rule,
-  records: Records,
+  formula: Formula,
   earlier: [Overlay],
 ) -> Bool {
   schema.place(sum.cell) == earlier.size
-    and not at_frozen_stage(rule, records, earlier, sum.cell.id)
-    and (every value: Value { not agrees(rule.formula, earlier, sum.cell.id, value) })
-    and lists_non_numbers(sum.stopped_by, schema, rule.formula, earlier, sum.cell.id)
+    and (every value: Value { not agrees(formula, earlier, sum.cell.id, value) })
+    and lists_non_numbers(sum.stopped_by, schema, formula, earlier, sum.cell.id)
 }
 
 spec fn lists_non_numbers(
@@ -469,52 +497,25 @@ internal spec fn has_only_writes(
   }
 }
 
-spec fn is_settled_at(
-  schema: Schema,
-  records: Records,
-  columns: [Overlay],
-  at: Size,
-  id: Str,
-) -> Bool {
-  field = schema.fields.get(at) else return false
-  rule = field.rule else return true
-  at < columns.size and is_settled(rule, records, columns[..at], columns[at], id)
+// Whether a write is to a value that isn't kept, and is right for it.
+internal spec fn Draft.is_due(self, write: Write) -> Bool {
+  at = @store.schema.place(write.cell)
+  rule = @store.schema.rule_of(write.cell) else return false
+  at < @columns.size
+    and not @is_kept(at, rule, write.cell.id)
+    and is_right(write, @store.schema, rule.formula, @columns[..at], @columns[at])
 }
 
-internal spec fn is_due_at(
+// Whether a write is to `column`, and gives what the formula does, which the column ends up with.
+spec fn is_right(
   write: Write,
   schema: Schema,
-  records: Records,
-  columns: [Overlay],
-  at: Size,
-) -> Bool {
-  field = schema.fields.get(at) else return false
-  rule = field.rule else return false
-  at < columns.size and is_due(write, schema, rule, records, columns[..at], columns[at])
-}
-
-spec fn is_settled(
-  rule: Rule,
-  records: Records,
-  earlier: [Overlay],
-  column: Overlay,
-  id: Str,
-) -> Bool {
-  at_frozen_stage(rule, records, earlier, id) or agrees(rule.formula, earlier, id, column.get(id))
-}
-
-// Whether a write is to a live value in `column`, and gives it the value that it ends up with.
-spec fn is_due(
-  write: Write,
-  schema: Schema,
-  rule: Rule,
-  records: Records,
+  formula: Formula,
   earlier: [Overlay],
   column: Overlay,
 ) -> Bool {
   is_to_field(write, schema, earlier.size)
-    and not at_frozen_stage(rule, records, earlier, write.cell.id)
-    and agrees(rule.formula, earlier, write.cell.id, write.after)
+    and agrees(formula, earlier, write.cell.id, write.after)
     and column.get(write.cell.id) == write.after
 }
 

@@ -15,6 +15,8 @@ internal fn Records.has(self, table: Str, id: Str) -> Bool {
   is_named(@inserted, table, id) or @stored[table].has(id)
 }
 
+internal fn Records.is_new(self, table: Str, id: Str) -> Bool { is_named(@inserted, table, id) }
+
 // The ids in this table that were inserted or deleted.
 internal fn Records.edited_ids(self, table: Str) -> List<Text> {
   claim every id: Text { result.has(id) == @is_edited(table, id) }

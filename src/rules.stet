@@ -3,6 +3,7 @@
 import ./column { Overlay, named_id }
 import ./records { Records }
 import ./schema { Formula, Freeze, Position, Rule }
+import ./store { Store }
 import ./values { Value }
 
 internal fn is_frozen(rule: Rule, records: Records, columns: [Overlay], id: Str) -> Bool {
@@ -10,6 +11,20 @@ internal fn is_frozen(rule: Rule, records: Records, columns: [Overlay], id: Str)
 
   rule.freezes.any(freeze => is_in_force(freeze, columns[freeze.field].get(id)))
     or outlasted_link(rule, records, columns, id) is not none
+}
+
+// The same, before any edits.
+internal fn was_frozen(store: Store, rule: Rule, id: Str) -> Bool {
+  claim result == store.is_frozen(rule, id)
+
+  if rule.freezes.any(freeze => is_in_force(freeze, store.columns[freeze.field].get(id))) {
+    return true
+  }
+
+  :copied(link, _) = rule.formula else return false
+  table = rule.outlasts else return false
+  parent = named_id(store.columns[link].get(id)) else return true
+  not store.records[table].has(parent)
 }
 
 // The link, if any, that freezes this record's copy by naming no parent that exists.
@@ -146,7 +161,7 @@ internal spec fn at_frozen_stage(
   }
 }
 
-spec fn is_outlasting(rule: Rule, records: Records, columns: [Overlay], id: Str) -> Bool {
+internal spec fn is_outlasting(rule: Rule, records: Records, columns: [Overlay], id: Str) -> Bool {
   rule.formula is :copied(link, _)
     and rule.outlasts is some(table)
     and link < columns.size

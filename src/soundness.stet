@@ -6,9 +6,13 @@ part of store
 // Whether these are the writes that should follow a change, or with none, those of a repair.
 internal spec fn Store.is_follow_up(self, change: Change?, writes: [Write]) -> Bool {
   @are_due(change, writes)
-    // Once they're made, nothing is stale.
+    // Once they're made, nothing is stale, and nor is what the change froze.
     and every after: Store {
-      if @leads_to(change, writes, after) { after.is_sound() }
+      if @leads_to(change, writes, after) {
+        after.is_sound() and every cell: Cell {
+          if @gets_last_write(change, after, cell) { after.agrees(cell) }
+        }
+      }
     }
 }
 
@@ -17,12 +21,37 @@ internal spec fn Store.are_due(self, change: Change?, writes: [Write]) -> Bool {
   is_in_write_order(@schema, writes)
     // Each replaces what the change left in a record that exists.
     and (every write in writes { @is_replaced_by(change, write) })
-    // Once they're made, each agrees with its sources, and none of them was to a frozen value.
+    // Once they're made, each agrees with its sources, and only a last write was to a frozen value.
     and every after: Store {
       if @leads_to(change, writes, after) {
-        every write in writes { after.is_live(write.cell) and after.agrees(write.cell) }
+        every write in writes {
+          @may_write(change, after, write.cell) and after.agrees(write.cell)
+        }
       }
     }
+}
+
+internal spec fn Store.may_write(self, change: Change?, after: Store, cell: Cell) -> Bool {
+  after.is_live(cell) or @gets_last_write(change, after, cell)
+}
+
+// Whether a change brings a value to a frozen stage, and leaves it to be worked out one last time.
+internal spec fn Store.gets_last_write(self, change: Change?, after: Store, cell: Cell) -> Bool {
+  rule = @schema.rule_of(cell) else return false
+  change is not none
+    and (@is_live(cell) or not @exists(cell.table, cell.id))
+    and after.exists(cell.table, cell.id)
+    and after.is_frozen(rule, cell.id)
+    and not after.is_outlasting(rule, cell.id)
+    and not @fills(change, @schema.place(cell), cell.id)
+}
+
+// Whether a change itself gives the field `at` of this record a value other than null.
+internal spec fn Store.fills(self, change: Change?, at: Size, id: Str) -> Bool {
+  change is some(:insert(table, its_id, fields) | :update(table, its_id, fields))
+    and its_id == id
+    and @given(table, fields, at) is some(value)
+    and value != :null
 }
 
 // Whether a change names only what's declared, and a record that's there, or for an insert, isn't.
@@ -196,8 +225,8 @@ internal spec fn number_in(value: Value) -> Int {
   if value is :int(number) { number } else { 0 }
 }
 
-// Follow-up writes leave each plain or frozen value as the change left it.
-internal proof fn only_live_values_follow(
+// Follow-up writes leave every other value as the change left it.
+internal proof fn only_due_values_follow(
   store: Store,
   change: Change?,
   writes: [Write],
@@ -205,12 +234,12 @@ internal proof fn only_live_values_follow(
 ) {
   require store.is_follow_up(change, writes) and store.leads_to(change, writes, after)
   claim every cell: Cell {
-    after.is_live(cell)
+    store.may_write(change, after, cell)
       or after.value_of(cell) == store.value_after(change, store.schema.place(cell), cell.id)
   } by {
     prove every write in writes {
       if is_cell(write.cell, store.schema, store.schema.place(cell), cell.id) {
-        after.is_live(cell)
+        store.may_write(change, after, cell)
       }
     }
   }

@@ -4,7 +4,7 @@ part proofs/totals
 
 import ./agreement { same_parts }
 import ./column { Overlay, named_id }
-import ./rules { agrees, amount, can_read, is_in_force, number_at }
+import ./rules { agrees, amount, can_read, number_at, was_frozen }
 import ./schema { Formula, Position, Rule }
 import ./store { Store, number_in }
 import ./values { Value }
@@ -44,13 +44,6 @@ internal fn adjusted_totals(
   }
 
   totals
-}
-
-fn was_frozen(store: Store, rule: Rule, parent: Str) -> Bool {
-  proved require rule.formula is not :copied(_, _)
-  claim result == store.is_frozen(rule, parent)
-
-  rule.freezes.any(freeze => is_in_force(freeze, store.columns[freeze.field].get(parent)))
 }
 
 // The children whose link or source was edited, under both their old and their new parent.

@@ -6,9 +6,10 @@ part of draft
 proof fn untouched_stays_right(draft: Draft, at: Position, rule: Rule, id: Str) {
   require at < draft.columns.size and identical(draft.store.schema.fields[at].rule, rule)
   require draft.store.follows_rule(at, id)
+  require not draft.records.is_new(draft.store.schema.fields[at].name.table, id)
   require not draft.columns[at].is_edited(id)
     and is_untouched(rule, draft.records, draft.columns, id)
-  claim is_settled_at(draft.store.schema, draft.records, draft.columns, at, id)
+  claim draft.is_settled(at, id)
 
   untouched_reads_alike(rule, draft.store, draft.records, draft.columns[..at], id)
   same_verdict(rule, draft.store, draft.records, draft.columns[..at], id)
@@ -22,21 +23,8 @@ internal proof fn settled_is_follow_up(
   outcome: Outcome,
 ) {
   require identical(end, Draft { ..start, columns: end.columns }) and start.holds(change)
-  require every write in outcome.writes {
-    start.is_replaced_by(write)
-      and is_due_at(
-        write,
-        end.store.schema,
-        end.records,
-        end.columns,
-        end.store.schema.place(write.cell),
-      )
-  }
-
-  require every sum in outcome.unaddable {
-    is_stuck_at(sum, end.store.schema, end.records, end.columns, end.store.schema.place(sum.cell))
-  }
-
+  require every write in outcome.writes { start.is_replaced_by(write) and end.is_due(write) }
+  require every sum in outcome.unaddable { end.is_stuck(sum) }
   require is_in_field_order(end.store.schema, outcome.writes)
   require has_only_writes(end.store.schema, start.columns, end.columns, outcome.writes)
   require end.is_settled_before(end.columns.size, outcome.unaddable)
@@ -44,15 +32,17 @@ internal proof fn settled_is_follow_up(
   claim if outcome.unaddable.is_empty() { start.store.is_follow_up(change, outcome.writes) }
   claim every after: Store {
     if start.store.leads_to(change, outcome.writes, after) {
-      end.shows(after) and after.is_sound_but_for(outcome.unaddable)
+      end.shows(after) and if change is none { after.is_sound_but_for(outcome.unaddable) }
     }
   }
 
   prove is_in_write_order(end.store.schema, outcome.writes)
   prove every after: Store {
     if start.store.leads_to(change, outcome.writes, after) {
-      after.is_sound_but_for(outcome.unaddable)
-        and every write in outcome.writes { after.is_live(write.cell) and after.agrees(write.cell) }
+      (if change is none { after.is_sound_but_for(outcome.unaddable) })
+        and every write in outcome.writes {
+          start.store.may_write(change, after, write.cell) and after.agrees(write.cell)
+        }
     }
   } by {
     prove end.shows(after)
@@ -65,11 +55,15 @@ internal proof fn shown_alike(draft: Draft, store: Store) {
   require draft.shows(store)
   claim every at, field in store.schema.fields {
     every id: Text {
-      is_settled_at(store.schema, draft.records, draft.columns, at, id)
-          == store.follows_rule(at, id)
-        and if field.rule is some(rule) {
-          at_frozen_stage(rule, draft.records, draft.columns[..at], id) == store.is_frozen(rule, id)
-        }
+      if field.rule is some(rule) {
+        at_frozen_stage(rule, draft.records, draft.columns[..at], id) == store.is_frozen(rule, id)
+          and is_outlasting(rule, draft.records, draft.columns[..at], id)
+            == store.is_outlasting(rule, id)
+          and every value: Value {
+            agrees(rule.formula, draft.columns[..at], id, value)
+              == store.gives(rule.formula, id, value)
+          }
+      }
     }
   } by {
     if field.rule is some(rule) {
