@@ -30,6 +30,16 @@ fn round_trips() -> List<(Text, List<Change>)> {
   ]
 }
 
+// These are only planned, since thawing a total does add up its whole family.
+fn freezes() -> List<(Text, Change)> {
+  closed: List<(Text, Value)> = [("status", :text("closed"))]
+  [
+    ("freeze a sum", :update("accounts", "0", closed)),
+    ("clear a sum as it freezes", :update("accounts", "0", closed + [("balance", :null)])),
+    ("add a frozen parent", :insert("accounts", "new", closed + [("bank", :int(0))])),
+  ]
+}
+
 fn there_and_back(table: Str, field: Str, there: Value, back: Value) -> List<Change> {
   [set(table, "0", field, there), set(table, "0", field, back)]
 }
@@ -60,28 +70,41 @@ fn ledger_of(size: Int) -> Dataset {
 }
 
 // The best of several tries, so that a busy machine doesn't count.
-fn time_of(edit ledger: Dataset, changes: [Change]) -> Duration {
+fn time_of(work: fn() fails copies.DataError) -> Duration {
   var best = 24h
   for _ in 0..10 {
     start = Clock.monotonic()
-    for _ in 0..5 {
-      for change in changes { _ = ledger.apply(change) }
-    }
-
+    for _ in 0..5 { work() }
     best = min(best, Clock.monotonic() - start)
   }
 
   best
 }
 
+fn is_slow(label: Str, in_small: Duration, in_large: Duration) -> Bool {
+  Console.print("{label}: {in_small} in a small family, {in_large} in a large one")
+  in_large > in_small * allowed_ratio
+}
+
 fn main() -> u8 {
   var small = ledger_of(small_family), large = ledger_of(large_family)
   var slow_count = 0
   for (label, changes) in round_trips() {
-    in_small = time_of(edit small, changes)
-    in_large = time_of(edit large, changes)
-    Console.print("{label}: {in_small} in a small family, {in_large} in a large one")
-    if in_large > in_small * allowed_ratio { slow_count += 1 }
+    in_small = time_of(() => {
+      for change in changes { _ = small.apply(change) }
+    })
+
+    in_large = time_of(() => {
+      for change in changes { _ = large.apply(change) }
+    })
+
+    if is_slow(label, in_small, in_large) { slow_count += 1 }
+  }
+
+  for (label, change) in freezes() {
+    in_small = time_of(() => { _ = small.plan(change) })
+    in_large = time_of(() => { _ = large.plan(change) })
+    if is_slow(label, in_small, in_large) { slow_count += 1 }
   }
 
   if slow_count == 0 { return 0 }

@@ -60,6 +60,11 @@ fn run_large_shop() {
     timed("audit, all stale", () => shop.audit().findings.size),
     derived_count,
   )
+  timed("refuse a change", () => {
+    _ = shop.plan(:delete("lines", "0")) catch :stale(_) { return }
+    panic("a change to stale records is refused")
+  })
+
   check_count("repairs", timed("repair", () => shop.repair().size), derived_count)
 
   // A move changes two totals, what two customers spent, and the line's own copy.
@@ -93,6 +98,14 @@ fn run_busy_account() {
 
   if ledger.get("accounts", "1", "balance") != :int(3 * entry_count) { panic("wrong balance") }
   check_count("findings", ledger.audit().findings.size, 0)
+
+  for id in 0..entry_count {
+    ledger.load("entries", "{id}", [("account", :int(1)), ("cents", :text("3"))])
+  }
+
+  stopped =
+    timed("audit, all texts", () => ledger.audit().unaddable.sum(sum => sum.stopped_by.size))
+  check_count("cells that stop the balance", stopped, entry_count)
 }
 
 fn run_long_chain() {
