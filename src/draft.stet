@@ -32,6 +32,8 @@ internal data Outcome { writes: List<Write> = [], unaddable: List<UnaddableSum> 
 
 // The writes, unless a sum would be left wrong.
 internal fn Outcome.into_writes(take self) -> List<Write> fails DataError {
+  claim succeeds == (old @unaddable).is_empty()
+
   sum = @unaddable.first() else return @writes
   if sum.stopped_by.first() is some(part) { fail :not_a_number(part) }
   fail :sum_too_large(sum.cell)
@@ -346,8 +348,16 @@ fn non_numbers(schema: Schema, formula: Formula, columns: [Overlay], id: Str) ->
   claim lists_non_numbers(result, schema, formula, columns, id)
 
   :sum(link, source) = formula else panic("only a sum can have no value")
+  children = columns[link].children(id)
   var cells = List<Cell>()
-  for child in columns[link].children(id) {
+  for done, child in children {
+    invariant every cell: Cell {
+      cells.has(cell)
+        == (schema.place(cell) == source
+          and children[..done].has(cell.id)
+          and columns[source].get(cell.id) is :text(_) | :bool(_))
+    }
+
     if amount(columns[source].get(child)) is none { cells.push(cell_at(schema, source, child)) }
   }
 

@@ -38,16 +38,110 @@ internal proof fn settled_is_follow_up(
 
   prove is_in_write_order(end.store.schema, outcome.writes)
   prove every after: Store {
+    if start.store.leads_to(change, outcome.writes, after) { end.shows(after) }
+  } by {
+    writes_are_shown(start, end, change, outcome.writes, after)
+  }
+
+  prove every after: Store {
     if start.store.leads_to(change, outcome.writes, after) {
-      (if change is none { after.is_sound_but_for(outcome.unaddable) })
-        and every write in outcome.writes {
-          start.store.may_write(change, after, write.cell) and after.agrees(write.cell)
-        }
+      every write in outcome.writes {
+        start.store.may_write(change, after, write.cell) and after.agrees(write.cell)
+      }
     }
   } by {
-    prove end.shows(after)
+    prove every write in outcome.writes {
+      start.store.may_write(change, after, write.cell) and after.agrees(write.cell)
+    } by {
+      cell_alike(start, end, change, after, write.cell)
+    }
+  }
+
+  prove every after: Store {
+    if start.store.leads_to(change, outcome.writes, after) and outcome.unaddable.is_empty() {
+      after.is_sound() and every cell: Cell {
+        if start.store.gets_last_write(change, after, cell) { after.agrees(cell) }
+      }
+    }
+  } by {
+    settled_is_sound(start, end, change, after, outcome.unaddable)
+  }
+
+  prove every after: Store {
+    if start.store.leads_to(change, outcome.writes, after) and change is none {
+      after.is_sound_but_for(outcome.unaddable)
+    }
+  } by {
+    settled_is_sound(start, end, change, after, outcome.unaddable)
+    prove every sum in outcome.unaddable { after.is_unaddable(sum) } by {
+      cell_alike(start, end, change, after, sum.cell)
+    }
+  }
+}
+
+// A draft that has had just these writes holds what a Store would after them.
+proof fn writes_are_shown(
+  start: Draft,
+  end: Draft,
+  change: Change?,
+  writes: [Write],
+  after: Store,
+) {
+  require identical(end, Draft { ..start, columns: end.columns }) and start.holds(change)
+  require every write in writes { end.is_due(write) }
+  require has_only_writes(end.store.schema, start.columns, end.columns, writes)
+  require start.store.leads_to(change, writes, after)
+  claim end.shows(after)
+
+  prove every write in writes {
+    end.columns.get(end.store.schema.place(write.cell)) is some(column)
+      and column.get(write.cell.id) == write.after
+  }
+}
+
+// Whatever a draft has settled is right in a Store that has the same values.
+proof fn settled_is_sound(
+  start: Draft,
+  end: Draft,
+  change: Change?,
+  after: Store,
+  sums: [UnaddableSum],
+) {
+  require identical(end, Draft { ..start, columns: end.columns }) and start.holds(change)
+  require end.shows(after) and end.is_settled_before(end.columns.size, sums)
+  claim every at, field in after.schema.fields {
+    every id: Text {
+      if after.exists(field.name.table, id) {
+        after.follows_rule(at, id) or lists_sum(sums, after.schema, at, id)
+      }
+    }
+  } by {
     shown_alike(end, after)
   }
+
+  claim every cell: Cell {
+    if sums.is_empty() and start.store.gets_last_write(change, after, cell) { after.agrees(cell) }
+  } by {
+    cell_alike(start, end, change, after, cell)
+    prove end.is_settled(after.schema.place(cell), cell.id)
+  }
+}
+
+// A draft keeps just the values that mustn't be written.
+proof fn cell_alike(start: Draft, end: Draft, change: Change?, after: Store, cell: Cell) {
+  require identical(end, Draft { ..start, columns: end.columns }) and start.holds(change)
+  require end.shows(after) and after.exists(cell.table, cell.id)
+
+  spec at = after.schema.place(cell)
+  claim if after.schema.rule_of(cell) is some(rule) {
+    end.is_kept(at, rule, cell.id) == not start.store.may_write(change, after, cell)
+      and every value: Value {
+        agrees(rule.formula, end.columns[..at], cell.id, value)
+          == after.gives(rule.formula, cell.id, value)
+      }
+  }
+
+  shown_alike(end, after)
 }
 
 // Each rule says the same of a draft, and of a Store that has the same values.
