@@ -83,7 +83,7 @@ A `Change` is `:insert(table, id, fields)`, `:update(table, id, fields)` or `:de
 
 Once the records are repaired, a change only works out the values that it affects. It adjusts a count or a sum by the children that changed, and only adds them all up for a new parent or a total that thaws.
 
-A call fails with a `DataError` for an undeclared name, a missing or duplicate record, a stale value, or a live or freezing sum that meets a text or a Bool, or doesn't fit in 64 bits. The first two are reported first. An audit never fails, and lists every such sum. Repairs and changes are refused until you've loaded those records again, corrected.
+A call fails with a `DataError` for an undeclared name, or a missing or duplicate record, and those are reported first. A change or a repair also fails if a sum that it has to work out meets a text or a Bool, or doesn't fit in 64 bits. If loaded records have such a sum, an audit lists it and carries on. Every repair and change is refused until you load those records again, corrected.
 
 ## Reading an Audit
 | Part | What it is |
@@ -103,24 +103,27 @@ As a guide to size, test/large.stet holds 1.2 million records. On one machine an
 These are proved for any schema and any records. [src/soundness.stet](src/soundness.stet) and [src/blame.stet](src/blame.stet) define their terms.
 
 Of the writes that `plan`, `apply` and `repair` return, and of an audit's findings:
-- Once the change and the writes are made, every live copy, count and sum agrees with its sources. That holds when a change only checks what it affects too, so it covers both parents of a child that moves.
-- No write is to a plain or a frozen value, judged by the stages as they are after the writes. So a change that ends a stage can rewrite what that had frozen.
+- Once the change and the writes are made, every live copy, count and sum agrees with its sources, apart from the sums that an audit lists as `unaddable`. A change only checks what it affects, so this covers both parents of a child that moves.
+- So does each value that a change captures as it freezes, by the rule above.
+- No other write is to a plain or a frozen value, judged by the stages as they are after the writes. So a value that's frozen both before and after a change is never written, and a repair writes none that ends up frozen. A change that ends a stage can rewrite what that had frozen.
 - No write comes before one to a field that its rule reads, and no cell is written twice.
 - Each write is to a record that exists, and its `before` is what the change left there, which differs from its `after`.
 
 Of what's stored:
 - `apply` returns what `plan` does, and stores the change, those writes and nothing else. `repair` stores just its writes, and `load` just its record. A value that `get` returns is the one that's stored.
 - A `load`, an `apply` or a `repair` that fails changes nothing.
-- A `load` is refused just for an undeclared name. A change is refused for that, or for a missing or duplicate record, and otherwise only with an error about a sum.
+- A `load` is refused just for an undeclared name. A change is refused for that, or for a missing or duplicate record, ahead of any other error.
+- No change is accepted while anything is stale, or a live sum can't be added up, and a `:stale` error is only given then. The only other errors are those about a sum.
 
 Of an audit:
-- It succeeds and is clean just when nothing is stale, so it always is after an `apply` or a `repair`.
+- It never fails. It's clean just when every live value agrees with its sources, so it always is after an `apply` or a `repair`.
+- `unaddable` has each live sum that can't be added up from its corrected sources, with all its text and Bool parts, and nothing else. Such a sum has no finding.
 - A fault is original just when the value is live and disagrees with its sources, going by what's stored.
 - An inherited fault names all the cells that misled it, as NOTES.md defines those, and no others. There's at least one, and each is an earlier finding.
 - `origins` gives all the original faults that those causes lead back to, and no others. A stale cell always has one.
 - `frozen` has each frozen value that differs from its corrected sources, with the right `kept` and `current`, and nothing else.
 
-**Where the proofs stop.** They start from the rules that a Schema holds, and not from your declarations. They cover the calls that return or fail, and don't rule out a panic. That a sum is only refused if it's live, and its corrected sources hold a text or a Bool or don't fit, is proved of the code that works out the writes, and not of the public calls.
+**Where the proofs stop.** They start from the rules that a Schema holds, and not from your declarations. They cover the calls that return or fail, and don't rule out a panic. That a sum is only refused if it's live or being captured, and its corrected sources hold a text or a Bool or don't fit, is proved of the code that works out the writes, and not of the public calls.
 
 **Checked at run time.** That no accepted schema has a circle is checked each time one is made. Internal lookups are checked too.
 
@@ -128,7 +131,7 @@ Of an audit:
 - Turning declarations into rules, and that a schema is refused just when it should be. The circle that's named is a real one.
 - Finding the copies that a stage depends on, and so that a frozen value outlasts a missing record or a cleared link.
 - That no public call is refused without cause, beyond what's said above, and which error and cell a refusal names.
-- That no cause, origin or frozen difference is listed twice.
+- That no cause, origin, frozen difference, unaddable sum or part of one is listed twice.
 - `has`, `ids`, `Audit.writes`, and how values are printed.
 
-The random histories have texts, Bools, sums that don't fit, refused changes and plans that aren't applied. Another test plants faults in sound data, lets them spread, and expects to be led back to just those. test/family_size.stet times each kind of small change with 10 children and with 50,000.
+The random histories have texts, Bools, sums that don't fit, refused changes and plans that aren't applied. Another test plants faults in sound data, lets them spread, and expects to be led back to just those. test/family_size.stet times each kind of small change, including those that freeze a total, with 10 children and with 50,000.
