@@ -1,4 +1,4 @@
-import copies { Cell, Change, Dataset, Value }
+import copies { Cell, Change, Dataset, Field, Schema, Table, Value }
 import ./shop { priced_shop, set, shown }
 
 // Order 1 has shipped, and its product has since gone from 100 to this price.
@@ -69,6 +69,20 @@ test "a change is refused if it freezes a sum that can't be added up" {
   expect shop.plan(:insert("orders", "2", [("status", :text("shipped"))])) fails :not_a_number(
     Cell { table: "lines", id: "2", field: "price" }
   )
+}
+
+test "an update is refused if it spoils a sum as it freezes it" {
+  var tallies = Dataset(Schema([
+    Table("tallies", [
+      Field.link("parent", to: "tallies"),
+      Field.plain("mark"),
+      Field.sum("total", children: "tallies", link: "parent", source: "mark")
+        .frozen_once_set("mark"),
+    ]),
+  ]))
+
+  _ = tallies.apply(:insert("tallies", "1", [("parent", :int(1))]))
+  expect tallies.plan(set("tallies", "1", "mark", :bool(true))) fails :not_a_number(_)
 }
 
 test "a value that was frozen already gets no last write, even if it's null" {

@@ -1,6 +1,6 @@
 // This is about the harm, and doesn't ask the model what a missing record should lead to.
 
-import copies { Cell, Dataset, Value }
+import copies { Cell, Change, Dataset, Value }
 import random
 import ./model { Declared, Model }
 import ./worlds { dataset_of, ids, random_fields, random_values, tables }
@@ -34,16 +34,21 @@ test "a frozen value outlasts any link, whether that's cleared by a change or lo
       var rest = copy model
       rest.values[cell] = nothing
 
-      // A link may be summed too, and then it can only hold a number or null.
-      if not rest.sum_errors().is_empty() { continue }
+      // A link may be summed too, and then a live or freezing sum is refused unless it's a number.
+      if rest.sum_errors().is_empty() {
+        var loaded = dataset_of(rest)
+        _ = loaded.repair()
+        check_frozen_values(rest, loaded, stage => looks_at(model.fields, stage, link))
+      }
 
-      var cleared = copy sound
-      _ = cleared.apply(:update(cell.table, cell.id, [(cell.field, nothing)]))
-      check_frozen_values(rest, cleared, stage => looks_at(model.fields, stage, link))
-
-      var loaded = dataset_of(rest)
-      _ = loaded.repair()
-      check_frozen_values(rest, loaded, stage => looks_at(model.fields, stage, link))
+      clear: Change = :update(cell.table, cell.id, [(cell.field, nothing)])
+      if model.errors(clear).is_empty() {
+        var cleared = copy sound
+        _ = cleared.apply(clear)
+        check_frozen_values(rest, cleared, stage => looks_at(model.fields, stage, link))
+      } else {
+        expect sound.plan(clear) fails :not_a_number(_)
+      }
     }
   }
 }
