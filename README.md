@@ -97,7 +97,7 @@ A call fails with a `DataError` for an undeclared name, or a missing or duplicat
 
 A fault is `:inherited(cells)` if the value followed its rule, and those stale cells misled it. Otherwise it's `:original`, even if its source is stale too.
 
-As a guide to size, test/large.stet holds 1.2 million records. On one machine an audit took 1 second, or 3 with every derived value stale, and moving a line took 10 microseconds. The whole run peaked at 1.3 GB.
+As a guide to size, test/large.stet holds 1.2 million records. On one machine an audit took 1 second, or 3 with every derived value stale, and moving a line took 10 microseconds. The whole run peaked at 1.2 GB.
 
 ## What's proved, and what's tested
 These are proved for any schema and any records. [src/soundness.stet](src/soundness.stet) and [src/blame.stet](src/blame.stet) define their terms.

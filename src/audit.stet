@@ -6,7 +6,7 @@ import graph
 import ./agreement { same_members, same_parts, same_verdict }
 import ./column { Overlay, named_id }
 import ./draft {
-  Draft, cell_at, has_only_writes, is_in_field_order, settled_is_follow_up, shown_alike,
+  Draft, Outcome, cell_at, has_only_writes, is_in_field_order, settled_is_follow_up, shown_alike,
 }
 import ./rules {
   agrees, at_frozen_stage, can_read, number_at, derive, is_frozen, is_in_force, outlasted_link,
@@ -61,20 +61,18 @@ internal fn Audit.of(store: Store) -> Audit {
   proof shown_alike(stored, store)
   outcome = corrected.settle()
   proof settled_is_follow_up(stored, corrected, none, outcome)
-  findings = outcome.writes.map(write => Finding { write, fault: fault(write, stored, corrected) })
-  prove identical(findings.map(finding => finding.write), outcome.writes)
+
+  // Taking it apart frees the writes as soon as the findings have their copies.
+  Outcome { writes, unaddable } = take outcome
+  findings = writes.map(write => Finding { write, fault: fault(write, stored, corrected) })
+  prove identical(findings.map(finding => finding.write), writes)
   proof causes_come_first(stored, corrected, findings)
 
   // No cell is written twice, so their Set has one for each finding, in the same order.
   cells = findings.map(finding => finding.write.cell)
   prove cells.all_distinct(cell => cell)
 
-  Audit {
-    findings,
-    unaddable: outcome.unaddable,
-    frozen: frozen_differences(corrected),
-    cells: Set.of(cells),
-  }
+  Audit { findings, unaddable, frozen: frozen_differences(corrected), cells: Set.of(cells) }
 }
 
 pub fn Audit.is_clean(self) -> Bool { @findings.is_empty() and @unaddable.is_empty() }
