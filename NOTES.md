@@ -1,7 +1,7 @@
 # Notes
 
 ## Open questions about the spec
-- **Which characters count as control characters in print?** Here they're JSON's, U+0000 to U+001F. So U+007F to U+009F and U+2028 are printed as they are, though a few viewers break a line at U+0085 or U+2028.
+None.
 
 ## Rules that must always hold
 1. A value that's frozen both before and after a change is never written by the package, and a repair never writes a frozen value. A copied stage doesn't end just because its link names no record.
@@ -13,14 +13,17 @@
 7. A change that's refused changes nothing.
 8. No change is accepted while a live value is stale.
 9. A small change to repaired records takes about as long, however many records there are.
+10. Each of these rules about a change holds for a batch as a whole. A record that a batch deletes and inserts again is a new one, so its values weren't frozen before.
+11. Swapping two neighbouring changes to different records never alters whether a batch is accepted, which writes it gives, or the records afterwards.
+12. A batch of one gives the same writes as that change alone.
 
 ## Other rules
 - Loading a record replaces all of any record that has its id.
 - If a load or a change names a field twice, the last value counts, also in deciding whether the field gets a last write.
 - A link that holds a Bool names no record, and a link that names no record isn't a fault in itself.
 - Outside links, values are compared exactly, so `:int(7)` isn't `:text("7")`, and a null count is stale.
-- A change that gives a field a value as it freezes prevents its last write, even if that's the value it already had.
-- A copied stage whose link names no record is frozen already. So it gets no last write from a change that both links it and brings it to a stage of its own.
+- A change or a batch that gives a field a value as it freezes prevents its last write, even if that's the value it already had.
+- A copied stage whose link names no record is frozen already. So it gets no last write from a change or a batch that both links it and brings it to a stage of its own.
 - A caller's edit to a live derived field is undone by a follow-up write. Its edit to a frozen field stands, and live values follow it.
 - Deleting a parent doesn't delete its children.
 - Circles are judged between fields, so a total over a tree is circular, even if the records have no loop.
@@ -28,4 +31,6 @@
 - A `:stale` error names the first finding that an audit would give. It comes before an error about a loaded sum that can't be added up.
 - A value that's already correct gets no write and no finding, even if its source is stale.
 - An inherited fault's causes are the stale stages, or the stale link that named no record, that made it look frozen, if there are any. Otherwise a copy blames its link if that named the wrong record, or else its source. A count or a sum blames each child that added the wrong amount to it: the child's link if that named the wrong parent, or else its source.
+- Swapping a batch's changes may reorder writes that don't depend on each other, and may alter which error a refusal gives.
 - Names of tables and fields are printed without escapes.
+- The control characters that are escaped in print are JSON's, U+0000 to U+001F.
