@@ -185,7 +185,7 @@ fn fault(write: Write, stored: Draft, corrected: Draft) -> Fault {
   proved require stored.holds(none) and identical(corrected.store, stored.store)
   proved require identical(corrected.records, stored.records)
   proved require write.before == stored.store.value_of(write.cell) and write.before != write.after
-  proved require corrected.given is none and corrected.is_due(write)
+  proved require not corrected.is_batch and corrected.is_due(write)
   claim (result is :original)
     == not stored.store.follows_rule(stored.store.schema.place(write.cell), write.cell.id)
   claim has_stale_causes(corrected, write.cell, result)

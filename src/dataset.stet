@@ -67,7 +67,7 @@ pub fn Dataset.ids(self, table: Str) -> List<Text> fails DataError {
 // next `apply` or `repair`, this checks every record.
 pub fn Dataset.plan(self, change: Change) -> List<Write> fails DataError {
   claim if succeeds {
-    @store.allows(change) and @store.is_follow_up(change, result)
+    @store.allows([change]) and @store.is_follow_up([change], result)
   }
 
   // No change gets to freeze a stale value, or to act on a stale stage.
@@ -76,14 +76,15 @@ pub fn Dataset.plan(self, change: Change) -> List<Write> fails DataError {
   // Nothing else is refused, apart from a sum, and the change's own mistakes are reported first.
   claim if fails :stale(_) { not @store.is_sound() }
   claim if fails {
-    @store.allows(change) == (fails :stale(_) or fails :not_a_number(_) or fails :sum_too_large(_))
+    @store.allows([change])
+      == (fails :stale(_) or fails :not_a_number(_) or fails :sum_too_large(_))
   }
 
-  var draft = Draft.of(@store, change)
+  var draft = Draft.of(@store, [change]) catch refusal { fail refusal.error }
   if @may_be_stale { check_sound(@store) }
   spec start = draft
   outcome = draft.settle()
-  proof settled_is_follow_up(start, draft, change, outcome)
+  proof settled_is_follow_up(start, draft, [change], outcome)
   outcome.into_writes()
 }
 
@@ -106,7 +107,7 @@ pub fn Dataset.apply(edit self, change: Change) -> List<Write> fails DataError {
   claim succeeds == ((old self).plan(change) succeeds)
   claim if succeeds { result == (old self).plan(change) }
   claim if succeeds {
-    (old @store).leads_to(change, result, @store) and @store.is_sound()
+    (old @store).leads_to([change], result, @store) and @store.is_sound()
   }
 
   claim if fails { identical(self, old self) }
@@ -118,7 +119,7 @@ pub fn Dataset.apply(edit self, change: Change) -> List<Write> fails DataError {
           and not (old @store).is_live(cell)
           and not @store.is_live(cell) {
         @store.value_of(cell)
-          == (old @store).value_after(change, @store.schema.place(cell), cell.id)
+          == (old @store).value_after([change], @store.schema.place(cell), cell.id)
       }
     }
   }
@@ -126,9 +127,9 @@ pub fn Dataset.apply(edit self, change: Change) -> List<Write> fails DataError {
   // So is any other that ends up plain or frozen, unless it gets a last write.
   claim if succeeds {
     every cell: Cell {
-      (old @store).may_write(change, @store, cell)
+      (old @store).may_write([change], @store, cell)
         or @store.value_of(cell)
-          == (old @store).value_after(change, @store.schema.place(cell), cell.id)
+          == (old @store).value_after([change], @store.schema.place(cell), cell.id)
     }
   }
 
@@ -140,7 +141,7 @@ pub fn Dataset.apply(edit self, change: Change) -> List<Write> fails DataError {
   }
 
   @store.write(writes)
-  proof only_due_values_follow(old @store, change, writes, @store)
+  proof only_due_values_follow(old @store, [change], writes, @store)
   @may_be_stale = false
   writes
 }

@@ -4,28 +4,27 @@ part proofs/draft
 
 import ./agreement { same_verdict, untouched_reads_alike }
 import ./column { Overlay, named_id }
-import ./records { RecordName, Records }
+import ./records { Records }
 import ./rules {
   affected, agrees, amount, at_frozen_stage, can_read, derive, is_outlasting, is_untouched,
   is_frozen, outlasted_link, was_frozen,
 }
 import ./schema { Formula, Position, Rule, Schema }
-import ./store { Store, is_cell, is_in_write_order, lists_sum }
+import ./store { Store, is_cell, is_in_write_order, is_mistake, lists_sum }
 import ./totals { adjusted_totals }
-import ./values { Cell, Change, DataError, UnaddableSum, Value, Write }
+import ./values { BatchError, Cell, Change, DataError, UnaddableSum, Value, Write }
 
 internal type Draft {
   internal readonly store: read Store,
   internal readonly records: Records,
   internal readonly columns: List<Overlay>,
-  internal readonly given: Given? = none,  // Only a change has this, and not an audit or a repair.
+  internal readonly is_batch: Bool = false,  // It's for some changes, and not an audit or a repair.
+  // For each derived field, the records where the last value that the changes gave it isn't null.
+  internal readonly filled: Map<Position, Set<Text>> = Map(),
 }
   claim identical(@records.stored, @store.records)
   claim @columns.size == @store.columns.size
   claim every at, column in @columns { identical(column.stored, @store.columns[at]) }
-
-// The values that a change gives to its record, even those that were there already.
-internal data Given { id: Text, values: Map<Position, Value> }
 
 // The writes that a draft needs, and the sums that no write can put right.
 internal data Outcome { writes: List<Write> = [], unaddable: List<UnaddableSum> = [] }
@@ -47,98 +46,107 @@ internal fn Draft.new(store: Store) -> Draft {
   Draft { store, records: Records { stored: store.records }, columns }
 }
 
-// The records as a change leaves them, before any follow-up writes.
-internal fn Draft.of(store: Store, change: Change) -> Draft fails DataError {
-  claim succeeds == store.allows(change)
-  claim if succeeds { identical(result.store, store) and result.holds(change) }
+// The records as some changes leave them, before any follow-up writes.
+internal fn Draft.of(store: Store, changes: [Change]) -> Draft fails BatchError {
+  claim succeeds == store.allows(changes)
+  claim if succeeds { identical(result.store, store) and result.holds(changes) }
+  claim if fails BatchError { position, error } {
+    position is some(number) and store.is_first_mistake(changes, number) and is_mistake(error)
+  }
 
-  var draft = Draft(store)
-  match change {
-    :insert(table, id, fields) => {
-      if store.has(table, id) { fail :duplicate_record(table, id) }
-      draft.records.inserted = RecordName { table, id }
-      draft.update(Given { id, values: store.located(table, fields) })
-    }
-    :update(table, id, fields) => {
-      store.check_exists(table, id)
-      draft.update(Given { id, values: store.located(table, fields) })
-    }
-    :delete(table, id) => {
-      store.check_exists(table, id)
-      draft.records.deleted = RecordName { table, id }
-      draft.clear(table, id)
-      draft.given = Given { id, values: Map() }
-    }
+  var draft = Draft { ..Draft(store), is_batch: true }
+  for done, change in changes {
+    invariant identical(draft.store, store) and draft.holds(changes[..done])
+    invariant store.allows(changes[..done])
+
+    draft.make(change) catch error { fail BatchError { position: done + 1, error } }
   }
 
   draft
 }
 
-// With its fields cleared, a record has left its parents, and gives null to its children.
-fn Draft.clear(edit self, table: Str, id: Str) {
-  claim identical(self, Draft { ..old self, columns: @columns })
-  claim every at in 0..@columns.size {
-    every other: Text {
-      @columns[at].get(other)
-        == if other == id and @store.is_in(table, at) {
-          :null
-        } else {
-          (old @columns)[at].get(other)
-        }
+fn Draft.make(edit self, change: Change) fails DataError {
+  match change {
+    :insert(table, id, fields) => {
+      if @has(table, id) { fail :duplicate_record(table, id) }
+      @update(id, @store.located(table, fields))
+      @records.note(table, id, :inserted)
     }
+    :update(table, id, fields) => {
+      if not @has(table, id) { fail :missing_record(table, id) }
+      @update(id, @store.located(table, fields))
+    }
+    :delete(table, id) => {
+      if not @has(table, id) { fail :missing_record(table, id) }
+      @clear(table, id)
+      @records.note(table, id, :deleted)
+    }
+  }
+}
+
+fn Draft.has(self, table: Str, id: Str) -> Bool fails DataError {
+  @store.check_table(table)
+  @records.has(table, id)
+}
+
+// With its fields cleared, a record has left its parents, and gives null to its children. It also
+// leaves nothing to a record that replaces it.
+fn Draft.clear(edit self, table: Str, id: Str) {
+  claim identical(self, Draft { ..old self, columns: @columns, filled: @filled })
+  claim every at in 0..@columns.size {
+    @was_given(old self, at, id, if @store.is_in(table, at) { :null } else { none })
   }
 
   positions = @store.schema.tables[table]
   for _, at in positions {
+    invariant identical(self, Draft { ..old self, columns: @columns, filled: @filled })
     invariant every each in 0..@columns.size {
-      every other: Text {
-        @columns[each].get(other)
-          == if other == id
-              and @store.is_in(table, each)
-              and not _rest.has(@store.schema.fields[each].name.field) {
-                :null
-              } else {
-                (old @columns)[each].get(other)
-              }
-      }
-    }
-
-    @columns[at].put(id, :null)
-  }
-}
-
-fn Draft.update(edit self, take given: Given) {
-  claim identical(self, Draft { ..old self, columns: @columns, given: old given })
-  claim every at in 0..@columns.size {
-    every other: Text {
-      @columns[at].get(other)
-        == if other == (old given).id and (old given).values.get(at) is some(value) {
-          value
+      @was_given(
+        old self,
+        each,
+        id,
+        if @store.is_in(table, each) and not _rest.has(@store.schema.fields[each].name.field) {
+          :null
         } else {
-          (old @columns)[at].get(other)
-        }
-    }
-  }
-
-  for at, value in given.values {
-    invariant every each in 0..@columns.size {
-      every other: Text {
-        @columns[each].get(other)
-          == if other == given.id and not _rest.has(each) and given.values.get(each) is some(done) {
-            done
-          } else {
-            (old @columns)[each].get(other)
-          }
-      }
+          none
+        },
+      )
     }
 
-    if value != @columns[at].get(given.id) { @columns[at].put(given.id, value) }
+    @give(at, id, :null)
   }
-
-  @given = given
 }
 
-// Whether this record's value has to be left as it is. A frozen one does, unless the change brings
+fn Draft.update(edit self, id: Str, values: Map<Position, Value>) {
+  claim identical(self, Draft { ..old self, columns: @columns, filled: @filled })
+  claim every at in 0..@columns.size { @was_given(old self, at, id, values.get(at)) }
+
+  for at, value in values {
+    invariant identical(self, Draft { ..old self, columns: @columns, filled: @filled })
+    invariant every each in 0..@columns.size {
+      @was_given(old self, each, id, if _rest.has(each) { none } else { values.get(each) })
+    }
+
+    @give(at, id, value)
+  }
+}
+
+fn Draft.give(edit self, at: Position, id: Str, value: Value) {
+  claim identical(self, Draft { ..old self, columns: @columns, filled: @filled })
+  claim every each in 0..@columns.size {
+    @was_given(old self, each, id, if each == at { value } else { none })
+  }
+
+  if value != @columns[at].get(id) { @columns[at].put(id, value) }
+  if @store.schema.fields[at].rule is none { return }
+  if value is not :null {
+    @filled.get_or_insert(at, Set()).add(id)
+  } else if edit @filled.get(at) is some(ids) {
+    ids.swap_remove(id)
+  }
+}
+
+// Whether this record's value has to be left as it is. A frozen one does, unless the batch brings
 // it to its stage.
 fn Draft.keeps(self, at: Position, rule: Rule, id: Str) -> Bool {
   proved require at < @columns.size and identical(@store.schema.fields[at].rule, rule)
@@ -146,18 +154,18 @@ fn Draft.keeps(self, at: Position, rule: Rule, id: Str) -> Bool {
 
   earlier = @columns[..at]
   if not is_frozen(rule, @records, earlier, id) { return false }
-  given = @given else return true
+  if not @is_batch { return true }
   is_new = @records.is_new(@store.schema.fields[at].name.table, id)
   (not is_new and was_frozen(@store, rule, id))
-    or (given.id == id and given.values.get(at) is some(value) and value is not :null)
+    or (@filled.get(at) is some(ids) and ids.has(id))
     or outlasted_link(rule, @records, earlier, id) is not none
 }
 
-// The records whose value has to be worked out. A change begins with nothing stale, so it only
+// The records whose value has to be worked out. A batch begins with nothing stale, so it only
 // needs those that its edits affect.
 fn Draft.ids_to_check(self, at: Position, rule: Rule) -> List<Text> {
   proved require at < @columns.size and identical(@store.schema.fields[at].rule, rule)
-  proved require @given is none or @store.is_sound()
+  proved require not @is_batch or @store.is_sound()
   claim every id in result {
     @exists(@store.schema.fields[at].name.table, id) and not @is_kept(at, rule, id)
   }
@@ -168,13 +176,14 @@ fn Draft.ids_to_check(self, at: Position, rule: Rule) -> List<Text> {
   }
 
   table = @store.schema.fields[at].name.table
-  var ids = if @given is none {
-    @store.records[table].keys()
+  var ids = if @is_batch {
+    var touched = affected(rule, @records, @columns, @columns[at])
+    touched.extend(@records.edited_ids(table))
+    touched.into_list()
   } else {
-    affected(rule, @records, @columns, @columns[at]).into_list()
+    @store.records[table].keys()
   }
 
-  if @records.inserted is some(record) and record.table == table { ids.push_unique(record.id) }
   spec candidates = ids
   ids.retain(id => @records.has(table, id) and not @keeps(at, rule, id))
 
@@ -218,7 +227,7 @@ fn Draft.ids_to_check(self, at: Position, rule: Rule) -> List<Text> {
 // field only reads those before it. A sum that can't be added up is left as it is, for later fields
 // to read.
 internal fn Draft.settle(edit self) -> Outcome {
-  proved require @given is none or @store.is_sound()
+  proved require not @is_batch or @store.is_sound()
   claim identical(self, Draft { ..old self, columns: @columns })
 
   // No write is to a kept value, and each is right for the sources and stages as they end up.
@@ -255,10 +264,10 @@ internal fn Draft.settle(edit self) -> Outcome {
 
     rule = field.rule else continue
     ids = @ids_to_check(at, rule)
-    totals: Map<Text, Int> = if @given is none {
-      Map()
-    } else {
+    totals: Map<Text, Int> = if @is_batch {
       adjusted_totals(@store, rule, @columns[..at], ids)
+    } else {
+      Map()
     }
 
     spec before = @columns
@@ -377,19 +386,39 @@ internal fn cell_at(schema: Schema, at: Position, id: Str) -> Cell {
 
 internal spec fn Draft.exists(self, table: Str, id: Str) -> Bool { @records.exists(table, id) }
 
-// Whether the draft has just this change in it.
-internal spec fn Draft.holds(self, change: Change?) -> Bool {
-  (@given is none) == (change is none)
+// Whether the draft has just these changes in it.
+internal spec fn Draft.holds(self, batch: [Change]?) -> Bool {
+  changes = batch else []
+  @is_batch == (batch is not none)
     and (every table: Text, id: Text {
-      @exists(table, id) == @store.exists_after(change, table, id)
+      @exists(table, id) == @store.exists_after(changes, table, id)
     })
     and (every table: Text, id: Text {
-      @records.is_new(table, id) == (@exists(table, id) and not @store.exists(table, id))
+      @records.is_new(table, id) == @store.is_new_after(changes, table, id)
     })
-    and (every at: Position, id: Text { @is_filled(at, id) == @store.fills(change, at, id) })
+    and (every at, field in @store.schema.fields {
+      every id: Text {
+        if field.rule is not none { @is_filled(at, id) == @store.fills(changes, at, id) }
+      }
+    })
     and every at, column in @columns {
-      every id: Text { column.get(id) == @store.value_after(change, at, id) }
+      every id: Text { column.get(id) == @store.value_after(changes, at, id) }
     }
+}
+
+// Whether the field `at` is as it was `before`, except that this record got the value, if any.
+spec fn Draft.was_given(self, before: Draft, at: Size, id: Str, given: Value?) -> Bool {
+  at < @columns.size and at < before.columns.size and every other: Text {
+    if other == id and given is some(value) {
+      @columns[at].get(other) == value
+        and if @store.schema.fields[at].rule is not none {
+          @is_filled(at, other) == (value != :null)
+        }
+    } else {
+      @columns[at].get(other) == before.columns[at].get(other)
+        and @is_filled(at, other) == before.is_filled(at, other)
+    }
+  }
 }
 
 // Whether a Store has the same records and values as the draft.
@@ -402,16 +431,13 @@ internal spec fn Draft.shows(self, store: Store) -> Bool {
 }
 
 spec fn Draft.is_filled(self, at: Position, id: Str) -> Bool {
-  @given is some(given)
-    and given.id == id
-    and given.values.get(at) is some(value)
-    and value != :null
+  @filled.get(at) is some(ids) and ids.has(id)
 }
 
 internal spec fn Draft.is_kept(self, at: Size, rule: Rule, id: Str) -> Bool {
   field = @store.schema.fields.get(at) else return false
   at < @columns.size
-    and if @given is not none
+    and if @is_batch
         and (@records.is_new(field.name.table, id) or not @store.is_frozen(rule, id))
         and not @is_filled(at, id) {
           is_outlasting(rule, @records, @columns[..at], id)

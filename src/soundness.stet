@@ -3,64 +3,82 @@
 
 part of store
 
-// Whether these are the writes that should follow a change, or with none, those of a repair.
-internal spec fn Store.is_follow_up(self, change: Change?, writes: [Write]) -> Bool {
-  @are_due(change, writes)
-    // Once they're made, nothing is stale, and nor is what the change froze.
+// Whether these are the writes that should follow a batch of changes, or with none, those of a
+// repair. A single change is a batch of one.
+internal spec fn Store.is_follow_up(self, batch: [Change]?, writes: [Write]) -> Bool {
+  @are_due(batch, writes)
+    // Once they're made, nothing is stale, and nor is what the batch froze.
     and every after: Store {
-      if @leads_to(change, writes, after) {
+      if @leads_to(batch, writes, after) {
         after.is_sound() and every cell: Cell {
-          if @gets_last_write(change, after, cell) { after.agrees(cell) }
+          if @gets_last_write(batch, after, cell) { after.agrees(cell) }
         }
       }
     }
 }
 
 // Whether these writes are right, though there may be others to make.
-internal spec fn Store.are_due(self, change: Change?, writes: [Write]) -> Bool {
+internal spec fn Store.are_due(self, batch: [Change]?, writes: [Write]) -> Bool {
   is_in_write_order(@schema, writes)
-    // Each replaces what the change left in a record that exists.
-    and (every write in writes { @is_replaced_by(change, write) })
+    // Each replaces what the changes left in a record that exists.
+    and (every write in writes { @is_replaced_by(batch, write) })
     // Once they're made, each agrees with its sources, and only a last write was to a frozen value.
     and every after: Store {
-      if @leads_to(change, writes, after) {
+      if @leads_to(batch, writes, after) {
         every write in writes {
-          @may_write(change, after, write.cell) and after.agrees(write.cell)
+          @may_write(batch, after, write.cell) and after.agrees(write.cell)
         }
       }
     }
 }
 
-internal spec fn Store.may_write(self, change: Change?, after: Store, cell: Cell) -> Bool {
-  after.is_live(cell) or @gets_last_write(change, after, cell)
+internal spec fn Store.may_write(self, batch: [Change]?, after: Store, cell: Cell) -> Bool {
+  after.is_live(cell) or @gets_last_write(batch, after, cell)
 }
 
-// Whether a change brings a value to a frozen stage, and leaves it to be worked out one last time.
-internal spec fn Store.gets_last_write(self, change: Change?, after: Store, cell: Cell) -> Bool {
+// Whether a batch brings a value to a frozen stage, and leaves it to be worked out one last time.
+internal spec fn Store.gets_last_write(self, batch: [Change]?, after: Store, cell: Cell) -> Bool {
   rule = @schema.rule_of(cell) else return false
-  change is not none
-    and (@is_live(cell) or not @exists(cell.table, cell.id))
+  batch is not none
+    and (@is_live(cell) or @is_new_after(batch else [], cell.table, cell.id))
     and after.exists(cell.table, cell.id)
     and after.is_frozen(rule, cell.id)
     and not after.is_outlasting(rule, cell.id)
-    and not @fills(change, @schema.place(cell), cell.id)
+    and not @fills(batch else [], @schema.place(cell), cell.id)
 }
 
-// Whether a change itself gives the field `at` of this record a value other than null.
-internal spec fn Store.fills(self, change: Change?, at: Size, id: Str) -> Bool {
-  change is some(:insert(table, its_id, fields) | :update(table, its_id, fields))
-    and its_id == id
-    and @given(table, fields, at) is some(value)
-    and value != :null
+// Whether the last value that the changes give to the field `at` of this record isn't null. What
+// they gave to a record that they then deleted doesn't count.
+internal spec fn Store.fills(self, changes: [Change], at: Size, id: Str) -> Bool {
+  @last_given(changes, at, id) is some(value) and value != :null
+}
+
+// Whether each change is allowed after the ones before it.
+internal spec fn Store.allows(self, changes: [Change]) -> Bool {
+  last = changes.last() else return true
+  earlier = changes[..changes.size - 1]
+  @allows(earlier) and @allows_next(earlier, last)
 }
 
 // Whether a change names only what's declared, and a record that's there, or for an insert, isn't.
-internal spec fn Store.allows(self, change: Change) -> Bool {
+internal spec fn Store.allows_next(self, earlier: [Change], change: Change) -> Bool {
   match change {
-    :insert(table, id, fields) => @declares(table, fields) and not @exists(table, id)
-    :update(table, id, fields) => @declares(table, fields) and @exists(table, id)
-    :delete(table, id) => @exists(table, id)
+    :insert(table, id, fields) => @declares(table, fields) and not @exists_after(earlier, table, id)
+    :update(table, id, fields) => @declares(table, fields) and @exists_after(earlier, table, id)
+    :delete(table, id) => @declares(table, []) and @exists_after(earlier, table, id)
   }
+}
+
+// Whether this change, counting from 1, is the first that isn't allowed.
+internal spec fn Store.is_first_mistake(self, changes: [Change], number: Int) -> Bool {
+  1 <= number <= changes.size
+    and @allows(changes[..number - 1])
+    and not @allows_next(changes[..number - 1], changes[number - 1])
+}
+
+// Whether an error is about a change itself, and not about stale records or a sum.
+internal spec fn is_mistake(error: DataError) -> Bool {
+  error is not (:stale(_) | :not_a_number(_) | :sum_too_large(_))
 }
 
 internal spec fn Store.declares(self, table: Str, fields: [(Text, Value)]) -> Bool {
@@ -87,39 +105,60 @@ spec fn reads(schema: Schema, reader: Cell, input: Cell) -> Bool {
   }
 }
 
-internal spec fn Store.is_replaced_by(self, change: Change?, write: Write) -> Bool {
-  @exists_after(change, write.cell.table, write.cell.id)
-    and write.before == @value_after(change, @schema.place(write.cell), write.cell.id)
+internal spec fn Store.is_replaced_by(self, batch: [Change]?, write: Write) -> Bool {
+  @exists_after(batch else [], write.cell.table, write.cell.id)
+    and write.before == @value_after(batch else [], @schema.place(write.cell), write.cell.id)
     and write.before != write.after
 }
 
-// Whether `after` holds just what making the change and then the writes would leave.
-internal spec fn Store.leads_to(self, change: Change?, writes: [Write], after: Store) -> Bool {
+// Whether `after` holds just what making the changes and then the writes would leave.
+internal spec fn Store.leads_to(self, batch: [Change]?, writes: [Write], after: Store) -> Bool {
   identical(after.schema, @schema)
     and (every table: Text, id: Text {
-      after.exists(table, id) == @exists_after(change, table, id)
+      after.exists(table, id) == @exists_after(batch else [], table, id)
     })
     and every at in 0..@columns.size {
       every id: Text {
-        after.value(at, id) == (written(@schema, writes, at, id) else @value_after(change, at, id))
+        after.value(at, id)
+          == (written(@schema, writes, at, id) else @value_after(batch else [], at, id))
       }
     }
 }
 
-internal spec fn Store.exists_after(self, change: Change?, table: Str, id: Str) -> Bool {
-  match change {
-    some(:insert(its_table, its_id, _)) if its_table == table and its_id == id => true
-    some(:delete(its_table, its_id)) if its_table == table and its_id == id => false
-    else => @exists(table, id)
+internal spec fn Store.exists_after(self, changes: [Change], table: Str, id: Str) -> Bool {
+  last = changes.last() else return @exists(table, id)
+  match last {
+    :insert(its_table, its_id, _) if its_table == table and its_id == id => true
+    :delete(its_table, its_id) if its_table == table and its_id == id => false
+    else => @exists_after(changes[..changes.size - 1], table, id)
   }
 }
 
-internal spec fn Store.value_after(self, change: Change?, at: Size, id: Str) -> Value {
+// Whether the record that ends up with this id is one that the changes inserted.
+internal spec fn Store.is_new_after(self, changes: [Change], table: Str, id: Str) -> Bool {
+  last = changes.last() else return false
+  match last {
+    :insert(its_table, its_id, _) if its_table == table and its_id == id => true
+    :delete(its_table, its_id) if its_table == table and its_id == id => false
+    else => @is_new_after(changes[..changes.size - 1], table, id)
+  }
+}
+
+internal spec fn Store.value_after(self, changes: [Change], at: Size, id: Str) -> Value {
+  @last_given(changes, at, id) else @value(at, id)
+}
+
+// The last value that the changes give to the field `at` of a record. A delete gives null to all.
+internal spec fn Store.last_given(self, changes: [Change], at: Size, id: Str) -> Value? {
+  @given_by(try changes.last(), at, id) else @last_given(changes[..changes.size - 1], at, id)
+}
+
+internal spec fn Store.given_by(self, change: Change, at: Size, id: Str) -> Value? {
   match change {
-    some(:insert(table, its_id, fields) | :update(table, its_id, fields)) if its_id == id =>
-      @given(table, fields, at) else @value(at, id)
-    some(:delete(table, its_id)) if its_id == id and @is_in(table, at) => :null
-    else => @value(at, id)
+    :insert(table, its_id, fields) | :update(table, its_id, fields) if its_id == id =>
+      @given(table, fields, at)
+    :delete(table, its_id) if its_id == id and @is_in(table, at) => :null
+    else => none
   }
 }
 
@@ -225,21 +264,21 @@ internal spec fn number_in(value: Value) -> Int {
   if value is :int(number) { number } else { 0 }
 }
 
-// Follow-up writes leave every other value as the change left it.
+// Follow-up writes leave every other value as the changes left it.
 internal proof fn only_due_values_follow(
   store: Store,
-  change: Change?,
+  batch: [Change]?,
   writes: [Write],
   after: Store,
 ) {
-  require store.is_follow_up(change, writes) and store.leads_to(change, writes, after)
+  require store.is_follow_up(batch, writes) and store.leads_to(batch, writes, after)
   claim every cell: Cell {
-    store.may_write(change, after, cell)
-      or after.value_of(cell) == store.value_after(change, store.schema.place(cell), cell.id)
+    store.may_write(batch, after, cell)
+      or after.value_of(cell) == store.value_after(batch else [], store.schema.place(cell), cell.id)
   } by {
     prove every write in writes {
       if is_cell(write.cell, store.schema, store.schema.place(cell), cell.id) {
-        store.may_write(change, after, cell)
+        store.may_write(batch, after, cell)
       }
     }
   }

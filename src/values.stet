@@ -80,3 +80,12 @@ pub DataError is Shown {
     }
   }
 }
+
+// Why a batch was refused. `position` counts from 1, and is none if no one change is at fault.
+pub data BatchError { position: Int?, error: DataError }
+
+pub BatchError is Shown {
+  fn text(self) -> Text {
+    if @position is some(position) { "change {position}: {@error}" } else { "{@error}" }
+  }
+}

@@ -15,66 +15,66 @@ proof fn untouched_stays_right(draft: Draft, at: Position, rule: Rule, id: Str) 
   same_verdict(rule, draft.store, draft.records, draft.columns[..at], id)
 }
 
-// What `settle` claims of a draft is true of any Store that makes the change and the writes.
+// What `settle` claims of a draft is true of any Store that makes the changes and the writes.
 internal proof fn settled_is_follow_up(
   start: Draft,
   end: Draft,
-  change: Change?,
+  batch: [Change]?,
   outcome: Outcome,
 ) {
-  require identical(end, Draft { ..start, columns: end.columns }) and start.holds(change)
+  require identical(end, Draft { ..start, columns: end.columns }) and start.holds(batch)
   require every write in outcome.writes { start.is_replaced_by(write) and end.is_due(write) }
   require every sum in outcome.unaddable { end.is_stuck(sum) }
   require is_in_field_order(end.store.schema, outcome.writes)
   require has_only_writes(end.store.schema, start.columns, end.columns, outcome.writes)
   require end.is_settled_before(end.columns.size, outcome.unaddable)
-  claim start.store.are_due(change, outcome.writes)
-  claim if outcome.unaddable.is_empty() { start.store.is_follow_up(change, outcome.writes) }
+  claim start.store.are_due(batch, outcome.writes)
+  claim if outcome.unaddable.is_empty() { start.store.is_follow_up(batch, outcome.writes) }
   claim every after: Store {
-    if start.store.leads_to(change, outcome.writes, after) {
-      end.shows(after) and if change is none { after.is_sound_but_for(outcome.unaddable) }
+    if start.store.leads_to(batch, outcome.writes, after) {
+      end.shows(after) and if batch is none { after.is_sound_but_for(outcome.unaddable) }
     }
   }
 
   prove is_in_write_order(end.store.schema, outcome.writes)
   prove every after: Store {
-    if start.store.leads_to(change, outcome.writes, after) { end.shows(after) }
+    if start.store.leads_to(batch, outcome.writes, after) { end.shows(after) }
   } by {
-    writes_are_shown(start, end, change, outcome.writes, after)
+    writes_are_shown(start, end, batch, outcome.writes, after)
   }
 
   prove every after: Store {
-    if start.store.leads_to(change, outcome.writes, after) {
+    if start.store.leads_to(batch, outcome.writes, after) {
       every write in outcome.writes {
-        start.store.may_write(change, after, write.cell) and after.agrees(write.cell)
+        start.store.may_write(batch, after, write.cell) and after.agrees(write.cell)
       }
     }
   } by {
     prove every write in outcome.writes {
-      start.store.may_write(change, after, write.cell) and after.agrees(write.cell)
+      start.store.may_write(batch, after, write.cell) and after.agrees(write.cell)
     } by {
-      cell_alike(start, end, change, after, write.cell)
+      cell_alike(start, end, batch, after, write.cell)
     }
   }
 
   prove every after: Store {
-    if start.store.leads_to(change, outcome.writes, after) and outcome.unaddable.is_empty() {
+    if start.store.leads_to(batch, outcome.writes, after) and outcome.unaddable.is_empty() {
       after.is_sound() and every cell: Cell {
-        if start.store.gets_last_write(change, after, cell) { after.agrees(cell) }
+        if start.store.gets_last_write(batch, after, cell) { after.agrees(cell) }
       }
     }
   } by {
-    settled_is_sound(start, end, change, after, outcome.unaddable)
+    settled_is_sound(start, end, batch, after, outcome.unaddable)
   }
 
   prove every after: Store {
-    if start.store.leads_to(change, outcome.writes, after) and change is none {
+    if start.store.leads_to(batch, outcome.writes, after) and batch is none {
       after.is_sound_but_for(outcome.unaddable)
     }
   } by {
-    settled_is_sound(start, end, change, after, outcome.unaddable)
+    settled_is_sound(start, end, batch, after, outcome.unaddable)
     prove every sum in outcome.unaddable { after.is_unaddable(sum) } by {
-      cell_alike(start, end, change, after, sum.cell)
+      cell_alike(start, end, batch, after, sum.cell)
     }
   }
 }
@@ -83,14 +83,14 @@ internal proof fn settled_is_follow_up(
 proof fn writes_are_shown(
   start: Draft,
   end: Draft,
-  change: Change?,
+  batch: [Change]?,
   writes: [Write],
   after: Store,
 ) {
-  require identical(end, Draft { ..start, columns: end.columns }) and start.holds(change)
+  require identical(end, Draft { ..start, columns: end.columns }) and start.holds(batch)
   require every write in writes { end.is_due(write) }
   require has_only_writes(end.store.schema, start.columns, end.columns, writes)
-  require start.store.leads_to(change, writes, after)
+  require start.store.leads_to(batch, writes, after)
   claim end.shows(after)
 
   prove every write in writes {
@@ -103,11 +103,11 @@ proof fn writes_are_shown(
 proof fn settled_is_sound(
   start: Draft,
   end: Draft,
-  change: Change?,
+  batch: [Change]?,
   after: Store,
   sums: [UnaddableSum],
 ) {
-  require identical(end, Draft { ..start, columns: end.columns }) and start.holds(change)
+  require identical(end, Draft { ..start, columns: end.columns }) and start.holds(batch)
   require end.shows(after) and end.is_settled_before(end.columns.size, sums)
   claim every at, field in after.schema.fields {
     every id: Text {
@@ -120,21 +120,21 @@ proof fn settled_is_sound(
   }
 
   claim every cell: Cell {
-    if sums.is_empty() and start.store.gets_last_write(change, after, cell) { after.agrees(cell) }
+    if sums.is_empty() and start.store.gets_last_write(batch, after, cell) { after.agrees(cell) }
   } by {
-    cell_alike(start, end, change, after, cell)
+    cell_alike(start, end, batch, after, cell)
     prove end.is_settled(after.schema.place(cell), cell.id)
   }
 }
 
 // A draft keeps just the values that mustn't be written.
-proof fn cell_alike(start: Draft, end: Draft, change: Change?, after: Store, cell: Cell) {
-  require identical(end, Draft { ..start, columns: end.columns }) and start.holds(change)
+proof fn cell_alike(start: Draft, end: Draft, batch: [Change]?, after: Store, cell: Cell) {
+  require identical(end, Draft { ..start, columns: end.columns }) and start.holds(batch)
   require end.shows(after) and after.exists(cell.table, cell.id)
 
   spec at = after.schema.place(cell)
   claim if after.schema.rule_of(cell) is some(rule) {
-    end.is_kept(at, rule, cell.id) == not start.store.may_write(change, after, cell)
+    end.is_kept(at, rule, cell.id) == not start.store.may_write(batch, after, cell)
       and every value: Value {
         agrees(rule.formula, end.columns[..at], cell.id, value)
           == after.gives(rule.formula, cell.id, value)
