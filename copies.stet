@@ -20,6 +20,7 @@ pub type Change = values.Change
 pub type Write = values.Write
 pub type Dataset = dataset.Dataset
 pub type DataError = values.DataError
+pub type BatchError = values.BatchError
 
 pub type Audit = audit.Audit
 pub type Finding = audit.Finding

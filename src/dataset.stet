@@ -3,8 +3,8 @@
 import ./audit { Audit }
 import ./draft { Draft, settled_is_follow_up, shown_alike }
 import ./schema { Schema }
-import ./store { Store, only_due_values_follow }
-import ./values { Cell, Change, DataError, Value, Write }
+import ./store { Store, is_mistake, only_due_values_follow }
+import ./values { BatchError, Cell, Change, DataError, Value, Write }
 
 pub type Dataset {
   store: Store,
@@ -80,12 +80,37 @@ pub fn Dataset.plan(self, change: Change) -> List<Write> fails DataError {
       == (fails :stale(_) or fails :not_a_number(_) or fails :sum_too_large(_))
   }
 
-  var draft = Draft.of(@store, [change]) catch refusal { fail refusal.error }
-  if @may_be_stale { check_sound(@store) }
-  spec start = draft
-  outcome = draft.settle()
-  proof settled_is_follow_up(start, draft, [change], outcome)
-  outcome.into_writes()
+  @plan_batch([change]) catch refusal { fail refusal.error }
+}
+
+// The same, for several changes that are taken in order. There's one list of writes, worked out
+// from the records as all the changes leave them, and what's only true part-way counts for nothing.
+pub fn Dataset.plan_batch(self, changes: [Change]) -> List<Write> fails BatchError {
+  claim if succeeds {
+    @store.allows(changes) and @store.is_follow_up(changes, result)
+  }
+
+  claim if succeeds { @store.is_sound() }
+
+  // The first change with a mistake is reported ahead of anything else, and only that has a
+  // position.
+  claim if fails BatchError { position, error } {
+    (position is none) == @store.allows(changes)
+      and (position is none) != is_mistake(error)
+      and (if position is some(number) { @store.is_first_mistake(changes, number) })
+      and if error is :stale(_) { not @store.is_sound() }
+  }
+
+  var draft = Draft.of(@store, changes)
+  {
+    if @may_be_stale { check_sound(@store) }
+    spec start = draft
+    outcome = draft.settle()
+    proof settled_is_follow_up(start, draft, changes, outcome)
+    outcome.into_writes()
+  } catch error {
+    fail BatchError { position: none, error }
+  }
 }
 
 // Fails with the first value that a repair would correct, or else as the repair would.

@@ -1,0 +1,195 @@
+import copies { BatchError, Cell, Change, Dataset, Value }
+import ./shop { priced_shop, set, shown }
+
+// The writes, sorted by how they print. tests/against_model.tests checks their real order.
+fn writes_for(shop: Dataset, batch: [Change]) -> List<Text> {
+  shown(shop.plan_batch(batch)).sorted()
+}
+
+fn refusal_of(shop: Dataset, batch: [Change]) -> BatchError? {
+  _ = shop.plan_batch(batch) catch refusal { return refusal }
+  none
+}
+
+fn printed_refusal(shop: Dataset, batch: [Change]) -> Text {
+  if refusal_of(shop, batch) is some(refusal) { "{refusal}" } else { "accepted" }
+}
+
+fn shipped_order(id: Str, more: [(Text, Value)] = []) -> Change {
+  fields: List<(Text, Value)> = [("status", :text("shipped")), ("customer", :text("c"))]
+  :insert("orders", id, fields + more)
+}
+
+fn new_line(id: Str, order: Int, more: [(Text, Value)] = []) -> Change {
+  fields: List<(Text, Value)> = [("order", :int(order)), ("product", :text("p"))]
+  :insert("lines", id, fields + more)
+}
+
+fn set_status(status: Str) -> Change { set("orders", "1", "status", :text(status)) }
+
+fn reprice(price: Value) -> Change { set("products", "p", "price", price) }
+
+// Order 1 has shipped, and its product has since gone from 100 to 150.
+fn shipped_shop() -> Dataset {
+  var shop = priced_shop()
+  _ = shop.apply(set_status("shipped"))
+  _ = shop.apply(reprice(:int(150)))
+  shop
+}
+
+test "a till sale freezes the total of its lines, in whatever order they come" {
+  var sale: List<Change> = [
+    shipped_order("2"),
+    new_line("2", 2),
+    new_line("3", 2, [("price", :int(70))]),
+  ]
+  sale.swap(0, each(0..3))
+  sale.swap(1, each(1..3))
+  shop = priced_shop()
+  expect writes_for(shop, sale) == [
+    "customers[c].spent: 100 -> 270",
+    "lines[2].price: null -> 100",
+    `lines[2].status: null -> "shipped"`,
+    `lines[3].status: null -> "shipped"`,
+    `orders[2].name: null -> "Ann"`,
+    "orders[2].total: null -> 170",
+  ]
+
+  expect not shop.has("orders", "2")
+}
+
+test "a last write takes in the changes that come after the stage" {
+  expect writes_for(priced_shop(), [set_status("shipped"), reprice(:int(150))]) == [
+    "customers[c].spent: 100 -> 150",
+    "lines[1].price: 100 -> 150",
+    `lines[1].status: "open" -> "shipped"`,
+    "orders[1].total: 100 -> 150",
+  ]
+}
+
+test "a value that's given before the stage prevents the last write" {
+  batch = [set("lines", "1", "price", :int(70)), set_status("shipped"), reprice(:int(150))]
+  expect writes_for(priced_shop(), batch) == [
+    "customers[c].spent: 100 -> 70",
+    `lines[1].status: "open" -> "shipped"`,
+    "orders[1].total: 100 -> 70",
+  ]
+}
+
+test "a later null brings the last write back" {
+  expect writes_for(priced_shop(), [
+    set("lines", "1", "price", :int(70)),
+    set_status("shipped"),
+    reprice(:int(150)),
+    set("lines", "1", "price", :null),
+  ])
+    == [
+      "customers[c].spent: 100 -> 150",
+      "lines[1].price: null -> 150",
+      `lines[1].status: "open" -> "shipped"`,
+      "orders[1].total: 100 -> 150",
+    ]
+}
+
+test "a placeholder is kept" {
+  expect writes_for(priced_shop(), [shipped_order("2", [("total", :int(0))]), new_line("2", 2)])
+    == [
+      "lines[2].price: null -> 100",
+      `lines[2].status: null -> "shipped"`,
+      `orders[2].name: null -> "Ann"`,
+    ]
+}
+
+test "reopening an order and shipping it again leaves its frozen values alone" {
+  expect writes_for(shipped_shop(), [set_status("open"), new_line("2", 1), set_status("shipped")])
+    == ["lines[2].price: null -> 150", `lines[2].status: null -> "shipped"`]
+}
+
+test "a line that's replaced is a new one" {
+  expect writes_for(shipped_shop(), [:delete("lines", "1"), new_line("1", 1)])
+    == ["lines[1].price: null -> 150", `lines[1].status: null -> "shipped"`]
+}
+
+test "an order that's replaced is a new one, with the old one's lines" {
+  expect writes_for(shipped_shop(), [:delete("orders", "1"), shipped_order("1")])
+    == [`orders[1].name: null -> "Ann"`, "orders[1].total: null -> 100"]
+}
+
+test "a replacement keeps nothing that the batch gave the old record" {
+  batch: List<Change> = [
+    set("lines", "1", "price", :int(70)),
+    :delete("lines", "1"),
+    new_line("1", 1),
+  ]
+  expect writes_for(shipped_shop(), batch)
+    == ["lines[1].price: null -> 150", `lines[1].status: null -> "shipped"`]
+}
+
+test "what's only true part-way counts for nothing" {
+  expect writes_for(priced_shop(), [
+    set("orders", "1", "customer", :text("d")),
+    :insert("customers", "d", [("name", :text("Bo"))]),
+    set("customers", "d", "name", :text("Bob")),
+    reprice(:text("x")),
+    reprice(:int(120)),
+    new_line("2", 1),
+    :delete("lines", "2"),
+  ])
+    == [
+      "customers[c].spent: 100 -> 0",
+      "customers[d].spent: null -> 120",
+      "lines[1].price: 100 -> 120",
+      `orders[1].name: "Ann" -> "Bob"`,
+      "orders[1].total: 100 -> 120",
+    ]
+}
+
+test "a line never sees the stage of an order that's shipped and then deleted" {
+  expect writes_for(priced_shop(), [set_status("shipped"), :delete("orders", "1")])
+    == ["customers[c].spent: 100 -> 0"]
+}
+
+test "a batch is refused at its first mistake" {
+  batch: List<Change> = [
+    set("customers", "c", "name", :text("Al")),
+    :delete("lines", "1"),
+    set("lines", "1", "price", :int(70)),
+    shipped_order("1"),
+  ]
+
+  expect refusal_of(priced_shop(), batch)
+    == BatchError { position: 3, error: :missing_record("lines", "1") }
+  expect printed_refusal(priced_shop(), batch) == "change 3: lines[1] doesn't exist"
+}
+
+test "each kind of mistake has a position, and comes before an error about a sum" {
+  start = [reprice(:text("x")), new_line("2", 1)]
+  (mistake, printed): (Change, Text) = each(
+    (:delete("line", "2"), "the table line isn't declared"),
+    (set("lines", "2", "cost", :null), "the field lines.cost isn't declared"),
+    (new_line("2", 1), "lines[2] already exists"),
+  )
+
+  expect printed_refusal(priced_shop(), start[..] + [mistake]) == "change 3: {printed}"
+}
+
+test "a sum that can't be added up in the end refuses a batch, with no position" {
+  batch = [set("customers", "c", "name", :text("Al")), reprice(:text("x"))]
+  expect refusal_of(priced_shop(), batch)
+    == BatchError { position: none, error: :not_a_number(Cell("lines", "1", "price")) }
+  expect printed_refusal(priced_shop(), batch)
+    == "lines[1].price is part of a sum, but isn't a number"
+}
+
+test "stale records refuse any batch, after its own mistakes" {
+  var shop = priced_shop()
+  shop.load("products", "p", [("price", :int(150))])
+  stale = BatchError { position: none, error: :stale(Cell("lines", "1", "price")) }
+  expect refusal_of(shop, []) == stale
+  expect refusal_of(shop, [reprice(:int(100))]) == stale
+  expect refusal_of(shop, [:delete("orders", "9")])
+    == BatchError { position: 1, error: :missing_record("orders", "9") }
+
+  _ = shop.repair()
+  expect writes_for(shop, []).is_empty()
+}
