@@ -63,8 +63,8 @@ pub fn Dataset.ids(self, table: Str) -> List<Text> fails DataError {
 
 // Returns the writes that should follow a change, in dependency order, and changes nothing.
 //
-// It's refused while any live value is stale. Loaded records may be, so from a `load` until the
-// next `apply` or `repair`, this checks every record.
+// It's refused while any live value is stale. Loaded records may be, so from a `load` until
+// the next change is applied or a repair is made, this checks every record.
 pub fn Dataset.plan(self, change: Change) -> List<Write> fails DataError {
   claim if succeeds {
     @store.allows([change]) and @store.is_follow_up([change], result)
@@ -158,15 +158,45 @@ pub fn Dataset.apply(edit self, change: Change) -> List<Write> fails DataError {
     }
   }
 
-  writes = @plan(change)
-  match change {
-    :insert(table, id, fields) | :update(table, id, fields) =>
-      @store.put(table, id, @store.located(table, fields))
-    :delete(table, id) => @store.remove(table, id)
+  @apply_batch([change]) catch refusal { fail refusal.error }
+}
+
+// Makes a batch's changes and the writes that `plan_batch` proposes for it, and returns those.
+pub fn Dataset.apply_batch(edit self, changes: [Change]) -> List<Write> fails BatchError {
+  claim succeeds == ((old self).plan_batch(changes) succeeds)
+  claim if succeeds { result == (old self).plan_batch(changes) }
+  claim if succeeds {
+    (old @store).leads_to(changes, result, @store) and @store.is_sound()
   }
 
+  claim if fails { identical(self, old self) }
+
+  // A value that's plain, or frozen both before and after, is just as the caller left it, whatever
+  // happened in between, unless its record was replaced.
+  claim if succeeds {
+    every cell: Cell {
+      if not (old @store).is_new_after(changes, cell.table, cell.id)
+          and not (old @store).is_live(cell)
+          and not @store.is_live(cell) {
+        @store.value_of(cell)
+          == (old @store).value_after(changes, @store.schema.place(cell), cell.id)
+      }
+    }
+  }
+
+  // So is any other that ends up plain or frozen, unless it gets a last write.
+  claim if succeeds {
+    every cell: Cell {
+      (old @store).may_write(changes, @store, cell)
+        or @store.value_of(cell)
+          == (old @store).value_after(changes, @store.schema.place(cell), cell.id)
+    }
+  }
+
+  writes = @plan_batch(changes)
+  @store.make(changes)
   @store.write(writes)
-  proof only_due_values_follow(old @store, [change], writes, @store)
+  proof only_due_values_follow(old @store, changes, writes, @store)
   @may_be_stale = false
   writes
 }

@@ -142,7 +142,7 @@ internal fn Store.clear(edit self, table: Str, id: Str) {
   }
 }
 
-internal fn Store.remove(edit self, table: Str, id: Str) {
+fn Store.remove(edit self, table: Str, id: Str) {
   claim identical(@schema, old @schema)
   claim every other_table: Text, other: Text {
     @exists(other_table, other)
@@ -158,6 +158,22 @@ internal fn Store.remove(edit self, table: Str, id: Str) {
 
   @clear(table, id)
   @records[table].swap_remove(id)
+}
+
+// Makes some changes, with no follow-up writes.
+internal fn Store.make(edit self, changes: [Change]) {
+  proved require @allows(changes)
+  claim (old self).leads_to(changes, [], self)
+
+  for done, change in changes {
+    invariant (old self).leads_to(changes[..done], [], self)
+
+    match change {
+      :insert(table, id, fields) | :update(table, id, fields) =>
+        @put(table, id, @located(table, fields) catch _ { panic("the names were checked") })
+      :delete(table, id) => @remove(table, id)
+    }
+  }
 }
 
 internal fn Store.write(edit self, writes: [Write]) {

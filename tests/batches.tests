@@ -1,14 +1,49 @@
 import copies { BatchError, Cell, Change, Dataset, Value }
 import ./shop { priced_shop, set, shown }
 
-// The writes, sorted by how they print. tests/against_model.tests checks their real order.
-fn writes_for(shop: Dataset, batch: [Change]) -> List<Text> {
-  shown(shop.plan_batch(batch)).sorted()
+// Plans a batch and applies it. The writes are sorted by how they print, and
+// tests/against_model.tests checks their real order.
+fn made(edit shop: Dataset, batch: [Change]) -> List<Text> {
+  before = contents(shop)
+  planned = shop.plan_batch(batch)
+  expect contents(shop) == before
+  expect shop.apply_batch(batch) == planned
+  expect shop.audit().is_clean()
+  shown(planned).sorted()
 }
 
+fn writes_for(shop: Dataset, batch: [Change]) -> List<Text> {
+  var changed = copy shop
+  made(edit changed, batch)
+}
+
+// Planning and applying have to refuse a batch alike, and change nothing.
 fn refusal_of(shop: Dataset, batch: [Change]) -> BatchError? {
-  _ = shop.plan_batch(batch) catch refusal { return refusal }
+  var tried = copy shop
+  _ = tried.apply_batch(batch) catch refusal {
+    expect contents(tried) == contents(shop)
+    _ = shop.plan_batch(batch) catch planned {
+      return if planned == refusal { refusal } else { none }
+    }
+  }
+
   none
+}
+
+fn contents(shop: Dataset) -> Map<Cell, Value> {
+  var values = Map<Cell, Value>()
+  for (table, fields) in [
+    ("customers", "name spent"),
+    ("products", "price"),
+    ("orders", "status customer name total"),
+    ("lines", "order product status price"),
+  ] {
+    for id in shop.ids(table) {
+      for field in fields.words() { values[Cell(table, id, field)] = shop.get(table, id, field) }
+    }
+  }
+
+  values
 }
 
 fn printed_refusal(shop: Dataset, batch: [Change]) -> Text {
@@ -55,7 +90,17 @@ test "a till sale freezes the total of its lines, in whatever order they come" {
     "orders[2].total: null -> 170",
   ]
 
+  _ = shop.plan_batch(sale)
   expect not shop.has("orders", "2")
+}
+
+test "applying a batch stores its changes and its writes" {
+  var shop = priced_shop()
+  _ = made(edit shop, [shipped_order("2"), new_line("2", 2), :delete("lines", "1")])
+  expect shop.ids("lines") == ["2"]
+  expect shop.get("orders", "2", "status") == :text("shipped")
+  expect shop.get("orders", "2", "total") == :int(100)
+  expect shop.get("orders", "1", "total") == :int(0)
 }
 
 test "a last write takes in the changes that come after the stage" {
@@ -101,8 +146,18 @@ test "a placeholder is kept" {
 }
 
 test "reopening an order and shipping it again leaves its frozen values alone" {
-  expect writes_for(shipped_shop(), [set_status("open"), new_line("2", 1), set_status("shipped")])
+  var shop = shipped_shop()
+  expect made(edit shop, [set_status("open"), new_line("2", 1), set_status("shipped")])
     == ["lines[2].price: null -> 150", `lines[2].status: null -> "shipped"`]
+  expect shop.get("lines", "1", "price") == :int(100)
+  expect shop.get("orders", "1", "total") == :int(100)
+}
+
+test "two batches work out a frozen value afresh" {
+  var shop = shipped_shop()
+  _ = made(edit shop, [set_status("open")])
+  _ = made(edit shop, [set_status("shipped")])
+  expect shop.get("orders", "1", "total") == :int(150)
 }
 
 test "a line that's replaced is a new one" {
@@ -111,8 +166,10 @@ test "a line that's replaced is a new one" {
 }
 
 test "an order that's replaced is a new one, with the old one's lines" {
-  expect writes_for(shipped_shop(), [:delete("orders", "1"), shipped_order("1")])
+  var shop = shipped_shop()
+  expect made(edit shop, [:delete("orders", "1"), shipped_order("1")])
     == [`orders[1].name: null -> "Ann"`, "orders[1].total: null -> 100"]
+  expect shop.get("lines", "1", "price") == :int(100)
 }
 
 test "a replacement keeps nothing that the batch gave the old record" {
