@@ -1,9 +1,9 @@
-import copies { Audit, Cell, Change, DataError, Dataset, Write }
+import copies { Audit, BatchError, Cell, Change, DataError, Dataset, Value, Write }
 import random { Rng }
 import ./model { Model }
 import ./worlds {
-  Mix, dataset_of, ids, pick, random_change, random_fields, random_value, random_values, schema_of,
-  tables,
+  Mix, dataset_of, ids, pick, random_batch, random_change, random_fields, random_value,
+  random_values, schema_of, tables,
 }
 
 test "any mix of loads, plans, changes and repairs agrees with the model" (seed: u64, mix: Mix) {
@@ -47,15 +47,111 @@ fn run_history(seed: u64, mix: Mix) -> List<DataError?> {
       outcomes.push(check_repair(edit dataset, edit model))
     }
 
-    expect tables.sum(table => dataset.ids(table).size) == model.records.size
-    for cell in model.cells() {
-      expect dataset.get(cell.table, cell.id, cell.field) == model.value(cell, :stored)
-    }
-
+    check_records(model, dataset)
     check_audit(model, dataset.audit())
   }
 
   outcomes
+}
+
+test "any mix of loads, batches and repairs agrees with the model" (seed: u64, mix: Mix) {
+  _ = run_batches(seed, mix)
+}
+
+test "the random batches meet every kind of refusal, and most are still accepted" {
+  outcomes = List
+    .filled_by(60, seed => run_batches(u64(seed), Mix.all[seed % Mix.all.size]))
+    .flat_map(history => history)
+  refusals = outcomes.filter_map(outcome => outcome)
+  expect refusals.size < outcomes.size / 2
+  late = refusals.filter(refusal => refusal.position is some(position) and position > 1)
+  expect late.any(refusal => refusal.error is :unknown_table(_))
+  expect late.any(refusal => refusal.error is :unknown_field(_))
+  expect late.any(refusal => refusal.error is :missing_record(_, _))
+  expect late.any(refusal => refusal.error is :duplicate_record(_, _))
+  expect refusals.any(refusal => refusal.error is :not_a_number(_))
+  expect refusals.any(refusal => refusal.error is :sum_too_large(_))
+  expect refusals.any(refusal => refusal.error is :stale(_))
+}
+
+// Returns how each batch ended: with its refusal, or with none.
+fn run_batches(seed: u64, mix: Mix) -> List<BatchError?> {
+  var rng = random.new(seed)
+  var model = Model(random_fields(edit rng, mix))
+  var dataset = Dataset(schema_of(model.fields))
+  var outcomes = List<BatchError?>()
+  for _ in 0..20 {
+    if rng.chance(0.1) { load_at_random(edit rng, mix, edit dataset, edit model) }
+    batch = random_batch(edit rng, mix, model)
+    outcome = check_batch(edit dataset, edit model, batch)
+    check_records(model, dataset)
+    if outcome is none { expect dataset.audit().is_clean() }
+    if outcome?.error is some(:stale(_)) { _ = check_repair(edit dataset, edit model) }
+    outcomes.push(outcome)
+  }
+
+  outcomes
+}
+
+// These two only use the model to make up changes.
+test "swapping neighbouring changes to different records alters nothing" (seed: u64, mix: Mix) {
+  var rng = random.new(seed)
+  var model = Model(random_fields(edit rng, mix))
+  var dataset = Dataset(schema_of(model.fields))
+  for _ in 0..10 {
+    batch = random_batch(edit rng, mix, model)
+    effect = effect_of(dataset, model, batch)
+    for at in 1..batch.size {
+      if record_of(batch[at - 1]) == record_of(batch[at]) { continue }
+      var swapped = copy batch
+      swapped.swap(at - 1, at)
+      expect effect_of(dataset, model, swapped) == effect
+    }
+
+    _ = dataset.apply_batch(batch) catch _ { continue }
+    for change in batch { model.change(change) }
+  }
+}
+
+test "a batch of one does just what its change does alone" (seed: u64, mix: Mix) {
+  var rng = random.new(seed)
+  var model = Model(random_fields(edit rng, mix))
+  var alone = Dataset(schema_of(model.fields)), batched = Dataset(schema_of(model.fields))
+  for _ in 0..30 {
+    change = random_change(edit rng, mix, model)
+    writes = alone.apply(change) catch error {
+      _ = batched.apply_batch([change]) catch refusal {
+        expect refusal.error == error
+        continue
+      }
+
+      panic("the batch should be refused too")
+    }
+
+    expect batched.apply_batch([change]) == writes
+    model.change(change)
+  }
+}
+
+data Effect { writes: Set<Write>, values: Map<Cell, Value> }
+
+// What a batch would write and leave, or none if it's refused.
+fn effect_of(dataset: Dataset, model: Model, batch: [Change]) -> Effect? {
+  var changed = copy dataset, values = Map<Cell, Value>()
+  writes = changed.apply_batch(batch) catch _ { return none }
+  for field in model.fields {
+    for id in changed.ids(field.table) {
+      values[Cell(field.table, id, field.name)] = changed.get(field.table, id, field.name)
+    }
+  }
+
+  Effect { writes: Set.of(writes), values }
+}
+
+fn record_of(change: Change) -> (Text, Text) {
+  match change {
+    :insert(table, id, _) | :update(table, id, _) | :delete(table, id) => (table, id)
+  }
 }
 
 test "an audit of thoroughly stale data agrees with the model" (seed: u64, mix: Mix) {
@@ -121,7 +217,7 @@ fn check_plan(dataset: Dataset, take model: Model, change: Change) -> DataError?
   writes = dataset.plan(change) catch error { return among(errors, error) }
   expect errors.is_empty()
   var changed = model
-  changed.begin(change)
+  changed.begin([change])
   follow_writes(edit changed, writes)
   none
 }
@@ -130,9 +226,29 @@ fn check_apply(edit dataset: Dataset, edit model: Model, change: Change) -> Data
   errors = model.errors(change)
   writes = dataset.apply(change) catch error { return among(errors, error) }
   expect errors.is_empty()
-  model.begin(change)
+  model.begin([change])
   follow_writes(edit model, writes)
   none
+}
+
+fn check_batch(edit dataset: Dataset, edit model: Model, batch: [Change]) -> BatchError? {
+  refusals = model.refusals(batch)
+  writes = dataset.apply_batch(batch) catch refusal {
+    expect refusals.has(refusal)
+    return refusal
+  }
+
+  expect refusals.is_empty()
+  model.begin(batch)
+  follow_writes(edit model, writes)
+  none
+}
+
+fn check_records(model: Model, dataset: Dataset) {
+  expect tables.sum(table => dataset.ids(table).size) == model.records.size
+  for cell in model.cells() {
+    expect dataset.get(cell.table, cell.id, cell.field) == model.value(cell, :stored)
+  }
 }
 
 fn among(errors: [DataError], error: DataError) -> DataError {

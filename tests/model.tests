@@ -1,7 +1,9 @@
 // A slow, plain reading of the spec. It has no index and no order of work, and calls none of the
 // package's logic.
 
-import copies { Cell, Change, DataError, FieldName, FrozenDifference, UnaddableSum, Value }
+import copies {
+  BatchError, Cell, Change, DataError, FieldName, FrozenDifference, UnaddableSum, Value,
+}
 
 pub type Kind =
   | plain
@@ -39,7 +41,7 @@ pub data Model {
   stage_inputs: List<Declared>,
   records: Set<(Text, Text)> = Set(),
   values: Map<Cell, Value> = Map(),
-  unfinished: Set<Cell> = Set(),  // While a change is being made, the cells that it may write last.
+  unfinished: Set<Cell> = Set(),  // While a batch is being made, the cells that it may write last.
 }
 
 pub fn Model.new(fields: [Declared]) -> Model {
@@ -189,28 +191,47 @@ pub fn Model.sum_errors(self) -> List<DataError> {
   reasons
 }
 
+// The same, for a batch.
+pub fn Model.refusals(self, batch: [Change]) -> List<BatchError> {
+  var changed = copy self
+  for done, change in batch {
+    if changed.mistake(change) is some(error) { return [BatchError { position: done + 1, error }] }
+    changed.change(change)
+  }
+
+  @final_errors(batch).map(error => BatchError { position: none, error })
+}
+
 // The same, for a change.
 pub fn Model.errors(self, change: Change) -> List<DataError> {
+  @refusals([change]).map(refusal => refusal.error)
+}
+
+pub fn Model.mistake(self, change: Change) -> DataError? {
   (table, id, fields) = match change {
     :insert(table, id, fields) | :update(table, id, fields) => (table, id, fields)
     :delete(table, id) => (table, id, List<(Text, Value)>())
   }
 
-  if not @fields.any(field => field.table == table) { return [:unknown_table(table)] }
+  if not @fields.any(field => field.table == table) { return :unknown_table(table) }
   exists = @records.has((table, id))
-  if exists and change is :insert(..) { return [:duplicate_record(table, id)] }
-  if not exists and change is not :insert(..) { return [:missing_record(table, id)] }
+  if exists and change is :insert(..) { return :duplicate_record(table, id) }
+  if not exists and change is not :insert(..) { return :missing_record(table, id) }
   for (field, _) in fields {
     if not @fields.any(each => each.table == table and each.name == field) {
-      return [:unknown_field(FieldName { table, field })]
+      return :unknown_field(FieldName { table, field })
     }
   }
 
+  none
+}
+
+fn Model.final_errors(self, batch: [Change]) -> List<DataError> {
   if not @stale_cells().is_empty() { return @stale_cells().map(cell => DataError.stale(cell)) }
   if not @sum_errors().is_empty() { return @sum_errors() }
 
   var changed = copy self
-  changed.begin(change)
+  changed.begin(batch)
   changed.sum_errors()
 }
 
@@ -306,17 +327,24 @@ pub fn Model.spread(edit self, pinned: Set<Cell>) {
   }
 }
 
-// Makes a change, and notes the cells that get a last write if they end up at a frozen stage.
-pub fn Model.begin(edit self, change: Change) {
-  frozen = Set.of(@cells().filter(cell => @is_frozen(cell, :stored)))
-  @change(change)
-  @unfinished = Set.of(@cells()).difference(frozen)
-  if change is :insert(table, id, fields) | :update(table, id, fields) {
-    for (field, _) in fields {
-      cell = Cell { table, id, field }
-      if @value(cell, :stored) != :null { @unfinished.swap_remove(cell) }
+// Makes a batch's changes, and notes the cells that get a last write if they end up at a frozen
+// stage.
+pub fn Model.begin(edit self, batch: [Change]) {
+  var frozen = Set.of(@cells().filter(cell => @is_frozen(cell, :stored))), given = Set<Cell>()
+  for change in batch {
+    @change(change)
+    match change {
+      :insert(table, id, fields) | :update(table, id, fields) =>
+        given.extend(fields.map(((field, _)) => Cell { table, id, field }))
+      :delete(table, id) => {
+        frozen.retain(cell => cell.table != table or cell.id != id)
+        given.retain(cell => cell.table != table or cell.id != id)
+      }
     }
   }
+
+  filled = given.filter(cell => @value(cell, :stored) != :null)
+  @unfinished = Set.of(@cells()).difference(frozen).difference(filled)
 }
 
 // Makes just the change itself, with no follow-up writes.

@@ -136,6 +136,25 @@ pub fn random_change(edit rng: Rng, mix: Mix, model: Model) -> Change {
   if is_insert { :insert(table, id, fields) } else { :update(table, id, fields) }
 }
 
+// With so few ids, it often comes back to a record, or replaces one. Only a few have a mistake.
+pub fn random_batch(edit rng: Rng, mix: Mix, model: Model) -> List<Change> {
+  var batch = List<Change>(), changed = copy model
+  for _ in 0..pick(edit rng, [0, 1, 2, 3, 4, 6, 9, 15]) {
+    change = random_change(edit rng, mix, changed)
+    if changed.mistake(change) is not none and rng.chance(0.8) { continue }
+    var next: List<Change> = [change]
+    if change is :update(table, id, _) and rng.chance(0.15) {
+      fields = random_values(edit rng, mix, model, table, 0.5)
+      next.extend([:delete(table, id), :insert(table, id, fields)])
+    }
+
+    for made in next { changed.change(made) }
+    batch.append(next)
+  }
+
+  batch
+}
+
 pub fn dataset_of(model: Model) -> Dataset {
   var dataset = Dataset(schema_of(model.fields))
   for (table, id) in model.records {
