@@ -91,6 +91,15 @@ internal fn Overlay.is_edited(self, id: Str) -> Bool { @edits.values.has(id) }
 
 internal fn Overlay.edited_ids(self) -> List<Text> { @edits.values.keys() }
 
+// The same, without those that ended up with the value that they began with.
+internal fn Overlay.changed_ids(self) -> List<Text> {
+  claim every id: Text { result.has(id) == (@get(id) != @stored.get(id)) }
+
+  var ids = @edited_ids()
+  ids.retain(id => @get(id) != @stored.get(id))
+  ids
+}
+
 internal fn Overlay.children(self, parent: Str) -> List<Text> {
   claim result == @child_ids(parent)
 

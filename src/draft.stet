@@ -188,7 +188,7 @@ fn Draft.ids_to_check(self, at: Position, rule: Rule) -> List<Text> {
   ids.retain(id => @records.has(table, id) and not @keeps(at, rule, id))
 
   // A record that's left out is kept, or else it was stored before the change, and nothing that it
-  // reads was edited.
+  // reads has changed.
   prove every id: Text {
     if @exists(table, id) and candidates.has(id) { ids.has(id) or @is_kept(at, rule, id) }
   }

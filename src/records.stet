@@ -40,6 +40,17 @@ internal fn Records.edited_ids(self, table: Str) -> List<Text> {
   @edits.get(table)?.keys() else []
 }
 
+// The same, without those that were replaced, or that only existed part-way.
+internal fn Records.changed_ids(self, table: Str) -> List<Text> {
+  claim every id: Text {
+    result.has(id) == (@exists(table, id) != @existed(table, id))
+  }
+
+  var ids = @edited_ids(table)
+  ids.retain(id => @has(table, id) != @stored[table].has(id))
+  ids
+}
+
 internal fn Records.edit_of(self, table: Str, id: Str) -> RecordEdit? {
   (try @edits.get(table)).get(id)
 }
@@ -47,7 +58,10 @@ internal fn Records.edit_of(self, table: Str, id: Str) -> RecordEdit? {
 // The claims are written in these terms.
 
 internal spec fn Records.exists(self, table: Str, id: Str) -> Bool {
-  if @edit_of(table, id) is some(last) { return last is :inserted }
+  if @edit_of(table, id) is some(last) { last is :inserted } else { @existed(table, id) }
+}
+
+internal spec fn Records.existed(self, table: Str, id: Str) -> Bool {
   @stored.get(table) is some(ids) and ids.has(id)
 }
 

@@ -90,7 +90,7 @@ internal fn affected(
     }
   }
 
-  // Any other record has no edit to its value, or to anything that its rule reads.
+  // Any other record has no edit to its value, and no change to anything that its rule reads.
   claim every id: Text {
     result.has(id) or (not column.is_edited(id) and is_untouched(rule, records, columns, id))
   }
@@ -109,9 +109,11 @@ internal fn affected(
   match rule.formula {
     :copied(link, source) => {
       ids.extend(columns[link].edited_ids())
-      add_children(edit ids, columns[link], columns[source].edited_ids())
+
+      // A parent may have any number of children, so an edit that was undone mustn't reach them.
+      add_children(edit ids, columns[link], columns[source].changed_ids())
       if rule.outlasts is some(table) {
-        add_children(edit ids, columns[link], records.edited_ids(table))
+        add_children(edit ids, columns[link], records.changed_ids(table))
       }
     }
     :count(link) => add_parents(edit ids, columns[link], columns[link].edited_ids())
@@ -221,8 +223,11 @@ internal spec fn is_untouched(rule: Rule, records: Records, columns: [Overlay], 
   (every freeze in rule.freezes { is_unedited(columns, freeze.field, id) }) and match rule.formula {
     :copied(link, source) => is_unedited(columns, link, id)
       and (if columns[link].stored.is_link and named_id(columns[link].get(id)) is some(parent) {
-        is_unedited(columns, source, parent)
-          and if rule.outlasts is some(table) { not records.is_edited(table, parent) }
+        source < columns.size
+          and columns[source].get(parent) == columns[source].stored.get(parent)
+          and if rule.outlasts is some(table) {
+            records.exists(table, parent) == records.existed(table, parent)
+          }
       })
     :count(link) => has_unedited_children(columns, link, link, id)
     :sum(link, source) => has_unedited_children(columns, link, link, id)

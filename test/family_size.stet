@@ -1,4 +1,5 @@
-// A change that leads to a few writes has to cost about the same in a family of any size.
+// A change or a batch that leads to a few writes has to cost about the same in a family of any
+// size.
 
 import copies { Change, Dataset, Field, Schema, Table, Value }
 
@@ -40,28 +41,59 @@ fn freezes() -> List<(Text, Change)> {
   ]
 }
 
+// None of these alters what a child copies, or thaws a total, other than part-way.
+fn batches() -> List<(Text, List<Change>)> {
+  account: List<(Text, Value)> = [("bank", :int(0)), ("owner", :int(0))]
+  [
+    ("an empty batch", []),
+    ("edit a source and undo that", there_and_back("owners", "name", :null, :text("Ann"))),
+    ("edit a stage and undo that", there_and_back("accounts", "currency", :text("EUR"), :null)),
+    ("freeze a sum and thaw it", there_and_back("accounts", "status", :text("closed"), :null)),
+    ("replace a parent", [:delete("accounts", "0"), :insert("accounts", "0", account)]),
+    (
+      "add and delete the orphans' parent",
+      [:insert("accounts", "lost", account), :delete("accounts", "lost")],
+    ),
+  ]
+}
+
 fn there_and_back(table: Str, field: Str, there: Value, back: Value) -> List<Change> {
   [set(table, "0", field, there), set(table, "0", field, back)]
 }
 
 // The banks 0 and 1 each have `size` accounts, and the accounts 0 and 1 each have `size` entries.
+// So does the account "lost", which doesn't exist.
 fn ledger_of(size: Int) -> Dataset {
   var ledger = Dataset(Schema([
     Table("banks", [Field.sum("deposits", children: "accounts", link: "bank", source: "balance")]),
+    Table("owners", [Field.plain("name")]),
     Table("accounts", [
       Field.link("bank", to: "banks"),
+      Field.link("owner", to: "owners"),
+      Field.copied("name", link: "owner", source: "name"),
+      Field.plain("currency"),
       Field.plain("status"),
       Field.count("entries", children: "entries", link: "account"),
       Field.sum("balance", children: "entries", link: "account", source: "cents")
         .frozen_at("status", [:text("closed")])
         .frozen_at("entries", [:int(1_000_000)]),
     ]),
-    Table("entries", [Field.link("account", to: "accounts"), Field.plain("cents")]),
+    Table("entries", [
+      Field.link("account", to: "accounts"),
+      Field.plain("cents"),
+      Field.copied("currency", link: "account", source: "currency"),
+      Field.copied("name", link: "account", source: "name").frozen_once_set("currency"),
+    ]),
   ]))
 
   for id in ["0", "1"] { ledger.load("banks", id, []) }
+  ledger.load("owners", "0", [("name", :text("Ann"))])
+  for id in 0..size {
+    ledger.load("entries", "orphan {id}", [("account", :text("lost"))])
+  }
+
   for id in 0..2 * size {
-    ledger.load("accounts", "{id}", [("bank", :int(id % 2))])
+    ledger.load("accounts", "{id}", [("bank", :int(id % 2)), ("owner", :int(0))])
     ledger.load("entries", "{id}", [("account", :int(id % 2)), ("cents", :int(1))])
   }
 
@@ -70,7 +102,7 @@ fn ledger_of(size: Int) -> Dataset {
 }
 
 // The best of several tries, so that a busy machine doesn't count.
-fn time_of(work: fn() fails copies.DataError) -> Duration {
+fn time_of<E>(work: fn() fails E) -> Duration {
   var best = 24h
   for _ in 0..10 {
     start = Clock.monotonic()
@@ -104,6 +136,12 @@ fn main() -> u8 {
   for (label, change) in freezes() {
     in_small = time_of(() => { _ = small.plan(change) })
     in_large = time_of(() => { _ = large.plan(change) })
+    if is_slow(label, in_small, in_large) { slow_count += 1 }
+  }
+
+  for (label, batch) in batches() {
+    in_small = time_of(() => { _ = small.apply_batch(batch) })
+    in_large = time_of(() => { _ = large.apply_batch(batch) })
     if is_slow(label, in_small, in_large) { slow_count += 1 }
   }
 
