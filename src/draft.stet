@@ -10,7 +10,7 @@ import ./rules {
   is_frozen, outlasted_link, was_frozen,
 }
 import ./schema { Formula, Position, Rule, Schema }
-import ./store { Store, is_cell, is_in_write_order, is_mistake, lists_sum }
+import ./store { Store, is_cell, is_in_write_order, is_mistake, lists_sum, one_more_change }
 import ./totals { adjusted_totals }
 import ./values { BatchError, Cell, Change, DataError, UnaddableSum, Value, Write }
 
@@ -23,6 +23,7 @@ internal type Draft {
   internal readonly filled: Map<Position, Set<Text>> = Map(),
 }
   claim identical(@records.stored, @store.records)
+  claim @is_batch or @records.edits.is_empty()
   claim @columns.size == @store.columns.size
   claim every at, column in @columns { identical(column.stored, @store.columns[at]) }
 
@@ -59,6 +60,7 @@ internal fn Draft.of(store: Store, changes: [Change]) -> Draft fails BatchError 
     invariant identical(draft.store, store) and draft.holds(changes[..done])
     invariant store.allows(changes[..done])
 
+    proof one_more_change(store, changes, done)
     draft.make(change) catch error { fail BatchError { position: done + 1, error } }
   }
 
@@ -66,6 +68,8 @@ internal fn Draft.of(store: Store, changes: [Change]) -> Draft fails BatchError 
 }
 
 fn Draft.make(edit self, change: Change) fails DataError {
+  proved require @is_batch
+
   match change {
     :insert(table, id, fields) => {
       if @has(table, id) { fail :duplicate_record(table, id) }

@@ -283,3 +283,13 @@ internal proof fn only_due_values_follow(
     }
   }
 }
+
+// What the next change adds to the ones before it.
+internal proof fn one_more_change(store: Store, changes: [Change], done: Size) {
+  require done < changes.size
+
+  spec earlier = changes[..done]
+  spec all = changes[..done + 1]
+  claim all.last() == changes[done] and all[..all.size - 1] == earlier
+  claim if store.allows(changes) { store.allows(all) }
+}

@@ -62,6 +62,7 @@ fn Store.position(self, table: Str, field: Str) -> Position fails DataError {
 internal fn Store.located(self, table: Str, fields: [(Text, Value)]) -> Map<Position, Value>
     fails DataError {
   claim succeeds == @declares(table, fields)
+  claim succeeds or fails :unknown_table(_) or fails :unknown_field(_)
   claim if succeeds {
     every at: Position { result.get(at) == @given(table, fields, at) }
   }
@@ -166,8 +167,18 @@ internal fn Store.make(edit self, changes: [Change]) {
   claim (old self).leads_to(changes, [], self)
 
   for done, change in changes {
-    invariant (old self).leads_to(changes[..done], [], self)
+    invariant identical(@schema, old @schema)
+    invariant every table: Text, id: Text {
+      @exists(table, id) == (old self).exists_after(changes[..done], table, id)
+    }
 
+    invariant every at in 0..@columns.size {
+      every id: Text {
+        @value(at, id) == (old self).value_after(changes[..done], at, id)
+      }
+    }
+
+    proof one_more_change(old self, changes, done)
     match change {
       :insert(table, id, fields) | :update(table, id, fields) =>
         @put(table, id, @located(table, fields) catch _ { panic("the names were checked") })
