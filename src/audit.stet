@@ -197,6 +197,7 @@ fn fault(write: Write, stored: Draft, corrected: Draft) -> Fault {
   id = write.cell.id
   rule = schema.fields[schema.tables[write.cell.table][write.cell.field]].rule
     else panic("only a derived field is written")
+  prove stored.shows(stored.store)  // This saves a long search.
   proof same_verdict(rule, stored.store, stored.records, stored.columns, id)
   prove agrees(rule.formula, corrected.columns, id, write.after)
     and not at_frozen_stage(rule, corrected.records, corrected.columns, id)

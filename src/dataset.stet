@@ -1,9 +1,9 @@
 // The records that the package is asked about, and the calls that users make on them.
 
 import ./audit { Audit }
-import ./draft { Draft, settled_is_follow_up, shown_alike }
+import ./draft { Draft, only_follow_up, settled_is_follow_up, shown_alike }
 import ./schema { Schema }
-import ./store { Store, is_mistake, only_due_values_follow }
+import ./store { Store, only_due_values_follow }
 import ./values { BatchError, Cell, Change, DataError, Value, Write }
 
 pub type Dataset {
@@ -80,6 +80,15 @@ pub fn Dataset.plan(self, change: Change) -> List<Write> fails DataError {
       == (fails :stale(_) or fails :not_a_number(_) or fails :sum_too_large(_))
   }
 
+  // A sum only refuses it if no writes would do.
+  claim every writes: List<Write>, after: Store {
+    if @store.accepts([change], writes, after) { succeeds }
+  }
+
+  // It gives the same writes as a batch of one.
+  claim succeeds == (@plan_batch([change]) succeeds)
+  claim if succeeds { result == @plan_batch([change]) }
+
   @plan_batch([change]) catch refusal { fail refusal.error }
 }
 
@@ -92,13 +101,13 @@ pub fn Dataset.plan_batch(self, changes: [Change]) -> List<Write> fails BatchErr
 
   claim if succeeds { @store.is_sound() }
 
-  // The first change with a mistake is reported ahead of anything else, and only that has a
-  // position.
-  claim if fails BatchError { position, error } {
-    (position is none) == @store.allows(changes)
-      and (position is none) != is_mistake(error)
-      and (if position is some(number) { @store.is_first_mistake(changes, number) })
-      and if error is :stale(_) { not @store.is_sound() }
+  claim if fails BatchError(refusal) { @store.may_refuse(changes, refusal) }
+
+  // If any writes would do, a sum doesn't refuse the batch, and its writes leave the same records.
+  claim every writes: List<Write>, after: Store {
+    if @store.accepts(changes, writes, after) {
+      succeeds and @store.leads_to(changes, result, after)
+    }
   }
 
   var draft = Draft.of(@store, changes)
@@ -107,6 +116,14 @@ pub fn Dataset.plan_batch(self, changes: [Change]) -> List<Write> fails BatchErr
     spec start = draft
     outcome = draft.settle()
     proof settled_is_follow_up(start, draft, changes, outcome)
+    prove every writes: List<Write>, after: Store {
+      if @store.accepts(changes, writes, after) {
+        outcome.unaddable.is_empty() and @store.leads_to(changes, outcome.writes, after)
+      }
+    } by {
+      only_follow_up(start, draft, changes, outcome, writes, after)
+    }
+
     outcome.into_writes()
   } catch error {
     fail BatchError { position: none, error }
@@ -170,6 +187,7 @@ pub fn Dataset.apply_batch(edit self, changes: [Change]) -> List<Write> fails Ba
   }
 
   claim if fails { identical(self, old self) }
+  claim if fails BatchError(refusal) { (old @store).may_refuse(changes, refusal) }
 
   // A value that's plain, or frozen both before and after, is just as the caller left it, whatever
   // happened in between, unless its record was replaced.

@@ -10,7 +10,9 @@ import ./rules {
   is_frozen, outlasted_link, was_frozen,
 }
 import ./schema { Formula, Position, Rule, Schema }
-import ./store { Store, is_cell, is_in_write_order, is_mistake, lists_sum, one_more_change }
+import ./store {
+  Store, is_cell, is_in_write_order, is_mistake, lists_sum, one_more_change, only_due_values_follow,
+}
 import ./totals { adjusted_totals }
 import ./values { BatchError, Cell, Change, DataError, UnaddableSum, Value, Write }
 

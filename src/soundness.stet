@@ -69,6 +69,25 @@ internal spec fn Store.allows_next(self, earlier: [Change], change: Change) -> B
   }
 }
 
+// Whether a batch has no cause to be refused, as these writes and the records that they leave show.
+internal spec fn Store.accepts(self, changes: [Change], writes: [Write], after: Store) -> Bool {
+  @allows(changes)
+    and @is_sound()
+    and @is_follow_up(changes, writes)
+    and @leads_to(changes, writes, after)
+}
+
+// The first change with a mistake is reported ahead of anything else, and only that has a position.
+internal spec fn Store.may_refuse(self, changes: [Change], refusal: BatchError) -> Bool {
+  match refusal.position {
+    some(number) =>
+      not @allows(changes) and @is_first_mistake(changes, number) and is_mistake(refusal.error)
+    none => @allows(changes)
+      and not is_mistake(refusal.error)
+      and if refusal.error is :stale(_) { not @is_sound() }
+  }
+}
+
 // Whether this change, counting from 1, is the first that isn't allowed.
 internal spec fn Store.is_first_mistake(self, changes: [Change], number: Int) -> Bool {
   1 <= number <= changes.size

@@ -4,7 +4,7 @@ part soundness
 
 import ./column { Column, named_id }
 import ./schema { FieldName, Formula, Freeze, Position, Rule, Schema, position_in }
-import ./values { Cell, Change, DataError, UnaddableSum, Value, Write }
+import ./values { BatchError, Cell, Change, DataError, UnaddableSum, Value, Write }
 
 internal type Store {
   internal readonly schema: Schema,

@@ -165,3 +165,119 @@ internal proof fn shown_alike(draft: Draft, store: Store) {
     }
   }
 }
+
+// Any follow-up writes leave just what `settle` does, and then it has no sum that it can't add up.
+internal proof fn only_follow_up(
+  start: Draft,
+  end: Draft,
+  changes: [Change],
+  outcome: Outcome,
+  writes: [Write],
+  after: Store,
+) {
+  require settles_to(start, end, changes, outcome)
+  require start.store.is_follow_up(changes, writes) and start.store.leads_to(changes, writes, after)
+  claim outcome.unaddable.is_empty() and start.store.leads_to(changes, outcome.writes, after)
+
+  only_due_values_follow(start.store, changes, writes, after)
+  prove is_outcome(start.store, changes, after)
+  alike_before(start, end, changes, outcome, after, end.columns.size)
+  prove every sum in outcome.unaddable { false } by {
+    alike_cell(start, end, changes, outcome, after, sum.cell)
+  }
+
+  prove every write in outcome.writes {
+    end.columns.get(end.store.schema.place(write.cell)) is some(column)
+      and column.get(write.cell.id) == write.after
+  }
+}
+
+// Each field only reads those before it, so the two agree one field after another.
+proof fn alike_before(
+  start: Draft,
+  end: Draft,
+  changes: [Change],
+  outcome: Outcome,
+  after: Store,
+  count: Size,
+) {
+  require settles_to(start, end, changes, outcome) and is_outcome(start.store, changes, after)
+  require count <= end.columns.size
+  claim end.shows_before(after, count)
+  decreases count
+
+  if count > 0 {
+    at = count - 1
+    alike_before(start, end, changes, outcome, after, at)
+    name = after.schema.fields[at].name
+    prove every id: Text { end.columns[at].get(id) == after.value(at, id) } by {
+      alike_cell(start, end, changes, outcome, after, Cell(name.table, id, name.field))
+    }
+  }
+}
+
+proof fn alike_cell(
+  start: Draft,
+  end: Draft,
+  changes: [Change],
+  outcome: Outcome,
+  after: Store,
+  cell: Cell,
+) {
+  require settles_to(start, end, changes, outcome) and is_outcome(start.store, changes, after)
+  require after.schema.place(cell) < end.columns.size
+    and end.shows_before(after, after.schema.place(cell))
+
+  spec at = after.schema.place(cell)
+  claim not lists_sum(outcome.unaddable, after.schema, at, cell.id)
+  claim end.columns[at].get(cell.id) == after.value(at, cell.id)
+
+  if after.exists(cell.table, cell.id) and after.schema.rule_of(cell) is some(rule) {
+    same_verdict(rule, after, end.records, end.columns[..at], cell.id)
+    prove end.is_kept(at, rule, cell.id) == not start.store.may_write(changes, after, cell)
+    prove if not end.is_kept(at, rule, cell.id) {
+      agrees(rule.formula, end.columns[..at], cell.id, after.value(at, cell.id))
+    }
+  }
+
+  prove every write in outcome.writes {
+    if is_cell(write.cell, after.schema, at, cell.id) {
+      write.cell == cell
+        and after.exists(cell.table, cell.id)
+        and start.store.may_write(changes, after, cell)
+    }
+  }
+}
+
+// What `settle` claims, of a draft that began with these changes.
+spec fn settles_to(start: Draft, end: Draft, changes: [Change], outcome: Outcome) -> Bool {
+  identical(end, Draft { ..start, columns: end.columns })
+    and start.holds(changes)
+    and (every write in outcome.writes { start.is_replaced_by(write) and end.is_due(write) })
+    and (every sum in outcome.unaddable { end.is_stuck(sum) })
+    and has_only_writes(end.store.schema, start.columns, end.columns, outcome.writes)
+    and end.is_settled_before(end.columns.size, outcome.unaddable)
+}
+
+// Whether each value is worked out from its sources if it may be written, and is left alone if not.
+spec fn is_outcome(store: Store, changes: [Change], after: Store) -> Bool {
+  identical(after.schema, store.schema)
+    and (every table: Text, id: Text {
+      after.exists(table, id) == store.exists_after(changes, table, id)
+    })
+    and every cell: Cell {
+      if after.exists(cell.table, cell.id) and store.may_write(changes, after, cell) {
+        after.agrees(cell)
+      } else {
+        after.value_of(cell) == store.value_after(changes, store.schema.place(cell), cell.id)
+      }
+    }
+}
+
+spec fn Draft.shows_before(self, store: Store, count: Size) -> Bool {
+  every at, column in @columns {
+    every id: Text {
+      if at < count { column.get(id) == store.value(at, id) }
+    }
+  }
+}
