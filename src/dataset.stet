@@ -1,5 +1,7 @@
 // The records that the package is asked about, and the calls that users make on them.
 
+part swapping
+
 import ./audit { Audit }
 import ./draft { Draft, only_follow_up, settled_is_follow_up, shown_alike }
 import ./schema { Schema }
