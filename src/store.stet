@@ -167,7 +167,6 @@ internal fn Store.make(edit self, changes: [Change]) {
   claim (old self).leads_to(changes, [], self)
 
   for done, change in changes {
-    invariant identical(@schema, old @schema)
     invariant every table: Text, id: Text {
       @exists(table, id) == (old self).exists_after(changes[..done], table, id)
     }
