@@ -199,6 +199,7 @@ fn fault(write: Write, stored: Draft, corrected: Draft) -> Fault {
     else panic("only a derived field is written")
   prove stored.shows(stored.store)  // This saves a long search.
   proof same_verdict(rule, stored.store, stored.records, stored.columns, id)
+  prove identical(schema.rule_of(write.cell), rule)  // So does this.
   prove agrees(rule.formula, corrected.columns, id, write.after)
     and not at_frozen_stage(rule, corrected.records, corrected.columns, id)
   if is_frozen(rule, stored.records, stored.columns, id) {
