@@ -1,6 +1,6 @@
 # copies
 
-An order stores its customer's name and a count of its lines, and both can drift from the truth. With this Stet package you declare which fields are copies, counts or sums of related records, and when each one freezes. Given a change, it returns the follow-up writes in dependency order. Given a whole dataset, it finds the stale values, and tells original faults from inherited ones. It does no input or output, so saving the writes is up to you.
+An order stores its customer's name and a count of its lines, and both can drift from the truth. With this Stet package you declare which fields are copies, counts or sums of related records, and when each one freezes. Given a change, or a batch of them, it returns the follow-up writes in dependency order. Given a whole dataset, it finds the stale values, and tells original faults from inherited ones. It does no input or output, so saving the writes is up to you.
 
 Add it to your program with `stet add PATH/TO/THIS/FOLDER local/copies`.
 
@@ -73,17 +73,44 @@ A `Value` is `:null`, `:bool(…)`, `:int(…)` or `:text(…)`. Keep money in i
 | `repair()` | Corrects every stale value, and returns those writes |
 | `plan(change)` | Returns the writes that should follow a change, and changes nothing |
 | `apply(change)` | Makes the change and those writes, and returns the writes |
+| `plan_batch(changes)`, `apply_batch(changes)` | The same, for a list of changes that are made as one |
 | `get(table, id, field)`, `has(table, id)`, `ids(table)` | Read the records |
 
 A `Change` is `:insert(table, id, fields)`, `:update(table, id, fields)` or `:delete(table, id)`. A `Write` has a `cell` (its `table`, `id` and `field`), and the values `before` and `after`. To keep a database in step, `plan` a change, save it and its writes in one transaction, and then `apply` it.
 
 - **A value is captured as it freezes.** If it was live before the change, or its record is new, the change works it out one last time from its sources as they end up. That's an ordinary write, which live values follow. So a line that's added to a shipped order gets today's price. There's no last write if the change itself gives the field a value other than null, or for a copied stage whose link names no record. `load` and `repair` never make one.
 - **Load all the related records.** One that you leave out counts as not existing.
-- **Repair after loading.** `plan` and `apply` refuse a change while any live value is stale, with a `:stale` error that names one. Loaded records with nothing stale need no repair, but from a `load` until the next `repair` or `apply`, each change checks every record.
+- **Repair after loading.** `plan` and `apply` refuse a change while any live value is stale, with a `:stale` error that names one. Loaded records with nothing stale need no repair, but from a `load` until the next `repair`, `apply` or `apply_batch`, each change or batch checks every record.
 
 Once the records are repaired, a change only works out the values that it affects. It adjusts a count or a sum by the children that changed, and only adds them all up for a new parent or a total that thaws.
 
 A call fails with a `DataError` for an undeclared name, or a missing or duplicate record, and those are reported first. A change or a repair also fails if a sum that it has to work out meets a text or a Bool, or doesn't fit in 64 bits. If loaded records have such a sum, an audit lists it and carries on. Every repair and change is refused until you load those records again, corrected.
+
+## Several changes as one
+A batch is a list of changes, in any tables. Plan it, save its changes and then its writes in one transaction, and then apply it. With the tables of the demo, this sale freezes a total of 170:
+
+```stet
+sale: List<Change> = [
+  :insert("orders", "9", [("status", :text("shipped")), ("customer", :text("ann"))]),
+  :insert("lines", "tea-9", [("order", :int(9)), ("cents", :int(100))]),
+  :insert("lines", "bun-9", [("order", :int(9)), ("cents", :int(70))]),
+]
+
+writes = shop.plan_batch(sale)
+// Save the sale and the writes here. Once that has committed:
+_ = shop.apply_batch(sale)
+```
+
+- **Changes are taken in order.** Each is checked against the records as the earlier ones leave them, and the last value given to a field counts.
+- **There's one list of writes,** worked out from the records as all the changes leave them. A write's `before` is what the changes left there. What's only true part-way counts for nothing, such as a stage that's entered and left, or a parent that arrives later.
+- **Freezing is judged by before and after the whole batch.** A value is captured from its sources as they end up, later changes included, unless the last value that the batch gives it isn't null.
+- **Warning: a placeholder is kept.** If you insert a shipped order with a total of 0, it stays 0, whatever lines follow. Leave the field out, or give it null.
+- **Warning: working out a frozen value afresh takes two batches,** one to reopen its order and one to ship it again. A batch that does both leaves the value as it was.
+- **A record that's deleted and inserted again is a new one.** It keeps nothing of the old one, or of what the batch gave that one, and its values weren't frozen before. Records that link to its id are its children.
+
+A batch is refused as a whole, with a `BatchError`, whose `error` is a `DataError`. Its `position` is that of the first change with an undeclared name or a missing or duplicate record, counting from 1, and it prints as `change 3: lines[1] doesn't exist`. If there's no such change, stale records or a sum that can't be added up in the end refuse it, and `position` is none. Stale records refuse even an empty batch.
+
+The time grows with the batch and the values that it affects. In test/large_batches.stet, a sale of 100,000 lines took 0.3 seconds on one machine. Most batches of that size took about as long as their changes did one by one, and one that only deletes took up to twice as long.
 
 ## Reading an Audit
 | Part | What it is |
@@ -100,12 +127,12 @@ A fault is `:inherited(cells)` if the value followed its rule, and those stale c
 As a guide to size, test/large.stet holds 1.2 million records. On one machine an audit took 1 second, or 3 with every derived value stale, and moving a line took 10 microseconds. The whole run peaked at 1.2 GB.
 
 ## What's proved, and what's tested
-These are proved for any schema and any records. [src/soundness.stet](src/soundness.stet) and [src/blame.stet](src/blame.stet) define their terms.
+These are proved for any schema and any records. [src/soundness.stet](src/soundness.stet) and [src/blame.stet](src/blame.stet) define their terms. What's said of a change, `plan` and `apply` is also proved of a batch as a whole, `plan_batch` and `apply_batch`.
 
 Of the writes that `plan`, `apply` and `repair` return, and of an audit's findings:
 - Once the change and the writes are made, every live copy, count and sum agrees with its sources, apart from the sums that an audit lists as `unaddable`. A change only checks what it affects, so this covers both parents of a child that moves.
 - So does each value that a change captures as it freezes, by the rule above.
-- No other write is to a plain or a frozen value, judged by the stages as they are after the writes. So a value that's frozen both before and after a change is never written, and a repair writes none that ends up frozen. A change that ends a stage can rewrite what that had frozen.
+- No other write is to a plain or a frozen value, judged by the stages as they are after the writes. So a value that's frozen both before and after a change is never written, unless a batch replaces its record, and a repair writes none that ends up frozen. A change that ends a stage can rewrite what that had frozen.
 - No write comes before one to a field that its rule reads, and no cell is written twice.
 - Each write is to a record that exists, and its `before` is what the change left there, which differs from its `after`.
 
@@ -113,7 +140,12 @@ Of what's stored:
 - `apply` returns what `plan` does, and stores the change, those writes and nothing else. `repair` stores just its writes, and `load` just its record. A value that `get` returns is the one that's stored.
 - A `load`, an `apply` or a `repair` that fails changes nothing.
 - A `load` is refused just for an undeclared name. A change is refused for that, or for a missing or duplicate record, ahead of any other error.
-- No change is accepted while anything is stale, or a live sum can't be added up, and a `:stale` error is only given then. The only other errors are those about a sum.
+- No change is accepted while anything is stale, or a live sum can't be added up, and a `:stale` error is only given then. The only other errors are those about a sum, and they're only given if no list of writes would meet the rules above.
+
+Of batches:
+- A refusal has a position just when some change has an undeclared name, or a missing or duplicate record, going by the changes before it. It's the position of the first.
+- Swapping two neighbouring changes to different records never alters whether a batch is accepted, which writes it gives, or the records afterwards. [src/swapping.stet](src/swapping.stet) states this. Writes that don't depend on each other may change places.
+- A batch of one gives the same writes as that change alone.
 
 Of an audit:
 - It never fails. It's clean just when every live value agrees with its sources, so it always is after an `apply` or a `repair`.
@@ -123,7 +155,7 @@ Of an audit:
 - `origins` gives all the original faults that those causes lead back to, and no others. A stale cell always has one.
 - `frozen` has each frozen value that differs from its corrected sources, with the right `kept` and `current`, and nothing else.
 
-**Where the proofs stop.** They start from the rules that a Schema holds, and not from your declarations. They cover the calls that return or fail, and don't rule out a panic. That a sum is only refused if it's live or being captured, and its corrected sources hold a text or a Bool or don't fit, is proved of the code that works out the writes, and not of the public calls.
+**Where the proofs stop.** They start from the rules that a Schema holds, and not from your declarations. They cover the calls that return or fail, and don't rule out a panic. That a repair is only refused for a live sum whose corrected sources hold a text or a Bool or don't fit, is proved of the code that works out the writes, and not of `repair` itself.
 
 **Checked at run time.** That no accepted schema has a circle is checked each time one is made. Internal lookups are checked too.
 
@@ -132,6 +164,6 @@ Of an audit:
 - Finding the copies that a stage depends on, and so that a frozen value outlasts a missing record or a cleared link.
 - That no public call is refused without cause, beyond what's said above, and which error and cell a refusal names.
 - That no cause, origin, frozen difference, unaddable sum or part of one is listed twice.
-- `has`, `ids`, `Audit.writes`, and how values are printed.
+- `has`, `ids`, `Audit.writes`, and how values and errors are printed.
 
-The random histories have texts, Bools, sums that don't fit, refused changes and plans that aren't applied. Another test plants faults in sound data, lets them spread, and expects to be led back to just those. test/family_size.stet times each kind of small change, including those that freeze a total, with 10 children and with 50,000.
+The random histories have texts, Bools, sums that don't fit, refused changes and plans that aren't applied. The random batches come back to the same records, and replace some. Another test plants faults in sound data, lets them spread, and expects to be led back to just those. test/family_size.stet times each kind of small change, including those that freeze a total and batches that undo an edit or replace a parent, with 10 children and with 50,000.
