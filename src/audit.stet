@@ -11,7 +11,7 @@ import ./draft {
 import ./rules {
   agrees, at_frozen_stage, can_read, number_at, derive, is_frozen, is_in_force, outlasted_link,
 }
-import ./schema { Formula, Freeze, Position, Rule, Schema }
+import ./schema { Formula, Freeze, Position, Rule, Schema, reads_before }
 import ./store { Store, is_cell, number_in }
 import ./values { Cell, UnaddableSum, Value, Write }
 
@@ -197,11 +197,14 @@ fn fault(write: Write, stored: Draft, corrected: Draft) -> Fault {
   id = write.cell.id
   rule = schema.fields[schema.tables[write.cell.table][write.cell.field]].rule
     else panic("only a derived field is written")
-  prove stored.shows(stored.store)  // This saves a long search.
+
+  // Each of these steps saves a long search.
+  spec at = schema.place(write.cell)
+  prove identical(schema.rule_of(write.cell), rule) and reads_before(rule, at)
+  prove stored.shows(stored.store)
   proof same_verdict(rule, stored.store, stored.records, stored.columns, id)
-  prove identical(schema.rule_of(write.cell), rule)  // So does this.
-  prove agrees(rule.formula, corrected.columns, id, write.after)
-    and not at_frozen_stage(rule, corrected.records, corrected.columns, id)
+  proof later_fields_are_unread(rule, corrected, at, id, write.after)
+
   if is_frozen(rule, stored.records, stored.columns, id) {
     return :inherited(freezing_cells(rule, stored, id))
   }

@@ -30,6 +30,15 @@ proof fn blameless_is_unchanged(
   }
 }
 
+// A rule says the same of all a draft's columns as of those before its own.
+proof fn later_fields_are_unread(rule: Rule, draft: Draft, at: Size, id: Str, value: Value) {
+  require at <= draft.columns.size and reads_before(rule, at)
+  claim agrees(rule.formula, draft.columns, id, value)
+    == agrees(rule.formula, draft.columns[..at], id, value)
+  claim at_frozen_stage(rule, draft.records, draft.columns, id)
+    == at_frozen_stage(rule, draft.records, draft.columns[..at], id)
+}
+
 // Each corrected cell has a finding, and an earlier field's findings come first.
 proof fn causes_come_first(stored: Draft, corrected: Draft, findings: [Finding]) {
   require stored.holds(none) and identical(corrected.store, stored.store)
