@@ -16,6 +16,8 @@ None.
 10. Each of these rules about a change holds for a batch as a whole. A record that a batch deletes and inserts again is a new one, so its values weren't frozen before.
 11. Swapping two neighbouring changes to different records never alters whether a batch is accepted, which writes it gives, or the records afterwards.
 12. A batch of one gives the same writes as that change alone.
+13. Working out a count or a sum gives just what it would if the children that it leaves out weren't there.
+14. A schema that leaves nothing out pays nothing for that feature, in its answers or its speed.
 
 ## Other rules
 - Loading a record replaces all of any record that has its id.
@@ -27,10 +29,12 @@ None.
 - A caller's edit to a live derived field is undone by a follow-up write. Its edit to a frozen field stands, and live values follow it.
 - Deleting a parent doesn't delete its children.
 - Circles are judged between fields, so a total over a tree is circular, even if the records have no loop.
+- A count or a sum depends on each field that it leaves children out by. So that field can close a circle, and a stage that depends on the total depends on that field too.
+- A declaration that leaves out an empty list is checked like any other, but the total doesn't depend on its field.
 - A copied link may name a different table from its source.
 - A `:stale` error names the first finding that an audit would give. It comes before an error about a loaded sum that can't be added up.
 - A value that's already correct gets no write and no finding, even if its source is stale.
-- An inherited fault's causes are the stale stages, or the stale link that named no record, that made it look frozen, if there are any. Otherwise a copy blames its link if that named the wrong record, or else its source. A count or a sum blames each child that added the wrong amount to it: the child's link if that named the wrong parent, or else its source.
+- An inherited fault's causes are the stale stages, or the stale link that named no record, that made it look frozen, if there are any. Otherwise a copy blames its link if that named the wrong record, or else its source. A count or a sum blames each child that added the wrong amount to it: the child's link if that named the wrong parent, or else each field that wrongly left it out or should have left it out, or else its source.
 - Swapping a batch's changes may reorder writes that don't depend on each other, and may alter which error a refusal gives.
 - Names of tables and fields are printed without escapes.
 - The control characters that are escaped in print are JSON's, U+0000 to U+001F.
