@@ -22,11 +22,11 @@ internal proof fn same_verdict(
     agrees(rule.formula, columns, id, value) == store.gives(rule.formula, id, value)
   }
 
-  if rule.formula is :count(link) | :sum(link, _) {
+  if rule.formula is :count(link, _) | :sum(link, _, _) {
     same_members(columns[link].child_ids(id), store.children(link, id))
   }
 
-  if rule.formula is :sum(link, source) {
+  if rule.formula is :sum(link, source, _) {
     permutation_sum(
       columns[link].child_ids(id),
       store.children(link, id),
@@ -83,8 +83,8 @@ internal spec fn reads_alike(
               records.exists(table, parent) == store.exists(table, parent)
             }
         })
-      :count(link) => has_same_children(store, columns, link, id)
-      :sum(link, source) => has_same_children(store, columns, link, id) and every child: Text {
+      :count(link, _) => has_same_children(store, columns, link, id)
+      :sum(link, source, _) => has_same_children(store, columns, link, id) and every child: Text {
         if store.parent(link, child) == id { is_alike(store, columns, source, child) }
       }
     }

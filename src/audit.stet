@@ -278,7 +278,7 @@ fn misleading_cells(corrected: Draft, formula: Formula, id: Str) -> List<Cell> {
       parent = named_id(columns[link].get(id)) else panic("a copy with no parent inherits nothing")
       [cell_at(schema, source, parent)]
     }
-    :count(link) | :sum(link, _) => {
+    :count(link, _) | :sum(link, _, _) => {
       cells = misleading_children(corrected, formula, link, id)
       prove every before: Value, after: Value {
         if cells.is_empty()
@@ -340,8 +340,8 @@ fn misleading_children(corrected: Draft, formula: Formula, link: Position, id: S
 fn misleading_field(columns: [Overlay], formula: Formula, child: Str, parent: Str) -> Position? {
   match formula {
     :copied(_, _) => none
-    :count(link) => if has_moved(columns[link], child) { link } else { none }
-    :sum(link, source) => {
+    :count(link, _) => if has_moved(columns[link], child) { link } else { none }
+    :sum(link, source, _) => {
       if not has_new_share(columns[link], columns[source], child, parent) { return none }
       if has_moved(columns[link], child) { link } else { source }
     }

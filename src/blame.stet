@@ -118,9 +118,9 @@ spec fn misleads_formula(
     } else {
       at == link and other == id
     }
-    :count(link) =>
+    :count(link, _) =>
       at == link and (stored.parent(link, other) == id) != (right.parent(link, other) == id)
-    :sum(link, source) => added(stored, link, source, other, id)
+    :sum(link, source, _) => added(stored, link, source, other, id)
         != added(right, link, source, other, id)
       and at == if stored.parent(link, other) == right.parent(link, other) { source } else { link }
   }

@@ -11,6 +11,7 @@ pub type Field {
   internal parent_table: Text? = none,  // Only a link has one.
   internal formula: Formula? = none,    // Only a derived field has one.
   internal freezes: List<Freeze> = [],
+  internal exclusions: List<Exclusion> = [],
 }
 
 internal type Formula =
@@ -20,6 +21,7 @@ internal type Formula =
 
 internal type Stages = one_of(List<Value>) | not_null
 internal data Freeze { field: Text, stages: Stages }
+internal data Exclusion { field: Text, values: List<Value> }
 
 // A field that only the user sets.
 pub fn Field.plain(name: Str) -> Field { Field { name } }
@@ -54,4 +56,10 @@ pub fn Field.frozen_at(take self, field: Str, stages: [Value]) -> Field {
 // Freezes a derived field while its own record's `field`, such as a date of shipping, isn't null.
 pub fn Field.frozen_once_set(take self, field: Str) -> Field {
   Field { ..self, freezes: @freezes + [Freeze { field, stages: :not_null }] }
+}
+
+// Has a count or a sum leave out each child whose `field` holds one of these values. With several
+// such declarations, any of them leaves a child out.
+pub fn Field.leaving_out(take self, field: Str, values: [Value]) -> Field {
+  Field { ..self, exclusions: @exclusions + [Exclusion { field, values }] }
 }

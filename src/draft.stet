@@ -362,7 +362,7 @@ fn non_numbers(schema: Schema, formula: Formula, columns: [Overlay], id: Str) ->
   proved require can_read(formula, columns)
   claim lists_non_numbers(result, schema, formula, columns, id)
 
-  :sum(link, source) = formula else panic("only a sum can have no value")
+  :sum(link, source, _) = formula else panic("only a sum can have no value")
   children = columns[link].children(id)
   var cells = List<Cell>()
   for done, child in children {
@@ -497,7 +497,7 @@ spec fn lists_non_numbers(
   columns: [Overlay],
   id: Str,
 ) -> Bool {
-  formula is :sum(link, source)
+  formula is :sum(link, source, _)
     and link < columns.size
     and source < columns.size
     and every cell: Cell {

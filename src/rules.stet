@@ -55,8 +55,8 @@ internal fn derive(formula: Formula, columns: [Overlay], id: Str) -> Value? {
       parent = named_id(columns[link].get(id)) else return :null
       columns[source].get(parent)
     }
-    :count(link) => :int(columns[link].children(id).size)
-    :sum(link, source) => {
+    :count(link, _) => :int(columns[link].children(id).size)
+    :sum(link, source, _) => {
       // The running total is wider than an Int, so that the children's order can't matter.
       var total: i128 = 0
       for child in columns[link].children(id) { total += try amount(columns[source].get(child)) }
@@ -84,7 +84,7 @@ internal fn affected(
   column: Overlay,
 ) -> Set<Text> {
   // A child that moves affects the parent that it left, and the one that it joined.
-  claim if rule.formula is :count(link) | :sum(link, _) {
+  claim if rule.formula is :count(link, _) | :sum(link, _, _) {
     every child: Text {
       if columns[link].is_edited(child) { has_parents(result, columns[link], child) }
     }
@@ -116,8 +116,8 @@ internal fn affected(
         add_children(edit ids, columns[link], records.changed_ids(table))
       }
     }
-    :count(link) => add_parents(edit ids, columns[link], columns[link].edited_ids())
-    :sum(link, source) => {
+    :count(link, _) => add_parents(edit ids, columns[link], columns[link].edited_ids())
+    :sum(link, source, _) => {
       add_parents(edit ids, columns[link], columns[link].edited_ids())
       add_parents(edit ids, columns[link], columns[source].edited_ids())
     }
@@ -173,7 +173,7 @@ internal spec fn is_outlasting(rule: Rule, records: Records, columns: [Overlay],
 internal spec fn can_read(formula: Formula, columns: [Overlay]) -> Bool {
   formula.link() < columns.size
     and columns[formula.link()].stored.is_link
-    and if formula is :copied(_, source) | :sum(_, source) { source < columns.size }
+    and if formula is :copied(_, source) | :sum(_, source, _) { source < columns.size }
 }
 
 // Whether a value is what a formula's sources say that it should be.
@@ -183,9 +183,9 @@ internal spec fn agrees(formula: Formula, columns: [Overlay], id: Str, value: Va
       some(parent) => source < columns.size and value == columns[source].get(parent)
       none => value is :null
     }
-    :count(link) =>
+    :count(link, _) =>
       link < columns.size and value is :int(count) and count == columns[link].child_ids(id).size
-    :sum(link, source) => link < columns.size
+    :sum(link, source, _) => link < columns.size
       and value is :int(total)
       and total == exact_sum(columns, link, source, id)
       and source < columns.size
@@ -229,8 +229,8 @@ internal spec fn is_untouched(rule: Rule, records: Records, columns: [Overlay], 
             records.exists(table, parent) == records.existed(table, parent)
           }
       })
-    :count(link) => has_unedited_children(columns, link, link, id)
-    :sum(link, source) => has_unedited_children(columns, link, link, id)
+    :count(link, _) => has_unedited_children(columns, link, link, id)
+    :sum(link, source, _) => has_unedited_children(columns, link, link, id)
       and has_unedited_children(columns, link, source, id)
   }
 }

@@ -2,7 +2,7 @@
 
 import graph
 import ./declarations { Field, Stages, Table }
-import ./values { Cell }
+import ./values { Cell, Value }
 
 pub data FieldName { table: Text, field: Text }
 
@@ -18,6 +18,7 @@ pub type SchemaError =
   | not_a_link(FieldName)
   | links_elsewhere(link: FieldName, wanted_table: Text)
   | not_derived(FieldName)     // It has a freeze, but nothing to stop following.
+  | not_a_total(FieldName)     // It leaves children out, but isn't a count or a sum.
   | circular(List<FieldName>)  // Each field depends on the next, and the last on the first.
 
 pub SchemaError is Shown {
@@ -30,6 +31,7 @@ pub SchemaError is Shown {
       :not_a_link(name) => "{name} isn't a link"
       :links_elsewhere(link, wanted_table) => "{link} isn't a link to {wanted_table}"
       :not_derived(name) => "{name} can't freeze, since it isn't a copy, a count or a sum"
+      :not_a_total(name) => "{name} can't leave children out, since it isn't a count or a sum"
       :circular(names) => {
         circle = names + names.first_items(1)
         "circular declarations: {circle.map(name => "{name}").join(" needs ")}"
@@ -45,8 +47,18 @@ internal type Position = Size
 // a sum is in the children's.
 internal type Formula =
   | copied(link: Position, source: Position)
-  | count(link: Position)
-  | sum(link: Position, source: Position)
+  | count(link: Position, exclusions: List<Exclusion>)
+  | sum(link: Position, source: Position, exclusions: List<Exclusion>)
+
+// A child is left out while its `field` holds one of the values.
+internal data Exclusion { field: Position, values: List<Value> }
+
+internal fn Formula.exclusions(self) -> [Exclusion] {
+  match self {
+    :copied(_, _) => []
+    :count(_, exclusions) | :sum(_, _, exclusions) => exclusions
+  }
+}
 
 internal data Freeze { field: Position, stages: Stages }
 
@@ -61,11 +73,13 @@ internal data Rule {
 // The fields that a rule reads.
 fn Rule.inputs(self) -> List<Position> {
   operands: List<Position> = match @formula {
-    :copied(link, source) | :sum(link, source) => [link, source]
-    :count(link) => [link]
+    :copied(link, source) | :sum(link, source, _) => [link, source]
+    :count(link, _) => [link]
   }
 
-  operands + @freezes.map(freeze => freeze.field)
+  operands
+    + @formula.exclusions().map(exclusion => exclusion.field)
+    + @freezes.map(freeze => freeze.field)
 }
 
 internal data CheckedField { name: FieldName, is_link: Bool, rule: Rule? }
@@ -141,6 +155,8 @@ fn Catalog.new(tables: [Table]) -> Catalog fails SchemaError {
       if catalog.fields.has(name) { fail :duplicate_field(name) }
       if field.parent_table is some(parent) { catalog.check_table(parent) }
       if field.formula is none and not field.freezes.is_empty() { fail :not_derived(name) }
+      is_total = field.formula is some(:count(..) | :sum(..))
+      if not is_total and not field.exclusions.is_empty() { fail :not_a_total(name) }
       catalog.fields[name] = field
     }
   }
@@ -181,10 +197,12 @@ fn Catalog.rule(self, table: Str, field: Field, is_stage_input: Bool = false) ->
       if is_stage_input { outlasts = parents }
       :copied(@position(own_link), @position(FieldName { table: parents, field: source }))
     }
-    :count(children, link) => :count(@child_link(table, children, link))
+    :count(children, link) =>
+      :count(@child_link(table, children, link), @exclusions(children, field))
     :sum(children, link, source) => :sum(
       @child_link(table, children, link),
       @position(FieldName { table: children, field: source }),
+      @exclusions(children, field),
     )
   }
 
@@ -194,6 +212,16 @@ fn Catalog.rule(self, table: Str, field: Field, is_stage_input: Bool = false) ->
   })
 
   Rule { formula, freezes, outlasts }
+}
+
+// One that lists no values is checked and then dropped, so that nothing depends on its field.
+fn Catalog.exclusions(self, children: Str, total: Field) -> List<Exclusion> fails SchemaError {
+  exclusions = total.exclusions.map(exclusion => Exclusion {
+    field: @position(FieldName { table: children, field: exclusion.field }),
+    values: exclusion.values,
+  })
+
+  exclusions.filter(exclusion => not exclusion.values.is_empty())
 }
 
 // The fields that a freeze looks at, and all that those are worked out from.
@@ -249,13 +277,13 @@ spec fn Catalog.is_link(self, at: Size) -> Bool {
 
 internal spec fn Formula.link(self) -> Position {
   match self {
-    :copied(link, _) | :count(link) | :sum(link, _) => link
+    :copied(link, _) | :count(link, _) | :sum(link, _, _) => link
   }
 }
 
 internal spec fn reads_before(rule: Rule, at: Int) -> Bool {
   (every freeze in rule.freezes { freeze.field < at }) and match rule.formula {
-    :copied(link, source) | :sum(link, source) => link < at and source < at
-    :count(link) => link < at
+    :copied(link, source) | :sum(link, source, _) => link < at and source < at
+    :count(link, _) => link < at
   }
 }

@@ -97,3 +97,25 @@ test "a field can't decide its own freezing" {
   expect refusal_of_orders([Field.count("n", "lines", "order").frozen_at("n", [:int(3)])])
     == "circular declarations: orders.n needs orders.n"
 }
+
+test "children are left out by a field of their own, even if no values are listed" {
+  total = each(Field.count("n", "lines", "order"), Field.sum("n", "lines", "order", "amount"))
+  values = List.filled(each(0, 1), Value.null)
+  expect refusal_of_orders([total.leaving_out(each("amount", "order"), values)]) == "accepted"
+  expect refusal_of_orders([total.leaving_out("customer", values)])
+    == "the field lines.customer isn't declared"
+}
+
+test "only a count or a sum can leave children out" {
+  field = each(Field.plain("x"), Field.link("x", "lines"), Field.copied("x", "customer", "name"))
+  expect refusal_of_orders([field.leaving_out("amount", List.filled(each(0, 1), Value.null))])
+    == "orders.x can't leave children out, since it isn't a count or a sum"
+}
+
+test "a total can't decide which children it leaves out" {
+  total = each(Field.count("n", "lines", "order"), Field.sum("n", "lines", "order", "order"))
+  lines = Table("lines", [Field.link("order", to: "orders"), Field.copied("n", "order", "n")])
+  expect refusal([Table("orders", [total.leaving_out("n", [:int(3)])]), lines])
+    == "circular declarations: orders.n needs lines.n needs orders.n"
+  expect refusal([Table("orders", [total.leaving_out("n", [])]), lines]) == "accepted"
+}

@@ -119,8 +119,8 @@ spec fn reads(schema: Schema, reader: Cell, input: Cell) -> Bool {
   rule = schema.rule_of(reader) else return false
   at = schema.place(input)
   (any freeze in rule.freezes { freeze.field == at }) or match rule.formula {
-    :copied(link, source) | :sum(link, source) => link == at or source == at
-    :count(link) => link == at
+    :copied(link, source) | :sum(link, source, _) => link == at or source == at
+    :count(link, _) => link == at
   }
 }
 
@@ -211,7 +211,7 @@ internal spec fn lists_sum(sums: [UnaddableSum], schema: Schema, at: Int, id: St
 // Whether it's a live sum that has no right value, with all its parts that aren't numbers.
 internal spec fn Store.is_unaddable(self, sum: UnaddableSum) -> Bool {
   rule = @schema.rule_of(sum.cell) else return false
-  :sum(link, source) = rule.formula else return false
+  :sum(link, source, _) = rule.formula else return false
   @exists(sum.cell.table, sum.cell.id)
     and not @is_frozen(rule, sum.cell.id)
     and (every value: Value { not @gives(rule.formula, sum.cell.id, value) })
@@ -259,8 +259,8 @@ internal spec fn Store.gives(self, formula: Formula, id: Str, value: Value) -> B
       some(parent) => value == @value(source, parent)
       none => value is :null
     }
-    :count(link) => value is :int(count) and count == @children(link, id).size
-    :sum(link, source) => value is :int(total)
+    :count(link, _) => value is :int(count) and count == @children(link, id).size
+    :sum(link, source, _) => value is :int(total)
       and total == @children(link, id).sum(child => number_in(@value(source, child)))
       and every child: Text {
         if @parent(link, child) == id { @value(source, child) is :int(_) | :null }

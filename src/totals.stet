@@ -55,8 +55,8 @@ fn edited_children(formula: Formula, columns: [Overlay]) -> Map<Text, Set<Text>>
 
   match formula {
     :copied(_, _) => Map()
-    :count(link) => by_parent(columns[link], columns[link].edited_ids())
-    :sum(link, source) =>
+    :count(link, _) => by_parent(columns[link], columns[link].edited_ids())
+    :sum(link, source, _) =>
       by_parent(columns[link], columns[link].edited_ids() + columns[source].edited_ids())
   }
 }
@@ -118,8 +118,8 @@ fn adjusted(
 inline fn part(formula: Formula, parent: Str, field: fn(Position) -> Value) -> Int? {
   match formula {
     :copied(_, _) => panic("a copy isn't a total")
-    :count(link) => if named_id(field(link)) == parent { 1 } else { 0 }
-    :sum(link, source) => if named_id(field(link)) == parent { amount(field(source)) } else { 0 }
+    :count(link, _) => if named_id(field(link)) == parent { 1 } else { 0 }
+    :sum(link, source, _) => if named_id(field(link)) == parent { amount(field(source)) } else { 0 }
   }
 }
 
@@ -134,7 +134,7 @@ spec fn may_have_changed(formula: Formula, columns: [Overlay], parent: Str, chil
   link = columns.get(formula.link()) else return false
   (named_id(link.stored.get(child)) == parent or named_id(link.get(child)) == parent)
     and (link.is_edited(child)
-      or (formula is :sum(_, source)
+      or (formula is :sum(_, source, _)
         and source < columns.size
         and columns[source].is_edited(child)))
 }
@@ -150,17 +150,17 @@ spec fn is_under_both(families: Map<Text, Set<Text>>, link: Overlay, child: Str)
 
 spec fn old_part(store: Store, formula: Formula, parent: Str, child: Str) -> Int {
   if store.parent(formula.link(), child) != parent { return 0 }
-  if formula is :sum(_, source) { number_in(store.value(source, child)) } else { 1 }
+  if formula is :sum(_, source, _) { number_in(store.value(source, child)) } else { 1 }
 }
 
 spec fn new_part(columns: [Overlay], formula: Formula, parent: Str, child: Str) -> Int {
   link = columns.get(formula.link()) else return 0
   if named_id(link.get(child)) != parent { return 0 }
-  if formula is :sum(_, source) { number_at(columns, source, child) } else { 1 }
+  if formula is :sum(_, source, _) { number_at(columns, source, child) } else { 1 }
 }
 
 spec fn is_addable(columns: [Overlay], formula: Formula, parent: Str, child: Str) -> Bool {
-  :sum(link, source) = formula else return true
+  :sum(link, source, _) = formula else return true
   link < columns.size
     and source < columns.size
     and if named_id(columns[link].get(child)) == parent {

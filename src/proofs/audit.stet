@@ -18,7 +18,7 @@ proof fn blameless_is_unchanged(
 
   were = corrected.store.children(formula.link(), id)
   are = corrected.columns[formula.link()].child_ids(id)
-  if formula is :sum(_, source) {
+  if formula is :sum(_, source, _) {
     same_parts(
       were,
       are,
@@ -119,7 +119,7 @@ spec fn is_corrected(corrected: Draft, cell: Cell) -> Bool {
 }
 
 spec fn is_operand(formula: Formula, at: Size) -> Bool {
-  formula.link() == at or (formula is :copied(_, source) | :sum(_, source) and source == at)
+  formula.link() == at or (formula is :copied(_, source) | :sum(_, source, _) and source == at)
 }
 
 spec fn was_or_is_child(link: Overlay, child: Str, parent: Str) -> Bool {

@@ -38,7 +38,7 @@ proof fn adjusting_agrees(
     child => old_part(store, formula, parent, child),
     child => new_part(columns, formula, parent, child),
   )
-  if formula is :sum(_, source) {
+  if formula is :sum(_, source, _) {
     sum_same(
       were,
       child => old_part(store, formula, parent, child),
