@@ -7,7 +7,7 @@ import ./column { Overlay, named_id }
 import ./records { Records }
 import ./rules {
   affected, agrees, amount, at_frozen_stage, can_read, derive, is_outlasting, is_untouched,
-  is_frozen, outlasted_link, was_frozen,
+  included_children, is_frozen, outlasted_link, was_frozen,
 }
 import ./schema { Formula, Position, Rule, Schema }
 import ./store {
@@ -362,8 +362,8 @@ fn non_numbers(schema: Schema, formula: Formula, columns: [Overlay], id: Str) ->
   proved require can_read(formula, columns)
   claim lists_non_numbers(result, schema, formula, columns, id)
 
-  :sum(link, source, _) = formula else panic("only a sum can have no value")
-  children = columns[link].children(id)
+  :sum(link, source, exclusions) = formula else panic("only a sum can have no value")
+  children = included_children(columns, link, exclusions, id)
   var cells = List<Cell>()
   for done, child in children {
     invariant every cell: Cell {

@@ -2,7 +2,7 @@
 
 import ./column { Overlay, named_id }
 import ./records { Records }
-import ./schema { Formula, Freeze, Position, Rule }
+import ./schema { Exclusion, Formula, Freeze, Position, Rule }
 import ./store { Store }
 import ./values { Value }
 
@@ -55,15 +55,38 @@ internal fn derive(formula: Formula, columns: [Overlay], id: Str) -> Value? {
       parent = named_id(columns[link].get(id)) else return :null
       columns[source].get(parent)
     }
-    :count(link, _) => :int(columns[link].children(id).size)
-    :sum(link, source, _) => {
+    :count(link, exclusions) => :int(included_children(columns, link, exclusions, id).size)
+    :sum(link, source, exclusions) => {
       // The running total is wider than an Int, so that the children's order can't matter.
       var total: i128 = 0
-      for child in columns[link].children(id) { total += try amount(columns[source].get(child)) }
+      for child in included_children(columns, link, exclusions, id) {
+        total += try amount(columns[source].get(child))
+      }
 
       :int(try Int.of(total))
     }
   }
+}
+
+// A parent's children, without those that are left out.
+internal fn included_children(
+  columns: [Overlay],
+  link: Position,
+  exclusions: [Exclusion],
+  parent: Str,
+) -> List<Text> {
+  var children = columns[link].children(parent)
+  children.retain(child => not is_left_out(exclusions, columns, child))
+  children
+}
+
+internal fn is_left_out(exclusions: [Exclusion], columns: [Overlay], child: Str) -> Bool {
+  exclusions.any(exclusion => exclusion.values.has(columns[exclusion.field].get(child)))
+}
+
+// The same, before any edits.
+internal fn was_left_out(store: Store, exclusions: [Exclusion], child: Str) -> Bool {
+  exclusions.any(exclusion => exclusion.values.has(store.columns[exclusion.field].get(child)))
 }
 
 // What a value adds to a sum. Skipping a text such as "12" would hide a wrong total.
@@ -116,14 +139,19 @@ internal fn affected(
         add_children(edit ids, columns[link], records.changed_ids(table))
       }
     }
-    :count(link, _) => add_parents(edit ids, columns[link], columns[link].edited_ids())
-    :sum(link, source, _) => {
-      add_parents(edit ids, columns[link], columns[link].edited_ids())
-      add_parents(edit ids, columns[link], columns[source].edited_ids())
-    }
+    :count(link, _) | :sum(link, _, _) =>
+      add_parents(edit ids, columns[link], edited_children(rule.formula, columns, link))
   }
 
   ids
+}
+
+// The children with an edit to any field that a count or a sum reads. One may be listed twice.
+internal fn edited_children(formula: Formula, columns: [Overlay], link: Position) -> List<Text> {
+  var children = columns[link].edited_ids()
+  if formula is :sum(_, source, _) { children.append(columns[source].edited_ids()) }
+  for exclusion in formula.exclusions() { children.append(columns[exclusion.field].edited_ids()) }
+  children
 }
 
 fn add_children(edit ids: Set<Text>, link: Overlay, parents: [Text]) {

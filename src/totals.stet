@@ -4,7 +4,9 @@ part proofs/totals
 
 import ./agreement { same_parts }
 import ./column { Overlay, named_id }
-import ./rules { agrees, amount, can_read, number_at, was_frozen }
+import ./rules {
+  agrees, amount, can_read, edited_children, is_left_out, number_at, was_frozen, was_left_out,
+}
 import ./schema { Formula, Position, Rule }
 import ./store { Store, number_in }
 import ./values { Value }
@@ -26,9 +28,9 @@ internal fn adjusted_totals(
   }
 
   var totals = Map<Text, Int>()
-  if rule.formula is :copied(_, _) { return totals }
+  (:count(link, _) | :sum(link, _, _)) = rule.formula else return totals
   table = store.schema.fields[earlier.size].name.table
-  edited = edited_children(rule.formula, earlier)
+  edited = by_parent(earlier[link], edited_children(rule.formula, earlier, link))
   for parent in parents {
     invariant every done: Text {
       if totals.get(done) is some(total) { agrees(rule.formula, earlier, done, :int(total)) }
@@ -46,21 +48,7 @@ internal fn adjusted_totals(
   totals
 }
 
-// The children whose link or source was edited, under both their old and their new parent.
-fn edited_children(formula: Formula, columns: [Overlay]) -> Map<Text, Set<Text>> {
-  proved require formula is not :copied(_, _) and can_read(formula, columns)
-  claim every parent: Text, child: Text {
-    if may_have_changed(formula, columns, parent, child) { is_under(result, parent, child) }
-  }
-
-  match formula {
-    :copied(_, _) => Map()
-    :count(link, _) => by_parent(columns[link], columns[link].edited_ids())
-    :sum(link, source, _) =>
-      by_parent(columns[link], columns[link].edited_ids() + columns[source].edited_ids())
-  }
-}
-
+// Puts each child under both its old and its new parent.
 fn by_parent(link: Overlay, children: [Text]) -> Map<Text, Set<Text>> {
   claim every child in children { is_under_both(result, link, child) }
 
@@ -105,16 +93,21 @@ fn adjusted(
         - children[..done].sum(each => old_part(store, formula, parent, each))
         + children[..done].sum(each => new_part(columns, formula, parent, each))
 
-    total -= part(formula, parent, at => store.columns[at].get(child))
-      else panic("a live sum has only numbers")
-    total += try part(formula, parent, at => columns[at].get(child))
+    if not was_left_out(store, formula.exclusions(), child) {
+      total -= part(formula, parent, at => store.columns[at].get(child))
+        else panic("a live sum has only numbers")
+    }
+
+    if not is_left_out(formula.exclusions(), columns, child) {
+      total += try part(formula, parent, at => columns[at].get(child))
+    }
   }
 
   proof adjusting_agrees(store, formula, columns, parent, stored, children)
   Int.of(total)
 }
 
-// What a child with these fields adds to this parent's total, or none if that isn't a number.
+// What an included child with these fields adds to a parent's total, or none if it isn't a number.
 inline fn part(formula: Formula, parent: Str, field: fn(Position) -> Value) -> Int? {
   match formula {
     :copied(_, _) => panic("a copy isn't a total")
