@@ -9,9 +9,10 @@ import ./draft {
   Draft, Outcome, cell_at, has_only_writes, is_in_field_order, settled_is_follow_up, shown_alike,
 }
 import ./rules {
-  agrees, at_frozen_stage, can_read, number_at, derive, is_frozen, is_in_force, outlasted_link,
+  agrees, at_frozen_stage, can_read, number_at, derive, is_frozen, is_in_force, is_left_out,
+  outlasted_link, was_left_out,
 }
-import ./schema { Formula, Freeze, Position, Rule, Schema, reads_before }
+import ./schema { Exclusion, Formula, Freeze, Position, Rule, Schema, reads_before }
 import ./store { Store, is_cell, number_in }
 import ./values { Cell, UnaddableSum, Value, Write }
 
@@ -300,11 +301,10 @@ fn misleading_children(corrected: Draft, formula: Formula, link: Position, id: S
   claim every cell: Cell {
     result.has(cell)
       == (was_or_is_child(corrected.columns[link], cell.id, id)
-        and misleading_field(corrected.columns, formula, cell.id, id)
-          == corrected.store.schema.place(cell))
+        and is_misleading(corrected, formula, cell.id, id, corrected.store.schema.place(cell)))
   }
 
-  claim if result.is_empty() { is_blameless(corrected.columns, formula, id) }
+  claim if result.is_empty() { is_blameless(corrected, formula, id) }
 
   schema = corrected.store.schema
   columns = corrected.columns
@@ -319,16 +319,16 @@ fn misleading_children(corrected: Draft, formula: Formula, link: Position, id: S
       cells.has(cell)
         == (children.has(cell.id)
           and not _rest.has(cell.id)
-          and misleading_field(columns, formula, cell.id, id) == schema.place(cell))
+          and is_misleading(corrected, formula, cell.id, id, schema.place(cell)))
     }
 
     invariant if cells.is_empty() {
       every done in children {
-        _rest.has(done) or misleading_field(columns, formula, done, id) is none
+        _rest.has(done) or has_same_part(corrected, formula, done, id)
       }
     }
 
-    if misleading_field(columns, formula, child, id) is some(at) {
+    for at in misleading_fields(corrected, formula, link, child, id) {
       cells.push(cell_at(schema, at, child))
     }
   }
@@ -336,28 +336,60 @@ fn misleading_children(corrected: Draft, formula: Formula, link: Position, id: S
   cells
 }
 
-// The field of a child, if any, that made it add the wrong amount to its parent's count or sum.
-fn misleading_field(columns: [Overlay], formula: Formula, child: Str, parent: Str) -> Position? {
-  match formula {
-    :copied(_, _) => none
-    :count(link, _) => if has_moved(columns[link], child) { link } else { none }
-    :sum(link, source, _) => {
-      if not has_new_share(columns[link], columns[source], child, parent) { return none }
-      if has_moved(columns[link], child) { link } else { source }
+// The fields of a child, if any, that made it add the wrong amount to its parent's count or sum.
+fn misleading_fields(
+  corrected: Draft,
+  formula: Formula,
+  link: Position,
+  child: Str,
+  parent: Str,
+) -> List<Position> {
+  columns = corrected.columns
+  was_out = was_left_out(corrected.store, formula.exclusions(), child)
+  is_out = is_left_out(formula.exclusions(), columns, child)
+  was_child = named_id(columns[link].stored.get(child)) == parent
+  is_child = named_id(columns[link].get(child)) == parent
+  old_share = if was_child and not was_out {
+    share(formula, at => columns[at].stored.get(child))
+  } else {
+    0
+  }
+
+  new_share = if is_child and not is_out { share(formula, at => columns[at].get(child)) } else { 0 }
+
+  if old_share == new_share { return [] }
+  if was_child != is_child { return [link] }
+  if was_out != is_out {
+    return misleading_exclusions(formula.exclusions(), columns, child)
+  }
+
+  :sum(_, source, _) = formula else panic("a child adds 1 to any count that includes it")
+  [source]
+}
+
+// The fields that left a child out and shouldn't have, or should have and didn't.
+fn misleading_exclusions(
+  exclusions: [Exclusion],
+  columns: [Overlay],
+  child: Str,
+) -> List<Position> {
+  var fields = List<Position>()
+  for exclusion in exclusions {
+    column = columns[exclusion.field]
+    if exclusion.values.has(column.stored.get(child)) != exclusion.values.has(column.get(child)) {
+      fields.push_unique(exclusion.field)
     }
   }
+
+  fields
 }
 
 fn has_moved(link: Overlay, id: Str) -> Bool {
   named_id(link.stored.get(id)) != named_id(link.get(id))
 }
 
-// Whether the corrections change what a child adds to this parent's sum.
-fn has_new_share(link: Overlay, source: Overlay, child: Str, parent: Str) -> Bool {
-  share(link.stored.get(child), source.stored.get(child), parent)
-    != share(link.get(child), source.get(child), parent)
-}
-
-fn share(link: Value, source: Value, parent: Str) -> Int {
-  if named_id(link) == parent and source is :int(amount) { amount } else { 0 }
+// What a child with these fields adds to a count or a sum that includes it.
+inline fn share(formula: Formula, field: fn(Position) -> Value) -> Int {
+  :sum(_, source, _) = formula else return 1
+  if field(source) is :int(amount) { amount } else { 0 }
 }

@@ -186,3 +186,53 @@ test "deleting a cancelled order brings its lines back, unless a stage depends o
   _ = staged.apply(order_2_becomes("cancelled"))
   expect made(edit staged, :delete("orders", "2")) == ["customers[c].placed: 2 -> 1"]
 }
+
+// Loads line 2 again with this copy of its order's status, and the product with this count.
+fn drift(edit shop: Dataset, status: Str, void: Value, sold: Int) {
+  shop.load("lines", "2", line("2", :int(70), void) + [("status", :text(status))])
+  shop.load("products", "p", [("sold", :int(sold))])
+}
+
+test "a count that left a child out by a stale copy only inherited its fault" {
+  var shop = new_shop()
+  drift(edit shop, status: "cancelled", void: :null, sold: 1)
+  expect shown(shop.audit().findings) == [
+    `lines[2].status: "cancelled" -> "open" (original)`,
+    "products[p].sold: 1 -> 2 (from lines[2].status)",
+  ]
+}
+
+test "so did one that took a child in by a stale copy" {
+  var shop = new_shop()
+  _ = shop.apply(order_2_becomes("cancelled"))
+  drift(edit shop, status: "open", void: :null, sold: 2)
+  expect shop.audit().origins(Cell("products", "p", "sold")) == [Cell("lines", "2", "status")]
+}
+
+test "a child that's rightly left out isn't blamed, however stale it is" {
+  var shop = new_shop()
+  drift(edit shop, status: "cancelled", void: :bool(true), sold: 0)
+  shop.load("lines", "1", line("1", :int(100), :null) + [("status", :text("cancelled"))])
+  expect shown(shop.audit().findings).has("products[p].sold: 0 -> 1 (from lines[1].status)")
+}
+
+test "each field that wrongly left a child out is blamed once, and no other" {
+  var declared = tables()
+  for name in ["stage", "note"] {
+    declared[2].fields.push(Field.copied(name, "order", "status"))
+  }
+
+  declared[3].fields = [
+    Field.count("sold", "lines", "product")
+      .leaving_out("status", [:null])
+      .leaving_out("status", undone + [:null])
+      .leaving_out("stage", [:null])
+      .leaving_out("note", undone),
+  ]
+
+  var shop = new_shop(declared)
+  shop.load("lines", "2", line("2", :int(70), :null))
+  shop.load("products", "p", [("sold", :int(1))])
+  expect shown(shop.audit().findings)
+    .has("products[p].sold: 1 -> 2 (from lines[2].status, lines[2].stage)")
+}

@@ -13,7 +13,7 @@ proof fn blameless_is_unchanged(
   require formula is not :copied(_, _) and can_read(formula, corrected.columns)
   require corrected.store.gives(formula, id, before)
     and agrees(formula, corrected.columns, id, after)
-  require is_blameless(corrected.columns, formula, id)
+  require is_blameless(corrected, formula, id)
   claim before == after
 
   were = corrected.store.children(formula.link(), id)
@@ -126,12 +126,22 @@ spec fn was_or_is_child(link: Overlay, child: Str, parent: Str) -> Bool {
   named_id(link.stored.get(child)) == parent or named_id(link.get(child)) == parent
 }
 
-spec fn is_blameless(columns: [Overlay], formula: Formula, id: Str) -> Bool {
-  can_read(formula, columns) and every child: Text {
-    if was_or_is_child(columns[formula.link()], child, id) {
-      misleading_field(columns, formula, child, id) is none
-    }
-  }
+spec fn is_blameless(corrected: Draft, formula: Formula, id: Str) -> Bool {
+  every child: Text { has_same_part(corrected, formula, child, id) }
+}
+
+spec fn has_same_part(corrected: Draft, formula: Formula, child: Str, parent: Str) -> Bool {
+  misleading_fields(corrected, formula, formula.link(), child, parent).is_empty()
+}
+
+spec fn is_misleading(
+  corrected: Draft,
+  formula: Formula,
+  child: Str,
+  parent: Str,
+  at: Size,
+) -> Bool {
+  misleading_fields(corrected, formula, formula.link(), child, parent).has(at)
 }
 
 // Whether an inherited fault has a cause, and each is a corrected cell of an earlier field.
