@@ -119,3 +119,14 @@ test "a total can't decide which children it leaves out" {
     == "circular declarations: orders.n needs lines.n needs orders.n"
   expect refusal([Table("orders", [total.leaving_out("n", [])]), lines]) == "accepted"
 }
+
+test "an empty list alters no rule, and not the order of the fields" {
+  count = Field.count("n", "lines", "order")
+  others: List<Field> = [
+    Field.plain("status"),
+    Field.count("m", "lines", "order").frozen_once_set("n"),
+  ]
+  lines = Table("lines", [Field.link("order", "orders"), Field.copied("status", "order", "status")])
+  expect Schema([Table("orders", [count.leaving_out("status", [])] + others), lines]).fields
+    == Schema([Table("orders", [count] + others), lines]).fields
+}

@@ -11,9 +11,11 @@ test "any mix of loads, plans, changes and repairs agrees with the model" (seed:
 }
 
 test "the random histories meet every kind of refusal, and still accept most calls" {
-  outcomes = List
-    .filled_by(60, seed => run_history(u64(seed), Mix.all[seed % Mix.all.size]))
-    .flat_map(history => history)
+  mixed = List.filled_by(60, seed => run_history(u64(seed), Mix.all[seed % Mix.all.size]))
+
+  // Only about one history in a hundred has a sum that's too large, and these have a few more.
+  huge = List.filled_by(40, seed => run_history(u64(seed), :many_huge))
+  outcomes = (mixed + huge).flat_map(history => history)
   errors = outcomes.filter_map(outcome => outcome)
   expect errors.size < outcomes.size / 2
   expect errors.any(error => error is :unknown_table(_))

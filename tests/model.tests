@@ -14,16 +14,25 @@ pub type Kind =
 // With no stages, any value but null freezes.
 pub data Freeze { field: Text, stages: List<Value>? }
 
+pub data Exclusion { field: Text, values: List<Value> }
+
 pub data Declared {
   table: Text,
   name: Text,
   parents: Text?,
   kind: Kind,
   freezes: List<Freeze> = [],
+  exclusions: List<Exclusion> = [],
 }
 
 pub fn Declared.needs(self, other: FieldName) -> Bool {
   if other.table == @table and @freezes.any(freeze => freeze.field == other.field) { return true }
+  if @kind is :count(children, _) | :sum(children, _, _)
+      and other.table == children
+      and @exclusions.any(each => each.field == other.field and not each.values.is_empty()) {
+    return true
+  }
+
   match @kind {
     :plain => false
     :copied(link, parents, source) => other == FieldName { table: @table, field: link }
@@ -129,10 +138,10 @@ fn Model.by_formula(self, cell: Cell, view: View) -> Value {
       id = id_in(@value(Cell { ..cell, field: link }, view)) else return :null
       @value(Cell { table: parents, id, field: source }, view)
     }
-    :count(children, link) => :int(@children(children, link, cell.id, view).size)
+    :count(children, link) => :int(@included(cell, children, link, view).size)
     :sum(children, link, source) => {
       var total: i128 = 0, reasons = List<DataError>()
-      for id in @children(children, link, cell.id, view) {
+      for id in @included(cell, children, link, view) {
         part = Cell { table: children, id, field: source }
         match @value(part, view) {
           :int(amount) => total += amount
@@ -145,6 +154,23 @@ fn Model.by_formula(self, cell: Cell, view: View) -> Value {
       :int(Int.of(total) else fail Unaddable { reasons: [:sum_too_large(cell)] })
     }
   }
+}
+
+// The children that this count or sum doesn't leave out.
+fn Model.included(self, total: Cell, children: Str, link: Str, view: View) -> List<Text> {
+  @children(children, link, total.id, view)
+    .filter(id => @excluding_cells(total, children, id, view).is_empty())
+}
+
+// A child's cells that hold a value which this count or sum leaves out.
+fn Model.excluding_cells(self, total: Cell, table: Str, id: Str, view: View) -> Set<Cell> {
+  var cells = Set<Cell>()
+  for exclusion in @declared(total).exclusions {
+    cell = Cell { table, id, field: exclusion.field }
+    if exclusion.values.any(value => value == @value(cell, view)) { cells.add(cell) }
+  }
+
+  cells
 }
 
 fn Model.children(self, children: Str, link: Str, parent: Str, view: View) -> List<Text> {
@@ -246,8 +272,8 @@ pub fn Model.causes(self, cell: Cell) -> Set<Cell> {
       id = id_in(@value(link_cell, :stored)) else panic("its source misled it")
       Set.of([Cell { table: parents, id, field: source }])
     }
-    :count(children, link) => @misleading_children(cell.id, children, link, none)
-    :sum(children, link, source) => @misleading_children(cell.id, children, link, source)
+    :count(children, link) => @misleading_children(cell, children, link, none)
+    :sum(children, link, source) => @misleading_children(cell, children, link, source)
   }
 }
 
@@ -256,10 +282,10 @@ fn Model.names_wrong_record(self, link: Cell) -> Bool {
 }
 
 // With no source, each child adds 1.
-fn Model.misleading_children(self, parent: Str, table: Str, link: Str, source: Str?) -> Set<Cell> {
+fn Model.misleading_children(self, total: Cell, table: Str, link: Str, source: Str?) -> Set<Cell> {
   var added = Map<Text, i128>()  // What each child added, less what it should have.
   for (view, sign) in [(View.stored, 1), (View.truth, -1)] {
-    for id in @children(table, link, parent, view) {
+    for id in @included(total, table, link, view) {
       value: Value = if source is some(field) {
         @value(Cell { table, id, field }, view)
       } else {
@@ -274,13 +300,15 @@ fn Model.misleading_children(self, parent: Str, table: Str, link: Str, source: S
   for id, excess in added {
     if excess == 0 { continue }
     link_cell = Cell { table, id, field: link }
-    cells.add(
-      if @names_wrong_record(link_cell) {
-        link_cell
-      } else {
-        Cell { table, id, field: source else panic("a count reads only links") }
-      }
-    )
+    left_out_by = @excluding_cells(total, table, id, :stored)
+    should_be_by = @excluding_cells(total, table, id, :truth)
+    if @names_wrong_record(link_cell) {
+      cells.add(link_cell)
+    } else if left_out_by != should_be_by {
+      cells.add_all(left_out_by.union(should_be_by))
+    } else {
+      cells.add(Cell { table, id, field: source else panic("a count has no source") })
+    }
   }
 
   cells

@@ -1,9 +1,9 @@
 // Random schemas, records and changes. They share a few names and numbers, so that links often hit,
-// and any field can serve as a link, a stage or a source.
+// and any field can serve as a link, a stage, a source or a reason to leave a child out.
 
 import copies { Change, Dataset, Field, Schema, Table, Value }
 import random { Rng }
-import ./model { Declared, Freeze, Kind, Model }
+import ./model { Declared, Exclusion, Freeze, Kind, Model }
 
 pub const tables: List<Text> = ["a", "b"]
 pub const ids: List<Text> = ["0", "1", "2"]
@@ -56,7 +56,8 @@ pub fn random_fields(edit rng: Rng, mix: Mix) -> List<Declared> {
     parents: Text? = if rng.chance(0.4) { pick(edit rng, tables) } else { none }
     kind = random_formula(edit rng, fields, table)
     freezes = random_freezes(edit rng, mix, fields, table)
-    fields.push(Declared { table, name: "derived_{number}", parents, kind, freezes })
+    exclusions = random_exclusions(edit rng, mix, fields, kind)
+    fields.push(Declared { table, name: "derived_{number}", parents, kind, freezes, exclusions })
   }
 
   rng.shuffle(edit fields)
@@ -68,7 +69,11 @@ pub fn rewire(edit rng: Rng, edit fields: List<Declared>) {
   for at in 0..fields.size {
     if fields[at].kind is :plain { continue }
     table = copy fields[at].table
-    if rng.chance(0.3) { fields[at].kind = random_formula(edit rng, fields, table) }
+    if rng.chance(0.3) {
+      fields[at].kind = random_formula(edit rng, fields, table)
+      fields[at].exclusions = random_exclusions(edit rng, :numbers, fields, fields[at].kind)
+    }
+
     if rng.chance(0.3) {
       fields[at].freezes = random_freezes(edit rng, :numbers, fields, table)
     }
@@ -83,6 +88,16 @@ fn random_freezes(edit rng: Rng, mix: Mix, fields: [Declared], table: Str) -> Li
     } else {
       List.filled_by(pick(edit rng, [0, 1, 2, 2, 2, 4]), _ => random_value(edit rng, mix))
     },
+  })
+}
+
+// Only a derived field can be stale, so those are picked more often.
+fn random_exclusions(edit rng: Rng, mix: Mix, fields: [Declared], kind: Kind) -> List<Exclusion> {
+  (:count(children, _) | :sum(children, _, _)) = kind else return []
+  derived = fields.filter(field => field.kind is not :plain)
+  List.filled_by(pick(edit rng, [0, 0, 0, 0, 1, 1, 2, 3]), _ => Exclusion {
+    field: random_name(edit rng, fields + derived + derived, children),
+    values: List.filled_by(pick(edit rng, [0, 1, 2, 2, 4]), _ => random_value(edit rng, mix)),
   })
 }
 
@@ -180,6 +195,7 @@ fn field_of(declared: Declared) -> Field {
   }
 
   if declared.parents is some(parents) { field = field.linking_to(parents) }
+  for each in declared.exclusions { field = field.leaving_out(each.field, each.values) }
   for freeze in declared.freezes {
     field = if freeze.stages is some(stages) {
       field.frozen_at(freeze.field, stages)
