@@ -16,6 +16,7 @@ fn set(table: Str, id: Str, field: Str, value: Value) -> Change {
 // Each of these leaves the records as it found them.
 fn round_trips() -> List<(Text, List<Change>)> {
   entry: List<(Text, Value)> = [("account", :int(0)), ("cents", :int(5))]
+  void_entry = entry + [("void", :bool(true)), ("fee", :text("waived"))]
   account: List<(Text, Value)> = [("bank", :int(0))]
   [
     ("add and delete a child", [:insert("entries", "new", entry), :delete("entries", "new")]),
@@ -24,8 +25,13 @@ fn round_trips() -> List<(Text, List<Change>)> {
     ("move a child", there_and_back("entries", "account", :int(1), :int(0))),
     ("unlink a child", there_and_back("entries", "account", :null, :int(0))),
     ("respell a link", there_and_back("entries", "account", :text("0"), :int(0))),
+    ("leave a child out", there_and_back("entries", "void", :bool(true), :null)),
     ("move a parent", there_and_back("accounts", "bank", :int(1), :int(0))),
     ("go to another live stage", there_and_back("accounts", "status", :text("vip"), :null)),
+    (
+      "add and delete a child that's left out",
+      [:insert("entries", "new", void_entry), :delete("entries", "new")],
+    ),
     ("overwrite a count", [set("accounts", "0", "entries", :int(-1))]),
     ("overwrite a sum", [set("accounts", "0", "balance", :null)]),
   ]
@@ -49,6 +55,7 @@ fn batches() -> List<(Text, List<Change>)> {
     ("edit a source and undo that", there_and_back("owners", "name", :null, :text("Ann"))),
     ("edit a stage and undo that", there_and_back("accounts", "currency", :text("EUR"), :null)),
     ("freeze a sum and thaw it", there_and_back("accounts", "status", :text("closed"), :null)),
+    ("leave a child out and undo that", there_and_back("entries", "void", :bool(true), :null)),
     ("replace a parent", [:delete("accounts", "0"), :insert("accounts", "0", account)]),
     (
       "add and delete the orphans' parent",
@@ -77,10 +84,14 @@ fn ledger_of(size: Int) -> Dataset {
       Field.sum("balance", children: "entries", link: "account", source: "cents")
         .frozen_at("status", [:text("closed")])
         .frozen_at("entries", [:int(1_000_000)]),
+      Field.count("valid", "entries", "account").leaving_out("void", [:bool(true)]),
+      Field.sum("fees", "entries", "account", "fee").leaving_out("void", [:bool(true)]),
     ]),
     Table("entries", [
       Field.link("account", to: "accounts"),
       Field.plain("cents"),
+      Field.plain("fee"),
+      Field.plain("void"),
       Field.copied("currency", link: "account", source: "currency"),
       Field.copied("name", link: "account", source: "name").frozen_once_set("currency"),
     ]),

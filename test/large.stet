@@ -1,5 +1,5 @@
-// Runs a large shop, a busy account and a long chain of copies through each call. It prints how
-// long they take.
+// Runs a large shop, a busy account, a large cancelled order and a long chain of copies through
+// each call. It prints how long they take.
 
 import copies { Cell, Dataset, Field, Schema, Table }
 
@@ -7,6 +7,7 @@ const order_count = 200_000
 const lines_per_order = 5
 const orders_per_customer = 10
 const entry_count = 200_000
+const cancelled_lines = 200_000
 const chain_length = 20_000
 
 fn timed<R>(label: Str, work: fn() -> R fails copies.DataError) -> R {
@@ -108,6 +109,38 @@ fn run_busy_account() {
   check_count("cells that stop the balance", stopped, entry_count)
 }
 
+fn run_cancelled_order() {
+  var shop = Dataset(Schema([
+    Table("orders", [Field.plain("status")]),
+    Table("products", [
+      Field.count("sold", "lines", "product").leaving_out("status", [:text("cancelled")]),
+    ]),
+    Table("lines", [
+      Field.link("order", to: "orders"),
+      Field.link("product", to: "products"),
+      Field.copied("status", link: "order", source: "status"),
+    ]),
+  ]))
+
+  shop.load("orders", "1", [("status", :text("cancelled"))])
+  shop.load("products", "1", [("sold", :int(cancelled_lines))])
+  for id in 0..cancelled_lines {
+    shop.load("lines", "{id}", [("order", :int(1)), ("product", :int(1))])
+  }
+
+  origins =
+    timed("trace a cancelled order", () => shop.audit().origins(Cell("products", "1", "sold")))
+  check_count("lines that were wrongly counted", origins.size, cancelled_lines)
+  check_count("repairs", shop.repair().size, cancelled_lines + 1)
+
+  for (status, sold) in [("open", cancelled_lines), ("cancelled", 0)] {
+    _ = timed("make {cancelled_lines} lines {status}", () => shop.apply(:update("orders", "1", [
+      ("status", :text(status)),
+    ])))
+    if shop.get("products", "1", "sold") != :int(sold) { panic("wrong count of lines sold") }
+  }
+}
+
 fn run_long_chain() {
   var fields: List<Field> = [Field.link("me", to: "chain"), Field.plain("0")]
   for at in reverse 0..chain_length {
@@ -128,5 +161,6 @@ fn run_long_chain() {
 fn main() {
   run_large_shop()
   run_busy_account()
+  run_cancelled_order()
   run_long_chain()
 }
