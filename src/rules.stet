@@ -76,6 +76,7 @@ internal fn included_children(
   parent: Str,
 ) -> List<Text> {
   var children = columns[link].children(parent)
+  if exclusions.is_empty() { return children }
   children.retain(child => not is_left_out(exclusions, columns, child))
   children
 }
