@@ -2,8 +2,10 @@
 
 import ./column { Overlay, named_id }
 import ./records { Records }
-import ./rules { agrees, at_frozen_stage, can_read, is_untouched, number_at }
-import ./schema { Position, Rule, reads_before }
+import ./rules {
+  agrees, at_frozen_stage, can_read, included_ids, is_included, is_untouched, number_at,
+}
+import ./schema { Exclusion, Position, Rule, reads_before }
 import ./store { Store, number_in }
 import ./values { Value }
 
@@ -22,18 +24,18 @@ internal proof fn same_verdict(
     agrees(rule.formula, columns, id, value) == store.gives(rule.formula, id, value)
   }
 
-  if rule.formula is :count(link, _) | :sum(link, _, _) {
-    same_members(columns[link].child_ids(id), store.children(link, id))
+  if rule.formula is :count(link, exclusions) | :sum(link, _, exclusions) {
+    same_members(included_ids(columns, link, exclusions, id), store.included(link, exclusions, id))
   }
 
-  if rule.formula is :sum(link, source, _) {
+  if rule.formula is :sum(link, source, exclusions) {
     permutation_sum(
-      columns[link].child_ids(id),
-      store.children(link, id),
+      included_ids(columns, link, exclusions, id),
+      store.included(link, exclusions, id),
       child => number_at(columns, source, child),
     )
     sum_same(
-      store.children(link, id),
+      store.included(link, exclusions, id),
       child => number_at(columns, source, child),
       child => number_in(store.value(source, child)),
     )
@@ -83,10 +85,11 @@ internal spec fn reads_alike(
               records.exists(table, parent) == store.exists(table, parent)
             }
         })
-      :count(link, _) => has_same_children(store, columns, link, id)
-      :sum(link, source, _) => has_same_children(store, columns, link, id) and every child: Text {
-        if store.parent(link, child) == id { is_alike(store, columns, source, child) }
-      }
+      :count(link, exclusions) => includes_alike(store, columns, link, exclusions, id)
+      :sum(link, source, exclusions) => includes_alike(store, columns, link, exclusions, id)
+        and every child: Text {
+          if store.includes(link, exclusions, id, child) { is_alike(store, columns, source, child) }
+        }
     }
 }
 
@@ -94,9 +97,15 @@ spec fn is_alike(store: Store, columns: [Overlay], at: Position, id: Str) -> Boo
   at < columns.size and columns[at].get(id) == store.value(at, id)
 }
 
-spec fn has_same_children(store: Store, columns: [Overlay], link: Position, id: Str) -> Bool {
+spec fn includes_alike(
+  store: Store,
+  columns: [Overlay],
+  link: Position,
+  exclusions: [Exclusion],
+  id: Str,
+) -> Bool {
   link < columns.size and every child: Text {
-    (named_id(columns[link].get(child)) == id) == (store.parent(link, child) == id)
+    is_included(columns, link, exclusions, id, child) == store.includes(link, exclusions, id, child)
   }
 }
 

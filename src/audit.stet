@@ -9,11 +9,12 @@ import ./draft {
   Draft, Outcome, cell_at, has_only_writes, is_in_field_order, settled_is_follow_up, shown_alike,
 }
 import ./rules {
-  agrees, at_frozen_stage, can_read, number_at, derive, is_frozen, is_in_force, is_left_out,
-  outlasted_link, was_left_out,
+  agrees, at_frozen_stage, can_read, included_ids, is_excluded, number_at, derive, is_frozen,
+  is_in_force, is_left_out, outlasted_link, was_left_out,
 }
 import ./schema { Exclusion, Formula, Freeze, Position, Rule, Schema, reads_before }
 import ./store { Store, is_cell, number_in }
+import ./totals { new_part }
 import ./values { Cell, UnaddableSum, Value, Write }
 
 pub type Fault =
@@ -328,12 +329,20 @@ fn misleading_children(corrected: Draft, formula: Formula, link: Position, id: S
       }
     }
 
-    for at in misleading_fields(corrected, formula, link, child, id) {
-      cells.push(cell_at(schema, at, child))
-    }
+    cells.append(cells_at(schema, misleading_fields(corrected, formula, link, child, id), child))
   }
 
   cells
+}
+
+fn cells_at(schema: Schema, fields: [Position], id: Str) -> List<Cell> {
+  claim every cell: Cell {
+    result.has(cell) == (fields.has(schema.place(cell)) and cell.id == id)
+  }
+
+  claim result.size == fields.size
+
+  fields.map(at => cell_at(schema, at, id))
 }
 
 // The fields of a child, if any, that made it add the wrong amount to its parent's count or sum.
@@ -344,6 +353,13 @@ fn misleading_fields(
   child: Str,
   parent: Str,
 ) -> List<Position> {
+  proved require can_read(formula, corrected.columns) and link == formula.link()
+  claim every at: Position {
+    result.has(at) == is_misleading(corrected, formula, child, parent, at)
+  }
+
+  claim result.is_empty() == has_same_part(corrected, formula, child, parent)
+
   columns = corrected.columns
   was_out = was_left_out(corrected.store, formula.exclusions(), child)
   is_out = is_left_out(formula.exclusions(), columns, child)
@@ -373,8 +389,16 @@ fn misleading_exclusions(
   columns: [Overlay],
   child: Str,
 ) -> List<Position> {
+  claim every at: Position {
+    result.has(at) == has_new_verdict(exclusions, columns, child, at)
+  }
+
   var fields = List<Position>()
-  for exclusion in exclusions {
+  for done, exclusion in exclusions {
+    invariant every at: Position {
+      fields.has(at) == has_new_verdict(exclusions[..done], columns, child, at)
+    }
+
     column = columns[exclusion.field]
     if exclusion.values.has(column.stored.get(child)) != exclusion.values.has(column.get(child)) {
       fields.push_unique(exclusion.field)

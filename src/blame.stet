@@ -118,17 +118,36 @@ spec fn misleads_formula(
     } else {
       at == link and other == id
     }
-    :count(link, _) =>
-      at == link and (stored.parent(link, other) == id) != (right.parent(link, other) == id)
-    :sum(link, source, _) => added(stored, link, source, other, id)
-        != added(right, link, source, other, id)
-      and at == if stored.parent(link, other) == right.parent(link, other) { source } else { link }
+    :count(..) | :sum(..) => misleads_total(stored, right, formula, id, at, other)
   }
 }
 
-// What a record adds to this parent's sum.
-spec fn added(store: Store, link: Position, source: Position, child: Str, parent: Str) -> Int {
-  if store.parent(link, child) == parent { number_in(store.value(source, child)) } else { 0 }
+spec fn misleads_total(
+  stored: Store,
+  right: Store,
+  formula: Formula,
+  parent: Str,
+  at: Size,
+  child: Str,
+) -> Bool {
+  link = formula.link()
+  exclusions = formula.exclusions()
+  added(stored, formula, child, parent) != added(right, formula, child, parent)
+    and if stored.parent(link, child) != right.parent(link, child) {
+      at == link
+    } else if stored.leaves_out(exclusions, child) != right.leaves_out(exclusions, child) {
+      any each in exclusions {
+        each.field == at and stored.holds_listed(each, child) != right.holds_listed(each, child)
+      }
+    } else {
+      formula is :sum(_, source, _) and at == source
+    }
+}
+
+// What a record adds to this parent's count or sum.
+spec fn added(store: Store, formula: Formula, child: Str, parent: Str) -> Int {
+  if not store.includes(formula.link(), formula.exclusions(), parent, child) { return 0 }
+  if formula is :sum(_, source, _) { number_in(store.value(source, child)) } else { 1 }
 }
 
 spec fn has_earlier_causes(findings: [Finding], at: Int) -> Bool {

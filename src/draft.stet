@@ -3,11 +3,11 @@
 part proofs/draft
 
 import ./agreement { same_verdict, untouched_reads_alike }
-import ./column { Overlay, named_id }
+import ./column { Overlay }
 import ./records { Records }
 import ./rules {
   affected, agrees, amount, at_frozen_stage, can_read, derive, is_outlasting, is_untouched,
-  included_children, is_frozen, outlasted_link, was_frozen,
+  included_children, is_excluded, is_frozen, is_included, outlasted_link, was_frozen,
 }
 import ./schema { Formula, Position, Rule, Schema }
 import ./store {
@@ -497,13 +497,13 @@ spec fn lists_non_numbers(
   columns: [Overlay],
   id: Str,
 ) -> Bool {
-  formula is :sum(link, source, _)
+  formula is :sum(link, source, exclusions)
     and link < columns.size
     and source < columns.size
     and every cell: Cell {
       cells.has(cell)
         == (schema.place(cell) == source
-          and named_id(columns[link].get(cell.id)) == id
+          and is_included(columns, link, exclusions, id, cell.id)
           and columns[source].get(cell.id) is :text(_) | :bool(_))
     }
 }

@@ -75,6 +75,8 @@ internal fn included_children(
   exclusions: [Exclusion],
   parent: Str,
 ) -> List<Text> {
+  claim result == included_ids(columns, link, exclusions, parent)
+
   var children = columns[link].children(parent)
   if exclusions.is_empty() { return children }
   children.retain(child => not is_left_out(exclusions, columns, child))
@@ -82,11 +84,15 @@ internal fn included_children(
 }
 
 internal fn is_left_out(exclusions: [Exclusion], columns: [Overlay], child: Str) -> Bool {
+  claim result == is_excluded(exclusions, columns, child)
+
   exclusions.any(exclusion => exclusion.values.has(columns[exclusion.field].get(child)))
 }
 
 // The same, before any edits.
 internal fn was_left_out(store: Store, exclusions: [Exclusion], child: Str) -> Bool {
+  claim result == store.leaves_out(exclusions, child)
+
   exclusions.any(exclusion => exclusion.values.has(store.columns[exclusion.field].get(child)))
 }
 
@@ -149,9 +155,25 @@ internal fn affected(
 
 // The children with an edit to any field that a count or a sum reads. One may be listed twice.
 internal fn edited_children(formula: Formula, columns: [Overlay], link: Position) -> List<Text> {
+  proved require link == formula.link() and formula is not :copied(_, _)
+  claim every child: Text {
+    result.has(child) or is_unedited_child(formula, columns, child)
+  }
+
   var children = columns[link].edited_ids()
   if formula is :sum(_, source, _) { children.append(columns[source].edited_ids()) }
-  for exclusion in formula.exclusions() { children.append(columns[exclusion.field].edited_ids()) }
+  spec first = children
+  for done, exclusion in formula.exclusions() {
+    invariant every child: Text {
+      children.has(child)
+        or (not first.has(child) and every each in formula.exclusions()[..done] {
+          is_unedited(columns, each.field, child)
+        })
+    }
+
+    children.append(columns[exclusion.field].edited_ids())
+  }
+
   children
 }
 
@@ -202,6 +224,7 @@ internal spec fn is_outlasting(rule: Rule, records: Records, columns: [Overlay],
 internal spec fn can_read(formula: Formula, columns: [Overlay]) -> Bool {
   formula.link() < columns.size
     and columns[formula.link()].stored.is_link
+    and (every exclusion in formula.exclusions() { exclusion.field < columns.size })
     and if formula is :copied(_, source) | :sum(_, source, _) { source < columns.size }
 }
 
@@ -212,23 +235,55 @@ internal spec fn agrees(formula: Formula, columns: [Overlay], id: Str, value: Va
       some(parent) => source < columns.size and value == columns[source].get(parent)
       none => value is :null
     }
-    :count(link, _) =>
-      link < columns.size and value is :int(count) and count == columns[link].child_ids(id).size
-    :sum(link, source, _) => link < columns.size
+    :count(link, exclusions) => link < columns.size
+      and value is :int(count)
+      and count == included_ids(columns, link, exclusions, id).size
+    :sum(link, source, exclusions) => link < columns.size
       and value is :int(total)
-      and total == exact_sum(columns, link, source, id)
+      and total == included_ids(columns, link, exclusions, id)
+        .sum(child => number_at(columns, source, child))
       and source < columns.size
       and every child: Text {
-        if named_id(columns[link].get(child)) == id {
+        if is_included(columns, link, exclusions, id, child) {
           columns[source].get(child) is :int(_) | :null
         }
       }
   }
 }
 
-spec fn exact_sum(columns: [Overlay], link: Position, source: Position, id: Str) -> Int {
-  links = columns.get(link) else return 0
-  links.child_ids(id).sum(child => number_at(columns, source, child))
+internal spec fn is_included(
+  columns: [Overlay],
+  link: Position,
+  exclusions: [Exclusion],
+  parent: Str,
+  child: Str,
+) -> Bool {
+  link < columns.size
+    and named_id(columns[link].get(child)) == parent
+    and not is_excluded(exclusions, columns, child)
+}
+
+internal spec fn is_excluded(exclusions: [Exclusion], columns: [Overlay], child: Str) -> Bool {
+  any exclusion in exclusions {
+    exclusion.field < columns.size and exclusion.values.has(columns[exclusion.field].get(child))
+  }
+}
+
+internal spec fn included_ids(
+  columns: [Overlay],
+  link: Position,
+  exclusions: [Exclusion],
+  parent: Str,
+) -> [Text] {
+  claim every child: Text {
+    result.has(child)
+      == (is_included(columns, link, exclusions, parent, child) and columns[link].stored.is_link)
+  }
+
+  claim result.all_distinct(child => child)
+
+  links = columns.get(link) else return []
+  links.child_ids(parent).filter(child => not is_excluded(exclusions, columns, child))
 }
 
 internal spec fn number_at(columns: [Overlay], at: Position, id: Str) -> Int {
@@ -258,17 +313,26 @@ internal spec fn is_untouched(rule: Rule, records: Records, columns: [Overlay], 
             records.exists(table, parent) == records.existed(table, parent)
           }
       })
-    :count(link, _) => has_unedited_children(columns, link, link, id)
-    :sum(link, source, _) => has_unedited_children(columns, link, link, id)
-      and has_unedited_children(columns, link, source, id)
+    :count(..) | :sum(..) => every child: Text {
+      not may_have_changed(rule.formula, columns, id, child)
+    }
   }
 }
 
-// Whether none of a record's old or new children has an edit in the column `at`.
-spec fn has_unedited_children(columns: [Overlay], link: Position, at: Position, id: Str) -> Bool {
-  link < columns.size and every child: Text {
-    if named_id(columns[link].stored.get(child)) == id or named_id(columns[link].get(child)) == id {
-      is_unedited(columns, at, child)
-    }
-  }
+// Whether a record is an old or a new child of this parent, with an edit that its total reads.
+internal spec fn may_have_changed(
+  formula: Formula,
+  columns: [Overlay],
+  parent: Str,
+  child: Str,
+) -> Bool {
+  link = columns.get(formula.link()) else return false
+  (named_id(link.stored.get(child)) == parent or named_id(link.get(child)) == parent)
+    and not is_unedited_child(formula, columns, child)
+}
+
+spec fn is_unedited_child(formula: Formula, columns: [Overlay], child: Str) -> Bool {
+  is_unedited(columns, formula.link(), child)
+    and (every exclusion in formula.exclusions() { is_unedited(columns, exclusion.field, child) })
+    and if formula is :sum(_, source, _) { is_unedited(columns, source, child) }
 }

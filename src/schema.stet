@@ -282,8 +282,10 @@ internal spec fn Formula.link(self) -> Position {
 }
 
 internal spec fn reads_before(rule: Rule, at: Int) -> Bool {
-  (every freeze in rule.freezes { freeze.field < at }) and match rule.formula {
-    :copied(link, source) | :sum(link, source, _) => link < at and source < at
-    :count(link, _) => link < at
-  }
+  (every freeze in rule.freezes { freeze.field < at })
+    and (every exclusion in rule.formula.exclusions() { exclusion.field < at })
+    and match rule.formula {
+      :copied(link, source) | :sum(link, source, _) => link < at and source < at
+      :count(link, _) => link < at
+    }
 }

@@ -119,8 +119,11 @@ spec fn reads(schema: Schema, reader: Cell, input: Cell) -> Bool {
   rule = schema.rule_of(reader) else return false
   at = schema.place(input)
   (any freeze in rule.freezes { freeze.field == at }) or match rule.formula {
-    :copied(link, source) | :sum(link, source, _) => link == at or source == at
-    :count(link, _) => link == at
+    :copied(link, source) => link == at or source == at
+    :count(link, exclusions) => link == at or any each in exclusions { each.field == at }
+    :sum(link, source, exclusions) => link == at
+      or source == at
+      or any each in exclusions { each.field == at }
   }
 }
 
@@ -211,14 +214,14 @@ internal spec fn lists_sum(sums: [UnaddableSum], schema: Schema, at: Int, id: St
 // Whether it's a live sum that has no right value, with all its parts that aren't numbers.
 internal spec fn Store.is_unaddable(self, sum: UnaddableSum) -> Bool {
   rule = @schema.rule_of(sum.cell) else return false
-  :sum(link, source, _) = rule.formula else return false
+  :sum(link, source, exclusions) = rule.formula else return false
   @exists(sum.cell.table, sum.cell.id)
     and not @is_frozen(rule, sum.cell.id)
     and (every value: Value { not @gives(rule.formula, sum.cell.id, value) })
     and every part: Cell {
       sum.stopped_by.has(part)
         == (@schema.place(part) == source
-          and @parent(link, part.id) == sum.cell.id
+          and @includes(link, exclusions, sum.cell.id, part.id)
           and @value(source, part.id) is :text(_) | :bool(_))
     }
 }
@@ -259,24 +262,52 @@ internal spec fn Store.gives(self, formula: Formula, id: Str, value: Value) -> B
       some(parent) => value == @value(source, parent)
       none => value is :null
     }
-    :count(link, _) => value is :int(count) and count == @children(link, id).size
-    :sum(link, source, _) => value is :int(total)
-      and total == @children(link, id).sum(child => number_in(@value(source, child)))
+    :count(link, exclusions) =>
+      value is :int(count) and count == @included(link, exclusions, id).size
+    :sum(link, source, exclusions) => value is :int(total)
+      and total == @included(link, exclusions, id).sum(child => number_in(@value(source, child)))
       and every child: Text {
-        if @parent(link, child) == id { @value(source, child) is :int(_) | :null }
+        if @includes(link, exclusions, id, child) { @value(source, child) is :int(_) | :null }
       }
   }
 }
 
 internal spec fn Store.parent(self, link: Position, id: Str) -> Text? { named_id(@value(link, id)) }
 
-internal spec fn Store.children(self, link: Position, parent: Str) -> [Text] {
-  claim every child: Text { result.has(child) == (@parent(link, child) == parent) }
+// Whether a record is a child of this parent, and isn't left out.
+internal spec fn Store.includes(
+  self,
+  link: Position,
+  exclusions: [Exclusion],
+  parent: Str,
+  child: Str,
+) -> Bool {
+  @parent(link, child) == parent and not @leaves_out(exclusions, child)
+}
+
+internal spec fn Store.leaves_out(self, exclusions: [Exclusion], child: Str) -> Bool {
+  any exclusion in exclusions { @holds_listed(exclusion, child) }
+}
+
+internal spec fn Store.holds_listed(self, exclusion: Exclusion, child: Str) -> Bool {
+  exclusion.values.has(@value(exclusion.field, child))
+}
+
+internal spec fn Store.included(
+  self,
+  link: Position,
+  exclusions: [Exclusion],
+  parent: Str,
+) -> [Text] {
+  claim every child: Text {
+    result.has(child) == @includes(link, exclusions, parent, child)
+  }
+
   claim result.all_distinct(child => child)
 
   field = @schema.fields.get(link) else return []
   ids = @records.get(field.name.table) else return []
-  ids.keys().filter(child => @parent(link, child) == parent)
+  ids.keys().filter(child => @includes(link, exclusions, parent, child))
 }
 
 internal spec fn number_in(value: Value) -> Int {

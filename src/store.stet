@@ -3,7 +3,7 @@
 part soundness
 
 import ./column { Column, named_id }
-import ./schema { FieldName, Formula, Freeze, Position, Rule, Schema, position_in }
+import ./schema { Exclusion, FieldName, Formula, Freeze, Position, Rule, Schema, position_in }
 import ./values { BatchError, Cell, Change, DataError, UnaddableSum, Value, Write }
 
 internal type Store {

@@ -5,7 +5,8 @@ part proofs/totals
 import ./agreement { same_parts }
 import ./column { Overlay, named_id }
 import ./rules {
-  agrees, amount, can_read, edited_children, is_left_out, number_at, was_frozen, was_left_out,
+  agrees, amount, can_read, edited_children, included_ids, is_included, is_left_out,
+  may_have_changed, number_at, was_frozen, was_left_out,
 }
 import ./schema { Formula, Position, Rule }
 import ./store { Store, number_in }
@@ -123,15 +124,6 @@ spec fn overlays(columns: [Overlay], store: Store) -> Bool {
     and every at, column in columns { identical(column.stored, store.columns[at]) }
 }
 
-spec fn may_have_changed(formula: Formula, columns: [Overlay], parent: Str, child: Str) -> Bool {
-  link = columns.get(formula.link()) else return false
-  (named_id(link.stored.get(child)) == parent or named_id(link.get(child)) == parent)
-    and (link.is_edited(child)
-      or (formula is :sum(_, source, _)
-        and source < columns.size
-        and columns[source].is_edited(child)))
-}
-
 spec fn is_under(families: Map<Text, Set<Text>>, parent: Str, child: Str) -> Bool {
   families.get(parent) is some(children) and children.has(child)
 }
@@ -142,21 +134,20 @@ spec fn is_under_both(families: Map<Text, Set<Text>>, link: Overlay, child: Str)
 }
 
 spec fn old_part(store: Store, formula: Formula, parent: Str, child: Str) -> Int {
-  if store.parent(formula.link(), child) != parent { return 0 }
+  if not store.includes(formula.link(), formula.exclusions(), parent, child) { return 0 }
   if formula is :sum(_, source, _) { number_in(store.value(source, child)) } else { 1 }
 }
 
-spec fn new_part(columns: [Overlay], formula: Formula, parent: Str, child: Str) -> Int {
-  link = columns.get(formula.link()) else return 0
-  if named_id(link.get(child)) != parent { return 0 }
+internal spec fn new_part(columns: [Overlay], formula: Formula, parent: Str, child: Str) -> Int {
+  if not is_included(columns, formula.link(), formula.exclusions(), parent, child) { return 0 }
   if formula is :sum(_, source, _) { number_at(columns, source, child) } else { 1 }
 }
 
 spec fn is_addable(columns: [Overlay], formula: Formula, parent: Str, child: Str) -> Bool {
-  :sum(link, source, _) = formula else return true
+  :sum(link, source, exclusions) = formula else return true
   link < columns.size
     and source < columns.size
-    and if named_id(columns[link].get(child)) == parent {
+    and if is_included(columns, link, exclusions, parent, child) {
       columns[source].get(child) is :int(_) | :null
     }
 }

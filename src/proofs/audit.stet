@@ -16,8 +16,8 @@ proof fn blameless_is_unchanged(
   require is_blameless(corrected, formula, id)
   claim before == after
 
-  were = corrected.store.children(formula.link(), id)
-  are = corrected.columns[formula.link()].child_ids(id)
+  were = corrected.store.included(formula.link(), formula.exclusions(), id)
+  are = included_ids(corrected.columns, formula.link(), formula.exclusions(), id)
   if formula is :sum(_, source, _) {
     same_parts(
       were,
@@ -37,6 +37,13 @@ proof fn later_fields_are_unread(rule: Rule, draft: Draft, at: Size, id: Str, va
     == agrees(rule.formula, draft.columns[..at], id, value)
   claim at_frozen_stage(rule, draft.records, draft.columns, id)
     == at_frozen_stage(rule, draft.records, draft.columns[..at], id)
+
+  exclusions = rule.formula.exclusions()
+  filter_same(
+    draft.columns[rule.formula.link()].child_ids(id),
+    child => not is_excluded(exclusions, draft.columns, child),
+    child => not is_excluded(exclusions, draft.columns[..at], child),
+  )
 }
 
 // Each corrected cell has a finding, and an earlier field's findings come first.
@@ -119,7 +126,9 @@ spec fn is_corrected(corrected: Draft, cell: Cell) -> Bool {
 }
 
 spec fn is_operand(formula: Formula, at: Size) -> Bool {
-  formula.link() == at or (formula is :copied(_, source) | :sum(_, source, _) and source == at)
+  formula.link() == at
+    or (formula is :copied(_, source) | :sum(_, source, _) and source == at)
+    or any exclusion in formula.exclusions() { exclusion.field == at }
 }
 
 spec fn was_or_is_child(link: Overlay, child: Str, parent: Str) -> Bool {
@@ -131,7 +140,8 @@ spec fn is_blameless(corrected: Draft, formula: Formula, id: Str) -> Bool {
 }
 
 spec fn has_same_part(corrected: Draft, formula: Formula, child: Str, parent: Str) -> Bool {
-  misleading_fields(corrected, formula, formula.link(), child, parent).is_empty()
+  added(corrected.store, formula, child, parent)
+    == new_part(corrected.columns, formula, parent, child)
 }
 
 spec fn is_misleading(
@@ -141,7 +151,26 @@ spec fn is_misleading(
   parent: Str,
   at: Size,
 ) -> Bool {
-  misleading_fields(corrected, formula, formula.link(), child, parent).has(at)
+  link = corrected.columns.get(formula.link()) else return false
+  exclusions = formula.exclusions()
+  not has_same_part(corrected, formula, child, parent)
+    and if named_id(link.stored.get(child)) != named_id(link.get(child)) {
+      at == formula.link()
+    } else if corrected.store.leaves_out(exclusions, child)
+        != is_excluded(exclusions, corrected.columns, child) {
+          has_new_verdict(exclusions, corrected.columns, child, at)
+        } else {
+          formula is :sum(_, source, _) and at == source
+        }
+}
+
+// Whether correcting a child's field `at` brings it into one of these lists, or out of one.
+spec fn has_new_verdict(exclusions: [Exclusion], columns: [Overlay], child: Str, at: Size) -> Bool {
+  column = columns.get(at) else return false
+  any each in exclusions {
+    each.field == at
+      and each.values.has(column.stored.get(child)) != each.values.has(column.get(child))
+  }
 }
 
 // Whether an inherited fault has a cause, and each is a corrected cell of an earlier field.

@@ -74,7 +74,23 @@ internal proof fn settled_is_follow_up(
   } by {
     settled_is_sound(start, end, batch, after, outcome.unaddable)
     prove every sum in outcome.unaddable { after.is_unaddable(sum) } by {
-      cell_alike(start, end, batch, after, sum.cell)
+      stuck_is_unaddable(start, end, after, sum)
+    }
+  }
+}
+
+// A sum that stops an audit's draft has the same parts in a Store that has the same values.
+proof fn stuck_is_unaddable(start: Draft, end: Draft, after: Store, sum: UnaddableSum) {
+  require identical(end, Draft { ..start, columns: end.columns }) and start.holds(none)
+  require end.shows(after) and end.is_stuck(sum)
+  claim after.is_unaddable(sum)
+
+  cell_alike(start, end, none, after, sum.cell)
+  earlier = end.columns[..after.schema.place(sum.cell)]
+  if after.schema.rule_of(sum.cell) is some(rule) {
+    exclusions = rule.formula.exclusions()
+    prove every child: Text {
+      is_excluded(exclusions, earlier, child) == after.leaves_out(exclusions, child)
     }
   }
 }

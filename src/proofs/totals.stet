@@ -29,8 +29,8 @@ proof fn adjusting_agrees(
     }
   }
 
-  were = store.children(formula.link(), parent)
-  are = columns[formula.link()].child_ids(parent)
+  were = store.included(formula.link(), formula.exclusions(), parent)
+  are = included_ids(columns, formula.link(), formula.exclusions(), parent)
   same_rest(
     were,
     are,
