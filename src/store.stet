@@ -1,7 +1,8 @@
 // The records as they're stored, stale or not.
 
-part soundness
+part absence, soundness
 
+import ./agreement { same_members, same_parts }
 import ./column { Column, named_id }
 import ./schema { Exclusion, FieldName, Formula, Freeze, Position, Rule, Schema, position_in }
 import ./values { BatchError, Cell, Change, DataError, UnaddableSum, Value, Write }
