@@ -17,7 +17,7 @@ None.
 11. Swapping two neighbouring changes to different records never alters whether a batch is accepted, which writes it gives, or the records afterwards.
 12. A batch of one gives the same writes as that change alone.
 13. Working out a count or a sum gives just what it would if the children that it leaves out weren't there.
-14. A schema that leaves nothing out pays nothing for that feature, in its answers or its speed.
+14. A schema that leaves nothing out keeps its answers and its speed.
 
 ## Other rules
 - Loading a record replaces all of any record that has its id.

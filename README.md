@@ -61,9 +61,45 @@ A copy, a count or a sum can go on with any of these:
 
 To freeze a line's price when its *order* ships, give the line a copy of the order's status, and freeze on that. The price stays frozen if the order is deleted or isn't loaded, or the line's link is cleared. That's because a copy that a stage depends on, directly or through other fields, is itself frozen while its link names no record: it's null, a Bool or the id of a missing one. The price thaws if you reopen the order, move the line to an open one, or change the status of a line that has no order.
 
-`Schema(tables)` fails with a `SchemaError` for an undeclared or repeated name, a count or a sum whose link is to another table, or a field that depends on itself through any chain of sources, links and stages. It names the fields of the circle.
+`Schema(tables)` fails with a `SchemaError` for an undeclared or repeated name, a count or a sum whose link is to another table, `.leaving_out` on a field that isn't a count or a sum, or a field that depends on itself through any chain of sources, links, stages and fields that leave children out. It names the fields of the circle.
 
 A `Value` is `:null`, `:bool(…)`, `:int(…)` or `:text(…)`. Keep money in its smallest unit, such as cents. A text prints as a JSON string, with only its quotes, backslashes and control characters escaped. An id prints with the same escapes and no quotes, in errors too.
+
+## Leaving children out
+A count or a sum can go on with `.leaving_out(field, values)`, which leaves out each child while the child's `field` holds one of the values. Any field of the child will do, including a copy, a count or a sum.
+
+```stet
+var shop = Dataset(Schema([
+  Table("customers", [
+    Field.count("placed", children: "orders", link: "customer"),
+    Field.sum("spent", children: "orders", link: "customer", source: "total")
+      .leaving_out("status", [:text("cancelled"), :text("refunded")]),
+  ]),
+  Table("orders", [
+    Field.link("customer", to: "customers"),
+    Field.plain("status"),
+    Field.plain("total"),
+  ]),
+]))
+
+_ = shop.apply(:insert("customers", "ann", []))
+_ = shop.apply(:insert("orders", "1", [("customer", :text("ann")), ("total", :int(100))]))
+
+writes = shop.apply(:update("orders", "1", [("status", :text("cancelled"))]))
+for write in writes { Console.print("{write}") }
+```
+
+Ann has still placed the cancelled order, so this prints just:
+
+```text
+customers[ann].spent: 100 -> 0
+```
+
+- **Values are compared exactly,** even in a link, so `:text("true")` isn't `:bool(true)`. You can list `:null`. An empty list leaves nothing out.
+- **You can declare several,** and any one of them leaves a child out.
+- **A child that's left out adds nothing.** A text or a Bool in its summed field doesn't stop the sum, and an audit doesn't list it. Its copies still follow the parent, and other counts and sums take it in.
+- **Leaving a child out, or bringing it back, gives an ordinary write,** so a frozen total stays as it is. A live one that's loaded with such a child still in it is stale.
+- **Warning: deleting a cancelled order can bring its lines back.** If a product's count leaves out lines by their copy of the order's status, that copy goes null with the order, unless a stage depends on it. Delete the lines too, or list `:null`.
 
 ## Using a Dataset
 | Call | What it does |
@@ -147,6 +183,9 @@ Of batches:
 - Swapping two neighbouring changes to different records never alters whether a batch is accepted, which writes it gives, or the records afterwards. [src/swapping.stet](src/swapping.stet) states this. Writes that don't depend on each other may change places.
 - A batch of one gives the same writes as that change alone.
 
+Of leaving children out:
+- A count or a sum gives just what it would if the children that it leaves out weren't there, and that includes whether it can be added up. [src/absence.stet](src/absence.stet) states this. The other proofs mean the same by a total's sources and parts.
+
 Of an audit:
 - It never fails. It's clean just when every live value agrees with its sources, so it always is after an `apply` or a `repair`.
 - `unaddable` has each live sum that can't be added up from its corrected sources, with all its text and Bool parts, and nothing else. Such a sum has no finding.
@@ -161,9 +200,10 @@ Of an audit:
 
 **Only tested,** by examples and by comparing random schemas and histories with a plain model:
 - Turning declarations into rules, and that a schema is refused just when it should be. The circle that's named is a real one.
+- That an empty list in `.leaving_out` alters no rule.
 - Finding the copies that a stage depends on, and so that a frozen value outlasts a missing record or a cleared link.
 - That no public call is refused without cause, beyond what's said above, and which error and cell a refusal names.
 - That no cause, origin, frozen difference, unaddable sum or part of one is listed twice.
 - `has`, `ids`, `Audit.writes`, and how values and errors are printed.
 
-The random histories have texts, Bools, sums that don't fit, refused changes and plans that aren't applied. The random batches come back to the same records, and replace some. Another test plants faults in sound data, lets them spread, and expects to be led back to just those. test/family_size.stet times each kind of small change, including those that freeze a total and batches that undo an edit or replace a parent, with 10 children and with 50,000.
+The random histories have children that are left out, texts, Bools, sums that don't fit, refused changes and plans that aren't applied. The random batches come back to the same records, and replace some. Another test plants faults in sound data, lets them spread, and expects to be led back to just those. test/family_size.stet times each kind of small change, including those that freeze a total or leave a child out, and batches that undo an edit or replace a parent, with 10 children and with 50,000.
