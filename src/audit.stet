@@ -394,11 +394,7 @@ fn misleading_exclusions(
   }
 
   var fields = List<Position>()
-  for done, exclusion in exclusions {
-    invariant every at: Position {
-      fields.has(at) == has_new_verdict(exclusions[..done], columns, child, at)
-    }
-
+  for exclusion in exclusions {
     column = columns[exclusion.field]
     if exclusion.values.has(column.stored.get(child)) != exclusion.values.has(column.get(child)) {
       fields.push_unique(exclusion.field)

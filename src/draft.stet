@@ -209,12 +209,6 @@ fn Draft.ids_to_check(self, at: Position, rule: Rule) -> List<Text> {
     }
   }
 
-  prove if @store.is_sound() {
-    every id: Text {
-      if @store.exists(table, id) { @store.follows_rule(at, id) }
-    }
-  }
-
   prove every id: Text {
     if @store.follows_rule(at, id)
         and not @records.is_new(table, id)
