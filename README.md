@@ -163,47 +163,50 @@ A fault is `:inherited(cells)` if the value followed its rule, and those stale c
 As a guide to size, test/large.stet holds 1.2 million records. On one machine an audit took 1 second, or 3 with every derived value stale, and moving a line took 10 microseconds. The whole run peaked at 1.2 GB.
 
 ## What's proved, and what's tested
-These are proved for any schema and any records. [src/soundness.stet](src/soundness.stet) and [src/blame.stet](src/blame.stet) define their terms. What's said of a change, `plan` and `apply` is also proved of a batch as a whole, `plan_batch` and `apply_batch`.
+The rules in the next five lists are proved for any schema and any records, within the limits that follow them. A value is *live* if it's a copy, a count or a sum that isn't frozen. What's said of a change, `plan` and `apply` is also proved of a batch as a whole, `plan_batch` and `apply_batch`. [src/soundness.stet](src/soundness.stet) and [src/blame.stet](src/blame.stet) define the terms exactly.
 
 Of the writes that `plan`, `apply` and `repair` return, and of an audit's findings:
-- Once the change and the writes are made, every live copy, count and sum agrees with its sources, apart from the sums that an audit lists as `unaddable`. A change only checks what it affects, so this covers both parents of a child that moves.
-- So does each value that a change captures as it freezes, by the rule above.
-- No other write is to a plain or a frozen value, judged by the stages as they are after the writes. So a value that's frozen both before and after a change is never written, unless a batch replaces its record, and a repair writes none that ends up frozen. A change that ends a stage can rewrite what that had frozen.
-- No write comes before one to a field that its rule reads, and no cell is written twice.
+- Once the change and the writes are made, every live value agrees with its sources, in both parents of a child that moves too. An audit's findings leave out the sums that it lists as `unaddable`.
+- A value that a change captures as it freezes agrees with its sources too.
+- No other write is to a plain value, or to one that ends up frozen. So the package never writes a value that's frozen both before and after a change, unless a batch replaces its record. But if a change ends a stage, or a repair corrects a stale one, what it had frozen can be rewritten.
+- No write comes before one that it depends on, and no cell is written twice.
 - Each write is to a record that exists, and its `before` is what the change left there, which differs from its `after`.
 
 Of what's stored:
 - `apply` returns what `plan` does, and stores the change, those writes and nothing else. `repair` stores just its writes, and `load` just its record. A value that `get` returns is the one that's stored.
 - A `load`, an `apply` or a `repair` that fails changes nothing.
 - A `load` is refused just for an undeclared name. A change is refused for that, or for a missing or duplicate record, ahead of any other error.
-- No change is accepted while anything is stale, or a live sum can't be added up, and a `:stale` error is only given then. The only other errors are those about a sum, and they're only given if no list of writes would meet the rules above.
+- No change is accepted while a live value is stale or can't be added up, and a `:stale` error is only given then.
+- Any other change is accepted, unless it needs a sum that can't be added up.
 
 Of batches:
 - A refusal has a position just when some change has an undeclared name, or a missing or duplicate record, going by the changes before it. It's the position of the first.
-- Swapping two neighbouring changes to different records never alters whether a batch is accepted, which writes it gives, or the records afterwards. [src/swapping.stet](src/swapping.stet) states this. Writes that don't depend on each other may change places.
+- Swapping two neighbouring changes to different records never alters whether a batch is accepted, which writes it gives, or the records afterwards. Writes that don't depend on each other may change places. [src/swapping.stet](src/swapping.stet) states this.
 - A batch of one gives the same writes as that change alone.
 
 Of leaving children out:
-- A count or a sum gives just what it would if the children that it leaves out weren't there, and that includes whether it can be added up. [src/absence.stet](src/absence.stet) states this. The other proofs mean the same by a total's sources and parts.
+- Working out a count or a sum gives just what it would if the children that it leaves out weren't there, so they can't stop it from being added up. A total that's already frozen isn't worked out again. [src/absence.stet](src/absence.stet) states this.
 
 Of an audit:
-- It never fails. It's clean just when every live value agrees with its sources, so it always is after an `apply` or a `repair`.
-- `unaddable` has each live sum that can't be added up from its corrected sources, with all its text and Bool parts, and nothing else. Such a sum has no finding.
-- A fault is original just when the value is live and disagrees with its sources, going by what's stored.
+- It never returns an error. It's clean just when every live value agrees with its sources, so it always is after an `apply` or a `repair` that succeeds.
+- `unaddable` has each live sum that can't be added up from its corrected sources, with the texts and Bools that stop it, and nothing else. Such a sum has no finding.
+- A finding is called original just when, in the records as they're stored, its value is live and disagrees with its sources.
 - An inherited fault names all the cells that misled it, as NOTES.md defines those, and no others. There's at least one, and each is an earlier finding.
 - `origins` gives all the original faults that those causes lead back to, and no others. A stale cell always has one.
-- `frozen` has each frozen value that differs from its corrected sources, with the right `kept` and `current`, and nothing else.
+- `frozen` has each frozen value that differs from its corrected sources, with the value that's `kept` and the `current` one, and nothing else.
 
-**Where the proofs stop.** They start from the rules that a Schema holds, and not from your declarations. They cover the calls that return or fail, and don't rule out a panic. That a repair is only refused for a live sum whose corrected sources hold a text or a Bool or don't fit, is proved of the code that works out the writes, and not of `repair` itself.
+**Where the proofs stop.** They start from the rules that `Schema(tables)` makes of your declarations, and that step is only tested. They don't rule out a panic, and they say nothing about speed. What a `repair` or a `get` does when it succeeds is proved, but that it succeeds when it should is only tested.
 
-**Checked at run time.** That no accepted schema has a circle is checked each time one is made. Internal lookups are checked too.
+**Checked at run time.** Each schema that's accepted is checked to have no circle. Internal lookups are checked too.
 
 **Only tested,** by examples and by comparing random schemas and histories with a plain model:
-- Turning declarations into rules, and that a schema is refused just when it should be. The circle that's named is a real one.
-- That an empty list in `.leaving_out` alters no rule.
-- Finding the copies that a stage depends on, and so that a frozen value outlasts a missing record or a cleared link.
-- That no public call is refused without cause, beyond what's said above, and which error and cell a refusal names.
+- That a Schema's rules say what you declared, and that an empty list in `.leaving_out` alters none of them.
+- That a schema is refused just when it should be, and that the circle it names is a real one.
+- That a frozen value stays frozen when its stage is a copy whose parent goes missing, or whose link is cleared.
+- Which error a refusal gives and which cell it names, beyond what's said above.
 - That no cause, origin, frozen difference, unaddable sum or part of one is listed twice.
 - `has`, `ids`, `Audit.writes`, and how values and errors are printed.
 
-The random histories have children that are left out, texts, Bools, sums that don't fit, refused changes and plans that aren't applied. The random batches come back to the same records, and replace some. Another test plants faults in sound data, lets them spread, and expects to be led back to just those. test/family_size.stet times each kind of small change, including those that freeze a total or leave a child out, and batches that undo an edit or replace a parent, with 10 children and with 50,000.
+The random histories have children that are left out, texts, Bools, sums that don't fit, refused changes and plans that aren't applied. The random batches come back to the same records, and replace some. Another test plants faults in sound data, lets them spread, and expects to be led back to just those.
+
+**Speed is tested for some small changes.** test/family_size.stet times them with 10 children and with 50,000: adding, editing, moving and leaving out a child, freezing a total, and batches that undo an edit or replace a parent. It doesn't time a change to a value that has many frozen copies, or one that's refused for a sum. Both of those slow down as the family grows, as [REVIEWS.md](REVIEWS.md) shows.
