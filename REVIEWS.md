@@ -60,3 +60,45 @@ README.md or NOTES.md allows each of these, and I saw each happen. All leave a c
 3. **Should a copied stage miss its last write when it's linked as it freezes?** An order copies its customer's `tier`, frozen at "shipped", and another field freezes on `tier`. Give a guest order a "gold" customer and ship it, in one update. Its `tier` stays null, while a second copy that's declared the same way, but isn't a stage, gets "gold".
 4. **Should cancelling a shipped order reprice it?** If the price freezes at "shipped" alone, and the product has since gone from 100 to 150, cancelling writes `lines[1].price: 100 -> 150` and `orders[1].total: 100 -> 150`. So what was paid is lost just when it's to be refunded. README.md says to list the later stages, but its examples of those don't include "cancelled" or "refunded".
 5. **Should a placeholder be kept?** A shipped order that's inserted with a total of 0, in a batch with a line worth 150, keeps the 0. README.md warns of it.
+
+## 2027-01-09, a second review of the same code
+I found one bug: a program that uses the package can't be released. I found no wrong answer and no panic, and didn't try the two bugs above again.
+
+**Tried,** from separate programs that add the package:
+- Building, proving and releasing a caller.
+- 10,000 random histories against a new model, written in Python from README.md and NOTES.md. Its schemas had up to 5 tables and 25 derived fields, with the same field names in several tables. The writes, the refusals, the audits and which faults were original all agreed. It didn't compare the order of writes, or the causes of a fault.
+- Fields that depend on themselves, a chain and a circle of 50,000 copies, 200,000 long or similar ids, and half a million children replaced one at a time.
+- A copy of a Dataset, and 2,000 inserts from tasks that share one.
+- Wide schemas. Tables that a change doesn't touch still slow it: 20,000 inserts took 0.03 seconds, 1.7 beside 5,000 unrelated fields, and 15 beside 25,000. As one batch they took 0.04, so I don't count it as a bug.
+
+### Bug 1. A program that audits, repairs, plans or applies can't be released
+**Input.** With stet 20270105-b000e3838:
+
+```sh
+stet new shop tool && cd shop
+rm -r test src/*
+stet add PATH/TO/THIS/FOLDER local/copies
+# Save README.md's first example as src/main.stet, and then:
+stet release
+```
+
+**Right answer.** A release in out/. SPEC.md asks for a package that other programs import, this is README.md's own example, and a release is how a Stet program ships. The caller has no claims of its own.
+
+**What it did.** It built nothing, every time:
+
+```text
+release: FAILED: 7 claims aren't proved (deps/local.copies/src/agreement.stet:22, deps/local.copies/src/agreement.stet:23, deps/local.copies/src/agreement.stet:48 and 4 more).
+```
+
+They're at src/agreement.stet:22, 23, 48 and 124, src/proofs/audit.stet:36 and 38, and src/audit.stet:117. `stet prove` and `stet prove --thorough` fail in the caller too. One call of `audit` is enough for all 7, and one of `repair`, `plan` or `apply` for 4. A program that only calls `load` and `has` is released.
+
+`stet build` and `stet run` work. So do the package's own `stet prove` and `stet release`, and `stet prove deps` in the caller, so the gate doesn't show it. Running `stet prove deps` first doesn't help, nor does adding `trusted` to the package's entry. I don't know whether the fault is the package's or the toolchain's.
+
+### For the owner to decide
+I saw each of these happen. The docs allow or warn of all but the first, which they leave unclear.
+1. **Should a stage that's a link depend on how its id is spelled?** Let `status` link to a table of statuses, and a line's price be `.frozen_at("status", [:int(3)])`. Set a shipped line's status to `:text("3")`, which names the same record, and the price thaws: `lines[1].price: 100 -> 150`. If it's loaded that way, an audit calls the price an original fault, and a repair overwrites it. NOTES.md says that values are compared exactly "outside links", and README.md only makes an exception for `.leaving_out`.
+2. **Should a sum that can't be added up put the blame on a right value?** Load a line whose price is the text "170", its order with a total of 0, and its customer who has spent 170. The audit lists the total as unaddable, but also gives `customers[c].spent: 170 -> 0 (original)`, which a caller that saves `audit.writes()` would store. A change is then told that the records "need a repair", which is itself refused.
+3. **Should `.frozen_once_set` freeze on `false` or an empty text?** A line that's inserted with `paid` false has its price frozen at once, and the audit stays clean when the product's price changes.
+4. **Should `apply` notice that a plan is out of date?** Plan two inserts into an empty order, of 100 and of 70, save both plans, and then apply both. The database is told `0 -> 100` and `0 -> 70`, while the Dataset ends at 170. It only shows if the caller checks each write's `before`, or compares what `apply` returns.
+5. **Should the origins of all the findings be quick to get?** One stale price misleads 20,000 lines, their product's revenue, and each line's copy of that revenue. The audit takes 0.04 seconds, but calling `origins` for each of its 40,002 findings takes 97, though each has just one. Twice the lines take four times as long.
+6. **Should loading one record make the next change check them all?** A caller that loads each order as it needs it, and then adds a line, takes 39 seconds for 20,000 orders with nothing stale, against 1.9 for 5,000.
