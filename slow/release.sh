@@ -48,4 +48,46 @@ readme_and <<'END' | release batches "$(readme_block text; echo 1 1 1)"
   Console.print("{alone.size} {planned.size} {applied.size}")
 END
 
+# shop_and COUNT VALUE: a program that loads an empty order with this count, and prints the value.
+shop_and() {
+  cat <<END
+import local/copies { Dataset, Field, Schema, Table }
+
+fn main() {
+  var shop = Dataset(Schema([
+    Table("orders", [Field.count("lines", children: "lines", link: "order")]),
+    Table("lines", [Field.link("order", to: "orders")]),
+  ]))
+
+  shop.load("orders", "1", [("lines", :int($1))])
+  Console.print("{$2}")
+}
+END
+}
+
+# What's proved depends on what a program reaches, so each call is also released by itself.
+line=':insert("lines", "a", [("order", :int(1))])'
+shop_and 5 'shop.audit().findings.size' | release audit 1
+shop_and 5 'shop.audit().origins(copies.Cell("orders", "1", "lines")).size' | release origins 1
+shop_and 5 'shop.repair().size' | release repair 1
+shop_and 0 "shop.plan($line).size" | release plan 1
+shop_and 0 "shop.apply($line).size" | release apply 1
+shop_and 0 "shop.plan_batch([$line]).size" | release plan_batch 1
+shop_and 0 "shop.apply_batch([$line]).size" | release apply_batch 1
+
+# A program's own claims can rest on the package's.
+{
+  shop_and 5 "is_clean_after(edit shop, $line)"
+  cat <<'END'
+
+fn is_clean_after(edit shop: Dataset, change: copies.Change) -> Bool {
+  claim if succeeds { result }
+
+  _ = shop.repair()
+  _ = shop.apply(change)
+  shop.audit().is_clean()
+}
+END
+} | release claims true
+
 echo "all released"
