@@ -18,6 +18,7 @@ None.
 12. A batch of one gives the same writes as that change alone.
 13. Working out a count or a sum gives just what it would if the children that it leaves out weren't there.
 14. A schema that leaves nothing out keeps its answers and its speed.
+15. A program that adds the package can be proved and released, whichever calls it makes.
 
 ## Other rules
 - Loading a record replaces all of any record that has its id.

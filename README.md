@@ -2,7 +2,7 @@
 
 An order stores its customer's name and a count of its lines, and both can drift from the truth. With this Stet package you declare which fields are copies, counts or sums of related records, and when each one freezes. Given a change, or a batch of them, it returns the follow-up writes in dependency order. Given a whole dataset, it finds the stale values, and tells original faults from inherited ones. It does no input or output, so saving the writes is up to you.
 
-Add it to your program with `stet add PATH/TO/THIS/FOLDER local/copies`.
+Add it to your program with `stet add PATH/TO/THIS/FOLDER local/copies`. Your program's first `stet prove` or `stet release` proves some of the package's claims again, which takes a minute or two. Commit the proofs/found/ that it writes.
 
 ```stet
 import local/copies { Dataset, Field, Schema, Table }

@@ -9,6 +9,10 @@ import ./schema { Exclusion, Position, Rule, reads_before }
 import ./store { Store, number_in }
 import ./values { Value }
 
+// A proof's texts have no limit, and a program's all fit. A lemma has to require this of an id that
+// reaches code, or it's only proved here, and not in a program that adds the package.
+internal spec fn fits(id: Str) -> Bool { id.size <= Size.max_items() }
+
 // A rule says the same of a record in both, if all that it reads for that record is the same.
 internal proof fn same_verdict(
   rule: Rule,
@@ -17,6 +21,7 @@ internal proof fn same_verdict(
   columns: [Overlay],
   id: Str,
 ) {
+  require fits(id)
   require reads_before(rule, columns.size) and can_read(rule.formula, columns)
   require reads_alike(rule, store, records, columns, id)
   claim at_frozen_stage(rule, records, columns, id) == store.is_frozen(rule, id)
@@ -44,7 +49,7 @@ internal proof fn same_verdict(
 
 internal proof fn same_members(a: [Text], b: [Text]) {
   require a.all_distinct(id => id) and b.all_distinct(id => id)
-  require every id: Text { a.has(id) == b.has(id) }
+  require every id in a + b { a.has(id) == b.has(id) }
   claim is_permutation(a, b)
 }
 
@@ -117,6 +122,7 @@ internal proof fn untouched_reads_alike(
   columns: [Overlay],
   id: Str,
 ) {
+  require fits(id)
   require reads_before(rule, columns.size) and can_read(rule.formula, columns)
   require identical(records.stored, store.records) and columns.size <= store.columns.size
   require every at, column in columns { identical(column.stored, store.columns[at]) }

@@ -3,7 +3,7 @@
 part blame, proofs/audit
 
 import graph
-import ./agreement { same_members, same_parts, same_verdict }
+import ./agreement { fits, same_members, same_parts, same_verdict }
 import ./column { Overlay, named_id }
 import ./draft {
   Draft, Outcome, cell_at, has_only_writes, is_in_field_order, settled_is_follow_up, shown_alike,

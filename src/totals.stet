@@ -2,7 +2,7 @@
 
 part proofs/totals
 
-import ./agreement { same_parts }
+import ./agreement { fits, same_parts }
 import ./column { Overlay, named_id }
 import ./rules {
   agrees, amount, can_read, edited_children, included_ids, is_included, is_left_out,

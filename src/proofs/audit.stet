@@ -32,18 +32,32 @@ proof fn blameless_is_unchanged(
 
 // A rule says the same of all a draft's columns as of those before its own.
 proof fn later_fields_are_unread(rule: Rule, draft: Draft, at: Size, id: Str, value: Value) {
-  require at <= draft.columns.size and reads_before(rule, at)
+  require at <= draft.columns.size and reads_before(rule, at) and fits(id)
   claim agrees(rule.formula, draft.columns, id, value)
     == agrees(rule.formula, draft.columns[..at], id, value)
   claim at_frozen_stage(rule, draft.records, draft.columns, id)
     == at_frozen_stage(rule, draft.records, draft.columns[..at], id)
 
+  link = rule.formula.link()
   exclusions = rule.formula.exclusions()
   filter_same(
-    draft.columns[rule.formula.link()].child_ids(id),
+    draft.columns[link].child_ids(id),
     child => not is_excluded(exclusions, draft.columns, child),
     child => not is_excluded(exclusions, draft.columns[..at], child),
   )
+
+  // Both have the same children. A program that adds the package doesn't find this by itself.
+  prove included_ids(draft.columns, link, exclusions, id)
+    == included_ids(draft.columns[..at], link, exclusions, id)
+
+  // So both have the same total.
+  if rule.formula is :sum(_, source, _) {
+    sum_same(
+      included_ids(draft.columns, link, exclusions, id),
+      child => number_at(draft.columns, source, child),
+      child => number_at(draft.columns[..at], source, child),
+    )
+  }
 }
 
 // Each corrected cell has a finding, and an earlier field's findings come first.

@@ -18,7 +18,7 @@ proof fn adjusting_agrees(
     if may_have_changed(formula, columns, parent, child) { children.has(child) }
   }
 
-  require every child in children { is_addable(columns, formula, parent, child) }
+  require every child in children { fits(child) and is_addable(columns, formula, parent, child) }
   claim every value: Value {
     if value is :int(total)
         and total
