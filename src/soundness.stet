@@ -250,9 +250,18 @@ internal spec fn Store.is_outlasting(self, rule: Rule, id: Str) -> Bool {
 
 internal spec fn Store.is_in_force(self, freeze: Freeze, id: Str) -> Bool {
   match freeze.stages {
-    :one_of(stages) => any stage in stages { stage == @value(freeze.field, id) }
+    :one_of(stages) => any stage in stages { @holds_stage(freeze.field, id, stage) }
     :not_null => @value(freeze.field, id) != :null
   }
+}
+
+// A link also holds any stage that spells the id which it names.
+spec fn Store.holds_stage(self, at: Position, id: Str, stage: Value) -> Bool {
+  stage == @value(at, id)
+    or (@schema.fields.get(at) is some(field)
+      and field.is_link
+      and @parent(at, id) is some(parent)
+      and named_id(stage) == parent)
 }
 
 // Whether a formula gives this value for the record `id`.

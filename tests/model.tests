@@ -117,9 +117,14 @@ pub fn Model.freezing_stages(self, cell: Cell, view: View) -> Set<Cell> {
   for freeze in @declared(cell).freezes {
     stage = Cell { ..cell, field: freeze.field }
     held = @value(stage, view)
-    if (if freeze.stages is some(stages) { stages.has(held) } else { held != :null }) {
-      cells.add(stage)
+    is_reached = match freeze.stages {
+      none => held != :null
+      some(stages) if @declared(stage).parents is not none and id_in(held) is some(id) =>
+        stages.filter_map(id_in).has(id)
+      some(stages) => stages.has(held)
     }
+
+    if is_reached { cells.add(stage) }
   }
 
   cells
