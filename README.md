@@ -59,6 +59,8 @@ A copy, a count or a sum can go on with any of these:
 - `.frozen_once_set(field)` freezes it while its record's `field` isn't null.
 - `.linking_to(table)` makes it a link as well, which other fields can follow.
 
+A stage field that's declared as a link holds a listed stage whenever both spell the same id, as `:int(3)` and `:text("3")` do, whether or not that record exists. Null and Bools match only themselves. Any other stage field is compared exactly, even a copy of a link, unless that copy has `.linking_to` too.
+
 To freeze a line's price when its *order* ships, give the line a copy of the order's status, and freeze on that. The price stays frozen if the order is deleted or isn't loaded, or the line's link is cleared. That's because a copy that a stage depends on, directly or through other fields, is itself frozen while its link names no record: it's null, a Bool or the id of a missing one. The price thaws if you reopen the order, move the line to an open one, or change the status of a line that has no order.
 
 `Schema(tables)` fails with a `SchemaError` for an undeclared or repeated name, a count or a sum whose link is to another table, `.leaving_out` on a field that isn't a count or a sum, or a field that depends on itself through any chain of sources, links, stages and fields that leave children out. It names the fields of the circle.

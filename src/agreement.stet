@@ -81,7 +81,11 @@ internal spec fn reads_alike(
   columns: [Overlay],
   id: Str,
 ) -> Bool {
-  (every freeze in rule.freezes { is_alike(store, columns, freeze.field, id) })
+  (every freeze in rule.freezes {
+    is_alike(store, columns, freeze.field, id)
+      and store.schema.fields.get(freeze.field) is some(field)
+      and columns[freeze.field].stored.is_link == field.is_link
+  })
     and match rule.formula {
       :copied(link, source) => is_alike(store, columns, link, id)
         and (if store.parent(link, id) is some(parent) {

@@ -10,7 +10,7 @@ import ./draft {
 }
 import ./rules {
   agrees, at_frozen_stage, can_read, included_ids, is_excluded, number_at, derive, is_frozen,
-  is_in_force, is_left_out, outlasted_link, was_left_out,
+  is_left_out, outlasted_link, was_left_out,
 }
 import ./schema { Exclusion, Formula, Freeze, Position, Rule, Schema, reads_before }
 import ./store { Store, is_cell, number_in }
@@ -234,7 +234,7 @@ fn freezing_cells(rule: Rule, stored: Draft, id: Str) -> List<Cell> {
           and is_freezing(stored.store, rule.freezes[..done], id, schema.place(cell)))
     }
 
-    if is_in_force(freeze, stored.columns[freeze.field].get(id)) {
+    if stored.columns[freeze.field].is_at(freeze.stages, id) {
       cells.push_unique(cell_at(schema, freeze.field, id))
     }
   }

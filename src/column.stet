@@ -1,5 +1,6 @@
 // One field's values in all of a table's records.
 
+import ./declarations { Stages }
 import ./values { Value }
 
 // The id that a link's value names. Both :int(7) and :text("7") name the record "7".
@@ -13,6 +14,25 @@ internal fn named_id(link: Value) -> Text? {
     :text(id) => id
     :int(number) => "{number}"
     :null | :bool(_) => none
+  }
+}
+
+// Whether a field that holds this value is at one of the stages. A link's id may be spelled either
+// way.
+fn is_among(value: Value, stages: Stages, is_link: Bool) -> Bool {
+  match stages {
+    :one_of(listed) if is_link => listed.any(stage => is_same_link(stage, value))
+    :one_of(listed) => listed.has(value)
+    :not_null => value is not :null
+  }
+}
+
+fn is_same_link(one: Value, other: Value) -> Bool {
+  claim result == (one == other or (named_id(one) is some(id) and named_id(other) == id))
+
+  match (one, other) {
+    (:int(_), :text(_)) | (:text(_), :int(_)) => named_id(one) == named_id(other)
+    else => one == other
   }
 }
 
@@ -31,6 +51,10 @@ internal fn Column.new(is_link: Bool) -> Column {
 }
 
 internal fn Column.get(self, id: Str) -> Value { @values.get(id) else :null }
+
+internal fn Column.is_at(self, stages: Stages, id: Str) -> Bool {
+  is_among(@get(id), stages, @is_link)
+}
 
 // The records whose link names this parent, whether or not it exists.
 internal fn Column.children(self, parent: Str) -> List<Text> {
@@ -86,6 +110,10 @@ internal fn Overlay.new(stored: Column) -> Overlay {
 }
 
 internal fn Overlay.get(self, id: Str) -> Value { @edits.values.get(id) else @stored.get(id) }
+
+internal fn Overlay.is_at(self, stages: Stages, id: Str) -> Bool {
+  is_among(@get(id), stages, @stored.is_link)
+}
 
 internal fn Overlay.is_edited(self, id: Str) -> Bool { @edits.values.has(id) }
 

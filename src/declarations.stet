@@ -49,6 +49,7 @@ pub fn Field.linking_to(take self, parent_table: Str) -> Field { Field { ..self,
 
 // Freezes a derived field while its own record's `field` holds one of these stages. List the later
 // stages too, as in shipped and delivered. A field with several freezes is frozen by any of them.
+// A `field` that's a link holds each stage that spells its id, and any other is compared exactly.
 pub fn Field.frozen_at(take self, field: Str, stages: [Value]) -> Field {
   Field { ..self, freezes: @freezes + [Freeze { field, stages: :one_of(stages) }] }
 }

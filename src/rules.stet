@@ -2,14 +2,14 @@
 
 import ./column { Overlay, named_id }
 import ./records { Records }
-import ./schema { Exclusion, Formula, Freeze, Position, Rule }
+import ./schema { Exclusion, Formula, Position, Rule }
 import ./store { Store }
 import ./values { Value }
 
 internal fn is_frozen(rule: Rule, records: Records, columns: [Overlay], id: Str) -> Bool {
   claim result == at_frozen_stage(rule, records, columns, id)
 
-  rule.freezes.any(freeze => is_in_force(freeze, columns[freeze.field].get(id)))
+  rule.freezes.any(freeze => columns[freeze.field].is_at(freeze.stages, id))
     or outlasted_link(rule, records, columns, id) is not none
 }
 
@@ -17,7 +17,7 @@ internal fn is_frozen(rule: Rule, records: Records, columns: [Overlay], id: Str)
 internal fn was_frozen(store: Store, rule: Rule, id: Str) -> Bool {
   claim result == store.is_frozen(rule, id)
 
-  if rule.freezes.any(freeze => is_in_force(freeze, store.columns[freeze.field].get(id))) {
+  if rule.freezes.any(freeze => store.columns[freeze.field].is_at(freeze.stages, id)) {
     return true
   }
 
@@ -35,13 +35,6 @@ internal fn outlasted_link(rule: Rule, records: Records, columns: [Overlay], id:
   table = try rule.outlasts
   parent = named_id(columns[link].get(id)) else return link
   if records.has(table, parent) { none } else { link }
-}
-
-internal fn is_in_force(freeze: Freeze, stage: Value) -> Bool {
-  match freeze.stages {
-    :one_of(stages) => stages.has(stage)
-    :not_null => stage is not :null
-  }
 }
 
 // Works out a field of the record `id` from the columns that its formula reads. It returns none for
@@ -208,10 +201,17 @@ internal spec fn at_frozen_stage(
 ) -> Bool {
   is_outlasting(rule, records, columns, id) or any freeze in rule.freezes {
     freeze.field < columns.size and match freeze.stages {
-      :one_of(stages) => any stage in stages { stage == columns[freeze.field].get(id) }
+      :one_of(stages) => any stage in stages { holds_stage(columns[freeze.field], id, stage) }
       :not_null => columns[freeze.field].get(id) != :null
     }
   }
+}
+
+spec fn holds_stage(column: Overlay, id: Str, stage: Value) -> Bool {
+  stage == column.get(id)
+    or (column.stored.is_link
+      and named_id(column.get(id)) is some(parent)
+      and named_id(stage) == parent)
 }
 
 internal spec fn is_outlasting(rule: Rule, records: Records, columns: [Overlay], id: Str) -> Bool {
