@@ -102,3 +102,63 @@ test "a repair makes no last write, even as it freezes a value" {
   shop.load("lines", "2", [("order", :int(1)), ("product", :text("p"))])
   expect shown(shop.repair()) == [`lines[2].status: null -> "shipped"`]
 }
+
+// An order's tier freezes as it ships, and its rate once its tier is gold. The customer c is gold,
+// with a rate of 5, and the open order 1 has this customer.
+fn tiered_shop(customer: Value) -> Dataset {
+  var shop = Dataset(Schema([
+    Table("customers", [Field.plain("tier"), Field.plain("rate")]),
+    Table("orders", [
+      Field.plain("status"),
+      Field.link("customer", to: "customers"),
+      Field.copied("tier", "customer", "tier").frozen_at("status", [:text("shipped")]),
+      Field.copied("rate", "customer", "rate").frozen_at("tier", [:text("gold")]),
+    ]),
+  ]))
+
+  _ = shop.apply(gold_customer("c", rate: 5))
+  _ = shop.apply(:insert("orders", "1", [("status", :text("open")), ("customer", customer)]))
+  shop
+}
+
+fn gold_customer(id: Str, rate: Int) -> Change {
+  :insert("customers", id, [("tier", :text("gold")), ("rate", :int(rate))])
+}
+
+fn ship_to_c(more: [(Text, Value)]) -> Change {
+  fields: List<(Text, Value)> = [("customer", :text("c")), ("status", :text("shipped"))]
+  :update("orders", "1", fields + more)
+}
+
+test "a copied stage that's linked as it freezes gets its last write, and keeps that" {
+  var shop = tiered_shop(each(Value.null, Value.bool(true), Value.text("gone")))
+  expect shown(shop.apply(each(ship_to_c([]), ship_to_c([("tier", :null)]))))
+    == [`orders[1].tier: null -> "gold"`, "orders[1].rate: null -> 5"]
+
+  demote: Change = :update("customers", "c", [("tier", :text("silver")), ("rate", :int(2))])
+  expect shop.apply(demote).is_empty()
+}
+
+test "so does one whose parent arrives in the batch that freezes it" {
+  batch = [set("orders", "1", "status", :text("shipped")), gold_customer("d", rate: 7)]
+  expect shown(tiered_shop(:text("d")).plan_batch(batch))
+    == [`orders[1].tier: null -> "gold"`, "orders[1].rate: null -> 7"]
+}
+
+test "a value that's given to a copied stage as it's linked and frozen stands" {
+  expect shown(tiered_shop(:null).plan(ship_to_c([("tier", :text("silver"))])))
+    == ["orders[1].rate: null -> 5"]
+}
+
+test "a copied stage that's linked after it has frozen gets no last write" {
+  var shop = tiered_shop(:null)
+  expect shop.apply(set("orders", "1", "status", :text("shipped"))).is_empty()
+  expect shown(shop.apply(set("orders", "1", "customer", :text("c"))))
+    == ["orders[1].rate: null -> 5"]
+}
+
+test "nor does one that a repair finds linked and frozen" {
+  var shop = tiered_shop(:null)
+  shop.load("orders", "1", [("customer", :text("c")), ("status", :text("shipped"))])
+  expect shown(shop.repair()) == ["orders[1].rate: null -> 5"]
+}
