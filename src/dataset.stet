@@ -156,12 +156,11 @@ pub fn Dataset.apply(edit self, change: Change) -> List<Write> fails DataError {
 
   claim if fails { identical(self, old self) }
 
-  // A value that's plain, or frozen both before and after, is just as the caller left it.
+  // A value that's plain, or stays frozen, is just as the caller left it.
   claim if succeeds {
     every cell: Cell {
       if (old @store).exists(cell.table, cell.id)
-          and not (old @store).is_live(cell)
-          and not @store.is_live(cell) {
+          and (old @store).stays_as_given(@store, cell) {
         @store.value_of(cell)
           == (old @store).value_after([change], @store.schema.place(cell), cell.id)
       }
@@ -191,13 +190,12 @@ pub fn Dataset.apply_batch(edit self, changes: [Change]) -> List<Write> fails Ba
   claim if fails { identical(self, old self) }
   claim if fails BatchError(refusal) { (old @store).may_refuse(changes, refusal) }
 
-  // A value that's plain, or frozen both before and after, is just as the caller left it, whatever
-  // happened in between, unless its record was replaced.
+  // A value that's plain, or stays frozen, is just as the caller left it, whatever happened in
+  // between, unless its record was replaced.
   claim if succeeds {
     every cell: Cell {
       if not (old @store).is_new_after(changes, cell.table, cell.id)
-          and not (old @store).is_live(cell)
-          and not @store.is_live(cell) {
+          and (old @store).stays_as_given(@store, cell) {
         @store.value_of(cell)
           == (old @store).value_after(changes, @store.schema.place(cell), cell.id)
       }

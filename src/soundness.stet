@@ -36,15 +36,24 @@ internal spec fn Store.may_write(self, batch: [Change]?, after: Store, cell: Cel
   after.is_live(cell) or @gets_last_write(batch, after, cell)
 }
 
-// Whether a batch brings a value to a frozen stage, and leaves it to be worked out one last time.
+// Whether a batch brings a value to one of its declared stages, and leaves it to be worked out one
+// last time.
 internal spec fn Store.gets_last_write(self, batch: [Change]?, after: Store, cell: Cell) -> Bool {
   rule = @schema.rule_of(cell) else return false
   batch is not none
-    and (@is_live(cell) or @is_new_after(batch else [], cell.table, cell.id))
+    and (not @is_at_stage(rule, cell.id) or @is_new_after(batch else [], cell.table, cell.id))
     and after.exists(cell.table, cell.id)
-    and after.is_frozen(rule, cell.id)
+    and after.is_at_stage(rule, cell.id)
     and not after.is_outlasting(rule, cell.id)
     and not @fills(batch else [], @schema.place(cell), cell.id)
+}
+
+// Whether a value is plain, or is frozen both here and `after`. That leaves out a copy that was only
+// frozen for want of a parent, and ends up with both a parent and one of its declared stages.
+internal spec fn Store.stays_as_given(self, after: Store, cell: Cell) -> Bool {
+  rule = @schema.rule_of(cell) else return true
+  (@is_at_stage(rule, cell.id) and after.is_frozen(rule, cell.id))
+    or (@is_frozen(rule, cell.id) and after.is_outlasting(rule, cell.id))
 }
 
 // Whether the last value that the changes give to the field `at` of this record isn't null. What
@@ -238,7 +247,12 @@ internal spec fn Store.follows_rule(self, at: Size, id: Str) -> Bool {
 }
 
 internal spec fn Store.is_frozen(self, rule: Rule, id: Str) -> Bool {
-  @is_outlasting(rule, id) or any freeze in rule.freezes { @is_in_force(freeze, id) }
+  @is_outlasting(rule, id) or @is_at_stage(rule, id)
+}
+
+// Whether a record is at one of the stages that are declared for this rule.
+internal spec fn Store.is_at_stage(self, rule: Rule, id: Str) -> Bool {
+  any freeze in rule.freezes { @is_in_force(freeze, id) }
 }
 
 // Whether it's a copy that a stage depends on, and its link names no record that exists.

@@ -360,10 +360,11 @@ pub fn Model.spread(edit self, pinned: Set<Cell>) {
   }
 }
 
-// Makes a batch's changes, and notes the cells that get a last write if they end up at a frozen
-// stage.
+// Makes a batch's changes, and notes the cells that get a last write if they end up linked and at a
+// frozen stage. One that's only frozen for want of a parent is among them.
 pub fn Model.begin(edit self, batch: [Change]) {
-  var frozen = Set.of(@cells().filter(cell => @is_frozen(cell, :stored))), given = Set<Cell>()
+  var frozen = Set.of(@cells().filter(cell => not @freezing_stages(cell, :stored).is_empty()))
+  var given = Set<Cell>()
   for change in batch {
     @change(change)
     match change {
