@@ -4,7 +4,7 @@
 None.
 
 ## Rules that must always hold
-1. A value that's frozen both before and after a change is never written by the package, however a link spells its stage, and a repair never writes a frozen value. A copied stage doesn't end just because its link names no record.
+1. A value that's at one of its declared stages both before and after a change is never written by the package, however a link spells that stage. Nor is any other that's frozen both before and after, with one exception: a copy that was only frozen because its link named no record gets its last write, if it ends up both linked to a record and at one of its own declared stages. A repair never writes a frozen value. A copied stage doesn't end just because its link names no record.
 2. After the proposed writes, every live copy, count and sum agrees with its source, and a second audit finds nothing.
 3. A write never comes before a write that it depends on.
 4. Moving a child updates both its old parent and its new one.
@@ -26,7 +26,6 @@ None.
 - A link that holds a Bool names no record, and a link that names no record isn't a fault in itself.
 - Values are compared exactly, except in following a link or matching its stages, so `:int(7)` isn't `:text("7")`, and a null count is stale.
 - A change or a batch that gives a field a value as it freezes prevents its last write, even if that's the value it already had.
-- A copied stage whose link names no record is frozen already. So it gets no last write from a change or a batch that both links it and brings it to a stage of its own.
 - A caller's edit to a live derived field is undone by a follow-up write. Its edit to a frozen field stands, and live values follow it.
 - Deleting a parent doesn't delete its children.
 - Circles are judged between fields, so a total over a tree is circular, even if the records have no loop.

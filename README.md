@@ -117,6 +117,7 @@ customers[ann].spent: 100 -> 0
 A `Change` is `:insert(table, id, fields)`, `:update(table, id, fields)` or `:delete(table, id)`. A `Write` has a `cell` (its `table`, `id` and `field`), and the values `before` and `after`. To keep a database in step, `plan` a change, save it and its writes in one transaction, and then `apply` it.
 
 - **A value is captured as it freezes.** If it was live before the change, or its record is new, the change works it out one last time from its sources as they end up. That's an ordinary write, which live values follow. So a line that's added to a shipped order gets today's price. There's no last write if the change itself gives the field a value other than null, or for a copied stage whose link names no record. `load` and `repair` never make one.
+- **So is a copied stage that's linked as it freezes.** If it was only frozen because its link named no record, it gets a last write like a live one, when the change leaves it both linked to a record and at one of its own declared stages. If it was at such a stage already, linking it writes nothing.
 - **Load all the related records.** One that you leave out counts as not existing.
 - **Repair after loading.** `plan` and `apply` refuse a change while any live value is stale, with a `:stale` error that names one. Loaded records with nothing stale need no repair, but from a `load` until the next `repair`, `apply` or `apply_batch`, each change or batch checks every record.
 
@@ -170,7 +171,7 @@ The rules in the next five lists are proved for any schema and any records, with
 Of the writes that `plan`, `apply` and `repair` return, and of an audit's findings:
 - Once the change and the writes are made, every live value agrees with its sources, in both parents of a child that moves too. An audit's findings leave out the sums that it lists as `unaddable`.
 - A value that a change captures as it freezes agrees with its sources too.
-- No other write is to a plain value, or to one that ends up frozen. So the package never writes a value that's frozen both before and after a change, unless a batch replaces its record. But if a change ends a stage, or a repair corrects a stale one, what it had frozen can be rewritten.
+- No other write is to a plain value, or to one that ends up frozen. So the package never writes a value that's at one of its declared stages both before and after a change, however a link spells that stage, unless a batch replaces its record. The same goes for any other that's frozen before and after, except a copied stage that's linked as it freezes. But if a change ends a stage, or a repair corrects a stale one, what it had frozen can be rewritten.
 - No write comes before one that it depends on, and no cell is written twice.
 - Each write is to a record that exists, and its `before` is what the change left there, which differs from its `after`.
 

@@ -159,8 +159,7 @@ pub fn Dataset.apply(edit self, change: Change) -> List<Write> fails DataError {
   // A value that's plain, or stays frozen, is just as the caller left it.
   claim if succeeds {
     every cell: Cell {
-      if (old @store).exists(cell.table, cell.id)
-          and (old @store).stays_as_given(@store, cell) {
+      if (old @store).exists(cell.table, cell.id) and (old @store).stays_as_given(@store, cell) {
         @store.value_of(cell)
           == (old @store).value_after([change], @store.schema.place(cell), cell.id)
       }

@@ -7,7 +7,7 @@ import ./column { Overlay }
 import ./records { Records }
 import ./rules {
   affected, agrees, amount, at_frozen_stage, can_read, derive, is_outlasting, is_untouched,
-  included_children, is_excluded, is_frozen, is_included, outlasted_link, was_frozen,
+  included_children, is_excluded, is_frozen, is_included, outlasted_link, was_at_stage,
 }
 import ./schema { Formula, Position, Rule, Schema }
 import ./store {
@@ -162,7 +162,7 @@ fn Draft.keeps(self, at: Position, rule: Rule, id: Str) -> Bool {
   if not is_frozen(rule, @records, earlier, id) { return false }
   if not @is_batch { return true }
   is_new = @records.is_new(@store.schema.fields[at].name.table, id)
-  (not is_new and was_frozen(@store, rule, id))
+  (not is_new and was_at_stage(@store, rule, id))
     or (@filled.get(at) is some(ids) and ids.has(id))
     or outlasted_link(rule, @records, earlier, id) is not none
 }
@@ -438,7 +438,7 @@ internal spec fn Draft.is_kept(self, at: Size, rule: Rule, id: Str) -> Bool {
   field = @store.schema.fields.get(at) else return false
   at < @columns.size
     and if @is_batch
-        and (@records.is_new(field.name.table, id) or not @store.is_frozen(rule, id))
+        and (@records.is_new(field.name.table, id) or not @store.is_at_stage(rule, id))
         and not @is_filled(at, id) {
           is_outlasting(rule, @records, @columns[..at], id)
         } else {

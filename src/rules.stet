@@ -13,18 +13,11 @@ internal fn is_frozen(rule: Rule, records: Records, columns: [Overlay], id: Str)
     or outlasted_link(rule, records, columns, id) is not none
 }
 
-// The same, before any edits.
-internal fn was_frozen(store: Store, rule: Rule, id: Str) -> Bool {
-  claim result == store.is_frozen(rule, id)
+// Whether a record was at one of the rule's declared stages, before any edits.
+internal fn was_at_stage(store: Store, rule: Rule, id: Str) -> Bool {
+  claim result == store.is_at_stage(rule, id)
 
-  if rule.freezes.any(freeze => store.columns[freeze.field].is_at(freeze.stages, id)) {
-    return true
-  }
-
-  :copied(link, _) = rule.formula else return false
-  table = rule.outlasts else return false
-  parent = named_id(store.columns[link].get(id)) else return true
-  not store.records[table].has(parent)
+  rule.freezes.any(freeze => store.columns[freeze.field].is_at(freeze.stages, id))
 }
 
 // The link, if any, that freezes this record's copy by naming no parent that exists.

@@ -48,8 +48,8 @@ internal spec fn Store.gets_last_write(self, batch: [Change]?, after: Store, cel
     and not @fills(batch else [], @schema.place(cell), cell.id)
 }
 
-// Whether a value is plain, or is frozen both here and `after`. That leaves out a copy that was only
-// frozen for want of a parent, and ends up with both a parent and one of its declared stages.
+// Whether a value is plain, or is frozen both here and `after`. That leaves out a copy that was
+// only frozen for want of a parent, and ends up with both a parent and one of its declared stages.
 internal spec fn Store.stays_as_given(self, after: Store, cell: Cell) -> Bool {
   rule = @schema.rule_of(cell) else return true
   (@is_at_stage(rule, cell.id) and after.is_frozen(rule, cell.id))

@@ -6,7 +6,7 @@ import ./agreement { fits, same_parts }
 import ./column { Overlay, named_id }
 import ./rules {
   agrees, amount, can_read, edited_children, included_ids, is_included, is_left_out,
-  may_have_changed, number_at, was_frozen, was_left_out,
+  may_have_changed, number_at, was_at_stage, was_left_out,
 }
 import ./schema { Formula, Position, Rule }
 import ./store { Store, number_in }
@@ -37,7 +37,7 @@ internal fn adjusted_totals(
       if totals.get(done) is some(total) { agrees(rule.formula, earlier, done, :int(total)) }
     }
 
-    if not store.records[table].has(parent) or was_frozen(store, rule, parent) { continue }
+    if not store.records[table].has(parent) or was_at_stage(store, rule, parent) { continue }
     prove store.follows_rule(earlier.size, parent)
     :int(stored) = store.columns[earlier.size].get(parent) else panic("a live total is a number")
     children = edited.get(parent)?.keys() else []
