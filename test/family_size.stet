@@ -2,12 +2,10 @@
 // size.
 
 import copies { Change, Dataset, Field, Schema, Table, Value }
+import ./timing { is_slow, time_of, verdict }
 
 const small_family = 10
 const large_family = 50_000
-
-// Going through the large family makes a change thousands of times slower, and noise far less.
-const allowed_ratio = 20
 
 fn set(table: Str, id: Str, field: Str, value: Value) -> Change {
   :update(table, id, [(field, value)])
@@ -112,23 +110,6 @@ fn ledger_of(size: Int) -> Dataset {
   ledger
 }
 
-// The best of several tries, so that a busy machine doesn't count.
-fn time_of<E>(work: fn() fails E) -> Duration {
-  var best = 24h
-  for _ in 0..10 {
-    start = Clock.monotonic()
-    for _ in 0..5 { work() }
-    best = min(best, Clock.monotonic() - start)
-  }
-
-  best
-}
-
-fn is_slow(label: Str, in_small: Duration, in_large: Duration) -> Bool {
-  Console.print("{label}: {in_small} in a small family, {in_large} in a large one")
-  in_large > in_small * allowed_ratio
-}
-
 fn main() -> u8 {
   var small = ledger_of(small_family), large = ledger_of(large_family)
   var slow_count = 0
@@ -156,7 +137,5 @@ fn main() -> u8 {
     if is_slow(label, in_small, in_large) { slow_count += 1 }
   }
 
-  if slow_count == 0 { return 0 }
-  Console.print("{slow_count} kinds of change slow down as the family grows")
-  1
+  verdict(slow_count)
 }

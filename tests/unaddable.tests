@@ -1,5 +1,5 @@
-import copies { Cell, Dataset, Value }
-import ./shop { priced_shop, shown }
+import copies { Cell, Change, Dataset, Value }
+import ./shop { open_shop, priced_shop, set, shown }
 
 // Order 1 has a stale name, and the lines 2 and 3 for products with these prices.
 fn shop_with_prices(second: Value, third: Value) -> Dataset {
@@ -61,4 +61,22 @@ test "a change is refused while a loaded sum can't be added up, even one that wo
     id: "2",
     field: "price",
   })
+}
+
+test "a batch that spoils several parts of a sum is refused for the child that was there first" {
+  spoil: List<Change> = [
+    :update("lines", "c", [("order", :int(1)), ("amount", :bool(true))]),
+    set("lines", "b", "amount", :text("x")),
+    set("lines", "a", "amount", :text("y")),
+  ]
+
+  shop = open_shop()
+  for (count, line) in [(1, "c"), (2, "b"), (3, "a")] {
+    _ = shop.plan_batch(spoil[..count]) catch refusal {
+      expect refusal.error == :not_a_number(Cell("lines", line, "amount"))
+      continue
+    }
+
+    panic("the batch should be refused")
+  }
 }
