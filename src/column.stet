@@ -64,6 +64,18 @@ internal fn Column.children(self, parent: Str) -> List<Text> {
   ids.keys()
 }
 
+// Those of them that are among `ids`, in the same order, without visiting the others.
+internal fn Column.children_among(self, parent: Str, ids: [Text]) -> List<Text> {
+  claim every id: Text {
+    result.has(id) == (ids.has(id) and @child_ids(parent).has(id))
+  }
+
+  family = @by_parent.get(parent) else return []
+  var found = ids.filter(id => family.has(id))
+  found.sort_by_int(id => family.position(id) else panic("it's in the family"))
+  found
+}
+
 internal spec fn Column.child_ids(self, parent: Str) -> [Text] {
   claim every id: Text {
     result.has(id) == (@is_link and named_id(@get(id)) == parent)
@@ -134,6 +146,16 @@ internal fn Overlay.children(self, parent: Str) -> List<Text> {
   var stayed = @stored.children(parent)
   stayed.retain(id => not @is_edited(id))
   stayed + @edits.children(parent)
+}
+
+internal fn Overlay.children_among(self, parent: Str, ids: [Text]) -> List<Text> {
+  claim every id: Text {
+    result.has(id) == (ids.has(id) and @child_ids(parent).has(id))
+  }
+
+  var stayed = @stored.children_among(parent, ids)
+  stayed.retain(id => not @is_edited(id))
+  stayed + @edits.children_among(parent, ids)
 }
 
 internal spec fn Overlay.child_ids(self, parent: Str) -> [Text] {

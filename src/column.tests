@@ -20,4 +20,5 @@ test "an overlay shows each child once, under its newest parent" {
   overlay.put("moves", :text("new"))
   overlay.put("set again", :text("old"))
   expect overlay.children("old") == ["stays", "set again"] and overlay.children("new") == ["moves"]
+  expect overlay.children_among("old", ["set again", "moves", "stays"]) == ["stays", "set again"]
 }

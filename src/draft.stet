@@ -7,13 +7,13 @@ import ./column { Overlay }
 import ./records { Records }
 import ./rules {
   affected, agrees, amount, at_frozen_stage, can_read, derive, is_outlasting, is_untouched,
-  included_children, is_excluded, is_frozen, is_included, outlasted_link, was_at_stage,
+  is_excluded, is_frozen, is_included, is_left_out, outlasted_link, was_at_stage,
 }
 import ./schema { Formula, Position, Rule, Schema }
 import ./store {
   Store, is_cell, is_in_write_order, is_mistake, lists_sum, one_more_change, only_due_values_follow,
 }
-import ./totals { adjusted_totals }
+import ./totals { Total, adjusted_totals }
 import ./values { BatchError, Cell, Change, DataError, UnaddableSum, Value, Write }
 
 internal type Draft {
@@ -264,7 +264,7 @@ internal fn Draft.settle(edit self) -> Outcome {
 
     rule = field.rule else continue
     ids = @ids_to_check(at, rule)
-    totals: Map<Text, Int> = if @is_batch {
+    totals: Map<Text, Total> = if @is_batch {
       adjusted_totals(@store, rule, @columns[..at], ids)
     } else {
       Map()
@@ -293,11 +293,11 @@ fn settle_field(
   earlier: [Overlay],
   edit column: Overlay,
   ids: [Text],
-  totals: Map<Text, Int>,  // Counts or sums that are already worked out.
+  totals: Map<Text, Total>,  // Counts or sums that are already worked out.
 ) -> Outcome {
   proved require can_read(formula, earlier)
   proved require every id: Text {
-    if totals.get(id) is some(total) { agrees(formula, earlier, id, :int(total)) }
+    if totals.get(id) is some(total) { total.is_right(formula, earlier, id) }
   }
 
   claim identical(column.stored, old column.stored)
@@ -330,14 +330,10 @@ fn settle_field(
   for id in ids {
     invariant every write in writes { is_right(write, schema, formula, earlier, column) }
 
-    derived: Value? = if totals.get(id) is some(total) {
-      :int(total)
-    } else {
-      derive(formula, earlier, id)
-    }
-
+    adjusted = totals.get(id)
+    derived = if adjusted is some(total) { total.value } else { derive(formula, earlier, id) }
     after = derived else {
-      stopped_by = non_numbers(schema, formula, earlier, id)
+      stopped_by = non_numbers(schema, formula, earlier, id, adjusted)
       unaddable.push(UnaddableSum { cell: cell_at(schema, earlier.size, id), stopped_by })
       continue
     }
@@ -352,12 +348,25 @@ fn settle_field(
 }
 
 // The parts of this record's sum that hold a text or a Bool.
-fn non_numbers(schema: Schema, formula: Formula, columns: [Overlay], id: Str) -> List<Cell> {
+fn non_numbers(
+  schema: Schema,
+  formula: Formula,
+  columns: [Overlay],
+  id: Str,
+  adjusted: read Total?,
+) -> List<Cell> {
   proved require can_read(formula, columns)
+  proved require if adjusted is some(total) { total.is_right(formula, columns, id) }
   claim lists_non_numbers(result, schema, formula, columns, id)
 
   :sum(link, source, exclusions) = formula else panic("only a sum can have no value")
-  children = included_children(columns, link, exclusions, id)
+  var children = if adjusted is some(total) {
+    columns[link].children_among(id, total.edited)
+  } else {
+    columns[link].children(id)
+  }
+
+  children.retain(child => not is_left_out(exclusions, columns, child))
   var cells = List<Cell>()
   for done, child in children {
     invariant every cell: Cell {

@@ -55,7 +55,7 @@ internal fn derive(formula: Formula, columns: [Overlay], id: Str) -> Value? {
 }
 
 // A parent's children, without those that are left out.
-internal fn included_children(
+fn included_children(
   columns: [Overlay],
   link: Position,
   exclusions: [Exclusion],

@@ -12,38 +12,41 @@ import ./schema { Formula, Position, Rule }
 import ./store { Store, number_in }
 import ./values { Value }
 
+// `value` is none for a sum that can't be added up. It could be before, so only the `edited`
+// children can have stopped it.
+internal data Total { value: Value?, edited: List<Text> }
+
 // The new totals of these parents, in the field that comes just after the `earlier` columns. It
-// leaves out those that have to be added up afresh: a parent that's new, a total that was frozen,
-// and a sum that has no right value.
+// leaves out those that have to be added up afresh: a parent that's new, and a total that was
+// frozen.
 internal fn adjusted_totals(
   store: Store,
   rule: Rule,
   earlier: [Overlay],
   parents: [Text],
-) -> Map<Text, Int> {
+) -> Map<Text, Total> {
   proved require store.is_sound() and overlays(earlier, store)
   proved require store.schema.fields.get(earlier.size) is some(field)
     and identical(field.rule, rule)
   claim every parent: Text {
-    if result.get(parent) is some(total) { agrees(rule.formula, earlier, parent, :int(total)) }
+    if result.get(parent) is some(total) { total.is_right(rule.formula, earlier, parent) }
   }
 
-  var totals = Map<Text, Int>()
+  var totals = Map<Text, Total>()
   (:count(link, _) | :sum(link, _, _)) = rule.formula else return totals
   table = store.schema.fields[earlier.size].name.table
   edited = by_parent(earlier[link], edited_children(rule.formula, earlier, link))
   for parent in parents {
     invariant every done: Text {
-      if totals.get(done) is some(total) { agrees(rule.formula, earlier, done, :int(total)) }
+      if totals.get(done) is some(total) { total.is_right(rule.formula, earlier, done) }
     }
 
     if not store.records[table].has(parent) or was_at_stage(store, rule, parent) { continue }
     prove store.follows_rule(earlier.size, parent)
     :int(stored) = store.columns[earlier.size].get(parent) else panic("a live total is a number")
     children = edited.get(parent)?.keys() else []
-    if adjusted(store, rule.formula, earlier, parent, stored, children) is some(total) {
-      totals[parent] = total
-    }
+    value = adjusted(store, rule.formula, earlier, parent, stored, children)
+    totals[parent] = Total { value, edited: children }
   }
 
   totals
@@ -78,14 +81,17 @@ fn adjusted(
   parent: Str,
   stored: Int,
   children: [Text],
-) -> Int? {
+) -> Value? {
   proved require formula is not :copied(_, _) and can_read(formula, columns)
   proved require overlays(columns, store) and store.gives(formula, parent, :int(stored))
   proved require children.all_distinct(id => id) and every child: Text {
     if may_have_changed(formula, columns, parent, child) { children.has(child) }
   }
 
-  claim if result is some(total) { agrees(formula, columns, parent, :int(total)) }
+  claim every value: Value { (result == value) == agrees(formula, columns, parent, value) }
+  claim every child: Text {
+    children.has(child) or is_addable(columns, formula, parent, child)
+  }
 
   var total = i128(stored)
   for done, child in children {
@@ -105,7 +111,7 @@ fn adjusted(
   }
 
   proof adjusting_agrees(store, formula, columns, parent, stored, children)
-  Int.of(total)
+  :int(try Int.of(total))
 }
 
 // What an included child with these fields adds to a parent's total, or none if it isn't a number.
@@ -118,6 +124,13 @@ inline fn part(formula: Formula, parent: Str, field: fn(Position) -> Value) -> I
 }
 
 // The claims are written in these terms.
+
+internal spec fn Total.is_right(self, formula: Formula, columns: [Overlay], parent: Str) -> Bool {
+  (every value: Value { (@value == value) == agrees(formula, columns, parent, value) })
+    and every child: Text {
+      @edited.has(child) or is_addable(columns, formula, parent, child)
+    }
+}
 
 spec fn overlays(columns: [Overlay], store: Store) -> Bool {
   columns.size <= store.columns.size

@@ -20,13 +20,12 @@ proof fn adjusting_agrees(
 
   require every child in children { fits(child) and is_addable(columns, formula, parent, child) }
   claim every value: Value {
-    if value is :int(total)
+    agrees(formula, columns, parent, value)
+      == (value is :int(total)
         and total
           == stored
             - children.sum(child => old_part(store, formula, parent, child))
-            + children.sum(child => new_part(columns, formula, parent, child)) {
-      agrees(formula, columns, parent, value)
-    }
+            + children.sum(child => new_part(columns, formula, parent, child)))
   }
 
   were = store.included(formula.link(), formula.exclusions(), parent)
