@@ -1,11 +1,12 @@
-// Tries every kind of value in every field of a shop, and times each change that's refused. It has
-// to cost about the same in a family of any size.
+// Tries every kind of value in every field of a shop. Each change that's refused, or leads to only
+// a few writes, has to cost about the same in a family of any size.
 
 import copies { Change, Dataset, Field, Schema, Table, Value }
 import ./timing { is_slow, time_of, verdict }
 
 const small_family = 10
 const large_family = 50_000
+const few_writes = 100
 
 // The shop's ids in both spellings, its stages, and what no sum can take.
 const values: List<Value> = [
@@ -24,22 +25,29 @@ const values: List<Value> = [
 // The records that are changed, and their fields.
 const targets: List<(Text, Text, List<Text>)> = [
   ("customers", "0", ["spent"]),
-  ("products", "0", ["price"]),
-  ("orders", "0", ["customer", "total", "fees"]),
+  ("products", "0", ["price", "name", "tier"]),
+  ("orders", "0", ["customer", "status", "total", "fees"]),
   ("lines", "0", line_fields),
+  ("lines", "1", line_fields),
   ("lines", "void", line_fields),
 ]
 
-const line_fields: List<Text> = ["order", "product", "fee", "void", "paid", "price"]
+const line_fields: List<Text> = [
+  "order", "product", "fee", "void", "paid", "step", "status",
+  "price", "name", "fees", "tier", "rate", "customer", "spent",
+]
 
-// The customer 0 has `size` orders. The orders 0 and 1 each have `size` lines, which are paid for,
-// apart from line 0. The line "void" is left out of its order's fees.
+// The customer 0 has `size` orders. The orders 0 and 1 each have `size` lines for the product 0.
+// Their copies are frozen in each way that there is, apart from their status and most of line 0's.
+// The line "void" is left out of its order's fees.
 fn shop_of(size: Int) -> Dataset {
   var shop = Dataset(Schema([
+    Table("steps", []),
     Table("customers", [Field.sum("spent", "orders", "customer", "fees")]),
-    Table("products", [Field.plain("price")]),
+    Table("products", [Field.plain("price"), Field.plain("name"), Field.plain("tier")]),
     Table("orders", [
       Field.link("customer", to: "customers"),
+      Field.plain("status"),
       Field.sum("total", "lines", "order", "price"),
       Field.sum("fees", "lines", "order", "fee").leaving_out("void", [:bool(true)]),
     ]),
@@ -49,20 +57,35 @@ fn shop_of(size: Int) -> Dataset {
       Field.plain("fee"),
       Field.plain("void"),
       Field.plain("paid"),
+      Field.link("step", to: "steps"),
+      Field.copied("status", "order", "status"),
       Field.copied("price", "product", "price").frozen_once_set("paid"),
+      Field.copied("name", "product", "name").frozen_at("status", [:int(1)]),
+      Field.copied("fees", "order", "fees").frozen_at("step", [:int(1)]),
+      Field.copied("tier", "product", "tier").frozen_once_set("paid"),
+      Field.copied("rate", "product", "price").frozen_at("void", [:int(2)]).frozen_once_set("tier"),
+      Field.copied("customer", "order", "customer").linking_to("customers").frozen_once_set("paid"),
+      Field.copied("spent", "customer", "spent").frozen_once_set("paid"),
     ]),
   ]))
 
   shop.load("customers", "0", [])
   shop.load("products", "0", [("price", :int(1))])
-  for id in 0..size { shop.load("orders", "{id}", [("customer", :int(0))]) }
-  for id in 0..2 * size {
+  for id in 0..size {
+    shop.load("orders", "{id}", [("customer", :int(0)), ("status", :int(1))])
+  }
+
+  shop.load("lines", "0", [("order", :int(0)), ("product", :int(0)), ("fee", :int(1))])
+  for id in 1..2 * size {
     shop.load("lines", "{id}", [
       ("order", :int(id % 2)),
-      ("product", if id == 0 { :int(0) } else { :null }),
+      ("product", :int(0)),
       ("fee", :int(1)),
+      ("paid", :bool(true)),
+      ("step", :text("1")),
       ("price", :int(1)),
-      ("paid", if id == 0 { :null } else { :bool(true) }),
+      ("tier", :int(1)),
+      ("customer", :int(0)),
     ])
   }
 
@@ -71,39 +94,68 @@ fn shop_of(size: Int) -> Dataset {
   shop
 }
 
+data Trial { label: Text, batch: List<Change>, undo: Change }
+
 // Each value in each field, by an update, in a new record, and in one that replaces the old.
-fn batches(shop: Dataset) -> List<(Text, List<Change>)> {
-  var all = List<(Text, List<Change>)>()
+fn trials(shop: Dataset) -> List<Trial> {
+  var all = List<Trial>()
   for (table, id, fields) in targets {
     record = fields.map(field => (field, shop.get(table, id, field)))
     for field in fields {
       for value in values {
-        edit_it: List<(Text, Value)> = [(field, value)]
         label = "{table}[{id}].{field} = {value}"
-        all.push(("update {label}", [:update(table, id, edit_it)]))
-        all.push(("duplicate {label}", [:insert(table, "new", record + edit_it)]))
-        all.push(("replace {label}", [:delete(table, id), :insert(table, id, record + edit_it)]))
+        edited = copy record + [(field, value)]
+        all.push(Trial {
+          label: "update {label}",
+          batch: [:update(table, id, [(field, value)])],
+          undo: :update(table, id, copy record),
+        })
+
+        all.push(Trial {
+          label: "duplicate {label}",
+          batch: [:insert(table, "new", edited)],
+          undo: :delete(table, "new"),
+        })
+
+        all.push(Trial {
+          label: "replace {label}",
+          batch: [:delete(table, id), :insert(table, id, edited)],
+          undo: :update(table, id, copy record),
+        })
       }
+    }
+
+    // A parent that comes back has to add up its children, and deleting an order freezes its lines.
+    if table is "products" | "lines" {
+      all.push(Trial {
+        label: "delete {table}[{id}]",
+        batch: [:delete(table, id)],
+        undo: :insert(table, id, record),
+      })
     }
   }
 
   all
 }
 
-fn is_refused(shop: Dataset, batch: [Change]) -> Bool {
-  _ = shop.plan_batch(batch) catch _ { return true }
-  false
+fn is_small(shop: Dataset, batch: [Change]) -> Bool {
+  writes = shop.plan_batch(batch) catch _ { return true }
+  writes.size <= few_writes
+}
+
+fn apply_and_undo(edit shop: Dataset, trial: Trial) {
+  _ = shop.apply_batch(trial.batch) catch _ { return }
+  _ = shop.apply(trial.undo)
 }
 
 fn main() -> u8 {
-  small = shop_of(small_family)
-  large = shop_of(large_family)
+  var small = shop_of(small_family), large = shop_of(large_family)
   var slow_count = 0
-  for (label, batch) in batches(small) {
-    if not is_refused(small, batch) { continue }
-    in_small = time_of(() => { _ = is_refused(small, batch) })
-    in_large = time_of(() => { _ = is_refused(large, batch) })
-    if is_slow(label, in_small, in_large) { slow_count += 1 }
+  for trial in trials(small) {
+    if not is_small(large, trial.batch) { continue }
+    in_small = time_of(() => apply_and_undo(edit small, trial))
+    in_large = time_of(() => apply_and_undo(edit large, trial))
+    if is_slow(trial.label, in_small, in_large) { slow_count += 1 }
   }
 
   verdict(slow_count)
