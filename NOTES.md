@@ -12,7 +12,7 @@ None.
 6. A value that only followed a wrong source is never called an original fault, and an original fault is never called inherited.
 7. A change that's refused changes nothing.
 8. No change is accepted while a live value is stale.
-9. A small change to repaired records takes about as long, however many records there are.
+9. A small change to repaired records takes about as long, however many records, frozen copies or other children there are, even if it's refused. README.md names the changes that go through a whole family.
 10. Each of these rules about a change holds for a batch as a whole. A record that a batch deletes and inserts again is a new one, so its values weren't frozen before.
 11. Swapping two neighbouring changes to different records never alters whether a batch is accepted, which writes it gives, or the records afterwards.
 12. A batch of one gives the same writes as that change alone.

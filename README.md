@@ -121,7 +121,7 @@ A `Change` is `:insert(table, id, fields)`, `:update(table, id, fields)` or `:de
 - **Load all the related records.** One that you leave out counts as not existing.
 - **Repair after loading.** `plan` and `apply` refuse a change while any live value is stale, with a `:stale` error that names one. Loaded records with nothing stale need no repair, but from a `load` until the next `repair`, `apply` or `apply_batch`, each change or batch checks every record.
 
-Once the records are repaired, a change only works out the values that it affects. It adjusts a count or a sum by the children that changed, and only adds them all up for a new parent or a total that thaws.
+Once the records are repaired, a change only works out the values that it affects. It adjusts a count or a sum by the children that changed, even to find that it has to be refused, and only adds them all up for a new parent or a total that thaws. Copies that are frozen both before and after a change add no time to it. But deleting an order takes time for each line whose copied status that freezes, and inserting it again for each one that thaws, even if there are no writes.
 
 A call fails with a `DataError` for an undeclared name, or a missing or duplicate record, and those are reported first. A change or a repair also fails if a sum that it has to work out meets a text or a Bool, or doesn't fit in 64 bits. If loaded records have such a sum, an audit lists it and carries on. Every repair and change is refused until you load those records again, corrected.
 
@@ -212,4 +212,6 @@ Of an audit:
 
 The random histories have children that are left out, texts, Bools, sums that don't fit, refused changes and plans that aren't applied. The random batches come back to the same records, and replace some. Another test plants faults in sound data, lets them spread, and expects to be led back to just those.
 
-**Speed is tested for some small changes.** test/family_size.stet times them with 10 children and with 50,000: adding, editing, moving and leaving out a child, freezing a total, and batches that undo an edit or replace a parent. It doesn't time a change to a value that has many frozen copies, or one that's refused for a sum. Both of those slow down as the family grows, as [REVIEWS.md](REVIEWS.md) shows.
+**Speed is tested for some small changes.** test/family_size.stet times them with 10 children and with 50,000: adding, editing, moving and leaving out a child, freezing a total, and batches that undo an edit or replace a parent. test/any_change.stet does the same for each kind of value in each field of a shop whose copies are frozen, if the change is refused or gives few writes. test/frozen_copies.stet and test/refused_sums.stet time orders of 200,000 lines, and a ledger of 50,000 entries.
+
+**Releasing is tested** by slow/release.sh, which adds the package to ten new programs, and releases and runs each.

@@ -208,7 +208,14 @@ fn fault(write: Write, stored: Draft, corrected: Draft) -> Fault {
   proof later_fields_are_unread(rule, corrected, at, id, write.after)
 
   if is_frozen(rule, stored.records, stored.columns, id) {
-    return :inherited(freezing_cells(rule, stored, id))
+    cells = freezing_cells(rule, stored, id)
+
+    // It isn't frozen any more, so each of these was corrected.
+    prove every cell in cells { is_corrected(corrected, cell) } by {
+      thawed_by_correction(rule, corrected, cell)
+    }
+
+    return :inherited(cells)
   }
 
   if derive(rule.formula, stored.columns, id) != write.before { return :original }

@@ -71,9 +71,7 @@ internal fn Column.children_among(self, parent: Str, ids: [Text]) -> List<Text> 
   }
 
   family = @by_parent.get(parent) else return []
-  var found = ids.filter(id => family.has(id))
-  found.sort_by_int(id => family.position(id) else panic("it's in the family"))
-  found
+  ids.filter_map(id => family.position(id)).sorted().map(at => family.key_at(at))
 }
 
 internal spec fn Column.child_ids(self, parent: Str) -> [Text] {

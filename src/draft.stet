@@ -2,12 +2,12 @@
 
 part proofs/draft
 
-import ./agreement { same_verdict, untouched_reads_alike }
+import ./agreement { fits, same_verdict, untouched_reads_alike }
 import ./column { Overlay }
 import ./records { Records }
 import ./rules {
   affected, agrees, amount, at_frozen_stage, can_read, derive, is_outlasting, is_untouched,
-  is_excluded, is_frozen, is_included, is_left_out, outlasted_link, was_at_stage,
+  is_excluded, is_frozen, is_included, is_left_out, outlasted_link, is_unaffected, was_at_stage,
 }
 import ./schema { Formula, Position, Rule, Schema }
 import ./store {
@@ -183,7 +183,7 @@ fn Draft.ids_to_check(self, at: Position, rule: Rule) -> List<Text> {
 
   table = @store.schema.fields[at].name.table
   var ids = if @is_batch {
-    var touched = affected(rule, @records, @columns, @columns[at])
+    var touched = affected(@store, at, rule, @records, @columns)
     touched.extend(@records.edited_ids(table))
     touched.into_list()
   } else {
@@ -193,8 +193,8 @@ fn Draft.ids_to_check(self, at: Position, rule: Rule) -> List<Text> {
   spec candidates = ids
   ids.retain(id => @records.has(table, id) and not @keeps(at, rule, id))
 
-  // A record that's left out is kept, or else it was stored before the change, and nothing that it
-  // reads has changed.
+  // A record that's left out is kept, or else it was stored before the change, and either stays at
+  // its stage or reads nothing that has changed.
   prove every id: Text {
     if @exists(table, id) and candidates.has(id) { ids.has(id) or @is_kept(at, rule, id) }
   }
@@ -205,7 +205,7 @@ fn Draft.ids_to_check(self, at: Position, rule: Rule) -> List<Text> {
         and @store.exists(table, id)
         and not @records.is_new(table, id)
         and not @columns[at].is_edited(id)
-        and is_untouched(rule, @records, @columns, id)
+        and is_unaffected(@store, rule, @records, @columns, id)
     }
   }
 
@@ -213,11 +213,11 @@ fn Draft.ids_to_check(self, at: Position, rule: Rule) -> List<Text> {
     if @store.follows_rule(at, id)
         and not @records.is_new(table, id)
         and not @columns[at].is_edited(id)
-        and is_untouched(rule, @records, @columns, id) {
+        and is_unaffected(@store, rule, @records, @columns, id) {
       @is_settled(at, id)
     }
   } by {
-    untouched_stays_right(self, at, rule, id)
+    unaffected_stays_right(self, at, rule, id)
   }
 
   ids

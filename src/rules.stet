@@ -91,14 +91,19 @@ internal fn amount(value: Value) -> Int? {
   }
 }
 
-// The records whose value in `column` has to be worked out again, given the edits to it and to the
+// The records whose field `at` has to be worked out again, given the edits to it and to the
 // columns that its rule reads. Some of them may not exist.
 internal fn affected(
+  store: Store,
+  at: Position,
   rule: Rule,
   records: Records,
   columns: [Overlay],
-  column: Overlay,
 ) -> Set<Text> {
+  proved require columns.size == store.columns.size
+    and every each, column in columns { identical(column.stored, store.columns[each]) }
+  proved require at < columns.size and identical(store.schema.fields[at].rule, rule)
+
   // A child that moves affects the parent that it left, and the one that it joined.
   claim if rule.formula is :count(link, _) | :sum(link, _, _) {
     every child: Text {
@@ -106,16 +111,17 @@ internal fn affected(
     }
   }
 
-  // Any other record has no edit to its value, and no change to anything that its rule reads.
+  // Any other record has no edit to its value, and no change to what decides it.
   claim every id: Text {
-    result.has(id) or (not column.is_edited(id) and is_untouched(rule, records, columns, id))
+    result.has(id)
+      or (not columns[at].is_edited(id) and is_unaffected(store, rule, records, columns, id))
   }
 
-  var ids = Set.of(column.edited_ids())
+  var ids = Set.of(columns[at].edited_ids())
   for done, freeze in rule.freezes {
     invariant every id: Text {
       ids.has(id)
-        or (not column.is_edited(id)
+        or (not columns[at].is_edited(id)
           and every each in rule.freezes[..done] { is_unedited(columns, each.field, id) })
     }
 
@@ -127,9 +133,9 @@ internal fn affected(
       ids.extend(columns[link].edited_ids())
 
       // A parent may have any number of children, so an edit that was undone mustn't reach them.
-      add_children(edit ids, columns[link], columns[source].changed_ids())
+      add_followers(edit ids, store, at, rule, columns[source].changed_ids())
       if rule.outlasts is some(table) {
-        add_children(edit ids, columns[link], records.changed_ids(table))
+        add_followers(edit ids, store, at, rule, records.changed_ids(table))
       }
     }
     :count(link, _) | :sum(link, _, _) =>
@@ -163,12 +169,14 @@ internal fn edited_children(formula: Formula, columns: [Overlay], link: Position
   children
 }
 
-fn add_children(edit ids: Set<Text>, link: Overlay, parents: [Text]) {
+// This goes by the stored links and stages. A child with an edit to those is affected anyway.
+fn add_followers(edit ids: Set<Text>, store: Store, at: Position, rule: Rule, parents: [Text]) {
+  proved require at < store.columns.size and identical(store.schema.fields[at].rule, rule)
   claim every id: Text {
-    if (old ids).has(id) or is_child_of_any(link, id, parents) { ids.has(id) }
+    if (old ids).has(id) or follows_any(store, rule, id, parents) { ids.has(id) }
   }
 
-  for parent in parents { ids.extend(link.children(parent)) }
+  for parent in parents { ids.extend(store.followers_of(at, rule, parent)) }
 }
 
 // Adds both the old and the new parent of each child.
@@ -283,8 +291,10 @@ internal spec fn number_at(columns: [Overlay], at: Position, id: Str) -> Int {
   if at < columns.size and columns[at].get(id) is :int(number) { number } else { 0 }
 }
 
-spec fn is_child_of_any(link: Overlay, id: Str, parents: [Text]) -> Bool {
-  link.stored.is_link and named_id(link.get(id)) is some(parent) and parents.has(parent)
+spec fn follows_any(store: Store, rule: Rule, id: Str, parents: [Text]) -> Bool {
+  store.parent(rule.formula.link(), id) is some(parent)
+    and parents.has(parent)
+    and not store.is_at_stage(rule, id)
 }
 
 spec fn has_parents(ids: Set<Text>, link: Overlay, child: Str) -> Bool {
@@ -294,6 +304,21 @@ spec fn has_parents(ids: Set<Text>, link: Overlay, child: Str) -> Bool {
 
 spec fn is_unedited(columns: [Overlay], at: Position, id: Str) -> Bool {
   at < columns.size and not columns[at].is_edited(id)
+}
+
+// Whether nothing that a record's rule reads has changed, or it stays at a frozen stage.
+internal spec fn is_unaffected(
+  store: Store,
+  rule: Rule,
+  records: Records,
+  columns: [Overlay],
+  id: Str,
+) -> Bool {
+  opaque
+
+  is_untouched(rule, records, columns, id)
+    or (store.is_at_stage(rule, id)
+      and every freeze in rule.freezes { is_unedited(columns, freeze.field, id) })
 }
 
 internal spec fn is_untouched(rule: Rule, records: Records, columns: [Overlay], id: Str) -> Bool {

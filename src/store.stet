@@ -4,6 +4,7 @@ part absence, soundness
 
 import ./agreement { same_members, same_parts }
 import ./column { Column, named_id }
+import ./followers { Followers, follows }
 import ./schema { Exclusion, FieldName, Formula, Freeze, Position, Rule, Schema, position_in }
 import ./values { BatchError, Cell, Change, DataError, UnaddableSum, Value, Write }
 
@@ -11,6 +12,7 @@ internal type Store {
   internal readonly schema: Schema,
   internal readonly records: Map<Text, Set<Text>>,  // The ids in each table.
   internal readonly columns: List<Column>,
+  followers: Followers,
 }
   claim every table: Text { @records.has(table) == @schema.tables.has(table) }
   claim @columns.size == @schema.fields.size
@@ -21,6 +23,7 @@ internal type Store {
       @columns[at].get(id) is :null or @exists(@schema.fields[at].name.table, id)
     }
   }
+  claim @followers.suits(@schema) and @followers.tracks(@columns)
 
 internal fn Store.new(take schema: Schema) -> Store {
   claim identical(result.schema, old schema)
@@ -28,7 +31,8 @@ internal fn Store.new(take schema: Schema) -> Store {
 
   records = Map.of(schema.tables.keys(), table => (table, Set<Text>()))
   columns = schema.fields.map(field => Column(field.is_link))
-  Store { schema, records, columns }
+  followers = Followers(schema)
+  Store { schema, records, columns, followers }
 }
 
 internal fn Store.get(self, table: Str, id: Str, field: Str) -> Value fails DataError {
@@ -59,6 +63,29 @@ fn Store.position(self, table: Str, field: Str) -> Position fails DataError {
   @schema.tables[table].get(field) else fail :unknown_field(FieldName { table, field })
 }
 
+// The children whose copy `at` of this parent isn't at one of its stages, in their family's order.
+internal fn Store.followers_of(self, at: Position, rule: Rule, parent: Str) -> List<Text> {
+  proved require at < @columns.size and identical(@schema.fields[at].rule, rule)
+  claim every id: Text {
+    result.has(id) == (@parent(rule.formula.link(), id) == parent and not @is_at_stage(rule, id))
+  }
+
+  :copied(link, _) = rule.formula else panic("only a copy follows a parent")
+  if rule.freezes.is_empty() { return @columns[link].children(parent) }
+  followers = @followers.of(at, parent)
+  prove every id: Text {
+    followers.has(id) == follows(@columns, link, rule.freezes, parent, id)
+  }
+
+  prove every freeze in rule.freezes {
+    every id: Text {
+      @columns[freeze.field].is_at(freeze.stages, id) == @is_in_force(freeze, id)
+    }
+  }
+
+  @columns[link].children_among(parent, followers)
+}
+
 // Finds the column of each value. If a field is named twice, its last value counts.
 internal fn Store.located(self, table: Str, fields: [(Text, Value)]) -> Map<Position, Value>
     fails DataError {
@@ -77,6 +104,23 @@ internal fn Store.located(self, table: Str, fields: [(Text, Value)]) -> Map<Posi
   }
 
   values
+}
+
+// Every stored value is changed here, so that the followers keep up.
+fn Store.set(edit self, at: Position, id: Str, value: Value) {
+  proved require at < @columns.size
+    and (value is :null or @exists(@schema.fields[at].name.table, id))
+  claim identical(@schema, old @schema) and identical(@records, old @records)
+  claim every each in 0..@columns.size {
+    every other: Text {
+      @value(each, other)
+        == if each == at and other == id { value } else { (old self).value(each, other) }
+    }
+  }
+
+  @followers.leave(@columns, at, id)
+  if value is :null { @columns[at].remove(id) } else { @columns[at].put(id, value) }
+  @followers.join(@columns, at, id)
 }
 
 // Sets some of a record's fields, and adds the record if it's new.
@@ -112,7 +156,7 @@ internal fn Store.put(edit self, table: Str, id: Str, values: Map<Position, Valu
       }
     }
 
-    @columns[at].put(id, value)
+    @set(at, id, value)
   }
 }
 
@@ -140,7 +184,7 @@ internal fn Store.clear(edit self, table: Str, id: Str) {
       }
     }
 
-    @columns[at].remove(id)
+    @set(at, id, :null)
   }
 }
 
@@ -204,7 +248,7 @@ internal fn Store.write(edit self, writes: [Write]) {
     }
 
     at = @schema.tables[write.cell.table][write.cell.field]
-    @columns[at].put(write.cell.id, write.after)
+    @set(at, write.cell.id, write.after)
   }
 }
 

@@ -165,3 +165,15 @@ test "a shipped line keeps its price when its link is cleared, until its status 
   expect shown(audit.frozen).has("lines[1].price: frozen at 100, and would now be 150")
   expect shown(shop.apply(set("lines", "1", "status", :null))) == ["lines[1].price: 100 -> 150"]
 }
+
+test "a line that thaws follows its product again, in its old place among the writes" {
+  var shop = priced_shop()
+  _ = shop.apply(:insert("lines", "2", [("product", :text("p"))]))
+  _ = shop.apply(set("orders", "1", "status", :text("shipped")))
+  expect shown(shop.apply(set("products", "p", "price", :int(150))))
+    == ["lines[2].price: 100 -> 150"]
+
+  _ = shop.apply(set("orders", "1", "status", :text("open")))
+  expect shown(shop.apply(set("products", "p", "price", :int(160))))[..2]
+    == ["lines[1].price: 150 -> 160", "lines[2].price: 150 -> 160"]
+}

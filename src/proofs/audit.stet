@@ -30,6 +30,14 @@ proof fn blameless_is_unchanged(
   }
 }
 
+// A stage or a link that froze a value, and no longer does, has changed.
+proof fn thawed_by_correction(rule: Rule, corrected: Draft, cell: Cell) {
+  require reads_before(rule, corrected.columns.size) and not corrected.is_batch
+  require looks_frozen_by(corrected.store, rule, cell.id, corrected.store.schema.place(cell))
+  require not at_frozen_stage(rule, corrected.records, corrected.columns, cell.id)
+  claim is_corrected(corrected, cell)
+}
+
 // A rule says the same of all a draft's columns as of those before its own.
 proof fn later_fields_are_unread(rule: Rule, draft: Draft, at: Size, id: Str, value: Value) {
   require at <= draft.columns.size and reads_before(rule, at) and fits(id)

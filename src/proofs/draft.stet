@@ -2,17 +2,20 @@
 
 part of draft
 
-// It's safe to skip an untouched record: its rule says just what it said before the edits.
-proof fn untouched_stays_right(draft: Draft, at: Position, rule: Rule, id: Str) {
+// It's safe to skip an unaffected record: its rule says just what it said before the edits, or else
+// it's kept.
+proof fn unaffected_stays_right(draft: Draft, at: Position, rule: Rule, id: Str) {
   require at < draft.columns.size and identical(draft.store.schema.fields[at].rule, rule)
-  require draft.store.follows_rule(at, id)
+  require fits(id) and draft.store.follows_rule(at, id)
   require not draft.records.is_new(draft.store.schema.fields[at].name.table, id)
   require not draft.columns[at].is_edited(id)
-    and is_untouched(rule, draft.records, draft.columns, id)
+    and is_unaffected(draft.store, rule, draft.records, draft.columns, id)
   claim draft.is_settled(at, id)
 
-  untouched_reads_alike(rule, draft.store, draft.records, draft.columns[..at], id)
-  same_verdict(rule, draft.store, draft.records, draft.columns[..at], id)
+  if is_untouched(rule, draft.records, draft.columns, id) {
+    untouched_reads_alike(rule, draft.store, draft.records, draft.columns[..at], id)
+    same_verdict(rule, draft.store, draft.records, draft.columns[..at], id)
+  }
 }
 
 // What `settle` claims of a draft is true of any Store that makes the changes and the writes.
