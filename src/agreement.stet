@@ -65,6 +65,8 @@ internal proof fn same_parts(a: [Text], b: [Text], f: fn(Text) -> Int, g: fn(Tex
 
   both_in_a = a.filter(id => b.has(id))
   both_in_b = b.filter(id => a.has(id))
+
+  // Each sum is just that of the ids which are in both lists.
   filter_sum(a, id => b.has(id), f)
   filter_sum(b, id => a.has(id), g)
   prove a.sum(f) == both_in_a.sum(f)

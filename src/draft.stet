@@ -71,6 +71,11 @@ internal fn Draft.of(store: Store, changes: [Change]) -> Draft fails BatchError 
 
 fn Draft.make(edit self, change: Change) fails DataError {
   proved require @is_batch
+  claim if succeeds {
+    every at in 0..@columns.size {
+      every id: Text { @took(old self, at, id, @store.given_by(change, at, id)) }
+    }
+  }
 
   match change {
     :insert(table, id, fields) => {
@@ -418,16 +423,21 @@ internal spec fn Draft.holds(self, batch: [Change]?) -> Bool {
 // Whether the field `at` is as it was `before`, except that this record got the value, if any.
 spec fn Draft.was_given(self, before: Draft, at: Size, id: Str, given: Value?) -> Bool {
   at < @columns.size and at < before.columns.size and every other: Text {
-    if other == id and given is some(value) {
-      @columns[at].get(other) == value
-        and if @store.schema.fields[at].rule is not none {
-          @is_filled(at, other) == (value != :null)
-        }
-    } else {
-      @columns[at].get(other) == before.columns[at].get(other)
-        and @is_filled(at, other) == before.is_filled(at, other)
-    }
+    @took(before, at, other, if other == id { given } else { none })
   }
+}
+
+// Whether this record's field `at` got the value, if any, and is otherwise as it was `before`.
+spec fn Draft.took(self, before: Draft, at: Size, id: Str, given: Value?) -> Bool {
+  at < @columns.size
+    and at < before.columns.size
+    and if given is some(value) {
+      @columns[at].get(id) == value
+        and if @store.schema.fields[at].rule is not none { @is_filled(at, id) == (value != :null) }
+    } else {
+      @columns[at].get(id) == before.columns[at].get(id)
+        and @is_filled(at, id) == before.is_filled(at, id)
+    }
 }
 
 // Whether a Store has the same records and values as the draft.
