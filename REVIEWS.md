@@ -1,5 +1,7 @@
 # Reviews
 
+The three bugs below have since been fixed, and so have two of the points for the owner: a stage that's a link, and a copied stage that's linked as it freezes. The other points stay as they are.
+
 ## 2027-01-09, after totals learned to leave children out
 I found no wrong answer and no panic, and two bugs of speed.
 
