@@ -4,21 +4,17 @@
 None.
 
 ## Rules that must always hold
-1. A value that's at one of its declared stages both before and after a change is never written by the package, however a link spells that stage. Nor is any other that's frozen both before and after, with one exception: a copy that was only frozen because its link named no record gets its last write, if it ends up both linked to a record and at one of its own declared stages. A repair never writes a frozen value. A copied stage doesn't end just because its link names no record.
-2. After the proposed writes, every live copy, count and sum agrees with its source, and a second audit finds nothing.
-3. A write never comes before a write that it depends on.
-4. Moving a child updates both its old parent and its new one.
-5. Circular declarations are refused.
-6. A value that only followed a wrong source is never called an original fault, and an original fault is never called inherited.
-7. A change that's refused changes nothing.
-8. No change is accepted while a live value is stale.
-9. A small change to repaired records takes about as long, however many records, frozen copies or other children there are, even if it's refused. README.md names the changes that go through a whole family.
-10. Each of these rules about a change holds for a batch as a whole. A record that a batch deletes and inserts again is a new one, so its values weren't frozen before.
-11. Swapping two neighbouring changes to different records never alters whether a batch is accepted, which writes it gives, or the records afterwards.
-12. A batch of one gives the same writes as that change alone.
-13. Working out a count or a sum gives just what it would if the children that it leaves out weren't there.
-14. A schema that leaves nothing out keeps its answers and its speed.
-15. A program that adds the package can be proved and released, whichever calls it makes.
+1. A value that's at one of its declared stages both before and after a change is never written by the package, however a link spells that stage. Nor is any other that's frozen both before and after, with one exception: a copy that was only frozen by its link gets its last write, if it ends up both linked to a record and at one of its own declared stages. A repair never writes a frozen value. A copied stage doesn't end just because its link names no record.
+2. After the proposed writes, every live copy, count and sum agrees with its source, in both the old and the new parent of a child that moves, and a second audit finds nothing.
+3. A write never comes before a write that it depends on, so circular declarations are refused.
+4. A value that only followed a wrong source is never called an original fault, and an original fault is never called inherited.
+5. A change that's refused changes nothing.
+6. No change is accepted while a live value is stale.
+7. A small change to repaired records takes about as long, however many records, frozen copies or other children there are, even if it's refused. README.md names the changes that go through a whole family.
+8. A batch is one change: each of these rules holds for it as a whole, and a batch of one gives the same writes as that change alone. A record that a batch deletes and inserts again is a new one, so its values weren't frozen before.
+9. Swapping two neighbouring changes to different records never alters whether a batch is accepted, which writes it gives, or the records afterwards.
+10. Working out a count or a sum gives just what it would if the children that it leaves out weren't there.
+11. A program that adds the package can be proved and released, whichever calls it makes.
 
 ## Other rules
 - Loading a record replaces all of any record that has its id.
