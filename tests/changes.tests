@@ -177,3 +177,38 @@ test "a line that thaws follows its product again, in its old place among the wr
   expect shown(shop.apply(set("products", "p", "price", :int(160))))[..2]
     == ["lines[1].price: 150 -> 160", "lines[2].price: 150 -> 160"]
 }
+
+test "a plan knows nothing of an earlier one that wasn't applied" {
+  var shop = Dataset(Schema([
+    Table("orders", [Field.sum("total", "lines", "order", "price")]),
+    Table("lines", [Field.link("order", to: "orders"), Field.plain("price")]),
+  ]))
+
+  _ = shop.apply(:insert("orders", "1", []))
+  first: Change = :insert("lines", "1", [("order", :int(1)), ("price", :int(100))])
+  second: Change = :insert("lines", "2", [("order", :int(1)), ("price", :int(70))])
+  expect shown(shop.plan(first)) == ["orders[1].total: 0 -> 100"]
+  expect shown(shop.plan(second)) == ["orders[1].total: 0 -> 70"]
+  expect shown(shop.apply(first)) == ["orders[1].total: 0 -> 100"]
+  expect shown(shop.apply(second)) == ["orders[1].total: 100 -> 170"]
+}
+
+test "a copied link may name a different table from its source" {
+  var shop = Dataset(Schema([
+    Table("customers", [Field.plain("name")]),
+    Table("accounts", [Field.plain("name")]),
+    Table("orders", [Field.link("customer", to: "customers")]),
+    Table("lines", [
+      Field.link("order", to: "orders"),
+      Field.copied("account", link: "order", source: "customer").linking_to("accounts"),
+      Field.copied("payer", link: "account", source: "name"),
+    ]),
+  ]))
+
+  shop.load("customers", "7", [("name", :text("Ann"))])
+  shop.load("accounts", "7", [("name", :text("Acme"))])
+  shop.load("orders", "1", [("customer", :int(7))])
+  expect shown(shop.apply(:insert("lines", "1", [("order", :int(1))])))
+    == ["lines[1].account: null -> 7", `lines[1].payer: null -> "Acme"`]
+  expect shop.apply(set("customers", "7", "name", :text("Anna"))).is_empty()
+}

@@ -79,3 +79,22 @@ test "so is a copy of a link, unless it's declared as a link too" {
   expect shown(shop_with(copied.linking_to("statuses"), [:int(3)], :int(3)).plan(respell))
     == [follow]
 }
+
+test "a respelled link is still at its stage, but is no longer left out" {
+  var shop = Dataset(Schema([
+    Table("statuses", []),
+    Table("products", [
+      Field.plain("price"),
+      Field.count("sold", "lines", "product").leaving_out("status", [:int(3)]),
+    ]),
+    Table("lines", [
+      link(),
+      Field.link("product", to: "products"),
+      Field.copied("price", "product", "price").frozen_at("status", [:int(3)]),
+    ]),
+  ]))
+
+  shop.load("products", "p", [("price", :int(150)), ("sold", :int(0))])
+  shop.load("lines", "1", [("status", :int(3)), ("product", :text("p")), ("price", :int(100))])
+  expect shown(shop.apply(set("lines", "1", "status", :text("3")))) == ["products[p].sold: 0 -> 1"]
+}

@@ -27,3 +27,13 @@ test "only quotes, backslashes and control characters are escaped" {
     expect "{Cell("orders", text, "name")}" == "orders[{escaped}].name"
   }
 }
+
+test "the names of a table and a field aren't escaped" {
+  cell = Cell(`a"b`, `c"d`, `e\f`)
+  expect "{cell}" == `a"b[c\"d].e\f`
+}
+
+test "the control characters that are escaped end at U+001F" {
+  text = Value.text("\u{1f}\u{7f}\u{85}")
+  expect "{text}" == "\"\\u001f\u{7f}\u{85}\""
+}

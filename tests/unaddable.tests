@@ -1,5 +1,5 @@
-import copies { Cell, Change, Dataset, Value }
-import ./shop { open_shop, priced_shop, set, shown }
+import copies { Cell, Change, Dataset, Field, Schema, Table, Value }
+import ./shop { open_shop, priced_shop, refusal, set, shown }
 
 // Order 1 has a stale name, and the lines 2 and 3 for products with these prices.
 fn shop_with_prices(second: Value, third: Value) -> Dataset {
@@ -79,4 +79,29 @@ test "a batch that spoils several parts of a sum is refused for the child that w
 
     panic("the batch should be refused")
   }
+}
+
+test "a stale value beside such a sum refuses a change, and the sum refuses the repair" {
+  var shop = Dataset(Schema([
+    Table("customers", [Field.sum("spent", "orders", "customer", "total")]),
+    Table("orders", [
+      Field.link("customer", to: "customers"),
+      Field.sum("total", "lines", "order", "price"),
+    ]),
+    Table("lines", [Field.link("order", to: "orders"), Field.plain("price")]),
+  ]))
+
+  shop.load("customers", "c", [("spent", :int(9))])
+  shop.load("orders", "1", [("customer", :text("c")), ("total", :int(0))])
+  shop.load("lines", "1", [("order", :int(1)), ("price", :text("x"))])
+  shop.load("orders", "2", [("customer", :text("c")), ("total", :int(9))])
+  audit = shop.audit()
+  expect shown(audit.findings)
+    == ["orders[2].total: 9 -> 0 (original)", "customers[c].spent: 9 -> 0 (from orders[2].total)"]
+  expect audit.unaddable.map(sum => sum.cell) == [Cell("orders", "1", "total")]
+  expect refusal(edit shop, :insert("customers", "d", []))
+    == "orders[2].total is stale, so the records need a repair"
+
+  reason = ("{shop.repair()}") catch error { "{error}" }
+  expect reason == "lines[1].price is part of a sum, but isn't a number"
 }
