@@ -7,7 +7,7 @@ part of store
 pub proof fn left_out_is_absent(all: Store, rest: Store, table: Str, total: Formula, parent: Str) {
   require total is not :copied(_, _) and rest.is_in(table, total.link())
   require every child: Text {
-    if all.leaves_out(total.exclusions(), child) {
+    if all.is_left_out(total.exclusions(), child) {
       not rest.exists(table, child)
     } else {
       rest.parent(total.link(), child) == all.parent(total.link(), child)

@@ -1,10 +1,9 @@
 // Lemmas that carry a rule's verdict between a draft's columns and a Store.
 
 import ./column { Overlay, named_id }
+import ./draft_spec { can_read }
 import ./records { Records }
-import ./rules {
-  agrees, at_frozen_stage, can_read, included_ids, is_included, is_untouched, number_at,
-}
+import ./rules { is_untouched }
 import ./schema { Exclusion, Position, Rule, reads_before }
 import ./store { Store, number_in }
 import ./values { Value }
@@ -24,24 +23,27 @@ internal proof fn same_verdict(
   require fits(id)
   require reads_before(rule, columns.size) and can_read(rule.formula, columns)
   require reads_alike(rule, store, records, columns, id)
-  claim at_frozen_stage(rule, records, columns, id) == store.is_frozen(rule, id)
+  claim draft_spec.is_frozen(rule, records, columns, id) == store.is_frozen(rule, id)
   claim every value: Value {
-    agrees(rule.formula, columns, id, value) == store.gives(rule.formula, id, value)
+    draft_spec.gives(rule.formula, columns, id, value) == store.gives(rule.formula, id, value)
   }
 
   if rule.formula is :count(link, exclusions) | :sum(link, _, exclusions) {
-    same_members(included_ids(columns, link, exclusions, id), store.included(link, exclusions, id))
+    same_members(
+      draft_spec.included(columns, link, exclusions, id),
+      store.included(link, exclusions, id),
+    )
   }
 
   if rule.formula is :sum(link, source, exclusions) {
     permutation_sum(
-      included_ids(columns, link, exclusions, id),
+      draft_spec.included(columns, link, exclusions, id),
       store.included(link, exclusions, id),
-      child => number_at(columns, source, child),
+      child => draft_spec.number_at(columns, source, child),
     )
     sum_same(
       store.included(link, exclusions, id),
-      child => number_at(columns, source, child),
+      child => draft_spec.number_at(columns, source, child),
       child => number_in(store.value(source, child)),
     )
   }
@@ -92,7 +94,7 @@ internal spec fn reads_alike(
       :copied(link, source) => is_alike(store, columns, link, id)
         and (if store.parent(link, id) is some(parent) {
           is_alike(store, columns, source, parent)
-            and if rule.outlasts is some(table) {
+            and if rule.frozen_by_link_to is some(table) {
               records.exists(table, parent) == store.exists(table, parent)
             }
         })
@@ -116,7 +118,8 @@ spec fn includes_alike(
   id: Str,
 ) -> Bool {
   link < columns.size and every child: Text {
-    is_included(columns, link, exclusions, id, child) == store.includes(link, exclusions, id, child)
+    draft_spec.includes(columns, link, exclusions, id, child)
+      == store.includes(link, exclusions, id, child)
   }
 }
 

@@ -8,9 +8,9 @@ import ./column { Overlay, named_id }
 import ./draft {
   Draft, Outcome, cell_at, has_only_writes, is_in_field_order, settled_is_follow_up, shown_alike,
 }
+import ./draft_spec { can_read }
 import ./rules {
-  agrees, at_frozen_stage, can_read, included_ids, is_excluded, number_at, derive, is_frozen,
-  is_left_out, outlasted_link, was_left_out,
+  derive, freezing_link_in_draft, is_frozen_in_draft, is_left_out_in_draft, is_left_out_in_store,
 }
 import ./schema { Exclusion, Formula, Freeze, Position, Rule, Schema, reads_before }
 import ./store { Store, is_cell, number_in }
@@ -167,16 +167,16 @@ fn frozen_difference(corrected: Draft, at: Position, rule: Rule, id: Str) -> Fro
   columns = corrected.columns
   prove every right: Store {
     if corrected.shows(right) {
-      at_frozen_stage(rule, corrected.records, columns, id) == right.is_frozen(rule, id)
+      draft_spec.is_frozen(rule, corrected.records, columns, id) == right.is_frozen(rule, id)
         and every value: Value {
-          agrees(rule.formula, columns, id, value) == right.gives(rule.formula, id, value)
+          draft_spec.gives(rule.formula, columns, id, value) == right.gives(rule.formula, id, value)
         }
     }
   } by {
     same_verdict(rule, right, corrected.records, columns, id)
   }
 
-  if not is_frozen(rule, corrected.records, columns, id) { return none }
+  if not is_frozen_in_draft(rule, corrected.records, columns, id) { return none }
   kept = columns[at].get(id)
   current = derive(rule.formula, columns, id)
   if current == kept { return none }
@@ -207,7 +207,7 @@ fn fault(write: Write, stored: Draft, corrected: Draft) -> Fault {
   proof same_verdict(rule, stored.store, stored.records, stored.columns, id)
   proof later_fields_are_unread(rule, corrected, at, id, write.after)
 
-  if is_frozen(rule, stored.records, stored.columns, id) {
+  if is_frozen_in_draft(rule, stored.records, stored.columns, id) {
     cells = freezing_cells(rule, stored, id)
 
     // It isn't frozen any more, so each of these was corrected.
@@ -246,7 +246,7 @@ fn freezing_cells(rule: Rule, stored: Draft, id: Str) -> List<Cell> {
     }
   }
 
-  if outlasted_link(rule, stored.records, stored.columns, id) is some(link) {
+  if freezing_link_in_draft(rule, stored.records, stored.columns, id) is some(link) {
     cells.push_unique(cell_at(schema, link, id))
   }
 
@@ -258,7 +258,7 @@ fn misleading_cells(corrected: Draft, formula: Formula, id: Str) -> List<Cell> {
   proved require can_read(formula, corrected.columns)
   claim every before: Value, after: Value {
     if corrected.store.gives(formula, id, before)
-        and agrees(formula, corrected.columns, id, after)
+        and draft_spec.gives(formula, corrected.columns, id, after)
         and before != after {
       not result.is_empty() and every cell in result {
         is_operand(formula, corrected.store.schema.place(cell)) and is_corrected(corrected, cell)
@@ -292,7 +292,7 @@ fn misleading_cells(corrected: Draft, formula: Formula, id: Str) -> List<Cell> {
       prove every before: Value, after: Value {
         if cells.is_empty()
             and corrected.store.gives(formula, id, before)
-            and agrees(formula, columns, id, after) {
+            and draft_spec.gives(formula, columns, id, after) {
           before == after
         }
       } by {
@@ -368,8 +368,8 @@ fn misleading_fields(
   claim result.is_empty() == has_same_part(corrected, formula, child, parent)
 
   columns = corrected.columns
-  was_out = was_left_out(corrected.store, formula.exclusions(), child)
-  is_out = is_left_out(formula.exclusions(), columns, child)
+  was_out = is_left_out_in_store(corrected.store, formula.exclusions(), child)
+  is_out = is_left_out_in_draft(formula.exclusions(), columns, child)
   was_child = named_id(columns[link].stored.get(child)) == parent
   is_child = named_id(columns[link].get(child)) == parent
   old_share = if was_child and not was_out {

@@ -97,7 +97,7 @@ spec fn misleads(stored: Store, right: Store, rule: Rule, id: Str, at: Size, oth
 
 spec fn looks_frozen_by(stored: Store, rule: Rule, id: Str, at: Size) -> Bool {
   is_freezing(stored, rule.freezes, id, at)
-    or (stored.is_outlasting(rule, id) and at == rule.formula.link())
+    or (stored.is_frozen_by_link(rule, id) and at == rule.formula.link())
 }
 
 spec fn is_freezing(stored: Store, freezes: [Freeze], id: Str, at: Size) -> Bool {
@@ -135,7 +135,7 @@ spec fn misleads_total(
   added(stored, formula, child, parent) != added(right, formula, child, parent)
     and if stored.parent(link, child) != right.parent(link, child) {
       at == link
-    } else if stored.leaves_out(exclusions, child) != right.leaves_out(exclusions, child) {
+    } else if stored.is_left_out(exclusions, child) != right.is_left_out(exclusions, child) {
       any each in exclusions {
         each.field == at and stored.holds_listed(each, child) != right.holds_listed(each, child)
       }

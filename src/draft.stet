@@ -4,10 +4,11 @@ part proofs/draft
 
 import ./agreement { fits, same_verdict, untouched_reads_alike }
 import ./column { Overlay }
+import ./draft_spec { can_read }
 import ./records { Records }
 import ./rules {
-  affected, agrees, amount, at_frozen_stage, can_read, derive, is_outlasting, is_untouched,
-  is_excluded, is_frozen, is_included, is_left_out, outlasted_link, is_unaffected, was_at_stage,
+  affected, amount, derive, freezing_link_in_draft, is_at_stage_in_store, is_frozen_in_draft,
+  is_left_out_in_draft, is_unaffected, is_untouched,
 }
 import ./schema { Formula, Position, Rule, Schema }
 import ./store {
@@ -164,12 +165,12 @@ fn Draft.keeps(self, at: Position, rule: Rule, id: Str) -> Bool {
   claim result == @is_kept(at, rule, id)
 
   earlier = @columns[..at]
-  if not is_frozen(rule, @records, earlier, id) { return false }
+  if not is_frozen_in_draft(rule, @records, earlier, id) { return false }
   if not @is_batch { return true }
   is_new = @records.is_new(@store.schema.fields[at].name.table, id)
-  (not is_new and was_at_stage(@store, rule, id))
+  (not is_new and is_at_stage_in_store(@store, rule, id))
     or (@filled.get(at) is some(ids) and ids.has(id))
-    or outlasted_link(rule, @records, earlier, id) is not none
+    or freezing_link_in_draft(rule, @records, earlier, id) is not none
 }
 
 // The records whose value has to be worked out. A batch begins with nothing stale, so it only
@@ -307,7 +308,7 @@ fn settle_field(
 
   claim identical(column.stored, old column.stored)
   claim every id in ids {
-    agrees(formula, earlier, id, column.get(id))
+    draft_spec.gives(formula, earlier, id, column.get(id))
       or lists_sum(result.unaddable, schema, earlier.size, id)
   }
 
@@ -323,7 +324,7 @@ fn settle_field(
   }
 
   claim result.writes.all_distinct(write => write.cell.id)
-  claim if every id in ids { agrees(formula, earlier, id, (old column).get(id)) } {
+  claim if every id in ids { draft_spec.gives(formula, earlier, id, (old column).get(id)) } {
     result.writes.is_empty() and result.unaddable.is_empty() and identical(column, old column)
   }
 
@@ -371,7 +372,7 @@ fn non_numbers(
     columns[link].children(id)
   }
 
-  children.retain(child => not is_left_out(exclusions, columns, child))
+  children.retain(child => not is_left_out_in_draft(exclusions, columns, child))
   var cells = List<Cell>()
   for done, child in children {
     invariant every cell: Cell {
@@ -459,9 +460,9 @@ internal spec fn Draft.is_kept(self, at: Size, rule: Rule, id: Str) -> Bool {
     and if @is_batch
         and (@records.is_new(field.name.table, id) or not @store.is_at_stage(rule, id))
         and not @is_filled(at, id) {
-          is_outlasting(rule, @records, @columns[..at], id)
+          draft_spec.is_frozen_by_link(rule, @records, @columns[..at], id)
         } else {
-          at_frozen_stage(rule, @records, @columns[..at], id)
+          draft_spec.is_frozen(rule, @records, @columns[..at], id)
         }
 }
 
@@ -469,7 +470,8 @@ spec fn Draft.is_settled(self, at: Size, id: Str) -> Bool {
   field = @store.schema.fields.get(at) else return false
   rule = field.rule else return true
   at < @columns.size
-    and (@is_kept(at, rule, id) or agrees(rule.formula, @columns[..at], id, @columns[at].get(id)))
+    and (@is_kept(at, rule, id)
+      or draft_spec.gives(rule.formula, @columns[..at], id, @columns[at].get(id)))
 }
 
 spec fn Draft.is_settled_before(self, end: Int, unaddable: [UnaddableSum]) -> Bool {
@@ -499,7 +501,7 @@ spec fn has_no_value(
   earlier: [Overlay],
 ) -> Bool {
   schema.place(sum.cell) == earlier.size
-    and (every value: Value { not agrees(formula, earlier, sum.cell.id, value) })
+    and (every value: Value { not draft_spec.gives(formula, earlier, sum.cell.id, value) })
     and lists_non_numbers(sum.stopped_by, schema, formula, earlier, sum.cell.id)
 }
 
@@ -516,7 +518,7 @@ spec fn lists_non_numbers(
     and every cell: Cell {
       cells.has(cell)
         == (schema.place(cell) == source
-          and is_included(columns, link, exclusions, id, cell.id)
+          and draft_spec.includes(columns, link, exclusions, id, cell.id)
           and columns[source].get(cell.id) is :text(_) | :bool(_))
     }
 }
@@ -570,7 +572,7 @@ spec fn is_right(
   column: Overlay,
 ) -> Bool {
   is_to_field(write, schema, earlier.size)
-    and agrees(formula, earlier, write.cell.id, write.after)
+    and draft_spec.gives(formula, earlier, write.cell.id, write.after)
     and column.get(write.cell.id) == write.after
 }
 

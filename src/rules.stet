@@ -1,31 +1,43 @@
-// What a rule says about one record.
+// What a rule says about one record. A name that ends in `_in_store` goes by the stored records,
+// and one that ends in `_in_draft` by the edits on top of them.
 
 import ./column { Overlay, named_id }
+import ./draft_spec { can_read }
 import ./records { Records }
 import ./schema { Exclusion, Formula, Position, Rule }
 import ./store { Store }
 import ./values { Value }
 
-internal fn is_frozen(rule: Rule, records: Records, columns: [Overlay], id: Str) -> Bool {
-  claim result == at_frozen_stage(rule, records, columns, id)
+internal fn is_frozen_in_draft(rule: Rule, records: Records, columns: [Overlay], id: Str) -> Bool {
+  claim result == draft_spec.is_frozen(rule, records, columns, id)
 
   rule.freezes.any(freeze => columns[freeze.field].is_at(freeze.stages, id))
-    or outlasted_link(rule, records, columns, id) is not none
+    or freezing_link_in_draft(rule, records, columns, id) is not none
 }
 
-// Whether a record was at one of the rule's declared stages, before any edits.
-internal fn was_at_stage(store: Store, rule: Rule, id: Str) -> Bool {
+// Whether a record is at one of the rule's declared stages.
+internal fn is_at_stage_in_store(store: Store, rule: Rule, id: Str) -> Bool {
   claim result == store.is_at_stage(rule, id)
 
   rule.freezes.any(freeze => store.columns[freeze.field].is_at(freeze.stages, id))
 }
 
 // The link, if any, that freezes this record's copy by naming no parent that exists.
-internal fn outlasted_link(rule: Rule, records: Records, columns: [Overlay], id: Str) -> Position? {
-  claim result == if is_outlasting(rule, records, columns, id) { rule.formula.link() } else { none }
+internal fn freezing_link_in_draft(
+  rule: Rule,
+  records: Records,
+  columns: [Overlay],
+  id: Str,
+) -> Position? {
+  claim result
+    == if draft_spec.is_frozen_by_link(rule, records, columns, id) {
+      rule.formula.link()
+    } else {
+      none
+    }
 
   :copied(link, _) = rule.formula else return none
-  table = try rule.outlasts
+  table = try rule.frozen_by_link_to
   parent = named_id(columns[link].get(id)) else return link
   if records.has(table, parent) { none } else { link }
 }
@@ -34,18 +46,20 @@ internal fn outlasted_link(rule: Rule, records: Records, columns: [Overlay], id:
 // a sum that can't be added up.
 internal fn derive(formula: Formula, columns: [Overlay], id: Str) -> Value? {
   proved require can_read(formula, columns)
-  claim every value: Value { (result == value) == agrees(formula, columns, id, value) }
+  claim every value: Value {
+    (result == value) == draft_spec.gives(formula, columns, id, value)
+  }
 
   match formula {
     :copied(link, source) => {
       parent = named_id(columns[link].get(id)) else return :null
       columns[source].get(parent)
     }
-    :count(link, exclusions) => :int(included_children(columns, link, exclusions, id).size)
+    :count(link, exclusions) => :int(included_in_draft(columns, link, exclusions, id).size)
     :sum(link, source, exclusions) => {
       // The running total is wider than an Int, so that the children's order can't matter.
       var total: i128 = 0
-      for child in included_children(columns, link, exclusions, id) {
+      for child in included_in_draft(columns, link, exclusions, id) {
         total += try amount(columns[source].get(child))
       }
 
@@ -55,29 +69,28 @@ internal fn derive(formula: Formula, columns: [Overlay], id: Str) -> Value? {
 }
 
 // A parent's children, without those that are left out.
-fn included_children(
+fn included_in_draft(
   columns: [Overlay],
   link: Position,
   exclusions: [Exclusion],
   parent: Str,
 ) -> List<Text> {
-  claim result == included_ids(columns, link, exclusions, parent)
+  claim result == draft_spec.included(columns, link, exclusions, parent)
 
   var children = columns[link].children(parent)
   if exclusions.is_empty() { return children }
-  children.retain(child => not is_left_out(exclusions, columns, child))
+  children.retain(child => not is_left_out_in_draft(exclusions, columns, child))
   children
 }
 
-internal fn is_left_out(exclusions: [Exclusion], columns: [Overlay], child: Str) -> Bool {
-  claim result == is_excluded(exclusions, columns, child)
+internal fn is_left_out_in_draft(exclusions: [Exclusion], columns: [Overlay], child: Str) -> Bool {
+  claim result == draft_spec.is_left_out(exclusions, columns, child)
 
   exclusions.any(exclusion => exclusion.values.has(columns[exclusion.field].get(child)))
 }
 
-// The same, before any edits.
-internal fn was_left_out(store: Store, exclusions: [Exclusion], child: Str) -> Bool {
-  claim result == store.leaves_out(exclusions, child)
+internal fn is_left_out_in_store(store: Store, exclusions: [Exclusion], child: Str) -> Bool {
+  claim result == store.is_left_out(exclusions, child)
 
   exclusions.any(exclusion => exclusion.values.has(store.columns[exclusion.field].get(child)))
 }
@@ -134,7 +147,7 @@ internal fn affected(
 
       // A parent may have any number of children, so an edit that was undone mustn't reach them.
       add_followers(edit ids, store, at, rule, columns[source].changed_ids())
-      if rule.outlasts is some(table) {
+      if rule.frozen_by_link_to is some(table) {
         add_followers(edit ids, store, at, rule, records.changed_ids(table))
       }
     }
@@ -194,103 +207,6 @@ fn add_parents(edit ids: Set<Text>, link: Overlay, children: [Text]) {
 
 // The claims are written in these terms. Keep them apart from the code that they check.
 
-internal spec fn at_frozen_stage(
-  rule: Rule,
-  records: Records,
-  columns: [Overlay],
-  id: Str,
-) -> Bool {
-  is_outlasting(rule, records, columns, id) or any freeze in rule.freezes {
-    freeze.field < columns.size and match freeze.stages {
-      :one_of(stages) => any stage in stages { holds_stage(columns[freeze.field], id, stage) }
-      :not_null => columns[freeze.field].get(id) != :null
-    }
-  }
-}
-
-spec fn holds_stage(column: Overlay, id: Str, stage: Value) -> Bool {
-  stage == column.get(id)
-    or (column.stored.is_link
-      and named_id(column.get(id)) is some(parent)
-      and named_id(stage) == parent)
-}
-
-internal spec fn is_outlasting(rule: Rule, records: Records, columns: [Overlay], id: Str) -> Bool {
-  rule.formula is :copied(link, _)
-    and rule.outlasts is some(table)
-    and link < columns.size
-    and not (named_id(columns[link].get(id)) is some(parent) and records.exists(table, parent))
-}
-
-internal spec fn can_read(formula: Formula, columns: [Overlay]) -> Bool {
-  formula.link() < columns.size
-    and columns[formula.link()].stored.is_link
-    and (every exclusion in formula.exclusions() { exclusion.field < columns.size })
-    and if formula is :copied(_, source) | :sum(_, source, _) { source < columns.size }
-}
-
-// Whether a value is what a formula's sources say that it should be.
-internal spec fn agrees(formula: Formula, columns: [Overlay], id: Str, value: Value) -> Bool {
-  match formula {
-    :copied(link, source) => link < columns.size and match named_id(columns[link].get(id)) {
-      some(parent) => source < columns.size and value == columns[source].get(parent)
-      none => value is :null
-    }
-    :count(link, exclusions) => link < columns.size
-      and value is :int(count)
-      and count == included_ids(columns, link, exclusions, id).size
-    :sum(link, source, exclusions) => link < columns.size
-      and value is :int(total)
-      and total == included_ids(columns, link, exclusions, id)
-        .sum(child => number_at(columns, source, child))
-      and source < columns.size
-      and every child: Text {
-        if is_included(columns, link, exclusions, id, child) {
-          columns[source].get(child) is :int(_) | :null
-        }
-      }
-  }
-}
-
-internal spec fn is_included(
-  columns: [Overlay],
-  link: Position,
-  exclusions: [Exclusion],
-  parent: Str,
-  child: Str,
-) -> Bool {
-  link < columns.size
-    and named_id(columns[link].get(child)) == parent
-    and not is_excluded(exclusions, columns, child)
-}
-
-internal spec fn is_excluded(exclusions: [Exclusion], columns: [Overlay], child: Str) -> Bool {
-  any exclusion in exclusions {
-    exclusion.field < columns.size and exclusion.values.has(columns[exclusion.field].get(child))
-  }
-}
-
-internal spec fn included_ids(
-  columns: [Overlay],
-  link: Position,
-  exclusions: [Exclusion],
-  parent: Str,
-) -> [Text] {
-  claim every child: Text {
-    result.has(child)
-      == (is_included(columns, link, exclusions, parent, child) and columns[link].stored.is_link)
-  }
-
-  claim result.all_distinct(child => child)
-
-  links = columns.get(link) else return []
-  links.child_ids(parent).filter(child => not is_excluded(exclusions, columns, child))
-}
-
-internal spec fn number_at(columns: [Overlay], at: Position, id: Str) -> Int {
-  if at < columns.size and columns[at].get(id) is :int(number) { number } else { 0 }
-}
-
 spec fn follows_any(store: Store, rule: Rule, id: Str, parents: [Text]) -> Bool {
   store.parent(rule.formula.link(), id) is some(parent)
     and parents.has(parent)
@@ -327,7 +243,7 @@ internal spec fn is_untouched(rule: Rule, records: Records, columns: [Overlay], 
       and (if columns[link].stored.is_link and named_id(columns[link].get(id)) is some(parent) {
         source < columns.size
           and columns[source].get(parent) == columns[source].stored.get(parent)
-          and if rule.outlasts is some(table) {
+          and if rule.frozen_by_link_to is some(table) {
             records.exists(table, parent) == records.existed(table, parent)
           }
       })

@@ -67,7 +67,7 @@ internal data Rule {
   freezes: List<Freeze>,
   // The parents' table, if this is a copy that a stage depends on. It's frozen while its link names
   // no record that exists, since a null in its place could thaw other values.
-  outlasts: Text? = none,
+  frozen_by_link_to: Text? = none,
 }
 
 // The fields that a rule reads.
@@ -189,12 +189,12 @@ fn Catalog.rule(self, table: Str, field: Field, is_stage_input: Bool = false) ->
     fails SchemaError {
   claim if succeeds and result is some(rule) { @is_link(rule.formula.link()) }
 
-  var outlasts: Text? = none
+  var frozen_by_link_to: Text? = none
   formula: Formula = match try field.formula {
     :copied(link, source) => {
       own_link = FieldName { table, field: link }
       parents = @parent_table(own_link)
-      if is_stage_input { outlasts = parents }
+      if is_stage_input { frozen_by_link_to = parents }
       :copied(@position(own_link), @position(FieldName { table: parents, field: source }))
     }
     :count(children, link) =>
@@ -211,7 +211,7 @@ fn Catalog.rule(self, table: Str, field: Field, is_stage_input: Bool = false) ->
     stages: freeze.stages,
   })
 
-  Rule { formula, freezes, outlasts }
+  Rule { formula, freezes, frozen_by_link_to }
 }
 
 // One that lists no values is checked and then dropped, so that nothing depends on its field.

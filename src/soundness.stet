@@ -44,7 +44,7 @@ internal spec fn Store.gets_last_write(self, batch: [Change]?, after: Store, cel
     and (not @is_at_stage(rule, cell.id) or @is_new_after(batch else [], cell.table, cell.id))
     and after.exists(cell.table, cell.id)
     and after.is_at_stage(rule, cell.id)
-    and not after.is_outlasting(rule, cell.id)
+    and not after.is_frozen_by_link(rule, cell.id)
     and not @fills(batch else [], @schema.place(cell), cell.id)
 }
 
@@ -53,7 +53,7 @@ internal spec fn Store.gets_last_write(self, batch: [Change]?, after: Store, cel
 internal spec fn Store.stays_as_given(self, after: Store, cell: Cell) -> Bool {
   rule = @schema.rule_of(cell) else return true
   (@is_at_stage(rule, cell.id) and after.is_frozen(rule, cell.id))
-    or (@is_frozen(rule, cell.id) and after.is_outlasting(rule, cell.id))
+    or (@is_frozen(rule, cell.id) and after.is_frozen_by_link(rule, cell.id))
 }
 
 // Whether the last value that the changes give to the field `at` of this record isn't null. What
@@ -247,7 +247,7 @@ internal spec fn Store.follows_rule(self, at: Size, id: Str) -> Bool {
 }
 
 internal spec fn Store.is_frozen(self, rule: Rule, id: Str) -> Bool {
-  @is_outlasting(rule, id) or @is_at_stage(rule, id)
+  @is_frozen_by_link(rule, id) or @is_at_stage(rule, id)
 }
 
 // Whether a record is at one of the stages that are declared for this rule.
@@ -256,9 +256,9 @@ internal spec fn Store.is_at_stage(self, rule: Rule, id: Str) -> Bool {
 }
 
 // Whether it's a copy that a stage depends on, and its link names no record that exists.
-internal spec fn Store.is_outlasting(self, rule: Rule, id: Str) -> Bool {
+internal spec fn Store.is_frozen_by_link(self, rule: Rule, id: Str) -> Bool {
   rule.formula is :copied(link, _)
-    and rule.outlasts is some(table)
+    and rule.frozen_by_link_to is some(table)
     and not (@parent(link, id) is some(parent) and @exists(table, parent))
 }
 
@@ -305,10 +305,10 @@ internal spec fn Store.includes(
   parent: Str,
   child: Str,
 ) -> Bool {
-  @parent(link, child) == parent and not @leaves_out(exclusions, child)
+  @parent(link, child) == parent and not @is_left_out(exclusions, child)
 }
 
-internal spec fn Store.leaves_out(self, exclusions: [Exclusion], child: Str) -> Bool {
+internal spec fn Store.is_left_out(self, exclusions: [Exclusion], child: Str) -> Bool {
   any exclusion in exclusions { @holds_listed(exclusion, child) }
 }
 

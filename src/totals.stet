@@ -4,9 +4,10 @@ part proofs/totals
 
 import ./agreement { fits, same_parts }
 import ./column { Overlay, named_id }
+import ./draft_spec { can_read }
 import ./rules {
-  agrees, amount, can_read, edited_children, included_ids, is_included, is_left_out,
-  may_have_changed, number_at, was_at_stage, was_left_out,
+  amount, edited_children, is_at_stage_in_store, is_left_out_in_draft, is_left_out_in_store,
+  may_have_changed,
 }
 import ./schema { Formula, Position, Rule }
 import ./store { Store, number_in }
@@ -41,7 +42,10 @@ internal fn adjusted_totals(
       if totals.get(done) is some(total) { total.is_right(rule.formula, earlier, done) }
     }
 
-    if not store.records[table].has(parent) or was_at_stage(store, rule, parent) { continue }
+    if not store.records[table].has(parent) or is_at_stage_in_store(store, rule, parent) {
+      continue
+    }
+
     prove store.follows_rule(earlier.size, parent)
     :int(stored) = store.columns[earlier.size].get(parent) else panic("a live total is a number")
     children = edited.get(parent)?.keys() else []
@@ -88,7 +92,10 @@ fn adjusted(
     if may_have_changed(formula, columns, parent, child) { children.has(child) }
   }
 
-  claim every value: Value { (result == value) == agrees(formula, columns, parent, value) }
+  claim every value: Value {
+    (result == value) == draft_spec.gives(formula, columns, parent, value)
+  }
+
   claim every child: Text {
     children.has(child) or is_addable(columns, formula, parent, child)
   }
@@ -100,12 +107,12 @@ fn adjusted(
         - children[..done].sum(each => old_part(store, formula, parent, each))
         + children[..done].sum(each => new_part(columns, formula, parent, each))
 
-    if not was_left_out(store, formula.exclusions(), child) {
+    if not is_left_out_in_store(store, formula.exclusions(), child) {
       total -= part(formula, parent, at => store.columns[at].get(child))
         else panic("a live sum has only numbers")
     }
 
-    if not is_left_out(formula.exclusions(), columns, child) {
+    if not is_left_out_in_draft(formula.exclusions(), columns, child) {
       total += try part(formula, parent, at => columns[at].get(child))
     }
   }
@@ -126,7 +133,9 @@ inline fn part(formula: Formula, parent: Str, field: fn(Position) -> Value) -> I
 // The claims are written in these terms.
 
 internal spec fn Total.is_right(self, formula: Formula, columns: [Overlay], parent: Str) -> Bool {
-  (every value: Value { (@value == value) == agrees(formula, columns, parent, value) })
+  (every value: Value {
+    (@value == value) == draft_spec.gives(formula, columns, parent, value)
+  })
     and every child: Text {
       @edited.has(child) or is_addable(columns, formula, parent, child)
     }
@@ -152,15 +161,18 @@ spec fn old_part(store: Store, formula: Formula, parent: Str, child: Str) -> Int
 }
 
 internal spec fn new_part(columns: [Overlay], formula: Formula, parent: Str, child: Str) -> Int {
-  if not is_included(columns, formula.link(), formula.exclusions(), parent, child) { return 0 }
-  if formula is :sum(_, source, _) { number_at(columns, source, child) } else { 1 }
+  if not draft_spec.includes(columns, formula.link(), formula.exclusions(), parent, child) {
+    return 0
+  }
+
+  if formula is :sum(_, source, _) { draft_spec.number_at(columns, source, child) } else { 1 }
 }
 
 spec fn is_addable(columns: [Overlay], formula: Formula, parent: Str, child: Str) -> Bool {
   :sum(link, source, exclusions) = formula else return true
   link < columns.size
     and source < columns.size
-    and if is_included(columns, link, exclusions, parent, child) {
+    and if draft_spec.includes(columns, link, exclusions, parent, child) {
       columns[source].get(child) is :int(_) | :null
     }
 }

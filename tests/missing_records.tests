@@ -5,9 +5,7 @@ import random
 import ./model { Declared, Model }
 import ./worlds { dataset_of, ids, random_fields, random_values, tables }
 
-test "a frozen value outlasts any other record, whether that's deleted or never loaded" (
-  seed: u64,
-) {
+test "a frozen value survives the loss of any other record, deleted or never loaded" (seed: u64) {
   (model, sound) = sound_records(seed)
   for (table, id) in model.records {
     var rest = copy model
@@ -23,9 +21,7 @@ test "a frozen value outlasts any other record, whether that's deleted or never 
   }
 }
 
-test "a frozen value outlasts any link, whether that's cleared by a change or loaded so" (
-  seed: u64,
-) {
+test "a frozen value survives the loss of any link, cleared by a change or loaded so" (seed: u64) {
   (model, sound) = sound_records(seed)
   for cell in model.cells() {
     link = model.declared(cell)

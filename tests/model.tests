@@ -93,17 +93,21 @@ pub fn Model.is_frozen(self, cell: Cell, view: View) -> Bool {
 
 // Whether the package has to leave a value alone.
 pub fn Model.is_kept(self, cell: Cell, view: View) -> Bool {
-  if @unfinished.has(cell) { @lost_link(cell, view) is not none } else { @is_frozen(cell, view) }
+  if @unfinished.has(cell) {
+    @freezing_link(cell, view) is not none
+  } else {
+    @is_frozen(cell, view)
+  }
 }
 
 // A copy that a stage depends on is also frozen by a link that names no record.
 fn Model.freezing_cells(self, cell: Cell, view: View) -> Set<Cell> {
   var cells = @freezing_stages(cell, view)
-  if @lost_link(cell, view) is some(link) { cells.add(link) }
+  if @freezing_link(cell, view) is some(link) { cells.add(link) }
   cells
 }
 
-fn Model.lost_link(self, cell: Cell, view: View) -> Cell? {
+fn Model.freezing_link(self, cell: Cell, view: View) -> Cell? {
   field = @declared(cell)
   :copied(link, parents, _) = field.kind else return none
   if not @stage_inputs.has(field) { return none }
@@ -164,11 +168,11 @@ fn Model.by_formula(self, cell: Cell, view: View) -> Value {
 // The children that this count or sum doesn't leave out.
 fn Model.included(self, total: Cell, children: Str, link: Str, view: View) -> List<Text> {
   @children(children, link, total.id, view)
-    .filter(id => @excluding_cells(total, children, id, view).is_empty())
+    .filter(id => @left_out_by(total, children, id, view).is_empty())
 }
 
 // A child's cells that hold a value which this count or sum leaves out.
-fn Model.excluding_cells(self, total: Cell, table: Str, id: Str, view: View) -> Set<Cell> {
+fn Model.left_out_by(self, total: Cell, table: Str, id: Str, view: View) -> Set<Cell> {
   var cells = Set<Cell>()
   for exclusion in @declared(total).exclusions {
     cell = Cell { table, id, field: exclusion.field }
@@ -305,12 +309,12 @@ fn Model.misleading_children(self, total: Cell, table: Str, link: Str, source: S
   for id, excess in added {
     if excess == 0 { continue }
     link_cell = Cell { table, id, field: link }
-    left_out_by = @excluding_cells(total, table, id, :stored)
-    should_be_by = @excluding_cells(total, table, id, :truth)
+    was_by = @left_out_by(total, table, id, :stored)
+    should_be_by = @left_out_by(total, table, id, :truth)
     if @names_wrong_record(link_cell) {
       cells.add(link_cell)
-    } else if left_out_by != should_be_by {
-      cells.add_all(left_out_by.union(should_be_by))
+    } else if was_by != should_be_by {
+      cells.add_all(was_by.union(should_be_by))
     } else {
       cells.add(Cell { table, id, field: source else panic("a count has no source") })
     }

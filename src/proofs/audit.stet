@@ -12,18 +12,18 @@ proof fn blameless_is_unchanged(
 ) {
   require formula is not :copied(_, _) and can_read(formula, corrected.columns)
   require corrected.store.gives(formula, id, before)
-    and agrees(formula, corrected.columns, id, after)
+    and draft_spec.gives(formula, corrected.columns, id, after)
   require is_blameless(corrected, formula, id)
   claim before == after
 
   were = corrected.store.included(formula.link(), formula.exclusions(), id)
-  are = included_ids(corrected.columns, formula.link(), formula.exclusions(), id)
+  are = draft_spec.included(corrected.columns, formula.link(), formula.exclusions(), id)
   if formula is :sum(_, source, _) {
     same_parts(
       were,
       are,
       child => number_in(corrected.store.value(source, child)),
-      child => number_at(corrected.columns, source, child),
+      child => draft_spec.number_at(corrected.columns, source, child),
     )
   } else {
     same_members(were, are)
@@ -34,36 +34,36 @@ proof fn blameless_is_unchanged(
 proof fn thawed_by_correction(rule: Rule, corrected: Draft, cell: Cell) {
   require reads_before(rule, corrected.columns.size) and not corrected.is_batch
   require looks_frozen_by(corrected.store, rule, cell.id, corrected.store.schema.place(cell))
-  require not at_frozen_stage(rule, corrected.records, corrected.columns, cell.id)
+  require not draft_spec.is_frozen(rule, corrected.records, corrected.columns, cell.id)
   claim is_corrected(corrected, cell)
 }
 
 // A rule says the same of all a draft's columns as of those before its own.
 proof fn later_fields_are_unread(rule: Rule, draft: Draft, at: Size, id: Str, value: Value) {
   require at <= draft.columns.size and reads_before(rule, at) and fits(id)
-  claim agrees(rule.formula, draft.columns, id, value)
-    == agrees(rule.formula, draft.columns[..at], id, value)
-  claim at_frozen_stage(rule, draft.records, draft.columns, id)
-    == at_frozen_stage(rule, draft.records, draft.columns[..at], id)
+  claim draft_spec.gives(rule.formula, draft.columns, id, value)
+    == draft_spec.gives(rule.formula, draft.columns[..at], id, value)
+  claim draft_spec.is_frozen(rule, draft.records, draft.columns, id)
+    == draft_spec.is_frozen(rule, draft.records, draft.columns[..at], id)
 
   link = rule.formula.link()
   exclusions = rule.formula.exclusions()
   filter_same(
     draft.columns[link].child_ids(id),
-    child => not is_excluded(exclusions, draft.columns, child),
-    child => not is_excluded(exclusions, draft.columns[..at], child),
+    child => not draft_spec.is_left_out(exclusions, draft.columns, child),
+    child => not draft_spec.is_left_out(exclusions, draft.columns[..at], child),
   )
 
   // Both have the same children. A program that adds the package doesn't find this by itself.
-  prove included_ids(draft.columns, link, exclusions, id)
-    == included_ids(draft.columns[..at], link, exclusions, id)
+  prove draft_spec.included(draft.columns, link, exclusions, id)
+    == draft_spec.included(draft.columns[..at], link, exclusions, id)
 
   // So both have the same total.
   if rule.formula is :sum(_, source, _) {
     sum_same(
-      included_ids(draft.columns, link, exclusions, id),
-      child => number_at(draft.columns, source, child),
-      child => number_at(draft.columns[..at], source, child),
+      draft_spec.included(draft.columns, link, exclusions, id),
+      child => draft_spec.number_at(draft.columns, source, child),
+      child => draft_spec.number_at(draft.columns[..at], source, child),
     )
   }
 }
@@ -178,8 +178,8 @@ spec fn is_misleading(
   not has_same_part(corrected, formula, child, parent)
     and if named_id(link.stored.get(child)) != named_id(link.get(child)) {
       at == formula.link()
-    } else if corrected.store.leaves_out(exclusions, child)
-        != is_excluded(exclusions, corrected.columns, child) {
+    } else if corrected.store.is_left_out(exclusions, child)
+        != draft_spec.is_left_out(exclusions, corrected.columns, child) {
           has_new_verdict(exclusions, corrected.columns, child, at)
         } else {
           formula is :sum(_, source, _) and at == source

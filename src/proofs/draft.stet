@@ -93,7 +93,7 @@ proof fn stuck_is_unaddable(start: Draft, end: Draft, after: Store, sum: Unaddab
   if after.schema.rule_of(sum.cell) is some(rule) {
     exclusions = rule.formula.exclusions()
     prove every child: Text {
-      is_excluded(exclusions, earlier, child) == after.leaves_out(exclusions, child)
+      draft_spec.is_left_out(exclusions, earlier, child) == after.is_left_out(exclusions, child)
     }
   }
 }
@@ -155,7 +155,7 @@ proof fn cell_alike(start: Draft, end: Draft, batch: [Change]?, after: Store, ce
   claim if after.schema.rule_of(cell) is some(rule) {
     end.is_kept(at, rule, cell.id) == not start.store.may_write(batch, after, cell)
       and every value: Value {
-        agrees(rule.formula, end.columns[..at], cell.id, value)
+        draft_spec.gives(rule.formula, end.columns[..at], cell.id, value)
           == after.gives(rule.formula, cell.id, value)
       }
   }
@@ -169,11 +169,12 @@ internal proof fn shown_alike(draft: Draft, store: Store) {
   claim every at, field in store.schema.fields {
     every id: Text {
       if field.rule is some(rule) {
-        at_frozen_stage(rule, draft.records, draft.columns[..at], id) == store.is_frozen(rule, id)
-          and is_outlasting(rule, draft.records, draft.columns[..at], id)
-            == store.is_outlasting(rule, id)
+        draft_spec.is_frozen(rule, draft.records, draft.columns[..at], id)
+            == store.is_frozen(rule, id)
+          and draft_spec.is_frozen_by_link(rule, draft.records, draft.columns[..at], id)
+            == store.is_frozen_by_link(rule, id)
           and every value: Value {
-            agrees(rule.formula, draft.columns[..at], id, value)
+            draft_spec.gives(rule.formula, draft.columns[..at], id, value)
               == store.gives(rule.formula, id, value)
           }
       }
@@ -255,7 +256,7 @@ proof fn alike_cell(
     same_verdict(rule, after, end.records, end.columns[..at], cell.id)
     prove end.is_kept(at, rule, cell.id) == not start.store.may_write(changes, after, cell)
     prove if not end.is_kept(at, rule, cell.id) {
-      agrees(rule.formula, end.columns[..at], cell.id, after.value(at, cell.id))
+      draft_spec.gives(rule.formula, end.columns[..at], cell.id, after.value(at, cell.id))
     }
   }
 

@@ -20,7 +20,7 @@ proof fn adjusting_agrees(
 
   require every child in children { fits(child) and is_addable(columns, formula, parent, child) }
   claim every value: Value {
-    agrees(formula, columns, parent, value)
+    draft_spec.gives(formula, columns, parent, value)
       == (value is :int(total)
         and total
           == stored
@@ -29,7 +29,7 @@ proof fn adjusting_agrees(
   }
 
   were = store.included(formula.link(), formula.exclusions(), parent)
-  are = included_ids(columns, formula.link(), formula.exclusions(), parent)
+  are = draft_spec.included(columns, formula.link(), formula.exclusions(), parent)
   same_rest(
     were,
     are,
@@ -46,7 +46,7 @@ proof fn adjusting_agrees(
     sum_same(
       are,
       child => new_part(columns, formula, parent, child),
-      child => number_at(columns, source, child),
+      child => draft_spec.number_at(columns, source, child),
     )
     prove every child: Text { is_addable(columns, formula, parent, child) }
   } else {

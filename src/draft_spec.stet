@@ -1,0 +1,105 @@
+// What a rule means for a draft's columns. Where soundness.stet has the same idea for stored
+// records, the two share a name, so write this one with its prefix, as in `draft_spec.is_frozen`.
+// Keep these apart from the code that they check, in rules.stet.
+
+import ./column { Overlay, named_id }
+import ./records { Records }
+import ./schema { Exclusion, Formula, Position, Rule }
+import ./values { Value }
+
+internal spec fn is_frozen(rule: Rule, records: Records, columns: [Overlay], id: Str) -> Bool {
+  is_frozen_by_link(rule, records, columns, id) or any freeze in rule.freezes {
+    freeze.field < columns.size and match freeze.stages {
+      :one_of(stages) => any stage in stages { holds_stage(columns[freeze.field], id, stage) }
+      :not_null => columns[freeze.field].get(id) != :null
+    }
+  }
+}
+
+spec fn holds_stage(column: Overlay, id: Str, stage: Value) -> Bool {
+  stage == column.get(id)
+    or (column.stored.is_link
+      and named_id(column.get(id)) is some(parent)
+      and named_id(stage) == parent)
+}
+
+internal spec fn is_frozen_by_link(
+  rule: Rule,
+  records: Records,
+  columns: [Overlay],
+  id: Str,
+) -> Bool {
+  rule.formula is :copied(link, _)
+    and rule.frozen_by_link_to is some(table)
+    and link < columns.size
+    and not (named_id(columns[link].get(id)) is some(parent) and records.exists(table, parent))
+}
+
+internal spec fn can_read(formula: Formula, columns: [Overlay]) -> Bool {
+  formula.link() < columns.size
+    and columns[formula.link()].stored.is_link
+    and (every exclusion in formula.exclusions() { exclusion.field < columns.size })
+    and if formula is :copied(_, source) | :sum(_, source, _) { source < columns.size }
+}
+
+// Whether a value is what a formula's sources say that it should be.
+internal spec fn gives(formula: Formula, columns: [Overlay], id: Str, value: Value) -> Bool {
+  match formula {
+    :copied(link, source) => link < columns.size and match named_id(columns[link].get(id)) {
+      some(parent) => source < columns.size and value == columns[source].get(parent)
+      none => value is :null
+    }
+    :count(link, exclusions) => link < columns.size
+      and value is :int(count)
+      and count == included(columns, link, exclusions, id).size
+    :sum(link, source, exclusions) => link < columns.size
+      and value is :int(total)
+      and total
+        == included(columns, link, exclusions, id).sum(child => number_at(columns, source, child))
+      and source < columns.size
+      and every child: Text {
+        if includes(columns, link, exclusions, id, child) {
+          columns[source].get(child) is :int(_) | :null
+        }
+      }
+  }
+}
+
+internal spec fn includes(
+  columns: [Overlay],
+  link: Position,
+  exclusions: [Exclusion],
+  parent: Str,
+  child: Str,
+) -> Bool {
+  link < columns.size
+    and named_id(columns[link].get(child)) == parent
+    and not is_left_out(exclusions, columns, child)
+}
+
+internal spec fn is_left_out(exclusions: [Exclusion], columns: [Overlay], child: Str) -> Bool {
+  any exclusion in exclusions {
+    exclusion.field < columns.size and exclusion.values.has(columns[exclusion.field].get(child))
+  }
+}
+
+internal spec fn included(
+  columns: [Overlay],
+  link: Position,
+  exclusions: [Exclusion],
+  parent: Str,
+) -> [Text] {
+  claim every child: Text {
+    result.has(child)
+      == (includes(columns, link, exclusions, parent, child) and columns[link].stored.is_link)
+  }
+
+  claim result.all_distinct(child => child)
+
+  links = columns.get(link) else return []
+  links.child_ids(parent).filter(child => not is_left_out(exclusions, columns, child))
+}
+
+internal spec fn number_at(columns: [Overlay], at: Position, id: Str) -> Int {
+  if at < columns.size and columns[at].get(id) is :int(number) { number } else { 0 }
+}
