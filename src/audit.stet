@@ -189,7 +189,7 @@ fn fault(write: Write, stored: Draft, corrected: Draft) -> Fault {
   proved require write.before == stored.store.value_of(write.cell) and write.before != write.after
   proved require not corrected.is_batch and corrected.is_due(write)
   claim (result is :original)
-    == not stored.store.follows_rule(stored.store.schema.place(write.cell), write.cell.id)
+    == not stored.store.obeys_rule(stored.store.schema.place(write.cell), write.cell.id)
   claim has_stale_causes(corrected, write.cell, result)
   claim every right: Store {
     if corrected.shows(right) { has_right_causes(stored.store, right, write.cell, result) }

@@ -9,7 +9,7 @@ internal spec fn Audit.is_right_for(self, stored: Store) -> Bool {
     // A fault is original just when the value disagrees with its sources as they're stored.
     and (every finding in @findings {
       (finding.fault is :original)
-        == not stored.follows_rule(stored.schema.place(finding.write.cell), finding.write.cell.id)
+        == not stored.obeys_rule(stored.schema.place(finding.write.cell), finding.write.cell.id)
     })
     and every right: Store {
       if stored.leads_to(none, @findings.map(finding => finding.write), right) {

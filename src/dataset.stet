@@ -5,7 +5,7 @@ part swapping
 import ./audit { Audit }
 import ./draft { Draft, only_follow_up, settled_is_follow_up, shown_alike }
 import ./schema { Schema }
-import ./store { Store, only_due_values_follow }
+import ./store { Store, only_due_values_change }
 import ./values { BatchError, Cell, Change, DataError, Value, Write }
 
 pub type Dataset {
@@ -213,7 +213,7 @@ pub fn Dataset.apply_batch(edit self, changes: [Change]) -> List<Write> fails Ba
   writes = @plan_batch(changes)
   @store.make(changes)
   @store.write(writes)
-  proof only_due_values_follow(old @store, changes, writes, @store)
+  proof only_due_values_change(old @store, changes, writes, @store)
   @may_be_stale = false
   writes
 }

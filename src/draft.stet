@@ -12,7 +12,7 @@ import ./rules {
 }
 import ./schema { Formula, Position, Rule, Schema }
 import ./store {
-  Store, is_cell, is_in_write_order, is_mistake, lists_sum, one_more_change, only_due_values_follow,
+  Store, is_cell, is_in_write_order, is_mistake, lists_sum, one_more_change, only_due_values_change,
 }
 import ./totals { Total, adjusted_totals }
 import ./values { BatchError, Cell, Change, DataError, UnaddableSum, Value, Write }
@@ -74,7 +74,9 @@ fn Draft.make(edit self, change: Change) fails DataError {
   proved require @is_batch
   claim if succeeds {
     every at in 0..@columns.size {
-      every id: Text { @took(old self, at, id, @store.given_by(change, at, id)) }
+      every id: Text {
+        @has_set_cell(old self, at, id, @store.given_by(change, at, id))
+      }
     }
   }
 
@@ -106,14 +108,14 @@ fn Draft.has(self, table: Str, id: Str) -> Bool fails DataError {
 fn Draft.clear(edit self, table: Str, id: Str) {
   claim identical(self, Draft { ..old self, columns: @columns, filled: @filled })
   claim every at in 0..@columns.size {
-    @was_given(old self, at, id, if @store.is_in(table, at) { :null } else { none })
+    @has_set_only_cell(old self, at, id, if @store.is_in(table, at) { :null } else { none })
   }
 
   positions = @store.schema.tables[table]
   for _, at in positions {
     invariant identical(self, Draft { ..old self, columns: @columns, filled: @filled })
     invariant every each in 0..@columns.size {
-      @was_given(
+      @has_set_only_cell(
         old self,
         each,
         id,
@@ -131,12 +133,12 @@ fn Draft.clear(edit self, table: Str, id: Str) {
 
 fn Draft.update(edit self, id: Str, values: Map<Position, Value>) {
   claim identical(self, Draft { ..old self, columns: @columns, filled: @filled })
-  claim every at in 0..@columns.size { @was_given(old self, at, id, values.get(at)) }
+  claim every at in 0..@columns.size { @has_set_only_cell(old self, at, id, values.get(at)) }
 
   for at, value in values {
     invariant identical(self, Draft { ..old self, columns: @columns, filled: @filled })
     invariant every each in 0..@columns.size {
-      @was_given(old self, each, id, if _rest.has(each) { none } else { values.get(each) })
+      @has_set_only_cell(old self, each, id, if _rest.has(each) { none } else { values.get(each) })
     }
 
     @give(at, id, value)
@@ -146,7 +148,7 @@ fn Draft.update(edit self, id: Str, values: Map<Position, Value>) {
 fn Draft.give(edit self, at: Position, id: Str, value: Value) {
   claim identical(self, Draft { ..old self, columns: @columns, filled: @filled })
   claim every each in 0..@columns.size {
-    @was_given(old self, each, id, if each == at { value } else { none })
+    @has_set_only_cell(old self, each, id, if each == at { value } else { none })
   }
 
   if value != @columns[at].get(id) { @columns[at].put(id, value) }
@@ -216,7 +218,7 @@ fn Draft.ids_to_check(self, at: Position, rule: Rule) -> List<Text> {
   }
 
   prove every id: Text {
-    if @store.follows_rule(at, id)
+    if @store.obeys_rule(at, id)
         and not @records.is_new(table, id)
         and not @columns[at].is_edited(id)
         and is_unaffected(@store, rule, @records, @columns, id) {
@@ -422,14 +424,14 @@ internal spec fn Draft.holds(self, batch: [Change]?) -> Bool {
 }
 
 // Whether the field `at` is as it was `before`, except that this record got the value, if any.
-spec fn Draft.was_given(self, before: Draft, at: Size, id: Str, given: Value?) -> Bool {
+spec fn Draft.has_set_only_cell(self, before: Draft, at: Size, id: Str, given: Value?) -> Bool {
   at < @columns.size and at < before.columns.size and every other: Text {
-    @took(before, at, other, if other == id { given } else { none })
+    @has_set_cell(before, at, other, if other == id { given } else { none })
   }
 }
 
 // Whether this record's field `at` got the value, if any, and is otherwise as it was `before`.
-spec fn Draft.took(self, before: Draft, at: Size, id: Str, given: Value?) -> Bool {
+spec fn Draft.has_set_cell(self, before: Draft, at: Size, id: Str, given: Value?) -> Bool {
   at < @columns.size
     and at < before.columns.size
     and if given is some(value) {

@@ -68,7 +68,7 @@ fn readers_of(groups: [Group]) -> Map<Position, Set<Size>> {
 internal fn Followers.of(self, at: Position, parent: Str) -> List<Text> {
   claim every schema: Schema, columns: List<Column>, id: Text {
     if @suits(schema) and @tracks(columns) and kind_of(schema, at) is some((link, freezes)) {
-      result.has(id) == follows(columns, link, freezes, parent, id)
+      result.has(id) == is_stored_follower(columns, link, freezes, parent, id)
     }
   }
 
@@ -210,12 +210,12 @@ spec fn Group.omits(self, id: Str) -> Bool {
 
 spec fn Group.is_right(self, columns: [Column], id: Str) -> Bool {
   every parent: Text {
-    @has(parent, id) == follows(columns, @link, @freezes, parent, id)
+    @has(parent, id) == is_stored_follower(columns, @link, @freezes, parent, id)
   }
 }
 
 // Whether a record's link names this parent, and it's at none of these stages.
-internal spec fn follows(
+internal spec fn is_stored_follower(
   columns: [Column],
   link: Position,
   freezes: [Freeze],
@@ -242,6 +242,6 @@ spec fn Group.has_joined(self, before: Group, columns: [Column], id: Str) -> Boo
   @link == before.link and identical(@freezes, before.freezes) and every parent: Text, other: Text {
     @has(parent, other)
       == (before.has(parent, other)
-        or (other == id and follows(columns, @link, @freezes, parent, id)))
+        or (other == id and is_stored_follower(columns, @link, @freezes, parent, id)))
   }
 }

@@ -186,7 +186,7 @@ internal fn edited_children(formula: Formula, columns: [Overlay], link: Position
 fn add_followers(edit ids: Set<Text>, store: Store, at: Position, rule: Rule, parents: [Text]) {
   proved require at < store.columns.size and identical(store.schema.fields[at].rule, rule)
   claim every id: Text {
-    if (old ids).has(id) or follows_any(store, rule, id, parents) { ids.has(id) }
+    if (old ids).has(id) or is_stored_follower_of_any(store, rule, id, parents) { ids.has(id) }
   }
 
   for parent in parents { ids.extend(store.followers_of(at, rule, parent)) }
@@ -207,7 +207,7 @@ fn add_parents(edit ids: Set<Text>, link: Overlay, children: [Text]) {
 
 // The claims are written in these terms. Keep them apart from the code that they check.
 
-spec fn follows_any(store: Store, rule: Rule, id: Str, parents: [Text]) -> Bool {
+spec fn is_stored_follower_of_any(store: Store, rule: Rule, id: Str, parents: [Text]) -> Bool {
   store.parent(rule.formula.link(), id) is some(parent)
     and parents.has(parent)
     and not store.is_at_stage(rule, id)

@@ -202,7 +202,7 @@ internal spec fn Store.is_live(self, cell: Cell) -> Bool {
 internal spec fn Store.is_sound(self) -> Bool {
   every at, field in @schema.fields {
     every id: Text {
-      if @exists(field.name.table, id) { @follows_rule(at, id) }
+      if @exists(field.name.table, id) { @obeys_rule(at, id) }
     }
   }
 }
@@ -211,7 +211,7 @@ internal spec fn Store.is_sound(self) -> Bool {
 internal spec fn Store.is_sound_but_for(self, sums: [UnaddableSum]) -> Bool {
   (every sum in sums { @is_unaddable(sum) }) and every at, field in @schema.fields {
     every id: Text {
-      if @exists(field.name.table, id) { @follows_rule(at, id) or lists_sum(sums, @schema, at, id) }
+      if @exists(field.name.table, id) { @obeys_rule(at, id) or lists_sum(sums, @schema, at, id) }
     }
   }
 }
@@ -240,7 +240,7 @@ internal spec fn Store.agrees(self, cell: Cell) -> Bool {
   @schema.rule_of(cell) is some(rule) and @gives(rule.formula, cell.id, @value_of(cell))
 }
 
-internal spec fn Store.follows_rule(self, at: Size, id: Str) -> Bool {
+internal spec fn Store.obeys_rule(self, at: Size, id: Str) -> Bool {
   field = @schema.fields.get(at) else return false
   rule = field.rule else return true
   @is_frozen(rule, id) or @gives(rule.formula, id, @value(at, id))
@@ -338,7 +338,7 @@ internal spec fn number_in(value: Value) -> Int {
 }
 
 // Follow-up writes leave every other value as the changes left it.
-internal proof fn only_due_values_follow(
+internal proof fn only_due_values_change(
   store: Store,
   batch: [Change]?,
   writes: [Write],

@@ -4,7 +4,7 @@ part absence, soundness
 
 import ./agreement { same_members, same_parts }
 import ./column { Column, named_id }
-import ./followers { Followers, follows }
+import ./followers { Followers, is_stored_follower }
 import ./schema { Exclusion, FieldName, Formula, Freeze, Position, Rule, Schema, position_in }
 import ./values { BatchError, Cell, Change, DataError, UnaddableSum, Value, Write }
 
@@ -74,7 +74,7 @@ internal fn Store.followers_of(self, at: Position, rule: Rule, parent: Str) -> L
   if rule.freezes.is_empty() { return @columns[link].children(parent) }
   followers = @followers.of(at, parent)
   prove every id: Text {
-    followers.has(id) == follows(@columns, link, rule.freezes, parent, id)
+    followers.has(id) == is_stored_follower(@columns, link, rule.freezes, parent, id)
   }
 
   prove every freeze in rule.freezes {

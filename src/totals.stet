@@ -46,7 +46,7 @@ internal fn adjusted_totals(
       continue
     }
 
-    prove store.follows_rule(earlier.size, parent)
+    prove store.obeys_rule(earlier.size, parent)
     :int(stored) = store.columns[earlier.size].get(parent) else panic("a live total is a number")
     children = edited.get(parent)?.keys() else []
     value = adjusted(store, rule.formula, earlier, parent, stored, children)

@@ -165,7 +165,7 @@ test "an audit of thoroughly stale data agrees with the model" (seed: u64, mix: 
     check_audit(model, dataset.audit())
   }
 
-  if model.sum_errors().is_empty() { follow_writes(edit model, dataset.audit().writes()) }
+  if model.sum_errors().is_empty() { make_writes(edit model, dataset.audit().writes()) }
 }
 
 // This knows where the faults are because it made them, and doesn't ask the model.
@@ -177,7 +177,7 @@ test "faults that are planted in sound data are the only origins of all that the
   var dataset = Dataset(schema_of(sound.fields))
   for _ in 0..12 { load_at_random(edit rng, :numbers, edit dataset, edit sound) }
   stale = dataset.audit().writes().map(write => write.cell)
-  follow_writes(edit sound, dataset.repair())
+  make_writes(edit sound, dataset.repair())
   if stale.is_empty() { return }
 
   for count in [1, 1, 1, 2, 3, 5] {
@@ -210,7 +210,7 @@ fn check_repair(edit dataset: Dataset, edit model: Model) -> DataError? {
   errors = model.sum_errors()
   writes = dataset.repair() catch error { return among(errors, error) }
   expect errors.is_empty()
-  follow_writes(edit model, writes)
+  make_writes(edit model, writes)
   none
 }
 
@@ -220,7 +220,7 @@ fn check_plan(dataset: Dataset, take model: Model, change: Change) -> DataError?
   expect errors.is_empty()
   var changed = model
   changed.begin([change])
-  follow_writes(edit changed, writes)
+  make_writes(edit changed, writes)
   none
 }
 
@@ -229,7 +229,7 @@ fn check_apply(edit dataset: Dataset, edit model: Model, change: Change) -> Data
   writes = dataset.apply(change) catch error { return among(errors, error) }
   expect errors.is_empty()
   model.begin([change])
-  follow_writes(edit model, writes)
+  make_writes(edit model, writes)
   none
 }
 
@@ -242,7 +242,7 @@ fn check_batch(edit dataset: Dataset, edit model: Model, batch: [Change]) -> Bat
 
   expect refusals.is_empty()
   model.begin(batch)
-  follow_writes(edit model, writes)
+  make_writes(edit model, writes)
   none
 }
 
@@ -259,7 +259,7 @@ fn among(errors: [DataError], error: DataError) -> DataError {
 }
 
 // Makes the writes one at a time, as a caller's database would.
-fn follow_writes(edit model: Model, writes: [Write]) {
+fn make_writes(edit model: Model, writes: [Write]) {
   for write in writes {
     expect not model.is_kept(write.cell, :stored) and not model.is_kept(write.cell, :truth)
     expect write.before == model.value(write.cell, :stored) and write.before != write.after
@@ -280,7 +280,7 @@ fn check_audit(model: Model, audit: Audit) {
     cell = finding.write.cell
     expect finding.write
       == Write { cell, before: model.value(cell, :stored), after: model.value(cell, :truth) }
-    expect (finding.fault is :original) == not model.follows_rule(cell)
+    expect (finding.fault is :original) == not model.obeys_rule(cell)
     expect not audit.origins(cell).is_empty()
     expect is_each_once(audit.origins(cell), model.origins(cell).keys())
     if finding.fault is :inherited(causes) {

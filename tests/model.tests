@@ -212,7 +212,7 @@ pub fn Model.stale_cells(self) -> List<Cell> {
   @cells().filter(cell => @value(cell, :stored) != @value(cell, :truth))
 }
 
-pub fn Model.follows_rule(self, cell: Cell) -> Bool {
+pub fn Model.obeys_rule(self, cell: Cell) -> Bool {
   (@by_rule(cell, :stored) == @value(cell, :stored)) catch _ { false }
 }
 
@@ -325,7 +325,7 @@ fn Model.misleading_children(self, total: Cell, table: Str, link: Str, source: S
 
 // The original faults that a stale cell leads back to.
 pub fn Model.origins(self, cell: Cell) -> Set<Cell> {
-  if not @follows_rule(cell) { return Set.of([cell]) }
+  if not @obeys_rule(cell) { return Set.of([cell]) }
   var origins = Set<Cell>()
   for cause in @causes(cell) { origins.add_all(@origins(cause)) }
   origins
@@ -358,8 +358,7 @@ fn Model.current(self, cell: Cell) -> Value? {
 
 // Has every cell but the `pinned` ones follow its rule, as an honest application would.
 pub fn Model.spread(edit self, pinned: Set<Cell>) {
-  while @cells().first_where(cell => not pinned.has(cell) and not @follows_rule(cell))
-      is some(cell) {
+  while @cells().first_where(cell => not pinned.has(cell) and not @obeys_rule(cell)) is some(cell) {
     @values[cell] = @by_rule(cell, :stored)
   }
 }

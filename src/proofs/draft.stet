@@ -6,7 +6,7 @@ part of draft
 // it's kept.
 proof fn unaffected_stays_right(draft: Draft, at: Position, rule: Rule, id: Str) {
   require at < draft.columns.size and identical(draft.store.schema.fields[at].rule, rule)
-  require fits(id) and draft.store.follows_rule(at, id)
+  require fits(id) and draft.store.obeys_rule(at, id)
   require not draft.records.is_new(draft.store.schema.fields[at].name.table, id)
   require not draft.columns[at].is_edited(id)
     and is_unaffected(draft.store, rule, draft.records, draft.columns, id)
@@ -56,7 +56,7 @@ internal proof fn settled_is_follow_up(
     prove every write in outcome.writes {
       start.store.may_write(batch, after, write.cell) and after.agrees(write.cell)
     } by {
-      cell_alike(start, end, batch, after, write.cell)
+      kept_unless_writable(start, end, batch, after, write.cell)
     }
   }
 
@@ -88,7 +88,7 @@ proof fn stuck_is_unaddable(start: Draft, end: Draft, after: Store, sum: Unaddab
   require end.shows(after) and end.is_stuck(sum)
   claim after.is_unaddable(sum)
 
-  cell_alike(start, end, none, after, sum.cell)
+  kept_unless_writable(start, end, none, after, sum.cell)
   earlier = end.columns[..after.schema.place(sum.cell)]
   if after.schema.rule_of(sum.cell) is some(rule) {
     exclusions = rule.formula.exclusions()
@@ -131,7 +131,7 @@ proof fn settled_is_sound(
   claim every at, field in after.schema.fields {
     every id: Text {
       if after.exists(field.name.table, id) {
-        after.follows_rule(at, id) or lists_sum(sums, after.schema, at, id)
+        after.obeys_rule(at, id) or lists_sum(sums, after.schema, at, id)
       }
     }
   } by {
@@ -141,13 +141,19 @@ proof fn settled_is_sound(
   claim every cell: Cell {
     if sums.is_empty() and start.store.gets_last_write(batch, after, cell) { after.agrees(cell) }
   } by {
-    cell_alike(start, end, batch, after, cell)
+    kept_unless_writable(start, end, batch, after, cell)
     prove end.is_settled(after.schema.place(cell), cell.id)
   }
 }
 
 // A draft keeps just the values that mustn't be written.
-proof fn cell_alike(start: Draft, end: Draft, batch: [Change]?, after: Store, cell: Cell) {
+proof fn kept_unless_writable(
+  start: Draft,
+  end: Draft,
+  batch: [Change]?,
+  after: Store,
+  cell: Cell,
+) {
   require identical(end, Draft { ..start, columns: end.columns }) and start.holds(batch)
   require end.shows(after) and after.exists(cell.table, cell.id)
 
@@ -199,11 +205,11 @@ internal proof fn only_follow_up(
   require start.store.is_follow_up(changes, writes) and start.store.leads_to(changes, writes, after)
   claim outcome.unaddable.is_empty() and start.store.leads_to(changes, outcome.writes, after)
 
-  only_due_values_follow(start.store, changes, writes, after)
+  only_due_values_change(start.store, changes, writes, after)
   prove is_outcome(start.store, changes, after)
-  alike_before(start, end, changes, outcome, after, end.columns.size)
+  fields_are_determined(start, end, changes, outcome, after, end.columns.size)
   prove every sum in outcome.unaddable { false } by {
-    alike_cell(start, end, changes, outcome, after, sum.cell)
+    cell_is_determined(start, end, changes, outcome, after, sum.cell)
   }
 
   prove every write in outcome.writes {
@@ -213,7 +219,7 @@ internal proof fn only_follow_up(
 }
 
 // Each field only reads those before it, so the two agree one field after another.
-proof fn alike_before(
+proof fn fields_are_determined(
   start: Draft,
   end: Draft,
   changes: [Change],
@@ -228,15 +234,16 @@ proof fn alike_before(
 
   if count > 0 {
     at = count - 1
-    alike_before(start, end, changes, outcome, after, at)
+    fields_are_determined(start, end, changes, outcome, after, at)
     name = after.schema.fields[at].name
     prove every id: Text { end.columns[at].get(id) == after.value(at, id) } by {
-      alike_cell(start, end, changes, outcome, after, Cell(name.table, id, name.field))
+      cell_is_determined(start, end, changes, outcome, after, Cell(name.table, id, name.field))
     }
   }
 }
 
-proof fn alike_cell(
+// If the two agree on the fields before a cell's, they agree on that cell.
+proof fn cell_is_determined(
   start: Draft,
   end: Draft,
   changes: [Change],
