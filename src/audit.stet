@@ -3,12 +3,12 @@
 part blame, proofs/audit
 
 import graph
-import ./agreement { fits, same_members, same_parts, same_verdict }
 import ./column { Overlay, named_id }
 import ./draft {
   Draft, Outcome, cell_at, has_only_writes, is_in_field_order, settled_is_follow_up, shown_alike,
 }
 import ./draft_spec { can_read }
+import ./proofs/agreement { fits, same_members, same_parts, same_verdict }
 import ./rules {
   derive, freezing_link_in_draft, is_frozen_in_draft, is_left_out_in_draft, is_left_out_in_store,
 }

@@ -1,6 +1,6 @@
 // The records that the package is asked about, and the calls that users make on them.
 
-part swapping
+part proofs/swapping
 
 import ./audit { Audit }
 import ./draft { Draft, only_follow_up, settled_is_follow_up, shown_alike }

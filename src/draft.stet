@@ -2,9 +2,9 @@
 
 part proofs/draft
 
-import ./agreement { fits, same_verdict, untouched_reads_alike }
 import ./column { Overlay }
 import ./draft_spec { can_read }
+import ./proofs/agreement { fits, same_verdict, untouched_reads_alike }
 import ./records { Records }
 import ./rules {
   affected, amount, derive, freezing_link_in_draft, is_at_stage_in_store, is_frozen_in_draft,

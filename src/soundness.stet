@@ -3,6 +3,51 @@
 
 part of store
 
+// Records and their values.
+
+internal spec fn Store.exists(self, table: Str, id: Str) -> Bool {
+  @records.get(table) is some(ids) and ids.has(id)
+}
+
+internal spec fn Store.value(self, at: Size, id: Str) -> Value {
+  if at < @columns.size { @columns[at].get(id) } else { :null }
+}
+
+internal spec fn Store.value_of(self, cell: Cell) -> Value { @value(@schema.place(cell), cell.id) }
+
+internal spec fn Store.is_in(self, table: Str, at: Size) -> Bool {
+  at < @schema.fields.size and @schema.fields[at].name.table == table
+}
+
+// The last value that's given for the field `at`, among some fields of a record in `table`.
+internal spec fn Store.given(self, table: Str, fields: [(Text, Value)], at: Size) -> Value? {
+  claim result is none or @is_in(table, at)
+
+  last = try fields.last()
+  if position_in(@schema.tables, table, last.0) == at { return last.1 }
+  @given(table, fields[..fields.size - 1], at)
+}
+
+// The last value that some writes give to the field `at` of a record.
+internal spec fn written(schema: Schema, writes: [Write], at: Size, id: Str) -> Value? {
+  claim match result {
+    some(value) => any write in writes {
+      is_cell(write.cell, schema, at, id) and write.after == value
+    }
+    none => every write in writes { not is_cell(write.cell, schema, at, id) }
+  }
+
+  last = try writes.last()
+  if is_cell(last.cell, schema, at, id) { return last.after }
+  written(schema, writes[..writes.size - 1], at, id)
+}
+
+internal spec fn is_cell(cell: Cell, schema: Schema, at: Size, id: Str) -> Bool {
+  position_in(schema.tables, cell.table, cell.field) == at and cell.id == id
+}
+
+// Changes, and the writes that follow them.
+
 // Whether these are the writes that should follow a batch of changes, or with none, those of a
 // repair. A single change is a batch of one.
 internal spec fn Store.is_follow_up(self, batch: [Change]?, writes: [Write]) -> Bool {
@@ -193,6 +238,8 @@ internal spec fn Store.given_by(self, change: Change, at: Size, id: Str) -> Valu
   }
 }
 
+// What the rules say about stored records.
+
 // Whether a cell is a copy, a count or a sum that isn't frozen.
 internal spec fn Store.is_live(self, cell: Cell) -> Bool {
   @schema.rule_of(cell) is some(rule) and not @is_frozen(rule, cell.id)
@@ -335,34 +382,4 @@ internal spec fn Store.included(
 
 internal spec fn number_in(value: Value) -> Int {
   if value is :int(number) { number } else { 0 }
-}
-
-// Follow-up writes leave every other value as the changes left it.
-internal proof fn only_due_values_change(
-  store: Store,
-  batch: [Change]?,
-  writes: [Write],
-  after: Store,
-) {
-  require store.is_follow_up(batch, writes) and store.leads_to(batch, writes, after)
-  claim every cell: Cell {
-    store.may_write(batch, after, cell)
-      or after.value_of(cell) == store.value_after(batch else [], store.schema.place(cell), cell.id)
-  } by {
-    prove every write in writes {
-      if is_cell(write.cell, store.schema, store.schema.place(cell), cell.id) {
-        store.may_write(batch, after, cell)
-      }
-    }
-  }
-}
-
-// What the next change adds to the ones before it.
-internal proof fn one_more_change(store: Store, changes: [Change], done: Size) {
-  require done < changes.size
-
-  spec earlier = changes[..done]
-  spec all = changes[..done + 1]
-  claim all.last() == changes[done] and all[..all.size - 1] == earlier
-  claim if store.allows(changes) { store.allows(all) }
 }

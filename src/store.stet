@@ -1,10 +1,10 @@
 // The records as they're stored, stale or not.
 
-part absence, soundness
+part soundness, proofs/absence, proofs/store
 
-import ./agreement { same_members, same_parts }
 import ./column { Column, named_id }
 import ./followers { Followers, is_stored_follower }
+import ./proofs/agreement { same_members, same_parts }
 import ./schema { Exclusion, FieldName, Formula, Freeze, Position, Rule, Schema, position_in }
 import ./values { BatchError, Cell, Change, DataError, UnaddableSum, Value, Write }
 
@@ -250,47 +250,4 @@ internal fn Store.write(edit self, writes: [Write]) {
     at = @schema.tables[write.cell.table][write.cell.field]
     @set(at, write.cell.id, write.after)
   }
-}
-
-// The claims are written in these terms.
-
-internal spec fn Store.exists(self, table: Str, id: Str) -> Bool {
-  @records.get(table) is some(ids) and ids.has(id)
-}
-
-internal spec fn Store.value(self, at: Size, id: Str) -> Value {
-  if at < @columns.size { @columns[at].get(id) } else { :null }
-}
-
-internal spec fn Store.value_of(self, cell: Cell) -> Value { @value(@schema.place(cell), cell.id) }
-
-internal spec fn Store.is_in(self, table: Str, at: Size) -> Bool {
-  at < @schema.fields.size and @schema.fields[at].name.table == table
-}
-
-// The last value that's given for the field `at`, among some fields of a record in `table`.
-internal spec fn Store.given(self, table: Str, fields: [(Text, Value)], at: Size) -> Value? {
-  claim result is none or @is_in(table, at)
-
-  last = try fields.last()
-  if position_in(@schema.tables, table, last.0) == at { return last.1 }
-  @given(table, fields[..fields.size - 1], at)
-}
-
-// The last value that some writes give to the field `at` of a record.
-internal spec fn written(schema: Schema, writes: [Write], at: Size, id: Str) -> Value? {
-  claim match result {
-    some(value) => any write in writes {
-      is_cell(write.cell, schema, at, id) and write.after == value
-    }
-    none => every write in writes { not is_cell(write.cell, schema, at, id) }
-  }
-
-  last = try writes.last()
-  if is_cell(last.cell, schema, at, id) { return last.after }
-  written(schema, writes[..writes.size - 1], at, id)
-}
-
-internal spec fn is_cell(cell: Cell, schema: Schema, at: Size, id: Str) -> Bool {
-  position_in(schema.tables, cell.table, cell.field) == at and cell.id == id
 }

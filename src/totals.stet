@@ -2,9 +2,9 @@
 
 part proofs/totals
 
-import ./agreement { fits, same_parts }
 import ./column { Overlay, named_id }
 import ./draft_spec { can_read }
+import ./proofs/agreement { fits, same_parts }
 import ./rules {
   amount, edited_children, is_at_stage_in_store, is_left_out_in_draft, is_left_out_in_store,
   may_have_changed,

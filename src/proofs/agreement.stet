@@ -1,25 +1,19 @@
 // Lemmas that carry a rule's verdict between a draft's columns and a Store.
 
-import ./column { Overlay, named_id }
-import ./draft_spec { can_read }
-import ./records { Records }
-import ./rules { is_untouched }
-import ./schema { Exclusion, Position, Rule, reads_before }
-import ./store { Store, number_in }
-import ./values { Value }
+import ../column { Overlay, named_id }
+import ../draft_spec { can_read }
+import ../records { Records }
+import ../rules { is_untouched }
+import ../schema { Exclusion, Position, Rule, reads_before }
+import ../store { Store, number_in }
+import ../values { Value }
 
 // A proof's texts have no limit, and a program's all fit. A lemma has to require this of an id that
 // reaches code, or it's only proved here, and not in a program that adds the package.
-internal spec fn fits(id: Str) -> Bool { id.size <= Size.max_items() }
+pub spec fn fits(id: Str) -> Bool { id.size <= Size.max_items() }
 
 // A rule says the same of a record in both, if all that it reads for that record is the same.
-internal proof fn same_verdict(
-  rule: Rule,
-  store: Store,
-  records: Records,
-  columns: [Overlay],
-  id: Str,
-) {
+pub proof fn same_verdict(rule: Rule, store: Store, records: Records, columns: [Overlay], id: Str) {
   require fits(id)
   require reads_before(rule, columns.size) and can_read(rule.formula, columns)
   require reads_alike(rule, store, records, columns, id)
@@ -49,14 +43,14 @@ internal proof fn same_verdict(
   }
 }
 
-internal proof fn same_members(a: [Text], b: [Text]) {
+pub proof fn same_members(a: [Text], b: [Text]) {
   require a.all_distinct(id => id) and b.all_distinct(id => id)
   require every id in a + b { a.has(id) == b.has(id) }
   claim is_permutation(a, b)
 }
 
 // Two sums are equal if they have the same terms, apart from zeros.
-internal proof fn same_parts(a: [Text], b: [Text], f: fn(Text) -> Int, g: fn(Text) -> Int) {
+pub proof fn same_parts(a: [Text], b: [Text], f: fn(Text) -> Int, g: fn(Text) -> Int) {
   require a.all_distinct(id => id) and b.all_distinct(id => id)
   require every id in a {
     f(id) == if b.has(id) { g(id) } else { 0 }
@@ -78,7 +72,7 @@ internal proof fn same_parts(a: [Text], b: [Text], f: fn(Text) -> Int, g: fn(Tex
   permutation_sum(both_in_a, both_in_b, g)
 }
 
-internal spec fn reads_alike(
+pub spec fn reads_alike(
   rule: Rule,
   store: Store,
   records: Records,
@@ -124,7 +118,7 @@ spec fn includes_alike(
 }
 
 // It's safe to skip an untouched record: its rule reads just what it read before the edits.
-internal proof fn untouched_reads_alike(
+pub proof fn untouched_reads_alike(
   rule: Rule,
   store: Store,
   records: Records,
