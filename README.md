@@ -166,7 +166,7 @@ A fault is `:inherited(cells)` if the value followed its rule, and those stale c
 As a guide to size, test/large.stet holds 1.2 million records. On one machine an audit took 1 second, or 3 with every derived value stale, and moving a line took 10 microseconds. The whole run peaked at 1.2 GB.
 
 ## What's proved, and what's tested
-The rules in the next five lists are proved for any schema and any records, within the limits that follow them. A value is *live* if it's a copy, a count or a sum that isn't frozen. What's said of a change, `plan` and `apply` is also proved of a batch as a whole, `plan_batch` and `apply_batch`. [src/soundness.stet](src/soundness.stet) and [src/blame.stet](src/blame.stet) define the terms exactly.
+The rules in the next five lists are proved for any schema and any records, within the limits that follow them. A value is *live* if it's a copy, a count or a sum that isn't frozen. What's said of a change, `plan` and `apply` is also proved of a batch as a whole, `plan_batch` and `apply_batch`. [src/soundness.stet](src/soundness.stet) and [src/audit_spec.stet](src/audit_spec.stet) define the terms exactly.
 
 Of the writes that `plan`, `apply` and `repair` return, and of an audit's findings:
 - Once the change and the writes are made, every live value agrees with its sources, in both parents of a child that moves too. An audit's findings leave out the sums that it lists as `unaddable`.
@@ -184,11 +184,11 @@ Of what's stored:
 
 Of batches:
 - A refusal has a position just when some change has an undeclared name, or a missing or duplicate record, going by the changes before it. It's the position of the first.
-- Swapping two neighbouring changes to different records never alters whether a batch is accepted, which writes it gives, or the records afterwards. Writes that don't depend on each other may change places. [src/swapping.stet](src/swapping.stet) states this.
+- Swapping two neighbouring changes to different records never alters whether a batch is accepted, which writes it gives, or the records afterwards. Writes that don't depend on each other may change places. [src/proofs/swapping.stet](src/proofs/swapping.stet) states this.
 - A batch of one gives the same writes as that change alone.
 
 Of leaving children out:
-- Working out a count or a sum gives just what it would if the children that it leaves out weren't there, so they can't stop it from being added up. A total that's already frozen isn't worked out again. [src/absence.stet](src/absence.stet) states this.
+- Working out a count or a sum gives just what it would if the children that it leaves out weren't there, so they can't stop it from being added up. A total that's already frozen isn't worked out again. [src/proofs/absence.stet](src/proofs/absence.stet) states this.
 
 Of an audit:
 - It never returns an error. It's clean just when every live value agrees with its sources, so it always is after an `apply` or a `repair` that succeeds.

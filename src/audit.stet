@@ -1,6 +1,6 @@
-// Finds stale values, and says where each one went wrong.
+// An audit's results, and the calls that users make on them.
 
-part blame, proofs/audit
+part audit_spec, causes, frozen_differences, proofs/audit
 
 import graph
 import ./column { Overlay, named_id }
@@ -111,312 +111,4 @@ fn Audit.fault_at(self, cell: Cell) -> read Fault? {
   from self
 
   @findings[try @cells.position(cell)].fault
-}
-
-fn frozen_differences(corrected: Draft) -> List<FrozenDifference> {
-  proved require every table: Text, id: Text {
-    corrected.exists(table, id) == corrected.store.exists(table, id)
-  }
-
-  claim every right: Store {
-    if corrected.shows(right) { lists_differences(right, result) }
-  }
-
-  var differences = List<FrozenDifference>()
-  for at, field in corrected.store.schema.fields {
-    invariant every right: Store {
-      if corrected.shows(right) { lists_before(right, differences, at) }
-    }
-
-    rule = field.rule else continue
-    ids = corrected.store.records[field.name.table]
-    for id in ids {
-      invariant every right: Store {
-        if corrected.shows(right) {
-          lists_before(right, differences, at) and every cell: Cell {
-            if differs(right, cell) and right.schema.place(cell) == at {
-              _rest.has(cell.id) or is_listed(differences, cell)
-            }
-          }
-        }
-      }
-
-      if frozen_difference(corrected, at, rule, id) is some(difference) {
-        differences.push(difference)
-      }
-    }
-  }
-
-  differences
-}
-
-fn frozen_difference(corrected: Draft, at: Position, rule: Rule, id: Str) -> FrozenDifference? {
-  proved require corrected.store.schema.fields.get(at) is some(field)
-    and identical(field.rule, rule)
-    and corrected.exists(field.name.table, id)
-  claim if result is some(difference) { is_cell(difference.cell, corrected.store.schema, at, id) }
-  claim every right: Store {
-    if corrected.shows(right) {
-      match result {
-        some(difference) => is_difference(right, difference)
-        none => not right.is_frozen(rule, id) or right.gives(rule.formula, id, right.value(at, id))
-      }
-    }
-  }
-
-  columns = corrected.columns
-  prove every right: Store {
-    if corrected.shows(right) {
-      draft_spec.is_frozen(rule, corrected.records, columns, id) == right.is_frozen(rule, id)
-        and every value: Value {
-          draft_spec.gives(rule.formula, columns, id, value) == right.gives(rule.formula, id, value)
-        }
-    }
-  } by {
-    same_verdict(rule, right, corrected.records, columns, id)
-  }
-
-  if not is_frozen_in_draft(rule, corrected.records, columns, id) { return none }
-  kept = columns[at].get(id)
-  current = derive(rule.formula, columns, id)
-  if current == kept { return none }
-  FrozenDifference { cell: cell_at(corrected.store.schema, at, id), kept, current }
-}
-
-fn fault(write: Write, stored: Draft, corrected: Draft) -> Fault {
-  proved require stored.holds(none) and identical(corrected.store, stored.store)
-  proved require identical(corrected.records, stored.records)
-  proved require write.before == stored.store.value_of(write.cell) and write.before != write.after
-  proved require not corrected.is_batch and corrected.is_due(write)
-  claim (result is :original)
-    == not stored.store.obeys_rule(stored.store.schema.place(write.cell), write.cell.id)
-  claim has_stale_causes(corrected, write.cell, result)
-  claim every right: Store {
-    if corrected.shows(right) { has_right_causes(stored.store, right, write.cell, result) }
-  }
-
-  schema = stored.store.schema
-  id = write.cell.id
-  rule = schema.fields[schema.tables[write.cell.table][write.cell.field]].rule
-    else panic("only a derived field is written")
-
-  // Each of these steps saves a long search.
-  spec at = schema.place(write.cell)
-  prove identical(schema.rule_of(write.cell), rule) and reads_before(rule, at)
-  prove stored.shows(stored.store)
-  proof same_verdict(rule, stored.store, stored.records, stored.columns, id)
-  proof later_fields_are_unread(rule, corrected, at, id, write.after)
-
-  if is_frozen_in_draft(rule, stored.records, stored.columns, id) {
-    cells = freezing_cells(rule, stored, id)
-
-    // It isn't frozen any more, so each of these was corrected.
-    prove every cell in cells { is_corrected(corrected, cell) } by {
-      thawed_by_correction(rule, corrected, cell)
-    }
-
-    return :inherited(cells)
-  }
-
-  if derive(rule.formula, stored.columns, id) != write.before { return :original }
-  :inherited(misleading_cells(corrected, rule.formula, id))
-}
-
-// The stale stages, or the stale link, that made a live value look frozen.
-fn freezing_cells(rule: Rule, stored: Draft, id: Str) -> List<Cell> {
-  proved require stored.holds(none) and can_read(rule.formula, stored.columns)
-  claim if stored.store.is_frozen(rule, id) { not result.is_empty() }
-  claim every cell: Cell {
-    result.has(cell)
-      == (cell.id == id
-        and looks_frozen_by(stored.store, rule, id, stored.store.schema.place(cell)))
-  }
-
-  schema = stored.store.schema
-  var cells = List<Cell>()
-  for done, freeze in rule.freezes {
-    invariant every cell: Cell {
-      cells.has(cell)
-        == (cell.id == id
-          and is_freezing(stored.store, rule.freezes[..done], id, schema.place(cell)))
-    }
-
-    if stored.columns[freeze.field].is_at(freeze.stages, id) {
-      cells.push_unique(cell_at(schema, freeze.field, id))
-    }
-  }
-
-  if freezing_link_in_draft(rule, stored.records, stored.columns, id) is some(link) {
-    cells.push_unique(cell_at(schema, link, id))
-  }
-
-  cells
-}
-
-// The cells whose corrections change what a formula gives for the record `id`.
-fn misleading_cells(corrected: Draft, formula: Formula, id: Str) -> List<Cell> {
-  proved require can_read(formula, corrected.columns)
-  claim every before: Value, after: Value {
-    if corrected.store.gives(formula, id, before)
-        and draft_spec.gives(formula, corrected.columns, id, after)
-        and before != after {
-      not result.is_empty() and every cell in result {
-        is_operand(formula, corrected.store.schema.place(cell)) and is_corrected(corrected, cell)
-      }
-    }
-  }
-
-  claim every right: Store, cell: Cell {
-    if corrected.shows(right) {
-      result.has(cell) == misleads_formula(
-        corrected.store,
-        right,
-        formula,
-        id,
-        corrected.store.schema.place(cell),
-        cell.id,
-      )
-    }
-  }
-
-  schema = corrected.store.schema
-  columns = corrected.columns
-  match formula {
-    :copied(link, source) => {
-      if has_moved(columns[link], id) { return [cell_at(schema, link, id)] }
-      parent = named_id(columns[link].get(id)) else panic("a copy with no parent inherits nothing")
-      [cell_at(schema, source, parent)]
-    }
-    :count(link, _) | :sum(link, _, _) => {
-      cells = misleading_children(corrected, formula, link, id)
-      prove every before: Value, after: Value {
-        if cells.is_empty()
-            and corrected.store.gives(formula, id, before)
-            and draft_spec.gives(formula, columns, id, after) {
-          before == after
-        }
-      } by {
-        blameless_is_unchanged(corrected, formula, id, before, after)
-      }
-
-      cells
-    }
-  }
-}
-
-fn misleading_children(corrected: Draft, formula: Formula, link: Position, id: Str) -> List<Cell> {
-  proved require can_read(formula, corrected.columns) and link == formula.link()
-  claim every cell: Cell {
-    result.has(cell)
-      == (was_or_is_child(corrected.columns[link], cell.id, id)
-        and is_misleading(corrected, formula, cell.id, id, corrected.store.schema.place(cell)))
-  }
-
-  claim if result.is_empty() { is_blameless(corrected, formula, id) }
-
-  schema = corrected.store.schema
-  columns = corrected.columns
-  children = Set.of(columns[link].stored.children(id) + columns[link].children(id))
-  prove every child: Text {
-    children.has(child) == was_or_is_child(columns[link], child, id)
-  }
-
-  var cells = List<Cell>()
-  for child in children {
-    invariant every cell: Cell {
-      cells.has(cell)
-        == (children.has(cell.id)
-          and not _rest.has(cell.id)
-          and is_misleading(corrected, formula, cell.id, id, schema.place(cell)))
-    }
-
-    invariant if cells.is_empty() {
-      every done in children {
-        _rest.has(done) or has_same_part(corrected, formula, done, id)
-      }
-    }
-
-    cells.append(cells_at(schema, misleading_fields(corrected, formula, link, child, id), child))
-  }
-
-  cells
-}
-
-fn cells_at(schema: Schema, fields: [Position], id: Str) -> List<Cell> {
-  claim every cell: Cell {
-    result.has(cell) == (fields.has(schema.place(cell)) and cell.id == id)
-  }
-
-  claim result.size == fields.size
-
-  fields.map(at => cell_at(schema, at, id))
-}
-
-// The fields of a child, if any, that made it add the wrong amount to its parent's count or sum.
-fn misleading_fields(
-  corrected: Draft,
-  formula: Formula,
-  link: Position,
-  child: Str,
-  parent: Str,
-) -> List<Position> {
-  proved require can_read(formula, corrected.columns) and link == formula.link()
-  claim every at: Position {
-    result.has(at) == is_misleading(corrected, formula, child, parent, at)
-  }
-
-  claim result.is_empty() == has_same_part(corrected, formula, child, parent)
-
-  columns = corrected.columns
-  was_out = is_left_out_in_store(corrected.store, formula.exclusions(), child)
-  is_out = is_left_out_in_draft(formula.exclusions(), columns, child)
-  was_child = named_id(columns[link].stored.get(child)) == parent
-  is_child = named_id(columns[link].get(child)) == parent
-  old_share = if was_child and not was_out {
-    share(formula, at => columns[at].stored.get(child))
-  } else {
-    0
-  }
-
-  new_share = if is_child and not is_out { share(formula, at => columns[at].get(child)) } else { 0 }
-
-  if old_share == new_share { return [] }
-  if was_child != is_child { return [link] }
-  if was_out != is_out {
-    return misleading_exclusions(formula.exclusions(), columns, child)
-  }
-
-  :sum(_, source, _) = formula else panic("a child adds 1 to any count that includes it")
-  [source]
-}
-
-// The fields that left a child out and shouldn't have, or should have and didn't.
-fn misleading_exclusions(
-  exclusions: [Exclusion],
-  columns: [Overlay],
-  child: Str,
-) -> List<Position> {
-  claim every at: Position {
-    result.has(at) == has_new_verdict(exclusions, columns, child, at)
-  }
-
-  var fields = List<Position>()
-  for exclusion in exclusions {
-    column = columns[exclusion.field]
-    if exclusion.values.has(column.stored.get(child)) != exclusion.values.has(column.get(child)) {
-      fields.push_unique(exclusion.field)
-    }
-  }
-
-  fields
-}
-
-fn has_moved(link: Overlay, id: Str) -> Bool {
-  named_id(link.stored.get(id)) != named_id(link.get(id))
-}
-
-// What a child with these fields adds to a count or a sum that includes it.
-inline fn share(formula: Formula, field: fn(Position) -> Value) -> Int {
-  :sum(_, source, _) = formula else return 1
-  if field(source) is :int(amount) { amount } else { 0 }
 }
