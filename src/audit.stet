@@ -11,10 +11,10 @@ import ./draft_spec { can_read }
 import ./proofs/agreement { fits, same_members, same_parts, same_verdict }
 import ./rules {
   derive, freezing_link_in_draft, is_frozen_in_draft, is_left_out_in_draft, is_left_out_in_store,
+  part_in_draft, part_in_store,
 }
 import ./schema { Exclusion, Formula, Freeze, Position, Rule, Schema, reads_before }
 import ./store { Store, is_cell, number_in }
-import ./totals { new_part }
 import ./values { Cell, UnaddableSum, Value, Write }
 
 pub type Fault =

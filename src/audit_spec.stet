@@ -132,7 +132,7 @@ spec fn misleads_total(
 ) -> Bool {
   link = formula.link()
   exclusions = formula.exclusions()
-  added(stored, formula, child, parent) != added(right, formula, child, parent)
+  stored.part(formula, parent, child) != right.part(formula, parent, child)
     and if stored.parent(link, child) != right.parent(link, child) {
       at == link
     } else if stored.is_left_out(exclusions, child) != right.is_left_out(exclusions, child) {
@@ -142,12 +142,6 @@ spec fn misleads_total(
     } else {
       formula is :sum(_, source, _) and at == source
     }
-}
-
-// What a record adds to this parent's count or sum.
-spec fn added(store: Store, formula: Formula, child: Str, parent: Str) -> Int {
-  if not store.includes(formula.link(), formula.exclusions(), parent, child) { return 0 }
-  if formula is :sum(_, source, _) { number_in(store.value(source, child)) } else { 1 }
 }
 
 spec fn has_earlier_causes(findings: [Finding], at: Int) -> Bool {

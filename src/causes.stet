@@ -186,23 +186,17 @@ fn misleading_fields(
 
   claim result.is_empty() == has_same_part(corrected, formula, child, parent)
 
+  // A sum only inherits a fault if it can be added up both as it's stored and as it's corrected.
   columns = corrected.columns
-  was_out = is_left_out_in_store(corrected.store, formula.exclusions(), child)
-  is_out = is_left_out_in_draft(formula.exclusions(), columns, child)
-  was_child = named_id(columns[link].stored.get(child)) == parent
-  is_child = named_id(columns[link].get(child)) == parent
-  old_share = if was_child and not was_out {
-    share(formula, at => columns[at].stored.get(child))
-  } else {
-    0
-  }
+  old_part = part_in_store(corrected.store, formula, parent, child) else panic("it was added up")
+  new_part = part_in_draft(formula, columns, parent, child) else panic("it was added up")
+  if old_part == new_part { return [] }
+  if has_moved(columns[link], child) { return [link] }
 
-  new_share = if is_child and not is_out { share(formula, at => columns[at].get(child)) } else { 0 }
-
-  if old_share == new_share { return [] }
-  if was_child != is_child { return [link] }
-  if was_out != is_out {
-    return misleading_exclusions(formula.exclusions(), columns, child)
+  exclusions = formula.exclusions()
+  was_left_out = is_left_out_in_store(corrected.store, exclusions, child)
+  if was_left_out != is_left_out_in_draft(exclusions, columns, child) {
+    return misleading_exclusions(exclusions, columns, child)
   }
 
   :sum(_, source, _) = formula else panic("a child adds 1 to any count that includes it")
@@ -231,11 +225,5 @@ fn misleading_exclusions(
 }
 
 fn has_moved(link: Overlay, id: Str) -> Bool {
-  named_id(link.stored.get(id)) != named_id(link.get(id))
-}
-
-// What a child with these fields adds to a count or a sum that includes it.
-inline fn share(formula: Formula, field: fn(Position) -> Value) -> Int {
-  :sum(_, source, _) = formula else return 1
-  if field(source) is :int(amount) { amount } else { 0 }
+  link.is_edited(id) and named_id(link.stored.get(id)) != named_id(link.get(id))
 }

@@ -100,6 +100,12 @@ internal spec fn included(
   links.child_ids(parent).filter(child => not is_left_out(exclusions, columns, child))
 }
 
+// What a record adds to this parent's count or sum.
+internal spec fn part(formula: Formula, columns: [Overlay], parent: Str, child: Str) -> Int {
+  if not includes(columns, formula.link(), formula.exclusions(), parent, child) { return 0 }
+  if formula is :sum(_, source, _) { number_at(columns, source, child) } else { 1 }
+}
+
 internal spec fn number_at(columns: [Overlay], at: Position, id: Str) -> Int {
   if at < columns.size and columns[at].get(id) is :int(number) { number } else { 0 }
 }

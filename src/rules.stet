@@ -95,6 +95,25 @@ internal fn is_left_out_in_store(store: Store, exclusions: [Exclusion], child: S
   exclusions.any(exclusion => exclusion.values.has(store.columns[exclusion.field].get(child)))
 }
 
+internal fn part_in_store(store: Store, formula: Formula, parent: Str, child: Str) -> Int? {
+  if is_left_out_in_store(store, formula.exclusions(), child) { return 0 }
+  part(formula, parent, at => store.columns[at].get(child))
+}
+
+internal fn part_in_draft(formula: Formula, columns: [Overlay], parent: Str, child: Str) -> Int? {
+  if is_left_out_in_draft(formula.exclusions(), columns, child) { return 0 }
+  part(formula, parent, at => columns[at].get(child))
+}
+
+// What a record with these fields adds to a parent's count or sum, or none if it isn't a number.
+inline fn part(formula: Formula, parent: Str, field: fn(Position) -> Value) -> Int? {
+  match formula {
+    :copied(_, _) => panic("a copy isn't a total")
+    :count(link, _) => if named_id(field(link)) == parent { 1 } else { 0 }
+    :sum(link, source, _) => if named_id(field(link)) == parent { amount(field(source)) } else { 0 }
+  }
+}
+
 // What a value adds to a sum. Skipping a text such as "12" would hide a wrong total.
 internal fn amount(value: Value) -> Int? {
   match value {

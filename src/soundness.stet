@@ -380,6 +380,12 @@ internal spec fn Store.included(
   ids.keys().filter(child => @includes(link, exclusions, parent, child))
 }
 
+// What a record adds to this parent's count or sum.
+internal spec fn Store.part(self, formula: Formula, parent: Str, child: Str) -> Int {
+  if not @includes(formula.link(), formula.exclusions(), parent, child) { return 0 }
+  if formula is :sum(_, source, _) { number_in(@value(source, child)) } else { 1 }
+}
+
 internal spec fn number_in(value: Value) -> Int {
   if value is :int(number) { number } else { 0 }
 }

@@ -6,8 +6,7 @@ import ./column { Overlay, named_id }
 import ./draft_spec { can_read }
 import ./proofs/agreement { fits, same_parts }
 import ./rules {
-  amount, edited_children, is_at_stage_in_store, is_left_out_in_draft, is_left_out_in_store,
-  may_have_changed,
+  edited_children, is_at_stage_in_store, may_have_changed, part_in_draft, part_in_store,
 }
 import ./schema { Formula, Position, Rule }
 import ./store { Store, number_in }
@@ -104,30 +103,15 @@ fn adjusted(
   for done, child in children {
     invariant total
       == stored
-        - children[..done].sum(each => old_part(store, formula, parent, each))
-        + children[..done].sum(each => new_part(columns, formula, parent, each))
+        - children[..done].sum(each => store.part(formula, parent, each))
+        + children[..done].sum(each => draft_spec.part(formula, columns, parent, each))
 
-    if not is_left_out_in_store(store, formula.exclusions(), child) {
-      total -= part(formula, parent, at => store.columns[at].get(child))
-        else panic("a live sum has only numbers")
-    }
-
-    if not is_left_out_in_draft(formula.exclusions(), columns, child) {
-      total += try part(formula, parent, at => columns[at].get(child))
-    }
+    total -= part_in_store(store, formula, parent, child) else panic("a live sum has only numbers")
+    total += try part_in_draft(formula, columns, parent, child)
   }
 
   proof adjusting_agrees(store, formula, columns, parent, stored, children)
   :int(try Int.of(total))
-}
-
-// What an included child with these fields adds to a parent's total, or none if it isn't a number.
-inline fn part(formula: Formula, parent: Str, field: fn(Position) -> Value) -> Int? {
-  match formula {
-    :copied(_, _) => panic("a copy isn't a total")
-    :count(link, _) => if named_id(field(link)) == parent { 1 } else { 0 }
-    :sum(link, source, _) => if named_id(field(link)) == parent { amount(field(source)) } else { 0 }
-  }
 }
 
 // The claims are written in these terms.
@@ -153,19 +137,6 @@ spec fn is_under(families: Map<Text, Set<Text>>, parent: Str, child: Str) -> Boo
 spec fn is_under_both(families: Map<Text, Set<Text>>, link: Overlay, child: Str) -> Bool {
   (if named_id(link.stored.get(child)) is some(left) { is_under(families, left, child) })
     and (if named_id(link.get(child)) is some(joined) { is_under(families, joined, child) })
-}
-
-spec fn old_part(store: Store, formula: Formula, parent: Str, child: Str) -> Int {
-  if not store.includes(formula.link(), formula.exclusions(), parent, child) { return 0 }
-  if formula is :sum(_, source, _) { number_in(store.value(source, child)) } else { 1 }
-}
-
-internal spec fn new_part(columns: [Overlay], formula: Formula, parent: Str, child: Str) -> Int {
-  if not draft_spec.includes(columns, formula.link(), formula.exclusions(), parent, child) {
-    return 0
-  }
-
-  if formula is :sum(_, source, _) { draft_spec.number_at(columns, source, child) } else { 1 }
 }
 
 spec fn is_addable(columns: [Overlay], formula: Formula, parent: Str, child: Str) -> Bool {

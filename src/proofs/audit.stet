@@ -162,8 +162,8 @@ spec fn is_blameless(corrected: Draft, formula: Formula, id: Str) -> Bool {
 }
 
 spec fn has_same_part(corrected: Draft, formula: Formula, child: Str, parent: Str) -> Bool {
-  added(corrected.store, formula, child, parent)
-    == new_part(corrected.columns, formula, parent, child)
+  corrected.store.part(formula, parent, child)
+    == draft_spec.part(formula, corrected.columns, parent, child)
 }
 
 spec fn is_misleading(

@@ -24,8 +24,8 @@ proof fn adjusting_agrees(
       == (value is :int(total)
         and total
           == stored
-            - children.sum(child => old_part(store, formula, parent, child))
-            + children.sum(child => new_part(columns, formula, parent, child)))
+            - children.sum(child => store.part(formula, parent, child))
+            + children.sum(child => draft_spec.part(formula, columns, parent, child)))
   }
 
   were = store.included(formula.link(), formula.exclusions(), parent)
@@ -34,24 +34,24 @@ proof fn adjusting_agrees(
     were,
     are,
     children,
-    child => old_part(store, formula, parent, child),
-    child => new_part(columns, formula, parent, child),
+    child => store.part(formula, parent, child),
+    child => draft_spec.part(formula, columns, parent, child),
   )
   if formula is :sum(_, source, _) {
     sum_same(
       were,
-      child => old_part(store, formula, parent, child),
+      child => store.part(formula, parent, child),
       child => number_in(store.value(source, child)),
     )
     sum_same(
       are,
-      child => new_part(columns, formula, parent, child),
+      child => draft_spec.part(formula, columns, parent, child),
       child => draft_spec.number_at(columns, source, child),
     )
     prove every child: Text { is_addable(columns, formula, parent, child) }
   } else {
-    sum_bounds(were, child => old_part(store, formula, parent, child), 1, 1)
-    sum_bounds(are, child => new_part(columns, formula, parent, child), 1, 1)
+    sum_bounds(were, child => store.part(formula, parent, child), 1, 1)
+    sum_bounds(are, child => draft_spec.part(formula, columns, parent, child), 1, 1)
   }
 }
 
