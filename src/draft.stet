@@ -2,13 +2,14 @@
 
 part proofs/draft
 
+import ./affected { EditedFamilies, affected_ids, edited_families, has_edited_children }
 import ./column { Overlay }
 import ./draft_spec { can_read }
-import ./proofs/agreement { fits, same_verdict, untouched_reads_alike }
+import ./proofs/agreement { fits, same_verdict, unchanged_inputs_read_alike }
 import ./records { Records }
 import ./rules {
-  affected, amount, derive, freezing_link_in_draft, is_at_stage_in_store, is_frozen_in_draft,
-  is_left_out_in_draft, is_unaffected, is_untouched,
+  amount, derive, freezing_link_in_draft, is_at_stage_in_store, is_frozen_in_draft,
+  is_left_out_in_draft,
 }
 import ./schema { Formula, Position, Rule, Schema }
 import ./store {
@@ -177,9 +178,10 @@ fn Draft.keeps(self, at: Position, rule: Rule, id: Str) -> Bool {
 
 // The records whose value has to be worked out. A batch begins with nothing stale, so it only
 // needs those that its edits affect.
-fn Draft.ids_to_check(self, at: Position, rule: Rule) -> List<Text> {
+fn Draft.ids_to_check(self, at: Position, rule: Rule, families: EditedFamilies) -> List<Text> {
   proved require at < @columns.size and identical(@store.schema.fields[at].rule, rule)
   proved require not @is_batch or @store.is_sound()
+  proved require not @is_batch or has_edited_children(families, rule.formula, @columns[..at])
   claim every id in result {
     @exists(@store.schema.fields[at].name.table, id) and not @is_kept(at, rule, id)
   }
@@ -191,7 +193,7 @@ fn Draft.ids_to_check(self, at: Position, rule: Rule) -> List<Text> {
 
   table = @store.schema.fields[at].name.table
   var ids = if @is_batch {
-    var touched = affected(@store, at, rule, @records, @columns)
+    var touched = affected_ids(self, at, rule, families)
     touched.extend(@records.edited_ids(table))
     touched.into_list()
   } else {
@@ -213,7 +215,7 @@ fn Draft.ids_to_check(self, at: Position, rule: Rule) -> List<Text> {
         and @store.exists(table, id)
         and not @records.is_new(table, id)
         and not @columns[at].is_edited(id)
-        and is_unaffected(@store, rule, @records, @columns, id)
+        and draft_spec.can_skip(@store, rule, @records, @columns[..at], id)
     }
   }
 
@@ -221,11 +223,11 @@ fn Draft.ids_to_check(self, at: Position, rule: Rule) -> List<Text> {
     if @store.obeys_rule(at, id)
         and not @records.is_new(table, id)
         and not @columns[at].is_edited(id)
-        and is_unaffected(@store, rule, @records, @columns, id) {
+        and draft_spec.can_skip(@store, rule, @records, @columns[..at], id) {
       @is_settled(at, id)
     }
   } by {
-    unaffected_stays_right(self, at, rule, id)
+    skipped_stays_right(self, at, rule, id)
   }
 
   ids
@@ -271,9 +273,15 @@ internal fn Draft.settle(edit self) -> Outcome {
     }
 
     rule = field.rule else continue
-    ids = @ids_to_check(at, rule)
+    families = if @is_batch {
+      edited_families(rule.formula, @columns[..at])
+    } else {
+      EditedFamilies()
+    }
+
+    ids = @ids_to_check(at, rule, families)
     totals: Map<Text, Total> = if @is_batch {
-      adjusted_totals(@store, rule, @columns[..at], ids)
+      adjusted_totals(@store, rule, @columns[..at], ids, families)
     } else {
       Map()
     }

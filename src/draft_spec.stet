@@ -1,10 +1,11 @@
 // What a rule means for a draft's columns. Where soundness.stet has the same idea for stored
 // records, the two share a name, so write this one with its prefix, as in `draft_spec.is_frozen`.
-// Keep these apart from the code that they check, in rules.stet.
+// Keep these apart from the code that they check, in rules.stet and affected.stet.
 
 import ./column { Overlay, named_id }
 import ./records { Records }
 import ./schema { Exclusion, Formula, Position, Rule }
+import ./store { Store }
 import ./values { Value }
 
 internal spec fn is_frozen(rule: Rule, records: Records, columns: [Overlay], id: Str) -> Bool {
@@ -108,4 +109,63 @@ internal spec fn part(formula: Formula, columns: [Overlay], parent: Str, child: 
 
 internal spec fn number_at(columns: [Overlay], at: Position, id: Str) -> Int {
   if at < columns.size and columns[at].get(id) is :int(number) { number } else { 0 }
+}
+
+// Whether nothing that a record's rule reads has changed, or it stays at a frozen stage.
+internal spec fn can_skip(
+  store: Store,
+  rule: Rule,
+  records: Records,
+  columns: [Overlay],
+  id: Str,
+) -> Bool {
+  opaque
+
+  has_unchanged_inputs(rule, records, columns, id)
+    or (store.is_at_stage(rule, id)
+      and every freeze in rule.freezes { is_unedited(columns, freeze.field, id) })
+}
+
+// Whether all that a record's rule reads is as it's stored.
+internal spec fn has_unchanged_inputs(
+  rule: Rule,
+  records: Records,
+  columns: [Overlay],
+  id: Str,
+) -> Bool {
+  (every freeze in rule.freezes { is_unedited(columns, freeze.field, id) }) and match rule.formula {
+    :copied(link, source) => is_unedited(columns, link, id)
+      and (if columns[link].stored.is_link and named_id(columns[link].get(id)) is some(parent) {
+        source < columns.size
+          and columns[source].get(parent) == columns[source].stored.get(parent)
+          and if rule.frozen_by_link_to is some(table) {
+            records.exists(table, parent) == records.existed(table, parent)
+          }
+      })
+    :count(..) | :sum(..) => every child: Text {
+      not is_edited_child_of(rule.formula, columns, id, child)
+    }
+  }
+}
+
+// Whether a record is an old or a new child of this parent, with an edit that its total reads.
+internal spec fn is_edited_child_of(
+  formula: Formula,
+  columns: [Overlay],
+  parent: Str,
+  child: Str,
+) -> Bool {
+  link = columns.get(formula.link()) else return false
+  (named_id(link.stored.get(child)) == parent or named_id(link.get(child)) == parent)
+    and not is_unedited_child(formula, columns, child)
+}
+
+internal spec fn is_unedited_child(formula: Formula, columns: [Overlay], child: Str) -> Bool {
+  is_unedited(columns, formula.link(), child)
+    and (every exclusion in formula.exclusions() { is_unedited(columns, exclusion.field, child) })
+    and if formula is :sum(_, source, _) { is_unedited(columns, source, child) }
+}
+
+internal spec fn is_unedited(columns: [Overlay], at: Position, id: Str) -> Bool {
+  at < columns.size and not columns[at].is_edited(id)
 }

@@ -2,12 +2,11 @@
 
 part proofs/totals
 
+import ./affected { EditedFamilies, has_edited_children }
 import ./column { Overlay, named_id }
 import ./draft_spec { can_read }
 import ./proofs/agreement { fits, same_parts }
-import ./rules {
-  edited_children, is_at_stage_in_store, may_have_changed, part_in_draft, part_in_store,
-}
+import ./rules { is_at_stage_in_store, part_in_draft, part_in_store }
 import ./schema { Formula, Position, Rule }
 import ./store { Store, number_in }
 import ./values { Value }
@@ -24,18 +23,19 @@ internal fn adjusted_totals(
   rule: Rule,
   earlier: [Overlay],
   parents: [Text],
+  families: EditedFamilies,
 ) -> Map<Text, Total> {
   proved require store.is_sound() and overlays(earlier, store)
   proved require store.schema.fields.get(earlier.size) is some(field)
     and identical(field.rule, rule)
+  proved require has_edited_children(families, rule.formula, earlier)
   claim every parent: Text {
     if result.get(parent) is some(total) { total.is_right(rule.formula, earlier, parent) }
   }
 
   var totals = Map<Text, Total>()
-  (:count(link, _) | :sum(link, _, _)) = rule.formula else return totals
+  if rule.formula is :copied(_, _) { return totals }
   table = store.schema.fields[earlier.size].name.table
-  edited = by_parent(earlier[link], edited_children(rule.formula, earlier, link))
   for parent in parents {
     invariant every done: Text {
       if totals.get(done) is some(total) { total.is_right(rule.formula, earlier, done) }
@@ -47,32 +47,12 @@ internal fn adjusted_totals(
 
     prove store.obeys_rule(earlier.size, parent)
     :int(stored) = store.columns[earlier.size].get(parent) else panic("a live total is a number")
-    children = edited.get(parent)?.keys() else []
+    children = families.get(parent)?.keys() else []
     value = adjusted(store, rule.formula, earlier, parent, stored, children)
     totals[parent] = Total { value, edited: children }
   }
 
   totals
-}
-
-// Puts each child under both its old and its new parent.
-fn by_parent(link: Overlay, children: [Text]) -> Map<Text, Set<Text>> {
-  claim every child in children { is_under_both(result, link, child) }
-
-  var families = Map<Text, Set<Text>>()
-  for done, child in children {
-    invariant every each in children[..done] { is_under_both(families, link, each) }
-
-    if named_id(link.stored.get(child)) is some(old_parent) {
-      families.get_or_insert(old_parent, Set()).add(child)
-    }
-
-    if named_id(link.get(child)) is some(new_parent) {
-      families.get_or_insert(new_parent, Set()).add(child)
-    }
-  }
-
-  families
 }
 
 // Swaps these children's old parts in a stored total for their new ones. It returns none if a new
@@ -88,7 +68,7 @@ fn adjusted(
   proved require formula is not :copied(_, _) and can_read(formula, columns)
   proved require overlays(columns, store) and store.gives(formula, parent, :int(stored))
   proved require children.all_distinct(id => id) and every child: Text {
-    if may_have_changed(formula, columns, parent, child) { children.has(child) }
+    if draft_spec.is_edited_child_of(formula, columns, parent, child) { children.has(child) }
   }
 
   claim every value: Value {
@@ -128,15 +108,6 @@ internal spec fn Total.is_right(self, formula: Formula, columns: [Overlay], pare
 spec fn overlays(columns: [Overlay], store: Store) -> Bool {
   columns.size <= store.columns.size
     and every at, column in columns { identical(column.stored, store.columns[at]) }
-}
-
-spec fn is_under(families: Map<Text, Set<Text>>, parent: Str, child: Str) -> Bool {
-  families.get(parent) is some(children) and children.has(child)
-}
-
-spec fn is_under_both(families: Map<Text, Set<Text>>, link: Overlay, child: Str) -> Bool {
-  (if named_id(link.stored.get(child)) is some(left) { is_under(families, left, child) })
-    and (if named_id(link.get(child)) is some(joined) { is_under(families, joined, child) })
 }
 
 spec fn is_addable(columns: [Overlay], formula: Formula, parent: Str, child: Str) -> Bool {

@@ -3,7 +3,6 @@
 import ../column { Overlay, named_id }
 import ../draft_spec { can_read }
 import ../records { Records }
-import ../rules { is_untouched }
 import ../schema { Exclusion, Position, Rule, reads_before }
 import ../store { Store, number_in }
 import ../values { Value }
@@ -117,8 +116,8 @@ spec fn includes_alike(
   }
 }
 
-// It's safe to skip an untouched record: its rule reads just what it read before the edits.
-pub proof fn untouched_reads_alike(
+// If a record's inputs are unchanged, its rule reads just what it read before the edits.
+pub proof fn unchanged_inputs_read_alike(
   rule: Rule,
   store: Store,
   records: Records,
@@ -129,6 +128,6 @@ pub proof fn untouched_reads_alike(
   require reads_before(rule, columns.size) and can_read(rule.formula, columns)
   require identical(records.stored, store.records) and columns.size <= store.columns.size
   require every at, column in columns { identical(column.stored, store.columns[at]) }
-  require is_untouched(rule, records, columns, id)
+  require draft_spec.has_unchanged_inputs(rule, records, columns, id)
   claim reads_alike(rule, store, records, columns, id)
 }

@@ -2,18 +2,17 @@
 
 part of draft
 
-// It's safe to skip an unaffected record: its rule says just what it said before the edits, or else
-// it's kept.
-proof fn unaffected_stays_right(draft: Draft, at: Position, rule: Rule, id: Str) {
+// A skipped record's rule says just what it said before the edits, or else its value is kept.
+proof fn skipped_stays_right(draft: Draft, at: Position, rule: Rule, id: Str) {
   require at < draft.columns.size and identical(draft.store.schema.fields[at].rule, rule)
   require fits(id) and draft.store.obeys_rule(at, id)
   require not draft.records.is_new(draft.store.schema.fields[at].name.table, id)
   require not draft.columns[at].is_edited(id)
-    and is_unaffected(draft.store, rule, draft.records, draft.columns, id)
+    and draft_spec.can_skip(draft.store, rule, draft.records, draft.columns[..at], id)
   claim draft.is_settled(at, id)
 
-  if is_untouched(rule, draft.records, draft.columns, id) {
-    untouched_reads_alike(rule, draft.store, draft.records, draft.columns[..at], id)
+  if draft_spec.has_unchanged_inputs(rule, draft.records, draft.columns[..at], id) {
+    unchanged_inputs_read_alike(rule, draft.store, draft.records, draft.columns[..at], id)
     same_verdict(rule, draft.store, draft.records, draft.columns[..at], id)
   }
 }

@@ -15,7 +15,7 @@ proof fn adjusting_agrees(
   require Int.min_value() <= stored <= Int.max_value()
     and store.gives(formula, parent, :int(stored))
   require children.all_distinct(id => id) and every child: Text {
-    if may_have_changed(formula, columns, parent, child) { children.has(child) }
+    if draft_spec.is_edited_child_of(formula, columns, parent, child) { children.has(child) }
   }
 
   require every child in children { fits(child) and is_addable(columns, formula, parent, child) }
