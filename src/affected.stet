@@ -5,6 +5,7 @@ import ./draft { Draft }
 import ./draft_spec
 import ./schema { Formula, Position, Rule }
 import ./store { Store }
+import ./values { Value }
 
 // For each parent, its old and new children that have an edit which a count or a sum reads.
 internal type EditedFamilies = Map<Text, Set<Text>>
@@ -83,16 +84,21 @@ internal fn edited_families(formula: Formula, columns: [Overlay]) -> EditedFamil
   for done, child in children {
     invariant every each in children[..done] { is_under_both(families, columns[link], each) }
 
-    if named_id(columns[link].stored.get(child)) is some(old_parent) {
-      families.get_or_insert(old_parent, Set()).add(child)
-    }
-
-    if named_id(columns[link].get(child)) is some(new_parent) {
-      families.get_or_insert(new_parent, Set()).add(child)
-    }
+    add_child(edit families, columns[link].stored.get(child), child)
+    add_child(edit families, columns[link].get(child), child)
   }
 
   families
+}
+
+fn add_child(edit families: EditedFamilies, link: Value, child: Str) {
+  claim every parent: Text, other: Text {
+    is_under(families, parent, other)
+      == (is_under(old families, parent, other) or (other == child and named_id(link) == parent))
+  }
+
+  parent = named_id(link) else return
+  families.get_or_insert(parent, Set()).add(child)
 }
 
 // The children with an edit to any field that a count or a sum reads. One may be listed twice.

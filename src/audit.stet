@@ -5,7 +5,7 @@ part audit_spec, causes, frozen_differences, proofs/audit
 import graph
 import ./column { Overlay, named_id }
 import ./draft {
-  Draft, Outcome, cell_at, has_only_writes, is_in_field_order, settled_is_follow_up, shown_alike,
+  Draft, Outcome, has_only_writes, is_in_field_order, settled_is_follow_up, shown_alike,
 }
 import ./draft_spec { can_read }
 import ./proofs/agreement { fits, same_members, same_parts, same_verdict }
@@ -13,7 +13,7 @@ import ./rules {
   derive, freezing_link_in_draft, is_frozen_in_draft, is_left_out_in_draft, is_left_out_in_store,
   part_in_draft, part_in_store,
 }
-import ./schema { Exclusion, Formula, Freeze, Position, Rule, Schema, reads_before }
+import ./schema { Exclusion, Formula, Freeze, Position, Rule, Schema, cell_at, reads_before }
 import ./store { Store, is_cell, number_in }
 import ./values { Cell, UnaddableSum, Value, Write }
 

@@ -8,14 +8,13 @@ import ./draft_spec { can_read }
 import ./proofs/agreement { fits, same_verdict, unchanged_inputs_read_alike }
 import ./records { Records }
 import ./rules {
-  amount, derive, freezing_link_in_draft, is_at_stage_in_store, is_frozen_in_draft,
-  is_left_out_in_draft,
+  Answer, freezing_link_in_draft, fresh_answer, is_at_stage_in_store, is_frozen_in_draft,
 }
-import ./schema { Formula, Position, Rule, Schema }
+import ./schema { Formula, Position, Rule, Schema, cell_at }
 import ./store {
   Store, is_cell, is_in_write_order, is_mistake, lists_sum, one_more_change, only_due_values_change,
 }
-import ./totals { Total, adjusted_totals }
+import ./totals { adjusted_totals }
 import ./values { BatchError, Cell, Change, DataError, UnaddableSum, Value, Write }
 
 internal type Draft {
@@ -280,7 +279,7 @@ internal fn Draft.settle(edit self) -> Outcome {
     }
 
     ids = @ids_to_check(at, rule, families)
-    totals: Map<Text, Total> = if @is_batch {
+    totals: Map<Text, Answer> = if @is_batch {
       adjusted_totals(@store, rule, @columns[..at], ids, families)
     } else {
       Map()
@@ -309,13 +308,10 @@ fn settle_field(
   earlier: [Overlay],
   edit column: Overlay,
   ids: [Text],
-  totals: Map<Text, Total>,  // Counts or sums that are already worked out.
+  take totals: Map<Text, Answer>,  // Counts or sums that are already worked out.
 ) -> Outcome {
   proved require can_read(formula, earlier)
-  proved require every id: Text {
-    if totals.get(id) is some(total) { total.is_right(formula, earlier, id) }
-  }
-
+  proved require draft_spec.are_answers(totals, schema, formula, earlier)
   claim identical(column.stored, old column.stored)
   claim every id in ids {
     draft_spec.gives(formula, earlier, id, column.get(id))
@@ -343,15 +339,18 @@ fn settle_field(
   }
 
   var writes = List<Write>(), unaddable = List<UnaddableSum>()
+  var unused = totals
   for id in ids {
     invariant every write in writes { is_right(write, schema, formula, earlier, column) }
+    invariant draft_spec.are_answers(unused, schema, formula, earlier)
 
-    adjusted = totals.get(id)
-    derived = if adjusted is some(total) { total.value } else { derive(formula, earlier, id) }
-    after = derived else {
-      stopped_by = non_numbers(schema, formula, earlier, id, adjusted)
-      unaddable.push(UnaddableSum { cell: cell_at(schema, earlier.size, id), stopped_by })
-      continue
+    answer = unused.swap_remove(id) else fresh_answer(schema, formula, earlier, id)
+    after = match take answer {
+      :value(value) => value
+      :unaddable(stopped_by) => {
+        unaddable.push(UnaddableSum { cell: cell_at(schema, earlier.size, id), stopped_by })
+        continue
+      }
     }
 
     before = column.get(id)
@@ -361,50 +360,6 @@ fn settle_field(
   }
 
   Outcome { writes, unaddable }
-}
-
-// The parts of this record's sum that hold a text or a Bool.
-fn non_numbers(
-  schema: Schema,
-  formula: Formula,
-  columns: [Overlay],
-  id: Str,
-  adjusted: read Total?,
-) -> List<Cell> {
-  proved require can_read(formula, columns)
-  proved require if adjusted is some(total) { total.is_right(formula, columns, id) }
-  claim lists_non_numbers(result, schema, formula, columns, id)
-
-  :sum(link, source, exclusions) = formula else panic("only a sum can have no value")
-  var children = if adjusted is some(total) {
-    columns[link].children_among(id, total.edited)
-  } else {
-    columns[link].children(id)
-  }
-
-  children.retain(child => not is_left_out_in_draft(exclusions, columns, child))
-  var cells = List<Cell>()
-  for done, child in children {
-    invariant every cell: Cell {
-      cells.has(cell)
-        == (schema.place(cell) == source
-          and children[..done].has(cell.id)
-          and columns[source].get(cell.id) is :text(_) | :bool(_))
-    }
-
-    if amount(columns[source].get(child)) is none { cells.push(cell_at(schema, source, child)) }
-  }
-
-  cells
-}
-
-internal fn cell_at(schema: Schema, at: Position, id: Str) -> Cell {
-  claim every cell: Cell {
-    (cell == result) == (schema.place(cell) == at and cell.id == id)
-  }
-
-  name = schema.fields[at].name
-  Cell(name.table, id, name.field)
 }
 
 // The claims are written in these terms.
@@ -512,25 +467,7 @@ spec fn has_no_value(
 ) -> Bool {
   schema.place(sum.cell) == earlier.size
     and (every value: Value { not draft_spec.gives(formula, earlier, sum.cell.id, value) })
-    and lists_non_numbers(sum.stopped_by, schema, formula, earlier, sum.cell.id)
-}
-
-spec fn lists_non_numbers(
-  cells: [Cell],
-  schema: Schema,
-  formula: Formula,
-  columns: [Overlay],
-  id: Str,
-) -> Bool {
-  formula is :sum(link, source, exclusions)
-    and link < columns.size
-    and source < columns.size
-    and every cell: Cell {
-      cells.has(cell)
-        == (schema.place(cell) == source
-          and draft_spec.includes(columns, link, exclusions, id, cell.id)
-          and columns[source].get(cell.id) is :text(_) | :bool(_))
-    }
+    and draft_spec.lists_non_numbers(sum.stopped_by, schema, formula, earlier, sum.cell.id)
 }
 
 // Whether a write is to a record that exists, and replaces what that holds with something else.

@@ -4,9 +4,10 @@
 
 import ./column { Overlay, named_id }
 import ./records { Records }
-import ./schema { Exclusion, Formula, Position, Rule }
+import ./rules { Answer }
+import ./schema { Exclusion, Formula, Position, Rule, Schema }
 import ./store { Store }
-import ./values { Value }
+import ./values { Cell, Value }
 
 internal spec fn is_frozen(rule: Rule, records: Records, columns: [Overlay], id: Str) -> Bool {
   is_frozen_by_link(rule, records, columns, id) or any freeze in rule.freezes {
@@ -99,6 +100,64 @@ internal spec fn included(
 
   links = columns.get(link) else return []
   links.child_ids(parent).filter(child => not is_left_out(exclusions, columns, child))
+}
+
+// Whether it has the value that a formula gives, or if there's none, the parts that stop the sum.
+internal spec fn is_answer(
+  answer: Answer,
+  schema: Schema,
+  formula: Formula,
+  columns: [Overlay],
+  id: Str,
+) -> Bool {
+  match answer {
+    :value(given) => every value: Value { (value == given) == gives(formula, columns, id, value) }
+    :unaddable(stopped_by) => (every value: Value { not gives(formula, columns, id, value) })
+      and lists_non_numbers(stopped_by, schema, formula, columns, id)
+  }
+}
+
+internal spec fn are_answers(
+  answers: Map<Text, Answer>,
+  schema: Schema,
+  formula: Formula,
+  columns: [Overlay],
+) -> Bool {
+  every id: Text {
+    if answers.get(id) is some(answer) { is_answer(answer, schema, formula, columns, id) }
+  }
+}
+
+internal spec fn lists_non_numbers(
+  cells: [Cell],
+  schema: Schema,
+  formula: Formula,
+  columns: [Overlay],
+  id: Str,
+) -> Bool {
+  formula is :sum(link, source, exclusions)
+    and link < columns.size
+    and source < columns.size
+    and every cell: Cell {
+      cells.has(cell)
+        == (schema.place(cell) == source
+          and includes(columns, link, exclusions, id, cell.id)
+          and columns[source].get(cell.id) is :text(_) | :bool(_))
+    }
+}
+
+// Whether a child's cell would stop a sum of `source` in its parent.
+internal spec fn stops_sum(
+  cell: Cell,
+  schema: Schema,
+  source: Position,
+  exclusions: [Exclusion],
+  columns: [Overlay],
+) -> Bool {
+  schema.place(cell) == source
+    and source < columns.size
+    and not is_left_out(exclusions, columns, cell.id)
+    and columns[source].get(cell.id) is :text(_) | :bool(_)
 }
 
 // What a record adds to this parent's count or sum.

@@ -4,9 +4,9 @@
 import ./column { Overlay, named_id }
 import ./draft_spec { can_read }
 import ./records { Records }
-import ./schema { Exclusion, Formula, Position, Rule }
+import ./schema { Exclusion, Formula, Position, Rule, Schema, cell_at }
 import ./store { Store }
-import ./values { Value }
+import ./values { Cell, Value }
 
 internal fn is_frozen_in_draft(rule: Rule, records: Records, columns: [Overlay], id: Str) -> Bool {
   claim result == draft_spec.is_frozen(rule, records, columns, id)
@@ -66,6 +66,48 @@ internal fn derive(formula: Formula, columns: [Overlay], id: Str) -> Value? {
       :int(try Int.of(total))
     }
   }
+}
+
+// What a formula gives. A sum that's only too large is stopped by no cell.
+internal type Answer = value(Value) | unaddable(stopped_by: List<Cell>)
+
+// The same as `derive`, but it also says what stops a sum.
+internal fn fresh_answer(schema: Schema, formula: Formula, columns: [Overlay], id: Str) -> Answer {
+  proved require can_read(formula, columns)
+  claim draft_spec.is_answer(result, schema, formula, columns, id)
+
+  if derive(formula, columns, id) is some(value) { return :value(value) }
+  :sum(link, source, exclusions) = formula else panic("only a sum can have no value")
+  :unaddable(non_numbers(schema, source, exclusions, columns, columns[link].children(id)))
+}
+
+// The `source` of each of these children that isn't left out, and holds a text or a Bool there.
+internal fn non_numbers(
+  schema: Schema,
+  source: Position,
+  exclusions: [Exclusion],
+  columns: [Overlay],
+  children: [Text],
+) -> List<Cell> {
+  proved require source < columns.size
+  claim every cell: Cell {
+    result.has(cell)
+      == (children.has(cell.id) and draft_spec.stops_sum(cell, schema, source, exclusions, columns))
+  }
+
+  var cells = List<Cell>()
+  for done, child in children {
+    invariant every cell: Cell {
+      cells.has(cell)
+        == (children[..done].has(cell.id)
+          and draft_spec.stops_sum(cell, schema, source, exclusions, columns))
+    }
+
+    if is_left_out_in_draft(exclusions, columns, child) { continue }
+    if amount(columns[source].get(child)) is none { cells.push(cell_at(schema, source, child)) }
+  }
+
+  cells
 }
 
 // A parent's children, without those that are left out.

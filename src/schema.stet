@@ -140,6 +140,15 @@ pub fn Schema.new(tables: [Table]) -> Schema fails SchemaError {
   Schema { fields, tables: positions }
 }
 
+internal fn cell_at(schema: Schema, at: Position, id: Str) -> Cell {
+  claim every cell: Cell {
+    (cell == result) == (schema.place(cell) == at and cell.id == id)
+  }
+
+  name = schema.fields[at].name
+  Cell(name.table, id, name.field)
+}
+
 // The declarations, by name.
 type Catalog { tables: Set<Text>, fields: Map<FieldName, Field> }
 

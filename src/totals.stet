@@ -6,14 +6,10 @@ import ./affected { EditedFamilies, has_edited_children }
 import ./column { Overlay, named_id }
 import ./draft_spec { can_read }
 import ./proofs/agreement { fits, same_parts }
-import ./rules { is_at_stage_in_store, part_in_draft, part_in_store }
-import ./schema { Formula, Position, Rule }
+import ./rules { Answer, is_at_stage_in_store, non_numbers, part_in_draft, part_in_store }
+import ./schema { Formula, Position, Rule, Schema }
 import ./store { Store, number_in }
-import ./values { Value }
-
-// `value` is none for a sum that can't be added up. It could be before, so only the `edited`
-// children can have stopped it.
-internal data Total { value: Value?, edited: List<Text> }
+import ./values { Cell, Value }
 
 // The new totals of these parents, in the field that comes just after the `earlier` columns. It
 // leaves out those that have to be added up afresh: a parent that's new, and a total that was
@@ -24,22 +20,18 @@ internal fn adjusted_totals(
   earlier: [Overlay],
   parents: [Text],
   families: EditedFamilies,
-) -> Map<Text, Total> {
+) -> Map<Text, Answer> {
   proved require store.is_sound() and overlays(earlier, store)
   proved require store.schema.fields.get(earlier.size) is some(field)
     and identical(field.rule, rule)
   proved require has_edited_children(families, rule.formula, earlier)
-  claim every parent: Text {
-    if result.get(parent) is some(total) { total.is_right(rule.formula, earlier, parent) }
-  }
+  claim draft_spec.are_answers(result, store.schema, rule.formula, earlier)
 
-  var totals = Map<Text, Total>()
+  var totals = Map<Text, Answer>()
   if rule.formula is :copied(_, _) { return totals }
   table = store.schema.fields[earlier.size].name.table
   for parent in parents {
-    invariant every done: Text {
-      if totals.get(done) is some(total) { total.is_right(rule.formula, earlier, done) }
-    }
+    invariant draft_spec.are_answers(totals, store.schema, rule.formula, earlier)
 
     if not store.records[table].has(parent) or is_at_stage_in_store(store, rule, parent) {
       continue
@@ -48,8 +40,10 @@ internal fn adjusted_totals(
     prove store.obeys_rule(earlier.size, parent)
     :int(stored) = store.columns[earlier.size].get(parent) else panic("a live total is a number")
     children = families.get(parent)?.keys() else []
-    value = adjusted(store, rule.formula, earlier, parent, stored, children)
-    totals[parent] = Total { value, edited: children }
+    totals[parent] = match adjusted(store, rule.formula, earlier, parent, stored, children) {
+      some(total) => :value(total)
+      none => :unaddable(edited_non_numbers(store.schema, rule.formula, earlier, parent, children))
+    }
   }
 
   totals
@@ -94,16 +88,25 @@ fn adjusted(
   :int(try Int.of(total))
 }
 
-// The claims are written in these terms.
+// The parts that stop a sum. It could be added up before, so they're among the `edited` children.
+fn edited_non_numbers(
+  schema: Schema,
+  formula: Formula,
+  columns: [Overlay],
+  parent: Str,
+  edited: [Text],
+) -> List<Cell> {
+  proved require can_read(formula, columns) and every child: Text {
+    edited.has(child) or is_addable(columns, formula, parent, child)
+  }
 
-internal spec fn Total.is_right(self, formula: Formula, columns: [Overlay], parent: Str) -> Bool {
-  (every value: Value {
-    (@value == value) == draft_spec.gives(formula, columns, parent, value)
-  })
-    and every child: Text {
-      @edited.has(child) or is_addable(columns, formula, parent, child)
-    }
+  claim draft_spec.lists_non_numbers(result, schema, formula, columns, parent)
+
+  :sum(link, source, exclusions) = formula else panic("only a sum can have no value")
+  non_numbers(schema, source, exclusions, columns, columns[link].children_among(parent, edited))
 }
+
+// The claims are written in these terms.
 
 spec fn overlays(columns: [Overlay], store: Store) -> Bool {
   columns.size <= store.columns.size
