@@ -18,7 +18,7 @@ internal fn affected_ids(
   rule: Rule,
   families: EditedFamilies,
 ) -> Set<Text> {
-  proved require at < draft.columns.size and identical(draft.store.schema.fields[at].rule, rule)
+  proved require draft.has_rule(at, rule)
   proved require has_edited_children(families, rule.formula, draft.columns[..at])
 
   // A child that moves affects the parent that it left, and the one that it joined.

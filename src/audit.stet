@@ -61,7 +61,7 @@ internal fn Audit.of(store: Store) -> Audit {
   stored = Draft(store)
   var corrected = copy stored
   proof shown_alike(stored, store)
-  outcome = corrected.settle()
+  outcome = corrected.repair()
   proof settled_is_follow_up(stored, corrected, none, outcome)
 
   // Taking it apart frees the writes as soon as the findings have their copies.

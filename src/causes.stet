@@ -3,10 +3,9 @@
 part of audit
 
 fn fault(write: Write, stored: Draft, corrected: Draft) -> Fault {
-  proved require stored.holds(none) and identical(corrected.store, stored.store)
-  proved require identical(corrected.records, stored.records)
+  proved require stored.holds(none) and corrected.has_records_of(stored)
   proved require write.before == stored.store.value_of(write.cell) and write.before != write.after
-  proved require not corrected.is_batch and corrected.is_due(write)
+  proved require corrected.is_due(none, write)
   claim (result is :original)
     == not stored.store.obeys_rule(stored.store.schema.place(write.cell), write.cell.id)
   claim has_stale_causes(corrected, write.cell, result)

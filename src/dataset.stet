@@ -3,6 +3,7 @@
 part proofs/swapping
 
 import ./audit { Audit }
+import ./batch { Batch }
 import ./draft { Draft, only_follow_up, settled_is_follow_up, shown_alike }
 import ./schema { Schema }
 import ./store { Store, only_due_values_change }
@@ -112,18 +113,18 @@ pub fn Dataset.plan_batch(self, changes: [Change]) -> List<Write> fails BatchErr
     }
   }
 
-  var draft = Draft.of(@store, changes)
+  var batch = Batch.of(@store, changes)
   {
     if @may_be_stale { check_sound(@store) }
-    spec start = draft
-    outcome = draft.settle()
-    proof settled_is_follow_up(start, draft, changes, outcome)
+    spec start = batch.draft
+    outcome = batch.follow_up(proof_only(changes))
+    proof settled_is_follow_up(start, batch.draft, changes, outcome)
     prove every writes: List<Write>, after: Store {
       if @store.accepts(changes, writes, after) {
         outcome.unaddable.is_empty() and @store.leads_to(changes, outcome.writes, after)
       }
     } by {
-      only_follow_up(start, draft, changes, outcome, writes, after)
+      only_follow_up(start, batch.draft, changes, outcome, writes, after)
     }
 
     outcome.into_writes()
@@ -140,7 +141,7 @@ fn check_sound(store: Store) fails DataError {
   var draft = Draft(store)
   spec start = draft
   proof shown_alike(start, store)
-  outcome = draft.settle()
+  outcome = draft.repair()
   proof settled_is_follow_up(start, draft, none, outcome)
   if outcome.writes.first() is some(write) { fail :stale(write.cell) }
   _ = outcome.into_writes()
@@ -247,7 +248,7 @@ pub fn Dataset.repair(edit self) -> List<Write> fails DataError {
 
   var draft = Draft(@store)
   spec start = draft
-  outcome = draft.settle()
+  outcome = draft.repair()
   proof settled_is_follow_up(start, draft, none, outcome)
   writes = outcome.into_writes()
   @store.write(writes)

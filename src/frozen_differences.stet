@@ -3,10 +3,7 @@
 part of audit
 
 fn frozen_differences(corrected: Draft) -> List<FrozenDifference> {
-  proved require every table: Text, id: Text {
-    corrected.exists(table, id) == corrected.store.exists(table, id)
-  }
-
+  proved require corrected.has_stored_records()
   claim every right: Store {
     if corrected.shows(right) { lists_differences(right, result) }
   }

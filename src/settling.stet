@@ -14,83 +14,46 @@ internal fn Outcome.into_writes(take self) -> List<Write> fails DataError {
   fail :sum_too_large(sum.cell)
 }
 
-// Brings each value that isn't kept into agreement with its sources. One pass is enough, because a
-// field only reads those before it. A sum that can't be added up is left as it is, for later fields
-// to read.
-internal fn Draft.settle(edit self) -> Outcome {
-  proved require not @is_batch or @store.is_sound()
-  claim identical(self, Draft { ..old self, columns: @columns })
+// Brings these records' field `at` into agreement with its sources, and adds to the outcome. Doing
+// so for each field in turn is enough, because a field only reads those before it. A sum that can't
+// be added up is left as it is, for later fields to read.
+internal fn Draft.settle_field(
+  edit self,
+  at: Position,
+  rule: Rule,
+  ids: [Text],
+  take totals: Map<Text, Answer>,  // Counts or sums that are already worked out.
+  edit outcome: Outcome,
+  start: ProofOnly<Draft>,
+  batch: ProofOnly<List<Change>?>,
+) {
+  proved require @has_rule(at, rule) and @must_settle(batch, at, rule, ids)
+  proved require draft_spec.are_answers(totals, @store.schema, rule.formula, @columns[..at])
+  proved require settles_before(start, self, batch, outcome, at)
+  claim settles_before(start, self, batch, outcome, at + 1)
 
-  // No write is to a kept value, and each is right for the sources and stages as they end up.
-  claim every write in result.writes { @is_due(write) }
-  claim every write in result.writes { (old self).is_replaced_by(write) }
-  claim is_in_field_order(@store.schema, result.writes)
+  spec before = @columns
+  more = settle_column(@store.schema, rule.formula, @columns[..at], edit @columns[at], ids, totals)
 
-  // Nothing else changes.
-  claim has_only_writes(@store.schema, old @columns, @columns, result.writes)
-
-  // No value is left stale, but for the listed sums. Those have no right value, even with their
-  // sources corrected.
-  claim @is_settled_before(@columns.size, result.unaddable)
-  claim every sum in result.unaddable { @is_stuck(sum) }
-
-  // What's right already needs no writes.
-  claim if (old self).is_settled_before(@columns.size, []) {
-    result.writes.is_empty() and result.unaddable.is_empty()
+  // The earlier fields stay settled, since neither they nor their inputs were touched.
+  prove every done in 0..=at { identical(@columns[..done], before[..done]) }
+  prove every done in 0..at { identical(@columns[done], before[done]) }
+  prove every write in more.writes {
+    @store.schema.place(write.cell) == at and @is_due(batch, write)
   }
 
-  var writes = List<Write>(), unaddable = List<UnaddableSum>()
-  for at, field in @store.schema.fields {
-    invariant identical(self, Draft { ..old self, columns: @columns })
-    invariant every write in writes { @store.schema.place(write.cell) < at and @is_due(write) }
-    invariant every sum in unaddable { @store.schema.place(sum.cell) < at and @is_stuck(sum) }
-    invariant every write in writes { (old self).is_replaced_by(write) }
-    invariant is_in_field_order(@store.schema, writes)
-    invariant has_only_writes(@store.schema, old @columns, @columns, writes)
-    invariant every later in at..@columns.size { identical(@columns[later], (old @columns)[later]) }
-    invariant @is_settled_before(at, unaddable)
-    invariant if (old self).is_settled_before(@columns.size, []) {
-      writes.is_empty() and unaddable.is_empty() and identical(self, old self)
-    }
-
-    rule = field.rule else continue
-    families = if @is_batch {
-      edited_families(rule.formula, @columns[..at])
-    } else {
-      EditedFamilies()
-    }
-
-    ids = @ids_to_check(at, rule, families)
-    totals: Map<Text, Answer> = if @is_batch {
-      adjusted_totals(@store, rule, @columns[..at], ids, families)
-    } else {
-      Map()
-    }
-
-    spec before = @columns
-    outcome =
-      settle_field(@store.schema, rule.formula, @columns[..at], edit @columns[at], ids, totals)
-
-    // The earlier fields stay settled, since neither they nor their inputs were touched.
-    prove every done in 0..=at { identical(@columns[..done], before[..done]) }
-    prove every done in 0..at { identical(@columns[done], before[done]) }
-    prove every write in outcome.writes { @store.schema.place(write.cell) == at and @is_due(write) }
-
-    writes.append(outcome.writes)
-    unaddable.append(outcome.unaddable)
-  }
-
-  Outcome { writes, unaddable }
+  outcome.writes.append(more.writes)
+  outcome.unaddable.append(more.unaddable)
 }
 
 // Corrects these records' values in `column`, which comes just after the `earlier` ones.
-fn settle_field(
+fn settle_column(
   schema: Schema,
   formula: Formula,
   earlier: [Overlay],
   edit column: Overlay,
   ids: [Text],
-  take totals: Map<Text, Answer>,  // Counts or sums that are already worked out.
+  take totals: Map<Text, Answer>,
 ) -> Outcome {
   proved require can_read(formula, earlier)
   proved require draft_spec.are_answers(totals, schema, formula, earlier)
@@ -144,45 +107,104 @@ fn settle_field(
   Outcome { writes, unaddable }
 }
 
-// The claims are written in these terms.
+// The claims are written in these terms. As in soundness.stet, a `batch` of none means a repair.
 
-internal spec fn Draft.is_kept(self, at: Size, rule: Rule, id: Str) -> Bool {
+// Whether settling every field of `start` leaves `end`, with this outcome.
+internal spec fn settles_to(start: Draft, end: Draft, batch: [Change]?, outcome: Outcome) -> Bool {
+  settles_before(start, end, batch, outcome, end.columns.size)
+}
+
+// The same, for just the first `count` fields.
+internal spec fn settles_before(
+  start: Draft,
+  end: Draft,
+  batch: [Change]?,
+  outcome: Outcome,
+  count: Int,
+) -> Bool {
+  schema = end.store.schema
+  end.has_records_of(start)
+    // No write is to a kept value, and each is right for the sources and stages as they end up.
+    and (every write in outcome.writes {
+      schema.place(write.cell) < count and end.is_due(batch, write)
+    })
+    and (every write in outcome.writes { start.is_replaced_by(write) })
+    and is_in_field_order(schema, outcome.writes)
+    // Nothing else changes.
+    and has_only_writes(schema, start.columns, end.columns, outcome.writes)
+    and (every at, column in end.columns { at < count or identical(column, start.columns[at]) })
+    // No value is left stale, but for the listed sums. Those have no right value, even with their
+    // sources corrected.
+    and end.is_settled_before(batch, count, outcome.unaddable)
+    and (every sum in outcome.unaddable {
+      schema.place(sum.cell) < count and end.is_stuck(batch, sum)
+    })
+    // What's right already needs no writes.
+    and if start.is_settled_before(batch, start.columns.size, []) {
+      outcome.writes.is_empty() and outcome.unaddable.is_empty() and identical(end, start)
+    }
+}
+
+// Whether none of these records' values is kept, and every other record's is right already.
+internal spec fn Draft.must_settle(
+  self,
+  batch: [Change]?,
+  at: Size,
+  rule: Rule,
+  ids: [Text],
+) -> Bool {
+  field = @store.schema.fields.get(at) else return false
+  (every id in ids {
+    @exists(field.name.table, id) and not @is_kept(batch, at, rule, id)
+  })
+    and every id: Text {
+      if @exists(field.name.table, id) { ids.has(id) or @is_settled(batch, at, id) }
+    }
+}
+
+// Whether a value is frozen, and isn't due its last write.
+internal spec fn Draft.is_kept(self, batch: [Change]?, at: Size, rule: Rule, id: Str) -> Bool {
   field = @store.schema.fields.get(at) else return false
   at < @columns.size
-    and if @is_batch
+    and if batch is some(changes)
         and (@records.is_new(field.name.table, id) or not @store.is_at_stage(rule, id))
-        and not @is_filled(at, id) {
+        and not @store.fills(changes, at, id) {
           draft_spec.is_frozen_by_link(rule, @records, @columns[..at], id)
         } else {
           draft_spec.is_frozen(rule, @records, @columns[..at], id)
         }
 }
 
-spec fn Draft.is_settled(self, at: Size, id: Str) -> Bool {
+internal spec fn Draft.is_settled(self, batch: [Change]?, at: Size, id: Str) -> Bool {
   field = @store.schema.fields.get(at) else return false
   rule = field.rule else return true
   at < @columns.size
-    and (@is_kept(at, rule, id)
+    and (@is_kept(batch, at, rule, id)
       or draft_spec.gives(rule.formula, @columns[..at], id, @columns[at].get(id)))
 }
 
-spec fn Draft.is_settled_before(self, end: Int, unaddable: [UnaddableSum]) -> Bool {
+internal spec fn Draft.is_settled_before(
+  self,
+  batch: [Change]?,
+  end: Int,
+  unaddable: [UnaddableSum],
+) -> Bool {
   every at, field in @store.schema.fields {
     every id: Text {
       if at < end and @exists(field.name.table, id) {
-        @is_settled(at, id) or lists_sum(unaddable, @store.schema, at, id)
+        @is_settled(batch, at, id) or lists_sum(unaddable, @store.schema, at, id)
       }
     }
   }
 }
 
 // Whether it's a sum that isn't kept, and has no right value.
-spec fn Draft.is_stuck(self, sum: UnaddableSum) -> Bool {
+internal spec fn Draft.is_stuck(self, batch: [Change]?, sum: UnaddableSum) -> Bool {
   at = @store.schema.place(sum.cell)
   rule = @store.schema.rule_of(sum.cell) else return false
   at < @columns.size
     and @exists(sum.cell.table, sum.cell.id)
-    and not @is_kept(at, rule, sum.cell.id)
+    and not @is_kept(batch, at, rule, sum.cell.id)
     and has_no_value(sum, @store.schema, rule.formula, @columns[..at])
 }
 
@@ -229,11 +251,11 @@ internal spec fn has_only_writes(
 }
 
 // Whether a write is to a value that isn't kept, and is right for it.
-internal spec fn Draft.is_due(self, write: Write) -> Bool {
+internal spec fn Draft.is_due(self, batch: [Change]?, write: Write) -> Bool {
   at = @store.schema.place(write.cell)
   rule = @store.schema.rule_of(write.cell) else return false
   at < @columns.size
-    and not @is_kept(at, rule, write.cell.id)
+    and not @is_kept(batch, at, rule, write.cell.id)
     and is_right(write, @store.schema, rule.formula, @columns[..at], @columns[at])
 }
 

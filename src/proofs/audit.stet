@@ -32,7 +32,7 @@ proof fn blameless_is_unchanged(
 
 // A stage or a link that froze a value, and no longer does, has changed.
 proof fn thawed_by_correction(rule: Rule, corrected: Draft, cell: Cell) {
-  require reads_before(rule, corrected.columns.size) and not corrected.is_batch
+  require reads_before(rule, corrected.columns.size) and corrected.has_stored_records()
   require looks_frozen_by(corrected.store, rule, cell.id, corrected.store.schema.place(cell))
   require not draft_spec.is_frozen(rule, corrected.records, corrected.columns, cell.id)
   claim is_corrected(corrected, cell)

@@ -3,13 +3,19 @@
 part of draft
 
 // A skipped record's rule says just what it said before the edits, or else its value is kept.
-proof fn skipped_stays_right(draft: Draft, at: Position, rule: Rule, id: Str) {
+internal proof fn skipped_stays_right(
+  draft: Draft,
+  changes: [Change],
+  at: Position,
+  rule: Rule,
+  id: Str,
+) {
   require at < draft.columns.size and identical(draft.store.schema.fields[at].rule, rule)
   require fits(id) and draft.store.obeys_rule(at, id)
   require not draft.records.is_new(draft.store.schema.fields[at].name.table, id)
   require not draft.columns[at].is_edited(id)
     and draft_spec.can_skip(draft.store, rule, draft.records, draft.columns[..at], id)
-  claim draft.is_settled(at, id)
+  claim draft.is_settled(changes, at, id)
 
   if draft_spec.has_unchanged_inputs(rule, draft.records, draft.columns[..at], id) {
     unchanged_inputs_read_alike(rule, draft.store, draft.records, draft.columns[..at], id)
@@ -17,19 +23,14 @@ proof fn skipped_stays_right(draft: Draft, at: Position, rule: Rule, id: Str) {
   }
 }
 
-// What `settle` claims of a draft is true of any Store that makes the changes and the writes.
+// What `settles_to` says of a draft is true of any Store that makes the changes and the writes.
 internal proof fn settled_is_follow_up(
   start: Draft,
   end: Draft,
   batch: [Change]?,
   outcome: Outcome,
 ) {
-  require identical(end, Draft { ..start, columns: end.columns }) and start.holds(batch)
-  require every write in outcome.writes { start.is_replaced_by(write) and end.is_due(write) }
-  require every sum in outcome.unaddable { end.is_stuck(sum) }
-  require is_in_field_order(end.store.schema, outcome.writes)
-  require has_only_writes(end.store.schema, start.columns, end.columns, outcome.writes)
-  require end.is_settled_before(end.columns.size, outcome.unaddable)
+  require start.holds(batch) and settles_to(start, end, batch, outcome)
   claim start.store.are_due(batch, outcome.writes)
   claim if outcome.unaddable.is_empty() { start.store.is_follow_up(batch, outcome.writes) }
   claim every after: Store {
@@ -83,8 +84,8 @@ internal proof fn settled_is_follow_up(
 
 // A sum that stops an audit's draft has the same parts in a Store that has the same values.
 proof fn stuck_is_unaddable(start: Draft, end: Draft, after: Store, sum: UnaddableSum) {
-  require identical(end, Draft { ..start, columns: end.columns }) and start.holds(none)
-  require end.shows(after) and end.is_stuck(sum)
+  require end.has_records_of(start) and start.holds(none)
+  require end.shows(after) and end.is_stuck(none, sum)
   claim after.is_unaddable(sum)
 
   kept_unless_writable(start, end, none, after, sum.cell)
@@ -105,8 +106,8 @@ proof fn writes_are_shown(
   writes: [Write],
   after: Store,
 ) {
-  require identical(end, Draft { ..start, columns: end.columns }) and start.holds(batch)
-  require every write in writes { end.is_due(write) }
+  require end.has_records_of(start) and start.holds(batch)
+  require every write in writes { end.is_due(batch, write) }
   require has_only_writes(end.store.schema, start.columns, end.columns, writes)
   require start.store.leads_to(batch, writes, after)
   claim end.shows(after)
@@ -125,8 +126,8 @@ proof fn settled_is_sound(
   after: Store,
   sums: [UnaddableSum],
 ) {
-  require identical(end, Draft { ..start, columns: end.columns }) and start.holds(batch)
-  require end.shows(after) and end.is_settled_before(end.columns.size, sums)
+  require end.has_records_of(start) and start.holds(batch)
+  require end.shows(after) and end.is_settled_before(batch, end.columns.size, sums)
   claim every at, field in after.schema.fields {
     every id: Text {
       if after.exists(field.name.table, id) {
@@ -141,7 +142,7 @@ proof fn settled_is_sound(
     if sums.is_empty() and start.store.gets_last_write(batch, after, cell) { after.agrees(cell) }
   } by {
     kept_unless_writable(start, end, batch, after, cell)
-    prove end.is_settled(after.schema.place(cell), cell.id)
+    prove end.is_settled(batch, after.schema.place(cell), cell.id)
   }
 }
 
@@ -153,12 +154,12 @@ proof fn kept_unless_writable(
   after: Store,
   cell: Cell,
 ) {
-  require identical(end, Draft { ..start, columns: end.columns }) and start.holds(batch)
+  require end.has_records_of(start) and start.holds(batch)
   require end.shows(after) and after.exists(cell.table, cell.id)
 
   spec at = after.schema.place(cell)
   claim if after.schema.rule_of(cell) is some(rule) {
-    end.is_kept(at, rule, cell.id) == not start.store.may_write(batch, after, cell)
+    end.is_kept(batch, at, rule, cell.id) == not start.store.may_write(batch, after, cell)
       and every value: Value {
         draft_spec.gives(rule.formula, end.columns[..at], cell.id, value)
           == after.gives(rule.formula, cell.id, value)
@@ -191,7 +192,7 @@ internal proof fn shown_alike(draft: Draft, store: Store) {
   }
 }
 
-// Any follow-up writes leave just what `settle` does, and then it has no sum that it can't add up.
+// Any follow-up writes leave just what settling does, and then it has no sum that it can't add up.
 internal proof fn only_follow_up(
   start: Draft,
   end: Draft,
@@ -200,7 +201,7 @@ internal proof fn only_follow_up(
   writes: [Write],
   after: Store,
 ) {
-  require settles_to(start, end, changes, outcome)
+  require start.holds(changes) and settles_to(start, end, changes, outcome)
   require start.store.is_follow_up(changes, writes) and start.store.leads_to(changes, writes, after)
   claim outcome.unaddable.is_empty() and start.store.leads_to(changes, outcome.writes, after)
 
@@ -226,7 +227,8 @@ proof fn fields_are_determined(
   after: Store,
   count: Size,
 ) {
-  require settles_to(start, end, changes, outcome) and is_outcome(start.store, changes, after)
+  require start.holds(changes) and settles_to(start, end, changes, outcome)
+  require is_outcome(start.store, changes, after)
   require count <= end.columns.size
   claim end.shows_before(after, count)
   decreases count
@@ -250,7 +252,8 @@ proof fn cell_is_determined(
   after: Store,
   cell: Cell,
 ) {
-  require settles_to(start, end, changes, outcome) and is_outcome(start.store, changes, after)
+  require start.holds(changes) and settles_to(start, end, changes, outcome)
+  require is_outcome(start.store, changes, after)
   require after.schema.place(cell) < end.columns.size
     and end.shows_before(after, after.schema.place(cell))
 
@@ -260,8 +263,8 @@ proof fn cell_is_determined(
 
   if after.exists(cell.table, cell.id) and after.schema.rule_of(cell) is some(rule) {
     same_verdict(rule, after, end.records, end.columns[..at], cell.id)
-    prove end.is_kept(at, rule, cell.id) == not start.store.may_write(changes, after, cell)
-    prove if not end.is_kept(at, rule, cell.id) {
+    prove end.is_kept(changes, at, rule, cell.id) == not start.store.may_write(changes, after, cell)
+    prove if not end.is_kept(changes, at, rule, cell.id) {
       draft_spec.gives(rule.formula, end.columns[..at], cell.id, after.value(at, cell.id))
     }
   }
@@ -273,16 +276,6 @@ proof fn cell_is_determined(
         and start.store.may_write(changes, after, cell)
     }
   }
-}
-
-// What `settle` claims, of a draft that began with these changes.
-spec fn settles_to(start: Draft, end: Draft, changes: [Change], outcome: Outcome) -> Bool {
-  identical(end, Draft { ..start, columns: end.columns })
-    and start.holds(changes)
-    and (every write in outcome.writes { start.is_replaced_by(write) and end.is_due(write) })
-    and (every sum in outcome.unaddable { end.is_stuck(sum) })
-    and has_only_writes(end.store.schema, start.columns, end.columns, outcome.writes)
-    and end.is_settled_before(end.columns.size, outcome.unaddable)
 }
 
 // Whether each value is worked out from its sources if it may be written, and is left alone if not.
