@@ -1,5 +1,6 @@
 import copies { Audit, Cell, Dataset, Fault, Field, Schema, Table, Value }
-import ./shop { open_shop, priced_line, shown }
+import ./calls { shown }
+import ./shop { line_with_old_price, open_shop }
 
 // Bo's order should have the name "Bo" and the total 5, and so should what's derived from those.
 fn drifted(name: Str = "Bo", label: Str = "Bo", total: Int = 5, spent: Int = 5) -> Dataset {
@@ -54,10 +55,13 @@ test "a sum blames only the children that made it wrong" {
 }
 
 test "a value that only looked frozen inherited its fault from the stale stage" {
-  expect shown(priced_line(order_status: "open", status_on_line: "shipped").audit().findings) == [
-    `lines[a].status: "shipped" -> "open" (original)`,
-    "lines[a].price: 3 -> 4 (from lines[a].status)",
-  ]
+  expect shown(
+    line_with_old_price(order_status: "open", status_on_line: "shipped").audit().findings
+  )
+    == [
+      `lines[a].status: "shipped" -> "open" (original)`,
+      "lines[a].price: 3 -> 4 (from lines[a].status)",
+    ]
 }
 
 test "faults are traced back to a stale link, from both parents and through further copies" {
@@ -87,7 +91,7 @@ test "faults are traced back to a stale link, from both parents and through furt
 }
 
 test "a frozen value that differs from its source is listed, but isn't a fault" {
-  audit = priced_line(order_status: "shipped", status_on_line: "shipped").audit()
+  audit = line_with_old_price(order_status: "shipped", status_on_line: "shipped").audit()
   expect audit.is_clean()
   expect shown(audit.frozen) == ["lines[a].price: frozen at 3, and would now be 4"]
 }

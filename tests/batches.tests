@@ -1,75 +1,15 @@
 import copies { BatchError, Cell, Change, Dataset, Value }
-import ./shop { priced_shop, set, shown }
-
-// Plans a batch and applies it. The writes are sorted by how they print, and
-// tests/against_model.tests checks their real order.
-fn made(edit shop: Dataset, batch: [Change]) -> List<Text> {
-  before = contents(shop)
-  planned = shop.plan_batch(batch)
-  expect contents(shop) == before
-  expect shop.apply_batch(batch) == planned
-  expect shop.audit().is_clean()
-  shown(planned).sorted()
-}
+import ./calls { made, refusal, set }
+import ./shop { new_line, reprice, set_status, shipped_shop, unshipped_shop }
 
 fn writes_for(shop: Dataset, batch: [Change]) -> List<Text> {
   var changed = copy shop
   made(edit changed, batch)
 }
 
-// Planning and applying have to refuse a batch alike, and change nothing.
-fn refusal_of(shop: Dataset, batch: [Change]) -> BatchError? {
-  var tried = copy shop
-  _ = tried.apply_batch(batch) catch refusal {
-    expect contents(tried) == contents(shop)
-    _ = shop.plan_batch(batch) catch planned {
-      return if planned == refusal { refusal } else { none }
-    }
-  }
-
-  none
-}
-
-fn contents(shop: Dataset) -> Map<Cell, Value> {
-  var values = Map<Cell, Value>()
-  for (table, fields) in [
-    ("customers", "name spent"),
-    ("products", "price"),
-    ("orders", "status customer name total"),
-    ("lines", "order product status price"),
-  ] {
-    for id in shop.ids(table) {
-      for field in fields.words() { values[Cell(table, id, field)] = shop.get(table, id, field) }
-    }
-  }
-
-  values
-}
-
-fn printed_refusal(shop: Dataset, batch: [Change]) -> Text {
-  if refusal_of(shop, batch) is some(refusal) { "{refusal}" } else { "accepted" }
-}
-
 fn shipped_order(id: Str, more: [(Text, Value)] = []) -> Change {
   fields: List<(Text, Value)> = [("status", :text("shipped")), ("customer", :text("c"))]
   :insert("orders", id, fields + more)
-}
-
-fn new_line(id: Str, order: Int, more: [(Text, Value)] = []) -> Change {
-  fields: List<(Text, Value)> = [("order", :int(order)), ("product", :text("p"))]
-  :insert("lines", id, fields + more)
-}
-
-fn set_status(status: Str) -> Change { set("orders", "1", "status", :text(status)) }
-
-fn reprice(price: Value) -> Change { set("products", "p", "price", price) }
-
-// Order 1 has shipped, and its product has since gone from 100 to 150.
-fn shipped_shop() -> Dataset {
-  var shop = priced_shop()
-  _ = shop.apply(set_status("shipped"))
-  _ = shop.apply(reprice(:int(150)))
-  shop
 }
 
 test "a till sale freezes the total of its lines, in whatever order they come" {
@@ -80,7 +20,7 @@ test "a till sale freezes the total of its lines, in whatever order they come" {
   ]
   sale.swap(0, each(0..3))
   sale.swap(1, each(1..3))
-  shop = priced_shop()
+  shop = unshipped_shop()
   expect writes_for(shop, sale) == [
     "customers[c].spent: 100 -> 270",
     "lines[2].price: null -> 100",
@@ -95,7 +35,7 @@ test "a till sale freezes the total of its lines, in whatever order they come" {
 }
 
 test "applying a batch stores its changes and its writes" {
-  var shop = priced_shop()
+  var shop = unshipped_shop()
   _ = made(edit shop, [shipped_order("2"), new_line("2", 2), :delete("lines", "1")])
   expect shop.ids("lines") == ["2"]
   expect shop.get("orders", "2", "status") == :text("shipped")
@@ -104,7 +44,7 @@ test "applying a batch stores its changes and its writes" {
 }
 
 test "a last write takes in the changes that come after the stage" {
-  expect writes_for(priced_shop(), [set_status("shipped"), reprice(:int(150))]) == [
+  expect writes_for(unshipped_shop(), [set_status("shipped"), reprice(:int(150))]) == [
     "customers[c].spent: 100 -> 150",
     "lines[1].price: 100 -> 150",
     `lines[1].status: "open" -> "shipped"`,
@@ -114,7 +54,7 @@ test "a last write takes in the changes that come after the stage" {
 
 test "a value that's given before the stage prevents the last write" {
   batch = [set("lines", "1", "price", :int(70)), set_status("shipped"), reprice(:int(150))]
-  expect writes_for(priced_shop(), batch) == [
+  expect writes_for(unshipped_shop(), batch) == [
     "customers[c].spent: 100 -> 70",
     `lines[1].status: "open" -> "shipped"`,
     "orders[1].total: 100 -> 70",
@@ -122,7 +62,7 @@ test "a value that's given before the stage prevents the last write" {
 }
 
 test "a later null brings the last write back" {
-  expect writes_for(priced_shop(), [
+  expect writes_for(unshipped_shop(), [
     set("lines", "1", "price", :int(70)),
     set_status("shipped"),
     reprice(:int(150)),
@@ -137,7 +77,7 @@ test "a later null brings the last write back" {
 }
 
 test "a placeholder is kept" {
-  expect writes_for(priced_shop(), [shipped_order("2", [("total", :int(0))]), new_line("2", 2)])
+  expect writes_for(unshipped_shop(), [shipped_order("2", [("total", :int(0))]), new_line("2", 2)])
     == [
       "lines[2].price: null -> 100",
       `lines[2].status: null -> "shipped"`,
@@ -183,7 +123,7 @@ test "a replacement keeps nothing that the batch gave the old record" {
 }
 
 test "what's only true part-way counts for nothing" {
-  expect writes_for(priced_shop(), [
+  expect writes_for(unshipped_shop(), [
     set("orders", "1", "customer", :text("d")),
     :insert("customers", "d", [("name", :text("Bo"))]),
     set("customers", "d", "name", :text("Bob")),
@@ -202,11 +142,12 @@ test "what's only true part-way counts for nothing" {
 }
 
 test "a line never sees the stage of an order that's shipped and then deleted" {
-  expect writes_for(priced_shop(), [set_status("shipped"), :delete("orders", "1")])
+  expect writes_for(unshipped_shop(), [set_status("shipped"), :delete("orders", "1")])
     == ["customers[c].spent: 100 -> 0"]
 }
 
 test "a batch is refused at its first mistake" {
+  var shop = unshipped_shop()
   batch: List<Change> = [
     set("customers", "c", "name", :text("Al")),
     :delete("lines", "1"),
@@ -214,12 +155,13 @@ test "a batch is refused at its first mistake" {
     shipped_order("1"),
   ]
 
-  expect refusal_of(priced_shop(), batch)
+  expect refusal(edit shop, batch)
     == BatchError { position: 3, error: :missing_record("lines", "1") }
-  expect printed_refusal(priced_shop(), batch) == "change 3: lines[1] doesn't exist"
+  expect refusal(edit shop, batch).text() == "change 3: lines[1] doesn't exist"
 }
 
 test "each kind of mistake has a position, and comes before an error about a sum" {
+  var shop = unshipped_shop()
   start = [reprice(:text("x")), new_line("2", 1)]
   (mistake, printed): (Change, Text) = each(
     (:delete("line", "2"), "the table line isn't declared"),
@@ -227,24 +169,24 @@ test "each kind of mistake has a position, and comes before an error about a sum
     (new_line("2", 1), "lines[2] already exists"),
   )
 
-  expect printed_refusal(priced_shop(), start[..] + [mistake]) == "change 3: {printed}"
+  expect refusal(edit shop, start[..] + [mistake]).text() == "change 3: {printed}"
 }
 
 test "a sum that can't be added up in the end refuses a batch, with no position" {
+  var shop = unshipped_shop()
   batch = [set("customers", "c", "name", :text("Al")), reprice(:text("x"))]
-  expect refusal_of(priced_shop(), batch)
+  expect refusal(edit shop, batch)
     == BatchError { position: none, error: :not_a_number(Cell("lines", "1", "price")) }
-  expect printed_refusal(priced_shop(), batch)
-    == "lines[1].price is part of a sum, but isn't a number"
+  expect refusal(edit shop, batch).text() == "lines[1].price is part of a sum, but isn't a number"
 }
 
 test "stale records refuse any batch, after its own mistakes" {
-  var shop = priced_shop()
+  var shop = unshipped_shop()
   shop.load("products", "p", [("price", :int(150))])
   stale = BatchError { position: none, error: :stale(Cell("lines", "1", "price")) }
-  expect refusal_of(shop, []) == stale
-  expect refusal_of(shop, [reprice(:int(100))]) == stale
-  expect refusal_of(shop, [:delete("orders", "9")])
+  expect refusal(edit shop, []) == stale
+  expect refusal(edit shop, [reprice(:int(100))]) == stale
+  expect refusal(edit shop, [:delete("orders", "9")])
     == BatchError { position: 1, error: :missing_record("orders", "9") }
 
   _ = shop.repair()

@@ -1,5 +1,6 @@
 import copies { Cell, Change, Dataset, Field, Schema, Table, Value }
-import ./shop { open_shop, priced_line, priced_shop, refusal, set, shown }
+import ./calls { refusal, set, shown }
+import ./shop { line_with_old_price, open_shop, unshipped_shop }
 
 test "a new name reaches its copy, and then the copies of that" {
   var shop = open_shop()
@@ -60,7 +61,7 @@ test "a shipped order keeps its name, and catches up if it's reopened" {
 }
 
 test "either of a field's freezes is enough" {
-  var shop = priced_line("open", "open")
+  var shop = line_with_old_price("open", "open")
   _ = shop.repair()
   raise = set("products", "tea", "price", :int(5))
   expect shown(shop.plan(raise)) == ["lines[a].price: 4 -> 5"]
@@ -72,7 +73,7 @@ test "either of a field's freezes is enough" {
 }
 
 test "a change doesn't trust a stage that was loaded stale" {
-  shop = priced_line(order_status: "shipped", status_on_line: "open")
+  shop = line_with_old_price(order_status: "shipped", status_on_line: "open")
   expect shop.plan(set("products", "tea", "price", :int(5))) fails :stale(Cell {
     table: "lines",
     id: "a",
@@ -126,14 +127,14 @@ test "a refused change says why, and changes nothing" {
       "the sum for orders[1].total doesn't fit in 64 bits",
     ),
   ] {
-    expect refusal(edit shop, change) == reason
+    expect refusal(edit shop, [change]).error.text() == reason
   }
 
   expect shop.get("lines", "a", "amount") == :int(10) and shop.repair().is_empty()
 }
 
 test "a shipped line keeps its price when its order is deleted, and when that's put back" {
-  var shop = priced_line(order_status: "shipped", status_on_line: "shipped")
+  var shop = line_with_old_price(order_status: "shipped", status_on_line: "shipped")
   if each(true, false) { _ = shop.repair() }
   expect shop.apply(:delete("orders", "1")).is_empty()
   expect shop.apply(set("products", "tea", "price", :int(5))).is_empty()
@@ -142,7 +143,7 @@ test "a shipped line keeps its price when its order is deleted, and when that's 
 }
 
 test "a line whose order is gone thaws once it has an order that isn't shipped" {
-  var shop = priced_line(order_status: "shipped", status_on_line: "shipped")
+  var shop = line_with_old_price(order_status: "shipped", status_on_line: "shipped")
   _ = shop.apply(:delete("orders", "1"))
   expect shown(shop.audit().frozen) == [
     `lines[a].status: frozen at "shipped", and would now be null`,
@@ -154,7 +155,7 @@ test "a line whose order is gone thaws once it has an order that isn't shipped" 
 }
 
 test "a shipped line keeps its price when its link is cleared, until its status is too" {
-  var shop = priced_shop()
+  var shop = unshipped_shop()
   _ = shop.apply(set("orders", "1", "status", :text("shipped")))
   _ = shop.apply(set("products", "p", "price", :int(150)))
   expect shop.apply(set("lines", "1", "order", each(:null, :bool(false)))).is_empty()
@@ -167,7 +168,7 @@ test "a shipped line keeps its price when its link is cleared, until its status 
 }
 
 test "a line that thaws follows its product again, in its old place among the writes" {
-  var shop = priced_shop()
+  var shop = unshipped_shop()
   _ = shop.apply(:insert("lines", "2", [("product", :text("p"))]))
   _ = shop.apply(set("orders", "1", "status", :text("shipped")))
   expect shown(shop.apply(set("products", "p", "price", :int(150))))

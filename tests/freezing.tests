@@ -1,5 +1,5 @@
 import copies { Dataset, Field, Schema, Table }
-import ./shop { set, shown }
+import ./calls { set, shown }
 
 test "a price that's frozen once a field is set stays so for false and the empty text" {
   var shop = Dataset(Schema([

@@ -1,18 +1,6 @@
 import copies { Cell, Change, Dataset, Field, Schema, Table, Value }
-import ./shop { priced_shop, set, shown }
-
-// Order 1 has shipped, and its product has since gone from 100 to this price.
-fn shipped_shop(price: Value) -> Dataset {
-  var shop = priced_shop()
-  _ = shop.apply(set("orders", "1", "status", :text("shipped")))
-  _ = shop.apply(set("products", "p", "price", price))
-  shop
-}
-
-fn new_line(order: Int, more: [(Text, Value)]) -> Change {
-  fields: List<(Text, Value)> = [("order", :int(order)), ("product", :text("p"))]
-  :insert("lines", "2", fields + more)
-}
+import ./calls { set, shown }
+import ./shop { new_line, shipped_shop, unshipped_shop }
 
 // Ships order 1, and gives it to the customer d.
 fn ship_to_bo(edit shop: Dataset, more: [(Text, Value)]) -> List<Text> {
@@ -22,19 +10,19 @@ fn ship_to_bo(edit shop: Dataset, more: [(Text, Value)]) -> List<Text> {
 }
 
 test "a line that's added to a shipped order gets today's price" {
-  var shop = shipped_shop(:int(150))
-  expect shown(shop.apply(each(new_line(1, []), new_line(1, [("price", :null)]))))
+  var shop = shipped_shop()
+  expect shown(shop.apply(each(new_line("2", 1), new_line("2", 1, [("price", :null)]))))
     == [`lines[2].status: null -> "shipped"`, "lines[2].price: null -> 150"]
   expect shop.get("orders", "1", "total") == :int(100)
 }
 
 test "a line that comes with its own price keeps it" {
-  expect shown(shipped_shop(:int(150)).plan(new_line(1, [("price", :int(70))])))
+  expect shown(shipped_shop().plan(new_line("2", 1, [("price", :int(70))])))
     == [`lines[2].status: null -> "shipped"`]
 }
 
 test "an order that ships as it changes hands takes its new customer's name, and keeps that" {
-  var shop = priced_shop()
+  var shop = unshipped_shop()
   expect ship_to_bo(edit shop, []).sorted() == [
     "customers[c].spent: 100 -> 0",
     "customers[d].spent: 0 -> 100",
@@ -46,14 +34,14 @@ test "an order that ships as it changes hands takes its new customer's name, and
 }
 
 test "a name that the change gives stands, even if it's the one that was there" {
-  var shop = priced_shop()
+  var shop = unshipped_shop()
   _ = ship_to_bo(edit shop, [("name", :null), ("name", :text("Ann"))])
   expect shop.get("orders", "1", "name") == :text("Ann")
 }
 
 test "an order that's inserted as shipped gets its name and total, and its customer follows" {
-  var shop = priced_shop()
-  _ = shop.apply(new_line(2, []))
+  var shop = unshipped_shop()
+  _ = shop.apply(new_line("2", 2))
   order: Change = :insert("orders", "2", [("status", :text("shipped")), ("customer", :text("c"))])
   expect shown(shop.apply(order)) == [
     `lines[2].status: null -> "shipped"`,
@@ -65,7 +53,7 @@ test "an order that's inserted as shipped gets its name and total, and its custo
 
 test "a change is refused if it freezes a sum that can't be added up" {
   var shop = shipped_shop(:text("12"))
-  _ = shop.apply(new_line(2, []))
+  _ = shop.apply(new_line("2", 2))
   expect shop.plan(:insert("orders", "2", [("status", :text("shipped"))])) fails :not_a_number(
     Cell { table: "lines", id: "2", field: "price" }
   )
@@ -86,19 +74,19 @@ test "an update is refused if it spoils a sum as it freezes it" {
 }
 
 test "a value that was frozen already gets no last write, even if it's null" {
-  var shop = shipped_shop(:int(150))
+  var shop = shipped_shop()
   expect shop.apply(set("lines", "1", "price", :null)).is_empty()
   expect shop.apply(set("orders", "1", "status", :text("shipped"))).is_empty()
 }
 
 test "a stage that's kept for want of a record gets no last write" {
-  var shop = priced_shop()
+  var shop = unshipped_shop()
   expect shown(shop.apply(set("lines", "1", "order", :null)))
     == ["orders[1].total: 100 -> 0", "customers[c].spent: 100 -> 0"]
 }
 
 test "a repair makes no last write, even as it freezes a value" {
-  var shop = shipped_shop(:int(150))
+  var shop = shipped_shop()
   shop.load("lines", "2", [("order", :int(1)), ("product", :text("p"))])
   expect shown(shop.repair()) == [`lines[2].status: null -> "shipped"`]
 }

@@ -1,5 +1,5 @@
 import copies { Cell, Change, Dataset, Field, Schema, Table, Value }
-import ./shop { refusal, set, shown }
+import ./calls { made, refusal, set, shown }
 
 const undone: List<Value> = [:text("cancelled"), :text("refunded")]
 
@@ -53,33 +53,26 @@ fn line(order: Str, price: Value, void: Value) -> List<(Text, Value)> {
 
 fn order_2_becomes(status: Str) -> Change { set("orders", "2", "status", :text(status)) }
 
-// The writes are sorted by how they print, and tests/against_model.tests checks their real order.
-fn made(edit shop: Dataset, change: Change) -> List<Text> {
-  writes = shop.apply(change)
-  expect shop.audit().is_clean()
-  shown(writes).sorted()
-}
-
 test "a cancelled order leaves the totals that list its status, and no others" {
   var shop = new_shop()
-  expect made(edit shop, order_2_becomes("cancelled")) == [
+  expect made(edit shop, [order_2_becomes("cancelled")]) == [
     "customers[c].active: 2 -> 1",
     "customers[c].spent: 170 -> 100",
     `lines[2].status: "open" -> "cancelled"`,
     "products[p].sold: 2 -> 1",
   ]
 
-  expect made(edit shop, order_2_becomes("refunded"))
+  expect made(edit shop, [order_2_becomes("refunded")])
     == [`lines[2].status: "cancelled" -> "refunded"`, "products[p].sold: 1 -> 2"]
 }
 
 test "an order that changes and moves while it's left out comes back as it is then" {
   var shop = new_shop()
   _ = shop.apply(order_2_becomes("cancelled"))
-  expect made(edit shop, set("lines", "2", "price", :int(80))) == ["orders[2].total: 70 -> 80"]
-  expect made(edit shop, set("orders", "2", "customer", :text("d")))
+  expect made(edit shop, [set("lines", "2", "price", :int(80))]) == ["orders[2].total: 70 -> 80"]
+  expect made(edit shop, [set("orders", "2", "customer", :text("d"))])
     == ["customers[c].placed: 2 -> 1", "customers[d].placed: 0 -> 1"]
-  expect made(edit shop, order_2_becomes("open")) == [
+  expect made(edit shop, [order_2_becomes("open")]) == [
     "customers[d].active: 0 -> 1",
     "customers[d].spent: 0 -> 80",
     `lines[2].status: "cancelled" -> "open"`,
@@ -89,18 +82,19 @@ test "an order that changes and moves while it's left out comes back as it is th
 
 test "the listed values are compared exactly" {
   var shop = new_shop()
-  expect made(edit shop, set("lines", "2", "void", :text("true"))).is_empty()
-  expect made(edit shop, set("lines", "2", "void", :bool(true)))
+  expect made(edit shop, [set("lines", "2", "void", :text("true"))]).is_empty()
+  expect made(edit shop, [set("lines", "2", "void", :bool(true))])
     == ["customers[c].spent: 170 -> 100", "orders[2].total: 70 -> 0", "products[p].sold: 2 -> 1"]
 }
 
 test "a text only stops a sum once its child is brought back" {
   var shop = new_shop()
-  expect made(edit shop, :insert("lines", "3", line("1", price: :text("x"), void: :bool(true))))
+  expect made(edit shop, [:insert("lines", "3", line("1", price: :text("x"), void: :bool(true)))])
     == [`lines[3].status: null -> "open"`]
 
   restore = set("lines", "3", "void", :bool(false))
-  expect refusal(edit shop, restore) == "lines[3].price is part of a sum, but isn't a number"
+  expect refusal(edit shop, [restore]).error.text()
+    == "lines[3].price is part of a sum, but isn't a number"
   expect shown(shop.apply_batch([restore, set("lines", "3", "price", :int(5))])).sorted()
     == ["customers[c].spent: 170 -> 175", "orders[1].total: 100 -> 105", "products[p].sold: 2 -> 3"]
 }
@@ -156,7 +150,7 @@ test "null may be listed, and a field that was never set holds it" {
   checked = Field.count("checked", "lines", "order").leaving_out("void", [:null])
   var shop = shop_with("orders", checked)
   _ = shop.apply(:insert("lines", "3", [("order", :int(1))]))
-  expect made(edit shop, set("lines", "3", "void", :bool(false))) == ["orders[1].checked: 0 -> 1"]
+  expect made(edit shop, [set("lines", "3", "void", :bool(false))]) == ["orders[1].checked: 0 -> 1"]
 }
 
 test "an empty list leaves nothing out" {
@@ -179,12 +173,12 @@ test "a sum leaves children out as it freezes, and doesn't follow them after tha
 test "deleting a cancelled order brings its lines back, unless a stage depends on their count" {
   var shop = new_shop()
   _ = shop.apply(order_2_becomes("cancelled"))
-  expect made(edit shop, :delete("orders", "2")).has("products[p].sold: 1 -> 2")
+  expect made(edit shop, [:delete("orders", "2")]).has("products[p].sold: 1 -> 2")
 
   takings = Field.sum("takings", "lines", "product", "price").frozen_at("sold", [:int(1)])
   var staged = shop_with("products", takings)
   _ = staged.apply(order_2_becomes("cancelled"))
-  expect made(edit staged, :delete("orders", "2")) == ["customers[c].placed: 2 -> 1"]
+  expect made(edit staged, [:delete("orders", "2")]) == ["customers[c].placed: 2 -> 1"]
 }
 
 // Loads line 2 again with this copy of its order's status, and the product with this count.

@@ -1,5 +1,5 @@
 import copies { Dataset, Field, Schema, Table, Value }
-import ./shop { set, shown }
+import ./calls { set, shown }
 
 // Line 1 has this status and a price of 100, and its product now costs 150.
 fn shop_with(status_field: Field, stages: [Value], status: Value) -> Dataset {

@@ -1,19 +1,21 @@
 import copies { Cell, Change, Value }
-import ./shop { priced_shop, refusal, set, shown }
+import ./calls { refusal, set, shown }
+import ./shop { unshipped_shop }
 
 test "a text of two lines prints on one" {
-  shop = priced_shop()
+  shop = unshipped_shop()
   expect shown(shop.plan(set("customers", "c", "name", :text("Zoë \"Z\"\nFlat 2"))))
     == [`orders[1].name: "Ann" -> "Zoë \"Z\"\nFlat 2"`]
 }
 
 test "an id of two lines prints on one, in errors too" {
-  var shop = priced_shop()
-  expect refusal(edit shop, :delete("orders", "a\nb")) == `orders[a\nb] doesn't exist`
+  var shop = unshipped_shop()
+  expect refusal(edit shop, [:delete("orders", "a\nb")]).error.text()
+    == `orders[a\nb] doesn't exist`
 
   insert: Change = :insert("orders", "a\nb", [])
   expect shown(shop.apply(insert)) == [`orders[a\nb].total: null -> 0`]
-  expect refusal(edit shop, insert) == `orders[a\nb] already exists`
+  expect refusal(edit shop, [insert]).error.text() == `orders[a\nb] already exists`
 }
 
 test "only quotes, backslashes and control characters are escaped" {

@@ -1,5 +1,6 @@
 import copies { Cell, Dataset, Value }
-import ./shop { open_shop, priced_line, shop_schema, shown }
+import ./calls { shown }
+import ./shop { line_with_old_price, open_shop, shop_schema }
 
 test "sound data needs no writes" {
   var shop = open_shop()
@@ -84,17 +85,17 @@ test "frozen values are kept, and what depends on them follows the kept value" {
 }
 
 test "a stale copy of a stage doesn't expose a frozen value" {
-  var shop = priced_line(order_status: "shipped", status_on_line: "open")
+  var shop = line_with_old_price(order_status: "shipped", status_on_line: "open")
   expect shown(shop.repair()) == [`lines[a].status: "open" -> "shipped"`]
 }
 
 test "a stale copy of a stage doesn't shelter a live value" {
-  var shop = priced_line(order_status: "open", status_on_line: "shipped")
+  var shop = line_with_old_price(order_status: "open", status_on_line: "shipped")
   expect shown(shop.repair()) == [`lines[a].status: "shipped" -> "open"`, "lines[a].price: 3 -> 4"]
 }
 
 test "a shipped line keeps its price though its order wasn't loaded" {
-  var shop = priced_line(order_status: "open", status_on_line: "open")
+  var shop = line_with_old_price(order_status: "open", status_on_line: "open")
   shop.load("lines", "a", [
     ("order", :text("archived")),
     ("product", :text("tea")),

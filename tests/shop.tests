@@ -1,6 +1,7 @@
 // The small shops that the example tests share.
 
 import copies { Change, Dataset, Field, Schema, Table, Value }
+import ./calls { set }
 
 const sent: List<Value> = [:text("shipped"), :text("delivered")]
 
@@ -54,11 +55,9 @@ pub fn open_shop() -> Dataset {
   shop
 }
 
-pub fn shown<T: Shown>(items: [T]) -> List<Text> { items.map(item => "{item}") }
-
 // A line's price follows its product's until its order ships, or the line is invoiced. The one line
 // has the price 3, and its product now costs 4.
-pub fn priced_line(order_status: Str, status_on_line: Str) -> Dataset {
+pub fn line_with_old_price(order_status: Str, status_on_line: Str) -> Dataset {
   var shop = Dataset(Schema([
     Table("products", [Field.plain("price")]),
     Table("orders", [Field.plain("status")]),
@@ -87,7 +86,7 @@ pub fn priced_line(order_status: Str, status_on_line: Str) -> Dataset {
 
 // Ann, the customer c, has the open order 1. Its line 1 is for the product p, which costs 100.
 // Shipping an order freezes its name and total, and its lines' prices. Nothing is stale.
-pub fn priced_shop() -> Dataset {
+pub fn unshipped_shop() -> Dataset {
   shipped: List<Value> = [:text("shipped")]
   var shop = Dataset(Schema([
     Table("customers", [
@@ -122,11 +121,21 @@ pub fn priced_shop() -> Dataset {
   shop
 }
 
-pub fn set(table: Str, id: Str, field: Str, value: Value) -> Change {
-  :update(table, id, [(field, value)])
+// The same shop once order 1 has shipped, and its product has then gone from 100 to this price.
+pub fn shipped_shop(price: Value = :int(150)) -> Dataset {
+  var shop = unshipped_shop()
+  _ = shop.apply(set_status("shipped"))
+  _ = shop.apply(reprice(price))
+  shop
 }
 
-pub fn refusal(edit shop: Dataset, change: Change) -> Text {
-  _ = shop.apply(change) catch error { return "{error}" }
-  "accepted"
+// Changes to those two shops.
+
+pub fn set_status(status: Str) -> Change { set("orders", "1", "status", :text(status)) }
+
+pub fn reprice(price: Value) -> Change { set("products", "p", "price", price) }
+
+pub fn new_line(id: Str, order: Int, more: [(Text, Value)] = []) -> Change {
+  fields: List<(Text, Value)> = [("order", :int(order)), ("product", :text("p"))]
+  :insert("lines", id, fields + more)
 }

@@ -1,5 +1,6 @@
 import copies { Cell, Change, Dataset }
-import ./shop { priced_shop, refusal, set, shown }
+import ./calls { refusal, set, shown }
+import ./shop { unshipped_shop }
 
 fn load_order(edit shop: Dataset, status: Str, name: Str) {
   shop.load("orders", "1", [
@@ -11,11 +12,12 @@ fn load_order(edit shop: Dataset, status: Str, name: Str) {
 }
 
 test "a shipped order can't be deleted until its line's stale status is repaired" {
-  var shop = priced_shop()
+  var shop = unshipped_shop()
   shop.load("products", "p", [("price", :int(150))])
   load_order(edit shop, status: "shipped", name: "Ann")
   delete: Change = :delete("orders", "1")
-  expect refusal(edit shop, delete) == "lines[1].status is stale, so the records need a repair"
+  expect refusal(edit shop, [delete]).error.text()
+    == "lines[1].status is stale, so the records need a repair"
   expect shop.plan(delete) fails :stale(Cell { table: "lines", id: "1", field: "status" })
 
   expect shown(shop.repair()) == [`lines[1].status: "open" -> "shipped"`]
@@ -24,15 +26,15 @@ test "a shipped order can't be deleted until its line's stale status is repaired
 }
 
 test "an order can't be shipped with a stale name" {
-  var shop = priced_shop()
+  var shop = unshipped_shop()
   load_order(edit shop, status: "open", name: "Old")
-  expect refusal(edit shop, set("orders", "1", "status", :text("shipped")))
+  expect refusal(edit shop, [set("orders", "1", "status", :text("shipped"))]).error.text()
     == "orders[1].name is stale, so the records need a repair"
   expect shop.get("orders", "1", "status") == :text("open")
 }
 
 test "a change's own mistake is reported before a stale value" {
-  var shop = priced_shop()
+  var shop = unshipped_shop()
   load_order(edit shop, status: "open", name: "Old")
   expect shop.plan(:delete("order", "1")) fails :unknown_table("order")
   expect shop.plan(set("orders", "1", "state", :null)) fails :unknown_field(_)
@@ -41,7 +43,7 @@ test "a change's own mistake is reported before a stale value" {
 }
 
 test "loaded records with nothing stale need no repair" {
-  var shop = priced_shop()
+  var shop = unshipped_shop()
   shop.load("products", "p", [("price", :int(100))])
   expect shown(shop.apply(set("orders", "1", "status", :text("shipped"))))
     == [`lines[1].status: "open" -> "shipped"`]

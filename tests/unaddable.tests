@@ -1,9 +1,10 @@
 import copies { Cell, Change, Dataset, Field, Schema, Table, Value }
-import ./shop { open_shop, priced_shop, refusal, set, shown }
+import ./calls { failure_of, refusal, set, shown }
+import ./shop { open_shop, unshipped_shop }
 
 // Order 1 has a stale name, and the lines 2 and 3 for products with these prices.
 fn shop_with_prices(second: Value, third: Value) -> Dataset {
-  var shop = priced_shop()
+  var shop = unshipped_shop()
   for (line, product, price) in [("2", "q", second), ("3", "r", third)] {
     shop.load("products", product, [("price", price)])
     shop.load("lines", line, [
@@ -99,9 +100,8 @@ test "a stale value beside such a sum refuses a change, and the sum refuses the 
   expect shown(audit.findings)
     == ["orders[2].total: 9 -> 0 (original)", "customers[c].spent: 9 -> 0 (from orders[2].total)"]
   expect audit.unaddable.map(sum => sum.cell) == [Cell("orders", "1", "total")]
-  expect refusal(edit shop, :insert("customers", "d", []))
+  expect refusal(edit shop, [:insert("customers", "d", [])]).error.text()
     == "orders[2].total is stale, so the records need a repair"
-
-  reason = ("{shop.repair()}") catch error { "{error}" }
-  expect reason == "lines[1].price is part of a sum, but isn't a number"
+  expect failure_of(() => { _ = shop.repair() }).text()
+    == "lines[1].price is part of a sum, but isn't a number"
 }
