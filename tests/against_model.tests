@@ -37,10 +37,18 @@ fn run_history(seed: u64, mix: Mix) -> List<DataError?> {
     match rng.below(12) {
       0 => load_at_random(edit rng, mix, edit dataset, edit model)
       1 => outcomes.push(check_repair(edit dataset, edit model))
-      2 | 3 => outcomes.push(check_plan(dataset, model, random_change(edit rng, mix, model)))
+      2 | 3 => {
+        change = random_change(edit rng, mix, model)
+        var scratch = copy model
+        outcomes.push(
+          check_call(edit scratch, [change], model.errors(change), () => dataset.plan(change))
+        )
+      }
       else => {
         change = random_change(edit rng, mix, model)
-        outcomes.push(check_apply(edit dataset, edit model, change))
+        outcomes.push(
+          check_call(edit model, [change], model.errors(change), () => dataset.apply(change))
+        )
       }
     }
 
@@ -85,7 +93,7 @@ fn run_batches(seed: u64, mix: Mix) -> List<BatchError?> {
   for _ in 0..20 {
     if rng.chance(0.1) { load_at_random(edit rng, mix, edit dataset, edit model) }
     batch = random_batch(edit rng, mix, model)
-    outcome = check_batch(edit dataset, edit model, batch)
+    outcome = check_call(edit model, batch, model.refusals(batch), () => dataset.apply_batch(batch))
     check_records(model, dataset)
     if outcome is none { expect dataset.audit().is_clean() }
     if outcome?.error is some(:stale(_)) { _ = check_repair(edit dataset, edit model) }
@@ -207,41 +215,24 @@ fn load_at_random(edit rng: Rng, mix: Mix, edit dataset: Dataset, edit model: Mo
 }
 
 fn check_repair(edit dataset: Dataset, edit model: Model) -> DataError? {
-  errors = model.sum_errors()
-  writes = dataset.repair() catch error { return among(errors, error) }
-  expect errors.is_empty()
-  make_writes(edit model, writes)
-  none
+  check_call(edit model, none, model.sum_errors(), () => dataset.repair())
 }
 
-fn check_plan(dataset: Dataset, take model: Model, change: Change) -> DataError? {
-  errors = model.errors(change)
-  writes = dataset.plan(change) catch error { return among(errors, error) }
-  expect errors.is_empty()
-  var changed = model
-  changed.begin([change])
-  make_writes(edit changed, writes)
-  none
-}
-
-fn check_apply(edit dataset: Dataset, edit model: Model, change: Change) -> DataError? {
-  errors = model.errors(change)
-  writes = dataset.apply(change) catch error { return among(errors, error) }
-  expect errors.is_empty()
-  model.begin([change])
-  make_writes(edit model, writes)
-  none
-}
-
-fn check_batch(edit dataset: Dataset, edit model: Model, batch: [Change]) -> BatchError? {
-  refusals = model.refusals(batch)
-  writes = dataset.apply_batch(batch) catch refusal {
-    expect refusals.has(refusal)
-    return refusal
+// A call that makes a batch, or with none a repair, has to fail with one of the `errors` if there
+// are any. Otherwise the model makes the batch too, and checks the call's writes.
+fn check_call<E: Equal + Shown>(
+  edit model: Model,
+  batch: [Change]?,
+  errors: [E],
+  call: fn() -> List<Write> fails E,
+) -> E? {
+  writes = call() catch error {
+    if not errors.has(error) { panic("{error} isn't among {errors}") }
+    return error
   }
 
-  expect refusals.is_empty()
-  model.begin(batch)
+  expect errors.is_empty()
+  if batch is some(changes) { model.begin(changes) }
   make_writes(edit model, writes)
   none
 }
@@ -251,11 +242,6 @@ fn check_records(model: Model, dataset: Dataset) {
   for cell in model.cells() {
     expect dataset.get(cell.table, cell.id, cell.field) == model.value(cell, :stored)
   }
-}
-
-fn among(errors: [DataError], error: DataError) -> DataError {
-  expect errors.has(error)
-  error
 }
 
 // Makes the writes one at a time, as a caller's database would.
