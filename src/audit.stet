@@ -5,7 +5,7 @@ part audit_spec, causes, frozen_differences, proofs/audit
 import graph
 import ./column { Overlay, named_id }
 import ./draft {
-  Draft, Outcome, has_only_writes, is_in_field_order, settled_is_follow_up, shown_alike,
+  Draft, Outcome, has_only_writes, is_in_field_order, settled_is_follow_up, sound_is_settled,
 }
 import ./draft_spec { can_read }
 import ./proofs/agreement { fits, same_members, same_parts, same_verdict }
@@ -60,15 +60,13 @@ internal fn Audit.of(store: Store) -> Audit {
 
   stored = Draft(store)
   var corrected = copy stored
-  proof shown_alike(stored, store)
+  proof sound_is_settled(stored)
   outcome = corrected.repair()
   proof settled_is_follow_up(stored, corrected, none, outcome)
 
   // Taking it apart frees the writes as soon as the findings have their copies.
   Outcome { writes, unaddable } = take outcome
-  findings = writes.map(write => Finding { write, fault: fault(write, stored, corrected) })
-  prove identical(findings.map(finding => finding.write), writes)
-  proof causes_come_first(stored, corrected, findings)
+  findings = findings_for(writes, stored, corrected)
 
   // No cell is written twice, so their Set has one for each finding, in the same order.
   cells = findings.map(finding => finding.write.cell)

@@ -2,6 +2,40 @@
 
 part of audit
 
+// Gives a fault to each of the writes that turn the `stored` draft into the `corrected` one.
+fn findings_for(writes: [Write], stored: Draft, corrected: Draft) -> List<Finding> {
+  proved require stored.holds(none) and corrected.has_records_of(stored)
+  proved require every write in writes {
+    write.before == stored.store.value_of(write.cell)
+      and write.before != write.after
+      and corrected.is_due(none, write)
+  }
+
+  proved require is_in_field_order(stored.store.schema, writes)
+  proved require has_only_writes(stored.store.schema, stored.columns, corrected.columns, writes)
+  claim identical(result.map(finding => finding.write), writes)
+  claim every at in 0..result.size { has_earlier_causes(result, at) }
+  claim every finding in result {
+    (finding.fault is :original) == not stored.store.obeys_rule(
+      stored.store.schema.place(finding.write.cell),
+      finding.write.cell.id,
+    )
+  }
+
+  claim every right: Store {
+    if corrected.shows(right) {
+      every finding in result {
+        has_right_causes(stored.store, right, finding.write.cell, finding.fault)
+      }
+    }
+  }
+
+  findings = writes.map(write => Finding { write, fault: fault(write, stored, corrected) })
+  prove identical(findings.map(finding => finding.write), writes)
+  proof causes_come_first(stored, corrected, findings)
+  findings
+}
+
 fn fault(write: Write, stored: Draft, corrected: Draft) -> Fault {
   proved require stored.holds(none) and corrected.has_records_of(stored)
   proved require write.before == stored.store.value_of(write.cell) and write.before != write.after

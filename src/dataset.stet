@@ -4,7 +4,7 @@ part proofs/swapping
 
 import ./audit { Audit }
 import ./batch { Batch }
-import ./draft { Draft, only_follow_up, settled_is_follow_up, shown_alike }
+import ./draft { Draft, only_follow_up, settled_is_follow_up, sound_is_settled }
 import ./schema { Schema }
 import ./store { Store, only_due_values_change }
 import ./values { BatchError, Cell, Change, DataError, Value, Write }
@@ -140,7 +140,7 @@ fn check_sound(store: Store) fails DataError {
 
   var draft = Draft(store)
   spec start = draft
-  proof shown_alike(start, store)
+  proof sound_is_settled(start)
   outcome = draft.repair()
   proof settled_is_follow_up(start, draft, none, outcome)
   if outcome.writes.first() is some(write) { fail :stale(write.cell) }

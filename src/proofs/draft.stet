@@ -169,8 +169,16 @@ proof fn kept_unless_writable(
   shown_alike(end, after)
 }
 
+// A new draft of sound records has nothing to correct.
+internal proof fn sound_is_settled(draft: Draft) {
+  require draft.holds(none)
+  claim if draft.store.is_sound() { draft.is_settled_before(none, draft.columns.size, []) }
+
+  shown_alike(draft, draft.store)
+}
+
 // Each rule says the same of a draft, and of a Store that has the same values.
-internal proof fn shown_alike(draft: Draft, store: Store) {
+proof fn shown_alike(draft: Draft, store: Store) {
   require draft.shows(store)
   claim every at, field in store.schema.fields {
     every id: Text {
