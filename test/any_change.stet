@@ -2,7 +2,7 @@
 // a few writes, has to cost about the same in a family of any size.
 
 import copies { Change, Dataset, Field, Schema, Table, Value }
-import ./timing { is_slow, time_of, verdict }
+import ./timing { Families }
 
 const small_family = 10
 const large_family = 50_000
@@ -112,7 +112,7 @@ fn trials(shop: Dataset) -> List<Trial> {
         })
 
         all.push(Trial {
-          label: "duplicate {label}",
+          label: "insert a new record like {label}",
           batch: [:insert(table, "new", edited)],
           undo: :delete(table, "new"),
         })
@@ -148,15 +148,12 @@ fn apply_and_undo(edit shop: Dataset, trial: Trial) {
   _ = shop.apply(trial.undo)
 }
 
-fn main() -> u8 {
-  var small = shop_of(small_family), large = shop_of(large_family)
-  var slow_count = 0
-  for trial in trials(small) {
-    if not is_small(large, trial.batch) { continue }
-    in_small = time_of(() => apply_and_undo(edit small, trial))
-    in_large = time_of(() => apply_and_undo(edit large, trial))
-    if is_slow(trial.label, in_small, in_large) { slow_count += 1 }
+fn main() {
+  var shops = Families { small: shop_of(small_family), large: shop_of(large_family) }
+  for trial in trials(shops.small) {
+    if not is_small(shops.large, trial.batch) { continue }
+    shops.compare(trial.label, shop => apply_and_undo(edit shop, trial))
   }
 
-  verdict(slow_count)
+  shops.check_none_slow()
 }

@@ -2,7 +2,7 @@
 // size.
 
 import copies { Change, Dataset, Field, Schema, Table, Value }
-import ./timing { is_slow, time_of, verdict }
+import ./timing { Families }
 
 const small_family = 10
 const large_family = 50_000
@@ -110,32 +110,21 @@ fn ledger_of(size: Int) -> Dataset {
   ledger
 }
 
-fn main() -> u8 {
-  var small = ledger_of(small_family), large = ledger_of(large_family)
-  var slow_count = 0
+fn main() {
+  var ledgers = Families { small: ledger_of(small_family), large: ledger_of(large_family) }
   for (label, changes) in round_trips() {
-    in_small = time_of(() => {
-      for change in changes { _ = small.apply(change) }
+    ledgers.compare(label, ledger => {
+      for change in changes { _ = ledger.apply(change) }
     })
-
-    in_large = time_of(() => {
-      for change in changes { _ = large.apply(change) }
-    })
-
-    if is_slow(label, in_small, in_large) { slow_count += 1 }
   }
 
   for (label, change) in freezes() {
-    in_small = time_of(() => { _ = small.plan(change) })
-    in_large = time_of(() => { _ = large.plan(change) })
-    if is_slow(label, in_small, in_large) { slow_count += 1 }
+    ledgers.compare(label, ledger => { _ = ledger.plan(change) })
   }
 
   for (label, batch) in batches() {
-    in_small = time_of(() => { _ = small.apply_batch(batch) })
-    in_large = time_of(() => { _ = large.apply_batch(batch) })
-    if is_slow(label, in_small, in_large) { slow_count += 1 }
+    ledgers.compare(label, ledger => { _ = ledger.apply_batch(batch) })
   }
 
-  verdict(slow_count)
+  ledgers.check_none_slow()
 }

@@ -1,12 +1,10 @@
 // Copies that stay frozen have to add no time to a change to their source.
 
 import copies { Change, Dataset, Field, Schema, Table, Value, Write }
-import ./timing { is_slow, time_of, verdict }
+import ./checking { check }
+import ./timing { Families }
 
-fn check_writes(writes: [Write], wanted: [Text]) {
-  shown = writes.map(write => "{write}")
-  if shown != wanted { panic("expected {wanted}, and found {shown}") }
-}
+fn shown(writes: [Write]) -> List<Text> { writes.map(write => "{write}") }
 
 fn new_entry(id: Int) -> Change {
   :insert("entries", "{id}", [("account", :int(1)), ("cents", :int(3)), ("posted", :bool(true))])
@@ -27,7 +25,7 @@ fn ledger_of(size: Int) -> Dataset {
   _ = ledger.apply(:insert("accounts", "1", []))
   start = Clock.monotonic()
   for id in 1..=size {
-    check_writes(ledger.apply(new_entry(id)), [
+    check("writes", shown(ledger.apply(new_entry(id))), [
       "accounts[1].balance: {3 * id - 3} -> {3 * id}",
       "entries[{id}].balance_after: null -> {3 * id}",
     ])
@@ -35,7 +33,7 @@ fn ledger_of(size: Int) -> Dataset {
   }
 
   Console.print("{size} entries: {(Clock.monotonic() - start).ms()} ms")
-  if ledger.get("entries", "1", "balance_after") != :int(3) { panic("expected entry 1 to keep 3") }
+  check("what entry 1 kept", ledger.get("entries", "1", "balance_after"), :int(3))
   ledger
 }
 
@@ -84,24 +82,17 @@ fn shop_steps() -> List<(Change, List<Text>)> {
   ]
 }
 
-fn is_slow_to_plan(label: Str, small: Dataset, large: Dataset, change: Change) -> Bool {
-  in_small = time_of(() => { _ = small.plan(change) })
-  in_large = time_of(() => { _ = large.plan(change) })
-  is_slow(label, in_small, in_large)
-}
-
-fn main() -> u8 {
-  var slow_count = 0
-  var small = shop_of(10), large = shop_of(200_000)
+fn main() {
+  var shops = Families { small: shop_of(10), large: shop_of(200_000) }
   for step, (change, writes) in shop_steps() {
-    if is_slow_to_plan("step {step + 1}", small, large, change) { slow_count += 1 }
-    check_writes(small.apply(change), writes)
-    check_writes(large.apply(change), writes)
+    shops.compare("step {step + 1}", shop => { _ = shop.plan(change) })
+    check("writes in the small shop", shown(shops.small.apply(change)), writes)
+    check("writes in the large shop", shown(shops.large.apply(change)), writes)
   }
 
-  if is_slow_to_plan("one more entry", ledger_of(10), ledger_of(50_000), new_entry(0)) {
-    slow_count += 1
-  }
+  shops.check_none_slow()
 
-  verdict(slow_count)
+  var ledgers = Families { small: ledger_of(10), large: ledger_of(50_000) }
+  ledgers.compare("one more entry", ledger => { _ = ledger.plan(new_entry(0)) })
+  ledgers.check_none_slow()
 }

@@ -2,6 +2,7 @@
 // each call. It prints how long they take.
 
 import copies { Cell, Dataset, Field, Schema, Table }
+import ./checking { check }
 
 const order_count = 200_000
 const lines_per_order = 5
@@ -15,10 +16,6 @@ fn timed<R>(label: Str, work: fn() -> R fails copies.DataError) -> R {
   outcome = work()
   Console.print("{label}: {(Clock.monotonic() - start).ms()} ms")
   outcome
-}
-
-fn check_count(what: Str, found: Int, wanted: Int) {
-  if found != wanted { panic("{what}: found {found}, and wanted {wanted}") }
 }
 
 fn shop_schema() -> Schema {
@@ -56,27 +53,23 @@ fn run_large_shop() {
   })
 
   derived_count = customer_count + 2 * order_count + line_count
-  check_count(
-    "findings",
-    timed("audit, all stale", () => shop.audit().findings.size),
-    derived_count,
-  )
+  check("findings", timed("audit, all stale", () => shop.audit().findings.size), derived_count)
   timed("refuse a change", () => {
     _ = shop.plan(:delete("lines", "0")) catch :stale(_) { return }
     panic("a change to stale records is refused")
   })
 
-  check_count("repairs", timed("repair", () => shop.repair().size), derived_count)
+  check("repairs", timed("repair", () => shop.repair().size), derived_count)
 
   // A move changes two totals, what two customers spent, and the line's own copy.
   timed("{order_count} moves", () => {
     for id in 0..order_count {
       writes = shop.apply(:update("lines", "{id}", [("order", :int((id + 1) % order_count))]))
-      check_count("writes for a move", writes.size, 5)
+      check("writes for a move", writes.size, 5)
     }
   })
 
-  check_count("findings", timed("audit, none stale", () => shop.audit().findings.size), 0)
+  check("findings", timed("audit, none stale", () => shop.audit().findings.size), 0)
 }
 
 fn run_busy_account() {
@@ -97,8 +90,8 @@ fn run_busy_account() {
     }
   })
 
-  if ledger.get("accounts", "1", "balance") != :int(3 * entry_count) { panic("wrong balance") }
-  check_count("findings", ledger.audit().findings.size, 0)
+  check("the balance", ledger.get("accounts", "1", "balance"), :int(3 * entry_count))
+  check("findings", ledger.audit().findings.size, 0)
 
   for id in 0..entry_count {
     ledger.load("entries", "{id}", [("account", :int(1)), ("cents", :text("3"))])
@@ -106,7 +99,7 @@ fn run_busy_account() {
 
   stopped =
     timed("audit, all texts", () => ledger.audit().unaddable.sum(sum => sum.stopped_by.size))
-  check_count("cells that stop the balance", stopped, entry_count)
+  check("cells that stop the balance", stopped, entry_count)
 }
 
 fn run_cancelled_order() {
@@ -130,14 +123,14 @@ fn run_cancelled_order() {
 
   origins =
     timed("trace a cancelled order", () => shop.audit().origins(Cell("products", "1", "sold")))
-  check_count("lines that were wrongly counted", origins.size, cancelled_lines)
-  check_count("repairs", shop.repair().size, cancelled_lines + 1)
+  check("lines that were wrongly counted", origins.size, cancelled_lines)
+  check("repairs", shop.repair().size, cancelled_lines + 1)
 
   for (status, sold) in [("open", cancelled_lines), ("cancelled", 0)] {
     _ = timed("make {cancelled_lines} lines {status}", () => shop.apply(:update("orders", "1", [
       ("status", :text(status)),
     ])))
-    if shop.get("products", "1", "sold") != :int(sold) { panic("wrong count of lines sold") }
+    check("the count of lines sold", shop.get("products", "1", "sold"), :int(sold))
   }
 }
 
@@ -153,9 +146,9 @@ fn run_long_chain() {
 
   origins =
     timed("trace a long chain", () => chain.audit().origins(Cell("chain", "1", "{chain_length}")))
-  if origins != [Cell("chain", "1", "1")] { panic("the chain's origin is its first copy") }
-  check_count("repairs", chain.repair().size, chain_length)
-  check_count("writes", chain.plan(:update("chain", "1", [("0", :int(1))])).size, chain_length)
+  check("the chain's origins", origins, [Cell("chain", "1", "1")])
+  check("repairs", chain.repair().size, chain_length)
+  check("writes", chain.plan(:update("chain", "1", [("0", :int(1))])).size, chain_length)
 }
 
 fn main() {

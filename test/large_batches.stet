@@ -1,6 +1,7 @@
 // Runs large batches, and compares their time with that of the same changes made one by one.
 
 import copies { Change, Dataset, Field, Schema, Table, Value }
+import ./checking { check }
 
 const line_count = 100_000
 
@@ -45,10 +46,6 @@ fn for_each_id(changes: fn(Int) -> List<Change>) -> List<Change> {
   List.filled_by(line_count, at => changes(at + 2)).flat_map(some_changes => some_changes)
 }
 
-fn check(is_right: Bool, what: Str) {
-  if not is_right { panic("expected {what}") }
-}
-
 // Applies the batch and returns how many writes it gave, unless it's much slower than its changes.
 fn race(label: Str, edit shop: Dataset, batch: [Change]) -> Int {
   var other = copy shop
@@ -60,17 +57,17 @@ fn race(label: Str, edit shop: Dataset, batch: [Change]) -> Int {
   apart = middle - start
 
   Console.print("{label}: {together.ms()} ms as a batch, {apart.ms()} ms one by one")
-  check(together < apart * allowed_ratio, "the batch to take about as long as its changes")
-  check(shop.audit().is_clean(), "a clean audit")
+  if together >= apart * allowed_ratio { panic("{label} is much slower as a batch") }
+  check("whether an audit is clean", shop.audit().is_clean(), true)
   writes.size
 }
 
 fn run_till_sale() {
   var shop = small_shop()
   sale = [new_order(2, "shipped")][..] + for_each_id(id => [new_line(id, order: 2)])
-  check(race("a till sale", edit shop, sale) == 200_003, "200,003 writes")
-  check(shop.get("orders", "2", "total") == :int(10_000_000), "a total of 10,000,000")
-  check(shop.get("customers", "c", "spent") == :int(10_000_100), "10,000,100 spent")
+  check("writes", race("a till sale", edit shop, sale), 200_003)
+  check("the total", shop.get("orders", "2", "total"), :int(10_000_000))
+  check("what's spent", shop.get("customers", "c", "spent"), :int(10_000_100))
 }
 
 fn run_many_orders() {
@@ -90,7 +87,7 @@ fn run_many_orders() {
     :delete("lines", "{id}"),
     :delete("orders", "{id}"),
   ]))
-  check(shop.ids("lines") == ["1"], "only the first line to be left")
+  check("the lines that are left", shop.ids("lines"), ["1"])
 }
 
 fn main() {

@@ -1,7 +1,8 @@
 // A change that spoils a sum has to be refused about as quickly in an order of any size.
 
 import copies { Dataset, Field, Schema, Table, Value }
-import ./timing { is_slow, time_of, verdict }
+import ./checking { check }
+import ./timing { Families }
 
 // Order 1 has this many lines, which each cost 1.
 fn order_of(size: Int) -> Dataset {
@@ -21,26 +22,23 @@ fn order_of(size: Int) -> Dataset {
 
 fn refuse(edit shop: Dataset, price: Value, reason: Str) {
   _ = shop.apply(:update("lines", "0", [("price", price)])) catch error {
-    if "{error}" != reason { panic("expected another reason than: {error}") }
-    if shop.get("lines", "0", "price") != :int(1) { panic("expected no change") }
+    check("the reason", error.text(), copy reason)
+    check("the price afterwards", shop.get("lines", "0", "price"), :int(1))
     return
   }
 
   panic("expected a refusal")
 }
 
-fn main() -> u8 {
-  var small = order_of(10), large = order_of(200_000)
-  var slow_count = 0
+fn main() {
+  var shops = Families { small: order_of(10), large: order_of(200_000) }
   for (price, reason) in [
     (Value.text("x"), "lines[0].price is part of a sum, but isn't a number"),
     (Value.bool(true), "lines[0].price is part of a sum, but isn't a number"),
     (Value.int(Int.max_value()), "the sum for orders[1].total doesn't fit in 64 bits"),
   ] {
-    in_small = time_of(() => refuse(edit small, price, reason))
-    in_large = time_of(() => refuse(edit large, price, reason))
-    if is_slow("a price of {price}", in_small, in_large) { slow_count += 1 }
+    shops.compare("a price of {price}", shop => refuse(edit shop, price, reason))
   }
 
-  verdict(slow_count)
+  shops.check_none_slow()
 }
