@@ -19,18 +19,17 @@ None.
 ## Other rules
 - Loading a record replaces all of any record that has its id.
 - If a load or a change names a field twice, the last value counts, also in deciding whether the field gets a last write.
-- A link that holds a Bool names no record, and a link that names no record isn't a fault in itself.
-- Values are compared exactly, except in following a link or matching its stages, so `:int(7)` isn't `:text("7")`, and a null count is stale.
-- A change or a batch that gives a field a value as it freezes prevents its last write, even if that's the value it already had.
+- A link that names no record isn't a fault in itself.
+- A value is stale unless it's exactly right, so a copy of `:int(7)` that holds `:text("7")` is stale, and so is a null count.
 - A caller's edit to a live derived field is undone by a follow-up write. Its edit to a frozen field stands, and live values follow it.
 - Deleting a parent doesn't delete its children.
 - Circles are judged between fields, so a total over a tree is circular, even if the records have no loop.
-- A count or a sum depends on each field that it leaves children out by. So that field can close a circle, and a stage that depends on the total depends on that field too.
+- A stage that depends on a count or a sum also depends on each field that it leaves children out by.
 - A declaration that leaves out an empty list is checked like any other, but the total doesn't depend on its field.
 - A copied link may name a different table from its source.
 - A `:stale` error names the first finding that an audit would give. It comes before an error about a loaded sum that can't be added up.
 - A value that's already correct gets no write and no finding, even if its source is stale.
 - An inherited fault's causes are the stale stages, or the stale link that named no record, that made it look frozen, if there are any. Otherwise a copy blames its link if that named the wrong record, or else its source. A count or a sum blames each child that added the wrong amount to it: the child's link if that named the wrong parent, or else each field that wrongly left it out or should have left it out, or else its source.
-- Swapping a batch's changes may reorder writes that don't depend on each other, and may alter which error a refusal gives.
+- Swapping a batch's changes may alter which error a refusal gives.
 - Names of tables and fields are printed without escapes.
 - The control characters that are escaped in print are JSON's, U+0000 to U+001F.

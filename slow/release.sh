@@ -25,22 +25,25 @@ release() (
   fi
 )
 
-# The first block of README.md that's in this language.
+# readme_block LANGUAGE NUMBER: that one of README.md's blocks in this language, counting from 1.
 readme_block() {
-  awk -v start="\`\`\`$1" 'inside && /^```/ { exit } inside; $0 == start { inside = 1 }' \
+  awk -v start="\`\`\`$1" -v number="$2" \
+    'inside && /^```/ { exit } inside; $0 == start && ++seen == number { inside = 1 }' \
     "$package/README.md"
 }
 
 # README.md's first example, with the lines on standard input added to its main.
 readme_and() {
-  readme_block stet | sed '$d'
+  readme_block stet 1 | sed '$d'
   cat
   echo '}'
 }
 
-readme_block stet | release readme "$(readme_block text)"
+for number in $(seq "$(grep -c '^```stet$' "$package/README.md")"); do
+  readme_block stet "$number" | release "readme_$number" "$(readme_block text "$number")"
+done
 
-readme_and <<'END' | release batches "$(readme_block text; echo 1 1 1)"
+readme_and <<'END' | release batches "$(readme_block text 1; echo 1 1 1)"
   rename: copies.Change = :update("customers", "7", [("name", :text("Ann"))])
   alone = shop.plan(rename)
   planned = shop.plan_batch([rename])
