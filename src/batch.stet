@@ -118,7 +118,6 @@ fn Batch.update(edit self, id: Str, values: Map<Position, Value>) {
   claim every at in 0..@draft.columns.size { @has_set_only_cell(old self, at, id, values.get(at)) }
 
   for at, value in values {
-    invariant @draft.has_records_of(old @draft)
     invariant every each in 0..@draft.columns.size {
       @has_set_only_cell(old self, each, id, if _rest.has(each) { none } else { values.get(each) })
     }

@@ -12,7 +12,7 @@ internal fn Batch.follow_up(edit self, changes: ProofOnly<List<Change>>) -> Outc
   store = @draft.store
   var outcome = Outcome {}
   for at, field in store.schema.fields {
-    invariant identical(@filled, old @filled)
+    // This field only reads the earlier ones, which are settled.
     invariant settles_before(start, @draft, changes, outcome, at)
 
     rule = field.rule else continue

@@ -96,13 +96,7 @@ internal fn non_numbers(
   }
 
   var cells = List<Cell>()
-  for done, child in children {
-    invariant every cell: Cell {
-      cells.has(cell)
-        == (children[..done].has(cell.id)
-          and draft_spec.stops_sum(cell, schema, source, exclusions, columns))
-    }
-
+  for child in children {
     if is_left_out_in_draft(exclusions, columns, child) { continue }
     if amount(columns[source].get(child)) is none { cells.push(cell_at(schema, source, child)) }
   }

@@ -12,8 +12,7 @@ import ./store { Store, number_in }
 import ./values { Cell, Value }
 
 // The new totals of these parents, in the field that comes just after the `earlier` columns. It
-// leaves out those that have to be added up afresh: a parent that's new, and a total that was
-// frozen.
+// omits those that have to be added up afresh: a parent that's new, and a total that was frozen.
 internal fn adjusted_totals(
   store: Store,
   rule: Rule,
