@@ -106,7 +106,7 @@ There is no last write in these cases:
 - The value ends up frozen by its link. Linking it later writes nothing either, so long as it stays at its stage.
 - The value freezes through a `load` or a `repair`.
 
-For a batch, only the records before and after the whole batch count, along with the last value that it gives to each field. So working out a frozen value afresh takes two batches, one to reopen its order and one to ship it again. A batch that does both leaves the value as it was.
+For a batch, only the records before and after the whole batch count, along with the last value that it gives to each field. So working out a frozen value afresh takes two batches, one to reopen its order and one to ship it again. A batch that does both leaves the value as it was. But a record that a batch deletes and inserts again is new, so its values do get a last write.
 
 ## Leaving children out
 Add `.leaving_out(field, values)` to a count or a sum to leave out each child while the child's `field` holds one of the values. Any field of the child will do, including a copy, a count or a sum. A schema is refused if any other kind of field has `.leaving_out`.
@@ -256,10 +256,10 @@ On one machine, an audit of 1.2 million records took under a second, or 2 second
 The rules in this section are proved for any schema and any records. What's said of a change, `plan` and `apply` is also proved of a batch as a whole, `plan_batch` and `apply_batch`. [src/soundness.stet](src/soundness.stet) and [src/audit_spec.stet](src/audit_spec.stet) define the terms exactly.
 
 These are proved of the writes that `plan`, `apply` and `repair` return, and of an audit's findings:
-- Once the change and the writes are made, every live value agrees with its sources, in both parents of a child that moves too. An audit's findings leave out the sums that it lists as `unaddable`.
+- Once the change and the writes are made, every live value agrees with its sources, in both parents of a child that moves too. For an audit, the sums that it lists as `unaddable` are the exception.
 - A value that's due its last write ends up in agreement with its sources too.
 - No other write is to a plain value, or to one that ends up frozen.
-- The package never writes a value that's at one of its declared stages both before and after a change, however a link spells that stage, unless a batch replaces its record. Nor does it write any other value that's frozen before and after, apart from the last write to a copy that was only frozen by its link. But if a change ends a stage, or a repair corrects a stale one, what it had frozen can be rewritten.
+- Unless a batch replaces its record, the package never writes a value that's at one of its declared stages both before and after a change, however a link spells that stage. The same goes for any other value that's frozen before and after, apart from the last write to a copy that was only frozen by its link. But if a change ends a stage, or a repair corrects a stale one, what it had frozen can be rewritten.
 - No write comes before one that it depends on, and no cell is written twice.
 - Each write is to a record that exists, and its `before` is what the change left there, which differs from its `after`.
 
